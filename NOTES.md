@@ -1,0 +1,28 @@
+# Notes
+
+## Open questions
+SPEC.md is a brief, so these were decided without the owner. Each one changes what customers pay.
+
+1. **Are fees paid in advance?** Assumed yes, since the previous invoice has something to credit. An
+   invoice settles the month that has ended, and charges the next month's fee.
+2. **What is an upgrade?** Assumed: a plan whose monthly fee, for the users being billed, is at least
+   the current one. A plan that costs the same starts at once. Removing users is a downgrade.
+3. **Is a pause a downgrade?** Assumed not: it starts at once, and the paused days are credited. A
+   customer who wants to stop at the renewal cancels instead.
+4. **Does each stretch have an allowance of its own?** Assumed not: neighboring stretches on one plan
+   share theirs, or adding a user could cause a charge for usage. A change of plan does split it, so
+   someone who uses a whole month's allowance and then upgrades pays for part of it.
+5. **Are tiers prorated too?** Assumed not, as SPEC.md only names fees and allowances. They count the
+   units beyond the allowance, and start again when the plan changes.
+6. **What about usage on a paused day?** It's billed under the paused plan, and not refused, since a
+   customer may work in the morning and pause at noon. The day adds nothing to the allowance.
+
+## Rules that must always hold
+1. Every day of service is billed under exactly one plan, and I pay no fee for a paused day.
+2. A credit never exceeds what I was charged for the days it covers, and no day is credited twice.
+3. My upgrade takes effect at once, and my downgrade waits for the next renewal.
+4. Each unit that I use is counted once, and I don't pay for what my allowance includes.
+5. My total is the sum of my lines, and no charge is rounded up.
+6. Each of my billing months starts the day after the last one ended.
+
+## Other rules
