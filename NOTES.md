@@ -26,3 +26,6 @@ SPEC.md is a brief, so these were decided without the owner. Each one changes wh
 6. Each of my billing months starts the day after the last one ended.
 
 ## Other rules
+- Every amount is rounded down to a cent, once for each line. That includes credits.
+- A price list is refused if it repeats a plan or a plan's meter, or if a meter's tiers don't start
+  at 0 and rise, even in a plan that this customer doesn't have.

@@ -2,9 +2,52 @@
 
 import time
 import ./calendar { Day, Period }
+import ./money { Rate }
+import ./plans { Meter, Plan, Tier }
 
 pub fn day(text: Str) -> Day {
   (time.Date.parse(text) else panic("not a date")).day_number()
 }
 
 pub fn period(first: Str, last: Str) -> Period { Period { first: day(first), last: day(last) } }
+
+// In a month of 31 days, this is 1.00 a day and 0.10 for each user, and includes 100 calls a day.
+pub const basic = Plan {
+  name: "basic",
+  base_fee: 31.00,
+  user_fee: 3.10,
+  meters: [
+    Meter {
+      name: "calls",
+      included: 3100,
+      tiers: [
+        Tier { above: 0, rate: Rate { price: 0.05, per: 1 } },
+        Tier { above: 1000, rate: Rate { price: 0.02, per: 1 } },
+      ],
+    },
+  ],
+}
+
+// This has twice the fees, and includes 1,000 calls a day.
+pub const team = Plan {
+  name: "team",
+  base_fee: 62.00,
+  user_fee: 6.20,
+  meters: [
+    Meter {
+      name: "calls",
+      included: 31_000,
+      tiers: [Tier { above: 0, rate: Rate { price: 0.01, per: 1 } }],
+    },
+    Meter {
+      name: "mail",
+      included: 0,
+      tiers: [Tier { above: 0, rate: Rate { price: 0.40, per: 1000 } }],
+    },
+  ],
+}
+
+// This costs more than team for up to 14 users, the same for 15, and less for more.
+pub const flat = Plan { name: "flat", base_fee: 155.00, user_fee: 0, meters: [] }
+
+pub const price_list: List<Plan> = [basic, team, flat]

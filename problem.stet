@@ -1,11 +1,22 @@
 // The reasons why a request can't be billed.
 
-pub type Problem = | end_of_calendar
+pub type Problem =
+  | end_of_calendar
+  | too_large
+  | unknown_plan(Text)
+  | repeated_plan(Text)
+  | repeated_meter(Text, Text)
+  | bad_tiers(Text, Text)
 
 pub Problem is Shown {
   fn text(self) -> Text {
     match self {
       :end_of_calendar => "the calendar ends with the year 9999"
+      :too_large => "an amount or a quantity doesn't fit in 64 bits"
+      :unknown_plan(plan) => "there's no plan '{plan}'"
+      :repeated_plan(plan) => "plan '{plan}' is listed twice"
+      :repeated_meter(plan, meter) => "plan '{plan}' lists meter '{meter}' twice"
+      :bad_tiers(plan, meter) => "the tiers of '{meter}' in plan '{plan}' must start at 0 and rise"
     }
   }
 }
