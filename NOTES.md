@@ -29,3 +29,9 @@ SPEC.md is a brief, so these were decided without the owner. Each one changes wh
 - Every amount is rounded down to a cent, once for each line. That includes credits.
 - A price list is refused if it repeats a plan or a plan's meter, or if a meter's tiers don't start
   at 0 and rise, even in a plan that this customer doesn't have.
+- A change that takes effect at once covers its whole day. Changes apply by date, and within a day
+  in the order given. The latest choice of plan, or of users, is the one that renews.
+- A downgrade on a month's first day still waits a whole month, as that month has already renewed.
+- A removed user is paid for until the renewal, and another can take their place at no charge.
+- A pause lasts, across renewals, until the customer resumes. Cancelling is a pause that starts at
+  the renewal, so resuming withdraws it too.

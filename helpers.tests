@@ -2,14 +2,26 @@
 
 import time
 import ./calendar { Day, Period }
-import ./money { Rate }
+import ./money { Quantity, Rate }
 import ./plans { Meter, Plan, Tier }
+import ./subscription { Action, Change, Terms }
 
 pub fn day(text: Str) -> Day {
   (time.Date.parse(text) else panic("not a date")).day_number()
 }
 
 pub fn period(first: Str, last: Str) -> Period { Period { first: day(first), last: day(last) } }
+
+// A day of January 2027, which is the month that most tests bill.
+pub fn jan(date: Int) -> Day { day("2027-01-01") + date - 1 }
+
+pub fn jan_days(first: Int, last: Int) -> Period { Period { first: jan(first), last: jan(last) } }
+
+pub fn on(date: Int, take action: Action) -> Change { Change { day: jan(date), action } }
+
+pub fn active(plan: Str, users: Quantity) -> Terms { Terms { plan, users } }
+
+pub fn paused(plan: Str, users: Quantity) -> Terms { Terms { plan, users, is_paused: true } }
 
 // In a month of 31 days, this is 1.00 a day and 0.10 for each user, and includes 100 calls a day.
 pub const basic = Plan {

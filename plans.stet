@@ -22,9 +22,15 @@ pub fn Plan.monthly_fee(self, users: Quantity) -> Price fails Problem {
 
 pub fn find_plan(plans: [Plan], name: Str) -> read Plan fails Problem {
   claim fails == not plans.any(plan => plan.name == name)
-  claim if succeeds { result.name == name }
+  claim if succeeds { plans.first_where(plan => plan.name == name) == result }
 
   plans.first_where(plan => plan.name == name) else fail :unknown_plan(name)
+}
+
+// A month's fee for the plan with this name, or 0 if there's none.
+pub spec fn fee_in_cents(plans: [Plan], name: Str, users: Int) -> Int {
+  plan = plans.first_where(plan => plan.name == name) else return 0
+  plan.base_fee.units + plan.user_fee.units * users
 }
 
 // Whether each unit falls in exactly one tier.

@@ -7,6 +7,7 @@ pub type Problem =
   | repeated_plan(Text)
   | repeated_meter(Text, Text)
   | bad_tiers(Text, Text)
+  | change_outside_month(Int)
 
 pub Problem is Shown {
   fn text(self) -> Text {
@@ -17,6 +18,7 @@ pub Problem is Shown {
       :repeated_plan(plan) => "plan '{plan}' is listed twice"
       :repeated_meter(plan, meter) => "plan '{plan}' lists meter '{meter}' twice"
       :bad_tiers(plan, meter) => "the tiers of '{meter}' in plan '{plan}' must start at 0 and rise"
+      :change_outside_month(at) => "changes[{at}] is dated outside the month"
     }
   }
 }

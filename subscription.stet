@@ -1,0 +1,110 @@
+// Decides when each of a customer's changes takes effect.
+
+import ./calendar { Day, Period }
+import ./money { Quantity }
+import ./plans { Plan, fee_in_cents, find_plan }
+import ./problem { Problem }
+
+// What a day is billed under. A paused customer keeps their plan and users, and pays no fee.
+pub data Terms { plan: Text, users: Quantity, is_paused: Bool = false }
+
+// `cancel` is a pause that waits for the renewal, and `resume` undoes either.
+pub type Action = switch_plan(Text) | set_users(Quantity) | pause | resume | cancel
+
+// Something that the customer asked for. If it takes effect at once, that's for the whole day.
+pub data Change { day: Day, action: Action }
+
+// The terms of each day of a month, and those that the next month starts with.
+pub data Timeline { days: List<Terms>, renewal: Terms }
+
+type Subscription { current: Terms, renewal: Terms }
+
+// What a whole month costs on these terms, if it isn't paused.
+pub spec fn full_fee(plans: [Plan], terms: Terms) -> Int {
+  fee_in_cents(plans, terms.plan, terms.users)
+}
+
+fn is_downgrade(plans: [Plan], terms: Terms, plan: Str) -> Bool fails Problem {
+  claim if succeeds {
+    result == (fee_in_cents(plans, plan, terms.users) < full_fee(plans, terms))
+  }
+
+  new_fee = find_plan(plans, plan).monthly_fee(terms.users)
+  new_fee < find_plan(plans, terms.plan).monthly_fee(terms.users)
+}
+
+fn Subscription.apply(edit self, action: Action, plans: [Plan]) fails Problem {
+  spec was = old @current
+  spec due = old @renewal
+
+  // An upgrade takes effect at once. A downgrade only changes the renewal.
+  claim if succeeds and action is :switch_plan(plan) {
+    @renewal == Terms { ..due, plan }
+      and @current
+        == if fee_in_cents(plans, plan, was.users) >= full_fee(plans, was) {
+          Terms { ..was, plan }
+        } else {
+          was
+        }
+  }
+
+  claim if action is :set_users(users) {
+    succeeds
+      and @renewal == Terms { ..due, users }
+      and @current == if users > was.users { Terms { ..was, users } } else { was }
+  }
+
+  // Nothing that a customer does, such as pausing first, gets them a lower rate before the renewal.
+  claim full_fee(plans, @current) >= full_fee(plans, was)
+
+  match action {
+    :switch_plan(plan) => {
+      if not is_downgrade(plans, @current, plan) { @current.plan = plan }
+      @renewal.plan = plan
+    }
+    :set_users(users) => {
+      @current.users = max(@current.users, users)
+      @renewal.users = users
+    }
+    :pause => {
+      @current.is_paused = true
+      @renewal.is_paused = true
+    }
+    :resume => {
+      @current.is_paused = false
+      @renewal.is_paused = false
+    }
+    :cancel => @renewal.is_paused = true
+  }
+}
+
+// Applies the changes in order of date, and those of one day in the order that they're listed.
+pub fn follow_changes(opening: Terms, changes: [Change], month: Period, plans: [Plan]) -> Timeline
+    fails Problem {
+  claim if succeeds { result.days.size == month.days() }
+  claim if succeeds {
+    every terms in result.days { full_fee(plans, opening) <= full_fee(plans, terms) }
+  }
+
+  claim if succeeds { never_gets_cheaper(plans, result.days) }
+
+  if changes.find_where(change => not month.has(change.day)) is some(at) {
+    fail :change_outside_month(at)
+  }
+
+  var subscription = Subscription { current: opening, renewal: opening }
+  var days = List<Terms>()
+  for day in month.first..month.last + 1 {
+    for change in changes {
+      if change.day == day { subscription.apply(change.action, plans) }
+    }
+
+    days.push(subscription.current)
+  }
+
+  Timeline { days, renewal: subscription.renewal }
+}
+
+spec fn never_gets_cheaper(plans: [Plan], days: [Terms]) -> Bool {
+  every at in 1..days.size { full_fee(plans, days[at - 1]) <= full_fee(plans, days[at]) }
+}

@@ -1,0 +1,79 @@
+import ./helpers { active, jan_days, on, paused, price_list }
+
+fn follow(opening: Terms, changes: [Change]) -> Timeline {
+  follow_changes(opening, changes, jan_days(1, 31), price_list)
+}
+
+fn days(count: Size, terms: Terms) -> List<Terms> { List.filled(count, terms) }
+
+test "an upgrade starts on its day" {
+  timeline = follow(active("basic", 2), [on(11, :switch_plan("team"))])
+  expect timeline.days == days(10, active("basic", 2)) + days(21, active("team", 2))
+  expect timeline.renewal == active("team", 2)
+}
+
+test "a downgrade waits for the renewal, even on the first or last day" {
+  timeline = follow(active("team", 2), [on(each(1, 11, 31), :switch_plan("basic"))])
+  expect timeline.days == days(31, active("team", 2))
+  expect timeline.renewal == active("basic", 2)
+}
+
+test "plans are compared at the number of users that's billed, and a tie doesn't wait" {
+  to_flat = on(5, :switch_plan("flat"))
+  expect follow(active("team", 14), [to_flat]).days[4].plan == "flat"
+  expect follow(active("team", 15), [to_flat]).days[4].plan == "flat"
+  expect follow(active("team", 16), [to_flat]).days[4].plan == "team"
+  expect follow(active("team", 16), [on(2, :set_users(1)), to_flat]).days[4].plan == "team"
+}
+
+test "the latest choice of plan replaces a downgrade that's waiting" {
+  plan = each("team", "flat")
+  timeline = follow(active("team", 2), [on(3, :switch_plan("basic")), on(9, :switch_plan(plan))])
+  expect timeline.renewal == active(plan, 2)
+}
+
+test "a removed user is paid for until the renewal, so another can take their place" {
+  changes = [
+    on(3, :set_users(2)),
+    on(9, :set_users(5)),
+    on(21, :set_users(6)),
+    on(25, :set_users(4)),
+  ]
+  timeline = follow(active("basic", 5), changes)
+  expect timeline.days == days(20, active("basic", 5)) + days(11, active("basic", 6))
+  expect timeline.renewal == active("basic", 4)
+}
+
+test "a pause starts at once, and doesn't hurry a downgrade" {
+  timeline =
+    follow(active("team", 2), [on(11, :pause), on(12, :switch_plan("basic")), on(16, :resume)])
+  expect timeline.days
+    == days(10, active("team", 2)) + days(5, paused("team", 2)) + days(16, active("team", 2))
+  expect timeline.renewal == active("basic", 2)
+}
+
+test "a pause lasts past the renewal" {
+  expect follow(active("team", 2), [on(31, :pause)]).renewal == paused("team", 2)
+}
+
+test "a cancellation waits for the renewal, and only resuming withdraws it" {
+  timeline = follow(active("team", 2), [on(11, :cancel)])
+  expect timeline.days == days(31, active("team", 2))
+  expect timeline.renewal == paused("team", 2)
+  expect follow(active("team", 2), [on(11, :cancel), on(12, :set_users(3))]).renewal.is_paused
+  expect not follow(active("team", 2), [on(11, :cancel), on(12, :resume)]).renewal.is_paused
+}
+
+test "changes apply by date, and within a day as they're listed" {
+  expect not follow(active("team", 2), [on(9, :resume), on(3, :pause)]).renewal.is_paused
+  expect follow(active("team", 2), [on(3, :resume), on(3, :pause)]).days[2].is_paused
+  expect not follow(active("team", 2), [on(3, :pause), on(3, :resume)]).days[2].is_paused
+}
+
+test "a change that can't be applied is refused" {
+  expect follow(active("team", 2), [
+    on(1, :pause),
+    on(each(0, 32), :resume),
+  ]) fails :change_outside_month(1)
+  expect follow(active("team", 2), [on(1, :switch_plan("gold"))]) fails :unknown_plan("gold")
+}
