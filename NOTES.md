@@ -35,3 +35,5 @@ SPEC.md is a brief, so these were decided without the owner. Each one changes wh
 - A removed user is paid for until the renewal, and another can take their place at no charge.
 - A pause lasts, across renewals, until the customer resumes. Cancelling is a pause that starts at
   the renewal, so resuming withdraws it too.
+- A day's fee is the month's fee divided by the real number of days in that billing month.
+- With no previous invoice nothing has been paid, so all of the month is charged afterward.

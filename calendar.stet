@@ -13,6 +13,8 @@ pub fn Period.days(self) -> Int { @last - @first + 1 }
 
 pub fn Period.has(self, day: Int) -> Bool { @first <= day <= @last }
 
+pub fn Period.contains(self, other: Period) -> Bool { @has(other.first) and @has(other.last) }
+
 // The billing month that starts in this year and month. It starts on the billing day, or on the
 // last day of a month that's too short. The billing day is kept, so that the 31st comes back after
 // February.

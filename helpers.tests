@@ -2,6 +2,7 @@
 
 import time
 import ./calendar { Day, Period }
+import ./line { Line }
 import ./money { Quantity, Rate }
 import ./plans { Meter, Plan, Tier }
 import ./subscription { Action, Change, Terms }
@@ -22,6 +23,14 @@ pub fn on(date: Int, take action: Action) -> Change { Change { day: jan(date), a
 pub fn active(plan: Str, users: Quantity) -> Terms { Terms { plan, users } }
 
 pub fn paused(plan: Str, users: Quantity) -> Terms { Terms { plan, users, is_paused: true } }
+
+// A line in a few words, such as "fee 01-11..01-31 team x2 50.40".
+pub fn brief(line: Line) -> Text {
+  dates = "{month_and_day(line.period.first)}..{month_and_day(line.period.last)}"
+  "{line.kind.name} {dates} {line.plan} x{line.users} {line.amount}"
+}
+
+fn month_and_day(day: Day) -> Text { "{time.Date.from_day_number(day)}".last_bytes(5) }
 
 // In a month of 31 days, this is 1.00 a day and 0.10 for each user, and includes 100 calls a day.
 pub const basic = Plan {

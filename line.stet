@@ -1,0 +1,40 @@
+// One line of an invoice.
+
+import ./calendar { Period }
+import ./money { Money, Quantity, Rate, is_rounded_down }
+import ./problem { Problem }
+
+pub type Kind =
+  | fee      // Days of this month that weren't paid for in advance on their terms.
+  | paused   // Days of this month that have no fee.
+  | renewal  // The whole of the next month, in advance.
+
+// The amount is `quantity` at `rate`, rounded down. The quantity counts days.
+pub data Line {
+  kind: Kind,
+  period: Period,
+  plan: Text,
+  users: Quantity = 0,
+  quantity: Quantity,
+  rate: Rate,
+  amount: Money,
+}
+
+pub const free = Rate { price: 0, per: 1 }
+
+pub spec fn Line.adds_up(self) -> Bool {
+  is_rounded_down(@amount.units, @rate.price.units * @quantity, @rate.per)
+}
+
+// How many lines of a kind cover a day.
+pub spec fn covering(lines: [Line], kind: Kind, day: Int) -> Int {
+  lines.count(line => line.kind == kind and line.period.has(day))
+}
+
+pub fn total_of(lines: [Line]) -> Money fails Problem {
+  claim if succeeds { result.units == lines.sum(line => line.amount.units) }
+
+  var total: Money = 0
+  for line in lines { total = total.checked_add(line.amount) else fail :too_large }
+  total
+}
