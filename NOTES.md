@@ -37,3 +37,9 @@ SPEC.md is a brief, so these were decided without the owner. Each one changes wh
   the renewal, so resuming withdraws it too.
 - A day's fee is the month's fee divided by the real number of days in that billing month.
 - With no previous invoice nothing has been paid, so all of the month is charged afterward.
+- Only the days whose terms changed are credited, as a share of the previous invoice's renewal line.
+  So a new price waits for the renewal, unless the customer changes terms first. A caller that
+  discounts a renewal has to hand back the amount that it really charged.
+- A request is refused unless its month and terms are the previous invoice's next ones, and that
+  invoice has exactly one line for this month, its renewal, or none if the month starts paused.
+- A total can be negative. The caller refunds it or keeps it as a balance: it isn't carried forward.

@@ -1,16 +1,13 @@
 // Charges each plan's fee by the day.
 
 import ./calendar { Period }
-import ./line { Kind, Line, covering, free }
+import ./credits { Prepayment, is_paid_for }
+import ./line { Line, covering, free, line_for_days, once_if }
 import ./money { Rate }
 import ./plans { Plan, fee_in_cents, find_plan }
 import ./problem { Problem }
 import ./stretches { cut, start_of }
 import ./subscription { Terms }
-
-pub spec fn is_under(line: Line, terms: Terms) -> Bool {
-  line.plan == terms.plan and line.users == terms.users
-}
 
 // Whether a line charges its days' share of the month's fee.
 pub spec fn is_prorated(line: Line, month: Period, plans: [Plan]) -> Bool {
@@ -20,31 +17,23 @@ pub spec fn is_prorated(line: Line, month: Period, plans: [Plan]) -> Bool {
     and line.rate.price.units == fee_in_cents(plans, line.plan, line.users)
 }
 
-fn line_for_days(kind: Kind, period: Period, terms: Terms, rate: Rate) -> Line fails Problem {
-  quantity = period.days()
-  Line {
-    kind,
-    period,
-    plan: terms.plan,
-    users: terms.users,
-    quantity,
-    rate,
-    amount: rate.cost(quantity),
-  }
-}
-
 fn daily_rate(terms: Terms, month: Period, plans: [Plan]) -> Rate fails Problem {
   Rate { price: find_plan(plans, terms.plan).monthly_fee(terms.users), per: month.days() }
 }
 
-// One line for each stretch of constant terms.
-pub fn fee_lines(month: Period, days: [Terms], plans: [Plan]) -> List<Line> fails Problem {
+spec fn is_owed(terms: Terms, prepaid: Prepayment?) -> Bool {
+  not terms.is_paused and not is_paid_for(terms, prepaid)
+}
+
+// One line for each stretch of constant terms, unless it has already been paid for.
+pub fn fee_lines(month: Period, days: [Terms], prepaid: Prepayment?, plans: [Plan]) -> List<Line>
+    fails Problem {
   proved require days.size == month.days()
 
   claim if succeeds {
     every day: Int {
       covering(result, :fee, day)
-        == if month.has(day) and not days[day - month.first].is_paused { 1 } else { 0 }
+        == once_if(month.has(day) and is_owed(days[day - month.first], prepaid))
     }
   }
 
@@ -54,7 +43,7 @@ pub fn fee_lines(month: Period, days: [Terms], plans: [Plan]) -> List<Line> fail
         and (line.kind == :fee and is_prorated(line, month, plans)
           or line.kind == :paused and line.amount == 0)
         and every day in line.period.first..=line.period.last {
-          is_under(line, days[day - month.first])
+          line.is_under(days[day - month.first])
         }
     }
   }
@@ -63,19 +52,16 @@ pub fn fee_lines(month: Period, days: [Terms], plans: [Plan]) -> List<Line> fail
   stretches = cut(month, days)
   for at, stretch in stretches {
     invariant every day: Int {
-      covering(lines, :fee, day)
-        == if month.first <= day < start_of(stretches, at, month)
-            and not days[day - month.first].is_paused {
-              1
-            } else {
-              0
-            }
+      covering(lines, :fee, day) == once_if(
+        month.first <= day < start_of(stretches, at, month)
+          and is_owed(days[day - month.first], prepaid)
+      )
     }
 
     terms = stretch.value
     if terms.is_paused {
       lines.push(line_for_days(:paused, stretch.period, terms, free))
-    } else {
+    } else if not is_paid_for(terms, prepaid) {
       lines.push(line_for_days(:fee, stretch.period, terms, daily_rate(terms, month, plans)))
     }
   }
@@ -93,7 +79,7 @@ pub fn renewal_lines(next_month: Period, terms: Terms, plans: [Plan]) -> List<Li
     every line in result {
       line.kind == :renewal
         and line.period == next_month
-        and is_under(line, terms)
+        and line.is_under(terms)
         and line.amount.units == fee_in_cents(plans, terms.plan, terms.users)
     }
   }

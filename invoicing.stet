@@ -1,6 +1,7 @@
 // Builds one customer's invoice for one billing month.
 
 import ./calendar { BillingMonth, Period }
+import ./credits { Prepayment, credit_lines, find_prepayment }
 import ./fees { fee_lines, renewal_lines }
 import ./line { Line, total_of }
 import ./money { Money }
@@ -13,6 +14,7 @@ pub data Request {
   month: BillingMonth,
   terms: Terms,  // What the month started with, before any of its changes.
   changes: List<Change> = [],
+  previous: Invoice? = none,  // None for a customer's first month.
 }
 
 // Settles a month that has ended, and charges the next month's fee in advance.
@@ -30,9 +32,19 @@ export fn build(request: Request) -> Invoice fails Problem {
   _ = find_plan(request.plans, request.terms.plan)
   month = request.month.period()
   next_month = request.month.next()
+  prepaid = prepayment(request, month)
   timeline = follow_changes(request.terms, request.changes, month, request.plans)
 
-  var lines = fee_lines(month, timeline.days, request.plans)
+  var lines = credit_lines(month, timeline.days, prepaid)
+  lines.append(fee_lines(month, timeline.days, prepaid, request.plans))
   lines.append(renewal_lines(next_month.period(), timeline.renewal, request.plans))
   Invoice { lines, total: total_of(lines), next_month, next_terms: timeline.renewal }
+}
+
+// An invoice for another month, or terms that were saved after a change, would bill days wrongly.
+fn prepayment(request: Request, month: Period) -> Prepayment? fails Problem {
+  previous = try request.previous
+  if previous.next_month != request.month { fail :wrong_month }
+  if previous.next_terms != request.terms { fail :wrong_terms }
+  find_prepayment(previous.lines, month, request.terms)
 }

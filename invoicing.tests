@@ -1,4 +1,4 @@
-import ./helpers { active, basic, brief, on, paused, price_list }
+import ./helpers { active, basic, brief, jan_days, on, paused, price_list }
 
 const january = BillingMonth { year: 2027, month: 1, billing_day: 1 }
 
@@ -56,4 +56,112 @@ test "a bad price list or an unknown plan is refused, even while paused" {
 test "a total that doesn't fit is refused" {
   plan = Plan { ..basic, base_fee: Money.units(Int.max_value()), user_fee: 0 }
   expect build(Request { ..first_month([]), plans: [plan] }) fails :too_large
+}
+
+// A customer whose January was charged in advance, by December's invoice.
+fn renewed(terms: Terms, changes: [Change]) -> Request {
+  december = BillingMonth { year: 2026, month: 12, billing_day: 1 }
+  previous = build(Request { plans: price_list, month: december, terms })
+  Request { plans: price_list, month: january, terms, changes, previous }
+}
+
+test "a month with no changes has only the renewal" {
+  expect billed(renewed(active("basic", 2), [])) == ["renewal 02-01..02-28 basic x2 37.20"]
+}
+
+test "an upgrade credits the rest of the old plan, and charges the new one" {
+  invoice = build(renewed(active("basic", 2), [on(11, :switch_plan("team"))]))
+  expect invoice.lines.map(brief) == [
+    "credit 01-11..01-31 basic x2 -25.20",
+    "fee 01-11..01-31 team x2 50.40",
+    "renewal 02-01..02-28 team x2 74.40",
+  ]
+  expect invoice.total == 99.60
+}
+
+test "a downgrade earns no credit" {
+  request = renewed(active("team", 2), [on(2, :switch_plan("basic")), on(3, :set_users(1))])
+  expect billed(request) == ["renewal 02-01..02-28 basic x1 34.10"]
+}
+
+test "only the paused days are credited" {
+  request = renewed(active("basic", 2), [on(6, :pause), on(8, :resume), on(30, :pause)])
+  expect billed(request) == [
+    "credit 01-06..01-07 basic x2 -2.40",
+    "credit 01-30..01-31 basic x2 -2.40",
+    "paused 01-06..01-07 basic x2 0.00",
+    "paused 01-30..01-31 basic x2 0.00",
+  ]
+  expect build(request).total == -4.80
+}
+
+test "a month that started paused has nothing to credit" {
+  expect billed(renewed(paused("basic", 2), [on(22, :resume)])) == [
+    "paused 01-01..01-21 basic x2 0.00",
+    "fee 01-22..01-31 basic x2 12.00",
+    "renewal 02-01..02-28 basic x2 37.20",
+  ]
+}
+
+// Basic for two users, with the lines of December's invoice edited by the caller.
+fn with_previous(changes: [Change], change_lines: fn(List<Line>) -> List<Line>) -> Request {
+  request = renewed(active("basic", 2), changes)
+  previous = request.previous else panic("a renewed customer has an invoice")
+  Request { ..request, previous: Invoice { ..previous, lines: change_lines(previous.lines) } }
+}
+
+test "a credit is a share of what was charged, and not of the list price" {
+  request = with_previous([on(2, :pause)], lines => [Line { ..lines[1], amount: 10.00 }])
+  expect build(request).total == -9.67
+}
+
+test "a whole month's pause returns every cent, however it's cut up" {
+  changes = [on(1, :pause), on(9, :set_users(3)), on(20, :switch_plan("team"))]
+  request = with_previous(changes, lines => [Line { ..lines[1], amount: 10.00 }])
+  expect build(request).total == -10.00
+}
+
+test "a new price doesn't reach days that are already paid for" {
+  request = Request {
+    ..renewed(active("basic", 2), []),
+    plans: [Plan { ..basic, base_fee: 50.00 }],
+  }
+
+  expect billed(request) == ["renewal 02-01..02-28 basic x2 56.20"]
+}
+
+test "the previous invoice has to lead into this month" {
+  request = renewed(active("basic", 2), [])
+  expect build(Request { ..request, previous: build(request) }) fails :wrong_month
+  expect build(Request {
+    ..request,
+    month: BillingMonth { ..january, billing_day: 2 },
+  }) fails :wrong_month
+
+  expect build(Request { ..request, terms: active("team", 2) }) fails :wrong_terms
+}
+
+test "a renewal that's missing, repeated, credited or for something else is refused" {
+  request = with_previous([], lines => {
+    renewal = lines[1]
+    each(
+      [lines[0]],
+      [renewal, renewal],
+      [renewal, Line { ..renewal, kind: :credit, amount: -1.00 }],
+      [Line { ..renewal, kind: :fee }],
+      [Line { ..renewal, period: jan_days(1, 30) }],
+      [Line { ..renewal, plan: "team" }],
+      [Line { ..renewal, users: 3 }],
+      [Line { ..renewal, amount: -0.01 }],
+    )
+  })
+
+  expect build(request) fails :bad_renewal
+}
+
+test "a month that starts paused can't have been renewed" {
+  request = renewed(active("basic", 2), [])
+  terms = paused("basic", 2)
+  previous = request.previous.map(invoice => Invoice { ..invoice, next_terms: terms })
+  expect build(Request { ..request, terms, previous }) fails :bad_renewal
 }

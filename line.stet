@@ -3,13 +3,16 @@
 import ./calendar { Period }
 import ./money { Money, Quantity, Rate, is_rounded_down }
 import ./problem { Problem }
+import ./subscription { Terms }
 
 pub type Kind =
+  | credit   // Days of this month that were paid for in advance, on terms that then changed.
   | fee      // Days of this month that weren't paid for in advance on their terms.
   | paused   // Days of this month that have no fee.
   | renewal  // The whole of the next month, in advance.
 
-// The amount is `quantity` at `rate`, rounded down. The quantity counts days.
+// The amount is `quantity` at `rate`, rounded down, and is negated for a credit. The quantity
+// counts days.
 pub data Line {
   kind: Kind,
   period: Period,
@@ -22,6 +25,23 @@ pub data Line {
 
 pub const free = Rate { price: 0, per: 1 }
 
+pub fn line_for_days(kind: Kind, period: Period, terms: Terms, rate: Rate) -> Line fails Problem {
+  quantity = period.days()
+  Line {
+    kind,
+    period,
+    plan: terms.plan,
+    users: terms.users,
+    quantity,
+    rate,
+    amount: rate.cost(quantity),
+  }
+}
+
+pub spec fn Line.is_under(self, terms: Terms) -> Bool {
+  @plan == terms.plan and @users == terms.users
+}
+
 pub spec fn Line.adds_up(self) -> Bool {
   is_rounded_down(@amount.units, @rate.price.units * @quantity, @rate.per)
 }
@@ -29,6 +49,10 @@ pub spec fn Line.adds_up(self) -> Bool {
 // How many lines of a kind cover a day.
 pub spec fn covering(lines: [Line], kind: Kind, day: Int) -> Int {
   lines.count(line => line.kind == kind and line.period.has(day))
+}
+
+pub spec fn once_if(condition: Bool) -> Int {
+  if condition { 1 } else { 0 }
 }
 
 pub fn total_of(lines: [Line]) -> Money fails Problem {
