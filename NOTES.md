@@ -43,3 +43,10 @@ SPEC.md is a brief, so these were decided without the owner. Each one changes wh
 - A request is refused unless its month and terms are the previous invoice's next ones, and that
   invoice has exactly one line for this month, its renewal, or none if the month starts paused.
 - A total can be negative. The caller refunds it or keeps it as a balance: it isn't carried forward.
+- An allowance is for the customer and not for each user. It's prorated by the days that weren't
+  paused, rounded up to a whole unit, and never carried into another plan or month.
+- Each tier prices only the units that fall in it. A part of a tier's `per` units costs its share.
+- A change or usage from outside the month is refused, and so is usage of a meter that its day's
+  plan doesn't list, unless the quantity is 0. Nothing is dropped silently.
+- Lines come in groups: credits, then fees and pauses, then usage, then the renewal. Each group is
+  in order of date.

@@ -6,6 +6,7 @@ import ./line { Line }
 import ./money { Quantity, Rate }
 import ./plans { Meter, Plan, Tier }
 import ./subscription { Action, Change, Terms }
+import ./usage { Usage }
 
 pub fn day(text: Str) -> Day {
   (time.Date.parse(text) else panic("not a date")).day_number()
@@ -20,6 +21,10 @@ pub fn jan_days(first: Int, last: Int) -> Period { Period { first: jan(first), l
 
 pub fn on(date: Int, take action: Action) -> Change { Change { day: jan(date), action } }
 
+pub fn used(date: Int, quantity: Quantity, meter: Str) -> Usage {
+  Usage { day: jan(date), meter, quantity }
+}
+
 pub fn active(plan: Str, users: Quantity) -> Terms { Terms { plan, users } }
 
 pub fn paused(plan: Str, users: Quantity) -> Terms { Terms { plan, users, is_paused: true } }
@@ -27,7 +32,8 @@ pub fn paused(plan: Str, users: Quantity) -> Terms { Terms { plan, users, is_pau
 // A line in a few words, such as "fee 01-11..01-31 team x2 50.40".
 pub fn brief(line: Line) -> Text {
   dates = "{month_and_day(line.period.first)}..{month_and_day(line.period.last)}"
-  "{line.kind.name} {dates} {line.plan} x{line.users} {line.amount}"
+  what = if line.meter.is_empty() { "x{line.users}" } else { "{line.quantity} {line.meter}" }
+  "{line.kind.name} {dates} {line.plan} {what} {line.amount}"
 }
 
 fn month_and_day(day: Day) -> Text { "{time.Date.from_day_number(day)}".last_bytes(5) }

@@ -8,12 +8,14 @@ import ./money { Money }
 import ./plans { Plan, check_plans, find_plan }
 import ./problem { Problem }
 import ./subscription { Change, Terms, follow_changes }
+import ./usage { Usage, usage_lines }
 
 pub data Request {
   plans: List<Plan>,
   month: BillingMonth,
   terms: Terms,  // What the month started with, before any of its changes.
   changes: List<Change> = [],
+  usage: List<Usage> = [],
   previous: Invoice? = none,  // None for a customer's first month.
 }
 
@@ -37,6 +39,7 @@ export fn build(request: Request) -> Invoice fails Problem {
 
   var lines = credit_lines(month, timeline.days, prepaid)
   lines.append(fee_lines(month, timeline.days, prepaid, request.plans))
+  lines.append(usage_lines(month, timeline.days, request.usage, request.plans))
   lines.append(renewal_lines(next_month.period(), timeline.renewal, request.plans))
   Invoice { lines, total: total_of(lines), next_month, next_terms: timeline.renewal }
 }

@@ -6,18 +6,21 @@ import ./problem { Problem }
 import ./subscription { Terms }
 
 pub type Kind =
-  | credit   // Days of this month that were paid for in advance, on terms that then changed.
-  | fee      // Days of this month that weren't paid for in advance on their terms.
-  | paused   // Days of this month that have no fee.
-  | renewal  // The whole of the next month, in advance.
+  | credit    // Days of this month that were paid for in advance, on terms that then changed.
+  | fee       // Days of this month that weren't paid for in advance on their terms.
+  | paused    // Days of this month that have no fee.
+  | included  // Usage that the allowance covers.
+  | usage     // Usage beyond the allowance, in one tier.
+  | renewal   // The whole of the next month, in advance.
 
 // The amount is `quantity` at `rate`, rounded down, and is negated for a credit. The quantity
-// counts days.
+// counts a meter's units on a metered line, which has no users, and otherwise days.
 pub data Line {
   kind: Kind,
   period: Period,
   plan: Text,
   users: Quantity = 0,
+  meter: Text = "",
   quantity: Quantity,
   rate: Rate,
   amount: Money,
@@ -37,6 +40,8 @@ pub fn line_for_days(kind: Kind, period: Period, terms: Terms, rate: Rate) -> Li
     amount: rate.cost(quantity),
   }
 }
+
+pub spec fn Line.is_metered(self) -> Bool { @kind == :included or @kind == :usage }
 
 pub spec fn Line.is_under(self, terms: Terms) -> Bool {
   @plan == terms.plan and @users == terms.users

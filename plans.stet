@@ -40,8 +40,16 @@ pub fn tiers_are_in_order(tiers: [Tier]) -> Bool {
     and every at in 1..tiers.size { tiers[at - 1].above < tiers[at].above }
 }
 
+pub spec fn Plan.has_ordered_tiers(self) -> Bool {
+  every meter in @meters { tiers_are_in_order(meter.tiers) }
+}
+
 // Refuses a price list that gives something two prices, or none.
 pub fn check_plans(plans: [Plan]) fails Problem {
+  claim if succeeds {
+    every plan in plans { plan.has_ordered_tiers() }
+  }
+
   if repeated(plans.map(plan => plan.name)) is some(name) { fail :repeated_plan(name) }
   for plan in plans {
     if repeated(plan.meters.map(meter => meter.name)) is some(name) {

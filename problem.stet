@@ -8,6 +8,8 @@ pub type Problem =
   | repeated_meter(Text, Text)
   | bad_tiers(Text, Text)
   | change_outside_month(Int)
+  | usage_outside_month(Int)
+  | unknown_meter(Text, Text)
   | wrong_month
   | wrong_terms
   | bad_renewal
@@ -22,6 +24,8 @@ pub Problem is Shown {
       :repeated_meter(plan, meter) => "plan '{plan}' lists meter '{meter}' twice"
       :bad_tiers(plan, meter) => "the tiers of '{meter}' in plan '{plan}' must start at 0 and rise"
       :change_outside_month(at) => "changes[{at}] is dated outside the month"
+      :usage_outside_month(at) => "usage[{at}] is dated outside the month"
+      :unknown_meter(plan, meter) => "plan '{plan}' has no price for meter '{meter}'"
       :wrong_month => "the previous invoice isn't for the month before this one"
       :wrong_terms => "the month doesn't start with the terms that the previous invoice left"
       :bad_renewal => "the previous invoice's lines for this month don't match its next terms"
