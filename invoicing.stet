@@ -3,12 +3,13 @@
 import ./calendar { BillingMonth, Period }
 import ./credits { Prepayment, credit_lines, find_prepayment }
 import ./fees { fee_lines, renewal_lines }
-import ./line { Line, total_of }
+import ./line { Line, covering, total_of }
 import ./money { Money }
 import ./plans { Plan, check_plans, find_plan }
 import ./problem { Problem }
-import ./subscription { Change, Terms, follow_changes }
-import ./usage { Usage, usage_lines }
+import ./rules
+import ./subscription { Change, Terms, Timeline, follow_changes }
+import ./usage { Usage, units_billed, usage_lines }
 
 pub data Request {
   plans: List<Plan>,
@@ -26,28 +27,91 @@ pub data Invoice { lines: List<Line>, total: Money, next_month: BillingMonth, ne
 export fn period_of(month: BillingMonth) -> Period fails Problem { month.period() }
 
 export fn build(request: Request) -> Invoice fails Problem {
+  spec earlier = request.earlier_lines()
+
   claim if succeeds {
     result.total.units == result.lines.sum(line => line.amount.units)
+  }
+
+  claim if succeeds {
+    rules.each_day_is_billed_once(
+      earlier,
+      result.lines,
+      request.month.period(),
+      request.timeline().days,
+    )
+  }
+
+  claim if succeeds {
+    rules.each_day_is_billed_on_its_terms(
+      earlier,
+      result.lines,
+      request.month.period(),
+      request.timeline().days,
+    )
+  }
+
+  claim if succeeds {
+    result.next_month == request.month.next()
+      and result.next_terms == request.timeline().renewal
+      and rules.renews_once(result.lines, result.next_month.period(), result.next_terms)
+  }
+
+  claim if succeeds { rules.credits_never_exceed_charges(earlier, result.lines) }
+  claim if succeeds { rules.no_day_is_credited_twice(result.lines) }
+  claim if succeeds {
+    rules.downgrades_wait(result.lines, request.terms, request.plans)
+  }
+
+  claim if succeeds { rules.each_unit_is_counted_once(result.lines, request.usage) }
+  claim if succeeds {
+    rules.charges_are_never_rounded_up(result.lines, request.month.period(), request.plans)
   }
 
   check_plans(request.plans)
   _ = find_plan(request.plans, request.terms.plan)
   month = request.month.period()
   next_month = request.month.next()
-  prepaid = prepayment(request, month)
-  timeline = follow_changes(request.terms, request.changes, month, request.plans)
+  prepaid = request.prepayment(month)
+  timeline = request.timeline()
 
-  var lines = credit_lines(month, timeline.days, prepaid)
-  lines.append(fee_lines(month, timeline.days, prepaid, request.plans))
-  lines.append(usage_lines(month, timeline.days, request.usage, request.plans))
-  lines.append(renewal_lines(next_month.period(), timeline.renewal, request.plans))
+  credits = credit_lines(month, timeline.days, prepaid)
+  fees = fee_lines(month, timeline.days, prepaid, request.plans)
+  metered = usage_lines(month, timeline.days, request.usage, request.plans)
+  renewal = renewal_lines(next_month.period(), timeline.renewal, request.plans)
+
+  spec all = credits + fees + metered + renewal
+
+  // Each kind of line comes from just one of the four.
+  prove every day: Int {
+    covering(all, :credit, day) == covering(credits, :credit, day)
+  }
+
+  prove every day: Int { covering(all, :fee, day) == covering(fees, :fee, day) }
+  prove every meter: Text { units_billed(all, meter) == units_billed(metered, meter) }
+
+  prove every line in fees {
+    line.is_under(timeline.days[line.period.first - month.first])
+  }
+
+  prove rules.downgrades_wait(fees, request.terms, request.plans)
+
+  lines = credits + fees + metered + renewal
   Invoice { lines, total: total_of(lines), next_month, next_terms: timeline.renewal }
 }
 
+fn Request.timeline(self) -> Timeline fails Problem {
+  follow_changes(@terms, @changes, @month.period(), @plans)
+}
+
 // An invoice for another month, or terms that were saved after a change, would bill days wrongly.
-fn prepayment(request: Request, month: Period) -> Prepayment? fails Problem {
-  previous = try request.previous
-  if previous.next_month != request.month { fail :wrong_month }
-  if previous.next_terms != request.terms { fail :wrong_terms }
-  find_prepayment(previous.lines, month, request.terms)
+fn Request.prepayment(self, month: Period) -> Prepayment? fails Problem {
+  previous = try @previous
+  if previous.next_month != @month { fail :wrong_month }
+  if previous.next_terms != @terms { fail :wrong_terms }
+  find_prepayment(previous.lines, month, @terms)
+}
+
+spec fn Request.earlier_lines(self) -> [Line] {
+  if @previous is some(invoice) { invoice.lines } else { [] }
 }

@@ -156,7 +156,8 @@ pub fn usage_lines(month: Period, days: [Terms], usage: [Usage], plans: [Plan]) 
 
   claim if succeeds {
     every meter: Text {
-      units_billed(result, meter) == units_used(usage, meter, month.first, month.last + 1)
+      units_billed(result, meter)
+        == usage.sum(record => if record.meter == meter { record.quantity } else { 0 })
     }
   }
 

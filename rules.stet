@@ -1,0 +1,93 @@
+// The rules of NOTES.md, stated about finished invoices. `build` claims each of them.
+//
+// `earlier` is the previous invoice's lines, `lines` is this one's, and `days` has the terms of
+// each day of the month.
+
+import ./calendar { Period }
+import ./fees { is_prorated }
+import ./line { Kind, Line, covering, once_if }
+import ./plans { Plan, fee_in_cents }
+import ./subscription { Terms, full_fee }
+import ./usage { Usage, units_billed }
+
+// Over both invoices, a day of service is left with one fee, and a paused day with none.
+pub spec fn each_day_is_billed_once(
+  earlier: [Line],
+  lines: [Line],
+  month: Period,
+  days: [Terms],
+) -> Bool {
+  days.size == month.days() and every day in month.first..=month.last {
+    covering(earlier, :renewal, day) - covering(lines, :credit, day) + covering(lines, :fee, day)
+      == once_if(not days[day - month.first].is_paused)
+  }
+}
+
+// The fee that a day is left with is for that day's plan and users.
+pub spec fn each_day_is_billed_on_its_terms(
+  earlier: [Line],
+  lines: [Line],
+  month: Period,
+  days: [Terms],
+) -> Bool {
+  days.size == month.days() and every day in month.first..=month.last {
+    are_under(lines, :fee, day, days[day - month.first])
+      and (covering(lines, :credit, day) == 1
+        or are_under(earlier, :renewal, day, days[day - month.first]))
+  }
+}
+
+spec fn are_under(lines: [Line], kind: Kind, day: Int, terms: Terms) -> Bool {
+  every line in lines {
+    if line.kind == kind and line.period.has(day) { line.is_under(terms) }
+  }
+}
+
+// The next month is charged once, as a whole and on the terms that renew, unless it starts paused.
+pub spec fn renews_once(lines: [Line], next_month: Period, terms: Terms) -> Bool {
+  lines.count(line => line.kind == :renewal) == once_if(not terms.is_paused)
+    and every line in lines {
+      if line.kind == :renewal { line.period == next_month and line.is_under(terms) }
+    }
+}
+
+// Whatever gives money back is a credit, for at most its days' share of an earlier charge.
+pub spec fn credits_never_exceed_charges(earlier: [Line], lines: [Line]) -> Bool {
+  every line in lines {
+    line.amount >= 0
+      or line.kind == :credit and any charge in earlier {
+        charge.period.contains(line.period)
+          and -line.amount.units * charge.period.days() <= charge.amount.units * line.period.days()
+      }
+  }
+}
+
+pub spec fn no_day_is_credited_twice(lines: [Line]) -> Bool {
+  every day: Int { covering(lines, :credit, day) <= 1 }
+}
+
+// No day is charged at a lower rate than the month started with.
+pub spec fn downgrades_wait(lines: [Line], opening: Terms, plans: [Plan]) -> Bool {
+  every line in lines {
+    if line.kind == :fee { line.rate.price.units >= full_fee(plans, opening) }
+  }
+}
+
+pub spec fn each_unit_is_counted_once(lines: [Line], usage: [Usage]) -> Bool {
+  every meter: Text {
+    units_billed(lines, meter)
+      == usage.sum(record => if record.meter == meter { record.quantity } else { 0 })
+  }
+}
+
+// A fee is its days' share of the list price, and usage is its units at its rate, rounded down.
+pub spec fn charges_are_never_rounded_up(lines: [Line], month: Period, plans: [Plan]) -> Bool {
+  every line in lines {
+    match line.kind {
+      :fee => is_prorated(line, month, plans)
+      :included | :usage => line.adds_up()
+      :renewal => line.amount.units == fee_in_cents(plans, line.plan, line.users)
+      :credit | :paused => line.amount <= 0
+    }
+  }
+}
