@@ -26,6 +26,9 @@ pub data Invoice { lines: List<Line>, total: Money, next_month: BillingMonth, ne
 // The days of a billing month, so that a caller knows which changes and usage to hand over.
 export fn period_of(month: BillingMonth) -> Period fails Problem { month.period() }
 
+// Says why a request was refused, in words for a log.
+export fn explain(problem: Problem) -> Text { "{problem}" }
+
 export fn build(request: Request) -> Invoice fails Problem {
   spec earlier = request.earlier_lines()
 

@@ -1,0 +1,3 @@
+module invoicing
+
+go 1.24

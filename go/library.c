@@ -1,0 +1,2 @@
+#include "native/invoicing_rt.c"
+#include "native/invoicing_try.c"
