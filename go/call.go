@@ -16,6 +16,26 @@ import (
 //go:embed native/libinvoicing.a
 var _ string
 
+// Build returns the invoice for a month that has ended. The same request always gets the same
+// invoice. An error is an *Error.
+func Build(request Request) (*Invoice, error) {
+	c := beginCall()
+	defer c.end()
+
+	argument := c.request(request)
+	if c.invalid != nil {
+		return nil, c.invalid
+	}
+	result := &allocate[C.invoicing_InvoiceOrProblem](c, 1)[0]
+	if C.invoicing_try_build(c.heap, &argument, result) != C.invoicing_RETURNED {
+		return nil, aborted()
+	}
+	if result.kind != C.invoicing_InvoiceOrProblem_ok {
+		return nil, c.refusal((*C.invoicing_Problem)(unsafe.Pointer(&result.anon0)))
+	}
+	return invoiceFromC((*C.invoicing_Invoice)(unsafe.Pointer(&result.anon0))), nil
+}
+
 // Period returns the month's days, which are those that its changes and usage have to fall on.
 func (m BillingMonth) Period() (Period, error) {
 	c := beginCall()
@@ -40,13 +60,14 @@ func (m BillingMonth) Period() (Period, error) {
 type call struct {
 	heap    *C.invoicing_Heap
 	blocks  []unsafe.Pointer
-	invalid *Error // The first argument that was out of range.
+	texts   map[string]C.invoicing_Text // Each name is copied once, however many records have it.
+	invalid *Error                      // The first argument that was out of range.
 }
 
 func beginCall() *call {
 	// The reason why a call stopped is kept for each thread.
 	runtime.LockOSThread()
-	c := &call{}
+	c := &call{texts: map[string]C.invoicing_Text{}}
 	c.heap = &allocate[C.invoicing_Heap](c, 1)[0]
 	return c
 }

@@ -5,7 +5,10 @@ import "C"
 
 import (
 	"fmt"
+	"slices"
 	"strings"
+	"time"
+	"unicode/utf8"
 	"unsafe"
 )
 
@@ -25,6 +28,175 @@ func (c *call) between(field string, value, low, high int64) C.int64_t {
 	return C.int64_t(value)
 }
 
+func (c *call) atLeast(field string, value, low int64) C.int64_t {
+	if value < low {
+		c.reject("%s is %d, and must be at least %d", field, value, low)
+	}
+	return C.int64_t(value)
+}
+
+// The library's calendar runs from the year 0 to 9999.
+const firstDate, lastDate = -719_528, 2_932_896
+
+func (c *call) date(field string, day Date) C.int64_t {
+	return c.between(field, int64(day), firstDate, lastDate)
+}
+
+func (c *call) text(field, value string) C.invoicing_Text {
+	text, known := c.texts[value]
+	if !known {
+		if !utf8.ValidString(value) {
+			c.reject("%s isn't UTF-8", field)
+		}
+		bytes := allocate[byte](c, len(value))
+		copy(bytes, value)
+		text.data = (*C.char)(unsafe.Pointer(unsafe.SliceData(bytes)))
+		text.size = C.size_t(len(value))
+		c.texts[value] = text
+	}
+	return text
+}
+
+// list converts items into C memory. If one is rejected, it adds the item's position to the message.
+func list[From, To any](c *call, field string, items []From, convert func(From) To) (*To, C.size_t) {
+	converted := allocate[To](c, len(items))
+	for i := 0; i < len(items) && c.invalid == nil; i++ {
+		converted[i] = convert(items[i])
+		if c.invalid != nil {
+			c.invalid.Message = fmt.Sprintf("%s[%d].%s", field, i, c.invalid.Message)
+		}
+	}
+	return unsafe.SliceData(converted), C.size_t(len(items))
+}
+
+func (c *call) request(r Request) (out C.invoicing_Request) {
+	out.plans.data, out.plans.size = list(c, "plans", r.Plans, c.plan)
+	out.month = c.month(r.Month)
+	out.terms = c.terms(r.Terms)
+	out.changes.data, out.changes.size = list(c, "changes", r.Changes, c.change)
+	out.usage.data, out.usage.size = list(c, "usage", r.Usage, c.usage)
+	if r.Previous != nil && c.invalid == nil {
+		out.previous.is_some = true
+		out.previous.value = c.invoice(r.Previous)
+		if c.invalid != nil {
+			c.invalid.Message = "previous invoice: " + c.invalid.Message
+		}
+	}
+	return out
+}
+
+func (c *call) plan(p Plan) (out C.invoicing_Plan) {
+	out.name = c.text("name", p.Name)
+	out.base_fee = c.atLeast("base_fee", int64(p.BaseFee), 0)
+	out.user_fee = c.atLeast("user_fee", int64(p.UserFee), 0)
+	out.meters.data, out.meters.size = list(c, "meters", p.Meters, c.meter)
+	return out
+}
+
+func (c *call) meter(m Meter) (out C.invoicing_Meter) {
+	out.name = c.text("name", m.Name)
+	out.included = c.atLeast("included", m.Included, 0)
+	out.tiers.data, out.tiers.size = list(c, "tiers", m.Tiers, c.tier)
+	return out
+}
+
+func (c *call) tier(t Tier) C.invoicing_Tier {
+	return C.invoicing_Tier{above: c.atLeast("above", t.Above, 0), rate: c.rate(t.Rate)}
+}
+
+func (c *call) rate(r Rate) C.invoicing_Rate {
+	return C.invoicing_Rate{
+		price: c.atLeast("rate.price", int64(r.Price), 0),
+		per:   c.atLeast("rate.per", r.Per, 1),
+	}
+}
+
+func (c *call) terms(t Terms) C.invoicing_Terms {
+	return C.invoicing_Terms{
+		plan:      c.text("terms.plan", t.Plan),
+		users:     c.atLeast("terms.users", t.Users, 0),
+		is_paused: C.bool(t.Paused),
+	}
+}
+
+func (c *call) change(change Change) (out C.invoicing_Change) {
+	// Ignoring one of these would lose a change that the caller meant to make.
+	if change.Plan != "" && change.Action != SwitchPlan {
+		c.reject("plan is only for %s", SwitchPlan)
+	}
+	if change.Users != 0 && change.Action != SetUsers {
+		c.reject("users is only for %s", SetUsers)
+	}
+
+	out.day = c.date("day", change.Day)
+	payload := unsafe.Pointer(&out.action.anon0)
+	switch change.Action {
+	case SwitchPlan:
+		out.action.kind = C.invoicing_Action_switch_plan
+		*(*C.invoicing_Text)(payload) = c.text("plan", change.Plan)
+	case SetUsers:
+		out.action.kind = C.invoicing_Action_set_users
+		*(*C.int64_t)(payload) = c.atLeast("users", change.Users, 0)
+	case Pause:
+		out.action.kind = C.invoicing_Action_pause
+	case Resume:
+		out.action.kind = C.invoicing_Action_resume
+	case Cancel:
+		out.action.kind = C.invoicing_Action_cancel
+	default:
+		c.reject("action %q is unknown", change.Action)
+	}
+	return out
+}
+
+func (c *call) usage(u Usage) C.invoicing_Usage {
+	return C.invoicing_Usage{
+		day:      c.date("day", u.Day),
+		meter:    c.text("meter", u.Meter),
+		quantity: c.atLeast("quantity", u.Quantity, 0),
+	}
+}
+
+func (c *call) invoice(invoice *Invoice) (out C.invoicing_Invoice) {
+	out.lines.data, out.lines.size = list(c, "lines", invoice.Lines, c.line)
+	out.total = C.int64_t(invoice.Total)
+	out.next_month = c.month(invoice.NextMonth)
+	out.next_terms = c.terms(invoice.NextTerms)
+	return out
+}
+
+var kinds = []Kind{
+	C.invoicing_Kind_credit:   KindCredit,
+	C.invoicing_Kind_fee:      KindFee,
+	C.invoicing_Kind_paused:   KindPaused,
+	C.invoicing_Kind_included: KindIncluded,
+	C.invoicing_Kind_usage:    KindUsage,
+	C.invoicing_Kind_renewal:  KindRenewal,
+}
+
+func (c *call) line(l Line) C.invoicing_Line {
+	kind := slices.Index(kinds, l.Kind)
+	if kind < 0 {
+		c.reject("kind %q is unknown", l.Kind)
+	}
+	if l.Period.Last < l.Period.First {
+		c.reject("period ends before it starts")
+	}
+	return C.invoicing_Line{
+		kind: C.invoicing_Kind(kind),
+		period: C.invoicing_Period{
+			first: c.date("period.first", l.Period.First),
+			last:  c.date("period.last", l.Period.Last),
+		},
+		plan:     c.text("plan", l.Plan),
+		users:    c.atLeast("users", l.Users, 0),
+		meter:    c.text("meter", l.Meter),
+		quantity: c.atLeast("quantity", l.Quantity, 0),
+		rate:     c.rate(l.Rate),
+		amount:   C.int64_t(l.Amount),
+	}
+}
+
 func (c *call) month(m BillingMonth) C.invoicing_BillingMonth {
 	return C.invoicing_BillingMonth{
 		year:        c.between("year", int64(m.Year), 0, 9999),
@@ -38,3 +210,26 @@ func textFromC(text C.invoicing_Text) string {
 }
 
 func periodFromC(p C.invoicing_Period) Period { return Period{Date(p.first), Date(p.last)} }
+
+func invoiceFromC(invoice *C.invoicing_Invoice) *Invoice {
+	lines := make([]Line, invoice.lines.size)
+	for i, l := range unsafe.Slice(invoice.lines.data, invoice.lines.size) {
+		lines[i] = Line{
+			Kind:     kinds[l.kind],
+			Period:   periodFromC(l.period),
+			Plan:     textFromC(l.plan),
+			Users:    int64(l.users),
+			Meter:    textFromC(l.meter),
+			Quantity: int64(l.quantity),
+			Rate:     Rate{Cents(l.rate.price), int64(l.rate.per)},
+			Amount:   Cents(l.amount),
+		}
+	}
+	month, terms := invoice.next_month, invoice.next_terms
+	return &Invoice{
+		Lines:     lines,
+		Total:     Cents(invoice.total),
+		NextMonth: BillingMonth{int(month.year), time.Month(month.month), int(month.billing_day)},
+		NextTerms: Terms{textFromC(terms.plan), int64(terms.users), bool(terms.is_paused)},
+	}
+}

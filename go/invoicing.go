@@ -1,0 +1,121 @@
+// Package invoicing turns one customer's month of plan changes, added users and metered usage into
+// dated invoice lines. It keeps nothing between calls, and any number of goroutines may call it.
+package invoicing
+
+import "fmt"
+
+// Cents is an amount of money, in hundredths.
+type Cents int64
+
+func (c Cents) String() string {
+	if c < 0 {
+		return fmt.Sprintf("-%d.%02d", -(c / 100), -(c % 100))
+	}
+	return fmt.Sprintf("%d.%02d", c/100, c%100)
+}
+
+// Rate is a price for Per of something, such as 40 cents for 1,000 calls. Per is at least 1.
+type Rate struct {
+	Price Cents `json:"price"`
+	Per   int64 `json:"per"`
+}
+
+// Tier prices the units beyond the allowance that come after the first Above of them, until the
+// next tier takes over. A meter's first tier has an Above of 0, and the others rise.
+type Tier struct {
+	Above int64 `json:"above"`
+	Rate  Rate  `json:"rate"`
+}
+
+// Meter is something that's counted, of which a whole month includes Included units.
+type Meter struct {
+	Name     string `json:"name"`
+	Included int64  `json:"included"`
+	Tiers    []Tier `json:"tiers"`
+}
+
+// Plan costs BaseFee for a whole month, plus UserFee for each user.
+type Plan struct {
+	Name    string  `json:"name"`
+	BaseFee Cents   `json:"base_fee"`
+	UserFee Cents   `json:"user_fee"`
+	Meters  []Meter `json:"meters"`
+}
+
+// Terms are what a day is billed under.
+type Terms struct {
+	Plan   string `json:"plan"`
+	Users  int64  `json:"users"`
+	Paused bool   `json:"paused"`
+}
+
+// Action is a kind of Change.
+type Action string
+
+const (
+	SwitchPlan Action = "switch_plan" // At once, unless the plan is cheaper, and then at the renewal.
+	SetUsers   Action = "set_users"   // More users at once, and fewer at the renewal.
+	Pause      Action = "pause"       // At once, and until a Resume.
+	Resume     Action = "resume"      // At once. It also withdraws a Cancel.
+	Cancel     Action = "cancel"      // A pause that starts at the renewal.
+)
+
+// Change is something that the customer asked for. Those of one day apply in the order given.
+type Change struct {
+	Day    Date   `json:"day"`
+	Action Action `json:"action"`
+	Plan   string `json:"plan,omitempty"`  // Only for SwitchPlan.
+	Users  int64  `json:"users,omitempty"` // Only for SetUsers: the new total.
+}
+
+// Usage is units that were used on one day. Several records for a day and a meter add up.
+type Usage struct {
+	Day      Date   `json:"day"`
+	Meter    string `json:"meter"`
+	Quantity int64  `json:"quantity"`
+}
+
+// Request is one customer's month. After their first, Month and Terms have to be the NextMonth and
+// NextTerms of Previous.
+type Request struct {
+	Plans    []Plan       `json:"plans"`
+	Month    BillingMonth `json:"month"`
+	Terms    Terms        `json:"terms"` // What the month started with, before any of its changes.
+	Changes  []Change     `json:"changes"`
+	Usage    []Usage      `json:"usage"`
+	Previous *Invoice     `json:"previous"` // Nil means that nothing was charged in advance.
+}
+
+// Kind says what a Line is for.
+type Kind string
+
+const (
+	KindCredit   Kind = "credit"   // Days that were paid for in advance, on terms that then changed.
+	KindFee      Kind = "fee"      // Days that weren't paid for in advance on their terms.
+	KindPaused   Kind = "paused"   // Days that have no fee.
+	KindIncluded Kind = "included" // Usage that the allowance covers.
+	KindUsage    Kind = "usage"    // Usage beyond the allowance, in one tier.
+	KindRenewal  Kind = "renewal"  // The whole of the next month, in advance.
+)
+
+// Line has an Amount that's Quantity at Rate, rounded down to a cent, and negated for a credit.
+// KindIncluded and KindUsage count a Meter's units. The others have Users, and count days.
+type Line struct {
+	Kind     Kind   `json:"kind"`
+	Period   Period `json:"period"`
+	Plan     string `json:"plan"`
+	Users    int64  `json:"users,omitempty"`
+	Meter    string `json:"meter,omitempty"`
+	Quantity int64  `json:"quantity"`
+	Rate     Rate   `json:"rate"`
+	Amount   Cents  `json:"amount"`
+}
+
+// Invoice settles a month that has ended, and charges the next month's fee in advance. Keep it for
+// the next Request. Its Total is negative if the customer is owed money.
+type Invoice struct {
+	Lines     []Line       `json:"lines"`
+	Total     Cents        `json:"total"`
+	NextMonth BillingMonth `json:"next_month"`
+	NextTerms Terms        `json:"next_terms"`
+}

@@ -1,0 +1,185 @@
+package invoicing
+
+import (
+	"errors"
+	"fmt"
+	"math"
+	"reflect"
+	"sync"
+	"testing"
+	"time"
+)
+
+func jan(day int) Date { return date("2027-01-01") + Date(day-1) }
+
+// A customer with two users on basic, whose January was charged in advance.
+func january(t *testing.T) Request {
+	request := Request{
+		Plans: []Plan{
+			{"basic", 3100, 310, []Meter{{"calls", 3100, []Tier{{0, Rate{5, 1}}, {1000, Rate{20, 10}}}}}},
+			{"équipe", 6200, 620, []Meter{{"calls", 31000, []Tier{{0, Rate{1, 1}}}}}},
+		},
+		Month: BillingMonth{2026, time.December, 1},
+		Terms: Terms{Plan: "basic", Users: 2},
+	}
+	request.Previous = mustBuild(t, request)
+	request.Month = request.Previous.NextMonth
+	return request
+}
+
+func mustBuild(t *testing.T, request Request) *Invoice {
+	t.Helper()
+	invoice, err := Build(request)
+	if err != nil {
+		t.Fatal(err)
+	}
+	return invoice
+}
+
+func TestEveryKindOfLine(t *testing.T) {
+	request := january(t)
+	request.Changes = []Change{
+		{Day: jan(11), Action: SwitchPlan, Plan: "équipe"},
+		{Day: jan(11), Action: SetUsers, Users: 3},
+		{Day: jan(21), Action: Pause},
+		{Day: jan(26), Action: Resume},
+		{Day: jan(28), Action: SwitchPlan, Plan: "basic"},
+	}
+	request.Usage = []Usage{{jan(10), "calls", 2100}}
+
+	want := &Invoice{
+		Lines: []Line{
+			{KindCredit, Period{jan(11), jan(31)}, "basic", 2, "", 21, Rate{3720, 31}, -2520},
+			{KindFee, Period{jan(11), jan(20)}, "équipe", 3, "", 10, Rate{8060, 31}, 2600},
+			{KindPaused, Period{jan(21), jan(25)}, "équipe", 3, "", 5, Rate{0, 1}, 0},
+			{KindFee, Period{jan(26), jan(31)}, "équipe", 3, "", 6, Rate{8060, 31}, 1560},
+			{KindIncluded, Period{jan(1), jan(10)}, "basic", 0, "calls", 1000, Rate{0, 1}, 0},
+			{KindUsage, Period{jan(1), jan(10)}, "basic", 0, "calls", 1000, Rate{5, 1}, 5000},
+			{KindUsage, Period{jan(1), jan(10)}, "basic", 0, "calls", 100, Rate{20, 10}, 200},
+			{KindRenewal, Period{date("2027-02-01"), date("2027-02-28")}, "basic", 3, "", 28, Rate{4030, 28}, 4030},
+		},
+		Total:     10870,
+		NextMonth: BillingMonth{2027, time.February, 1},
+		NextTerms: Terms{Plan: "basic", Users: 3},
+	}
+	if got := mustBuild(t, request); !reflect.DeepEqual(got, want) {
+		t.Errorf("got  %v\nwant %v", got, want)
+	}
+}
+
+func TestCancelledCustomerOwesNothingMore(t *testing.T) {
+	request := january(t)
+	request.Changes = []Change{{Day: jan(5), Action: Cancel}}
+	last := mustBuild(t, request)
+	if len(last.Lines) != 0 || !last.NextTerms.Paused {
+		t.Fatalf("got %v", last)
+	}
+	after := mustBuild(t, Request{Plans: request.Plans, Month: last.NextMonth, Terms: last.NextTerms, Previous: last})
+	if after.Total != 0 {
+		t.Errorf("the month after: got %v", after)
+	}
+}
+
+func TestRefusals(t *testing.T) {
+	for _, test := range []struct {
+		code    Code
+		message string
+		spoil   func(r *Request)
+	}{
+		{ErrEndOfCalendar, "the calendar ends with the year 9999",
+			func(r *Request) { r.Month, r.Previous = BillingMonth{9999, 11, 1}, nil }},
+		{ErrTooLarge, "an amount or a quantity doesn't fit in 64 bits",
+			func(r *Request) { r.Usage = []Usage{{jan(1), "calls", math.MaxInt64}} }},
+		{ErrUnknownPlan, "there's no plan 'basic'", func(r *Request) { r.Plans = nil }},
+		{ErrUnknownPlan, "there's no plan ''",
+			func(r *Request) { r.Changes = []Change{{Day: jan(1), Action: SwitchPlan}} }},
+		{ErrRepeatedPlan, "plan 'basic' is listed twice", func(r *Request) { r.Plans[1].Name = "basic" }},
+		{ErrRepeatedMeter, "plan 'basic' lists meter 'calls' twice",
+			func(r *Request) { r.Plans[0].Meters = append(r.Plans[0].Meters, r.Plans[1].Meters...) }},
+		{ErrBadTiers, "the tiers of 'calls' in plan 'basic' must start at 0 and rise",
+			func(r *Request) { r.Plans[0].Meters[0].Tiers = nil }},
+		{ErrChangeOutsideMonth, "changes[0] is dated outside the month",
+			func(r *Request) { r.Changes = []Change{{Day: lastDate, Action: Pause}} }},
+		{ErrUsageOutsideMonth, "usage[0] is dated outside the month",
+			func(r *Request) { r.Usage = []Usage{{firstDate, "calls", 1}} }},
+		{ErrUnknownMeter, "plan 'basic' has no price for meter 'mail'",
+			func(r *Request) { r.Usage = []Usage{{jan(1), "mail", 1}} }},
+		{ErrWrongMonth, "the previous invoice isn't for the month before this one",
+			func(r *Request) { r.Month.Month++ }},
+		{ErrWrongTerms, "the month doesn't start with the terms that the previous invoice left",
+			func(r *Request) { r.Terms.Users++ }},
+		{ErrBadRenewal, "the previous invoice's lines for this month don't match its next terms",
+			func(r *Request) { r.Previous.Lines = nil }},
+
+		{ErrInvalid, "plans[0].meters[0].tiers[1].rate.per is 0, and must be at least 1",
+			func(r *Request) { r.Plans[0].Meters[0].Tiers[1].Rate.Per = 0 }},
+		{ErrInvalid, "plans[1].base_fee is -1, and must be at least 0", func(r *Request) { r.Plans[1].BaseFee = -1 }},
+		{ErrInvalid, "terms.plan isn't UTF-8", func(r *Request) { r.Terms.Plan = "\xff" }},
+		{ErrInvalid, "usage[1].quantity is -5, and must be at least 0",
+			func(r *Request) { r.Usage = []Usage{{jan(1), "calls", 9}, {jan(1), "calls", -5}} }},
+		{ErrInvalid, "usage[0].day is 2932897, and must be from -719528 to 2932896",
+			func(r *Request) { r.Usage = []Usage{{lastDate + 1, "calls", 9}} }},
+		{ErrInvalid, `changes[0].action "" is unknown`, func(r *Request) { r.Changes = []Change{{Day: jan(1)}} }},
+		{ErrInvalid, "changes[0].users is only for set_users",
+			func(r *Request) { r.Changes = []Change{{jan(1), SwitchPlan, "basic", 4}} }},
+		{ErrInvalid, "changes[0].plan is only for switch_plan",
+			func(r *Request) { r.Changes = []Change{{jan(1), Resume, "basic", 0}} }},
+		{ErrInvalid, `previous invoice: lines[1].kind "tax" is unknown`,
+			func(r *Request) { r.Previous.Lines[1].Kind = "tax" }},
+		{ErrInvalid, "previous invoice: lines[0].period ends before it starts",
+			func(r *Request) { r.Previous.Lines[0].Period.Last = 0 }},
+	} {
+		request := january(t)
+		test.spoil(&request)
+		invoice, err := Build(request)
+		if invoice != nil || !errors.Is(err, test.code) || err.Error() != fmt.Sprintf("%s: %s", test.code, test.message) {
+			t.Errorf("got %v, %v; want %s: %s", invoice, err, test.code, test.message)
+		}
+	}
+}
+
+func TestGoroutinesGetTheirOwnAnswers(t *testing.T) {
+	shared := january(t)
+	var group sync.WaitGroup
+	for worker := range int64(16) {
+		group.Add(1)
+		go func() {
+			defer group.Done()
+			good, bad := shared, shared
+			good.Usage = []Usage{{jan(1), "calls", 3100 + worker}}
+			bad.Usage = []Usage{{jan(1), fmt.Sprint(worker), 1}}
+			refusal := fmt.Sprintf("unknown meter: plan 'basic' has no price for meter '%d'", worker)
+			for range 500 {
+				if invoice, err := Build(good); err != nil || invoice.Total != Cents(3720+5*worker) {
+					t.Errorf("worker %d: got %v, %v", worker, invoice, err)
+					return
+				}
+				if _, err := Build(bad); err == nil || err.Error() != refusal {
+					t.Errorf("worker %d: got %v", worker, err)
+					return
+				}
+			}
+		}()
+	}
+	group.Wait()
+}
+
+func TestAMillionRecords(t *testing.T) {
+	request := january(t)
+	for i := range 1_000_000 {
+		request.Usage = append(request.Usage, Usage{jan(1 + i%31), "calls", 1})
+	}
+	for i := range 100_000 {
+		request.Changes = append(request.Changes, Change{Day: jan(1 + i%31), Action: SwitchPlan, Plan: "basic"})
+	}
+	if got, want := mustBuild(t, request).Total, Cents(3720+1000*5+(1_000_000-4100)*2); got != want {
+		t.Errorf("got %v; want %v", got, want)
+	}
+}
+
+func TestCentsPrintWithTwoPlaces(t *testing.T) {
+	got := fmt.Sprint([]Cents{0, 5, -5, 1230, math.MinInt64})
+	if want := "[0.00 0.05 -0.05 12.30 -92233720368547758.08]"; got != want {
+		t.Errorf("got %v; want %v", got, want)
+	}
+}
