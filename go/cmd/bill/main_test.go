@@ -1,0 +1,60 @@
+package main
+
+import (
+	_ "embed"
+	"fmt"
+	"strings"
+	"testing"
+)
+
+//go:embed testdata/january.json
+var january string
+
+//go:embed testdata/january.txt
+var januaryInvoice string
+
+func run(request string, asJSON bool) (string, error) {
+	var out strings.Builder
+	err := bill(strings.NewReader(request), &out, asJSON)
+	return out.String(), err
+}
+
+func TestPrintsTheInvoice(t *testing.T) {
+	if got, err := run(january, false); err != nil || got != januaryInvoice {
+		t.Errorf("got %v\n%s", err, got)
+	}
+}
+
+func TestJSONIsNextMonthsPreviousInvoice(t *testing.T) {
+	previous, err := run(january, true)
+	if err != nil {
+		t.Fatal(err)
+	}
+	got, err := run(fmt.Sprintf(`{
+		"plans": [{"name": "basic", "base_fee": 2000, "user_fee": 500}],
+		"month": {"year": 2027, "month": 2, "billing_day": 1},
+		"terms": {"plan": "basic", "users": 5},
+		"changes": [{"day": "2027-02-28", "action": "pause"}],
+		"previous": %s}`, previous), false)
+	want := "" +
+		"2027-02-28 to 2027-02-28  credit  basic  5 users, 1/28 of 45.00       -1.60\n" +
+		"2027-02-28 to 2027-02-28  paused  basic  1 day                         0.00\n" +
+		"total                                                                 -1.60\n"
+	if err != nil || got != want {
+		t.Errorf("got %v\n%s", err, got)
+	}
+}
+
+func TestBadRequestsPrintNothing(t *testing.T) {
+	for want, request := range map[string]string{
+		"EOF":                     "",
+		"there's more after it":   january + january,
+		`unknown field "prevous"`: strings.Replace(january, "previous", "prevous", 1),
+		"day out of range":        strings.Replace(january, "2027-01-18", "2027-01-32", 1),
+		"usage[2] is dated":       strings.Replace(january, "2027-01-18", "2027-02-01", 1),
+	} {
+		if got, err := run(request, false); got != "" || err == nil || !strings.Contains(err.Error(), want) {
+			t.Errorf("got %q, %v; want an error with %q", got, err, want)
+		}
+	}
+}
