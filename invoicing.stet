@@ -1,5 +1,7 @@
 // Builds one customer's invoice for one billing month.
 
+must not panic
+
 import ./calendar { BillingMonth, Period }
 import ./credits { Prepayment, credit_lines, find_prepayment }
 import ./fees { fee_lines, renewal_lines }
