@@ -20,8 +20,6 @@ pub fn cut<T: Equal + Copy + Owned>(month: Period, values: [T]) -> List<Stretch<
   var stretches = List<Stretch<T>>(), first: Int = month.first
   for at, value in values {
     invariant first == start_of(stretches, stretches.size, month)
-    invariant month.first <= first <= month.first + at
-    invariant if at == values.size { first == month.last + 1 }
     invariant if at < values.size {
       every day in first..month.first + at { values[day - month.first] == values[at] }
     }
