@@ -32,6 +32,8 @@ SPEC.md is a brief, so these were decided without the owner. Each one changes wh
 - A change that takes effect at once covers its whole day. Changes apply by date, and within a day
   in the order given. The latest choice of plan, or of users, is the one that renews.
 - A downgrade on a month's first day still waits a whole month, as that month has already renewed.
+- A downgrade waits even while the customer is paused, so if they resume before the renewal, it's on
+  the old plan.
 - A removed user is paid for until the renewal, and another can take their place at no charge.
 - A pause lasts, across renewals, until the customer resumes. Cancelling is a pause that starts at
   the renewal, so resuming withdraws it too.
