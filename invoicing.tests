@@ -130,6 +130,31 @@ test "a new price doesn't reach days that are already paid for" {
   expect billed(request) == ["renewal 02-01..02-28 basic x2 56.20"]
 }
 
+test "a change of terms brings in today's prices, even if they're lower than what was paid" {
+  before = Plan { ..basic, base_fee: 95.00, user_fee: 1.00 }
+  december = BillingMonth { year: 2026, month: 12, billing_day: 1 }
+  terms = active("basic", 5)
+  request = Request {
+    plans: [Plan { ..before, base_fee: 10.00 }],
+    month: january,
+    terms,
+    changes: [on(1, :set_users(6))],
+    previous: build(Request { plans: [before], month: december, terms }),
+  }
+
+  expect billed(request) == [
+    "credit 01-01..01-31 basic x5 -100.00",
+    "fee 01-01..01-31 basic x6 16.00",
+    "renewal 02-01..02-28 basic x6 16.00",
+  ]
+}
+
+test "a change of terms ends a discount" {
+  request = with_previous([on(1, :set_users(3))], lines => [Line { ..lines[1], amount: 10.00 }])
+  expect billed(request)[..2]
+    == ["credit 01-01..01-31 basic x2 -10.00", "fee 01-01..01-31 basic x3 40.30"]
+}
+
 test "the previous invoice has to lead into this month" {
   request = renewed(active("basic", 2), [])
   expect build(Request { ..request, previous: build(request) }) fails :wrong_month

@@ -1,37 +1,62 @@
 // Bills generated customers for several months in a row, and compares each invoice with a slow
 // model that goes a day and a unit at a time. The model is written from SPEC.md and NOTES.md, and
-// takes only its types from the library.
+// takes only its types from the library. From month to month, prices and meters may change, and
+// the caller may discount a renewal.
 
 import time
 import /calendar { BillingMonth }
 import /invoicing { Invoice, Request, build }
-import /line { Kind }
-import /money { Price, Rate }
+import /line { Kind, Line }
+import /money { Money, Price, Rate }
 import /plans { Meter, Plan, Tier }
 import /subscription { Action, Change, Terms }
 import /usage { Usage }
 
 type Name = a | b | c
-type MeterName = calls | mail
+type MeterName = calls | mail | disk
 type Few = Int where 0 <= it <= 40
 type Cents = Int where 0 <= it <= 9999
-type Offer { base: Cents, user: Few, included: Few, step: Few, prices: [Cents; 3], per: Few }
-type Deed = choose(Name) | users(Few) | pause | resume | cancel | consume(MeterName, Few)
+type Percent = Int where 0 <= it <= 100
+type Crowd = Int where 0 <= it <= 10_000_000
+type Users = few(Few) | many(Crowd)
+type TierOffer { size: Few, price: Cents, per: Few }
+type TierOffers = List<TierOffer> where 1 <= it.size <= 4
+type MeterOffer { name: MeterName, included: Few, tiers: TierOffers }
+type MeterOffers = List<MeterOffer> where it.size <= 5
+type Offer { base: Cents, user: Few, meters: MeterOffers }
+type Deed = choose(Name) | users(Users) | pause | resume | cancel | consume(MeterName, Few)
 type Deeds = List<(Few, Deed)> where it.size <= 14
 
-// What's compared of a line: its kind, days, plan, users, meter, quantity and cents.
-type Row = (Kind, Int, Int, Text, Int, Text, Int, Int)
+// What the customer does in a month, the plans that get a new offer before it's billed, and what
+// the caller takes off the renewal that ends it.
+type Episode { deeds: Deeds, new_offers: [Offer?; 3], discount: Percent }
 
-fn plan_from(name: Name, offer: Offer) -> Plan {
-  tiers = List.filled_by(3, at => Tier {
-    above: at * (offer.step + 1),
-    rate: Rate { price: Price.units(offer.prices[at]), per: offer.per + 1 },
+// What's compared of a line: its kind, days, plan, users, meter, quantity, cents and rate.
+type Row = (Kind, Int, Int, Text, Int, Text, Int, Int, (Int, Int))
+
+fn Users.count(self) -> Crowd {
+  match self {
+    :few(count) => count
+    :many(count) => count
+  }
+}
+
+fn meter_from(offer: MeterOffer) -> Meter {
+  tiers = List.filled_by(offer.tiers.size, at => Tier {
+    above: offer.tiers[..at].sum(tier => tier.size + 1),
+    rate: Rate { price: Price.units(offer.tiers[at].price), per: offer.tiers[at].per + 1 },
   })
 
-  meters = [
-    Meter { name: "calls", included: offer.included, tiers },
-    Meter { name: "mail", included: 9, tiers },
-  ]
+  Meter { name: offer.name.name, included: offer.included, tiers }
+}
+
+// Each plan has its own meters, in its own order.
+fn plan_from(name: Name, offer: Offer) -> Plan {
+  var meters = List<Meter>()
+  for meter in offer.meters {
+    if meters.all(it => it.name != meter.name.name) { meters.push(meter_from(meter)) }
+  }
+
   Plan {
     name: name.name,
     base_fee: Price.units(offer.base),
@@ -46,7 +71,7 @@ fn request_from(take request: Request, deeds: Deeds, first: Int, size: Int) -> R
     day = first + offset % size
     action: Action = match deed {
       :choose(name) => :switch_plan(name.name)
-      :users(users) => :set_users(users)
+      :users(users) => :set_users(users.count())
       :pause => :pause
       :resume => :resume
       :cancel => :cancel
@@ -90,6 +115,11 @@ fn terms_on(request: Request, day: Int, is_renewal: Bool) -> Terms {
   terms
 }
 
+fn has_price(request: Request, record: Usage) -> Bool {
+  plan = named(request.plans, terms_on(request, record.day, false).plan)
+  record.quantity == 0 or plan.meters.any(meter => meter.name == record.meter)
+}
+
 fn usage_rows(request: Request, run: [(Int, Terms)], size: Int) -> List<Row> {
   (first, terms) = run[0]
   last = first + run.size - 1
@@ -107,18 +137,21 @@ fn usage_rows(request: Request, run: [(Int, Terms)], size: Int) -> List<Row> {
       }
     }
 
-    rows.push((:included, first, last, terms.plan, 0, meter.name, included, 0))
+    rows.push((:included, first, last, terms.plan, 0, meter.name, included, 0, (0, 1)))
     for at, tier in meter.tiers {
       cents = in_tier[at] * tier.rate.price.units / tier.rate.per
-      rows.push((:usage, first, last, terms.plan, 0, meter.name, in_tier[at], cents))
+      rate = (tier.rate.price.units, tier.rate.per)
+      rows.push((:usage, first, last, terms.plan, 0, meter.name, in_tier[at], cents, rate))
     }
   }
 
   rows.filter(row => row.6 > 0)
 }
 
-fn day_row(kind: Kind, first: Int, count: Int, terms: Terms, cents: Int) -> Row {
-  (kind, first, first + count - 1, terms.plan, terms.users, "", count, cents)
+fn day_row(kind: Kind, first: Int, count: Int, terms: Terms, rate: (Int, Int)) -> Row {
+  share = rate.0 * count / rate.1
+  cents = if kind == :credit { -share } else { share }
+  (kind, first, first + count - 1, terms.plan, terms.users, "", count, cents, rate)
 }
 
 fn expected_rows(request: Request, paid: Int?, first: Int, size: Int, next_size: Int) -> List<Row> {
@@ -126,17 +159,17 @@ fn expected_rows(request: Request, paid: Int?, first: Int, size: Int, next_size:
   var rows = List<Row>()
   for run in days.chunks_by(day => day.1 == request.terms) {
     if paid is some(cents) and run[0].1 != request.terms {
-      rows.push(day_row(:credit, run[0].0, run.size, request.terms, -(cents * run.size / size)))
+      rows.push(day_row(:credit, run[0].0, run.size, request.terms, (cents, size)))
     }
   }
 
   for run in days.chunks_by(day => day.1) {
     (start, terms) = run[0]
-    cents = fee(request.plans, terms.plan, terms.users) * run.size / size
+    cents = fee(request.plans, terms.plan, terms.users)
     if terms.is_paused {
-      rows.push(day_row(:paused, start, run.size, terms, 0))
+      rows.push(day_row(:paused, start, run.size, terms, (0, 1)))
     } else if paid is none or terms != request.terms {
-      rows.push(day_row(:fee, start, run.size, terms, cents))
+      rows.push(day_row(:fee, start, run.size, terms, (cents, size)))
     }
   }
 
@@ -144,9 +177,8 @@ fn expected_rows(request: Request, paid: Int?, first: Int, size: Int, next_size:
 
   next = terms_on(request, first + size, true)
   if not next.is_paused {
-    rows.push(
-      day_row(:renewal, first + size, next_size, next, fee(request.plans, next.plan, next.users))
-    )
+    cents = fee(request.plans, next.plan, next.users)
+    rows.push(day_row(:renewal, first + size, next_size, next, (cents, next_size)))
   }
 
   rows
@@ -163,8 +195,17 @@ fn rows_of(invoice: Invoice) -> List<Row> {
       line.meter,
       Int(line.quantity),
       line.amount.units,
+      (line.rate.price.units, line.rate.per),
     )
   )
+}
+
+// The invoice as a caller hands it back, with the amount that it really charged for the renewal.
+fn as_charged(invoice: Invoice, paid: Int?) -> Invoice {
+  amount = Money.units(paid else 0)
+  lines =
+    invoice.lines.map(line => if line.kind == :renewal { Line { ..line, amount } } else { line })
+  Invoice { ..invoice, lines }
 }
 
 // The months start in December 2027, so they cross a new year and a leap day.
@@ -177,21 +218,30 @@ test "invoices agree with the model" (
   offers: [Offer; 3],
   billing_day: time.Day,
   name: Name,
-  users: Few,
+  users: Users,
   is_paused: Bool,
-  history: [Deeds; 4],
+  history: [Episode; 4],
 ) {
   var request = Request {
     plans: Name.all.map(each_name => plan_from(each_name, offers[Int(each_name)])),
     month: BillingMonth { year: 2027, month: 12, billing_day },
-    terms: Terms { plan: name.name, users, is_paused },
+    terms: Terms { plan: name.name, users: users.count(), is_paused },
   }
 
   var paid: Int? = none
-  for at, deeds in history {
+  for at, episode in history {
+    for index, new_offer in episode.new_offers {
+      if new_offer is some(offer) { request.plans[index] = plan_from(Name.all[index], offer) }
+    }
+
     first = start(billing_day, at)
     size = start(billing_day, at + 1) - first
-    filled = request_from(request, deeds, first, size)
+    asked = request_from(request, episode.deeds, first, size)
+
+    // Usage that its day's plan has no price for is refused. The month is then billed without it.
+    filled = Request { ..asked, usage: asked.usage.filter(record => has_price(asked, record)) }
+    if filled != asked { expect build(asked) fails :unknown_meter(_, _) }
+
     expected = expected_rows(filled, paid, first, size, start(billing_day, at + 2) - first - size)
 
     invoice = build(filled)
@@ -199,12 +249,14 @@ test "invoices agree with the model" (
     expect invoice.total.units == expected.sum(row => row.7)
     expect invoice.next_terms == terms_on(filled, first + size, true)
 
-    paid = expected.first_where(row => row.0 == :renewal).map(row => row.7)
+    paid = expected
+      .first_where(row => row.0 == :renewal)
+      .map(row => row.7 * (100 - episode.discount) / 100)
     request = Request {
       plans: request.plans,
       month: invoice.next_month,
       terms: invoice.next_terms,
-      previous: invoice,
+      previous: as_charged(invoice, paid),
     }
   }
 }
