@@ -10,7 +10,8 @@ import ./money { Money }
 import ./plans { Plan, check_plans, find_plan }
 import ./problem { Problem }
 import ./rules
-import ./subscription { Change, Terms, Timeline, follow_changes }
+import ./spec/timing
+import ./subscription { Change, Terms, follow_changes }
 import ./usage { Usage, units_billed, usage_lines }
 
 pub data Request {
@@ -43,7 +44,7 @@ export fn build(request: Request) -> Invoice fails Problem {
       earlier,
       result.lines,
       request.month.period(),
-      request.timeline().days,
+      request.daily_terms(request.month.period()),
     )
   }
 
@@ -52,13 +53,13 @@ export fn build(request: Request) -> Invoice fails Problem {
       earlier,
       result.lines,
       request.month.period(),
-      request.timeline().days,
+      request.daily_terms(request.month.period()),
     )
   }
 
   claim if succeeds {
     result.next_month == request.month.next()
-      and result.next_terms == request.timeline().renewal
+      and result.next_terms == request.renewal_terms(request.month.period())
       and rules.renews_once(result.lines, result.next_month.period(), result.next_terms)
   }
 
@@ -78,7 +79,7 @@ export fn build(request: Request) -> Invoice fails Problem {
   month = request.month.period()
   next_month = request.month.next()
   prepaid = request.prepayment(month)
-  timeline = request.timeline()
+  timeline = follow_changes(request.terms, request.changes, month, request.plans)
 
   credits = credit_lines(month, timeline.days, prepaid)
   fees = fee_lines(month, timeline.days, prepaid, request.plans)
@@ -105,10 +106,6 @@ export fn build(request: Request) -> Invoice fails Problem {
   Invoice { lines, total: total_of(lines), next_month, next_terms: timeline.renewal }
 }
 
-fn Request.timeline(self) -> Timeline fails Problem {
-  follow_changes(@terms, @changes, @month.period(), @plans)
-}
-
 // An invoice for another month, or terms that were saved after a change, would bill days wrongly.
 fn Request.prepayment(self, month: Period) -> Prepayment? fails Problem {
   previous = try @previous
@@ -119,4 +116,12 @@ fn Request.prepayment(self, month: Period) -> Prepayment? fails Problem {
 
 spec fn Request.earlier_lines(self) -> [Line] {
   if @previous is some(invoice) { invoice.lines } else { [] }
+}
+
+spec fn Request.daily_terms(self, month: Period) -> [Terms] {
+  timing.daily_terms(@terms, @changes, month, @plans)
+}
+
+spec fn Request.renewal_terms(self, month: Period) -> Terms {
+  timing.renewal_on(@terms, @changes, month.first, month.last)
 }

@@ -7,7 +7,8 @@ import ./calendar { Period }
 import ./fees { is_prorated }
 import ./line { Kind, Line, covering, once_if }
 import ./plans { Plan, fee_in_cents }
-import ./subscription { Terms, full_fee }
+import ./spec/timing { full_fee }
+import ./subscription { Terms }
 import ./usage { Usage, units_billed }
 
 // Over both invoices, a day of service is left with one fee, and a paused day with none.
@@ -66,7 +67,8 @@ pub spec fn no_day_is_credited_twice(lines: [Line]) -> Bool {
   every day: Int { covering(lines, :credit, day) <= 1 }
 }
 
-// No day is charged at a lower rate than the month started with.
+// No day is charged at a lower rate than today's price list has for the month's opening terms. That
+// may be less than was paid for them, if a price has been cut since.
 pub spec fn downgrades_wait(lines: [Line], opening: Terms, plans: [Plan]) -> Bool {
   every line in lines {
     if line.kind == :fee { line.rate.price.units >= full_fee(plans, opening) }

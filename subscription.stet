@@ -4,6 +4,7 @@ import ./calendar { Day, Period }
 import ./money { Quantity }
 import ./plans { Plan, fee_in_cents, find_plan }
 import ./problem { Problem }
+import ./spec/timing { full_fee }
 
 // What a day is billed under. A paused customer keeps their plan and users, and pays no fee.
 pub data Terms { plan: Text, users: Quantity, is_paused: Bool = false }
@@ -19,11 +20,6 @@ pub data Timeline { days: List<Terms>, renewal: Terms }
 
 type Subscription { current: Terms, renewal: Terms }
 
-// What a whole month costs on these terms, if it isn't paused.
-pub spec fn full_fee(plans: [Plan], terms: Terms) -> Int {
-  fee_in_cents(plans, terms.plan, terms.users)
-}
-
 fn is_downgrade(plans: [Plan], terms: Terms, plan: Str) -> Bool fails Problem {
   claim if succeeds {
     result == (fee_in_cents(plans, plan, terms.users) < full_fee(plans, terms))
@@ -36,6 +32,10 @@ fn is_downgrade(plans: [Plan], terms: Terms, plan: Str) -> Bool fails Problem {
 fn Subscription.apply(edit self, action: Action, plans: [Plan]) fails Problem {
   spec was = old @current
   spec due = old @renewal
+
+  claim if succeeds {
+    @current == timing.at_once(was, action, plans) and @renewal == timing.at_renewal(due, action)
+  }
 
   // An upgrade takes effect at once. A downgrade only changes the renewal.
   claim if succeeds and action is :switch_plan(plan) {
@@ -83,6 +83,14 @@ pub fn follow_changes(opening: Terms, changes: [Change], month: Period, plans: [
     fails Problem {
   claim if succeeds { result.days.size == month.days() }
   claim if succeeds {
+    result.days == timing.daily_terms(opening, changes, month, plans)
+  }
+
+  claim if succeeds {
+    result.renewal == timing.renewal_on(opening, changes, month.first, month.last)
+  }
+
+  claim if succeeds {
     every terms in result.days { full_fee(plans, opening) <= full_fee(plans, terms) }
   }
 
@@ -95,7 +103,19 @@ pub fn follow_changes(opening: Terms, changes: [Change], month: Period, plans: [
   var subscription = Subscription { current: opening, renewal: opening }
   var days = List<Terms>()
   for day in month.first..month.last + 1 {
-    for change in changes {
+    invariant days.size == day - month.first
+    invariant every at, terms in days {
+      terms == timing.terms_on(opening, changes, month.first, month.first + at, plans)
+    }
+
+    invariant subscription.current == timing.terms_on(opening, changes, month.first, day - 1, plans)
+    invariant subscription.renewal == timing.renewal_on(opening, changes, month.first, day - 1)
+
+    spec dawn = subscription
+    for done, change in changes {
+      invariant subscription.current == timing.after_day(dawn.current, changes[..done], day, plans)
+      invariant subscription.renewal == timing.renewal_after_day(dawn.renewal, changes[..done], day)
+
       if change.day == day { subscription.apply(change.action, plans) }
     }
 

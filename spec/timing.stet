@@ -1,0 +1,82 @@
+// Says which terms each day is on, given what the customer asked for and when. It's written from
+// NOTES.md, and shares no function with the code that it judges.
+
+import /calendar { Period }
+import /plans { Plan, fee_in_cents }
+import /subscription { Action, Change, Terms }
+
+// What a whole month costs on these terms, if it isn't paused.
+pub spec fn full_fee(plans: [Plan], terms: Terms) -> Int {
+  fee_in_cents(plans, terms.plan, terms.users)
+}
+
+// What an action does at once. A cheaper plan, fewer users and a cancellation all wait.
+pub spec fn at_once(terms: Terms, action: Action, plans: [Plan]) -> Terms {
+  match action {
+    :switch_plan(plan) => {
+      is_upgrade = fee_in_cents(plans, plan, terms.users) >= full_fee(plans, terms)
+      if is_upgrade { Terms { ..terms, plan } } else { terms }
+    }
+    :set_users(users) => if users > terms.users { Terms { ..terms, users } } else { terms }
+    :pause => Terms { ..terms, is_paused: true }
+    :resume => Terms { ..terms, is_paused: false }
+    :cancel => terms
+  }
+}
+
+// What an action does to the renewal, which gets whatever was last asked for.
+pub spec fn at_renewal(terms: Terms, action: Action) -> Terms {
+  match action {
+    :switch_plan(plan) => Terms { ..terms, plan }
+    :set_users(users) => Terms { ..terms, users }
+    :pause | :cancel => Terms { ..terms, is_paused: true }
+    :resume => Terms { ..terms, is_paused: false }
+  }
+}
+
+// The terms after the changes that are dated `day`, in the order that they're listed.
+pub spec fn after_day(terms: Terms, changes: [Change], day: Int, plans: [Plan]) -> Terms {
+  last = changes.last() else return terms
+  so_far = after_day(terms, changes[..changes.size - 1], day, plans)
+  if last.day == day { at_once(so_far, last.action, plans) } else { so_far }
+}
+
+// The same, for the terms that will renew.
+pub spec fn renewal_after_day(terms: Terms, changes: [Change], day: Int) -> Terms {
+  last = changes.last() else return terms
+  so_far = renewal_after_day(terms, changes[..changes.size - 1], day)
+  if last.day == day { at_renewal(so_far, last.action) } else { so_far }
+}
+
+// A day is on the terms that its own changes leave. The month started on the day `first`.
+pub spec fn terms_on(
+  opening: Terms,
+  changes: [Change],
+  first: Int,
+  day: Int,
+  plans: [Plan],
+) -> Terms {
+  decreases day - first + 1
+
+  if day < first { return opening }
+  after_day(terms_on(opening, changes, first, day - 1, plans), changes, day, plans)
+}
+
+// The terms that would renew if there were no changes after `day`.
+pub spec fn renewal_on(opening: Terms, changes: [Change], first: Int, day: Int) -> Terms {
+  decreases day - first + 1
+
+  if day < first { return opening }
+  renewal_after_day(renewal_on(opening, changes, first, day - 1), changes, day)
+}
+
+// The terms of each day of the month.
+pub spec fn daily_terms(
+  opening: Terms,
+  changes: [Change],
+  month: Period,
+  plans: [Plan],
+) -> [Terms] {
+  range_list(month.first, month.last + 1)
+    .map(day => terms_on(opening, changes, month.first, day, plans))
+}
