@@ -66,6 +66,19 @@ export fn build(request: Request) -> Invoice fails Problem {
   claim if succeeds { rules.credits_never_exceed_charges(earlier, result.lines) }
   claim if succeeds { rules.no_day_is_credited_twice(result.lines) }
   claim if succeeds {
+    rules.only_changed_days_are_credited(
+      result.lines,
+      request.terms,
+      request.month.period(),
+      request.daily_terms(request.month.period()),
+    )
+  }
+
+  claim if succeeds {
+    every change in request.changes { request.month.period().has(change.day) }
+  }
+
+  claim if succeeds {
     rules.downgrades_wait(result.lines, request.terms, request.plans)
   }
 
@@ -100,6 +113,7 @@ export fn build(request: Request) -> Invoice fails Problem {
     line.is_under(timeline.days[line.period.first - month.first])
   }
 
+  prove rules.credits_never_exceed_charges(earlier, credits)
   prove rules.downgrades_wait(fees, request.terms, request.plans)
 
   lines = credits + fees + metered + renewal
@@ -114,11 +128,11 @@ fn Request.prepayment(self, month: Period) -> Prepayment? fails Problem {
   find_prepayment(previous.lines, month, @terms)
 }
 
-spec fn Request.earlier_lines(self) -> [Line] {
+pub spec fn Request.earlier_lines(self) -> [Line] {
   if @previous is some(invoice) { invoice.lines } else { [] }
 }
 
-spec fn Request.daily_terms(self, month: Period) -> [Terms] {
+pub spec fn Request.daily_terms(self, month: Period) -> [Terms] {
   timing.daily_terms(@terms, @changes, month, @plans)
 }
 

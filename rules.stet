@@ -11,6 +11,11 @@ import ./spec/timing { full_fee }
 import ./subscription { Terms }
 import ./usage { Usage, units_billed }
 
+// How many times a day has been charged for, less the times that it's been credited.
+pub spec fn fees_left(earlier: [Line], lines: [Line], day: Int) -> Int {
+  covering(earlier, :renewal, day) - covering(lines, :credit, day) + covering(lines, :fee, day)
+}
+
 // Over both invoices, a day of service is left with one fee, and a paused day with none.
 pub spec fn each_day_is_billed_once(
   earlier: [Line],
@@ -19,8 +24,8 @@ pub spec fn each_day_is_billed_once(
   days: [Terms],
 ) -> Bool {
   days.size == month.days() and every day in month.first..=month.last {
-    covering(earlier, :renewal, day) - covering(lines, :credit, day) + covering(lines, :fee, day)
-      == once_if(not days[day - month.first].is_paused)
+    covering(earlier, :renewal, day) <= 1
+      and fees_left(earlier, lines, day) == once_if(not days[day - month.first].is_paused)
   }
 }
 
@@ -67,6 +72,18 @@ pub spec fn no_day_is_credited_twice(lines: [Line]) -> Bool {
   every day: Int { covering(lines, :credit, day) <= 1 }
 }
 
+// A day that was spent on the terms that the month started with isn't credited.
+pub spec fn only_changed_days_are_credited(
+  lines: [Line],
+  opening: Terms,
+  month: Period,
+  days: [Terms],
+) -> Bool {
+  days.size == month.days() and every day: Int {
+    covering(lines, :credit, day) == 0 or month.has(day) and days[day - month.first] != opening
+  }
+}
+
 // No day is charged at a lower rate than today's price list has for the month's opening terms. That
 // may be less than was paid for them, if a price has been cut since.
 pub spec fn downgrades_wait(lines: [Line], opening: Terms, plans: [Plan]) -> Bool {
@@ -86,7 +103,7 @@ pub spec fn each_unit_is_counted_once(lines: [Line], usage: [Usage]) -> Bool {
 pub spec fn charges_are_never_rounded_up(lines: [Line], month: Period, plans: [Plan]) -> Bool {
   every line in lines {
     match line.kind {
-      :fee => is_prorated(line, month, plans)
+      :fee => month.contains(line.period) and is_prorated(line, month, plans)
       :included | :usage => line.adds_up()
       :renewal => line.amount.units == fee_in_cents(plans, line.plan, line.users)
       :credit | :paused => line.amount <= 0

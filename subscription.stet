@@ -81,6 +81,10 @@ fn Subscription.apply(edit self, action: Action, plans: [Plan]) fails Problem {
 // Applies the changes in order of date, and those of one day in the order that they're listed.
 pub fn follow_changes(opening: Terms, changes: [Change], month: Period, plans: [Plan]) -> Timeline
     fails Problem {
+  claim if succeeds {
+    every change in changes { month.has(change.day) }
+  }
+
   claim if succeeds { result.days.size == month.days() }
   claim if succeeds {
     result.days == timing.daily_terms(opening, changes, month, plans)

@@ -1,0 +1,148 @@
+// What must never happen to a customer, or to the company. Each law is about what was asked for and
+// the lines that `build` returns, and its claim names nothing in spec/. So a slip that's made in
+// both the code and its spec still breaks one.
+
+import ./invoicing { Invoice, Request, build }
+import ./line { Kind, Line, covering }
+import ./plans { fee_in_cents }
+import ./rules { fees_left }
+import ./spec/timing
+import ./spec/timing_lemmas
+import ./subscription { Terms }
+
+spec fn has_line(lines: [Line], kind: Kind, day: Int, terms: Terms) -> Bool {
+  any line in lines {
+    line.kind == kind and line.period.has(day) and line.is_under(terms)
+  }
+}
+
+// Over both invoices, the day is left with one fee, which is for this plan and these users.
+spec fn is_billed_as(request: Request, invoice: Invoice, day: Int, terms: Terms) -> Bool {
+  earlier = request.earlier_lines()
+  fees_left(earlier, invoice.lines, day) == 1
+    and (has_line(invoice.lines, :fee, day, terms)
+      or has_line(earlier, :renewal, day, terms) and covering(invoice.lines, :credit, day) == 0)
+}
+
+proof fn billed_on_its_terms(request: Request, day: Int) {
+  claim if build(request) returns invoice
+      and request.month.period() returns month
+      and month.has(day) {
+    terms = timing.terms_on(request.terms, request.changes, month.first, day, request.plans)
+    terms.is_paused or is_billed_as(request, invoice, day, terms)
+  }
+
+  if build(request) returns invoice and request.month.period() returns month and month.has(day) {
+    terms = timing.terms_on(request.terms, request.changes, month.first, day, request.plans)
+    prove request.daily_terms(month)[day - month.first] == terms
+    prove if covering(invoice.lines, :fee, day) > 0 { has_line(invoice.lines, :fee, day, terms) }
+    prove if covering(invoice.lines, :credit, day) == 0
+        and covering(request.earlier_lines(), :renewal, day) > 0 {
+      has_line(request.earlier_lines(), :renewal, day, terms)
+    }
+  }
+}
+
+// If all that I did on a day was to upgrade, that day is billed on the new plan.
+pub proof fn an_upgrade_is_never_late(request: Request, at: Size, plan: Text, was: Terms) {
+  require at < request.changes.size and request.changes[at].action == :switch_plan(plan)
+  require every other, change in request.changes {
+    other == at or change.day != request.changes[at].day
+  }
+
+  require fee_in_cents(request.plans, plan, was.users)
+    >= fee_in_cents(request.plans, was.plan, was.users)
+
+  spec day = request.changes[at].day
+  claim if build(request) returns invoice and request.month.period() returns month {
+    was_before = if day == month.first {
+      was == request.terms and not was.is_paused
+    } else {
+      is_billed_as(request, invoice, day - 1, was)
+    }
+
+    if was_before { is_billed_as(request, invoice, day, Terms { ..was, plan }) }
+  }
+
+  if request.month.period() returns month {
+    before = timing.terms_on(request.terms, request.changes, month.first, day - 1, request.plans)
+    timing_lemmas.only_change(before, request.changes, at, request.plans)
+    billed_on_its_terms(request, day)
+  }
+}
+
+// I'm never charged for a plan, or for users, before I asked for them.
+pub proof fn no_fee_is_early(request: Request, line: Line) {
+  claim if build(request) returns invoice
+      and request.month.period() returns _
+      and invoice.lines.has(line)
+      and line.kind == :fee {
+    (line.plan == request.terms.plan or any change in request.changes {
+      change.day <= line.period.first and change.action == :switch_plan(line.plan)
+    })
+      and (line.users == request.terms.users or any change in request.changes {
+        change.day <= line.period.first and change.action == :set_users(line.users)
+      })
+  }
+
+  if request.month.period() returns month {
+    prove if build(request) returns invoice and invoice.lines.has(line) and line.kind == :fee {
+      month.has(line.period.first)
+        and line.is_under(request.daily_terms(month)[line.period.first - month.first])
+    }
+
+    timing_lemmas.terms_were_asked_for(
+      request.terms, request.changes, month.first, line.period.first, request.plans,
+    )
+  }
+}
+
+// From the day that I pause until I resume, I'm left with no fee.
+pub proof fn a_pause_is_free(request: Request, at: Size, day: Int) {
+  require at < request.changes.size and request.changes[at].action == :pause
+
+  spec start = request.changes[at].day
+
+  require start <= day
+  require every change in request.changes {
+    change.action != :resume or change.day < start or change.day > day
+  }
+
+  claim if build(request) returns invoice
+      and request.month.period() returns month
+      and month.has(day) {
+    fees_left(request.earlier_lines(), invoice.lines, day) == 0
+  }
+
+  if request.month.period() returns month {
+    timing_lemmas.pause_lasts(request.terms, request.changes, month.first, day, request.plans, at)
+  }
+}
+
+// If I only ask for cheaper plans, for fewer users or to cancel, every day is billed as the month
+// started, and nothing is credited.
+pub proof fn a_downgrade_earns_no_credit(request: Request, day: Int) {
+  spec terms = request.terms
+
+  require not terms.is_paused
+  require every change in request.changes {
+    match change.action {
+      :switch_plan(plan) => fee_in_cents(request.plans, plan, terms.users)
+        < fee_in_cents(request.plans, terms.plan, terms.users)
+      :set_users(users) => users <= terms.users
+      :cancel | :resume => true
+      :pause => false
+    }
+  }
+
+  claim if build(request) returns invoice
+      and request.month.period() returns month
+      and month.has(day) {
+    is_billed_as(request, invoice, day, terms) and covering(invoice.lines, :credit, day) == 0
+  }
+
+  if request.month.period() returns month {
+    timing_lemmas.nothing_changes(terms, request.changes, month.first, day, request.plans)
+    billed_on_its_terms(request, day)
+  }
+}

@@ -1,0 +1,114 @@
+// Facts about spec/timing that need induction, for the laws in proved.stet.
+
+import /plans { Plan }
+import /subscription { Change, Terms }
+import ./timing { after_day, at_once, terms_on }
+
+proof fn no_change(terms: Terms, changes: [Change], day: Int, plans: [Plan]) {
+  require every change in changes {
+    change.day != day or at_once(terms, change.action, plans) == terms
+  }
+
+  claim after_day(terms, changes, day, plans) == terms
+}
+
+pub proof fn only_change(terms: Terms, changes: [Change], at: Int, plans: [Plan]) {
+  require 0 <= at < changes.size
+  require every other, change in changes { other == at or change.day != changes[at].day }
+  claim after_day(terms, changes, changes[at].day, plans)
+    == at_once(terms, changes[at].action, plans)
+
+  earlier = changes[..changes.size - 1]
+  if at < earlier.size {
+    only_change(terms, earlier, at, plans)
+  } else {
+    no_change(terms, earlier, changes[at].day, plans)
+  }
+}
+
+pub proof fn nothing_changes(
+  opening: Terms,
+  changes: [Change],
+  first: Int,
+  day: Int,
+  plans: [Plan],
+) {
+  require every change in changes { at_once(opening, change.action, plans) == opening }
+  claim terms_on(opening, changes, first, day, plans) == opening
+  decreases day - first + 1
+
+  if day >= first {
+    nothing_changes(opening, changes, first, day - 1, plans)
+    no_change(opening, changes, day, plans)
+  }
+}
+
+spec fn was_asked_for(terms: Terms, opening: Terms, changes: [Change], day: Int) -> Bool {
+  (terms.plan == opening.plan or any change in changes {
+    change.day <= day and change.action == :switch_plan(terms.plan)
+  })
+    and (terms.users == opening.users or any change in changes {
+      change.day <= day and change.action == :set_users(terms.users)
+    })
+}
+
+proof fn day_was_asked_for(terms: Terms, changes: [Change], day: Int, plans: [Plan]) {
+  claim was_asked_for(after_day(terms, changes, day, plans), terms, changes, day)
+
+  if changes.size > 0 {
+    day_was_asked_for(terms, changes[..changes.size - 1], day, plans)
+  }
+}
+
+pub proof fn terms_were_asked_for(
+  opening: Terms,
+  changes: [Change],
+  first: Int,
+  day: Int,
+  plans: [Plan],
+) {
+  claim was_asked_for(terms_on(opening, changes, first, day, plans), opening, changes, day)
+  decreases day - first + 1
+
+  if day >= first {
+    terms_were_asked_for(opening, changes, first, day - 1, plans)
+    day_was_asked_for(terms_on(opening, changes, first, day - 1, plans), changes, day, plans)
+  }
+}
+
+proof fn day_ends_paused(terms: Terms, changes: [Change], day: Int, plans: [Plan]) {
+  require every change in changes { change.day != day or change.action != :resume }
+  claim if terms.is_paused
+      or any change in changes { change.day == day and change.action == :pause } {
+    after_day(terms, changes, day, plans).is_paused
+  }
+
+  if changes.size > 0 {
+    day_ends_paused(terms, changes[..changes.size - 1], day, plans)
+  }
+}
+
+pub proof fn pause_lasts(
+  opening: Terms,
+  changes: [Change],
+  first: Int,
+  day: Int,
+  plans: [Plan],
+  at: Int,
+) {
+  require 0 <= at < changes.size and changes[at].action == :pause
+  require every change in changes {
+    change.action != :resume or change.day < changes[at].day or change.day > day
+  }
+
+  claim if first <= changes[at].day <= day {
+    terms_on(opening, changes, first, day, plans).is_paused
+  }
+
+  decreases day - first + 1
+
+  if first <= changes[at].day <= day {
+    pause_lasts(opening, changes, first, day - 1, plans, at)
+    day_ends_paused(terms_on(opening, changes, first, day - 1, plans), changes, day, plans)
+  }
+}
