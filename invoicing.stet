@@ -10,6 +10,7 @@ import ./money { Money }
 import ./plans { Plan, check_plans, find_plan }
 import ./problem { Problem }
 import ./rules
+import ./spec/metering { cents_billed }
 import ./spec/timing
 import ./subscription { Change, Terms, follow_changes }
 import ./usage { Usage, units_billed, usage_lines }
@@ -84,6 +85,26 @@ export fn build(request: Request) -> Invoice fails Problem {
 
   claim if succeeds { rules.each_unit_is_counted_once(result.lines, request.usage) }
   claim if succeeds {
+    rules.usage_is_priced_by_its_plan(
+      result.lines,
+      request.month.period(),
+      request.daily_terms(request.month.period()),
+      request.usage,
+      request.plans,
+    )
+  }
+
+  claim if succeeds {
+    rules.usage_costs_what_its_tiers_say(
+      result.lines,
+      request.month.period(),
+      request.daily_terms(request.month.period()),
+      request.usage,
+      request.plans,
+    )
+  }
+
+  claim if succeeds {
     rules.charges_are_never_rounded_up(result.lines, request.month.period(), request.plans)
   }
 
@@ -108,6 +129,7 @@ export fn build(request: Request) -> Invoice fails Problem {
 
   prove every day: Int { covering(all, :fee, day) == covering(fees, :fee, day) }
   prove every meter: Text { units_billed(all, meter) == units_billed(metered, meter) }
+  prove every period: Period { cents_billed(all, period) == cents_billed(metered, period) }
 
   prove every line in fees {
     line.is_under(timeline.days[line.period.first - month.first])

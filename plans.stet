@@ -44,10 +44,20 @@ pub spec fn Plan.has_ordered_tiers(self) -> Bool {
   every meter in @meters { tiers_are_in_order(meter.tiers) }
 }
 
+pub spec fn Plan.has_distinct_meters(self) -> Bool {
+  are_distinct(@meters.map(meter => meter.name))
+}
+
+spec fn are_distinct(names: [Text]) -> Bool {
+  every later in 0..names.size {
+    every at in 0..later { names[at] != names[later] }
+  }
+}
+
 // Refuses a price list that gives something two prices, or none.
 pub fn check_plans(plans: [Plan]) fails Problem {
   claim if succeeds {
-    every plan in plans { plan.has_ordered_tiers() }
+    every plan in plans { plan.has_ordered_tiers() and plan.has_distinct_meters() }
   }
 
   if repeated(plans.map(plan => plan.name)) is some(name) { fail :repeated_plan(name) }
@@ -63,8 +73,13 @@ pub fn check_plans(plans: [Plan]) fails Problem {
 }
 
 fn repeated(names: [Text]) -> Text? {
+  claim (result is none) == are_distinct(names)
+
   var seen = Set<Text>()
-  for name in names {
+  for done, name in names {
+    invariant are_distinct(names[..done])
+    invariant every other: Text { seen.has(other) == names[..done].has(other) }
+
     if seen.has(name) { return name }
     seen.add(name)
   }

@@ -7,6 +7,7 @@ import ./calendar { Period }
 import ./fees { is_prorated }
 import ./line { Kind, Line, covering, once_if }
 import ./plans { Plan, fee_in_cents }
+import ./spec/metering { cents_billed, cents_due, is_priced, is_run }
 import ./spec/timing { full_fee }
 import ./subscription { Terms }
 import ./usage { Usage, units_billed }
@@ -96,6 +97,35 @@ pub spec fn each_unit_is_counted_once(lines: [Line], usage: [Usage]) -> Bool {
   every meter: Text {
     units_billed(lines, meter)
       == usage.sum(record => if record.meter == meter { record.quantity } else { 0 })
+  }
+}
+
+// Each metered line is priced by the plan of its days, with that plan's allowance and tiers.
+pub spec fn usage_is_priced_by_its_plan(
+  lines: [Line],
+  month: Period,
+  days: [Terms],
+  usage: [Usage],
+  plans: [Plan],
+) -> Bool {
+  every line in lines {
+    if line.is_metered() { is_priced(line, month, days, usage, plans) }
+  }
+}
+
+// No tier is left out or charged twice: each run of days on a plan costs just what its tiers come
+// to.
+pub spec fn usage_costs_what_its_tiers_say(
+  lines: [Line],
+  month: Period,
+  days: [Terms],
+  usage: [Usage],
+  plans: [Plan],
+) -> Bool {
+  every period: Period {
+    if is_run(period, month, days) {
+      cents_billed(lines, period) == cents_due(period, month, days, usage, plans)
+    }
   }
 }
 

@@ -17,9 +17,21 @@ pub fn cut<T: Equal + Copy + Owned>(month: Period, values: [T]) -> List<Stretch<
     }
   }
 
+  // No stretch could be longer.
+  claim every stretch in result {
+    (stretch.period.first == month.first
+        or values[stretch.period.first - month.first - 1] != stretch.value)
+      and (stretch.period.last == month.last
+        or values[stretch.period.last - month.first + 1] != stretch.value)
+  }
+
   var stretches = List<Stretch<T>>(), first: Int = month.first
   for at, value in values {
     invariant first == start_of(stretches, stretches.size, month)
+    invariant if month.first < first <= month.last {
+      values[first - month.first - 1] != values[first - month.first]
+    }
+
     invariant if at < values.size {
       every day in first..month.first + at { values[day - month.first] == values[at] }
     }

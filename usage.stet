@@ -5,6 +5,7 @@ import ./line { Line, free }
 import ./money { Quantity }
 import ./plans { Meter, Plan, Tier, find_plan, tiers_are_in_order }
 import ./problem { Problem }
+import ./spec/metering { cents_billed, cents_due, is_run, run_of }
 import ./stretches { cut, start_of }
 import ./subscription { Terms }
 
@@ -41,13 +42,19 @@ fn allowance(included: Quantity, active_days: Int, month: Period) -> Quantity {
   require 0 <= active_days <= month.days()
 
   claim (result - 1) * month.days() < included * active_days <= result * month.days()
+  claim result == (included * active_days).ceil_div(month.days())
 
   included.mul_div(active_days, month.days(), :ceiling) else never
 }
 
 fn tally_usage(usage: [Usage], period: Period, plan: Plan) -> List<Tally> fails Problem {
+  proved require plan.has_distinct_meters()
+
   claim if succeeds {
-    every tally in result { plan.meters.has(tally.meter) }
+    result.size == plan.meters.size and every at, tally in result {
+      tally.meter == plan.meters[at]
+        and tally.used == units_used(usage, tally.meter.name, period.first, period.last + 1)
+    }
   }
 
   claim if succeeds {
@@ -58,6 +65,12 @@ fn tally_usage(usage: [Usage], period: Period, plan: Plan) -> List<Tally> fails 
 
   var tallies = plan.meters.map(meter => Tally { meter, used: 0 })
   for done, record in usage {
+    invariant tallies.size == plan.meters.size
+    invariant every at, tally in tallies {
+      tally.meter == plan.meters[at]
+        and tally.used == units_used(usage[..done], tally.meter.name, period.first, period.last + 1)
+    }
+
     invariant every meter: Text {
       units_tallied(tallies, meter)
         == units_used(usage[..done], meter, period.first, period.last + 1)
@@ -101,6 +114,16 @@ fn meter_lines(tally: Tally, allowed: Quantity, period: Period, plan: Str) -> Li
     }
   }
 
+  claim if succeeds {
+    every line in result {
+      metering.is_priced_by(line, tally.meter, tally.used, allowed)
+    }
+  }
+
+  claim if succeeds {
+    cents_billed(result, period) == metering.meter_cents(tally.meter, tally.used - allowed)
+  }
+
   tiers = tally.meter.tiers
   quantity = min(tally.used, allowed)
   excess = tally.used - quantity
@@ -117,6 +140,12 @@ fn meter_lines(tally: Tally, allowed: Quantity, period: Period, plan: Str) -> Li
   var lines = List<Line>()
   if quantity > 0 { lines.push(included) }
   for at, tier in tiers {
+    invariant every line in lines {
+      metering.is_priced_by(line, tally.meter, tally.used, allowed)
+    }
+
+    invariant cents_billed(lines, period)
+      == range_list(0, at).sum(done => metering.tier_cents(tiers, done, tally.used - allowed))
     invariant units_charged(lines) == excess - units_from_tier(tiers, at, excess)
     invariant every meter: Text {
       units_billed(lines, meter)
@@ -128,6 +157,7 @@ fn meter_lines(tally: Tally, allowed: Quantity, period: Period, plan: Str) -> Li
     }
 
     units = units_from_tier(tiers, at, excess) - units_from_tier(tiers, at + 1, excess)
+    prove units == metering.units_in_tier(tiers, at, tally.used - allowed)
     if units == 0 { continue }
     lines.push(Line {
       ..included,
@@ -141,16 +171,80 @@ fn meter_lines(tally: Tally, allowed: Quantity, period: Period, plan: Str) -> Li
   lines
 }
 
+// The lines of each of a plan's meters, for a run of days on that plan.
+fn run_lines(period: Period, plan: Plan, month: Period, days: [Terms], usage: [Usage]) -> List<Line>
+    fails Problem {
+  proved require days.size == month.days() and month.contains(period)
+  proved require plan.has_ordered_tiers() and plan.has_distinct_meters()
+
+  spec run = run_of(period, month, days, usage)
+
+  claim if succeeds {
+    every line in result {
+      line.is_metered()
+        and line.adds_up()
+        and line.period == period
+        and line.plan == plan.name
+        and run.prices(line, plan.meters)
+    }
+  }
+
+  claim if succeeds { cents_billed(result, period) == run.cents(plan.meters) }
+  claim if succeeds {
+    every meter: Text {
+      units_billed(result, meter) == units_used(usage, meter, period.first, period.last + 1)
+    }
+  }
+
+  active_days = days[period.first - month.first..period.last - month.first + 1].count(
+    terms => not terms.is_paused
+  )
+  tallies = tally_usage(usage, period, plan)
+  var lines = List<Line>()
+  for done, tally in tallies {
+    invariant every line in lines {
+      line.is_metered()
+        and line.adds_up()
+        and line.period == period
+        and line.plan == plan.name
+        and run.prices(line, plan.meters)
+    }
+
+    invariant cents_billed(lines, period) == run.cents(plan.meters[..done])
+    invariant every meter: Text {
+      units_billed(lines, meter) == units_tallied(tallies[..done], meter)
+    }
+
+    allowed = allowance(tally.meter.included, active_days, month)
+    prove active_days == run.active_days
+    prove allowed == run.allowed(plan.meters[done]) and tally.used == run.used(plan.meters[done])
+    lines.append(meter_lines(tally, allowed, period, plan.name))
+  }
+
+  lines
+}
+
 // Stretches in a row on one plan share their allowance. If each had its own, someone who used most
 // of a month's allowance early would be charged for it just because they then added a user.
 pub fn usage_lines(month: Period, days: [Terms], usage: [Usage], plans: [Plan]) -> List<Line>
     fails Problem {
   proved require days.size == month.days()
-  proved require every plan in plans { plan.has_ordered_tiers() }
+  proved require every plan in plans { plan.has_ordered_tiers() and plan.has_distinct_meters() }
 
   claim if succeeds {
     every line in result {
-      line.is_metered() and line.adds_up() and month.contains(line.period)
+      line.is_metered()
+        and line.adds_up()
+        and month.contains(line.period)
+        and metering.is_priced(line, month, days, usage, plans)
+    }
+  }
+
+  claim if succeeds {
+    every period: Period {
+      if is_run(period, month, days) {
+        cents_billed(result, period) == cents_due(period, month, days, usage, plans)
+      }
     }
   }
 
@@ -173,22 +267,28 @@ pub fn usage_lines(month: Period, days: [Terms], usage: [Usage], plans: [Plan]) 
         == units_used(usage, meter, month.first, start_of(stretches, at, month))
     }
 
-    period = stretch.period
-    plan = find_plan(plans, stretch.value)
-    active_days = days[period.first - month.first..period.last - month.first + 1].count(
-      terms => not terms.is_paused
-    )
-    tallies = tally_usage(usage, period, plan)
-    for done, tally in tallies {
-      invariant every meter: Text {
-        units_billed(lines, meter)
-          == units_used(usage, meter, month.first, period.first)
-            + units_tallied(tallies[..done], meter)
-      }
-
-      allowed = allowance(tally.meter.included, active_days, month)
-      lines.append(meter_lines(tally, allowed, period, plan.name))
+    invariant every line in lines {
+      line.period.last < start_of(stretches, at, month)
+        and metering.is_priced(line, month, days, usage, plans)
     }
+
+    invariant every period: Period {
+      if is_run(period, month, days) and period.first < start_of(stretches, at, month) {
+        cents_billed(lines, period) == cents_due(period, month, days, usage, plans)
+      }
+    }
+
+    prove is_run(stretch.period, month, days)
+      and metering.plan_on(stretch.period.first, month, days) == stretch.value
+    prove every period: Period {
+      if is_run(period, month, days) {
+        period == stretch.period
+          or period.last < stretch.period.first
+          or period.first > stretch.period.last
+      }
+    }
+
+    lines.append(run_lines(stretch.period, find_plan(plans, stretch.value), month, days, usage))
   }
 
   lines
