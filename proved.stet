@@ -6,9 +6,11 @@ import ./invoicing { Invoice, Request, build }
 import ./line { Kind, Line, covering }
 import ./plans { fee_in_cents }
 import ./rules { fees_left }
+import ./spec/metering
 import ./spec/timing
 import ./spec/timing_lemmas
 import ./subscription { Terms }
+import ./usage { units_used }
 
 spec fn has_line(lines: [Line], kind: Kind, day: Int, terms: Terms) -> Bool {
   any line in lines {
@@ -74,7 +76,7 @@ pub proof fn an_upgrade_is_never_late(request: Request, at: Size, plan: Text, wa
 // I'm never charged for a plan, or for users, before I asked for them.
 pub proof fn no_fee_is_early(request: Request, line: Line) {
   claim if build(request) returns invoice
-      and request.month.period() returns _
+      and request.month.period() succeeds
       and invoice.lines.has(line)
       and line.kind == :fee {
     (line.plan == request.terms.plan or any change in request.changes {
@@ -144,5 +146,103 @@ pub proof fn a_downgrade_earns_no_credit(request: Request, day: Int) {
   if request.month.period() returns month {
     timing_lemmas.nothing_changes(terms, request.changes, month.first, day, request.plans)
     billed_on_its_terms(request, day)
+  }
+}
+
+spec fn never_pauses(request: Request) -> Bool {
+  not request.terms.is_paused and every change in request.changes { change.action != :pause }
+}
+
+// Unless I pause, I'm only charged for what I used beyond those days' share of my plan's allowance.
+pub proof fn the_allowance_is_free(request: Request, line: Line) {
+  require never_pauses(request) and line.kind == :usage
+
+  spec used = units_used(request.usage, line.meter, line.period.first, line.period.last + 1)
+  claim if build(request) returns invoice
+      and request.month.period() returns month
+      and invoice.lines.has(line) {
+    any plan in request.plans {
+      plan.name == line.plan and any meter in plan.meters {
+        meter.name == line.meter
+          and (used - line.quantity) * month.days() >= meter.included * line.period.days()
+      }
+    }
+  }
+
+  if build(request) returns invoice
+      and request.month.period() returns month
+      and invoice.lines.has(line) {
+    days = request.daily_terms(month)
+    prove every at in 0..days.size { not days[at].is_paused } by {
+      timing_lemmas.terms_were_asked_for(
+        request.terms,
+        request.changes,
+        month.first,
+        month.first + at,
+        request.plans,
+      )
+    }
+
+    prove metering.is_priced(line, month, days, request.usage, request.plans)
+    prove metering.active_days(line.period, month, days) == line.period.days()
+    run = metering.run_of(line.period, month, days, request.usage)
+    prove run.prices(line, metering.meters_of(request.plans, line.plan))
+    prove every meter in metering.meters_of(request.plans, line.plan) {
+      if metering.is_priced_by(line, meter, run.used(meter), run.allowed(meter)) {
+        (used - line.quantity) * month.days() >= meter.included * line.period.days()
+      }
+    } by {
+      prove used - line.quantity >= run.allowed(meter)
+      prove run.allowed(meter) * month.days() >= meter.included * line.period.days()
+    }
+  }
+}
+
+// Only a change of plan splits my allowance. Without one, my usage is reckoned over the whole
+// month.
+pub proof fn one_plan_has_one_allowance(request: Request, line: Line) {
+  require every change in request.changes { change.action is not :switch_plan(_) }
+  require line.is_metered()
+
+  claim if build(request) returns invoice
+      and request.month.period() returns month
+      and invoice.lines.has(line) {
+    line.period == month and line.plan == request.terms.plan
+  }
+
+  if build(request) returns invoice
+      and request.month.period() returns month
+      and invoice.lines.has(line) {
+    days = request.daily_terms(month)
+    prove every at in 0..days.size { days[at].plan == request.terms.plan } by {
+      timing_lemmas.terms_were_asked_for(
+        request.terms,
+        request.changes,
+        month.first,
+        month.first + at,
+        request.plans,
+      )
+    }
+
+    prove metering.is_priced(line, month, days, request.usage, request.plans)
+  }
+}
+
+// A day's usage is never priced by another plan than its fee is for.
+pub proof fn usage_and_fee_agree(request: Request, line: Line, day: Int, terms: Terms) {
+  require line.is_metered() and line.period.has(day)
+
+  claim if build(request) returns invoice
+      and request.month.period() succeeds
+      and invoice.lines.has(line) {
+    if is_billed_as(request, invoice, day, terms) { line.plan == terms.plan }
+  }
+
+  if build(request) returns invoice
+      and request.month.period() returns month
+      and invoice.lines.has(line) {
+    days = request.daily_terms(month)
+    prove metering.is_priced(line, month, days, request.usage, request.plans)
+    prove month.has(day) and days[day - month.first].plan == line.plan
   }
 }

@@ -50,6 +50,9 @@ spec fn was_asked_for(terms: Terms, opening: Terms, changes: [Change], day: Int)
     and (terms.users == opening.users or any change in changes {
       change.day <= day and change.action == :set_users(terms.users)
     })
+    and (opening.is_paused
+      or not terms.is_paused
+      or any change in changes { change.day <= day and change.action == :pause })
 }
 
 proof fn day_was_asked_for(terms: Terms, changes: [Change], day: Int, plans: [Plan]) {
