@@ -58,6 +58,7 @@ pub fn BillingMonth.period(self) -> Period fails Problem {
     result.first == @first_day() and result.last + 1 == @next().first_day()
   }
 
+  claim fails == (@year == 9999 and @month == 12)
   claim if succeeds { 28 <= result.days() <= 31 }
 
   Period { first: @first_day(), last: @next().first_day() - 1 }

@@ -4,6 +4,7 @@ import ./calendar { Period }
 import ./line { Line, covering, line_for_days, once_if }
 import ./money { Price, Rate, is_rounded_down }
 import ./problem { Problem }
+import ./spec/requests { leads_into }
 import ./stretches { cut, start_of }
 import ./subscription { Terms }
 
@@ -17,6 +18,13 @@ pub fn is_paid_for(terms: Terms, prepaid: Prepayment?) -> Bool {
 // The only line that may reach into this month is its renewal. If that were missing the customer
 // would be charged twice, and any other could be a credit that we'd give again.
 pub fn find_prepayment(previous: [Line], month: Period, terms: Terms) -> Prepayment? fails Problem {
+  claim succeeds == leads_into(previous, month, terms)
+  claim if succeeds {
+    every line in previous {
+      if line.period.last >= month.first { line.is_under(terms) }
+    }
+  }
+
   claim if succeeds { (result is none) == terms.is_paused }
   claim if succeeds {
     every day in month.first..=month.last {

@@ -6,6 +6,7 @@ import ./line { Line, covering, free, line_for_days, once_if }
 import ./money { Rate }
 import ./plans { Plan, fee_in_cents, find_plan }
 import ./problem { Problem }
+import ./spec/requests { is_listed }
 import ./stretches { cut, start_of }
 import ./subscription { Terms }
 
@@ -29,7 +30,9 @@ spec fn is_owed(terms: Terms, prepaid: Prepayment?) -> Bool {
 pub fn fee_lines(month: Period, days: [Terms], prepaid: Prepayment?, plans: [Plan]) -> List<Line>
     fails Problem {
   proved require days.size == month.days()
+  proved require every terms in days { is_listed(plans, terms.plan) }
 
+  claim succeeds or fails :too_large
   claim if succeeds {
     every day: Int {
       covering(result, :fee, day)
@@ -40,6 +43,7 @@ pub fn fee_lines(month: Period, days: [Terms], prepaid: Prepayment?, plans: [Pla
   claim if succeeds {
     every line in result {
       month.contains(line.period)
+        and line.amount >= 0
         and (line.kind == :fee and is_prorated(line, month, plans)
           or line.kind == :paused and line.amount == 0)
         and every day in line.period.first..=line.period.last {
@@ -71,6 +75,9 @@ pub fn fee_lines(month: Period, days: [Terms], prepaid: Prepayment?, plans: [Pla
 
 // The next month's fee, unless that month starts paused.
 pub fn renewal_lines(next_month: Period, terms: Terms, plans: [Plan]) -> List<Line> fails Problem {
+  proved require is_listed(plans, terms.plan)
+
+  claim succeeds or fails :too_large
   claim if succeeds {
     result.size == if terms.is_paused { 0 } else { 1 }
   }
@@ -79,6 +86,7 @@ pub fn renewal_lines(next_month: Period, terms: Terms, plans: [Plan]) -> List<Li
     every line in result {
       line.kind == :renewal
         and line.period == next_month
+        and line.amount >= 0
         and line.is_under(terms)
         and line.amount.units == fee_in_cents(plans, terms.plan, terms.users)
     }

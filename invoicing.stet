@@ -5,15 +5,16 @@ must not panic
 import ./calendar { BillingMonth, Period }
 import ./credits { Prepayment, credit_lines, find_prepayment }
 import ./fees { fee_lines, renewal_lines }
-import ./line { Line, covering, total_of }
+import ./line { Line, total_of }
 import ./money { Money }
 import ./plans { Plan, check_plans, find_plan }
 import ./problem { Problem }
 import ./rules
-import ./spec/metering { cents_billed }
+import ./spec/invoice_lemmas
+import ./spec/requests
 import ./spec/timing
 import ./subscription { Change, Terms, follow_changes }
-import ./usage { Usage, units_billed, usage_lines }
+import ./usage { Usage, usage_lines }
 
 pub data Request {
   plans: List<Plan>,
@@ -35,6 +36,13 @@ export fn explain(problem: Problem) -> Text { "{problem}" }
 
 export fn build(request: Request) -> Invoice fails Problem {
   spec earlier = request.earlier_lines()
+
+  // A bad request is always refused, and a good one only if it's too large.
+  claim if request.month.period() returns month and requests.is_good(request, month) {
+    succeeds or fails :too_large
+  } else {
+    fails
+  }
 
   claim if succeeds {
     result.total.units == result.lines.sum(line => line.amount.units)
@@ -73,10 +81,6 @@ export fn build(request: Request) -> Invoice fails Problem {
       request.month.period(),
       request.daily_terms(request.month.period()),
     )
-  }
-
-  claim if succeeds {
-    every change in request.changes { request.month.period().has(change.day) }
   }
 
   claim if succeeds {
@@ -122,20 +126,27 @@ export fn build(request: Request) -> Invoice fails Problem {
 
   spec all = credits + fees + metered + renewal
 
-  // Each kind of line comes from just one of the four.
-  prove every day: Int {
-    covering(all, :credit, day) == covering(credits, :credit, day)
-  }
-
-  prove every day: Int { covering(all, :fee, day) == covering(fees, :fee, day) }
-  prove every meter: Text { units_billed(all, meter) == units_billed(metered, meter) }
-  prove every period: Period { cents_billed(all, period) == cents_billed(metered, period) }
-
+  proof invoice_lemmas.kinds_keep_apart(credits, fees, metered, renewal)
+  proof invoice_lemmas.days_are_settled(
+    earlier,
+    all,
+    request.terms,
+    prepaid is not none,
+    month,
+    timeline.days,
+  )
   prove every line in fees {
     line.is_under(timeline.days[line.period.first - month.first])
   }
 
-  prove rules.credits_never_exceed_charges(earlier, credits)
+  proof invoice_lemmas.refunds_are_covered(
+    earlier,
+    credits,
+    fees + metered + renewal,
+    prepaid,
+    month,
+  )
+  prove credits + (fees + metered + renewal) == all
   prove rules.downgrades_wait(fees, request.terms, request.plans)
 
   lines = credits + fees + metered + renewal
@@ -144,6 +155,8 @@ export fn build(request: Request) -> Invoice fails Problem {
 
 // An invoice for another month, or terms that were saved after a change, would bill days wrongly.
 fn Request.prepayment(self, month: Period) -> Prepayment? fails Problem {
+  claim succeeds == requests.has_good_previous(self, month)
+
   previous = try @previous
   if previous.next_month != @month { fail :wrong_month }
   if previous.next_terms != @terms { fail :wrong_terms }

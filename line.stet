@@ -61,6 +61,7 @@ pub spec fn once_if(condition: Bool) -> Int {
 }
 
 pub fn total_of(lines: [Line]) -> Money fails Problem {
+  claim succeeds or fails :too_large
   claim if succeeds { result.units == lines.sum(line => line.amount.units) }
 
   var total: Money = 0

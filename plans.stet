@@ -2,6 +2,7 @@
 
 import ./money { Price, Quantity, Rate }
 import ./problem { Problem }
+import ./spec/requests { are_distinct, is_good_plan, is_good_price_list, start_at_0_and_rise }
 
 // A tier prices the units beyond the allowance that come after the first `above` of them, until the
 // next tier takes over.
@@ -34,34 +35,22 @@ pub spec fn fee_in_cents(plans: [Plan], name: Str, users: Int) -> Int {
 }
 
 // Whether each unit falls in exactly one tier.
-pub fn tiers_are_in_order(tiers: [Tier]) -> Bool {
+fn tiers_are_in_order(tiers: [Tier]) -> Bool {
+  claim result == start_at_0_and_rise(tiers)
+
   tiers.size > 0
     and tiers[0].above == 0
     and every at in 1..tiers.size { tiers[at - 1].above < tiers[at].above }
 }
 
-pub spec fn Plan.has_ordered_tiers(self) -> Bool {
-  every meter in @meters { tiers_are_in_order(meter.tiers) }
-}
-
-pub spec fn Plan.has_distinct_meters(self) -> Bool {
-  are_distinct(@meters.map(meter => meter.name))
-}
-
-spec fn are_distinct(names: [Text]) -> Bool {
-  every later in 0..names.size {
-    every at in 0..later { names[at] != names[later] }
-  }
-}
-
 // Refuses a price list that gives something two prices, or none.
 pub fn check_plans(plans: [Plan]) fails Problem {
-  claim if succeeds {
-    every plan in plans { plan.has_ordered_tiers() and plan.has_distinct_meters() }
-  }
+  claim succeeds == is_good_price_list(plans)
 
   if repeated(plans.map(plan => plan.name)) is some(name) { fail :repeated_plan(name) }
-  for plan in plans {
+  for done, plan in plans {
+    invariant every checked in plans[..done] { is_good_plan(checked) }
+
     if repeated(plan.meters.map(meter => meter.name)) is some(name) {
       fail :repeated_meter(plan.name, name)
     }

@@ -24,6 +24,8 @@ pub spec fn each_day_is_billed_once(
   month: Period,
   days: [Terms],
 ) -> Bool {
+  opaque
+
   days.size == month.days() and every day in month.first..=month.last {
     covering(earlier, :renewal, day) <= 1
       and fees_left(earlier, lines, day) == once_if(not days[day - month.first].is_paused)
@@ -37,6 +39,8 @@ pub spec fn each_day_is_billed_on_its_terms(
   month: Period,
   days: [Terms],
 ) -> Bool {
+  opaque
+
   days.size == month.days() and every day in month.first..=month.last {
     are_under(lines, :fee, day, days[day - month.first])
       and (covering(lines, :credit, day) == 1
@@ -60,6 +64,8 @@ pub spec fn renews_once(lines: [Line], next_month: Period, terms: Terms) -> Bool
 
 // Whatever gives money back is a credit, for at most its days' share of an earlier charge.
 pub spec fn credits_never_exceed_charges(earlier: [Line], lines: [Line]) -> Bool {
+  opaque
+
   every line in lines {
     line.amount >= 0
       or line.kind == :credit and any charge in earlier {
@@ -80,6 +86,8 @@ pub spec fn only_changed_days_are_credited(
   month: Period,
   days: [Terms],
 ) -> Bool {
+  opaque
+
   days.size == month.days() and every day: Int {
     covering(lines, :credit, day) == 0 or month.has(day) and days[day - month.first] != opening
   }

@@ -4,6 +4,7 @@ import ./calendar { Day, Period }
 import ./money { Quantity }
 import ./plans { Plan, fee_in_cents, find_plan }
 import ./problem { Problem }
+import ./spec/requests { are_good_changes, is_listed }
 import ./spec/timing { full_fee }
 
 // What a day is billed under. A paused customer keeps their plan and users, and pays no fee.
@@ -30,11 +31,19 @@ fn is_downgrade(plans: [Plan], terms: Terms, plan: Str) -> Bool fails Problem {
 }
 
 fn Subscription.apply(edit self, action: Action, plans: [Plan]) fails Problem {
+  proved require is_listed(plans, @current.plan)
+
   spec was = old @current
   spec due = old @renewal
 
   claim if succeeds {
     @current == timing.at_once(was, action, plans) and @renewal == timing.at_renewal(due, action)
+  }
+
+  claim if action is :switch_plan(plan) and not is_listed(plans, plan) {
+    fails
+  } else {
+    succeeds or fails :too_large
   }
 
   // An upgrade takes effect at once. A downgrade only changes the renewal.
@@ -81,8 +90,12 @@ fn Subscription.apply(edit self, action: Action, plans: [Plan]) fails Problem {
 // Applies the changes in order of date, and those of one day in the order that they're listed.
 pub fn follow_changes(opening: Terms, changes: [Change], month: Period, plans: [Plan]) -> Timeline
     fails Problem {
+  proved require is_listed(plans, opening.plan)
+
+  claim if are_good_changes(changes, month, plans) { succeeds or fails :too_large } else { fails }
   claim if succeeds {
-    every change in changes { month.has(change.day) }
+    is_listed(plans, result.renewal.plan)
+      and every terms in result.days { is_listed(plans, terms.plan) }
   }
 
   claim if succeeds { result.days.size == month.days() }
@@ -107,6 +120,12 @@ pub fn follow_changes(opening: Terms, changes: [Change], month: Period, plans: [
   var subscription = Subscription { current: opening, renewal: opening }
   var days = List<Terms>()
   for day in month.first..month.last + 1 {
+    invariant every change in changes {
+      if change.day < day and change.action is :switch_plan(plan) { is_listed(plans, plan) }
+    }
+
+    invariant is_listed(plans, subscription.current.plan)
+      and is_listed(plans, subscription.renewal.plan)
     invariant days.size == day - month.first
     invariant every at, terms in days {
       terms == timing.terms_on(opening, changes, month.first, month.first + at, plans)
@@ -117,6 +136,12 @@ pub fn follow_changes(opening: Terms, changes: [Change], month: Period, plans: [
 
     spec dawn = subscription
     for done, change in changes {
+      invariant every applied in changes[..done] {
+        if applied.day == day and applied.action is :switch_plan(plan) { is_listed(plans, plan) }
+      }
+
+      invariant is_listed(plans, subscription.current.plan)
+        and is_listed(plans, subscription.renewal.plan)
       invariant subscription.current == timing.after_day(dawn.current, changes[..done], day, plans)
       invariant subscription.renewal == timing.renewal_after_day(dawn.renewal, changes[..done], day)
 

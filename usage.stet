@@ -3,9 +3,11 @@
 import ./calendar { Day, Period }
 import ./line { Line, free }
 import ./money { Quantity }
-import ./plans { Meter, Plan, Tier, find_plan, tiers_are_in_order }
+import ./plans { Meter, Plan, Tier, find_plan }
 import ./problem { Problem }
 import ./spec/metering { cents_billed, cents_due, is_run, run_of }
+import ./spec/metering_lemmas
+import ./spec/requests { has_price, is_good_plan, is_good_usage, is_listed, start_at_0_and_rise }
 import ./stretches { cut, start_of }
 import ./subscription { Terms }
 
@@ -47,9 +49,16 @@ fn allowance(included: Quantity, active_days: Int, month: Period) -> Quantity {
   included.mul_div(active_days, month.days(), :ceiling) else never
 }
 
-fn tally_usage(usage: [Usage], period: Period, plan: Plan) -> List<Tally> fails Problem {
-  proved require plan.has_distinct_meters()
+spec fn has_prices(usage: [Usage], period: Period, plan: Plan) -> Bool {
+  every record in usage {
+    if period.has(record.day) { has_price(record, plan.meters) }
+  }
+}
 
+fn tally_usage(usage: [Usage], period: Period, plan: Plan) -> List<Tally> fails Problem {
+  proved require is_good_plan(plan)
+
+  claim if has_prices(usage, period, plan) { succeeds or fails :too_large } else { fails }
   claim if succeeds {
     result.size == plan.meters.size and every at, tally in result {
       tally.meter == plan.meters[at]
@@ -65,6 +74,7 @@ fn tally_usage(usage: [Usage], period: Period, plan: Plan) -> List<Tally> fails 
 
   var tallies = plan.meters.map(meter => Tally { meter, used: 0 })
   for done, record in usage {
+    invariant has_prices(usage[..done], period, plan)
     invariant tallies.size == plan.meters.size
     invariant every at, tally in tallies {
       tally.meter == plan.meters[at]
@@ -94,8 +104,9 @@ fn units_from_tier(tiers: [Tier], at: Size, excess: Quantity) -> Quantity {
 // A line for the units that were included, and one for each tier that the rest reach.
 fn meter_lines(tally: Tally, allowed: Quantity, period: Period, plan: Str) -> List<Line>
     fails Problem {
-  proved require tiers_are_in_order(tally.meter.tiers)
+  proved require start_at_0_and_rise(tally.meter.tiers)
 
+  claim succeeds or fails :too_large
   claim if succeeds { units_charged(result) == max(tally.used - allowed, 0) }
   claim if succeeds {
     every meter: Text {
@@ -107,6 +118,7 @@ fn meter_lines(tally: Tally, allowed: Quantity, period: Period, plan: Str) -> Li
     every line in result {
       line.is_metered()
         and line.adds_up()
+        and line.amount >= 0
         and line.period == period
         and line.plan == plan
         and line.meter == tally.meter.name
@@ -175,14 +187,16 @@ fn meter_lines(tally: Tally, allowed: Quantity, period: Period, plan: Str) -> Li
 fn run_lines(period: Period, plan: Plan, month: Period, days: [Terms], usage: [Usage]) -> List<Line>
     fails Problem {
   proved require days.size == month.days() and month.contains(period)
-  proved require plan.has_ordered_tiers() and plan.has_distinct_meters()
+  proved require is_good_plan(plan)
 
   spec run = run_of(period, month, days, usage)
 
+  claim if has_prices(usage, period, plan) { succeeds or fails :too_large } else { fails }
   claim if succeeds {
     every line in result {
       line.is_metered()
         and line.adds_up()
+        and line.amount >= 0
         and line.period == period
         and line.plan == plan.name
         and run.prices(line, plan.meters)
@@ -205,6 +219,7 @@ fn run_lines(period: Period, plan: Plan, month: Period, days: [Terms], usage: [U
     invariant every line in lines {
       line.is_metered()
         and line.adds_up()
+        and line.amount >= 0
         and line.period == period
         and line.plan == plan.name
         and run.prices(line, plan.meters)
@@ -229,12 +244,15 @@ fn run_lines(period: Period, plan: Plan, month: Period, days: [Terms], usage: [U
 pub fn usage_lines(month: Period, days: [Terms], usage: [Usage], plans: [Plan]) -> List<Line>
     fails Problem {
   proved require days.size == month.days()
-  proved require every plan in plans { plan.has_ordered_tiers() and plan.has_distinct_meters() }
+  proved require every plan in plans { is_good_plan(plan) }
+  proved require every terms in days { is_listed(plans, terms.plan) }
 
+  claim if is_good_usage(usage, month, days, plans) { succeeds or fails :too_large } else { fails }
   claim if succeeds {
     every line in result {
       line.is_metered()
         and line.adds_up()
+        and line.amount >= 0
         and month.contains(line.period)
         and metering.is_priced(line, month, days, usage, plans)
     }
@@ -262,6 +280,12 @@ pub fn usage_lines(month: Period, days: [Terms], usage: [Usage], plans: [Plan]) 
   var lines = List<Line>()
   stretches = cut(month, days.map(terms => terms.plan))
   for at, stretch in stretches {
+    invariant every record in usage {
+      if record.day < start_of(stretches, at, month) {
+        has_price(record, metering.meters_of(plans, metering.plan_on(record.day, month, days)))
+      }
+    }
+
     invariant every meter: Text {
       units_billed(lines, meter)
         == units_used(usage, meter, month.first, start_of(stretches, at, month))
@@ -272,23 +296,20 @@ pub fn usage_lines(month: Period, days: [Terms], usage: [Usage], plans: [Plan]) 
         and metering.is_priced(line, month, days, usage, plans)
     }
 
-    invariant every period: Period {
-      if is_run(period, month, days) and period.first < start_of(stretches, at, month) {
-        cents_billed(lines, period) == cents_due(period, month, days, usage, plans)
-      }
-    }
+    invariant metering_lemmas.are_runs_billed(
+      lines,
+      start_of(stretches, at, month),
+      month,
+      days,
+      usage,
+      plans,
+    )
 
     prove is_run(stretch.period, month, days)
       and metering.plan_on(stretch.period.first, month, days) == stretch.value
-    prove every period: Period {
-      if is_run(period, month, days) {
-        period == stretch.period
-          or period.last < stretch.period.first
-          or period.first > stretch.period.last
-      }
-    }
-
-    lines.append(run_lines(stretch.period, find_plan(plans, stretch.value), month, days, usage))
+    more = run_lines(stretch.period, find_plan(plans, stretch.value), month, days, usage)
+    proof metering_lemmas.one_more_run(lines, more, stretch.period, month, days, usage, plans)
+    lines.append(more)
   }
 
   lines

@@ -1,0 +1,88 @@
+// Steps in the proof of `build`. Each is quicker to prove here, away from all else that's known
+// there.
+
+import /calendar { Period }
+import /credits { Prepayment, is_refund }
+import /line { Line, covering, once_if }
+import /rules
+import /subscription { Terms }
+import /usage { units_billed }
+import ./metering { cents_billed }
+
+// Each kind of line comes from just one of an invoice's four groups.
+pub proof fn kinds_keep_apart(credits: [Line], fees: [Line], metered: [Line], renewal: [Line]) {
+  require every line in credits { line.kind == :credit }
+  require every line in fees { line.kind == :fee or line.kind == :paused }
+  require every line in metered { line.is_metered() }
+  require every line in renewal { line.kind == :renewal }
+
+  spec all = credits + fees + metered + renewal
+
+  claim every day: Int {
+    covering(all, :credit, day) == covering(credits, :credit, day)
+  }
+
+  claim every day: Int { covering(all, :fee, day) == covering(fees, :fee, day) }
+  claim every meter: Text { units_billed(all, meter) == units_billed(metered, meter) }
+  claim every period: Period { cents_billed(all, period) == cents_billed(metered, period) }
+  claim all.count(line => line.kind == :renewal) == renewal.size
+}
+
+// If the month was prepaid, its changed days are credited. Each other day of service gets a fee.
+pub proof fn days_are_settled(
+  earlier: [Line],
+  lines: [Line],
+  opening: Terms,
+  is_prepaid: Bool,
+  month: Period,
+  days: [Terms],
+) {
+  require days.size == month.days()
+  require not (is_prepaid and opening.is_paused)
+  require every day in month.first..=month.last {
+    covering(earlier, :renewal, day) == once_if(is_prepaid)
+  }
+
+  require every line in earlier {
+    if line.period.last >= month.first { line.is_under(opening) }
+  }
+
+  require every day: Int {
+    covering(lines, :credit, day)
+      == once_if(month.has(day) and is_prepaid and days[day - month.first] != opening)
+  }
+
+  require every day in month.first..=month.last {
+    terms = days[day - month.first]
+    covering(lines, :fee, day)
+      == once_if(not terms.is_paused and not (is_prepaid and terms == opening))
+  }
+
+  require every line in lines {
+    if line.kind == :fee {
+      month.contains(line.period) and every day in line.period.first..=line.period.last {
+        line.is_under(days[day - month.first])
+      }
+    }
+  }
+
+  claim rules.each_day_is_billed_once(earlier, lines, month, days)
+  claim rules.each_day_is_billed_on_its_terms(earlier, lines, month, days)
+  claim rules.only_changed_days_are_credited(lines, opening, month, days)
+}
+
+pub proof fn refunds_are_covered(
+  earlier: [Line],
+  credits: [Line],
+  charges: [Line],
+  prepaid: Prepayment?,
+  month: Period,
+) {
+  require every line in credits { prepaid is some(payment) and is_refund(line, payment, month) }
+  require every line in charges { line.amount >= 0 }
+  require if prepaid is some(payment) {
+    any line in earlier { line.period == month and line.amount == payment.amount }
+  }
+
+  claim rules.credits_never_exceed_charges(earlier, credits + charges)
+}

@@ -1,0 +1,61 @@
+// Steps in the proofs about usage.
+
+import /calendar { Period }
+import /line { Line }
+import /plans { Plan }
+import /subscription { Terms }
+import /usage { Usage }
+import ./metering { cents_billed, cents_due, is_run }
+
+// Whether each run that starts before the day `end` is billed for what it costs.
+pub spec fn are_runs_billed(
+  lines: [Line],
+  end: Int,
+  month: Period,
+  days: [Terms],
+  usage: [Usage],
+  plans: [Plan],
+) -> Bool {
+  opaque
+
+  every period: Period {
+    if is_run(period, month, days) and period.first < end {
+      cents_billed(lines, period) == cents_due(period, month, days, usage, plans)
+    }
+  }
+}
+
+proof fn runs_never_overlap(a: Period, b: Period, month: Period, days: [Terms]) {
+  require is_run(a, month, days) and is_run(b, month, days)
+  claim a == b or a.last < b.first or b.last < a.first
+}
+
+pub proof fn one_more_run(
+  lines: [Line],
+  more: [Line],
+  run: Period,
+  month: Period,
+  days: [Terms],
+  usage: [Usage],
+  plans: [Plan],
+) {
+  require is_run(run, month, days)
+  require are_runs_billed(lines, run.first, month, days, usage, plans)
+  require every line in lines { line.period.last < run.first }
+  require every line in more { line.period == run }
+  require cents_billed(more, run) == cents_due(run, month, days, usage, plans)
+
+  claim are_runs_billed(lines + more, run.last + 1, month, days, usage, plans)
+
+  prove cents_billed(lines, run) == 0
+  prove every period: Period {
+    if is_run(period, month, days) and period.first <= run.last {
+      cents_billed(lines + more, period) == cents_due(period, month, days, usage, plans)
+    }
+  } by {
+    runs_never_overlap(period, run, month, days)
+    prove cents_billed(lines + more, period)
+      == cents_billed(lines, period) + cents_billed(more, period)
+    prove period == run or cents_billed(more, period) == 0
+  }
+}
