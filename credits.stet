@@ -5,6 +5,7 @@ import ./line { Line, covering, line_for_days, once_if }
 import ./money { Price, Rate, is_rounded_down }
 import ./problem { Problem }
 import ./spec/requests { leads_into }
+import ./spec/sizes { gross, max_cents }
 import ./stretches { cut, start_of }
 import ./subscription { Terms }
 
@@ -63,7 +64,7 @@ pub spec fn is_refund(line: Line, payment: Prepayment, month: Period) -> Bool {
 // several stretches, so that it's only rounded once.
 pub fn credit_lines(month: Period, days: [Terms], prepaid: Prepayment?) -> List<Line>
     fails Problem {
-  proved require days.size == month.days()
+  proved require days.size == month.days() <= 31
 
   claim succeeds and every day: Int {
     covering(result, :credit, day) == once_if(
@@ -74,11 +75,19 @@ pub fn credit_lines(month: Period, days: [Terms], prepaid: Prepayment?) -> List<
   claim succeeds
     and every line in result { prepaid is some(payment) and is_refund(line, payment, month) }
 
+  claim succeeds
+    and if prepaid is some(payment) and payment.amount.units > max_cents {
+      true
+    } else {
+      gross(result) <= 31 * max_cents
+    }
+
   payment = prepaid else return []
   rate = Rate { price: payment.amount, per: month.days() }
   var lines = List<Line>()
   stretches = cut(month, days.map(terms => terms == payment.terms))
   for at, stretch in stretches {
+    invariant payment.amount.units > max_cents or gross(lines) <= at * max_cents
     invariant every day: Int {
       covering(lines, :credit, day) == once_if(
         month.first <= day < start_of(stretches, at, month)

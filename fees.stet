@@ -7,6 +7,7 @@ import ./money { Rate }
 import ./plans { Plan, fee_in_cents, find_plan }
 import ./problem { Problem }
 import ./spec/requests { is_listed }
+import ./spec/sizes { fees_fit, gross, max_cents }
 import ./stretches { cut, start_of }
 import ./subscription { Terms }
 
@@ -19,6 +20,10 @@ pub spec fn is_prorated(line: Line, month: Period, plans: [Plan]) -> Bool {
 }
 
 fn daily_rate(terms: Terms, month: Period, plans: [Plan]) -> Rate fails Problem {
+  claim if is_listed(plans, terms.plan) and fees_fit(plans, terms.users) {
+    succeeds and result.price.units <= max_cents
+  }
+
   Rate { price: find_plan(plans, terms.plan).monthly_fee(terms.users), per: month.days() }
 }
 
@@ -29,10 +34,13 @@ spec fn is_owed(terms: Terms, prepaid: Prepayment?) -> Bool {
 // One line for each stretch of constant terms, unless it has already been paid for.
 pub fn fee_lines(month: Period, days: [Terms], prepaid: Prepayment?, plans: [Plan]) -> List<Line>
     fails Problem {
-  proved require days.size == month.days()
+  proved require days.size == month.days() <= 31
   proved require every terms in days { is_listed(plans, terms.plan) }
 
+  spec all_fit = every terms in days { fees_fit(plans, terms.users) }
+
   claim succeeds or fails :too_large
+  claim if all_fit { succeeds and gross(result) <= 31 * max_cents }
   claim if succeeds {
     every day: Int {
       covering(result, :fee, day)
@@ -55,6 +63,7 @@ pub fn fee_lines(month: Period, days: [Terms], prepaid: Prepayment?, plans: [Pla
   var lines = List<Line>()
   stretches = cut(month, days)
   for at, stretch in stretches {
+    invariant if all_fit { gross(lines) <= at * max_cents }
     invariant every day: Int {
       covering(lines, :fee, day) == once_if(
         month.first <= day < start_of(stretches, at, month)
@@ -78,6 +87,7 @@ pub fn renewal_lines(next_month: Period, terms: Terms, plans: [Plan]) -> List<Li
   proved require is_listed(plans, terms.plan)
 
   claim succeeds or fails :too_large
+  claim if fees_fit(plans, terms.users) { succeeds and gross(result) <= max_cents }
   claim if succeeds {
     result.size == if terms.is_paused { 0 } else { 1 }
   }

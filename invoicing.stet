@@ -12,6 +12,7 @@ import ./problem { Problem }
 import ./rules
 import ./spec/invoice_lemmas
 import ./spec/requests
+import ./spec/sizes
 import ./spec/timing
 import ./subscription { Change, Terms, follow_changes }
 import ./usage { Usage, usage_lines }
@@ -37,9 +38,9 @@ export fn explain(problem: Problem) -> Text { "{problem}" }
 export fn build(request: Request) -> Invoice fails Problem {
   spec earlier = request.earlier_lines()
 
-  // A bad request is always refused, and a good one only if it's too large.
+  // A bad request is always refused, and a good one only if an amount or a count is enormous.
   claim if request.month.period() returns month and requests.is_good(request, month) {
-    succeeds or fails :too_large
+    succeeds or fails :too_large and not sizes.fits(request, month)
   } else {
     fails
   }

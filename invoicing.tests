@@ -1,4 +1,4 @@
-import ./helpers { active, basic, brief, jan_days, on, paused, price_list }
+import ./helpers { active, basic, brief, jan_days, on, paused, price_list, used }
 
 const january = BillingMonth { year: 2027, month: 1, billing_day: 1 }
 
@@ -51,6 +51,29 @@ test "a customer who cancels isn't renewed" {
 test "a bad price list or an unknown plan is refused, even while paused" {
   expect build(Request { ..first_month([]), plans: [basic, basic] }) fails :repeated_plan("basic")
   expect build(Request { ..first_month([]), terms: paused("gold", 1) }) fails :unknown_plan("gold")
+}
+
+test "a customer with a billion users and trillions of calls is billed to the cent" {
+  request = Request {
+    ..first_month([on(11, :set_users(2_000_000_000))]),
+    terms: active("basic", 1_000_000_000),
+    usage: [used(5, 5_000_000_004_100, "calls")],
+  }
+
+  expect billed(request) == [
+    "fee 01-01..01-10 basic x1000000000 1000000010.00",
+    "fee 01-11..01-31 basic x2000000000 4200000021.00",
+    "included 01-01..01-31 basic 3100 calls 0.00",
+    "usage 01-01..01-31 basic 1000 calls 50.00",
+    "usage 01-01..01-31 basic 5000000000000 calls 100000000000.00",
+    "renewal 02-01..02-28 basic x2000000000 6200000031.00",
+  ]
+}
+
+test "the largest total that fits is billed" {
+  most = Money.units(Int.max_value())
+  plan = Plan { ..basic, base_fee: most, user_fee: 0 }
+  expect build(Request { ..first_month([on(1, :cancel)]), plans: [plan] }).total == most
 }
 
 test "a total that doesn't fit is refused" {

@@ -3,6 +3,7 @@
 import ./calendar { Period }
 import ./money { Money, Quantity, Rate, is_rounded_down }
 import ./problem { Problem }
+import ./spec/sizes { gross }
 import ./subscription { Terms }
 
 pub type Kind =
@@ -61,10 +62,16 @@ pub spec fn once_if(condition: Bool) -> Int {
 }
 
 pub fn total_of(lines: [Line]) -> Money fails Problem {
-  claim succeeds or fails :too_large
+  claim succeeds or fails :too_large and gross(lines) > Int.max_value()
   claim if succeeds { result.units == lines.sum(line => line.amount.units) }
 
   var total: Money = 0
-  for line in lines { total = total.checked_add(line.amount) else fail :too_large }
+  for done, line in lines {
+    invariant -gross(lines[..done]) <= total.units <= gross(lines[..done])
+
+    prove gross(lines[..done + 1]) <= gross(lines)
+    total = total.checked_add(line.amount) else fail :too_large
+  }
+
   total
 }

@@ -12,7 +12,7 @@ pub data Rate { price: Price, per: Int } where per >= 1
 // Rounds down to a cent, so that neither a charge nor a credit is more than its exact share.
 pub fn Rate.cost(self, quantity: Quantity) -> Price fails Problem {
   claim if succeeds { is_rounded_down(result.units, @price.units * quantity, @per) }
-  claim succeeds or fails :too_large
+  claim succeeds or fails :too_large and @price.units * quantity / @per > Int.max_value()
   claim if quantity <= @per { succeeds and result <= @price }
 
   @price.mul_div(quantity, @per, :floor) else fail :too_large

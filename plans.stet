@@ -16,6 +16,7 @@ pub data Plan { name: Text, base_fee: Price, user_fee: Price, meters: List<Meter
 
 pub fn Plan.monthly_fee(self, users: Quantity) -> Price fails Problem {
   claim if succeeds { result.units == @base_fee.units + @user_fee.units * users }
+  claim succeeds or fails :too_large and @base_fee.units + @user_fee.units * users > Int.max_value()
 
   for_users = Rate { price: @user_fee, per: 1 }.cost(users)
   @base_fee.checked_add(for_users) else fail :too_large

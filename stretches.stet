@@ -17,6 +17,8 @@ pub fn cut<T: Equal + Copy + Owned>(month: Period, values: [T]) -> List<Stretch<
     }
   }
 
+  claim result.size <= values.size
+
   // No stretch could be longer.
   claim every stretch in result {
     (stretch.period.first == month.first

@@ -5,6 +5,7 @@ import ./money { Quantity }
 import ./plans { Plan, fee_in_cents, find_plan }
 import ./problem { Problem }
 import ./spec/requests { are_good_changes, is_listed }
+import ./spec/sizes { all_fees_fit, fees_fit }
 import ./spec/timing { full_fee }
 
 // What a day is billed under. A paused customer keeps their plan and users, and pays no fee.
@@ -45,6 +46,8 @@ fn Subscription.apply(edit self, action: Action, plans: [Plan]) fails Problem {
   } else {
     succeeds or fails :too_large
   }
+
+  claim if fails :too_large { not fees_fit(plans, was.users) }
 
   // An upgrade takes effect at once. A downgrade only changes the renewal.
   claim if succeeds and action is :switch_plan(plan) {
@@ -92,7 +95,19 @@ pub fn follow_changes(opening: Terms, changes: [Change], month: Period, plans: [
     fails Problem {
   proved require is_listed(plans, opening.plan)
 
-  claim if are_good_changes(changes, month, plans) { succeeds or fails :too_large } else { fails }
+  spec all_fit = all_fees_fit(opening, changes, plans)
+
+  claim if are_good_changes(changes, month, plans) {
+    succeeds or fails :too_large and not all_fit
+  } else {
+    fails
+  }
+
+  claim if succeeds and all_fit {
+    fees_fit(plans, result.renewal.users)
+      and every terms in result.days { fees_fit(plans, terms.users) }
+  }
+
   claim if succeeds {
     is_listed(plans, result.renewal.plan)
       and every terms in result.days { is_listed(plans, terms.plan) }
@@ -126,6 +141,10 @@ pub fn follow_changes(opening: Terms, changes: [Change], month: Period, plans: [
 
     invariant is_listed(plans, subscription.current.plan)
       and is_listed(plans, subscription.renewal.plan)
+    invariant if all_fit {
+      fees_fit(plans, subscription.current.users) and fees_fit(plans, subscription.renewal.users)
+    }
+
     invariant days.size == day - month.first
     invariant every at, terms in days {
       terms == timing.terms_on(opening, changes, month.first, month.first + at, plans)
@@ -142,6 +161,10 @@ pub fn follow_changes(opening: Terms, changes: [Change], month: Period, plans: [
 
       invariant is_listed(plans, subscription.current.plan)
         and is_listed(plans, subscription.renewal.plan)
+      invariant if all_fit {
+        fees_fit(plans, subscription.current.users) and fees_fit(plans, subscription.renewal.users)
+      }
+
       invariant subscription.current == timing.after_day(dawn.current, changes[..done], day, plans)
       invariant subscription.renewal == timing.renewal_after_day(dawn.renewal, changes[..done], day)
 

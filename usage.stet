@@ -8,6 +8,7 @@ import ./problem { Problem }
 import ./spec/metering { cents_billed, cents_due, is_run, run_of }
 import ./spec/metering_lemmas
 import ./spec/requests { has_price, is_good_plan, is_good_usage, is_listed, start_at_0_and_rise }
+import ./spec/sizes { gross, max_cents, units_fit, usage_fits }
 import ./stretches { cut, start_of }
 import ./subscription { Terms }
 
@@ -58,7 +59,12 @@ spec fn has_prices(usage: [Usage], period: Period, plan: Plan) -> Bool {
 fn tally_usage(usage: [Usage], period: Period, plan: Plan) -> List<Tally> fails Problem {
   proved require is_good_plan(plan)
 
-  claim if has_prices(usage, period, plan) { succeeds or fails :too_large } else { fails }
+  claim if has_prices(usage, period, plan) {
+    succeeds or fails :too_large and not units_fit(usage)
+  } else {
+    fails
+  }
+
   claim if succeeds {
     result.size == plan.meters.size and every at, tally in result {
       tally.meter == plan.meters[at]
@@ -75,6 +81,7 @@ fn tally_usage(usage: [Usage], period: Period, plan: Plan) -> List<Tally> fails 
   var tallies = plan.meters.map(meter => Tally { meter, used: 0 })
   for done, record in usage {
     invariant has_prices(usage[..done], period, plan)
+    invariant every tally in tallies { tally.used <= usage[..done].sum(it => it.quantity) }
     invariant tallies.size == plan.meters.size
     invariant every at, tally in tallies {
       tally.meter == plan.meters[at]
@@ -89,6 +96,7 @@ fn tally_usage(usage: [Usage], period: Period, plan: Plan) -> List<Tally> fails 
     if not period.has(record.day) or record.quantity == 0 { continue }
     at = tallies.find_where(tally => tally.meter.name == record.meter)
       else fail :unknown_meter(plan.name, record.meter)
+    prove usage[..done + 1].sum(it => it.quantity) <= usage.sum(it => it.quantity)
     tallies[at].used = tallies[at].used.checked_add(record.quantity) else fail :too_large
   }
 
@@ -106,7 +114,8 @@ fn meter_lines(tally: Tally, allowed: Quantity, period: Period, plan: Str) -> Li
     fails Problem {
   proved require start_at_0_and_rise(tally.meter.tiers)
 
-  claim succeeds or fails :too_large
+  claim succeeds
+    or fails :too_large and metering.meter_cents(tally.meter, tally.used - allowed) > max_cents
   claim if succeeds { units_charged(result) == max(tally.used - allowed, 0) }
   claim if succeeds {
     every meter: Text {
@@ -170,6 +179,7 @@ fn meter_lines(tally: Tally, allowed: Quantity, period: Period, plan: Str) -> Li
 
     units = units_from_tier(tiers, at, excess) - units_from_tier(tiers, at + 1, excess)
     prove units == metering.units_in_tier(tiers, at, tally.used - allowed)
+    proof metering_lemmas.no_tier_costs_more_than_its_meter(tally.meter, at, tally.used - allowed)
     if units == 0 { continue }
     lines.push(Line {
       ..included,
@@ -190,8 +200,14 @@ fn run_lines(period: Period, plan: Plan, month: Period, days: [Terms], usage: [U
   proved require is_good_plan(plan)
 
   spec run = run_of(period, month, days, usage)
+  spec fits = units_fit(usage) and run.cents(plan.meters) <= max_cents
 
-  claim if has_prices(usage, period, plan) { succeeds or fails :too_large } else { fails }
+  claim if has_prices(usage, period, plan) {
+    succeeds or fails :too_large and not fits
+  } else {
+    fails
+  }
+
   claim if succeeds {
     every line in result {
       line.is_metered()
@@ -204,6 +220,7 @@ fn run_lines(period: Period, plan: Plan, month: Period, days: [Terms], usage: [U
   }
 
   claim if succeeds { cents_billed(result, period) == run.cents(plan.meters) }
+  claim if succeeds { gross(result) == cents_billed(result, period) }
   claim if succeeds {
     every meter: Text {
       units_billed(result, meter) == units_used(usage, meter, period.first, period.last + 1)
@@ -233,6 +250,7 @@ fn run_lines(period: Period, plan: Plan, month: Period, days: [Terms], usage: [U
     allowed = allowance(tally.meter.included, active_days, month)
     prove active_days == run.active_days
     prove allowed == run.allowed(plan.meters[done]) and tally.used == run.used(plan.meters[done])
+    proof metering_lemmas.no_meter_costs_more_than_its_run(run, plan.meters, done)
     lines.append(meter_lines(tally, allowed, period, plan.name))
   }
 
@@ -243,11 +261,19 @@ fn run_lines(period: Period, plan: Plan, month: Period, days: [Terms], usage: [U
 // of a month's allowance early would be charged for it just because they then added a user.
 pub fn usage_lines(month: Period, days: [Terms], usage: [Usage], plans: [Plan]) -> List<Line>
     fails Problem {
-  proved require days.size == month.days()
+  proved require days.size == month.days() <= 31
   proved require every plan in plans { is_good_plan(plan) }
   proved require every terms in days { is_listed(plans, terms.plan) }
 
-  claim if is_good_usage(usage, month, days, plans) { succeeds or fails :too_large } else { fails }
+  spec fits = usage_fits(usage, month, days, plans)
+
+  claim if is_good_usage(usage, month, days, plans) {
+    succeeds or fails :too_large and not fits
+  } else {
+    fails
+  }
+
+  claim if succeeds and fits { gross(result) <= 31 * max_cents }
   claim if succeeds {
     every line in result {
       line.is_metered()
@@ -280,6 +306,7 @@ pub fn usage_lines(month: Period, days: [Terms], usage: [Usage], plans: [Plan]) 
   var lines = List<Line>()
   stretches = cut(month, days.map(terms => terms.plan))
   for at, stretch in stretches {
+    invariant if fits { gross(lines) <= at * max_cents }
     invariant every record in usage {
       if record.day < start_of(stretches, at, month) {
         has_price(record, metering.meters_of(plans, metering.plan_on(record.day, month, days)))
@@ -307,6 +334,10 @@ pub fn usage_lines(month: Period, days: [Terms], usage: [Usage], plans: [Plan]) 
 
     prove is_run(stretch.period, month, days)
       and metering.plan_on(stretch.period.first, month, days) == stretch.value
+    prove if fits {
+      units_fit(usage) and cents_due(stretch.period, month, days, usage, plans) <= max_cents
+    }
+
     more = run_lines(stretch.period, find_plan(plans, stretch.value), month, days, usage)
     proof metering_lemmas.one_more_run(lines, more, stretch.period, month, days, usage, plans)
     lines.append(more)

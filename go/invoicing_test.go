@@ -67,6 +67,47 @@ func TestEveryKindOfLine(t *testing.T) {
 	}
 }
 
+// The proofs stop at the C boundary, so this sends each number past 32 bits, both ways.
+func TestLargeNumbersAreAcceptedAndKept(t *testing.T) {
+	const n = 1 << 33
+	tiers := []Tier{{0, Rate{3 * n, n}}, {n, Rate{2, 1}}}
+	request := Request{
+		Plans: []Plan{{"seats", 0, 31, []Meter{{"bytes", n, tiers}}}, {"site", 31 * n, 0, nil}, {"dear", 0, n, nil}},
+		Month: BillingMonth{2026, time.December, 1},
+		Terms: Terms{Plan: "seats", Users: n},
+	}
+	request.Previous = mustBuild(t, request)
+	request.Month = request.Previous.NextMonth
+	request.Changes = []Change{
+		{Day: jan(31), Action: SetUsers, Users: 2 * n},
+		{Day: jan(31), Action: SwitchPlan, Plan: "site"},
+	}
+	request.Usage = []Usage{{jan(1), "bytes", 3 * n}}
+
+	month, lastDay := Period{jan(1), jan(31)}, Period{jan(31), jan(31)}
+	want := &Invoice{
+		Lines: []Line{
+			{KindCredit, lastDay, "seats", n, "", 1, Rate{31 * n, 31}, -n},
+			{KindFee, lastDay, "seats", 2 * n, "", 1, Rate{62 * n, 31}, 2 * n},
+			{KindIncluded, month, "seats", 0, "bytes", n, Rate{0, 1}, 0},
+			{KindUsage, month, "seats", 0, "bytes", n, Rate{3 * n, n}, 3 * n},
+			{KindUsage, month, "seats", 0, "bytes", n, Rate{2, 1}, 2 * n},
+			{KindRenewal, Period{date("2027-02-01"), date("2027-02-28")}, "site", 2 * n, "", 28, Rate{31 * n, 28}, 31 * n},
+		},
+		Total:     37 * n,
+		NextMonth: BillingMonth{2027, time.February, 1},
+		NextTerms: Terms{Plan: "site", Users: 2 * n},
+	}
+	if got := mustBuild(t, request); !reflect.DeepEqual(got, want) {
+		t.Errorf("got  %v\nwant %v", got, want)
+	}
+
+	dear := mustBuild(t, Request{Plans: request.Plans, Month: request.Month, Terms: Terms{Plan: "dear", Users: 1}})
+	if dear.Total != 2*n {
+		t.Errorf("a large fee for each user: got %v", dear)
+	}
+}
+
 func TestCancelledCustomerOwesNothingMore(t *testing.T) {
 	request := january(t)
 	request.Changes = []Change{{Day: jan(5), Action: Cancel}}

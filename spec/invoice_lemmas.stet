@@ -8,6 +8,7 @@ import /rules
 import /subscription { Terms }
 import /usage { units_billed }
 import ./metering { cents_billed }
+import ./sizes { gross }
 
 // Each kind of line comes from just one of an invoice's four groups.
 pub proof fn kinds_keep_apart(credits: [Line], fees: [Line], metered: [Line], renewal: [Line]) {
@@ -26,6 +27,7 @@ pub proof fn kinds_keep_apart(credits: [Line], fees: [Line], metered: [Line], re
   claim every meter: Text { units_billed(all, meter) == units_billed(metered, meter) }
   claim every period: Period { cents_billed(all, period) == cents_billed(metered, period) }
   claim all.count(line => line.kind == :renewal) == renewal.size
+  claim gross(all) == gross(credits) + gross(fees) + gross(metered) + gross(renewal)
 }
 
 // If the month was prepaid, its changed days are credited. Each other day of service gets a fee.

@@ -62,11 +62,15 @@ pub spec fn units_in_tier(tiers: [Tier], at: Int, excess: Int) -> Int {
 }
 
 pub spec fn tier_cents(tiers: [Tier], at: Int, excess: Int) -> Int {
+  claim result >= 0
+
   tier = tiers.get(at) else return 0
   tier.rate.price.units * units_in_tier(tiers, at, excess) / tier.rate.per
 }
 
 pub spec fn meter_cents(meter: Meter, excess: Int) -> Int {
+  claim result >= 0
+
   range_list(0, meter.tiers.size).sum(at => tier_cents(meter.tiers, at, excess))
 }
 

@@ -2,10 +2,10 @@
 
 import /calendar { Period }
 import /line { Line }
-import /plans { Plan }
+import /plans { Meter, Plan }
 import /subscription { Terms }
 import /usage { Usage }
-import ./metering { cents_billed, cents_due, is_run }
+import ./metering { Run, cents_billed, cents_due, is_run, meter_cents, tier_cents }
 
 // Whether each run that starts before the day `end` is billed for what it costs.
 pub spec fn are_runs_billed(
@@ -58,4 +58,14 @@ pub proof fn one_more_run(
       == cents_billed(lines, period) + cents_billed(more, period)
     prove period == run or cents_billed(more, period) == 0
   }
+}
+
+pub proof fn no_tier_costs_more_than_its_meter(meter: Meter, at: Int, excess: Int) {
+  require 0 <= at < meter.tiers.size
+  claim tier_cents(meter.tiers, at, excess) <= meter_cents(meter, excess)
+}
+
+pub proof fn no_meter_costs_more_than_its_run(run: Run, meters: [Meter], at: Int) {
+  require 0 <= at < meters.size
+  claim meter_cents(meters[at], run.used(meters[at]) - run.allowed(meters[at])) <= run.cents(meters)
 }

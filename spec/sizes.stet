@@ -1,0 +1,52 @@
+// Says which requests are small enough that they must not be refused as too large. The code has no
+// limit but 64 bits, so it accepts larger ones too, as long as each amount and the total fit.
+
+import /calendar { Period }
+import /invoicing { Request }
+import /line { Line }
+import /plans { Plan }
+import /subscription { Change, Terms }
+import /usage { Usage }
+import ./metering { cents_due, is_run }
+
+// A total has fewer than 100 amounts of this size in it, so it fits in 64 bits.
+pub const max_cents = 10_000_000_000_000_000
+
+pub spec fn fees_fit(plans: [Plan], users: Int) -> Bool {
+  opaque
+
+  every plan in plans {
+    plan.base_fee.units + plan.user_fee.units * users <= max_cents
+  }
+}
+
+pub spec fn all_fees_fit(opening: Terms, changes: [Change], plans: [Plan]) -> Bool {
+  fees_fit(plans, opening.users) and every change in changes {
+    if change.action is :set_users(users) { fees_fit(plans, users) }
+  }
+}
+
+pub spec fn units_fit(usage: [Usage]) -> Bool {
+  usage.sum(record => record.quantity) <= Int.max_value()
+}
+
+pub spec fn usage_fits(usage: [Usage], month: Period, days: [Terms], plans: [Plan]) -> Bool {
+  opaque
+
+  units_fit(usage) and every period: Period {
+    if is_run(period, month, days) { cents_due(period, month, days, usage, plans) <= max_cents }
+  }
+}
+
+pub spec fn fits(request: Request, month: Period) -> Bool {
+  all_fees_fit(request.terms, request.changes, request.plans)
+    and usage_fits(request.usage, month, request.daily_terms(month), request.plans)
+    and every line in request.earlier_lines() {
+      line.kind != :renewal or line.amount.units <= max_cents
+    }
+}
+
+// What the lines would come to if their credits were charges, which bounds each partial total.
+pub spec fn gross(lines: [Line]) -> Int {
+  lines.sum(line => max(line.amount.units, -line.amount.units))
+}
