@@ -74,6 +74,7 @@ export fn build(request: Request) -> Invoice fails Problem {
   }
 
   claim if succeeds { rules.credits_never_exceed_charges(earlier, result.lines) }
+  claim if succeeds { rules.credits_are_paid_in_full(earlier, result.lines) }
   claim if succeeds { rules.no_day_is_credited_twice(result.lines) }
   claim if succeeds {
     rules.only_changed_days_are_credited(

@@ -6,6 +6,7 @@
 import ./calendar { Period }
 import ./fees { is_prorated }
 import ./line { Kind, Line, covering, once_if }
+import ./money { is_rounded_down }
 import ./plans { Plan, fee_in_cents }
 import ./spec/metering { cents_billed, cents_due, is_priced, is_run }
 import ./spec/timing { full_fee }
@@ -72,6 +73,25 @@ pub spec fn credits_never_exceed_charges(earlier: [Line], lines: [Line]) -> Bool
         charge.period.contains(line.period)
           and -line.amount.units * charge.period.days() <= charge.amount.units * line.period.days()
       }
+  }
+}
+
+// Nor is a credit less than that share, by a cent or more.
+pub spec fn credits_are_paid_in_full(earlier: [Line], lines: [Line]) -> Bool {
+  opaque
+
+  every line in lines {
+    line.kind != :credit or any charge in earlier {
+      charge.kind == :renewal
+        and charge.period.contains(line.period)
+        and charge.plan == line.plan
+        and charge.users == line.users
+        and is_rounded_down(
+          -line.amount.units,
+          charge.amount.units * line.period.days(),
+          charge.period.days(),
+        )
+    }
   }
 }
 

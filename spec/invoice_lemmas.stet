@@ -81,10 +81,16 @@ pub proof fn refunds_are_covered(
   month: Period,
 ) {
   require every line in credits { prepaid is some(payment) and is_refund(line, payment, month) }
-  require every line in charges { line.amount >= 0 }
+  require every line in charges { line.kind != :credit and line.amount >= 0 }
   require if prepaid is some(payment) {
-    any line in earlier { line.period == month and line.amount == payment.amount }
+    any line in earlier {
+      line.kind == :renewal
+        and line.is_under(payment.terms)
+        and line.period == month
+        and line.amount == payment.amount
+    }
   }
 
   claim rules.credits_never_exceed_charges(earlier, credits + charges)
+  claim rules.credits_are_paid_in_full(earlier, credits + charges)
 }
