@@ -75,19 +75,16 @@ pub fn credit_lines(month: Period, days: [Terms], prepaid: Prepayment?) -> List<
   claim succeeds
     and every line in result { prepaid is some(payment) and is_refund(line, payment, month) }
 
-  claim succeeds
-    and if prepaid is some(payment) and payment.amount.units > max_cents {
-      true
-    } else {
-      gross(result) <= 31 * max_cents
-    }
+  spec is_enormous = prepaid is some(payment) and payment.amount.units > max_cents
+
+  claim succeeds and (is_enormous or gross(result) <= 31 * max_cents)
 
   payment = prepaid else return []
   rate = Rate { price: payment.amount, per: month.days() }
   var lines = List<Line>()
   stretches = cut(month, days.map(terms => terms == payment.terms))
   for at, stretch in stretches {
-    invariant payment.amount.units > max_cents or gross(lines) <= at * max_cents
+    invariant is_enormous or gross(lines) <= at * max_cents
     invariant every day: Int {
       covering(lines, :credit, day) == once_if(
         month.first <= day < start_of(stretches, at, month)

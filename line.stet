@@ -69,7 +69,6 @@ pub fn total_of(lines: [Line]) -> Money fails Problem {
   for done, line in lines {
     invariant -gross(lines[..done]) <= total.units <= gross(lines[..done])
 
-    prove gross(lines[..done + 1]) <= gross(lines)
     total = total.checked_add(line.amount) else fail :too_large
   }
 

@@ -67,7 +67,6 @@ fn repeated(names: [Text]) -> Text? {
 
   var seen = Set<Text>()
   for done, name in names {
-    invariant are_distinct(names[..done])
     invariant every other: Text { seen.has(other) == names[..done].has(other) }
 
     if seen.has(name) { return name }

@@ -37,7 +37,6 @@ proof fn billed_on_its_terms(request: Request, day: Int) {
   if build(request) returns invoice and request.month.period() returns month and month.has(day) {
     terms = timing.terms_on(request.terms, request.changes, month.first, day, request.plans)
     prove request.daily_terms(month)[day - month.first] == terms
-    prove if covering(invoice.lines, :fee, day) > 0 { has_line(invoice.lines, :fee, day, terms) }
     prove if covering(invoice.lines, :credit, day) == 0
         and covering(request.earlier_lines(), :renewal, day) > 0 {
       has_line(request.earlier_lines(), :renewal, day, terms)
@@ -186,7 +185,6 @@ pub proof fn the_allowance_is_free(request: Request, line: Line) {
     prove metering.is_priced(line, month, days, request.usage, request.plans)
     prove metering.active_days(line.period, month, days) == line.period.days()
     run = metering.run_of(line.period, month, days, request.usage)
-    prove run.prices(line, metering.meters_of(request.plans, line.plan))
     prove every meter in metering.meters_of(request.plans, line.plan) {
       if metering.is_priced_by(line, meter, run.used(meter), run.allowed(meter)) {
         (used - line.quantity) * month.days() >= meter.included * line.period.days()
@@ -223,8 +221,6 @@ pub proof fn one_plan_has_one_allowance(request: Request, line: Line) {
         request.plans,
       )
     }
-
-    prove metering.is_priced(line, month, days, request.usage, request.plans)
   }
 }
 

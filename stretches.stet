@@ -34,6 +34,7 @@ pub fn cut<T: Equal + Copy + Owned>(month: Period, values: [T]) -> List<Stretch<
       values[first - month.first - 1] != values[first - month.first]
     }
 
+    // The stretch that's still open has one value.
     invariant if at < values.size {
       every day in first..month.first + at { values[day - month.first] == values[at] }
     }

@@ -80,23 +80,14 @@ fn tally_usage(usage: [Usage], period: Period, plan: Plan) -> List<Tally> fails 
 
   var tallies = plan.meters.map(meter => Tally { meter, used: 0 })
   for done, record in usage {
-    invariant has_prices(usage[..done], period, plan)
-    invariant every tally in tallies { tally.used <= usage[..done].sum(it => it.quantity) }
-    invariant tallies.size == plan.meters.size
     invariant every at, tally in tallies {
       tally.meter == plan.meters[at]
         and tally.used == units_used(usage[..done], tally.meter.name, period.first, period.last + 1)
     }
 
-    invariant every meter: Text {
-      units_tallied(tallies, meter)
-        == units_used(usage[..done], meter, period.first, period.last + 1)
-    }
-
     if not period.has(record.day) or record.quantity == 0 { continue }
     at = tallies.find_where(tally => tally.meter.name == record.meter)
       else fail :unknown_meter(plan.name, record.meter)
-    prove usage[..done + 1].sum(it => it.quantity) <= usage.sum(it => it.quantity)
     tallies[at].used = tallies[at].used.checked_add(record.quantity) else fail :too_large
   }
 
@@ -233,24 +224,13 @@ fn run_lines(period: Period, plan: Plan, month: Period, days: [Terms], usage: [U
   tallies = tally_usage(usage, period, plan)
   var lines = List<Line>()
   for done, tally in tallies {
-    invariant every line in lines {
-      line.is_metered()
-        and line.adds_up()
-        and line.amount >= 0
-        and line.period == period
-        and line.plan == plan.name
-        and run.prices(line, plan.meters)
-    }
-
     invariant cents_billed(lines, period) == run.cents(plan.meters[..done])
     invariant every meter: Text {
       units_billed(lines, meter) == units_tallied(tallies[..done], meter)
     }
 
     allowed = allowance(tally.meter.included, active_days, month)
-    prove active_days == run.active_days
     prove allowed == run.allowed(plan.meters[done]) and tally.used == run.used(plan.meters[done])
-    proof metering_lemmas.no_meter_costs_more_than_its_run(run, plan.meters, done)
     lines.append(meter_lines(tally, allowed, period, plan.name))
   }
 

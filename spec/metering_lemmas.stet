@@ -5,7 +5,7 @@ import /line { Line }
 import /plans { Meter, Plan }
 import /subscription { Terms }
 import /usage { Usage }
-import ./metering { Run, cents_billed, cents_due, is_run, meter_cents, tier_cents }
+import ./metering { cents_billed, cents_due, is_run, meter_cents, tier_cents }
 
 // Whether each run that starts before the day `end` is billed for what it costs.
 pub spec fn are_runs_billed(
@@ -23,11 +23,6 @@ pub spec fn are_runs_billed(
       cents_billed(lines, period) == cents_due(period, month, days, usage, plans)
     }
   }
-}
-
-proof fn runs_never_overlap(a: Period, b: Period, month: Period, days: [Terms]) {
-  require is_run(a, month, days) and is_run(b, month, days)
-  claim a == b or a.last < b.first or b.last < a.first
 }
 
 pub proof fn one_more_run(
@@ -48,24 +43,9 @@ pub proof fn one_more_run(
   claim are_runs_billed(lines + more, run.last + 1, month, days, usage, plans)
 
   prove cents_billed(lines, run) == 0
-  prove every period: Period {
-    if is_run(period, month, days) and period.first <= run.last {
-      cents_billed(lines + more, period) == cents_due(period, month, days, usage, plans)
-    }
-  } by {
-    runs_never_overlap(period, run, month, days)
-    prove cents_billed(lines + more, period)
-      == cents_billed(lines, period) + cents_billed(more, period)
-    prove period == run or cents_billed(more, period) == 0
-  }
 }
 
 pub proof fn no_tier_costs_more_than_its_meter(meter: Meter, at: Int, excess: Int) {
   require 0 <= at < meter.tiers.size
   claim tier_cents(meter.tiers, at, excess) <= meter_cents(meter, excess)
-}
-
-pub proof fn no_meter_costs_more_than_its_run(run: Run, meters: [Meter], at: Int) {
-  require 0 <= at < meters.size
-  claim meter_cents(meters[at], run.used(meters[at]) - run.allowed(meters[at])) <= run.cents(meters)
 }

@@ -45,8 +45,7 @@ pub spec fn are_good_changes(changes: [Change], month: Period, plans: [Plan]) ->
   opaque
 
   every change in changes {
-    month.has(change.day)
-      and if change.action is :switch_plan(plan) { is_listed(plans, plan) } else { true }
+    month.has(change.day) and if change.action is :switch_plan(plan) { is_listed(plans, plan) }
   }
 }
 
