@@ -16,6 +16,9 @@ SPEC.md is a brief, so these were decided without the owner. Each one changes wh
    units beyond the allowance, and start again when the plan changes.
 6. **What about usage on a paused day?** It's billed under the paused plan, and not refused, since a
    customer may work in the morning and pause at noon. The day adds nothing to the allowance.
+7. **Does a change of terms bring in today's prices?** Assumed yes: the changed days are credited at
+   what was paid, and charged at the list price. So after a price cut, adding a user can get money
+   back. And a discounted renewal loses its discount from the day that the plan or the users change.
 
 ## Rules that must always hold
 1. Every day of service is billed under exactly one plan, and I pay no fee for a paused day.

@@ -52,32 +52,57 @@ whatever time zone you bill in. go/example_test.go is a whole example, and go/in
 each field.
 
 ## What's proved
-Of every invoice that the library returns:
-- Counting the previous invoice's renewal, each day of service is left with exactly one fee, which
-  is for that day's plan and users. A paused day is left with none.
-- The next month is charged once, at its list price, unless it starts paused. It begins the day
-  after this one ends.
-- A credit never exceeds its days' share of an earlier charge, and the invoice credits no day twice.
-- No fee for this month is at a lower monthly rate than the month started with.
-- A fee is its days' share of the list price, and usage is its units at the line's rate, both
-  rounded down to a cent. The total is the sum of the lines.
-- Each meter's lines add up to exactly the units that were recorded.
+The proofs cover the Stet code, and stop where Go calls it. They take the price list and the previous
+invoice as the caller gives them. The claims are on `build`, in invoicing.stet, and use the
+definitions in rules.stet and spec/. proved.stet and calendar.stet have further laws.
 
-Of the steps inside it:
-- An upgrade or an added user changes the current terms, and a downgrade or a removed user changes
-  only the renewal's.
-- A credit is its days' share of what was paid, rounded down. An allowance is its days' share,
-  rounded up, and only the units beyond it are charged for.
+**Which requests are accepted**
+- A request is refused if it breaks a rule of NOTES.md about the price list, the previous invoice, or
+  the dates and meters of its changes and usage. So is one that names a plan that isn't listed, or
+  whose month starts after October 9999.
+- Any other request is accepted, unless it's refused as too large. That can't happen while each
+  plan's monthly fee (for any number of users that the request names), the previous renewal, and the
+  cost of the usage in each run of days on a plan are at most 10^16 cents, and the sum of all the
+  units fits in 64 bits.
 - No request makes the Stet code panic, though it can run out of memory.
 
+**Fees and credits,** on every invoice
+- Counting the previous invoice's renewal, each day of service is left with exactly one fee, which
+  is for that day's plan and users. A paused day is left with none.
+- A day's terms are what the changes up to and including that day leave, taken by date and then as
+  listed. An upgrade, an added user, a pause and a resumption count from their own day, and never
+  earlier. A downgrade, a removed user and a cancellation change only the renewal, and a month with
+  nothing but those has no credit. Whether a plan is an upgrade goes by this request's price list.
+- The next month is charged once, at the list price of the plan and users that were last asked for,
+  unless it starts paused. It begins the day after this one ends, on the billing day, or on the last
+  day of a month that's too short.
+- A credit is its days' share of what the previous invoice charged for the renewal, rounded down, so
+  it never exceeds that share. Only days whose terms changed are credited, and none twice.
+- A fee is its days' share of the list price, rounded down to a cent. The total is the sum of the
+  lines.
+- No fee is at a lower monthly rate than **this request's price list** gives for the terms that the
+  month started with. It can be lower than the rate that was paid: someone who renewed at 100.00, and
+  adds a user after the price is cut to 16.00, is credited at 100.00 and charged at 16.00.
+
+**Usage,** on every invoice
+- Each meter's lines add up to exactly the units that were recorded.
+- Usage is priced by the plan of its day, over the whole run of days on that plan.
+- A run's allowance is the plan's, prorated by the days that weren't paused and rounded up. Those
+  units are free, and only the units beyond them are charged for.
+- Each usage line has just the units that fall in one tier, at that tier's rate, rounded down to a
+  cent. A run costs exactly what its tiers come to.
+
 ## What's only tested
-- That each change is applied on its own day and in order, and what pausing, resuming and cancelling
-  do to the terms. The proofs above take each day's terms from that step.
-- Which days count toward an allowance, and which plan and tier price each unit.
-- That good requests are accepted and bad ones refused.
-- The date on which a month starts, and how a period's days are counted.
-- All of the Go code, including calls from many goroutines and a million usage records.
+- Which reason a bad request is refused for, and its wording.
+- That a request beyond the sizes above is accepted, as long as its amounts fit in 64 bits.
+- The order of the lines, and that neighboring days share one fee line or one credit.
+- That paused days get a line, and the rate and quantity that a credit or a renewal shows.
+- That an invoice is accepted as the next month's `previous`.
+- All of the Go code, including calls from many goroutines, numbers beyond 32 bits and a million
+  usage records. test/hosts.sh runs those tests.
 
 Generated customers are also billed for four months in a row, and compared line by line with a slow
-model. test/hosts.sh runs the Go tests. Ranges, and amounts too large for 64 bits, are checked on
-each call. The library keeps no record, so only the caller can stop an invoice being collected twice.
+model. Their plans have different meters, prices change between months, and renewals get discounts.
+
+Ranges, and amounts too large for 64 bits, are checked on each call. The library keeps no record, so
+only the caller can stop an invoice being collected twice.

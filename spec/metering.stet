@@ -1,5 +1,5 @@
 // Says what usage costs: which plan prices it, how much is included, and which tier each unit is
-// in. It's written from NOTES.md, and shares no function with the code that it judges.
+// in. It's written from NOTES.md, and calls none of the code that it judges.
 
 import /calendar { Period }
 import /line { Line }

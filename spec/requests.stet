@@ -1,5 +1,5 @@
-// Says which requests are good. It's written from NOTES.md, and shares no function with the code
-// that it judges.
+// Says which requests are good. It's written from NOTES.md, and calls none of the code that it
+// judges.
 
 import /calendar { BillingMonth, Period }
 import /invoicing { Request }

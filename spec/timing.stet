@@ -1,5 +1,5 @@
 // Says which terms each day is on, given what the customer asked for and when. It's written from
-// NOTES.md, and shares no function with the code that it judges.
+// NOTES.md, and calls none of the code that it judges.
 
 import /calendar { Period }
 import /plans { Plan, fee_in_cents }
