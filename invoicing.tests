@@ -126,6 +126,26 @@ test "a month that started paused has nothing to credit" {
   ]
 }
 
+test "a day of service between two pauses is billed, and has its allowance" {
+  request = Request {
+    ..renewed(paused("basic", 2), [on(10, :resume), on(10, :pause)]),
+    usage: [used(10, 100, "calls")],
+  }
+
+  expect billed(request) == [
+    "paused 01-01..01-09 basic x2 0.00",
+    "fee 01-10..01-10 basic x2 1.20",
+    "paused 01-11..01-31 basic x2 0.00",
+    "included 01-01..01-31 basic 100 calls 0.00",
+  ]
+}
+
+test "resuming each morning and pausing each night earns no credit" {
+  var changes = List<Change>()
+  for date in 1..=31 { changes.extend([on(date, :resume), on(date, :pause)]) }
+  expect billed(renewed(active("flat", 50), changes)) == []
+}
+
 // Basic for two users, with the lines of December's invoice edited by the caller.
 fn with_previous(changes: [Change], change_lines: fn(List<Line>) -> List<Line>) -> Request {
   request = renewed(active("basic", 2), changes)
