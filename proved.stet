@@ -120,6 +120,17 @@ pub proof fn a_pause_is_free(request: Request, at: Size, day: Int) {
   }
 }
 
+// Whatever else I do on a day that I resume, I had service on it, so it's left with one fee.
+pub proof fn a_resumption_is_never_free(request: Request, at: Size) {
+  require at < request.changes.size and request.changes[at].action == :resume
+
+  claim if build(request) returns invoice and request.month.period() succeeds {
+    fees_left(request.earlier_lines(), invoice.lines, request.changes[at].day) == 1
+  }
+
+  billed_on_its_terms(request, request.changes[at].day)
+}
+
 // If I only ask for cheaper plans, for fewer users or to cancel, every day is billed as the month
 // started, and nothing is credited.
 pub proof fn a_downgrade_earns_no_credit(request: Request, day: Int) {
