@@ -34,6 +34,8 @@ SPEC.md is a brief, so these were decided without the owner. Each one changes wh
   at 0 and rise, even in a plan that this customer doesn't have.
 - A change that takes effect at once covers its whole day. Changes apply by date, and within a day
   in the order given. The latest choice of plan, or of users, is the one that renews.
+- A day on which the customer resumes is a day of service. If they then pause on that same day, the
+  pause starts the day after.
 - A downgrade on a month's first day still waits a whole month, as that month has already renewed.
 - A downgrade waits even while the customer is paused, so if they resume before the renewal, it's on
   the old plan.

@@ -68,11 +68,13 @@ definitions in rules.stet and spec/. proved.stet and calendar.stet have further 
 
 **Fees and credits,** on every invoice
 - Counting the previous invoice's renewal, each day of service is left with exactly one fee, which
-  is for that day's plan and users. A paused day is left with none.
+  is for that day's plan and users. A paused day is left with none. A day counts as paused if it
+  ends paused and the customer didn't resume on it, so a day with a resumption is never free.
 - A day's terms are what the changes up to and including that day leave, taken by date and then as
   listed. An upgrade, an added user, a pause and a resumption count from their own day, and never
-  earlier. A downgrade, a removed user and a cancellation change only the renewal, and a month with
-  nothing but those has no credit. Whether a plan is an upgrade goes by this request's price list.
+  earlier, except that a pause after that day's resumption counts from the next day. A downgrade, a
+  removed user and a cancellation change only the renewal, and a month with nothing but those has no
+  credit. Whether a plan is an upgrade goes by this request's price list.
 - The next month is charged once, at the list price of the plan and users that were last asked for,
   unless it starts paused. It begins the day after this one ends, on the billing day, or on the last
   day of a month that's too short.

@@ -30,12 +30,12 @@ proof fn billed_on_its_terms(request: Request, day: Int) {
   claim if build(request) returns invoice
       and request.month.period() returns month
       and month.has(day) {
-    terms = timing.terms_on(request.terms, request.changes, month.first, day, request.plans)
+    terms = timing.billed_terms(request.terms, request.changes, month.first, day, request.plans)
     terms.is_paused or is_billed_as(request, invoice, day, terms)
   }
 
   if build(request) returns invoice and request.month.period() returns month and month.has(day) {
-    terms = timing.terms_on(request.terms, request.changes, month.first, day, request.plans)
+    terms = timing.billed_terms(request.terms, request.changes, month.first, day, request.plans)
     prove request.daily_terms(month)[day - month.first] == terms
     prove if covering(invoice.lines, :credit, day) == 0
         and covering(request.earlier_lines(), :renewal, day) > 0 {
@@ -55,6 +55,16 @@ pub proof fn an_upgrade_is_never_late(request: Request, at: Size, plan: Text, wa
     >= fee_in_cents(request.plans, was.plan, was.users)
 
   spec day = request.changes[at].day
+
+  // I didn't end the day before by pausing.
+  require every paused_at, change in request.changes {
+    if change.day == day - 1 and change.action == :pause {
+      any resumed_at, later in request.changes {
+        resumed_at > paused_at and later.day == day - 1 and later.action == :resume
+      }
+    }
+  }
+
   claim if build(request) returns invoice and request.month.period() returns month {
     was_before = if day == month.first {
       was == request.terms and not was.is_paused
@@ -66,6 +76,8 @@ pub proof fn an_upgrade_is_never_late(request: Request, at: Size, plan: Text, wa
   }
 
   if request.month.period() returns month {
+    eve = timing.terms_on(request.terms, request.changes, month.first, day - 2, request.plans)
+    timing_lemmas.day_ends_resumed(eve, request.changes, day - 1, request.plans)
     before = timing.terms_on(request.terms, request.changes, month.first, day - 1, request.plans)
     timing_lemmas.only_change(before, request.changes, at, request.plans)
     billed_on_its_terms(request, day)

@@ -14,7 +14,8 @@ pub data Terms { plan: Text, users: Quantity, is_paused: Bool = false }
 // `cancel` is a pause that waits for the renewal, and `resume` undoes either.
 pub type Action = switch_plan(Text) | set_users(Quantity) | pause | resume | cancel
 
-// Something that the customer asked for. If it takes effect at once, that's for the whole day.
+// Something that the customer asked for. If it takes effect at once, that's for the whole day,
+// except that a pause can't undo its own day's resumption.
 pub data Change { day: Day, action: Action }
 
 // The terms of each day of a month, and those that the next month starts with.
@@ -147,7 +148,7 @@ pub fn follow_changes(opening: Terms, changes: [Change], month: Period, plans: [
 
     invariant days.size == day - month.first
     invariant every at, terms in days {
-      terms == timing.terms_on(opening, changes, month.first, month.first + at, plans)
+      terms == timing.billed_terms(opening, changes, month.first, month.first + at, plans)
     }
 
     invariant subscription.current == timing.terms_on(opening, changes, month.first, day - 1, plans)
@@ -171,7 +172,9 @@ pub fn follow_changes(opening: Terms, changes: [Change], month: Period, plans: [
       if change.day == day { subscription.apply(change.action, plans) }
     }
 
-    days.push(subscription.current)
+    // Whoever resumed has had service today, so if they paused again, that starts tomorrow.
+    is_paused = subscription.current.is_paused and not changes.has(Change { day, action: :resume })
+    days.push(Terms { ..subscription.current, is_paused })
   }
 
   Timeline { days, renewal: subscription.renewal }

@@ -66,8 +66,16 @@ test "a cancellation waits for the renewal, and only resuming withdraws it" {
 
 test "changes apply by date, and within a day as they're listed" {
   expect not follow(active("team", 2), [on(9, :resume), on(3, :pause)]).renewal.is_paused
-  expect follow(active("team", 2), [on(3, :resume), on(3, :pause)]).days[2].is_paused
+  expect follow(active("team", 2), [on(3, :resume), on(3, :pause)]).days[3].is_paused
   expect not follow(active("team", 2), [on(3, :pause), on(3, :resume)]).days[2].is_paused
+}
+
+test "a pause on the day of a resumption starts the next day, even if that's in the next month" {
+  date = each(1, 10, 31)
+  timeline = follow(paused("team", 2), [on(date, :resume), on(date, :pause)])
+  expect timeline.days
+    == days(date - 1, paused("team", 2)) + [active("team", 2)] + days(31 - date, paused("team", 2))
+  expect timeline.renewal == paused("team", 2)
 }
 
 test "a change that can't be applied is refused" {

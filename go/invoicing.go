@@ -55,8 +55,8 @@ type Action string
 const (
 	SwitchPlan Action = "switch_plan" // At once, unless the plan is cheaper, and then at the renewal.
 	SetUsers   Action = "set_users"   // More users at once, and fewer at the renewal.
-	Pause      Action = "pause"       // At once, and until a Resume.
-	Resume     Action = "resume"      // At once. It also withdraws a Cancel.
+	Pause      Action = "pause"       // At once, or the next day if it follows that day's Resume.
+	Resume     Action = "resume"      // At once. It ends a Pause, and withdraws a Cancel.
 	Cancel     Action = "cancel"      // A pause that starts at the renewal.
 )
 

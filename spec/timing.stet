@@ -48,7 +48,7 @@ pub spec fn renewal_after_day(terms: Terms, changes: [Change], day: Int) -> Term
   if last.day == day { at_renewal(so_far, last.action) } else { so_far }
 }
 
-// A day is on the terms that its own changes leave. The month started on the day `first`.
+// The terms that a day ends on, after its own changes. The month started on the day `first`.
 pub spec fn terms_on(
   opening: Terms,
   changes: [Change],
@@ -60,6 +60,19 @@ pub spec fn terms_on(
 
   if day < first { return opening }
   after_day(terms_on(opening, changes, first, day - 1, plans), changes, day, plans)
+}
+
+// A day is billed on the terms that it ends on, but it isn't paused if the customer resumed on it.
+pub spec fn billed_terms(
+  opening: Terms,
+  changes: [Change],
+  first: Int,
+  day: Int,
+  plans: [Plan],
+) -> Terms {
+  terms = terms_on(opening, changes, first, day, plans)
+  has_resumed = any change in changes { change.day == day and change.action == :resume }
+  if has_resumed { Terms { ..terms, is_paused: false } } else { terms }
 }
 
 // The terms that would renew if there were no changes after `day`.
@@ -78,5 +91,5 @@ pub spec fn daily_terms(
   plans: [Plan],
 ) -> [Terms] {
   range_list(month.first, month.last + 1)
-    .map(day => terms_on(opening, changes, month.first, day, plans))
+    .map(day => billed_terms(opening, changes, month.first, day, plans))
 }

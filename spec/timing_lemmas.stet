@@ -91,6 +91,24 @@ proof fn day_ends_paused(terms: Terms, changes: [Change], day: Int, plans: [Plan
   }
 }
 
+pub proof fn day_ends_resumed(terms: Terms, changes: [Change], day: Int, plans: [Plan]) {
+  require every paused_at, change in changes {
+    if change.day == day and change.action == :pause {
+      any resumed_at, later in changes {
+        resumed_at > paused_at and later.day == day and later.action == :resume
+      }
+    }
+  }
+
+  claim if any change in changes { change.day == day and change.action == :resume } {
+    not after_day(terms, changes, day, plans).is_paused
+  }
+
+  if changes.last() is some(last) and (last.day != day or last.action != :resume) {
+    day_ends_resumed(terms, changes[..changes.size - 1], day, plans)
+  }
+}
+
 pub proof fn pause_lasts(
   opening: Terms,
   changes: [Change],
