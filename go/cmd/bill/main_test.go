@@ -58,3 +58,11 @@ func TestBadRequestsPrintNothing(t *testing.T) {
 		}
 	}
 }
+
+func TestASecondUsageListDoesNotReplaceTheFirst(t *testing.T) {
+	request := strings.Replace(january, `"previous":`, `"usage": [], "previous":`, 1)
+	want := `reading the request: "usage" is given twice`
+	if got, err := run(request, false); got != "" || err == nil || err.Error() != want {
+		t.Errorf("got %v; want %s\n%s", err, want, got)
+	}
+}
