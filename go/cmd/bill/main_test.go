@@ -3,6 +3,7 @@ package main
 import (
 	_ "embed"
 	"fmt"
+	"regexp"
 	"strings"
 	"testing"
 )
@@ -64,5 +65,20 @@ func TestASecondUsageListDoesNotReplaceTheFirst(t *testing.T) {
 	want := `reading the request: "usage" is given twice`
 	if got, err := run(request, false); got != "" || err == nil || err.Error() != want {
 		t.Errorf("got %v; want %s\n%s", err, want, got)
+	}
+}
+
+// The decoder ignores the case of a key, and takes a long s for an s.
+func TestNoKeyMayBeRepeatedInAnySpelling(t *testing.T) {
+	for _, at := range regexp.MustCompile(`"(\w+)":`).FindAllStringSubmatchIndex(january, -1) {
+		key := january[at[2]:at[3]]
+		escaped := fmt.Sprintf(`\u%04x%s`, key[0], key[1:])
+		for _, spelling := range []string{key, strings.ToUpper(key), strings.ReplaceAll(key, "s", "ſ"), escaped} {
+			request := january[:at[0]] + `"` + spelling + `": null, ` + january[at[0]:]
+			want := fmt.Sprintf("reading the request: %q is given twice", key)
+			if got, err := run(request, false); got != "" || err == nil || err.Error() != want {
+				t.Errorf("%s at byte %d: got %v; want %s", spelling, at[0], err, want)
+			}
+		}
 	}
 }
