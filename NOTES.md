@@ -55,5 +55,6 @@ SPEC.md is a brief, so these were decided without the owner. Each one changes wh
 - Each tier prices only the units that fall in it. A part of a tier's `per` units costs its share.
 - A change or usage from outside the month is refused, and so is usage of a meter that its day's
   plan doesn't list, unless the quantity is 0. Nothing is dropped silently.
+- The `bill` command refuses a JSON key that's unknown or repeated. A number that's left out is 0.
 - Lines come in groups: credits, then fees and pauses, then usage, then the renewal. Each group is
   in order of date.

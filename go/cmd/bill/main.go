@@ -3,7 +3,6 @@ package main
 
 import (
 	"encoding/json"
-	"errors"
 	"flag"
 	"fmt"
 	"io"
@@ -27,14 +26,9 @@ func main() {
 }
 
 func bill(in io.Reader, out io.Writer, asJSON bool) error {
-	var request invoicing.Request
-	decoder := json.NewDecoder(in)
-	decoder.DisallowUnknownFields() // A misspelled "previous" would charge the month twice.
-	if err := decoder.Decode(&request); err != nil {
+	request, err := readRequest(in)
+	if err != nil {
 		return fmt.Errorf("reading the request: %w", err)
-	}
-	if _, err := decoder.Token(); err != io.EOF {
-		return errors.New("reading the request: there's more after it")
 	}
 
 	invoice, err := invoicing.Build(request)
