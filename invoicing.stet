@@ -30,7 +30,14 @@ pub data Request {
 pub data Invoice { lines: List<Line>, total: Money, next_month: BillingMonth, next_terms: Terms }
 
 // The days of a billing month, so that a caller knows which changes and usage to hand over.
-export fn period_of(month: BillingMonth) -> Period fails Problem { month.period() }
+export fn period_of(month: BillingMonth) -> Period fails Problem {
+  // If a day were left out, the caller would never hand over its usage.
+  claim if month.next() returns next {
+    succeeds and result.first == month.first_day() and result.last + 1 == next.first_day()
+  }
+
+  month.period()
+}
 
 // Says why a request was refused, in words for a log.
 export fn explain(problem: Problem) -> Text { "{problem}" }

@@ -171,6 +171,22 @@ pub proof fn a_downgrade_earns_no_credit(request: Request, day: Int) {
   }
 }
 
+// Once I cancel, I'm not charged for the next month, unless I resume.
+pub proof fn a_cancellation_stops_the_renewal(request: Request, at: Size) {
+  require at < request.changes.size and request.changes[at].action == :cancel
+  require every change in request.changes {
+    change.action != :resume or change.day < request.changes[at].day
+  }
+
+  claim if build(request) returns invoice and request.month.period() succeeds {
+    invoice.next_terms.is_paused and every line in invoice.lines { line.kind != :renewal }
+  }
+
+  if request.month.period() returns month {
+    timing_lemmas.cancellation_lasts(request.terms, request.changes, month.first, month.last, at)
+  }
+}
+
 spec fn never_pauses(request: Request) -> Bool {
   not request.terms.is_paused and every change in request.changes { change.action != :pause }
 }

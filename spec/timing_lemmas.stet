@@ -2,7 +2,7 @@
 
 import /plans { Plan }
 import /subscription { Change, Terms }
-import ./timing { after_day, at_once, terms_on }
+import ./timing { after_day, at_once, renewal_after_day, renewal_on, terms_on }
 
 proof fn no_change(terms: Terms, changes: [Change], day: Int, plans: [Plan]) {
   require every change in changes {
@@ -131,5 +131,27 @@ pub proof fn pause_lasts(
   if first <= changes[at].day <= day {
     pause_lasts(opening, changes, first, day - 1, plans, at)
     day_ends_paused(terms_on(opening, changes, first, day - 1, plans), changes, day, plans)
+  }
+}
+
+proof fn day_ends_cancelled(terms: Terms, changes: [Change], day: Int) {
+  require every change in changes { change.day != day or change.action != :resume }
+  claim if terms.is_paused
+      or any change in changes { change.day == day and change.action == :cancel } {
+    renewal_after_day(terms, changes, day).is_paused
+  }
+
+  if changes.size > 0 { day_ends_cancelled(terms, changes[..changes.size - 1], day) }
+}
+
+pub proof fn cancellation_lasts(opening: Terms, changes: [Change], first: Int, day: Int, at: Int) {
+  require 0 <= at < changes.size and changes[at].action == :cancel
+  require every change in changes { change.action != :resume or change.day < changes[at].day }
+  claim if first <= changes[at].day <= day { renewal_on(opening, changes, first, day).is_paused }
+  decreases day - first + 1
+
+  if first <= changes[at].day <= day {
+    cancellation_lasts(opening, changes, first, day - 1, at)
+    day_ends_cancelled(renewal_on(opening, changes, first, day - 1), changes, day)
   }
 }
