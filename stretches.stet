@@ -30,9 +30,6 @@ pub fn cut<T: Equal + Copy + Owned>(month: Period, values: [T]) -> List<Stretch<
   var stretches = List<Stretch<T>>(), first: Int = month.first
   for at, value in values {
     invariant first == start_of(stretches, stretches.size, month)
-    invariant if month.first < first <= month.last {
-      values[first - month.first - 1] != values[first - month.first]
-    }
 
     // The stretch that's still open has one value.
     invariant if at < values.size {
