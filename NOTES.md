@@ -8,17 +8,34 @@ SPEC.md is a brief, so these were decided without the owner. Each one changes wh
 2. **What is an upgrade?** Assumed: a plan whose monthly fee, for the users being billed, is at least
    the current one. A plan that costs the same starts at once. Removing users is a downgrade.
 3. **Is a pause a downgrade?** Assumed not: it starts at once, and the paused days are credited. A
-   customer who wants to stop at the renewal cancels instead.
+   customer who wants to stop at the renewal cancels instead. The day of the pause is free, however
+   late it came, so pausing every other night and resuming each time in the morning saves almost half
+   the fee. The alternative is to bill that day, which a caller can do by dating the pause a day later.
 4. **Does each stretch have an allowance of its own?** Assumed not: neighboring stretches on one plan
    share theirs, or adding a user could cause a charge for usage. A change of plan does split it, so
    someone who uses a whole month's allowance and then upgrades pays for part of it.
 5. **Are tiers prorated too?** Assumed not, as SPEC.md only names fees and allowances. They count the
-   units beyond the allowance, and start again when the plan changes.
+   units beyond the allowance, and start again when the plan changes. So if two plans cost the same
+   and have a free first tier, switching between them daily gets that tier every day. The alternative
+   is one count for each plan for the whole month.
 6. **What about usage on a paused day?** It's billed under the paused plan, and not refused, since a
    customer may work in the morning and pause at noon. The day adds nothing to the allowance.
+   An upgrade while paused costs no fee, and brings that plan's usage rates at once.
 7. **Does a change of terms bring in today's prices?** Assumed yes: the changed days are credited at
    what was paid, and charged at the list price. So after a price cut, adding a user can get money
-   back. And a discounted renewal loses its discount from the day that the plan or the users change.
+   back, and so can moving to a plan that used to be cheaper. And a discounted renewal loses its
+   discount from the day that the plan or the users change.
+8. **What if an upgrade drops a meter?** Assumed the new plan has that whole day. So if the customer
+   used the meter that morning, their whole request is refused, until the caller gives the new plan a
+   price for it. The alternative is to price those units by the old plan.
+9. **Does a downgrade wait if nothing was paid for the month?** Assumed yes. So a customer who left
+   with 100 users, and comes back with one on a smaller plan, pays for the old plan and 100 users
+   until the renewal. The alternative is to let a month that starts paused resume on any terms.
+10. **Does the end of a pause withdraw a cancellation?** Assumed yes, as one action does both. So
+    someone who cancels, pauses and then resumes is renewed. The alternative is an action for each.
+11. **Are a day's changes of plan and users judged together?** Assumed not. Moving from a flat plan
+    to one that's priced by the user, and adding many users, is an upgrade if the users are listed
+    first, and otherwise may wait for the renewal.
 
 ## Rules that must always hold
 1. Every day of service is billed under exactly one plan, and I pay no fee for a paused day.
@@ -45,8 +62,8 @@ SPEC.md is a brief, so these were decided without the owner. Each one changes wh
 - A day's fee is the month's fee divided by the real number of days in that billing month.
 - With no previous invoice nothing has been paid, so all of the month is charged afterward.
 - Only the days whose terms changed are credited, as a share of the previous invoice's renewal line.
-  So a new price waits for the renewal, unless the customer changes terms first. A caller that
-  discounts a renewal has to hand back the amount that it really charged.
+  So a new fee waits for the renewal, unless the customer changes terms first. A caller that
+  discounts a renewal has to put what it really charged in that line's amount. The total isn't read.
 - A request is refused unless its month and terms are the previous invoice's next ones, and that
   invoice has exactly one line for this month, its renewal, or none if the month starts paused.
 - A total can be negative. The caller refunds it or keeps it as a balance: it isn't carried forward.

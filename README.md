@@ -51,6 +51,10 @@ because nil says that nothing was charged in advance. Amounts are whole cents, a
 whatever time zone you bill in. go/example_test.go is a whole example, and go/invoicing.go describes
 each field.
 
+**When prices change, pass the new fees with the old meters for one invoice.** A request's fees price
+the next month's renewal, but its allowances and tiers price the month that has ended. New ones would
+be applied to usage that has already happened.
+
 ## What's proved
 The proofs cover the Stet code, and stop where Go calls it. They take the price list and the previous
 invoice as the caller gives them. The claims are on `build`, in invoicing.stet, and use the
@@ -69,7 +73,8 @@ definitions in rules.stet and spec/. proved.stet and calendar.stet have further 
 **Fees and credits,** on every invoice
 - Counting the previous invoice's renewal, each day of service is left with exactly one fee, which
   is for that day's plan and users. A paused day is left with none. A day counts as paused if it
-  ends paused and the customer didn't resume on it, so a day with a resumption is never free.
+  ends paused and the customer didn't resume on it. So the day of a resumption is never free, but
+  the day of a pause can be, even if the customer worked for most of it.
 - A day's terms are what the changes up to and including that day leave, taken by date and then as
   listed. An upgrade, an added user, a pause and a resumption count from their own day, and never
   earlier, except that a pause after that day's resumption counts from the next day. A downgrade, a
