@@ -55,6 +55,13 @@ each field.
 the next month's renewal, but its allowances and tiers price the month that has ended. New ones would
 be applied to usage that has already happened.
 
+## Writing a price list
+- **Give free units as an allowance, and not as a free tier.** Tiers aren't prorated, and start again
+  whenever the plan changes. So a customer who switches daily between two plans of one price would
+  get a free tier every day.
+- **List a meter in every plan that its users can move to.** A new plan has the whole of its first
+  day. If it has no price for a meter that was used that morning, the whole request is refused.
+
 ## What's proved
 The proofs cover the Stet code, and stop where Go calls it. They take the price list and the previous
 invoice as the caller gives them. The claims are on `build`, in invoicing.stet, and use the
