@@ -1,0 +1,43 @@
+// The owner's worked examples. Each is January 2027, billed on the 1st.
+
+import /calendar { BillingMonth }
+import /helpers { active, brief, on, paused }
+import /invoicing { Invoice, Request, build }
+import /money { Price, Rate }
+import /plans { Meter, Plan, Tier }
+import /subscription { Change, Terms }
+import /usage { Usage }
+
+fn per_1000(above: Size, price: Price) -> Tier { Tier { above, rate: Rate { price, per: 1000 } } }
+
+fn plan(name: Str, base_fee: Price, user_fee: Price, included: Size, tiers: [Tier]) -> Plan {
+  Plan { name, base_fee, user_fee, meters: [Meter { name: "calls", included, tiers }] }
+}
+
+const price_list: List<Plan> = [
+  plan("basic", 20.00, 5.00, 10_000, [per_1000(0, 2.00), per_1000(5000, 1.50)]),
+  plan("team", 60.00, 8.00, 100_000, [per_1000(0, 1.00)]),
+  plan("flat", 150.00, 0, 1_000_000, [per_1000(0, 0.50)]),
+]
+
+// December's invoice renewed these terms, or nothing if they're paused.
+fn january(terms: Terms, changes: [Change], usage: [Usage] = []) -> Invoice {
+  december = BillingMonth { year: 2026, month: 12, billing_day: 1 }
+  previous = build(Request { plans: price_list, month: december, terms })
+  build(Request { plans: price_list, month: previous.next_month, terms, changes, usage, previous })
+}
+
+test "pausing every other night earns no credit" {
+  var changes = List<Change>()
+  for date in 2..=30 by 2 { changes.extend([on(date, :pause), on(date + 1, :resume)]) }
+  invoice = january(active("team", 5), changes)
+  expect invoice.total == 100.00
+  expect invoice.lines.map(brief) == ["renewal 02-01..02-28 team x5 100.00"]
+}
+
+test "a pause on the last day stops the renewal, and earns no credit" {
+  invoice = january(active("team", 5), [on(31, :pause)])
+  expect invoice.total == 0.00
+  expect invoice.lines == []
+  expect invoice.next_terms == paused("team", 5)
+}
