@@ -5,7 +5,7 @@
 import ./invoicing { Invoice, Request, build }
 import ./line { Kind, Line, covering }
 import ./plans { fee_in_cents }
-import ./rules { fees_left }
+import ./rules { comes_before, fees_left }
 import ./spec/metering
 import ./spec/timing
 import ./spec/timing_lemmas
@@ -132,15 +132,37 @@ pub proof fn a_pause_is_free(request: Request, at: Size, day: Int) {
   }
 }
 
-// Whatever else I do on a day that I resume, I had service on it, so it's left with one fee.
-pub proof fn a_resumption_is_never_free(request: Request, at: Size) {
-  require at < request.changes.size and request.changes[at].action == :resume
+// If my month starts unpaused, each day is left with one fee, up to and including the day on which
+// I first pause. I had service on that day too.
+pub proof fn service_is_billed_until_a_pause(request: Request, day: Int) {
+  require not request.terms.is_paused
+  require every change in request.changes { change.action != :pause or change.day >= day }
 
-  claim if build(request) returns invoice and request.month.period() succeeds {
-    fees_left(request.earlier_lines(), invoice.lines, request.changes[at].day) == 1
+  claim if build(request) returns invoice
+      and request.month.period() returns month
+      and month.has(day) {
+    fees_left(request.earlier_lines(), invoice.lines, day) == 1
   }
 
-  billed_on_its_terms(request, request.changes[at].day)
+  billed_on_its_terms(request, day)
+}
+
+// So is each day from the one on which I resume, up to and including the one on which I next pause.
+// With the law above, that's every day that I spent even partly unpaused.
+pub proof fn a_resumption_is_never_free(request: Request, at: Size, day: Int) {
+  require at < request.changes.size and request.changes[at].action == :resume
+  require request.changes[at].day <= day
+  require every other, change in request.changes {
+    change.action != :pause or change.day >= day or comes_before(request.changes, other, at)
+  }
+
+  claim if build(request) returns invoice
+      and request.month.period() returns month
+      and month.has(day) {
+    fees_left(request.earlier_lines(), invoice.lines, day) == 1
+  }
+
+  billed_on_its_terms(request, day)
 }
 
 // If I only ask for cheaper plans, for fewer users or to cancel, every day is billed as the month

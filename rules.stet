@@ -10,8 +10,15 @@ import ./money { is_rounded_down }
 import ./plans { Plan, fee_in_cents }
 import ./spec/metering { cents_billed, cents_due, is_priced, is_run }
 import ./spec/timing { full_fee }
-import ./subscription { Terms }
+import ./subscription { Change, Terms }
 import ./usage { Usage, units_billed }
+
+// Whether one change was made before another, going by their dates and then by how they're listed.
+pub spec fn comes_before(changes: [Change], at: Int, other: Int) -> Bool {
+  changes.get(at) is some(first)
+    and changes.get(other) is some(second)
+    and (first.day < second.day or first.day == second.day and at < other)
+}
 
 // How many times a day has been charged for, less the times that it's been credited.
 pub spec fn fees_left(earlier: [Line], lines: [Line], day: Int) -> Int {

@@ -93,10 +93,10 @@ fn fee(plans: [Plan], name: Str, users: Int) -> Int {
   named(plans, name).base_fee.units + named(plans, name).user_fee.units * users
 }
 
-// Replays the month from its start. The renewal gets whatever was last asked for. A pause can't
-// take back a day on which the customer has already resumed.
+// Replays the month from its start. The renewal gets whatever was last asked for. A pause starts
+// the day after its date.
 fn terms_on(request: Request, day: Int, is_renewal: Bool) -> Terms {
-  var terms = copy request.terms, has_resumed = false
+  var terms = copy request.terms
   for change in request.changes
       .filter(change => change.day <= day)
       .sorted_by(change => change.day) {
@@ -107,11 +107,8 @@ fn terms_on(request: Request, day: Int, is_renewal: Bool) -> Terms {
         if is_renewal or not is_cheaper { terms.plan = plan }
       }
       :set_users(users) => if is_renewal or users > terms.users { terms.users = users }
-      :pause => if change.day < day or not has_resumed { terms.is_paused = true }
-      :resume => {
-        terms.is_paused = false
-        has_resumed = change.day == day
-      }
+      :pause => if change.day < day { terms.is_paused = true }
+      :resume => terms.is_paused = false
       :cancel => if is_renewal { terms.is_paused = true }
     }
   }
