@@ -3,10 +3,6 @@
 ## Open questions
 SPEC.md is a brief, so these were decided without the owner. Each one changes what customers pay.
 
-3. **Is a pause a downgrade?** Assumed not: it starts at once, and the paused days are credited. A
-   customer who wants to stop at the renewal cancels instead. The day of the pause is free, however
-   late it came, so pausing every other night and resuming each time in the morning saves almost half
-   the fee. The alternative is to bill that day, which a caller can do by dating the pause a day later.
 4. **Does each stretch have an allowance of its own?** Assumed not: neighboring stretches on one plan
    share theirs, or adding a user could cause a charge for usage. A change of plan does split it, so
    someone who uses a whole month's allowance and then upgrades pays for part of it.
@@ -17,7 +13,8 @@ SPEC.md is a brief, so these were decided without the owner. Each one changes wh
     someone who cancels, pauses and then resumes is renewed. The alternative is an action for each.
 
 ## Rules that must always hold
-1. Every day of service is billed under exactly one plan, and I pay no fee for a paused day.
+1. Every day that I spent even partly unpaused is left with exactly one fee, under exactly one plan,
+   and I pay no fee for a paused day.
 2. A credit never exceeds what I was charged for the days it covers, and no day is credited twice.
 3. My upgrade takes effect at once, and my downgrade waits for the next renewal.
 4. Each unit that I use is counted once, and I don't pay for what my allowance includes.
@@ -37,8 +34,10 @@ SPEC.md is a brief, so these were decided without the owner. Each one changes wh
 - A day's changes of plan and users are judged one at a time. So moving from a flat plan to one
   that's priced by the user, and adding many users, is an upgrade if the users are listed first, and
   otherwise may wait for the renewal.
-- A day on which the customer resumes is a day of service. If they then pause on that same day, the
-  pause starts the day after.
+- A pause starts the day after its date, and the paused days are credited. A day is paused only if
+  it starts paused and has no resumption, so the day of a pause keeps its fee and its allowance.
+- A pause on a month's last day stops the renewal, and earns no credit. Pausing while paused changes
+  nothing. A resumption that's listed after a pause of the same day ends it before it starts.
 - A downgrade on a month's first day still waits a whole month, as that month has already renewed.
 - A downgrade waits even while the customer is paused, so if they resume before the renewal, it's on
   the old plan.

@@ -12,19 +12,19 @@ You need Stet, Go 1.24 or later, and a C compiler for cgo.
     cd go
     go run ./cmd/bill < cmd/bill/testdata/january.json
 
-That customer upgrades, adds users, pauses for five days and then asks for a downgrade:
+That customer upgrades, adds users, pauses for four days and then asks for a downgrade:
 
     2027-01-11 to 2027-01-31  credit    basic  2 users, 21/31 of 30.00          -20.32
     2027-01-11 to 2027-01-14  fee       team   2 users, 4/31 of 76.00             9.80
-    2027-01-15 to 2027-01-20  fee       team   5 users, 6/31 of 100.00           19.35
-    2027-01-21 to 2027-01-25  paused    team   5 days                             0.00
+    2027-01-15 to 2027-01-21  fee       team   5 users, 7/31 of 100.00           22.58
+    2027-01-22 to 2027-01-25  paused    team   4 days                             0.00
     2027-01-26 to 2027-01-31  fee       team   5 users, 6/31 of 100.00           19.35
     2027-01-01 to 2027-01-10  included  basic  3226 calls                         0.00
     2027-01-01 to 2027-01-10  usage     basic  5000 calls at 2.00 per 1000       10.00
     2027-01-01 to 2027-01-10  usage     basic  2274 calls at 1.50 per 1000        3.41
     2027-01-11 to 2027-01-31  included  team   42000 calls                        0.00
     2027-02-01 to 2027-02-28  renewal   basic  5 users, in advance               45.00
-    total                                                                        86.59
+    total                                                                        89.82
 
 With `-json`, it prints an invoice that next month's request can carry as its `previous`.
 
@@ -80,13 +80,11 @@ definitions in rules.stet and spec/. proved.stet and calendar.stet have further 
 **Fees and credits,** on every invoice
 - Counting the previous invoice's renewal, each day of service is left with exactly one fee, which
   is for that day's plan and users. A paused day is left with none. A day counts as paused if it
-  ends paused and the customer didn't resume on it. So the day of a resumption is never free, but
-  the day of a pause can be, even if the customer worked for most of it.
+  starts paused and has no resumption. So every day that was spent even partly unpaused has its fee.
 - A day's terms are what the changes up to and including that day leave, taken by date and then as
-  listed. An upgrade, an added user, a pause and a resumption count from their own day, and never
-  earlier, except that a pause after that day's resumption counts from the next day. A downgrade, a
-  removed user and a cancellation change only the renewal, and a month with nothing but those has no
-  credit. Whether a plan is an upgrade goes by this request's price list.
+  listed. An upgrade, an added user and a resumption count from their own day, and never earlier,
+  and a pause counts from the next day. A downgrade, a removed user and a cancellation change only
+  the renewal, and a month with nothing but those has no credit. Whether a plan is an upgrade goes by this request's price list.
 - The next month is charged once, at the list price of the plan and users that were last asked for,
   unless it starts paused. It begins the day after this one ends, on the billing day, or on the last
   day of a month that's too short. Asking for a month's period gives exactly its days.

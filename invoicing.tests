@@ -21,7 +21,7 @@ test "each stretch of constant terms has its own line" {
   changes = [
     on(6, :set_users(3)),
     on(11, :switch_plan("team")),
-    on(21, :pause),
+    on(20, :pause),
     on(26, :resume),
     on(28, :switch_plan("basic")),
   ]
@@ -37,7 +37,7 @@ test "each stretch of constant terms has its own line" {
 
 test "a day's fee depends on the length of its month, and is rounded down" {
   request = Request {
-    ..first_month([on(32 + 18, :pause)]),
+    ..first_month([on(31 + 18, :pause)]),
     month: BillingMonth { ..january, month: 2 },
   }
 
@@ -108,7 +108,7 @@ test "a downgrade earns no credit" {
 }
 
 test "only the paused days are credited" {
-  request = renewed(active("basic", 2), [on(6, :pause), on(8, :resume), on(30, :pause)])
+  request = renewed(active("basic", 2), [on(5, :pause), on(8, :resume), on(29, :pause)])
   expect billed(request) == [
     "credit 01-06..01-07 basic x2 -2.40",
     "credit 01-30..01-31 basic x2 -2.40",
@@ -154,14 +154,21 @@ fn with_previous(changes: [Change], change_lines: fn(List<Line>) -> List<Line>) 
 }
 
 test "a credit is a share of what was charged, and not of the list price" {
-  request = with_previous([on(2, :pause)], lines => [Line { ..lines[1], amount: 10.00 }])
+  request = with_previous([on(1, :pause)], lines => [Line { ..lines[1], amount: 10.00 }])
   expect build(request).total == -9.67
 }
 
-test "a whole month's pause returns every cent, however it's cut up" {
-  changes = [on(1, :pause), on(9, :set_users(3)), on(20, :switch_plan("team"))]
+test "a whole month's credit returns every cent, however it's cut up" {
+  changes = [
+    on(1, :set_users(3)),
+    on(1, :pause),
+    on(9, :set_users(4)),
+    on(20, :switch_plan("team")),
+  ]
   request = with_previous(changes, lines => [Line { ..lines[1], amount: 10.00 }])
-  expect build(request).total == -10.00
+  expect billed(request)[..2]
+    == ["credit 01-01..01-31 basic x2 -10.00", "fee 01-01..01-01 basic x3 1.30"]
+  expect build(request).total == -8.70
 }
 
 test "a new price doesn't reach days that are already paid for" {

@@ -110,13 +110,13 @@ pub proof fn no_fee_is_early(request: Request, line: Line) {
   }
 }
 
-// From the day that I pause until I resume, I'm left with no fee.
+// From the day after I pause until I resume, I'm left with no fee.
 pub proof fn a_pause_is_free(request: Request, at: Size, day: Int) {
   require at < request.changes.size and request.changes[at].action == :pause
 
   spec start = request.changes[at].day
 
-  require start <= day
+  require start < day
   require every change in request.changes {
     change.action != :resume or change.day < start or change.day > day
   }
@@ -128,7 +128,14 @@ pub proof fn a_pause_is_free(request: Request, at: Size, day: Int) {
   }
 
   if request.month.period() returns month {
-    timing_lemmas.pause_lasts(request.terms, request.changes, month.first, day, request.plans, at)
+    timing_lemmas.pause_lasts(
+      request.terms,
+      request.changes,
+      month.first,
+      day - 1,
+      request.plans,
+      at,
+    )
   }
 }
 
@@ -144,7 +151,16 @@ pub proof fn service_is_billed_until_a_pause(request: Request, day: Int) {
     fees_left(request.earlier_lines(), invoice.lines, day) == 1
   }
 
-  billed_on_its_terms(request, day)
+  if request.month.period() returns month {
+    timing_lemmas.terms_were_asked_for(
+      request.terms,
+      request.changes,
+      month.first,
+      day - 1,
+      request.plans,
+    )
+    billed_on_its_terms(request, day)
+  }
 }
 
 // So is each day from the one on which I resume, up to and including the one on which I next pause.
@@ -162,7 +178,17 @@ pub proof fn a_resumption_is_never_free(request: Request, at: Size, day: Int) {
     fees_left(request.earlier_lines(), invoice.lines, day) == 1
   }
 
-  billed_on_its_terms(request, day)
+  if request.month.period() returns month {
+    timing_lemmas.resumption_lasts(
+      request.terms,
+      request.changes,
+      month.first,
+      day - 1,
+      request.plans,
+      at,
+    )
+    billed_on_its_terms(request, day)
+  }
 }
 
 // If I only ask for cheaper plans, for fewer users or to cancel, every day is billed as the month
@@ -188,6 +214,7 @@ pub proof fn a_downgrade_earns_no_credit(request: Request, day: Int) {
   }
 
   if request.month.period() returns month {
+    timing_lemmas.nothing_changes(terms, request.changes, month.first, day - 1, request.plans)
     timing_lemmas.nothing_changes(terms, request.changes, month.first, day, request.plans)
     billed_on_its_terms(request, day)
   }
@@ -238,7 +265,7 @@ pub proof fn the_allowance_is_free(request: Request, line: Line) {
         request.terms,
         request.changes,
         month.first,
-        month.first + at,
+        month.first + at - 1,
         request.plans,
       )
     }

@@ -15,7 +15,7 @@ pub data Terms { plan: Text, users: Quantity, is_paused: Bool = false }
 pub type Action = switch_plan(Text) | set_users(Quantity) | pause | resume | cancel
 
 // Something that the customer asked for. If it takes effect at once, that's for the whole day,
-// except that a pause can't undo its own day's resumption.
+// except that the day of a pause is still a day of service.
 pub data Change { day: Day, action: Action }
 
 // The terms of each day of a month, and those that the next month starts with.
@@ -154,6 +154,9 @@ pub fn follow_changes(opening: Terms, changes: [Change], month: Period, plans: [
     invariant subscription.current == timing.terms_on(opening, changes, month.first, day - 1, plans)
     invariant subscription.renewal == timing.renewal_on(opening, changes, month.first, day - 1)
 
+    // Whoever starts the day unpaused, or resumes on it, has service. So a pause starts tomorrow.
+    is_paused = subscription.current.is_paused and not changes.has(Change { day, action: :resume })
+
     spec dawn = subscription
     for done, change in changes {
       invariant every applied in changes[..done] {
@@ -172,8 +175,6 @@ pub fn follow_changes(opening: Terms, changes: [Change], month: Period, plans: [
       if change.day == day { subscription.apply(change.action, plans) }
     }
 
-    // Whoever resumed has had service today, so if they paused again, that starts tomorrow.
-    is_paused = subscription.current.is_paused and not changes.has(Change { day, action: :resume })
     days.push(Terms { ..subscription.current, is_paused })
   }
 

@@ -44,12 +44,19 @@ test "a removed user is paid for until the renewal, so another can take their pl
   expect timeline.renewal == active("basic", 4)
 }
 
-test "a pause starts at once, and doesn't hurry a downgrade" {
+test "a pause starts the next day, and doesn't hurry a downgrade" {
   timeline =
     follow(active("team", 2), [on(11, :pause), on(12, :switch_plan("basic")), on(16, :resume)])
   expect timeline.days
-    == days(10, active("team", 2)) + days(5, paused("team", 2)) + days(16, active("team", 2))
+    == days(11, active("team", 2)) + days(4, paused("team", 2)) + days(16, active("team", 2))
   expect timeline.renewal == active("basic", 2)
+}
+
+test "pausing while paused changes nothing" {
+  expect follow(active("team", 2), [on(5, :pause), on(each(5, 6, 31), :pause)])
+    == follow(active("team", 2), [on(5, :pause)])
+  expect follow(paused("team", 2), [on(each(1, 10), :pause), on(10, :resume)])
+    == follow(paused("team", 2), [on(10, :resume)])
 }
 
 test "a pause lasts past the renewal" {
@@ -67,7 +74,7 @@ test "a cancellation waits for the renewal, and only resuming withdraws it" {
 test "changes apply by date, and within a day as they're listed" {
   expect not follow(active("team", 2), [on(9, :resume), on(3, :pause)]).renewal.is_paused
   expect follow(active("team", 2), [on(3, :resume), on(3, :pause)]).days[3].is_paused
-  expect not follow(active("team", 2), [on(3, :pause), on(3, :resume)]).days[2].is_paused
+  expect not follow(active("team", 2), [on(3, :pause), on(3, :resume)]).days.any(it => it.is_paused)
 }
 
 test "a pause on the day of a resumption starts the next day, even if that's in the next month" {

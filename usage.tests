@@ -1,10 +1,10 @@
-import ./helpers { active, basic, brief, jan_days, on, price_list, used }
+import ./helpers { active, basic, brief, jan_days, on, paused, price_list, used }
 import ./subscription { Change, follow_changes }
 
 // January's usage lines, for a customer who starts it on basic.
-fn priced(changes: [Change], usage: [Usage]) -> List<Text> {
+fn priced(changes: [Change], usage: [Usage], opening: Terms = active("basic", 2)) -> List<Text> {
   month = jan_days(1, 31)
-  timeline = follow_changes(active("basic", 2), changes, month, price_list)
+  timeline = follow_changes(opening, changes, month, price_list)
   usage_lines(month, timeline.days, usage, price_list).map(brief)
 }
 
@@ -39,9 +39,15 @@ test "adding a user doesn't split the allowance" {
 }
 
 test "a paused day adds no allowance, but its usage is counted" {
-  expect priced([on(11, :pause), on(31, :resume)], [used(11, 1101, "calls")])
+  expect priced([on(10, :pause), on(31, :resume)], [used(11, 1101, "calls")])
     == ["included 01-01..01-31 basic 1100 calls 0.00", "usage 01-01..01-31 basic 1 calls 0.05"]
-  expect priced([on(1, :pause)], [used(5, 2, "calls")]) == ["usage 01-01..01-31 basic 2 calls 0.10"]
+  expect priced([], [used(5, 2, "calls")], paused("basic", 2))
+    == ["usage 01-01..01-31 basic 2 calls 0.10"]
+}
+
+test "the day of a pause keeps its allowance" {
+  expect priced([on(1, :pause)], [used(1, 101, "calls")])
+    == ["included 01-01..01-31 basic 100 calls 0.00", "usage 01-01..01-31 basic 1 calls 0.05"]
 }
 
 test allowance {

@@ -55,7 +55,7 @@ type Action string
 const (
 	SwitchPlan Action = "switch_plan" // At once, unless the plan is cheaper, and then at the renewal.
 	SetUsers   Action = "set_users"   // More users at once, and fewer at the renewal.
-	Pause      Action = "pause"       // At once, or the next day if it follows that day's Resume.
+	Pause      Action = "pause"       // From the next day. Its own day is still billed.
 	Resume     Action = "resume"      // At once. It ends a Pause, and withdraws a Cancel.
 	Cancel     Action = "cancel"      // A pause that starts at the renewal.
 )

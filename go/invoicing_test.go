@@ -41,7 +41,7 @@ func TestEveryKindOfLine(t *testing.T) {
 	request.Changes = []Change{
 		{Day: jan(11), Action: SwitchPlan, Plan: "équipe"},
 		{Day: jan(11), Action: SetUsers, Users: 3},
-		{Day: jan(21), Action: Pause},
+		{Day: jan(20), Action: Pause},
 		{Day: jan(26), Action: Resume},
 		{Day: jan(28), Action: SwitchPlan, Plan: "basic"},
 	}

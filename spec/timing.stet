@@ -62,7 +62,8 @@ pub spec fn terms_on(
   after_day(terms_on(opening, changes, first, day - 1, plans), changes, day, plans)
 }
 
-// A day is billed on the terms that it ends on, but it isn't paused if the customer resumed on it.
+// A day is billed on the plan and users that it ends on. It's paused only if it starts paused and
+// has no resumption.
 pub spec fn billed_terms(
   opening: Terms,
   changes: [Change],
@@ -70,9 +71,10 @@ pub spec fn billed_terms(
   day: Int,
   plans: [Plan],
 ) -> Terms {
-  terms = terms_on(opening, changes, first, day, plans)
+  starts_paused = terms_on(opening, changes, first, day - 1, plans).is_paused
   has_resumed = any change in changes { change.day == day and change.action == :resume }
-  if has_resumed { Terms { ..terms, is_paused: false } } else { terms }
+  terms = terms_on(opening, changes, first, day, plans)
+  Terms { ..terms, is_paused: starts_paused and not has_resumed }
 }
 
 // The terms that would renew if there were no changes after `day`.

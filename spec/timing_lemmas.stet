@@ -1,6 +1,7 @@
 // Facts about spec/timing that need induction, for the laws in proved.stet.
 
 import /plans { Plan }
+import /rules { comes_before }
 import /subscription { Change, Terms }
 import ./timing { after_day, at_once, renewal_after_day, renewal_on, terms_on }
 
@@ -100,12 +101,38 @@ pub proof fn day_ends_resumed(terms: Terms, changes: [Change], day: Int, plans: 
     }
   }
 
-  claim if any change in changes { change.day == day and change.action == :resume } {
+  claim if not terms.is_paused
+      or any change in changes { change.day == day and change.action == :resume } {
     not after_day(terms, changes, day, plans).is_paused
   }
 
   if changes.last() is some(last) and (last.day != day or last.action != :resume) {
     day_ends_resumed(terms, changes[..changes.size - 1], day, plans)
+  }
+}
+
+pub proof fn resumption_lasts(
+  opening: Terms,
+  changes: [Change],
+  first: Int,
+  day: Int,
+  plans: [Plan],
+  at: Int,
+) {
+  require 0 <= at < changes.size and changes[at].action == :resume
+  require every other, change in changes {
+    change.action != :pause or change.day > day or comes_before(changes, other, at)
+  }
+
+  claim if first <= changes[at].day <= day {
+    not terms_on(opening, changes, first, day, plans).is_paused
+  }
+
+  decreases day - first + 1
+
+  if first <= changes[at].day <= day {
+    resumption_lasts(opening, changes, first, day - 1, plans, at)
+    day_ends_resumed(terms_on(opening, changes, first, day - 1, plans), changes, day, plans)
   }
 }
 

@@ -35,7 +35,7 @@ func TestJSONIsNextMonthsPreviousInvoice(t *testing.T) {
 		"plans": [{"name": "basic", "base_fee": 2000, "user_fee": 500}],
 		"month": {"year": 2027, "month": 2, "billing_day": 1},
 		"terms": {"plan": "basic", "users": 5},
-		"changes": [{"day": "2027-02-28", "action": "pause"}],
+		"changes": [{"day": "2027-02-27", "action": "pause"}],
 		"previous": %s}`, previous), false)
 	want := "" +
 		"2027-02-28 to 2027-02-28  credit  basic  5 users, 1/28 of 45.00       -1.60\n" +
