@@ -44,6 +44,8 @@ SPEC.md is a brief, so these were decided without the owner. Each one changes wh
 - A removed user is paid for until the renewal, and another can take their place at no charge.
 - A pause lasts, across renewals, until the customer resumes. Cancelling is a pause that starts at
   the renewal, so resuming withdraws it too.
+- `uncancel` only withdraws this month's cancellation, and does nothing if there's none. It never
+  ends a pause.
 - A day's fee is the month's fee divided by the real number of days in that billing month.
 - With no previous invoice nothing has been paid, so all of the month is charged afterward.
 - Only the days whose terms changed are credited, as a share of the previous invoice's renewal line.

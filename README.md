@@ -88,7 +88,7 @@ definitions in rules.stet and spec/. proved.stet and calendar.stet have further 
 - The next month is charged once, at the list price of the plan and users that were last asked for,
   unless it starts paused. It begins the day after this one ends, on the billing day, or on the last
   day of a month that's too short. Asking for a month's period gives exactly its days.
-- A customer who cancels, and doesn't resume on or after that day, isn't renewed.
+- A customer who cancels, and doesn't resume or uncancel on or after that day, isn't renewed.
 - A credit is its days' share of what the previous invoice charged for the renewal, rounded down, so
   it never exceeds that share. Only days whose terms changed are credited, and none twice.
 - A fee is its days' share of the list price, rounded down to a cent. The total is the sum of the

@@ -181,5 +181,5 @@ pub spec fn Request.daily_terms(self, month: Period) -> [Terms] {
 }
 
 spec fn Request.renewal_terms(self, month: Period) -> Terms {
-  timing.renewal_on(@terms, @changes, month.first, month.last)
+  timing.next_terms(@terms, @changes, month, @plans)
 }

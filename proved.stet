@@ -202,7 +202,7 @@ pub proof fn a_downgrade_earns_no_credit(request: Request, day: Int) {
       :switch_plan(plan) => fee_in_cents(request.plans, plan, terms.users)
         < fee_in_cents(request.plans, terms.plan, terms.users)
       :set_users(users) => users <= terms.users
-      :cancel | :resume => true
+      :cancel | :uncancel | :resume => true
       :pause => false
     }
   }
@@ -220,11 +220,11 @@ pub proof fn a_downgrade_earns_no_credit(request: Request, day: Int) {
   }
 }
 
-// Once I cancel, I'm not charged for the next month, unless I resume.
+// Once I cancel, I'm not charged for the next month, unless I resume or uncancel.
 pub proof fn a_cancellation_stops_the_renewal(request: Request, at: Size) {
   require at < request.changes.size and request.changes[at].action == :cancel
   require every change in request.changes {
-    change.action != :resume or change.day < request.changes[at].day
+    change.action is not :resume | :uncancel or change.day < request.changes[at].day
   }
 
   claim if build(request) returns invoice and request.month.period() succeeds {

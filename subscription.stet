@@ -11,8 +11,9 @@ import ./spec/timing { full_fee }
 // What a day is billed under. A paused customer keeps their plan and users, and pays no fee.
 pub data Terms { plan: Text, users: Quantity, is_paused: Bool = false }
 
-// `cancel` is a pause that waits for the renewal, and `resume` undoes either.
-pub type Action = switch_plan(Text) | set_users(Quantity) | pause | resume | cancel
+// `cancel` is a pause that waits for the renewal, and `resume` undoes either. `uncancel` only
+// withdraws a cancellation.
+pub type Action = switch_plan(Text) | set_users(Quantity) | pause | resume | cancel | uncancel
 
 // Something that the customer asked for. If it takes effect at once, that's for the whole day,
 // except that the day of a pause is still a day of service.
@@ -21,7 +22,10 @@ pub data Change { day: Day, action: Action }
 // The terms of each day of a month, and those that the next month starts with.
 pub data Timeline { days: List<Terms>, renewal: Terms }
 
-type Subscription { current: Terms, renewal: Terms }
+// What the customer has asked for next month.
+pub data Renewal { plan: Text, users: Quantity, is_cancelled: Bool = false }
+
+type Subscription { current: Terms, renewal: Renewal }
 
 fn is_downgrade(plans: [Plan], terms: Terms, plan: Str) -> Bool fails Problem {
   claim if succeeds {
@@ -52,7 +56,7 @@ fn Subscription.apply(edit self, action: Action, plans: [Plan]) fails Problem {
 
   // An upgrade takes effect at once. A downgrade only changes the renewal.
   claim if succeeds and action is :switch_plan(plan) {
-    @renewal == Terms { ..due, plan }
+    @renewal == Renewal { ..due, plan }
       and @current
         == if fee_in_cents(plans, plan, was.users) >= full_fee(plans, was) {
           Terms { ..was, plan }
@@ -63,7 +67,7 @@ fn Subscription.apply(edit self, action: Action, plans: [Plan]) fails Problem {
 
   claim if action is :set_users(users) {
     succeeds
-      and @renewal == Terms { ..due, users }
+      and @renewal == Renewal { ..due, users }
       and @current == if users > was.users { Terms { ..was, users } } else { was }
   }
 
@@ -79,16 +83,20 @@ fn Subscription.apply(edit self, action: Action, plans: [Plan]) fails Problem {
       @current.users = max(@current.users, users)
       @renewal.users = users
     }
-    :pause => {
-      @current.is_paused = true
-      @renewal.is_paused = true
-    }
+    :pause => @current.is_paused = true
     :resume => {
       @current.is_paused = false
-      @renewal.is_paused = false
+      @renewal.is_cancelled = false
     }
-    :cancel => @renewal.is_paused = true
+    :cancel => @renewal.is_cancelled = true
+    :uncancel => @renewal.is_cancelled = false
   }
+}
+
+// The next month has one kind of pause, whether a pause or a cancellation led to it.
+fn Subscription.next_terms(self) -> Terms {
+  is_paused = @current.is_paused or @renewal.is_cancelled
+  Terms { plan: @renewal.plan, users: @renewal.users, is_paused }
 }
 
 // Applies the changes in order of date, and those of one day in the order that they're listed.
@@ -120,7 +128,7 @@ pub fn follow_changes(opening: Terms, changes: [Change], month: Period, plans: [
   }
 
   claim if succeeds {
-    result.renewal == timing.renewal_on(opening, changes, month.first, month.last)
+    result.renewal == timing.next_terms(opening, changes, month, plans)
   }
 
   claim if succeeds {
@@ -133,7 +141,8 @@ pub fn follow_changes(opening: Terms, changes: [Change], month: Period, plans: [
     fail :change_outside_month(at)
   }
 
-  var subscription = Subscription { current: opening, renewal: opening }
+  renewal = Renewal { plan: opening.plan, users: opening.users }
+  var subscription = Subscription { current: opening, renewal }
   var days = List<Terms>()
   for day in month.first..month.last + 1 {
     invariant every change in changes {
@@ -178,7 +187,7 @@ pub fn follow_changes(opening: Terms, changes: [Change], month: Period, plans: [
     days.push(Terms { ..subscription.current, is_paused })
   }
 
-  Timeline { days, renewal: subscription.renewal }
+  Timeline { days, renewal: subscription.next_terms() }
 }
 
 spec fn never_gets_cheaper(plans: [Plan], days: [Terms]) -> Bool {

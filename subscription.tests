@@ -63,12 +63,23 @@ test "a pause lasts past the renewal" {
   expect follow(active("team", 2), [on(31, :pause)]).renewal == paused("team", 2)
 }
 
-test "a cancellation waits for the renewal, and only resuming withdraws it" {
+test "a cancellation waits for the renewal, and resuming withdraws it" {
   timeline = follow(active("team", 2), [on(11, :cancel)])
   expect timeline.days == days(31, active("team", 2))
   expect timeline.renewal == paused("team", 2)
   expect follow(active("team", 2), [on(11, :cancel), on(12, :set_users(3))]).renewal.is_paused
   expect not follow(active("team", 2), [on(11, :cancel), on(12, :resume)]).renewal.is_paused
+}
+
+test "uncancel withdraws the cancellations before it, and none after it" {
+  cancel = on(11, :cancel)
+  expect follow(active("team", 2), [cancel, cancel, on(each(11, 31), :uncancel)])
+    == follow(active("team", 2), [])
+  expect follow(active("team", 2), [on(each(1, 11), :uncancel), cancel]).renewal.is_paused
+}
+
+test "uncancel doesn't end the pause that last month's cancellation became" {
+  expect follow(paused("team", 2), [on(1, :uncancel)]) == follow(paused("team", 2), [])
 }
 
 test "changes apply by date, and within a day as they're listed" {

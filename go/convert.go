@@ -143,6 +143,8 @@ func (c *call) change(change Change) (out C.invoicing_Change) {
 		out.action.kind = C.invoicing_Action_resume
 	case Cancel:
 		out.action.kind = C.invoicing_Action_cancel
+	case Uncancel:
+		out.action.kind = C.invoicing_Action_uncancel
 	default:
 		c.reject("action %q is unknown", change.Action)
 	}

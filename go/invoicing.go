@@ -58,6 +58,7 @@ const (
 	Pause      Action = "pause"       // From the next day. Its own day is still billed.
 	Resume     Action = "resume"      // At once. It ends a Pause, and withdraws a Cancel.
 	Cancel     Action = "cancel"      // A pause that starts at the renewal.
+	Uncancel   Action = "uncancel"    // Withdraws this month's Cancel, if any. It never ends a Pause.
 )
 
 // Change is something that the customer asked for. Those of one day apply in the order given.

@@ -121,6 +121,19 @@ func TestCancelledCustomerOwesNothingMore(t *testing.T) {
 	}
 }
 
+func TestUncancelRenewsTheCustomer(t *testing.T) {
+	request := january(t)
+	request.Changes = []Change{{Day: jan(5), Action: Cancel}, {Day: jan(6), Action: "uncancel"}}
+	if got := mustBuild(t, request); got.Total != 3720 || got.NextTerms.Paused {
+		t.Errorf("got %v", got)
+	}
+
+	request.Changes = append(request.Changes, Change{Day: jan(5), Action: Pause})
+	if got := mustBuild(t, request); !got.NextTerms.Paused {
+		t.Errorf("while paused: got %v", got)
+	}
+}
+
 func TestRefusals(t *testing.T) {
 	for _, test := range []struct {
 		code    Code

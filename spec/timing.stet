@@ -3,7 +3,7 @@
 
 import /calendar { Period }
 import /plans { Plan, fee_in_cents }
-import /subscription { Action, Change, Terms }
+import /subscription { Action, Change, Renewal, Terms }
 
 // What a whole month costs on these terms, if it isn't paused.
 pub spec fn full_fee(plans: [Plan], terms: Terms) -> Int {
@@ -20,17 +20,18 @@ pub spec fn at_once(terms: Terms, action: Action, plans: [Plan]) -> Terms {
     :set_users(users) => if users > terms.users { Terms { ..terms, users } } else { terms }
     :pause => Terms { ..terms, is_paused: true }
     :resume => Terms { ..terms, is_paused: false }
-    :cancel => terms
+    :cancel | :uncancel => terms
   }
 }
 
 // What an action does to the renewal, which gets whatever was last asked for.
-pub spec fn at_renewal(terms: Terms, action: Action) -> Terms {
+pub spec fn at_renewal(renewal: Renewal, action: Action) -> Renewal {
   match action {
-    :switch_plan(plan) => Terms { ..terms, plan }
-    :set_users(users) => Terms { ..terms, users }
-    :pause | :cancel => Terms { ..terms, is_paused: true }
-    :resume => Terms { ..terms, is_paused: false }
+    :switch_plan(plan) => Renewal { ..renewal, plan }
+    :set_users(users) => Renewal { ..renewal, users }
+    :cancel => Renewal { ..renewal, is_cancelled: true }
+    :uncancel | :resume => Renewal { ..renewal, is_cancelled: false }
+    :pause => renewal
   }
 }
 
@@ -41,10 +42,10 @@ pub spec fn after_day(terms: Terms, changes: [Change], day: Int, plans: [Plan]) 
   if last.day == day { at_once(so_far, last.action, plans) } else { so_far }
 }
 
-// The same, for the terms that will renew.
-pub spec fn renewal_after_day(terms: Terms, changes: [Change], day: Int) -> Terms {
-  last = changes.last() else return terms
-  so_far = renewal_after_day(terms, changes[..changes.size - 1], day)
+// The same, for the renewal.
+pub spec fn renewal_after_day(renewal: Renewal, changes: [Change], day: Int) -> Renewal {
+  last = changes.last() else return renewal
+  so_far = renewal_after_day(renewal, changes[..changes.size - 1], day)
   if last.day == day { at_renewal(so_far, last.action) } else { so_far }
 }
 
@@ -77,12 +78,19 @@ pub spec fn billed_terms(
   Terms { ..terms, is_paused: starts_paused and not has_resumed }
 }
 
-// The terms that would renew if there were no changes after `day`.
-pub spec fn renewal_on(opening: Terms, changes: [Change], first: Int, day: Int) -> Terms {
+// What has been asked of the renewal by the end of `day`.
+pub spec fn renewal_on(opening: Terms, changes: [Change], first: Int, day: Int) -> Renewal {
   decreases day - first + 1
 
-  if day < first { return opening }
+  if day < first { return Renewal { plan: opening.plan, users: opening.users } }
   renewal_after_day(renewal_on(opening, changes, first, day - 1), changes, day)
+}
+
+// The next month starts paused if this one ends with a pause or a cancellation standing.
+pub spec fn next_terms(opening: Terms, changes: [Change], month: Period, plans: [Plan]) -> Terms {
+  renewal = renewal_on(opening, changes, month.first, month.last)
+  ends_paused = terms_on(opening, changes, month.first, month.last, plans).is_paused
+  Terms { plan: renewal.plan, users: renewal.users, is_paused: ends_paused or renewal.is_cancelled }
 }
 
 // The terms of each day of the month.

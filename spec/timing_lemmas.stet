@@ -2,7 +2,7 @@
 
 import /plans { Plan }
 import /rules { comes_before }
-import /subscription { Change, Terms }
+import /subscription { Change, Renewal, Terms }
 import ./timing { after_day, at_once, renewal_after_day, renewal_on, terms_on }
 
 proof fn no_change(terms: Terms, changes: [Change], day: Int, plans: [Plan]) {
@@ -161,20 +161,28 @@ pub proof fn pause_lasts(
   }
 }
 
-proof fn day_ends_cancelled(terms: Terms, changes: [Change], day: Int) {
-  require every change in changes { change.day != day or change.action != :resume }
-  claim if terms.is_paused
-      or any change in changes { change.day == day and change.action == :cancel } {
-    renewal_after_day(terms, changes, day).is_paused
+proof fn day_ends_cancelled(renewal: Renewal, changes: [Change], day: Int) {
+  require every change in changes {
+    change.day != day or change.action is not :resume | :uncancel
   }
 
-  if changes.size > 0 { day_ends_cancelled(terms, changes[..changes.size - 1], day) }
+  claim if renewal.is_cancelled
+      or any change in changes { change.day == day and change.action == :cancel } {
+    renewal_after_day(renewal, changes, day).is_cancelled
+  }
+
+  if changes.size > 0 {
+    day_ends_cancelled(renewal, changes[..changes.size - 1], day)
+  }
 }
 
 pub proof fn cancellation_lasts(opening: Terms, changes: [Change], first: Int, day: Int, at: Int) {
   require 0 <= at < changes.size and changes[at].action == :cancel
-  require every change in changes { change.action != :resume or change.day < changes[at].day }
-  claim if first <= changes[at].day <= day { renewal_on(opening, changes, first, day).is_paused }
+  require every change in changes {
+    change.action is not :resume | :uncancel or change.day < changes[at].day
+  }
+
+  claim if first <= changes[at].day <= day { renewal_on(opening, changes, first, day).is_cancelled }
   decreases day - first + 1
 
   if first <= changes[at].day <= day {

@@ -41,3 +41,11 @@ test "a pause on the last day stops the renewal, and earns no credit" {
   expect invoice.lines == []
   expect invoice.next_terms == paused("team", 5)
 }
+
+test "withdrawing a cancellation doesn't end a pause" {
+  invoice = january(active("team", 5), [on(3, :cancel), on(10, :pause), on(20, :uncancel)])
+  expect invoice.total == -67.74
+  expect invoice.lines.map(brief)
+    == ["credit 01-11..01-31 team x5 -67.74", "paused 01-11..01-31 team x5 0.00"]
+  expect invoice.next_terms == paused("team", 5)
+}

@@ -24,7 +24,16 @@ type TierOffers = List<TierOffer> where 1 <= it.size <= 4
 type MeterOffer { name: MeterName, included: Few, tiers: TierOffers }
 type MeterOffers = List<MeterOffer> where it.size <= 5
 type Offer { base: Cents, user: Few, meters: MeterOffers }
-type Deed = choose(Name) | users(Users) | pause | resume | cancel | consume(MeterName, Few)
+
+type Deed =
+  | choose(Name)
+  | users(Users)
+  | pause
+  | resume
+  | cancel
+  | uncancel
+  | consume(MeterName, Few)
+
 type Deeds = List<(Few, Deed)> where it.size <= 14
 
 // What the customer does in a month, the plans that get a new offer before it's billed, and what
@@ -75,6 +84,7 @@ fn request_from(take request: Request, deeds: Deeds, first: Int, size: Int) -> R
       :pause => :pause
       :resume => :resume
       :cancel => :cancel
+      :uncancel => :uncancel
       :consume(meter, quantity) => {
         filled.usage.push(Usage { day, meter: meter.name, quantity })
         continue
@@ -96,7 +106,7 @@ fn fee(plans: [Plan], name: Str, users: Int) -> Int {
 // Replays the month from its start. The renewal gets whatever was last asked for. A pause starts
 // the day after its date.
 fn terms_on(request: Request, day: Int, is_renewal: Bool) -> Terms {
-  var terms = copy request.terms
+  var terms = copy request.terms, is_cancelled = false
   for change in request.changes
       .filter(change => change.day <= day)
       .sorted_by(change => change.day) {
@@ -108,11 +118,13 @@ fn terms_on(request: Request, day: Int, is_renewal: Bool) -> Terms {
       }
       :set_users(users) => if is_renewal or users > terms.users { terms.users = users }
       :pause => if change.day < day { terms.is_paused = true }
-      :resume => terms.is_paused = false
-      :cancel => if is_renewal { terms.is_paused = true }
+      :resume => (terms.is_paused, is_cancelled) = (false, false)
+      :cancel => is_cancelled = true
+      :uncancel => is_cancelled = false
     }
   }
 
+  if is_renewal and is_cancelled { terms.is_paused = true }
   terms
 }
 
