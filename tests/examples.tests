@@ -42,6 +42,20 @@ test "a pause on the last day stops the renewal, and earns no credit" {
   expect invoice.next_terms == paused("team", 5)
 }
 
+test "a customer who cancels, pauses and resumes isn't renewed, unless they uncancel" {
+  changes: List<Change> = [on(3, :cancel), on(10, :pause), on(13, :resume)]
+  invoice = january(active("team", 5), changes)
+  expect invoice.total == -6.45
+  expect invoice.lines.map(brief)
+    == ["credit 01-11..01-12 team x5 -6.45", "paused 01-11..01-12 team x5 0.00"]
+  expect invoice.next_terms == paused("team", 5)
+
+  withdrawn = january(active("team", 5), changes + [on(20, :uncancel)])
+  expect withdrawn.total == 93.55
+  expect withdrawn.lines.map(brief)
+    == invoice.lines.map(brief) + ["renewal 02-01..02-28 team x5 100.00"]
+}
+
 test "withdrawing a cancellation doesn't end a pause" {
   invoice = january(active("team", 5), [on(3, :cancel), on(10, :pause), on(20, :uncancel)])
   expect invoice.total == -67.74
