@@ -220,11 +220,11 @@ pub proof fn a_downgrade_earns_no_credit(request: Request, day: Int) {
   }
 }
 
-// Once I cancel, I'm not charged for the next month, unless I resume or uncancel.
+// Once I cancel, I'm not charged for the next month, unless I then withdraw the cancellation.
 pub proof fn a_cancellation_stops_the_renewal(request: Request, at: Size) {
   require at < request.changes.size and request.changes[at].action == :cancel
-  require every change in request.changes {
-    change.action is not :resume | :uncancel or change.day < request.changes[at].day
+  require every other, change in request.changes {
+    change.action != :uncancel or comes_before(request.changes, other, at)
   }
 
   claim if build(request) returns invoice and request.month.period() succeeds {

@@ -162,8 +162,12 @@ pub proof fn pause_lasts(
 }
 
 proof fn day_ends_cancelled(renewal: Renewal, changes: [Change], day: Int) {
-  require every change in changes {
-    change.day != day or change.action is not :resume | :uncancel
+  require every withdrawn_at, change in changes {
+    if change.day == day and change.action == :uncancel {
+      any cancelled_at, later in changes {
+        cancelled_at > withdrawn_at and later.day == day and later.action == :cancel
+      }
+    }
   }
 
   claim if renewal.is_cancelled
@@ -171,15 +175,15 @@ proof fn day_ends_cancelled(renewal: Renewal, changes: [Change], day: Int) {
     renewal_after_day(renewal, changes, day).is_cancelled
   }
 
-  if changes.size > 0 {
+  if changes.last() is some(last) and (last.day != day or last.action != :cancel) {
     day_ends_cancelled(renewal, changes[..changes.size - 1], day)
   }
 }
 
 pub proof fn cancellation_lasts(opening: Terms, changes: [Change], first: Int, day: Int, at: Int) {
   require 0 <= at < changes.size and changes[at].action == :cancel
-  require every change in changes {
-    change.action is not :resume | :uncancel or change.day < changes[at].day
+  require every other, change in changes {
+    change.action != :uncancel or comes_before(changes, other, at)
   }
 
   claim if first <= changes[at].day <= day { renewal_on(opening, changes, first, day).is_cancelled }

@@ -118,7 +118,7 @@ fn terms_on(request: Request, day: Int, is_renewal: Bool) -> Terms {
       }
       :set_users(users) => if is_renewal or users > terms.users { terms.users = users }
       :pause => if change.day < day { terms.is_paused = true }
-      :resume => (terms.is_paused, is_cancelled) = (false, false)
+      :resume => terms.is_paused = false
       :cancel => is_cancelled = true
       :uncancel => is_cancelled = false
     }
