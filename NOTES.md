@@ -9,8 +9,6 @@ SPEC.md is a brief, so these were decided without the owner. Each one changes wh
 9. **Does a downgrade wait if nothing was paid for the month?** Assumed yes. So a customer who left
    with 100 users, and comes back with one on a smaller plan, pays for the old plan and 100 users
    until the renewal. The alternative is to let a month that starts paused resume on any terms.
-10. **Does the end of a pause withdraw a cancellation?** Assumed yes, as one action does both. So
-    someone who cancels, pauses and then resumes is renewed. The alternative is an action for each.
 
 ## Rules that must always hold
 1. Every day that I spent even partly unpaused is left with exactly one fee, under exactly one plan,
@@ -20,6 +18,7 @@ SPEC.md is a brief, so these were decided without the owner. Each one changes wh
 4. Each unit that I use is counted once, and I don't pay for what my allowance includes.
 5. My total is the sum of my lines, and no charge is rounded up.
 6. Each of my billing months starts the day after the last one ended.
+7. Once I cancel, I'm not charged for the next month unless I withdraw the cancellation.
 
 ## Other rules
 - Fees are paid in advance. An invoice settles the month that has ended, and charges the next
@@ -42,8 +41,9 @@ SPEC.md is a brief, so these were decided without the owner. Each one changes wh
 - A downgrade waits even while the customer is paused, so if they resume before the renewal, it's on
   the old plan.
 - A removed user is paid for until the renewal, and another can take their place at no charge.
-- A pause lasts, across renewals, until the customer resumes. Cancelling is a pause that starts at
-  the renewal, so resuming withdraws it too.
+- The next month starts paused if this one ends with a pause or a cancellation standing. From then
+  on it's an ordinary pause, which lasts until the customer resumes.
+- `resume` only ends a pause, and does nothing if there's none.
 - `uncancel` only withdraws this month's cancellation, and does nothing if there's none. It never
   ends a pause.
 - A day's fee is the month's fee divided by the real number of days in that billing month.

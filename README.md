@@ -55,6 +55,9 @@ each field.
 the next month's renewal, but its allowances and tiers price the month that has ended. New ones would
 be applied to usage that has already happened.
 
+**To take back a cancellation, send `Uncancel`.** `Resume` only ends a pause. Once the month is over,
+a cancellation has become a pause, so a customer who comes back later needs `Resume`.
+
 ## Writing a price list
 - **Give free units as an allowance, and not as a free tier.** Tiers aren't prorated, and start again
   whenever the plan changes. So a customer who switches daily between two plans of one price would
@@ -88,7 +91,8 @@ definitions in rules.stet and spec/. proved.stet and calendar.stet have further 
 - The next month is charged once, at the list price of the plan and users that were last asked for,
   unless it starts paused. It begins the day after this one ends, on the billing day, or on the last
   day of a month that's too short. Asking for a month's period gives exactly its days.
-- A customer who cancels, and doesn't resume or uncancel on or after that day, isn't renewed.
+- The next month starts paused just if this one ends with a pause or a cancellation standing. So a
+  customer who cancels isn't renewed, whatever else they do, unless they then `uncancel`.
 - A credit is its days' share of what the previous invoice charged for the renewal, rounded down, so
   it never exceeds that share. Only days whose terms changed are credited, and none twice.
 - A fee is its days' share of the list price, rounded down to a cent. The total is the sum of the

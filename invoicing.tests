@@ -126,6 +126,24 @@ test "a month that started paused has nothing to credit" {
   ]
 }
 
+test "a cancellation becomes an ordinary pause, which resuming ends" {
+  request = renewed(active("basic", 2), [on(3, :cancel)])
+  previous = build(request)
+  february = Request {
+    plans: price_list,
+    month: previous.next_month,
+    terms: previous.next_terms,
+    changes: [on(31 + 15, :resume)],
+    previous,
+  }
+
+  expect billed(february) == [
+    "paused 02-01..02-14 basic x2 0.00",
+    "fee 02-15..02-28 basic x2 18.60",
+    "renewal 03-01..03-31 basic x2 37.20",
+  ]
+}
+
 test "a day of service between two pauses is billed, and has its allowance" {
   request = Request {
     ..renewed(paused("basic", 2), [on(10, :resume), on(10, :pause)]),

@@ -11,8 +11,7 @@ import ./spec/timing { full_fee }
 // What a day is billed under. A paused customer keeps their plan and users, and pays no fee.
 pub data Terms { plan: Text, users: Quantity, is_paused: Bool = false }
 
-// `cancel` is a pause that waits for the renewal, and `resume` undoes either. `uncancel` only
-// withdraws a cancellation.
+// `resume` only ends a pause, and `uncancel` only withdraws this month's cancellation.
 pub type Action = switch_plan(Text) | set_users(Quantity) | pause | resume | cancel | uncancel
 
 // Something that the customer asked for. If it takes effect at once, that's for the whole day,
@@ -84,10 +83,7 @@ fn Subscription.apply(edit self, action: Action, plans: [Plan]) fails Problem {
       @renewal.users = users
     }
     :pause => @current.is_paused = true
-    :resume => {
-      @current.is_paused = false
-      @renewal.is_cancelled = false
-    }
+    :resume => @current.is_paused = false
     :cancel => @renewal.is_cancelled = true
     :uncancel => @renewal.is_cancelled = false
   }

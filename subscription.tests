@@ -63,12 +63,13 @@ test "a pause lasts past the renewal" {
   expect follow(active("team", 2), [on(31, :pause)]).renewal == paused("team", 2)
 }
 
-test "a cancellation waits for the renewal, and resuming withdraws it" {
+test "a cancellation waits for the renewal, and resuming doesn't withdraw it" {
   timeline = follow(active("team", 2), [on(11, :cancel)])
   expect timeline.days == days(31, active("team", 2))
   expect timeline.renewal == paused("team", 2)
   expect follow(active("team", 2), [on(11, :cancel), on(12, :set_users(3))]).renewal.is_paused
-  expect not follow(active("team", 2), [on(11, :cancel), on(12, :resume)]).renewal.is_paused
+  expect follow(active("team", 2), [on(11, :cancel), on(12, :resume)]) == timeline
+  expect follow(paused("team", 2), [on(11, :cancel), on(12, :resume)]).renewal.is_paused
 }
 
 test "uncancel withdraws the cancellations before it, and none after it" {

@@ -56,8 +56,8 @@ const (
 	SwitchPlan Action = "switch_plan" // At once, unless the plan is cheaper, and then at the renewal.
 	SetUsers   Action = "set_users"   // More users at once, and fewer at the renewal.
 	Pause      Action = "pause"       // From the next day. Its own day is still billed.
-	Resume     Action = "resume"      // At once. It ends a Pause, and withdraws a Cancel.
-	Cancel     Action = "cancel"      // A pause that starts at the renewal.
+	Resume     Action = "resume"      // Ends a Pause at once, if any. It never withdraws a Cancel.
+	Cancel     Action = "cancel"      // Stops the renewal. From then on it's a Pause.
 	Uncancel   Action = "uncancel"    // Withdraws this month's Cancel, if any. It never ends a Pause.
 )
 

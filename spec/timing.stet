@@ -30,8 +30,8 @@ pub spec fn at_renewal(renewal: Renewal, action: Action) -> Renewal {
     :switch_plan(plan) => Renewal { ..renewal, plan }
     :set_users(users) => Renewal { ..renewal, users }
     :cancel => Renewal { ..renewal, is_cancelled: true }
-    :uncancel | :resume => Renewal { ..renewal, is_cancelled: false }
-    :pause => renewal
+    :uncancel => Renewal { ..renewal, is_cancelled: false }
+    :pause | :resume => renewal
   }
 }
 
