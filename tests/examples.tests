@@ -63,3 +63,28 @@ test "withdrawing a cancellation doesn't end a pause" {
     == ["credit 01-11..01-31 team x5 -67.74", "paused 01-11..01-31 team x5 0.00"]
   expect invoice.next_terms == paused("team", 5)
 }
+
+test "a returning customer pays for what they come back with, in whatever order it's listed" {
+  var changes: List<Change> = [on(10, :resume), on(10, :switch_plan("basic"))]
+  changes.swap(0, each(0, 1))
+  changes.insert(each(0, 1, 2), on(10, :set_users(1)))
+  invoice = january(paused("team", 100), changes)
+  expect invoice.total == 42.74
+  expect invoice.lines.map(brief) == [
+    "paused 01-01..01-09 team x100 0.00",
+    "fee 01-10..01-31 basic x1 17.74",
+    "renewal 02-01..02-28 basic x1 25.00",
+  ]
+}
+
+test "a downgrade starts at once before a return, and waits from the day after it" {
+  changes: List<Change> = [on(5, :set_users(1)), on(10, :resume), on(11, :switch_plan("basic"))]
+  invoice = january(paused("team", 100), changes)
+  expect invoice.total == 73.25
+  expect invoice.lines.map(brief) == [
+    "paused 01-01..01-04 team x100 0.00",
+    "paused 01-05..01-09 team x1 0.00",
+    "fee 01-10..01-31 team x1 48.25",
+    "renewal 02-01..02-28 basic x1 25.00",
+  ]
+}
