@@ -5,7 +5,7 @@
 import ./invoicing { Invoice, Request, build }
 import ./line { Kind, Line, covering }
 import ./plans { fee_in_cents }
-import ./rules { comes_before, fees_left }
+import ./rules { comes_before, fees_left, honors, is_latest_choice }
 import ./spec/metering
 import ./spec/timing
 import ./spec/timing_lemmas
@@ -217,6 +217,21 @@ pub proof fn a_downgrade_earns_no_credit(request: Request, day: Int) {
     timing_lemmas.nothing_changes(terms, request.changes, month.first, day - 1, request.plans)
     timing_lemmas.nothing_changes(terms, request.changes, month.first, day, request.plans)
     billed_on_its_terms(request, day)
+  }
+}
+
+// If my month starts paused, the day that I come back is billed on the plan and the users that I
+// last asked for, whatever I left with.
+pub proof fn a_return_is_billed_as_asked(request: Request, line: Line, day: Int, at: Size) {
+  require request.terms.is_paused
+  require every change in request.changes { change.action != :resume or change.day >= day }
+  require is_latest_choice(request.changes, at, day)
+  require line.kind == :fee and line.period.has(day)
+
+  claim if build(request) returns invoice
+      and request.month.period() succeeds
+      and invoice.lines.has(line) {
+    honors(line.plan, line.users, request.changes[at].action)
   }
 }
 

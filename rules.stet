@@ -10,7 +10,7 @@ import ./money { is_rounded_down }
 import ./plans { Plan, fee_in_cents }
 import ./spec/metering { cents_billed, cents_due, is_priced, is_run }
 import ./spec/timing { full_fee }
-import ./subscription { Change, Terms }
+import ./subscription { Action, Change, Terms }
 import ./usage { Usage, units_billed }
 
 // Whether one change was made before another, going by their dates and then by how they're listed.
@@ -18,6 +18,27 @@ pub spec fn comes_before(changes: [Change], at: Int, other: Int) -> Bool {
   changes.get(at) is some(first)
     and changes.get(other) is some(second)
     and (first.day < second.day or first.day == second.day and at < other)
+}
+
+// Whether two actions both choose a plan, or both choose a number of users.
+pub spec fn are_rivals(action: Action, other: Action) -> Bool {
+  action is :switch_plan(_) and other is :switch_plan(_)
+    or action is :set_users(_) and other is :set_users(_)
+}
+
+// Whether a change is the latest choice of a plan, or of users, by the end of `day`.
+pub spec fn is_latest_choice(changes: [Change], at: Int, day: Int) -> Bool {
+  changes.get(at) is some(choice) and choice.day <= day and every other, change in changes {
+    if are_rivals(change.action, choice.action) and change.day <= day {
+      not comes_before(changes, at, other)
+    }
+  }
+}
+
+// Whether this plan and these users are what an action chose.
+pub spec fn honors(plan: Str, users: Int, action: Action) -> Bool {
+  (if action is :switch_plan(chosen) { plan == chosen })
+    and (if action is :set_users(chosen) { users == chosen })
 }
 
 // How many times a day has been charged for, less the times that it's been credited.

@@ -104,19 +104,22 @@ fn fee(plans: [Plan], name: Str, users: Int) -> Int {
 }
 
 // Replays the month from its start. The renewal gets whatever was last asked for. A pause starts
-// the day after its date.
+// the day after its date. In a month that starts paused, nothing waits until the day after the
+// first resumption.
 fn terms_on(request: Request, day: Int, is_renewal: Bool) -> Terms {
   var terms = copy request.terms, is_cancelled = false
   for change in request.changes
       .filter(change => change.day <= day)
       .sorted_by(change => change.day) {
+    has_returned = request.changes.any(it => it.action == :resume and it.day < change.day)
+    is_at_once = is_renewal or request.terms.is_paused and not has_returned
     match change.action {
       :switch_plan(plan) => {
         is_cheaper =
           fee(request.plans, plan, terms.users) < fee(request.plans, terms.plan, terms.users)
-        if is_renewal or not is_cheaper { terms.plan = plan }
+        if is_at_once or not is_cheaper { terms.plan = plan }
       }
-      :set_users(users) => if is_renewal or users > terms.users { terms.users = users }
+      :set_users(users) => if is_at_once or users > terms.users { terms.users = users }
       :pause => if change.day < day { terms.is_paused = true }
       :resume => terms.is_paused = false
       :cancel => is_cancelled = true
