@@ -6,15 +6,13 @@ SPEC.md is a brief, so these were decided without the owner. Each one changes wh
 4. **Does each stretch have an allowance of its own?** Assumed not: neighboring stretches on one plan
    share theirs, or adding a user could cause a charge for usage. A change of plan does split it, so
    someone who uses a whole month's allowance and then upgrades pays for part of it.
-9. **Does a downgrade wait if nothing was paid for the month?** Assumed yes. So a customer who left
-   with 100 users, and comes back with one on a smaller plan, pays for the old plan and 100 users
-   until the renewal. The alternative is to let a month that starts paused resume on any terms.
 
 ## Rules that must always hold
 1. Every day that I spent even partly unpaused is left with exactly one fee, under exactly one plan,
    and I pay no fee for a paused day.
 2. A credit never exceeds what I was charged for the days it covers, and no day is credited twice.
-3. My upgrade takes effect at once, and my downgrade waits for the next renewal.
+3. My upgrade takes effect at once, and my downgrade waits for the next renewal. In a month that
+   starts paused, my first resumption counts as that renewal.
 4. Each unit that I use is counted once, and I don't pay for what my allowance includes.
 5. My total is the sum of my lines, and no charge is rounded up.
 6. Each of my billing months starts the day after the last one ended.
@@ -30,16 +28,18 @@ SPEC.md is a brief, so these were decided without the owner. Each one changes wh
   so a plan that costs the same starts at once. Removing users is a downgrade.
 - A change that takes effect at once covers its whole day. Changes apply by date, and within a day
   in the order given. The latest choice of plan, or of users, is the one that renews.
-- A day's changes of plan and users are judged one at a time. So moving from a flat plan to one
+- In a month that starts paused, every change of plan or users takes effect at once, up or down,
+  until the end of the first resumption's day, wherever it's listed in its day. With no resumption,
+  that goes for the whole month.
+- Otherwise a day's changes of plan and users are judged one at a time. So moving from a flat plan to one
   that's priced by the user, and adding many users, is an upgrade if the users are listed first, and
   otherwise may wait for the renewal.
 - A pause starts the day after its date, and the paused days are credited. A day is paused only if
   it starts paused and has no resumption, so the day of a pause keeps its fee and its allowance.
 - A pause on a month's last day stops the renewal, and earns no credit. Pausing while paused changes
   nothing. A resumption that's listed after a pause of the same day ends it before it starts.
-- A downgrade on a month's first day still waits a whole month, as that month has already renewed.
-- A downgrade waits even while the customer is paused, so if they resume before the renewal, it's on
-  the old plan.
+- In a month that starts unpaused, a downgrade always waits, even if it's dated the first day. So
+  does one after the day of a return. Pausing doesn't hurry either of them.
 - A removed user is paid for until the renewal, and another can take their place at no charge.
 - The next month starts paused if this one ends with a pause or a cancellation standing. From then
   on it's an ordinary pause, which lasts until the customer resumes.

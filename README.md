@@ -87,7 +87,10 @@ definitions in rules.stet and spec/. proved.stet and calendar.stet have further 
 - A day's terms are what the changes up to and including that day leave, taken by date and then as
   listed. An upgrade, an added user and a resumption count from their own day, and never earlier,
   and a pause counts from the next day. A downgrade, a removed user and a cancellation change only
-  the renewal, and a month with nothing but those has no credit. Whether a plan is an upgrade goes by this request's price list.
+  the renewal, and a month with nothing but those has no credit. Whether a plan is an upgrade goes by
+  this request's price list.
+- The exception is a month that starts paused. Up to and including the day of its first resumption,
+  each day is on the plan and users that were last asked for, whether they cost more or less.
 - The next month is charged once, at the list price of the plan and users that were last asked for,
   unless it starts paused. It begins the day after this one ends, on the billing day, or on the last
   day of a month that's too short. Asking for a month's period gives exactly its days.
@@ -97,9 +100,10 @@ definitions in rules.stet and spec/. proved.stet and calendar.stet have further 
   it never exceeds that share. Only days whose terms changed are credited, and none twice.
 - A fee is its days' share of the list price, rounded down to a cent. The total is the sum of the
   lines.
-- No fee is at a lower monthly rate than **this request's price list** gives for the terms that the
-  month started with. It can be lower than the rate that was paid: someone who renewed at 100.00, and
-  adds a user after the price is cut to 16.00, is credited at 100.00 and charged at 16.00.
+- No fee is at a lower monthly rate than an earlier fee of the month. If the month starts unpaused,
+  none is lower than **this request's price list** gives for the terms that it started with. It can
+  be lower than the rate that was paid: someone who renewed at 100.00, and adds a user after the
+  price is cut to 16.00, is credited at 100.00 and charged at 16.00.
 
 **Usage,** on every invoice
 - Each meter's lines add up to exactly the units that were recorded.

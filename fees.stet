@@ -52,7 +52,9 @@ pub fn fee_lines(month: Period, days: [Terms], prepaid: Prepayment?, plans: [Pla
     every line in result {
       month.contains(line.period)
         and line.amount >= 0
-        and (line.kind == :fee and is_prorated(line, month, plans)
+        and (line.kind == :fee
+            and is_prorated(line, month, plans)
+            and not days[line.period.first - month.first].is_paused
           or line.kind == :paused and line.amount == 0)
         and every day in line.period.first..=line.period.last {
           line.is_under(days[day - month.first])

@@ -96,6 +96,8 @@ export fn build(request: Request) -> Invoice fails Problem {
     rules.downgrades_wait(result.lines, request.terms, request.plans)
   }
 
+  claim if succeeds { rules.fees_never_fall(result.lines) }
+
   claim if succeeds { rules.each_unit_is_counted_once(result.lines, request.usage) }
   claim if succeeds {
     rules.usage_is_priced_by_its_plan(
@@ -157,6 +159,9 @@ export fn build(request: Request) -> Invoice fails Problem {
   )
   prove credits + (fees + metered + renewal) == all
   prove rules.downgrades_wait(fees, request.terms, request.plans)
+  proof invoice_lemmas.fees_follow_their_days(
+    all, request.terms, month, timeline.days, request.plans,
+  )
 
   lines = credits + fees + metered + renewal
   Invoice { lines, total: total_of(lines), next_month, next_terms: timeline.renewal }

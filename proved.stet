@@ -75,10 +75,31 @@ pub proof fn an_upgrade_is_never_late(request: Request, at: Size, plan: Text, wa
     if was_before { is_billed_as(request, invoice, day, Terms { ..was, plan }) }
   }
 
-  if request.month.period() returns month {
+  if build(request) returns invoice and request.month.period() returns month {
+    prove month.has(day)
     eve = timing.terms_on(request.terms, request.changes, month.first, day - 2, request.plans)
     timing_lemmas.day_ends_resumed(eve, request.changes, day - 1, request.plans)
+    timing_lemmas.away_is_paused(
+      request.terms,
+      request.changes,
+      month.first,
+      day - 2,
+      request.plans,
+    )
     before = timing.terms_on(request.terms, request.changes, month.first, day - 1, request.plans)
+    prove if day > month.first and is_billed_as(request, invoice, day - 1, was) {
+      not before.is_paused
+        and before.plan == was.plan
+        and before.users == was.users
+        and not timing.is_away(request.terms, request.changes, day)
+    } by {
+      terms =
+        timing.billed_terms(request.terms, request.changes, month.first, day - 1, request.plans)
+      prove request.daily_terms(month)[day - 1 - month.first] == terms
+      prove not terms.is_paused
+      prove terms.plan == was.plan and terms.users == was.users
+    }
+
     timing_lemmas.only_change(before, request.changes, at, request.plans)
     billed_on_its_terms(request, day)
   }
@@ -232,6 +253,13 @@ pub proof fn a_return_is_billed_as_asked(request: Request, line: Line, day: Int,
       and request.month.period() succeeds
       and invoice.lines.has(line) {
     honors(line.plan, line.users, request.changes[at].action)
+  }
+
+  if build(request) returns invoice
+      and request.month.period() returns month
+      and invoice.lines.has(line) {
+    prove month.has(day) and line.is_under(request.daily_terms(month)[day - month.first])
+    timing_lemmas.choice_lasts(request.terms, request.changes, month.first, day, at)
   }
 }
 

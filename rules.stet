@@ -141,11 +141,25 @@ pub spec fn only_changed_days_are_credited(
   }
 }
 
-// No day is charged at a lower rate than today's price list has for the month's opening terms. That
-// may be less than was paid for them, if a price has been cut since.
+// Unless the month starts paused, no day is charged at a lower rate than today's price list has for
+// its opening terms. That may be less than was paid for them, if a price has been cut since.
 pub spec fn downgrades_wait(lines: [Line], opening: Terms, plans: [Plan]) -> Bool {
-  every line in lines {
+  opening.is_paused or every line in lines {
     if line.kind == :fee { line.rate.price.units >= full_fee(plans, opening) }
+  }
+}
+
+// However the month starts, no fee is at a lower rate than an earlier one. So downgrades wait after
+// a return too, even through another pause.
+pub spec fn fees_never_fall(lines: [Line]) -> Bool {
+  opaque
+
+  every line in lines {
+    every later in lines {
+      if line.kind == :fee and later.kind == :fee and line.period.first < later.period.first {
+        line.rate.price <= later.rate.price
+      }
+    }
   }
 }
 

@@ -70,7 +70,7 @@ fn Subscription.apply(edit self, action: Action, plans: [Plan]) fails Problem {
       and @current == if users > was.users { Terms { ..was, users } } else { was }
   }
 
-  // Nothing that a customer does, such as pausing first, gets them a lower rate before the renewal.
+  // Nothing that a customer does, such as pausing first, gets them a lower rate before a renewal.
   claim full_fee(plans, @current) >= full_fee(plans, was)
 
   match action {
@@ -87,6 +87,12 @@ fn Subscription.apply(edit self, action: Action, plans: [Plan]) fails Problem {
     :cancel => @renewal.is_cancelled = true
     :uncancel => @renewal.is_cancelled = false
   }
+}
+
+// Starts whatever was waiting for the renewal.
+fn Subscription.renew(edit self) {
+  @current.plan = @renewal.plan
+  @current.users = @renewal.users
 }
 
 // The next month has one kind of pause, whether a pause or a cancellation led to it.
@@ -127,11 +133,11 @@ pub fn follow_changes(opening: Terms, changes: [Change], month: Period, plans: [
     result.renewal == timing.next_terms(opening, changes, month, plans)
   }
 
-  claim if succeeds {
+  claim if succeeds and not opening.is_paused {
     every terms in result.days { full_fee(plans, opening) <= full_fee(plans, terms) }
   }
 
-  claim if succeeds { never_gets_cheaper(plans, result.days) }
+  claim if succeeds { never_gets_cheaper(plans, opening, result.days) }
 
   if changes.find_where(change => not month.has(change.day)) is some(at) {
     fail :change_outside_month(at)
@@ -140,6 +146,7 @@ pub fn follow_changes(opening: Terms, changes: [Change], month: Period, plans: [
   renewal = Renewal { plan: opening.plan, users: opening.users }
   var subscription = Subscription { current: opening, renewal }
   var days = List<Terms>()
+  var is_away = opening.is_paused
   for day in month.first..month.last + 1 {
     invariant every change in changes {
       if change.day < day and change.action is :switch_plan(plan) { is_listed(plans, plan) }
@@ -151,6 +158,15 @@ pub fn follow_changes(opening: Terms, changes: [Change], month: Period, plans: [
       fees_fit(plans, subscription.current.users) and fees_fit(plans, subscription.renewal.users)
     }
 
+    invariant is_away == timing.is_away(opening, changes, day)
+    invariant if is_away { subscription.current.is_paused }
+    invariant is_away == (opening.is_paused and every terms in days { terms.is_paused })
+    invariant every terms in days {
+      opening.is_paused and terms.is_paused
+        or full_fee(plans, terms) <= full_fee(plans, subscription.current)
+    }
+
+    invariant never_gets_cheaper(plans, opening, days)
     invariant days.size == day - month.first
     invariant every at, terms in days {
       terms == timing.billed_terms(opening, changes, month.first, month.first + at, plans)
@@ -180,12 +196,25 @@ pub fn follow_changes(opening: Terms, changes: [Change], month: Period, plans: [
       if change.day == day { subscription.apply(change.action, plans) }
     }
 
+    // Nothing was paid for a month that starts paused, so its first resumption counts as the
+    // renewal. Until the end of that day, there's nothing for a downgrade to wait for.
+    if is_away {
+      subscription.renew()
+      is_away = is_paused
+    }
+
     days.push(Terms { ..subscription.current, is_paused })
   }
 
   Timeline { days, renewal: subscription.next_terms() }
 }
 
-spec fn never_gets_cheaper(plans: [Plan], days: [Terms]) -> Bool {
-  every at in 1..days.size { full_fee(plans, days[at - 1]) <= full_fee(plans, days[at]) }
+// No day is cheaper than an earlier one, apart from the paused days of a month that starts paused.
+pub spec fn never_gets_cheaper(plans: [Plan], opening: Terms, days: [Terms]) -> Bool {
+  every later in 0..days.size {
+    every at in 0..later {
+      opening.is_paused and days[at].is_paused
+        or full_fee(plans, days[at]) <= full_fee(plans, days[later])
+    }
+  }
 }

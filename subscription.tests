@@ -52,6 +52,24 @@ test "a pause starts the next day, and doesn't hurry a downgrade" {
   expect timeline.renewal == active("basic", 2)
 }
 
+test "in a month with no resumption, every downgrade starts at once" {
+  timeline = follow(paused("team", 9), [on(11, :switch_plan("basic")), on(31, :set_users(1))])
+  expect timeline.days
+    == days(10, paused("team", 9)) + days(20, paused("basic", 9)) + days(1, paused("basic", 1))
+}
+
+test "after a return, a downgrade waits even through another pause" {
+  changes = [on(10, :resume), on(10, :pause), on(each(11, 20), :set_users(1)), on(20, :resume)]
+  timeline = follow(paused("team", 9), changes)
+  expect timeline.days.all(terms => terms.users == 9)
+  expect timeline.renewal == active("team", 1)
+}
+
+test "a return on the first day is on the terms that were last asked for" {
+  changes = [on(1, :set_users(50)), on(1, :resume), on(1, :set_users(1))]
+  expect follow(paused("team", 9), changes).days == days(31, active("team", 1))
+}
+
 test "pausing while paused changes nothing" {
   expect follow(active("team", 2), [on(5, :pause), on(each(5, 6, 31), :pause)])
     == follow(active("team", 2), [on(5, :pause)])

@@ -49,7 +49,8 @@ type Terms struct {
 	Paused bool   `json:"paused"`
 }
 
-// Action is a kind of Change.
+// Action is a kind of Change. In a month that starts paused, the first Resume counts as the renewal,
+// so each SwitchPlan or SetUsers takes effect at once until the end of that day.
 type Action string
 
 const (

@@ -4,11 +4,13 @@
 import /calendar { Period }
 import /credits { Prepayment, is_refund }
 import /line { Line, covering, once_if }
+import /plans { Plan }
 import /rules
-import /subscription { Terms }
+import /subscription { Terms, never_gets_cheaper }
 import /usage { units_billed }
 import ./metering { cents_billed }
 import ./sizes { gross }
+import ./timing { full_fee }
 
 // Each kind of line comes from just one of an invoice's four groups.
 pub proof fn kinds_keep_apart(credits: [Line], fees: [Line], metered: [Line], renewal: [Line]) {
@@ -71,6 +73,25 @@ pub proof fn days_are_settled(
   claim rules.each_day_is_billed_once(earlier, lines, month, days)
   claim rules.each_day_is_billed_on_its_terms(earlier, lines, month, days)
   claim rules.only_changed_days_are_credited(lines, opening, month, days)
+}
+
+pub proof fn fees_follow_their_days(
+  lines: [Line],
+  opening: Terms,
+  month: Period,
+  days: [Terms],
+  plans: [Plan],
+) {
+  require never_gets_cheaper(plans, opening, days)
+  require every line in lines {
+    if line.kind == :fee {
+      days.get(line.period.first - month.first) is some(terms)
+        and not terms.is_paused
+        and line.rate.price.units == full_fee(plans, terms)
+    }
+  }
+
+  claim rules.fees_never_fall(lines)
 }
 
 pub proof fn refunds_are_covered(

@@ -49,7 +49,13 @@ pub spec fn renewal_after_day(renewal: Renewal, changes: [Change], day: Int) -> 
   if last.day == day { at_renewal(so_far, last.action) } else { so_far }
 }
 
-// The terms that a day ends on, after its own changes. The month started on the day `first`.
+// Whether the month started paused, and had no resumption before this day.
+pub spec fn is_away(opening: Terms, changes: [Change], day: Int) -> Bool {
+  opening.is_paused and every change in changes { change.action != :resume or change.day >= day }
+}
+
+// The terms that a day ends on, after its own changes. The month started on the day `first`. A
+// customer who's away gets the plan and the users that they last asked for, up or down.
 pub spec fn terms_on(
   opening: Terms,
   changes: [Change],
@@ -60,7 +66,13 @@ pub spec fn terms_on(
   decreases day - first + 1
 
   if day < first { return opening }
-  after_day(terms_on(opening, changes, first, day - 1, plans), changes, day, plans)
+  terms = after_day(terms_on(opening, changes, first, day - 1, plans), changes, day, plans)
+  asked = renewal_on(opening, changes, first, day)
+  if is_away(opening, changes, day) {
+    Terms { ..terms, plan: asked.plan, users: asked.users }
+  } else {
+    terms
+  }
 }
 
 // A day is billed on the plan and users that it ends on. It's paused only if it starts paused and

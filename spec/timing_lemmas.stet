@@ -1,9 +1,9 @@
 // Facts about spec/timing that need induction, for the laws in proved.stet.
 
 import /plans { Plan }
-import /rules { comes_before }
-import /subscription { Change, Renewal, Terms }
-import ./timing { after_day, at_once, renewal_after_day, renewal_on, terms_on }
+import /rules { are_rivals, comes_before, honors, is_latest_choice }
+import /subscription { Action, Change, Renewal, Terms }
+import ./timing { after_day, at_once, is_away, renewal_after_day, renewal_on, terms_on }
 
 proof fn no_change(terms: Terms, changes: [Change], day: Int, plans: [Plan]) {
   require every change in changes {
@@ -34,6 +34,7 @@ pub proof fn nothing_changes(
   day: Int,
   plans: [Plan],
 ) {
+  require not opening.is_paused
   require every change in changes { at_once(opening, change.action, plans) == opening }
   claim terms_on(opening, changes, first, day, plans) == opening
   decreases day - first + 1
@@ -64,6 +65,33 @@ proof fn day_was_asked_for(terms: Terms, changes: [Change], day: Int, plans: [Pl
   }
 }
 
+proof fn renewal_was_asked_for(opening: Terms, changes: [Change], first: Int, day: Int) {
+  spec renewal = renewal_on(opening, changes, first, day)
+  claim was_asked_for(Terms { plan: renewal.plan, users: renewal.users }, opening, changes, day)
+
+  decreases day - first + 1
+
+  if day >= first {
+    renewal_was_asked_for(opening, changes, first, day - 1)
+    renewal_day_was_asked_for(renewal_on(opening, changes, first, day - 1), changes, day)
+  }
+}
+
+proof fn renewal_day_was_asked_for(dawn: Renewal, changes: [Change], day: Int) {
+  spec dusk = renewal_after_day(dawn, changes, day)
+  claim dusk.plan == dawn.plan or any change in changes {
+    change.day == day and change.action == :switch_plan(dusk.plan)
+  }
+
+  claim dusk.users == dawn.users or any change in changes {
+    change.day == day and change.action == :set_users(dusk.users)
+  }
+
+  if changes.size > 0 {
+    renewal_day_was_asked_for(dawn, changes[..changes.size - 1], day)
+  }
+}
+
 pub proof fn terms_were_asked_for(
   opening: Terms,
   changes: [Change],
@@ -76,6 +104,7 @@ pub proof fn terms_were_asked_for(
 
   if day >= first {
     terms_were_asked_for(opening, changes, first, day - 1, plans)
+    renewal_was_asked_for(opening, changes, first, day)
     day_was_asked_for(terms_on(opening, changes, first, day - 1, plans), changes, day, plans)
   }
 }
@@ -89,6 +118,25 @@ proof fn day_ends_paused(terms: Terms, changes: [Change], day: Int, plans: [Plan
 
   if changes.size > 0 {
     day_ends_paused(terms, changes[..changes.size - 1], day, plans)
+  }
+}
+
+pub proof fn away_is_paused(
+  opening: Terms,
+  changes: [Change],
+  first: Int,
+  day: Int,
+  plans: [Plan],
+) {
+  claim if is_away(opening, changes, day + 1) {
+    terms_on(opening, changes, first, day, plans).is_paused
+  }
+
+  decreases day - first + 1
+
+  if day >= first and is_away(opening, changes, day + 1) {
+    away_is_paused(opening, changes, first, day - 1, plans)
+    day_ends_paused(terms_on(opening, changes, first, day - 1, plans), changes, day, plans)
   }
 }
 
@@ -193,4 +241,36 @@ pub proof fn cancellation_lasts(opening: Terms, changes: [Change], first: Int, d
     cancellation_lasts(opening, changes, first, day - 1, at)
     day_ends_cancelled(renewal_on(opening, changes, first, day - 1), changes, day)
   }
+}
+
+proof fn day_keeps_choice(dawn: Renewal, changes: [Change], day: Int, choice: Action) {
+  require every at, change in changes {
+    if change.day == day and are_rivals(change.action, choice) {
+      any chosen_at, later in changes {
+        chosen_at >= at and later.day == day and later.action == choice
+      }
+    }
+  }
+
+  spec dusk = renewal_after_day(dawn, changes, day)
+  claim if honors(dawn.plan, dawn.users, choice)
+      or any change in changes { change.day == day and change.action == choice } {
+    honors(dusk.plan, dusk.users, choice)
+  }
+
+  if changes.last() is some(last) and (last.day != day or last.action != choice) {
+    day_keeps_choice(dawn, changes[..changes.size - 1], day, choice)
+  }
+}
+
+pub proof fn choice_lasts(opening: Terms, changes: [Change], first: Int, day: Int, at: Int) {
+  require is_latest_choice(changes, at, day) and first <= changes[at].day
+
+  spec renewal = renewal_on(opening, changes, first, day)
+  claim honors(renewal.plan, renewal.users, changes[at].action)
+
+  decreases day - first + 1
+
+  if changes[at].day < day { choice_lasts(opening, changes, first, day - 1, at) }
+  day_keeps_choice(renewal_on(opening, changes, first, day - 1), changes, day, changes[at].action)
 }
