@@ -1,7 +1,7 @@
 // The owner's worked examples. Each is January 2027, billed on the 1st.
 
 import /calendar { BillingMonth }
-import /helpers { active, brief, on, paused }
+import /helpers { active, brief, on, paused, used }
 import /invoicing { Invoice, Request, build }
 import /money { Price, Rate }
 import /plans { Meter, Plan, Tier }
@@ -86,5 +86,35 @@ test "a downgrade starts at once before a return, and waits from the day after i
     "paused 01-05..01-09 team x1 0.00",
     "fee 01-10..01-31 team x1 48.25",
     "renewal 02-01..02-28 basic x1 25.00",
+  ]
+}
+
+test "upgrading to avoid overage doesn't cause it" {
+  usage = [used(9, 9500, "calls"), used(20, 5000, "calls")]
+  invoice = january(active("basic", 2), [on(10, :switch_plan("team"))], usage)
+  expect invoice.total == 108.64
+  expect invoice.lines.map(brief) == [
+    "credit 01-10..01-31 basic x2 -21.29",
+    "fee 01-10..01-31 team x2 53.93",
+    "included 01-01..01-09 basic 9500 calls 0.00",
+    "included 01-10..01-31 team 5000 calls 0.00",
+    "renewal 02-01..02-28 team x2 76.00",
+  ]
+}
+
+test "an unused allowance covers the earliest excess first" {
+  changes: List<Change> = [on(10, :switch_plan("team")), on(31, :switch_plan("flat"))]
+  usage = [used(9, 9500, "calls"), used(20, 100_000, "calls"), used(31, 2259, "calls")]
+  invoice = january(active("basic", 2), changes, usage)
+  expect invoice.total == 193.87
+  expect invoice.lines.map(brief) == [
+    "credit 01-10..01-31 basic x2 -21.29",
+    "fee 01-10..01-30 team x2 51.48",
+    "fee 01-31..01-31 flat x2 4.83",
+    "included 01-01..01-09 basic 9500 calls 0.00",
+    "included 01-10..01-30 team 91146 calls 0.00",
+    "usage 01-10..01-30 team 8854 calls 8.85",
+    "included 01-31..01-31 flat 2259 calls 0.00",
+    "renewal 02-01..02-28 flat x2 150.00",
   ]
 }
