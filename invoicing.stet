@@ -11,6 +11,7 @@ import ./plans { Plan, check_plans, find_plan }
 import ./problem { Problem }
 import ./rules
 import ./spec/invoice_lemmas
+import ./spec/metering { Ledger }
 import ./spec/requests
 import ./spec/sizes
 import ./spec/timing
@@ -100,6 +101,10 @@ export fn build(request: Request) -> Invoice fails Problem {
 
   claim if succeeds { rules.each_unit_is_counted_once(result.lines, request.usage) }
   claim if succeeds {
+    rules.allowances_are_used_up_first(result.lines, request.ledger(request.month.period()))
+  }
+
+  claim if succeeds {
     rules.usage_is_priced_by_its_plan(
       result.lines,
       request.month.period(),
@@ -183,6 +188,10 @@ pub spec fn Request.earlier_lines(self) -> [Line] {
 
 pub spec fn Request.daily_terms(self, month: Period) -> [Terms] {
   timing.daily_terms(@terms, @changes, month, @plans)
+}
+
+pub spec fn Request.ledger(self, month: Period) -> Ledger {
+  Ledger { month, days: @daily_terms(month), usage: @usage, plans: @plans }
 }
 
 spec fn Request.renewal_terms(self, month: Period) -> Terms {

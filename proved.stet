@@ -10,7 +10,7 @@ import ./spec/metering
 import ./spec/timing
 import ./spec/timing_lemmas
 import ./subscription { Terms }
-import ./usage { units_used }
+import ./usage { units_included, units_used }
 
 spec fn has_line(lines: [Line], kind: Kind, day: Int, terms: Terms) -> Bool {
   any line in lines {
@@ -324,6 +324,21 @@ pub proof fn the_allowance_is_free(request: Request, line: Line) {
       prove used - line.quantity >= run.allowed(meter)
       prove run.allowed(meter) * month.days() >= meter.included * line.period.days()
     }
+  }
+}
+
+// If each plan's allowance would cover what I used, and I never pause, all of it is free, however
+// I move between them.
+pub proof fn changing_plans_causes_no_overage(request: Request, name: Text) {
+  spec used = request.usage.sum(record => if record.meter == name { record.quantity } else { 0 })
+
+  require never_pauses(request)
+  require every plan in request.plans {
+    plan.meters.first_where(meter => meter.name == name) is some(meter) and meter.included >= used
+  }
+
+  claim if build(request) returns invoice and request.month.period() succeeds {
+    units_included(invoice.lines, name) == used
   }
 }
 

@@ -8,10 +8,10 @@ import ./fees { is_prorated }
 import ./line { Kind, Line, covering, once_if }
 import ./money { is_rounded_down }
 import ./plans { Plan, fee_in_cents }
-import ./spec/metering { cents_billed, cents_due, is_priced, is_run }
+import ./spec/metering { Ledger, cents_billed, cents_due, is_priced, is_run }
 import ./spec/timing { full_fee }
 import ./subscription { Action, Change, Terms }
-import ./usage { Usage, units_billed }
+import ./usage { Usage, units_billed, units_included }
 
 // Whether one change was made before another, going by their dates and then by how they're listed.
 pub spec fn comes_before(changes: [Change], at: Int, other: Int) -> Bool {
@@ -167,6 +167,15 @@ pub spec fn each_unit_is_counted_once(lines: [Line], usage: [Usage]) -> Bool {
   every meter: Text {
     units_billed(lines, meter)
       == usage.sum(record => if record.meter == meter { record.quantity } else { 0 })
+  }
+}
+
+// A meter's free units are all that was used of it, or the whole month's allowance if that's less.
+// So no unit is paid for while any allowance is unused, and no more are free than it has.
+pub spec fn allowances_are_used_up_first(lines: [Line], ledger: Ledger) -> Bool {
+  every meter: Text {
+    used = ledger.usage.sum(record => if record.meter == meter { record.quantity } else { 0 })
+    units_included(lines, meter) == min(used, ledger.allowed_before(ledger.month.last + 1, meter))
   }
 }
 

@@ -32,6 +32,11 @@ pub spec fn units_billed(lines: [Line], meter: Str) -> Int {
   lines.sum(line => if line.is_metered() and line.meter == meter { line.quantity } else { 0 })
 }
 
+// The units of a meter that some lines give for nothing.
+pub spec fn units_included(lines: [Line], meter: Str) -> Int {
+  lines.sum(line => if line.kind == :included and line.meter == meter { line.quantity } else { 0 })
+}
+
 spec fn units_charged(lines: [Line]) -> Int {
   lines.sum(line => if line.kind == :usage { line.quantity } else { 0 })
 }

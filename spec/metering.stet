@@ -38,6 +38,45 @@ pub spec fn active_days(period: Period, month: Period, days: [Terms]) -> Int {
   days[first..last + 1].count(terms => not terms.is_paused)
 }
 
+// The first of the days in a row, up to this one, that are on its plan.
+pub spec fn run_start(day: Int, month: Period, days: [Terms]) -> Int {
+  claim result <= day and (day < month.first or month.first <= result)
+  decreases day - month.first
+
+  if day <= month.first or plan_on(day - 1, month, days) != plan_on(day, month, days) { return day }
+  run_start(day - 1, month, days)
+}
+
+// The runs that the days before `end` fall into, in order.
+pub spec fn runs_before(end: Int, month: Period, days: [Terms]) -> [Period] {
+  decreases end - month.first
+
+  if end <= month.first or end > month.last + 1 { return [] }
+  first = run_start(end - 1, month, days)
+  runs_before(first, month, days) + [Period { first, last: end - 1 }]
+}
+
+// A month's usage, and all that's needed to price it.
+pub spec data Ledger { month: Period, days: List<Terms>, usage: List<Usage>, plans: List<Plan> }
+
+pub spec fn Ledger.meters(self, run: Period) -> [Meter] {
+  meters_of(@plans, plan_on(run.first, @month, @days))
+}
+
+// A run's own allowance for the meter with this name.
+pub spec fn Ledger.allowed(self, run: Period, name: Str) -> Int {
+  opaque
+
+  claim result >= 0
+
+  meter = @meters(run).first_where(meter => meter.name == name) else return 0
+  (meter.included * active_days(run, @month, @days)).ceil_div(@month.days())
+}
+
+pub spec fn Ledger.allowed_before(self, end: Int, name: Str) -> Int {
+  runs_before(end, @month, @days).sum(run => @allowed(run, name))
+}
+
 // What was used over a run of days, and how much of the month those days' allowance is for.
 pub spec data Run { period: Period, usage: List<Usage>, active_days: Int, month: Period }
 

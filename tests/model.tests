@@ -136,17 +136,45 @@ fn has_price(request: Request, record: Usage) -> Bool {
   record.quantity == 0 or plan.meters.any(meter => meter.name == record.meter)
 }
 
-fn usage_rows(request: Request, run: [(Int, Terms)], size: Int) -> List<Row> {
+fn units_in(request: Request, run: [(Int, Terms)], meter: Meter) -> Int {
+  request.usage
+    .filter(it => it.meter == meter.name and run.any(day => day.0 == it.day))
+    .sum(it => it.quantity)
+}
+
+// Whether a run's own allowance has this unit, even in part. The first unit is 0.
+fn is_allowed(unit: Int, run: [(Int, Terms)], meter: Meter, size: Int) -> Bool {
+  unit * size < meter.included * run.count(day => not day.1.is_paused)
+}
+
+// A meter's name, once for each unit of its allowance that a run leaves unused.
+fn unused_units(request: Request, run: [(Int, Terms)], size: Int) -> List<Text> {
+  var names = List<Text>()
+  for meter in named(request.plans, run[0].1.plan).meters {
+    for unit in units_in(request, run, meter)..meter.included {
+      if is_allowed(unit, run, meter, size) { names.push(meter.name) }
+    }
+  }
+
+  names
+}
+
+fn usage_rows(
+  request: Request,
+  run: [(Int, Terms)],
+  size: Int,
+  edit unused: List<Text>,
+) -> List<Row> {
   (first, terms) = run[0]
   last = first + run.size - 1
   var rows = List<Row>()
   for meter in named(request.plans, terms.plan).meters {
-    used = request.usage
-      .filter(it => it.meter == meter.name and first <= it.day <= last)
-      .sum(it => it.quantity)
     var included = 0, in_tier = List.filled(meter.tiers.size, 0)
-    for unit in 0..used {
-      if unit * size < meter.included * run.count(day => not day.1.is_paused) {
+    for unit in 0..units_in(request, run, meter) {
+      if is_allowed(unit, run, meter, size) {
+        included += 1
+      } else if unused.find(meter.name) is some(at) {
+        _ = unused.remove(at)
         included += 1
       } else {
         in_tier[meter.tiers.count(tier => tier.above <= unit - included) - 1] += 1
@@ -189,7 +217,11 @@ fn expected_rows(request: Request, paid: Int?, first: Int, size: Int, next_size:
     }
   }
 
-  for run in days.chunks_by(day => day.1.plan) { rows.append(usage_rows(request, run, size)) }
+  var unused = List<Text>()
+  for run in days.chunks_by(day => day.1.plan) { unused.append(unused_units(request, run, size)) }
+  for run in days.chunks_by(day => day.1.plan) {
+    rows.append(usage_rows(request, run, size, edit unused))
+  }
 
   next = terms_on(request, first + size, true)
   if not next.is_paused {
@@ -275,4 +307,37 @@ test "invoices agree with the model" (
       previous: as_charged(invoice, paid),
     }
   }
+}
+
+// Five days on a plan, and what's used of each meter on the first of them.
+type Stay { plan: Name, ends_paused: Bool, used: [Few; 3] }
+
+// The customers above seldom use one meter on two plans. These do, since every plan costs the same.
+test "allowances that are shared between plans agree with the model" (
+  offers: [[MeterOffer; 3]; 3],
+  is_paused: Bool,
+  stays: [Stay; 6],
+) {
+  first = start(1, 0)
+  var asked = Request {
+    plans: Name.all.map(name => plan_from(name, Offer {
+      base: 0,
+      user: 0,
+      meters: offers[Int(name)],
+    })),
+    month: BillingMonth { year: 2027, month: 12, billing_day: 1 },
+    terms: Terms { plan: "a", users: 1, is_paused },
+  }
+
+  for at, stay in stays {
+    day = first + 5 * at
+    asked.changes.push(Change { day, action: :switch_plan(stay.plan.name) })
+    asked.changes.push(Change { day, action: if stay.ends_paused { :pause } else { :resume } })
+    for meter in MeterName.all {
+      asked.usage.push(Usage { day, meter: meter.name, quantity: stay.used[Int(meter)] / 4 })
+    }
+  }
+
+  request = Request { ..asked, usage: asked.usage.filter(record => has_price(asked, record)) }
+  expect rows_of(build(request)) == expected_rows(request, none, first, 31, 31)
 }
