@@ -1,11 +1,7 @@
 # Notes
 
 ## Open questions
-SPEC.md is a brief, so these were decided without the owner. Each one changes what customers pay.
-
-4. **Does each stretch have an allowance of its own?** Assumed not: neighboring stretches on one plan
-   share theirs, or adding a user could cause a charge for usage. A change of plan does split it, so
-   someone who uses a whole month's allowance and then upgrades pays for part of it.
+None.
 
 ## Rules that must always hold
 1. Every day that I spent even partly unpaused is left with exactly one fee, under exactly one plan,
@@ -13,7 +9,8 @@ SPEC.md is a brief, so these were decided without the owner. Each one changes wh
 2. A credit never exceeds what I was charged for the days it covers, and no day is credited twice.
 3. My upgrade takes effect at once, and my downgrade waits for the next renewal. In a month that
    starts paused, my first resumption counts as that renewal.
-4. Each unit that I use is counted once, and I don't pay for what my allowance includes.
+4. Each unit that I use is counted once. I pay for no unit of a meter while any of this month's
+   allowance for it is unused, and my free units never exceed that allowance.
 5. My total is the sum of my lines, and no charge is rounded up.
 6. Each of my billing months starts the day after the last one ended.
 7. Once I cancel, I'm not charged for the next month unless I withdraw the cancellation.
@@ -57,12 +54,17 @@ SPEC.md is a brief, so these were decided without the owner. Each one changes wh
 - A request is refused unless its month and terms are the previous invoice's next ones, and that
   invoice has exactly one line for this month, its renewal, or none if the month starts paused.
 - A total can be negative. The caller refunds it or keeps it as a balance: it isn't carried forward.
-- An allowance is for the customer and not for each user. It's prorated by the days that weren't
-  paused, rounded up to a whole unit, and never carried into another plan or month.
+- An allowance is for the customer and not for each user. Each run of days on a plan has its own,
+  which is prorated by the days that weren't paused and rounded up to a whole unit. Changing users or
+  pausing doesn't end a run.
+- A run uses its own allowance first. What the runs leave unused of a meter then covers that meter's
+  excess in the month's other runs, earlier or later, starting with the earliest. Meters of one name
+  are the same meter. Nothing passes to another meter or another month.
+- A run has one `included` line for each meter, with all of its free units, or none if it has none.
 - Usage on a paused day is billed under that day's plan, and isn't refused. An upgrade while paused
   costs no fee, and brings that plan's usage rates at once.
-- Tiers aren't prorated. They count the units beyond the allowance, and start again when the plan
-  changes.
+- Tiers aren't prorated. They count a run's units that are still uncovered, from the first tier, so
+  they start again when the plan changes.
 - Each tier prices only the units that fall in it. A part of a tier's `per` units costs its share.
 - A change or usage from outside the month is refused, and so is usage of a meter that its day's
   plan doesn't list, unless the quantity is 0. Nothing is dropped silently.

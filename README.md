@@ -3,7 +3,7 @@ A library, written in Stet and called from Go, that turns one customer's month o
 added users and metered usage into dated invoice lines. Each invoice settles a month that has ended,
 and charges the next month's fee in advance. The caller keeps the records and collects the money.
 
-NOTES.md has the billing rules, and the questions that the spec left open.
+NOTES.md has the billing rules.
 
 ## Try it
 You need Stet, Go 1.24 or later, and a C compiler for cgo.
@@ -12,19 +12,18 @@ You need Stet, Go 1.24 or later, and a C compiler for cgo.
     cd go
     go run ./cmd/bill < cmd/bill/testdata/january.json
 
-That customer upgrades, adds users, pauses for four days and then asks for a downgrade:
+That customer upgrades, adds users, pauses for four days and then asks for a downgrade. What they
+leave of team's allowance covers their excess on basic:
 
-    2027-01-11 to 2027-01-31  credit    basic  2 users, 21/31 of 30.00          -20.32
-    2027-01-11 to 2027-01-14  fee       team   2 users, 4/31 of 76.00             9.80
-    2027-01-15 to 2027-01-21  fee       team   5 users, 7/31 of 100.00           22.58
-    2027-01-22 to 2027-01-25  paused    team   4 days                             0.00
-    2027-01-26 to 2027-01-31  fee       team   5 users, 6/31 of 100.00           19.35
-    2027-01-01 to 2027-01-10  included  basic  3226 calls                         0.00
-    2027-01-01 to 2027-01-10  usage     basic  5000 calls at 2.00 per 1000       10.00
-    2027-01-01 to 2027-01-10  usage     basic  2274 calls at 1.50 per 1000        3.41
-    2027-01-11 to 2027-01-31  included  team   42000 calls                        0.00
-    2027-02-01 to 2027-02-28  renewal   basic  5 users, in advance               45.00
-    total                                                                        89.82
+    2027-01-11 to 2027-01-31  credit    basic  2 users, 21/31 of 30.00      -20.32
+    2027-01-11 to 2027-01-14  fee       team   2 users, 4/31 of 76.00         9.80
+    2027-01-15 to 2027-01-21  fee       team   5 users, 7/31 of 100.00       22.58
+    2027-01-22 to 2027-01-25  paused    team   4 days                         0.00
+    2027-01-26 to 2027-01-31  fee       team   5 users, 6/31 of 100.00       19.35
+    2027-01-01 to 2027-01-10  included  basic  10500 calls                    0.00
+    2027-01-11 to 2027-01-31  included  team   42000 calls                    0.00
+    2027-02-01 to 2027-02-28  renewal   basic  5 users, in advance           45.00
+    total                                                                    76.41
 
 With `-json`, it prints an invoice that next month's request can carry as its `previous`.
 
@@ -108,15 +107,21 @@ definitions in rules.stet and spec/. proved.stet and calendar.stet have further 
 **Usage,** on every invoice
 - Each meter's lines add up to exactly the units that were recorded.
 - Usage is priced by the plan of its day, over the whole run of days on that plan.
-- A run's allowance is the plan's, prorated by the days that weren't paused and rounded up. Those
-  units are free, and only the units beyond them are charged for.
+- A run's allowance is the plan's, prorated by the days that weren't paused and rounded up. It uses
+  that first, and then what the other runs leave unused of that meter, with the earliest run served
+  first. Those units are free, and only the units beyond them are charged for.
+- A meter's free units for the month are all that was used, or the sum of the runs' allowances if
+  that's less. So no unit is paid for while any of its meter's allowance is unused.
+- If the customer is never paused, and every plan's allowance would cover their month's usage of a
+  meter, all of it is free, however they move between plans.
 - Each usage line has just the units that fall in one tier, at that tier's rate, rounded down to a
   cent. A run costs exactly what its tiers come to.
 
 ## What's only tested
 - Which reason a bad request is refused for, and its wording.
 - That a request beyond the sizes above is accepted, as long as its amounts fit in 64 bits.
-- The order of the lines, and that neighboring days share one fee line or one credit.
+- The order of the lines, that neighboring days share one fee line or one credit, and that a run
+  has just one `included` line for each meter with free units, and none for any other.
 - That paused days get a line, and the rate and quantity that a credit or a renewal shows.
 - That an invoice is accepted as the next month's `previous`.
 - All of the Go code, including calls from many goroutines, numbers beyond 32 bits and a million
@@ -124,6 +129,7 @@ definitions in rules.stet and spec/. proved.stet and calendar.stet have further 
 
 Generated customers are also billed for four months in a row, and compared line by line with a slow
 model. Their plans have different meters, prices change between months, and renewals get discounts.
+Others change plan every five days, to test how allowances are shared.
 
 Ranges, and amounts too large for 64 bits, are checked on each call. The library keeps no record, so
 only the caller can stop an invoice being collected twice.

@@ -10,8 +10,8 @@ pub type Kind =
   | credit    // Days of this month that were paid for in advance, on terms that then changed.
   | fee       // Days of this month that weren't paid for in advance on their terms.
   | paused    // Days of this month that have no fee.
-  | included  // Usage that the allowance covers.
-  | usage     // Usage beyond the allowance, in one tier.
+  | included  // Usage that the month's allowances cover.
+  | usage     // Usage beyond them, in one tier.
   | renewal   // The whole of the next month, in advance.
 
 // The amount is `quantity` at `rate`, rounded down, and is negated for a credit. The quantity

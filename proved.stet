@@ -2,11 +2,13 @@
 // the lines that `build` returns, and its claim names nothing in spec/. So a slip that's made in
 // both the code and its spec still breaks one.
 
+import ./calendar { Period }
 import ./invoicing { Invoice, Request, build }
 import ./line { Kind, Line, covering }
 import ./plans { fee_in_cents }
 import ./rules { comes_before, fees_left, honors, is_latest_choice }
 import ./spec/metering
+import ./spec/metering_lemmas
 import ./spec/timing
 import ./spec/timing_lemmas
 import ./subscription { Terms }
@@ -283,6 +285,21 @@ spec fn never_pauses(request: Request) -> Bool {
   not request.terms.is_paused and every change in request.changes { change.action != :pause }
 }
 
+proof fn never_has_a_paused_day(request: Request, month: Period) {
+  require never_pauses(request)
+
+  spec days = request.daily_terms(month)
+  claim every at in 0..days.size { not days[at].is_paused } by {
+    timing_lemmas.terms_were_asked_for(
+      request.terms,
+      request.changes,
+      month.first,
+      month.first + at - 1,
+      request.plans,
+    )
+  }
+}
+
 // Unless I pause, I'm only charged for what I used beyond those days' share of my plan's allowance.
 pub proof fn the_allowance_is_free(request: Request, line: Line) {
   require never_pauses(request) and line.kind == :usage
@@ -303,26 +320,26 @@ pub proof fn the_allowance_is_free(request: Request, line: Line) {
       and request.month.period() returns month
       and invoice.lines.has(line) {
     days = request.daily_terms(month)
-    prove every at in 0..days.size { not days[at].is_paused } by {
-      timing_lemmas.terms_were_asked_for(
-        request.terms,
-        request.changes,
-        month.first,
-        month.first + at - 1,
-        request.plans,
-      )
-    }
-
+    never_has_a_paused_day(request, month)
     prove metering.is_priced(line, month, days, request.usage, request.plans)
     prove metering.active_days(line.period, month, days) == line.period.days()
-    run = metering.run_of(line.period, month, days, request.usage)
-    prove every meter in metering.meters_of(request.plans, line.plan) {
-      if metering.is_priced_by(line, meter, run.used(meter), run.allowed(meter)) {
-        (used - line.quantity) * month.days() >= meter.included * line.period.days()
+    ledger = request.ledger(month)
+    prove every meter in ledger.meters(line.period) {
+      if metering.is_priced_by(
+        line,
+        meter,
+        ledger.used(line.period, meter.name),
+        ledger.covered(line.period, meter.name),
+      ) {
+        used - line.quantity >= ledger.allowed(line.period, line.meter)
       }
-    } by {
-      prove used - line.quantity >= run.allowed(meter)
-      prove run.allowed(meter) * month.days() >= meter.included * line.period.days()
+    }
+
+    prove used - line.quantity >= ledger.allowed(line.period, line.meter)
+    if ledger.meters(line.period).first_where(meter => meter.name == line.meter) is some(meter) {
+      prove ledger.allowed(line.period, line.meter) * month.days()
+        >= meter.included * line.period.days()
+      prove (used - line.quantity) * month.days() >= meter.included * line.period.days()
     }
   }
 }
@@ -339,6 +356,14 @@ pub proof fn changing_plans_causes_no_overage(request: Request, name: Text) {
 
   claim if build(request) returns invoice and request.month.period() succeeds {
     units_included(invoice.lines, name) == used
+  }
+
+  if build(request) returns _ and request.month.period() returns month {
+    ledger = request.ledger(month)
+    never_has_a_paused_day(request, month)
+    prove every terms in ledger.days { request.plans.any(plan => plan.name == terms.plan) }
+    metering_lemmas.shares_add_up(ledger, name, used, month.last + 1)
+    prove ledger.allowed_before(month.last + 1, name) >= used
   }
 }
 

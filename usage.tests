@@ -1,4 +1,4 @@
-import ./helpers { active, basic, brief, jan_days, on, paused, price_list, used }
+import ./helpers { active, basic, brief, jan_days, on, paused, price_list, team, used }
 import ./subscription { Change, follow_changes }
 
 // January's usage lines, for a customer who starts it on basic.
@@ -33,6 +33,54 @@ test "an upgrade prorates both allowances, and its own day is on the new plan" {
   ]
 }
 
+test "what an earlier run leaves unused covers a later one, but only for that meter" {
+  usage = [used(10, 400, "calls"), used(11, 21_500, "calls"), used(20, 1000, "mail")]
+  expect priced([on(11, :switch_plan("team"))], usage) == [
+    "included 01-01..01-10 basic 400 calls 0.00",
+    "included 01-11..01-31 team 21500 calls 0.00",
+    "usage 01-11..01-31 team 1000 mail 0.40",
+  ]
+}
+
+test "the units that are still uncovered start at the first tier" {
+  usage = [used(10, 7001, "calls"), used(11, 16_000, "calls")]
+  expect priced([on(11, :switch_plan("team"))], usage) == [
+    "included 01-01..01-10 basic 6000 calls 0.00",
+    "usage 01-01..01-10 basic 1000 calls 50.00",
+    "usage 01-01..01-10 basic 1 calls 0.02",
+    "included 01-11..01-31 team 16000 calls 0.00",
+  ]
+}
+
+test "a run with no allowance of its own is covered too" {
+  changes = [on(31, :switch_plan("team")), on(31, :resume)]
+  expect priced(changes, [used(5, 1001, "calls")], paused("basic", 2))
+    == ["included 01-01..01-30 basic 1000 calls 0.00", "usage 01-01..01-30 basic 1 calls 0.05"]
+}
+
+test "allowances and usage that add up to more than 64 bits are shared exactly" {
+  most = Int.max_value()
+  meters: List<Meter> = [Meter { ..team.meters[0], included: most }]
+  plans = [Plan { ..basic, meters }, Plan { ..team, meters }]
+  days = List.filled_by(31, at => active(plans[at % 2].name, 1))
+  expect usage_lines(jan_days(1, 31), days, [used(1, 5, "calls")], plans).map(brief)
+    == ["included 01-01..01-01 basic 5 calls 0.00"]
+
+  // Each of the 31 allowances is rounded up, which adds 24 units in all.
+  expect usage_lines(
+    jan_days(1, 31),
+    days,
+    [used(1, most, "calls"), used(2, most / 31 + 26, "calls")],
+    plans,
+  ).map(line => (line.kind, line.quantity))
+    == [
+      (:included, most - most / 31 + 23),
+      (:usage, most / 31 - 23),
+      (:included, most / 31 + 1),
+      (:usage, 25),
+    ]
+}
+
 test "adding a user doesn't split the allowance" {
   expect priced([on(3, :set_users(9))], [used(1, 3100, "calls")])
     == ["included 01-01..01-31 basic 3100 calls 0.00"]
@@ -60,6 +108,12 @@ test "usage that has no price is refused, unless there's none of it" {
   upgrade = on(11, :switch_plan("team"))
   expect priced([upgrade], [used(10, 1, "mail")]) fails :unknown_meter("basic", "mail")
   expect priced([upgrade], [used(10, 0, "mail")]) == []
+
+  // Basic's unused calls don't give them a price on flat.
+  expect priced([on(11, :switch_plan("flat"))], [used(11, 1, "calls")]) fails :unknown_meter(
+    "flat",
+    "calls",
+  )
 }
 
 test "usage from another month is refused" {

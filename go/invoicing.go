@@ -27,7 +27,8 @@ type Tier struct {
 	Rate  Rate  `json:"rate"`
 }
 
-// Meter is something that's counted, of which a whole month includes Included units.
+// Meter is something that's counted, of which a whole month includes Included units. Meters of one
+// Name share what's left unused of their allowances, among the plans that a customer has in a month.
 type Meter struct {
 	Name     string `json:"name"`
 	Included int64  `json:"included"`
@@ -95,8 +96,8 @@ const (
 	KindCredit   Kind = "credit"   // Days that were paid for in advance, on terms that then changed.
 	KindFee      Kind = "fee"      // Days that weren't paid for in advance on their terms.
 	KindPaused   Kind = "paused"   // Days that have no fee.
-	KindIncluded Kind = "included" // Usage that the allowance covers.
-	KindUsage    Kind = "usage"    // Usage beyond the allowance, in one tier.
+	KindIncluded Kind = "included" // Usage that the month's allowances cover.
+	KindUsage    Kind = "usage"    // Usage beyond them, in one tier.
 	KindRenewal  Kind = "renewal"  // The whole of the next month, in advance.
 )
 

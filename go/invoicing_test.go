@@ -45,7 +45,7 @@ func TestEveryKindOfLine(t *testing.T) {
 		{Day: jan(26), Action: Resume},
 		{Day: jan(28), Action: SwitchPlan, Plan: "basic"},
 	}
-	request.Usage = []Usage{{jan(10), "calls", 2100}}
+	request.Usage = []Usage{{jan(10), "calls", 2600}, {jan(11), "calls", 15500}}
 
 	want := &Invoice{
 		Lines: []Line{
@@ -53,9 +53,10 @@ func TestEveryKindOfLine(t *testing.T) {
 			{KindFee, Period{jan(11), jan(20)}, "équipe", 3, "", 10, Rate{8060, 31}, 2600},
 			{KindPaused, Period{jan(21), jan(25)}, "équipe", 3, "", 5, Rate{0, 1}, 0},
 			{KindFee, Period{jan(26), jan(31)}, "équipe", 3, "", 6, Rate{8060, 31}, 1560},
-			{KindIncluded, Period{jan(1), jan(10)}, "basic", 0, "calls", 1000, Rate{0, 1}, 0},
+			{KindIncluded, Period{jan(1), jan(10)}, "basic", 0, "calls", 1500, Rate{0, 1}, 0},
 			{KindUsage, Period{jan(1), jan(10)}, "basic", 0, "calls", 1000, Rate{5, 1}, 5000},
 			{KindUsage, Period{jan(1), jan(10)}, "basic", 0, "calls", 100, Rate{20, 10}, 200},
+			{KindIncluded, Period{jan(11), jan(31)}, "équipe", 0, "calls", 15500, Rate{0, 1}, 0},
 			{KindRenewal, Period{date("2027-02-01"), date("2027-02-28")}, "basic", 3, "", 28, Rate{4030, 28}, 4030},
 		},
 		Total:     10870,

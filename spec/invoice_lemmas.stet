@@ -7,7 +7,7 @@ import /line { Line, covering, once_if }
 import /plans { Plan }
 import /rules
 import /subscription { Terms, never_gets_cheaper }
-import /usage { units_billed }
+import /usage { units_billed, units_included }
 import ./metering { cents_billed }
 import ./sizes { gross }
 import ./timing { full_fee }
@@ -27,6 +27,7 @@ pub proof fn kinds_keep_apart(credits: [Line], fees: [Line], metered: [Line], re
 
   claim every day: Int { covering(all, :fee, day) == covering(fees, :fee, day) }
   claim every meter: Text { units_billed(all, meter) == units_billed(metered, meter) }
+  claim every meter: Text { units_included(all, meter) == units_included(metered, meter) }
   claim every period: Period { cents_billed(all, period) == cents_billed(metered, period) }
   claim all.count(line => line.kind == :renewal) == renewal.size
   claim gross(all) == gross(credits) + gross(fees) + gross(metered) + gross(renewal)

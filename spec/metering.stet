@@ -77,22 +77,49 @@ pub spec fn Ledger.allowed_before(self, end: Int, name: Str) -> Int {
   runs_before(end, @month, @days).sum(run => @allowed(run, name))
 }
 
-// What was used over a run of days, and how much of the month those days' allowance is for.
-pub spec data Run { period: Period, usage: List<Usage>, active_days: Int, month: Period }
+pub spec fn Ledger.used(self, run: Period, name: Str) -> Int {
+  claim result >= 0
 
-pub spec fn run_of(period: Period, month: Period, days: [Terms], usage: [Usage]) -> Run {
-  Run { period, usage, active_days: active_days(period, month, days), month }
+  units_used(@usage, name, run.first, run.last + 1)
 }
 
-pub spec fn Run.used(self, meter: Meter) -> Int {
-  units_used(@usage, meter.name, @period.first, @period.last + 1)
+// What a run leaves of its own allowance.
+pub spec fn Ledger.unused(self, run: Period, name: Str) -> Int {
+  max(@allowed(run, name) - @used(run, name), 0)
 }
 
-pub spec fn Run.allowed(self, meter: Meter) -> Int {
-  (meter.included * @active_days).ceil_div(@month.days())
+pub spec fn Ledger.unused_before(self, end: Int, name: Str) -> Int {
+  opaque
+
+  claim result >= 0
+
+  runs_before(end, @month, @days).sum(run => @unused(run, name))
 }
 
-// How many of the units beyond the allowance come after this tier's start, and not after the
+// What a run uses beyond its own allowance.
+pub spec fn Ledger.excess(self, run: Period, name: Str) -> Int {
+  max(@used(run, name) - @allowed(run, name), 0)
+}
+
+pub spec fn Ledger.excess_before(self, end: Int, name: Str) -> Int {
+  opaque
+
+  claim result >= 0
+
+  runs_before(end, @month, @days).sum(run => @excess(run, name))
+}
+
+// What all of the month's runs leave unused, once it has covered the excess of those before `end`.
+pub spec fn Ledger.spare(self, end: Int, name: Str) -> Int {
+  max(@unused_before(@month.last + 1, name) - @excess_before(end, name), 0)
+}
+
+// A run's free units come from its own allowance, and then from what's spare.
+pub spec fn Ledger.covered(self, run: Period, name: Str) -> Int {
+  min(@used(run, name), @allowed(run, name) + @spare(run.first, name))
+}
+
+// How many of the units that aren't free come after this tier's start, and not after the
 // next's.
 pub spec fn units_in_tier(tiers: [Tier], at: Int, excess: Int) -> Int {
   tier = tiers.get(at) else return 0
@@ -114,24 +141,26 @@ pub spec fn meter_cents(meter: Meter, excess: Int) -> Int {
 }
 
 // What a run of days costs on a plan with these meters.
-pub spec fn Run.cents(self, meters: [Meter]) -> Int {
-  meters.sum(meter => meter_cents(meter, @used(meter) - @allowed(meter)))
+pub spec fn Ledger.cents(self, run: Period, meters: [Meter]) -> Int {
+  meters.sum(meter => meter_cents(meter, @used(run, meter.name) - @covered(run, meter.name)))
 }
 
-// Whether a line has all of a meter's included units for nothing, or all of one tier's at its rate.
-pub spec fn is_priced_by(line: Line, meter: Meter, used: Int, allowed: Int) -> Bool {
+// Whether a line has all of a meter's free units for nothing, or all of one tier's at its rate.
+pub spec fn is_priced_by(line: Line, meter: Meter, used: Int, covered: Int) -> Bool {
   line.meter == meter.name
     and if line.kind == :included {
-      line.quantity == min(used, allowed) and line.amount == 0
+      line.quantity == covered and line.amount == 0
     } else {
       line.quantity > 0 and any at, tier in meter.tiers {
-        line.rate == tier.rate and line.quantity == units_in_tier(meter.tiers, at, used - allowed)
+        line.rate == tier.rate and line.quantity == units_in_tier(meter.tiers, at, used - covered)
       }
     }
 }
 
-pub spec fn Run.prices(self, line: Line, meters: [Meter]) -> Bool {
-  any meter in meters { is_priced_by(line, meter, @used(meter), @allowed(meter)) }
+pub spec fn Ledger.prices(self, line: Line, run: Period) -> Bool {
+  any meter in @meters(run) {
+    is_priced_by(line, meter, @used(run, meter.name), @covered(run, meter.name))
+  }
 }
 
 // Whether a line is for a whole run of days on its plan, and is priced by that plan.
@@ -146,7 +175,7 @@ pub spec fn is_priced(
 
   is_run(line.period, month, days)
     and line.plan == plan_on(line.period.first, month, days)
-    and run_of(line.period, month, days, usage).prices(line, meters_of(plans, line.plan))
+    and Ledger { month, days, usage, plans }.prices(line, line.period)
 }
 
 // What a run of days costs on its own plan.
@@ -159,7 +188,8 @@ pub spec fn cents_due(
 ) -> Int {
   opaque
 
-  run_of(period, month, days, usage).cents(meters_of(plans, plan_on(period.first, month, days)))
+  ledger = Ledger { month, days, usage, plans }
+  ledger.cents(period, ledger.meters(period))
 }
 
 // What the metered lines for exactly this period come to.

@@ -4,8 +4,11 @@ import /calendar { Period }
 import /line { Line }
 import /plans { Meter, Plan }
 import /subscription { Terms }
-import /usage { Usage }
-import ./metering { cents_billed, cents_due, is_run, meter_cents, tier_cents }
+import /usage { Usage, units_included, units_used }
+import ./metering {
+  Ledger, active_days, meters_of, cents_billed, cents_due, is_run, meter_cents, run_start,
+  runs_before, tier_cents,
+}
 
 // Whether each run that starts before the day `end` is billed for what it costs.
 pub spec fn are_runs_billed(
@@ -48,4 +51,109 @@ pub proof fn one_more_run(
 pub proof fn no_tier_costs_more_than_its_meter(meter: Meter, at: Int, excess: Int) {
   require 0 <= at < meter.tiers.size
   claim tier_cents(meter.tiers, at, excess) <= meter_cents(meter, excess)
+}
+
+pub proof fn a_tally_is_part_of_the_total(usage: [Usage], at: Int, run: Period) {
+  require 0 <= at < usage.size
+  claim units_used(usage[..at], usage[at].meter, run.first, run.last + 1) + usage[at].quantity
+    <= usage.sum(record => record.quantity)
+
+  prove units_used(usage[..at], usage[at].meter, run.first, run.last + 1)
+    <= usage[..at].sum(record => record.quantity)
+  prove usage[..at + 1].sum(record => record.quantity) <= usage.sum(record => record.quantity)
+}
+
+proof fn a_run_has_one_start(run: Period, day: Int, month: Period, days: [Terms]) {
+  require is_run(run, month, days) and run.has(day)
+  claim run_start(day, month, days) == run.first
+  decreases day - run.first
+
+  if day > run.first { a_run_has_one_start(run, day - 1, month, days) }
+}
+
+pub proof fn totals_grow_by_a_run(ledger: Ledger, run: Period) {
+  require is_run(run, ledger.month, ledger.days) and ledger.month.contains(run)
+
+  claim every name: Text {
+    ledger.allowed_before(run.last + 1, name)
+      == ledger.allowed_before(run.first, name) + ledger.allowed(run, name)
+  }
+
+  claim every name: Text {
+    ledger.unused_before(run.last + 1, name)
+      == ledger.unused_before(run.first, name) + ledger.unused(run, name)
+  }
+
+  claim every name: Text {
+    ledger.excess_before(run.last + 1, name)
+      == ledger.excess_before(run.first, name) + ledger.excess(run, name)
+  }
+
+  a_run_has_one_start(run, run.last, ledger.month, ledger.days)
+  prove runs_before(run.last + 1, ledger.month, ledger.days)
+    == runs_before(run.first, ledger.month, ledger.days) + [run]
+}
+
+// Whether the runs before `end` have all their units free, but for the excess that's left
+// uncovered.
+pub spec fn are_runs_covered(lines: [Line], end: Int, ledger: Ledger) -> Bool {
+  opaque
+
+  every name: Text {
+    used = units_used(ledger.usage, name, ledger.month.first, end)
+    excess = ledger.excess_before(end, name)
+    uncovered = max(excess - ledger.unused_before(ledger.month.last + 1, name), 0)
+    units_included(lines, name) == used - uncovered
+      and used - excess == ledger.allowed_before(end, name) - ledger.unused_before(end, name)
+  }
+}
+
+pub proof fn one_more_run_covered(lines: [Line], more: [Line], run: Period, ledger: Ledger) {
+  require is_run(run, ledger.month, ledger.days) and ledger.month.contains(run)
+  require are_runs_covered(lines, run.first, ledger)
+  require every name: Text { units_included(more, name) == ledger.covered(run, name) }
+
+  claim are_runs_covered(lines + more, run.last + 1, ledger)
+
+  totals_grow_by_a_run(ledger, run)
+  prove every name: Text {
+    units_included(lines + more, name) == units_included(lines, name) + units_included(more, name)
+  }
+
+  prove every name: Text {
+    units_used(ledger.usage, name, ledger.month.first, run.last + 1)
+      == units_used(ledger.usage, name, ledger.month.first, run.first) + ledger.used(run, name)
+  }
+}
+
+// If no day is paused, and each day's plan includes `least` units a month, so do the runs together.
+pub proof fn shares_add_up(ledger: Ledger, name: Text, least: Int, end: Int) {
+  spec month = ledger.month
+
+  require ledger.days.size == month.days() and month.first <= end <= month.last + 1
+  require every terms in ledger.days {
+    not terms.is_paused
+      and meters_of(ledger.plans, terms.plan).first_where(meter => meter.name == name)
+        is some(meter)
+      and meter.included >= least
+  }
+
+  claim ledger.allowed_before(end, name) * month.days() >= least * (end - month.first)
+
+  decreases end - month.first
+
+  if end > month.first {
+    run = Period { first: run_start(end - 1, month, ledger.days), last: end - 1 }
+    shares_add_up(ledger, name, least, run.first)
+    prove ledger.allowed_before(end, name)
+      == ledger.allowed_before(run.first, name) + ledger.allowed(run, name)
+    prove active_days(run, month, ledger.days) == run.days()
+    prove ledger.meters(run) == meters_of(ledger.plans, ledger.days[run.first - month.first].plan)
+    if ledger.meters(run).first_where(meter => meter.name == name) is some(meter) {
+      prove ledger.allowed(run, name) * month.days() >= meter.included * run.days()
+      prove meter.included * run.days() >= least * run.days()
+    }
+
+    prove ledger.allowed(run, name) * month.days() >= least * run.days()
+  }
 }

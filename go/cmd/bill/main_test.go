@@ -26,6 +26,19 @@ func TestPrintsTheInvoice(t *testing.T) {
 	}
 }
 
+// Team's allowance is 54,839 calls, so this leaves none of it for the excess on basic.
+func TestPrintsEachTier(t *testing.T) {
+	got, err := run(strings.Replace(january, "42000", "54839", 1), false)
+	want := "" +
+		"2027-01-01 to 2027-01-10  included  basic  3226 calls                         0.00\n" +
+		"2027-01-01 to 2027-01-10  usage     basic  5000 calls at 2.00 per 1000       10.00\n" +
+		"2027-01-01 to 2027-01-10  usage     basic  2274 calls at 1.50 per 1000        3.41\n" +
+		"2027-01-11 to 2027-01-31  included  team   54839 calls                        0.00\n"
+	if err != nil || !strings.Contains(got, want) {
+		t.Errorf("got %v\n%s", err, got)
+	}
+}
+
 func TestJSONIsNextMonthsPreviousInvoice(t *testing.T) {
 	previous, err := run(january, true)
 	if err != nil {
