@@ -123,7 +123,8 @@ definitions in rules.stet and spec/. proved.stet and calendar.stet have further 
 - The order of the lines, that neighboring days share one fee line or one credit, and that a run
   has just one `included` line for each meter with free units, and none for any other.
 - That paused days get a line, and the rate and quantity that a credit or a renewal shows.
-- That an invoice is accepted as the next month's `previous`.
+- That an invoice is accepted as the next month's `previous`, even if it was issued under earlier
+  rules.
 - All of the Go code, including calls from many goroutines, numbers beyond 32 bits and a million
   usage records. test/hosts.sh runs those tests.
 

@@ -14,6 +14,12 @@ var january string
 //go:embed testdata/january.txt
 var januaryInvoice string
 
+//go:embed testdata/issued_renewed.json
+var issuedRenewed string
+
+//go:embed testdata/issued_paused.json
+var issuedPaused string
+
 func run(request string, asJSON bool) (string, error) {
 	var out strings.Builder
 	err := bill(strings.NewReader(request), &out, asJSON)
@@ -56,6 +62,25 @@ func TestJSONIsNextMonthsPreviousInvoice(t *testing.T) {
 		"total                                                                 -1.60\n"
 	if err != nil || got != want {
 		t.Errorf("got %v\n%s", err, got)
+	}
+}
+
+// These invoices were issued when the day of a pause was free, and runs didn't share allowances.
+func TestInvoicesFromEarlierRulesAreAccepted(t *testing.T) {
+	for _, test := range []struct {
+		previous string
+		paused   bool
+		total    string
+	}{{issuedRenewed, false, `"total":4500,`}, {issuedPaused, true, `"total":9000,`}} {
+		got, err := run(fmt.Sprintf(`{
+			"plans": [{"name": "basic", "base_fee": 2000, "user_fee": 500}],
+			"month": {"year": 2027, "month": 2, "billing_day": 1},
+			"terms": {"plan": "basic", "users": 5, "paused": %t},
+			"changes": [{"day": "2027-02-01", "action": "resume"}],
+			"previous": %s}`, test.paused, test.previous), true)
+		if err != nil || !strings.Contains(got, test.total) {
+			t.Errorf("got %v; want %s\n%s", err, test.total, got)
+		}
 	}
 }
 
