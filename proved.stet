@@ -98,7 +98,6 @@ pub proof fn an_upgrade_is_never_late(request: Request, at: Size, plan: Text, wa
       terms =
         timing.billed_terms(request.terms, request.changes, month.first, day - 1, request.plans)
       prove request.daily_terms(month)[day - 1 - month.first] == terms
-      prove not terms.is_paused
       prove terms.plan == was.plan and terms.users == was.users
     }
 
@@ -324,16 +323,6 @@ pub proof fn the_allowance_is_free(request: Request, line: Line) {
     prove metering.is_priced(line, month, days, request.usage, request.plans)
     prove metering.active_days(line.period, month, days) == line.period.days()
     ledger = request.ledger(month)
-    prove every meter in ledger.meters(line.period) {
-      if metering.is_priced_by(
-        line,
-        meter,
-        ledger.used(line.period, meter.name),
-        ledger.covered(line.period, meter.name),
-      ) {
-        used - line.quantity >= ledger.allowed(line.period, line.meter)
-      }
-    }
 
     prove used - line.quantity >= ledger.allowed(line.period, line.meter)
     if ledger.meters(line.period).first_where(meter => meter.name == line.meter) is some(meter) {

@@ -166,6 +166,7 @@ pub fn follow_changes(opening: Terms, changes: [Change], month: Period, plans: [
         or full_fee(plans, terms) <= full_fee(plans, subscription.current)
     }
 
+    // Each new day costs at least as much as the days so far, by the invariant above.
     invariant never_gets_cheaper(plans, opening, days)
     invariant days.size == day - month.first
     invariant every at, terms in days {

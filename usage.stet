@@ -331,7 +331,6 @@ fn run_lines(run: Run, edit spare: Spare, ledger: ProofOnly<Ledger>) -> List<Lin
   var lines = List<Line>()
   for done, tally in run.tallies {
     invariant cents_billed(lines, period) == ledger.cents(period, meters[..done])
-    invariant every line in lines { ledger.prices(line, period) }
     invariant every name: Text {
       units_billed(lines, name)
         == if has_meter(run.tallies[..done], name) { ledger.used(period, name) } else { 0 }
@@ -345,14 +344,6 @@ fn run_lines(run: Run, edit spare: Spare, ledger: ProofOnly<Ledger>) -> List<Lin
     invariant every name: Text {
       taken = if has_meter(run.tallies[..done], name) { ledger.excess(period, name) } else { 0 }
       spare.of(name) == max(ledger.spare(period.first, name) - taken, 0)
-    }
-
-    prove not has_meter(run.tallies[..done], tally.meter.name) and tally.meter == meters[done]
-    prove tally.used == ledger.used(period, tally.meter.name)
-      and tally.allowed == ledger.allowed(period, tally.meter.name)
-    prove every name: Text {
-      has_meter(run.tallies[..done + 1], name)
-        == (has_meter(run.tallies[..done], name) or name == tally.meter.name)
     }
 
     covered = spare.cover(tally)

@@ -44,8 +44,6 @@ pub proof fn one_more_run(
   require cents_billed(more, run) == cents_due(run, month, days, usage, plans)
 
   claim are_runs_billed(lines + more, run.last + 1, month, days, usage, plans)
-
-  prove cents_billed(lines, run) == 0
 }
 
 pub proof fn no_tier_costs_more_than_its_meter(meter: Meter, at: Int, excess: Int) {
@@ -57,10 +55,6 @@ pub proof fn a_tally_is_part_of_the_total(usage: [Usage], at: Int, run: Period) 
   require 0 <= at < usage.size
   claim units_used(usage[..at], usage[at].meter, run.first, run.last + 1) + usage[at].quantity
     <= usage.sum(record => record.quantity)
-
-  prove units_used(usage[..at], usage[at].meter, run.first, run.last + 1)
-    <= usage[..at].sum(record => record.quantity)
-  prove usage[..at + 1].sum(record => record.quantity) <= usage.sum(record => record.quantity)
 }
 
 proof fn a_run_has_one_start(run: Period, day: Int, month: Period, days: [Terms]) {
@@ -116,9 +110,6 @@ pub proof fn one_more_run_covered(lines: [Line], more: [Line], run: Period, ledg
   claim are_runs_covered(lines + more, run.last + 1, ledger)
 
   totals_grow_by_a_run(ledger, run)
-  prove every name: Text {
-    units_included(lines + more, name) == units_included(lines, name) + units_included(more, name)
-  }
 
   prove every name: Text {
     units_used(ledger.usage, name, ledger.month.first, run.last + 1)
@@ -148,12 +139,8 @@ pub proof fn shares_add_up(ledger: Ledger, name: Text, least: Int, end: Int) {
     prove ledger.allowed_before(end, name)
       == ledger.allowed_before(run.first, name) + ledger.allowed(run, name)
     prove active_days(run, month, ledger.days) == run.days()
-    prove ledger.meters(run) == meters_of(ledger.plans, ledger.days[run.first - month.first].plan)
     if ledger.meters(run).first_where(meter => meter.name == name) is some(meter) {
       prove ledger.allowed(run, name) * month.days() >= meter.included * run.days()
-      prove meter.included * run.days() >= least * run.days()
     }
-
-    prove ledger.allowed(run, name) * month.days() >= least * run.days()
   }
 }
