@@ -1,7 +1,18 @@
 # Notes
 
 ## Open questions
-None.
+Each follows from the rules below, and the program bills it as they say.
+
+1. **Should one day on a large plan cover the month's overage?** Someone on basic with 2 users and
+   41,000 calls pays 79.00. If they switch to flat on the 31st, and straight back, that day's 32,259
+   calls cover their excess, and they pay 33.87. The alternative is to price plans so that a day's
+   fee isn't less than the overage that its allowance saves.
+2. **Should a paused customer get a plan's usage rates without ever paying its fee?** In a month that
+   starts paused they can switch to flat, use it while paused, and come back on basic. With a million
+   calls that costs 547.74, and not 1,543.14. The alternative is for the caller to stop usage while
+   they're paused.
+
+The plans here are those of tests/examples.tests.
 
 ## Rules that must always hold
 1. Every day that I spent even partly unpaused is left with exactly one fee, under exactly one plan,
@@ -28,9 +39,9 @@ None.
 - In a month that starts paused, every change of plan or users takes effect at once, up or down,
   until the end of the first resumption's day, wherever it's listed in its day. With no resumption,
   that goes for the whole month.
-- Otherwise a day's changes of plan and users are judged one at a time. So moving from a flat plan to one
-  that's priced by the user, and adding many users, is an upgrade if the users are listed first, and
-  otherwise may wait for the renewal.
+- At other times, a day's changes of plan and users are judged one at a time. So moving from a flat
+  plan to one that's priced by the user, and adding many users, is an upgrade if the users are listed
+  first, and otherwise may wait for the renewal.
 - A pause starts the day after its date, and the paused days are credited. A day is paused only if
   it starts paused and has no resumption, so the day of a pause keeps its fee and its allowance.
 - A pause on a month's last day stops the renewal, and earns no credit. Pausing while paused changes

@@ -3,7 +3,7 @@ A library, written in Stet and called from Go, that turns one customer's month o
 added users and metered usage into dated invoice lines. Each invoice settles a month that has ended,
 and charges the next month's fee in advance. The caller keeps the records and collects the money.
 
-NOTES.md has the billing rules.
+NOTES.md has the billing rules, and the questions that they leave open.
 
 ## Try it
 You need Stet, Go 1.24 or later, and a C compiler for cgo.
