@@ -1,18 +1,7 @@
 # Notes
 
 ## Open questions
-Each follows from the rules below, and the program bills it as they say.
-
-1. **Should one day on a large plan cover the month's overage?** Someone on basic with 2 users and
-   41,000 calls pays 79.00. If they switch to flat on the 31st, and straight back, that day's 32,259
-   calls cover their excess, and they pay 33.87. The alternative is to price plans so that a day's
-   fee isn't less than the overage that its allowance saves.
-2. **Should a paused customer get a plan's usage rates without ever paying its fee?** In a month that
-   starts paused they can switch to flat, use it while paused, and come back on basic. With a million
-   calls that costs 547.74, and not 1,543.14. The alternative is for the caller to stop usage while
-   they're paused.
-
-The plans here are those of tests/examples.tests.
+None.
 
 ## Rules that must always hold
 1. Every day that I spent even partly unpaused is left with exactly one fee, under exactly one plan,
@@ -25,6 +14,9 @@ The plans here are those of tests/examples.tests.
 5. My total is the sum of my lines, and no charge is rounded up.
 6. Each of my billing months starts the day after the last one ended.
 7. Once I cancel, I'm not charged for the next month unless I withdraw the cancellation.
+8. A price change never alters what I pay for a billing month that started before its day.
+9. Unless it's ended or replaced, my discount comes off every fee of exactly as many months of
+   service as I was given, whatever else I change.
 
 ## Other rules
 - Fees are paid in advance. An invoice settles the month that has ended, and charges the next
@@ -32,8 +24,14 @@ The plans here are those of tests/examples.tests.
 - Every amount is rounded down to a cent, once for each line. That includes credits.
 - A price list is refused if it repeats a plan or a plan's meter, or if a meter's tiers don't start
   at 0 and rise, even in a plan that this customer doesn't have.
-- An upgrade is a plan whose monthly fee, for the users being billed, is at least the current one,
-  so a plan that costs the same starts at once. Removing users is a downgrade.
+- A price change replaces the whole of the listed plan of its name, in every billing month that
+  starts on or after its day. They come in any order and of any date, and the latest day wins.
+- A month's first day settles its fees, what counts as an upgrade, and its meters, allowances and
+  tiers, even if it starts paused. The renewal has the next month's prices.
+- A price change is refused if its plan isn't listed or breaks a rule for plans, and so are two for
+  one plan and day, whether or not they apply yet.
+- An upgrade is a plan whose monthly fee, for the users being billed and before any discount, is at
+  least the current one, so a plan that costs the same starts at once. Removing users is a downgrade.
 - A change that takes effect at once covers its whole day. Changes apply by date, and within a day
   in the order given. The latest choice of plan, or of users, is the one that renews.
 - In a month that starts paused, every change of plan or users takes effect at once, up or down,
@@ -56,14 +54,30 @@ The plans here are those of tests/examples.tests.
   ends a pause.
 - A day's fee is the month's fee divided by the real number of days in that billing month.
 - With no previous invoice nothing has been paid, so all of the month is charged afterward.
-- Only the days whose terms changed are credited, as a share of the previous invoice's renewal line.
-  So a new fee waits for the renewal, unless the customer changes terms first. A caller that
-  discounts a renewal has to put what it really charged in that line's amount. The total isn't read.
-- A change of terms brings in today's prices: the changed days are credited at what was paid, and
-  charged at the list price. So after a price cut, adding a user can get money back, and so can
-  moving to a plan that used to be cheaper. A discount ends on the day that the plan or users change.
-- A request is refused unless its month and terms are the previous invoice's next ones, and that
-  invoice has exactly one line for this month, its renewal, or none if the month starts paused.
+- Only the days whose plan, users or pause changed are credited, as a share of the previous invoice's
+  renewal line. The others stay as they were paid, even if a price change was entered too late for
+  that renewal. A caller that charges some other amount for a renewal has to put it in that line.
+  The total isn't read.
+- The changed days are credited at what was paid, and charged at the month's prices, less its
+  discount. So if a price cut was entered too late for the renewal, adding a user can get money back.
+- Terms may have one discount. It has a name that isn't empty, at least 1 month, and either a percent
+  from 1 to 100 or an amount above 0. Any other is refused. A first month may open with one.
+- A discount comes off the whole monthly fee, users included, on any plan, and never off usage. What's
+  left is rounded down to a cent, is never below 0, and is the rate of the fee or renewal line. A line
+  of 0.00 is still listed.
+- A fee or a renewal with a discount shows its name, and the monthly fee before it. No other line
+  shows either, so a change of discount doesn't split a line of paused days.
+- `set_discount` replaces whatever is left of the old discount, and `end_discount` removes it, if
+  there is one. Discounts never add up.
+- Both wait for the renewal. In a month that starts paused they take effect at once, for just as long
+  as changes of plan do. So all of a month's fees have the same discount.
+- A discount's `months` are those that are left, counting the month that the terms are for. A month
+  with any unpaused day uses one up, and a month that's paused throughout doesn't. Pausing or
+  cancelling keeps what's left.
+- The next terms carry what's left of the discount, or none if nothing is, and price the renewal.
+- A request is refused unless its month and terms, with their discount, are the previous invoice's
+  next ones, and that invoice has exactly one line for this month, its renewal, or none if the month
+  starts paused.
 - A total can be negative. The caller refunds it or keeps it as a balance: it isn't carried forward.
 - An allowance is for the customer and not for each user. Each run of days on a plan has its own,
   which is prorated by the days that weren't paused and rounded up to a whole unit. Changing users or
@@ -71,9 +85,12 @@ The plans here are those of tests/examples.tests.
 - A run uses its own allowance first. What the runs leave unused of a meter then covers that meter's
   excess in the month's other runs, earlier or later, starting with the earliest. Meters of one name
   are the same meter. Nothing passes to another meter or another month.
+- So one day on a large plan can cover the whole month's overage, even for a customer who switches
+  straight back.
 - A run has one `included` line for each meter, with all of its free units, or none if it has none.
 - Usage on a paused day is billed under that day's plan, and isn't refused. An upgrade while paused
-  costs no fee, and brings that plan's usage rates at once.
+  costs no fee, and brings that plan's usage rates at once. So in a month that starts paused, a
+  customer can have a plan's usage rates and come back on another, without ever paying its fee.
 - Tiers aren't prorated. They count a run's units that are still uncovered, from the first tier, so
   they start again when the plan changes.
 - Each tier prices only the units that fall in it. A part of a tier's `per` units costs its share.
@@ -82,5 +99,6 @@ The plans here are those of tests/examples.tests.
 - A new plan has the whole of its first day. So if it doesn't list a meter that the customer used
   that morning, their request is refused until the caller gives that plan a price for it.
 - The `bill` command refuses a JSON key that's unknown or repeated. A number that's left out is 0.
+  It refuses a price change whose day is left out, which would otherwise apply to every month.
 - Lines come in groups: credits, then fees and pauses, then usage, then the renewal. Each group is
   in order of date.
