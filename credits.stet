@@ -9,7 +9,7 @@ import ./spec/sizes { gross, max_cents }
 import ./stretches { cut, start_of }
 import ./subscription { Terms }
 
-// What was charged in advance for the whole month. It may differ from today's price list.
+// What was charged in advance for the whole month. It may differ from the month's price list.
 pub data Prepayment { terms: Terms, amount: Price }
 
 pub fn is_paid_for(terms: Terms, prepaid: Prepayment?) -> Bool {

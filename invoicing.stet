@@ -8,10 +8,12 @@ import ./fees { fee_lines, renewal_lines }
 import ./line { Line, total_of }
 import ./money { Money }
 import ./plans { Plan, check_plans, find_plan }
+import ./prices { PriceChange, check_price_changes, plans_on }
 import ./problem { Problem }
 import ./rules
 import ./spec/invoice_lemmas
 import ./spec/metering { Ledger }
+import ./spec/pricing
 import ./spec/requests
 import ./spec/sizes
 import ./spec/timing
@@ -20,6 +22,7 @@ import ./usage { Usage, usage_lines }
 
 pub data Request {
   plans: List<Plan>,
+  price_changes: List<PriceChange> = [],
   month: BillingMonth,
   terms: Terms,  // What the month started with, before any of its changes.
   changes: List<Change> = [],
@@ -94,7 +97,7 @@ export fn build(request: Request) -> Invoice fails Problem {
   }
 
   claim if succeeds {
-    rules.downgrades_wait(result.lines, request.terms, request.plans)
+    rules.downgrades_wait(result.lines, request.terms, request.prices())
   }
 
   claim if succeeds { rules.fees_never_fall(result.lines) }
@@ -110,7 +113,7 @@ export fn build(request: Request) -> Invoice fails Problem {
       request.month.period(),
       request.daily_terms(request.month.period()),
       request.usage,
-      request.plans,
+      request.prices(),
     )
   }
 
@@ -120,25 +123,33 @@ export fn build(request: Request) -> Invoice fails Problem {
       request.month.period(),
       request.daily_terms(request.month.period()),
       request.usage,
-      request.plans,
+      request.prices(),
     )
   }
 
   claim if succeeds {
-    rules.charges_are_never_rounded_up(result.lines, request.month.period(), request.plans)
+    rules.charges_are_never_rounded_up(
+      result.lines,
+      request.month.period(),
+      request.prices(),
+      request.next_prices(request.month.period()),
+    )
   }
 
   check_plans(request.plans)
+  check_price_changes(request.plans, request.price_changes)
   _ = find_plan(request.plans, request.terms.plan)
   month = request.month.period()
   next_month = request.month.next()
   prepaid = request.prepayment(month)
-  timeline = follow_changes(request.terms, request.changes, month, request.plans)
+  plans = plans_on(month.first, request.plans, request.price_changes)
+  next_plans = plans_on(next_month.first_day(), request.plans, request.price_changes)
+  timeline = follow_changes(request.terms, request.changes, month, plans)
 
   credits = credit_lines(month, timeline.days, prepaid)
-  fees = fee_lines(month, timeline.days, prepaid, request.plans)
-  metered = usage_lines(month, timeline.days, request.usage, request.plans)
-  renewal = renewal_lines(next_month.period(), timeline.renewal, request.plans)
+  fees = fee_lines(month, timeline.days, prepaid, plans)
+  metered = usage_lines(month, timeline.days, request.usage, plans)
+  renewal = renewal_lines(next_month.period(), timeline.renewal, next_plans)
 
   spec all = credits + fees + metered + renewal
 
@@ -163,10 +174,8 @@ export fn build(request: Request) -> Invoice fails Problem {
     month,
   )
   prove credits + (fees + metered + renewal) == all
-  prove rules.downgrades_wait(fees, request.terms, request.plans)
-  proof invoice_lemmas.fees_follow_their_days(
-    all, request.terms, month, timeline.days, request.plans,
-  )
+  prove rules.downgrades_wait(fees, request.terms, plans)
+  proof invoice_lemmas.fees_follow_their_days(all, request.terms, month, timeline.days, plans)
 
   lines = credits + fees + metered + renewal
   Invoice { lines, total: total_of(lines), next_month, next_terms: timeline.renewal }
@@ -186,14 +195,23 @@ pub spec fn Request.earlier_lines(self) -> [Line] {
   if @previous is some(invoice) { invoice.lines } else { [] }
 }
 
+// The price list of the month that's being settled.
+pub spec fn Request.prices(self) -> [Plan] {
+  pricing.plans_on(@month.first_day(), @plans, @price_changes)
+}
+
+pub spec fn Request.next_prices(self, month: Period) -> [Plan] {
+  pricing.plans_on(month.last + 1, @plans, @price_changes)
+}
+
 pub spec fn Request.daily_terms(self, month: Period) -> [Terms] {
-  timing.daily_terms(@terms, @changes, month, @plans)
+  timing.daily_terms(@terms, @changes, month, @prices())
 }
 
 pub spec fn Request.ledger(self, month: Period) -> Ledger {
-  Ledger { month, days: @daily_terms(month), usage: @usage, plans: @plans }
+  Ledger { month, days: @daily_terms(month), usage: @usage, plans: @prices() }
 }
 
 spec fn Request.renewal_terms(self, month: Period) -> Terms {
-  timing.next_terms(@terms, @changes, month, @plans)
+  timing.next_terms(@terms, @changes, month, @prices())
 }

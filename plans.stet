@@ -52,13 +52,19 @@ pub fn check_plans(plans: [Plan]) fails Problem {
   for done, plan in plans {
     invariant every checked in plans[..done] { is_good_plan(checked) }
 
-    if repeated(plan.meters.map(meter => meter.name)) is some(name) {
-      fail :repeated_meter(plan.name, name)
-    }
+    check_plan(plan)
+  }
+}
 
-    if plan.meters.first_where(meter => not tiers_are_in_order(meter.tiers)) is some(meter) {
-      fail :bad_tiers(plan.name, meter.name)
-    }
+pub fn check_plan(plan: Plan) fails Problem {
+  claim succeeds == is_good_plan(plan)
+
+  if repeated(plan.meters.map(meter => meter.name)) is some(name) {
+    fail :repeated_meter(plan.name, name)
+  }
+
+  if plan.meters.first_where(meter => not tiers_are_in_order(meter.tiers)) is some(meter) {
+    fail :bad_tiers(plan.name, meter.name)
   }
 }
 

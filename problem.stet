@@ -7,6 +7,7 @@ pub type Problem =
   | repeated_plan(Text)
   | repeated_meter(Text, Text)
   | bad_tiers(Text, Text)
+  | repeated_price_change(Int)
   | change_outside_month(Int)
   | usage_outside_month(Int)
   | unknown_meter(Text, Text)
@@ -23,6 +24,7 @@ pub Problem is Shown {
       :repeated_plan(plan) => "plan '{plan}' is listed twice"
       :repeated_meter(plan, meter) => "plan '{plan}' lists meter '{meter}' twice"
       :bad_tiers(plan, meter) => "the tiers of '{meter}' in plan '{plan}' must start at 0 and rise"
+      :repeated_price_change(at) => "price_changes[{at}] has the plan and day of an earlier one"
       :change_outside_month(at) => "changes[{at}] is dated outside the month"
       :usage_outside_month(at) => "usage[{at}] is dated outside the month"
       :unknown_meter(plan, meter) => "plan '{plan}' has no price for meter '{meter}'"

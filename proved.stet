@@ -32,12 +32,12 @@ proof fn billed_on_its_terms(request: Request, day: Int) {
   claim if build(request) returns invoice
       and request.month.period() returns month
       and month.has(day) {
-    terms = timing.billed_terms(request.terms, request.changes, month.first, day, request.plans)
+    terms = timing.billed_terms(request.terms, request.changes, month.first, day, request.prices())
     terms.is_paused or is_billed_as(request, invoice, day, terms)
   }
 
   if build(request) returns invoice and request.month.period() returns month and month.has(day) {
-    terms = timing.billed_terms(request.terms, request.changes, month.first, day, request.plans)
+    terms = timing.billed_terms(request.terms, request.changes, month.first, day, request.prices())
     prove request.daily_terms(month)[day - month.first] == terms
     prove if covering(invoice.lines, :credit, day) == 0
         and covering(request.earlier_lines(), :renewal, day) > 0 {
@@ -53,8 +53,8 @@ pub proof fn an_upgrade_is_never_late(request: Request, at: Size, plan: Text, wa
     other == at or change.day != request.changes[at].day
   }
 
-  require fee_in_cents(request.plans, plan, was.users)
-    >= fee_in_cents(request.plans, was.plan, was.users)
+  require fee_in_cents(request.prices(), plan, was.users)
+    >= fee_in_cents(request.prices(), was.plan, was.users)
 
   spec day = request.changes[at].day
 
@@ -79,16 +79,16 @@ pub proof fn an_upgrade_is_never_late(request: Request, at: Size, plan: Text, wa
 
   if build(request) returns invoice and request.month.period() returns month {
     prove month.has(day)
-    eve = timing.terms_on(request.terms, request.changes, month.first, day - 2, request.plans)
-    timing_lemmas.day_ends_resumed(eve, request.changes, day - 1, request.plans)
+    eve = timing.terms_on(request.terms, request.changes, month.first, day - 2, request.prices())
+    timing_lemmas.day_ends_resumed(eve, request.changes, day - 1, request.prices())
     timing_lemmas.away_is_paused(
       request.terms,
       request.changes,
       month.first,
       day - 2,
-      request.plans,
+      request.prices(),
     )
-    before = timing.terms_on(request.terms, request.changes, month.first, day - 1, request.plans)
+    before = timing.terms_on(request.terms, request.changes, month.first, day - 1, request.prices())
     prove if day > month.first and is_billed_as(request, invoice, day - 1, was) {
       not before.is_paused
         and before.plan == was.plan
@@ -96,12 +96,12 @@ pub proof fn an_upgrade_is_never_late(request: Request, at: Size, plan: Text, wa
         and not timing.is_away(request.terms, request.changes, day)
     } by {
       terms =
-        timing.billed_terms(request.terms, request.changes, month.first, day - 1, request.plans)
+        timing.billed_terms(request.terms, request.changes, month.first, day - 1, request.prices())
       prove request.daily_terms(month)[day - 1 - month.first] == terms
       prove terms.plan == was.plan and terms.users == was.users
     }
 
-    timing_lemmas.only_change(before, request.changes, at, request.plans)
+    timing_lemmas.only_change(before, request.changes, at, request.prices())
     billed_on_its_terms(request, day)
   }
 }
@@ -127,7 +127,11 @@ pub proof fn no_fee_is_early(request: Request, line: Line) {
     }
 
     timing_lemmas.terms_were_asked_for(
-      request.terms, request.changes, month.first, line.period.first, request.plans,
+      request.terms,
+      request.changes,
+      month.first,
+      line.period.first,
+      request.prices(),
     )
   }
 }
@@ -155,7 +159,7 @@ pub proof fn a_pause_is_free(request: Request, at: Size, day: Int) {
       request.changes,
       month.first,
       day - 1,
-      request.plans,
+      request.prices(),
       at,
     )
   }
@@ -179,7 +183,7 @@ pub proof fn service_is_billed_until_a_pause(request: Request, day: Int) {
       request.changes,
       month.first,
       day - 1,
-      request.plans,
+      request.prices(),
     )
     billed_on_its_terms(request, day)
   }
@@ -206,7 +210,7 @@ pub proof fn a_resumption_is_never_free(request: Request, at: Size, day: Int) {
       request.changes,
       month.first,
       day - 1,
-      request.plans,
+      request.prices(),
       at,
     )
     billed_on_its_terms(request, day)
@@ -221,8 +225,8 @@ pub proof fn a_downgrade_earns_no_credit(request: Request, day: Int) {
   require not terms.is_paused
   require every change in request.changes {
     match change.action {
-      :switch_plan(plan) => fee_in_cents(request.plans, plan, terms.users)
-        < fee_in_cents(request.plans, terms.plan, terms.users)
+      :switch_plan(plan) => fee_in_cents(request.prices(), plan, terms.users)
+        < fee_in_cents(request.prices(), terms.plan, terms.users)
       :set_users(users) => users <= terms.users
       :cancel | :uncancel | :resume => true
       :pause => false
@@ -236,8 +240,8 @@ pub proof fn a_downgrade_earns_no_credit(request: Request, day: Int) {
   }
 
   if request.month.period() returns month {
-    timing_lemmas.nothing_changes(terms, request.changes, month.first, day - 1, request.plans)
-    timing_lemmas.nothing_changes(terms, request.changes, month.first, day, request.plans)
+    timing_lemmas.nothing_changes(terms, request.changes, month.first, day - 1, request.prices())
+    timing_lemmas.nothing_changes(terms, request.changes, month.first, day, request.prices())
     billed_on_its_terms(request, day)
   }
 }
@@ -294,7 +298,7 @@ proof fn never_has_a_paused_day(request: Request, month: Period) {
       request.changes,
       month.first,
       month.first + at - 1,
-      request.plans,
+      request.prices(),
     )
   }
 }
@@ -307,7 +311,7 @@ pub proof fn the_allowance_is_free(request: Request, line: Line) {
   claim if build(request) returns invoice
       and request.month.period() returns month
       and invoice.lines.has(line) {
-    any plan in request.plans {
+    any plan in request.prices() {
       plan.name == line.plan and any meter in plan.meters {
         meter.name == line.meter
           and (used - line.quantity) * month.days() >= meter.included * line.period.days()
@@ -320,7 +324,7 @@ pub proof fn the_allowance_is_free(request: Request, line: Line) {
       and invoice.lines.has(line) {
     days = request.daily_terms(month)
     never_has_a_paused_day(request, month)
-    prove metering.is_priced(line, month, days, request.usage, request.plans)
+    prove metering.is_priced(line, month, days, request.usage, request.prices())
     prove metering.active_days(line.period, month, days) == line.period.days()
     ledger = request.ledger(month)
 
@@ -339,7 +343,7 @@ pub proof fn changing_plans_causes_no_overage(request: Request, name: Text) {
   spec used = request.usage.sum(record => if record.meter == name { record.quantity } else { 0 })
 
   require never_pauses(request)
-  require every plan in request.plans {
+  require every plan in request.prices() {
     plan.meters.first_where(meter => meter.name == name) is some(meter) and meter.included >= used
   }
 
@@ -350,7 +354,7 @@ pub proof fn changing_plans_causes_no_overage(request: Request, name: Text) {
   if build(request) returns _ and request.month.period() returns month {
     ledger = request.ledger(month)
     never_has_a_paused_day(request, month)
-    prove every terms in ledger.days { request.plans.any(plan => plan.name == terms.plan) }
+    prove every terms in ledger.days { request.prices().any(plan => plan.name == terms.plan) }
     metering_lemmas.shares_add_up(ledger, name, used, month.last + 1)
     prove ledger.allowed_before(month.last + 1, name) >= used
   }
@@ -378,7 +382,7 @@ pub proof fn one_plan_has_one_allowance(request: Request, line: Line) {
         request.changes,
         month.first,
         month.first + at,
-        request.plans,
+        request.prices(),
       )
     }
   }
@@ -398,7 +402,7 @@ pub proof fn usage_and_fee_agree(request: Request, line: Line, day: Int, terms: 
       and request.month.period() returns month
       and invoice.lines.has(line) {
     days = request.daily_terms(month)
-    prove metering.is_priced(line, month, days, request.usage, request.plans)
+    prove metering.is_priced(line, month, days, request.usage, request.prices())
     prove month.has(day) and days[day - month.first].plan == line.plan
   }
 }

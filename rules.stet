@@ -141,8 +141,8 @@ pub spec fn only_changed_days_are_credited(
   }
 }
 
-// Unless the month starts paused, no day is charged at a lower rate than today's price list has for
-// its opening terms. That may be less than was paid for them, if a price has been cut since.
+// Unless the month starts paused, no day is charged at a lower rate than its price list has for its
+// opening terms. That may be less than was paid for them, if a price cut was entered late.
 pub spec fn downgrades_wait(lines: [Line], opening: Terms, plans: [Plan]) -> Bool {
   opening.is_paused or every line in lines {
     if line.kind == :fee { line.rate.price.units >= full_fee(plans, opening) }
@@ -209,12 +209,18 @@ pub spec fn usage_costs_what_its_tiers_say(
 }
 
 // A fee is its days' share of the list price, and usage is its units at its rate, rounded down.
-pub spec fn charges_are_never_rounded_up(lines: [Line], month: Period, plans: [Plan]) -> Bool {
+// The renewal goes by the next month's price list.
+pub spec fn charges_are_never_rounded_up(
+  lines: [Line],
+  month: Period,
+  plans: [Plan],
+  next_plans: [Plan],
+) -> Bool {
   every line in lines {
     match line.kind {
       :fee => month.contains(line.period) and is_prorated(line, month, plans)
       :included | :usage => line.adds_up()
-      :renewal => line.amount.units == fee_in_cents(plans, line.plan, line.users)
+      :renewal => line.amount.units == fee_in_cents(next_plans, line.plan, line.users)
       :credit | :paused => line.amount <= 0
     }
   }

@@ -5,6 +5,7 @@ import /calendar { BillingMonth, Period }
 import /invoicing { Request }
 import /line { Line, once_if }
 import /plans { Meter, Plan, Tier }
+import /prices { PriceChange }
 import /subscription { Change, Terms }
 import /usage { Usage }
 import ./metering { meters_of, plan_on }
@@ -39,6 +40,18 @@ pub spec fn is_listed(plans: [Plan], name: Str) -> Bool {
   opaque
 
   plans.any(plan => plan.name == name)
+}
+
+pub spec fn are_good_price_changes(plans: [Plan], changes: [PriceChange]) -> Bool {
+  opaque
+
+  every at, change in changes {
+    is_listed(plans, change.plan.name)
+      and is_good_plan(change.plan)
+      and every other in changes[..at] {
+        other.plan.name != change.plan.name or other.day != change.day
+      }
+  }
 }
 
 pub spec fn are_good_changes(changes: [Change], month: Period, plans: [Plan]) -> Bool {
@@ -86,8 +99,9 @@ pub spec fn can_renew(month: BillingMonth) -> Bool { month.year < 9999 or month.
 pub spec fn is_good(request: Request, month: Period) -> Bool {
   can_renew(request.month)
     and is_good_price_list(request.plans)
+    and are_good_price_changes(request.plans, request.price_changes)
     and is_listed(request.plans, request.terms.plan)
     and has_good_previous(request, month)
     and are_good_changes(request.changes, month, request.plans)
-    and is_good_usage(request.usage, month, request.daily_terms(month), request.plans)
+    and is_good_usage(request.usage, month, request.daily_terms(month), request.prices())
 }

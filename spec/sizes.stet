@@ -39,8 +39,9 @@ pub spec fn usage_fits(usage: [Usage], month: Period, days: [Terms], plans: [Pla
 }
 
 pub spec fn fits(request: Request, month: Period) -> Bool {
-  all_fees_fit(request.terms, request.changes, request.plans)
-    and usage_fits(request.usage, month, request.daily_terms(month), request.plans)
+  all_fees_fit(request.terms, request.changes, request.prices())
+    and all_fees_fit(request.terms, request.changes, request.next_prices(month))
+    and usage_fits(request.usage, month, request.daily_terms(month), request.prices())
     and every line in request.earlier_lines() {
       line.kind != :renewal or line.amount.units <= max_cents
     }

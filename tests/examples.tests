@@ -1,10 +1,11 @@
 // The owner's worked examples. Each is January 2027, billed on the 1st.
 
 import /calendar { BillingMonth }
-import /helpers { active, brief, on, paused, used }
+import /helpers { active, brief, day, on, paused, used }
 import /invoicing { Invoice, Request, build }
 import /money { Price, Rate }
 import /plans { Meter, Plan, Tier }
+import /prices { PriceChange }
 import /subscription { Change, Terms }
 import /usage { Usage }
 
@@ -21,10 +22,32 @@ const price_list: List<Plan> = [
 ]
 
 // December's invoice renewed these terms, or nothing if they're paused.
-fn january(terms: Terms, changes: [Change], usage: [Usage] = []) -> Invoice {
+fn january(
+  terms: Terms,
+  changes: [Change],
+  usage: [Usage] = [],
+  price_changes: [PriceChange] = [],
+) -> Invoice {
   december = BillingMonth { year: 2026, month: 12, billing_day: 1 }
   previous = build(Request { plans: price_list, month: december, terms })
-  build(Request { plans: price_list, month: previous.next_month, terms, changes, usage, previous })
+  month_after(previous, changes, usage, price_changes)
+}
+
+fn month_after(
+  previous: Invoice,
+  changes: [Change],
+  usage: [Usage] = [],
+  price_changes: [PriceChange] = [],
+) -> Invoice {
+  build(Request {
+    plans: price_list,
+    price_changes,
+    month: previous.next_month,
+    terms: previous.next_terms,
+    changes,
+    usage,
+    previous,
+  })
 }
 
 test "pausing every other night earns no credit" {
@@ -116,5 +139,84 @@ test "an unused allowance covers the earliest excess first" {
     "usage 01-10..01-30 team 8854 calls 8.85",
     "included 01-31..01-31 flat 2259 calls 0.00",
     "renewal 02-01..02-28 flat x2 150.00",
+  ]
+}
+
+fn rise(date: Str) -> PriceChange {
+  PriceChange { day: day(date), plan: plan("team", 90.00, 8.00, 50_000, [per_1000(0, 3.00)]) }
+}
+
+fn new_base_fee(date: Str, name: Str, base_fee: Price) -> PriceChange {
+  listed = price_list.first_where(plan => plan.name == name) else panic("no such plan")
+  PriceChange { day: day(date), plan: Plan { ..listed, base_fee } }
+}
+
+test "a rise that's meant for February leaves January alone" {
+  rises = [rise(each("2027-01-15", "2027-02-01"))]
+  invoice = january(active("team", 5), [on(2, :set_users(6))], [used(20, 90_000, "calls")], rises)
+  expect invoice.total == 145.74
+  expect invoice.lines.map(brief) == [
+    "credit 01-02..01-31 team x5 -96.77",
+    "fee 01-02..01-31 team x6 104.51",
+    "included 01-01..01-31 team 90000 calls 0.00",
+    "renewal 02-01..02-28 team x6 138.00",
+  ]
+
+  february = month_after(invoice, [], [used(31 + 20, 90_000, "calls")], rises)
+  expect february.total == 258.00
+  expect february.lines.map(brief) == [
+    "included 02-01..02-28 team 50000 calls 0.00",
+    "usage 02-01..02-28 team 40000 calls 120.00",
+    "renewal 03-01..03-31 team x6 138.00",
+  ]
+}
+
+test "a rise on February 2nd waits for March" {
+  rises = [rise("2027-02-02")]
+  invoice = january(active("team", 5), [on(2, :set_users(6))], [used(20, 90_000, "calls")], rises)
+  expect invoice.total == 115.74
+  expect brief(invoice.lines[3]) == "renewal 02-01..02-28 team x6 108.00"
+
+  february = month_after(invoice, [], [used(31 + 20, 90_000, "calls")], rises)
+  expect february.total == 138.00
+  expect february.lines.map(brief)
+    == ["included 02-01..02-28 team 90000 calls 0.00", "renewal 03-01..03-31 team x6 138.00"]
+}
+
+test "the month's first day settles what counts as an upgrade" {
+  cuts = [new_base_fee("2027-01-15", "team", 0.00)]
+  invoice = january(active("basic", 5), [on(20, :switch_plan("team"))], [], cuts)
+  expect invoice.total == 61.29
+  expect invoice.lines.map(brief) == [
+    "credit 01-20..01-31 basic x5 -17.41",
+    "fee 01-20..01-31 team x5 38.70",
+    "renewal 02-01..02-28 team x5 40.00",
+  ]
+}
+
+test "a month that starts paused has the prices of its first day" {
+  rises: List<PriceChange> = [
+    new_base_fee("2027-01-15", "team", 90.00),
+    new_base_fee("2027-01-01", "team", 70.00),
+    new_base_fee("2026-06-01", "team", 65.00),
+  ]
+  invoice = january(paused("team", 5), [on(20, :resume)], [], rises)
+  expect invoice.total == 172.58
+  expect invoice.lines.map(brief) == [
+    "paused 01-01..01-19 team x5 0.00",
+    "fee 01-20..01-31 team x5 42.58",
+    "renewal 02-01..02-28 team x5 130.00",
+  ]
+
+  twice = rises + [rises[each(0..3)]]
+  expect january(paused("team", 5), [on(20, :resume)], [], twice) fails :repeated_price_change(3)
+}
+
+test "a rise that was entered too late for the renewal reaches only the days that changed" {
+  invoice = january(active("team", 5), [on(22, :set_users(6))], [], [rise("2027-01-01")])
+  expect invoice.lines.map(brief) == [
+    "credit 01-22..01-31 team x5 -32.25",
+    "fee 01-22..01-31 team x6 44.51",
+    "renewal 02-01..02-28 team x6 138.00",
   ]
 }

@@ -1,7 +1,7 @@
 // Bills generated customers for several months in a row, and compares each invoice with a slow
 // model that goes a day and a unit at a time. The model is written from SPEC.md and NOTES.md, and
-// takes only its types from the library. From month to month, prices and meters may change, and
-// the caller may discount a renewal.
+// takes only its types from the library. From month to month, the caller may edit the price list,
+// enter price changes, or charge less for a renewal.
 
 import time
 import /calendar { BillingMonth }
@@ -9,6 +9,7 @@ import /invoicing { Invoice, Request, build }
 import /line { Kind, Line }
 import /money { Money, Price, Rate }
 import /plans { Meter, Plan, Tier }
+import /prices { PriceChange }
 import /subscription { Action, Change, Terms }
 import /usage { Usage }
 
@@ -36,9 +37,15 @@ type Deed =
 
 type Deeds = List<(Few, Deed)> where it.size <= 14
 
-// What the customer does in a month, the plans that get a new offer before it's billed, and what
-// the caller takes off the renewal that ends it.
-type Episode { deeds: Deeds, new_offers: [Offer?; 3], discount: Percent }
+// A price change, dated within a day of the start of one of the months, or of the one after them.
+type Repricing { name: Name, offer: Offer, month: MonthIndex, days_later: Nudge }
+type MonthIndex = Int where 0 <= it <= 4
+type Nudge = Int where -1 <= it <= 1
+type Repricings = List<Repricing> where it.size <= 4
+
+// What the customer does in a month, the plans that get a new offer and the price changes that are
+// entered before it's billed, and what the caller takes off the renewal that ends it.
+type Episode { deeds: Deeds, new_offers: [Offer?; 3], repricings: Repricings, rebate: Percent }
 
 // What's compared of a line: its kind, days, plan, users, meter, quantity, cents and rate.
 type Row = (Kind, Int, Int, Text, Int, Text, Int, Int, (Int, Int))
@@ -101,6 +108,18 @@ fn named(plans: [Plan], name: Str) -> Plan { plans.filter(plan => plan.name == n
 
 fn fee(plans: [Plan], name: Str, users: Int) -> Int {
   named(plans, name).base_fee.units + named(plans, name).user_fee.units * users
+}
+
+// The request with the price list of a month that starts on this day.
+fn priced_on(request: Request, day: Int) -> Request {
+  var plans = copy request.plans
+  for change in request.price_changes.sorted_by(change => change.day) {
+    for edit plan in plans {
+      if plan.name == change.plan.name and change.day <= day { plan = change.plan }
+    }
+  }
+
+  Request { ..request, plans }
 }
 
 // Replays the month from its start. The renewal gets whatever was last asked for. A pause starts
@@ -198,7 +217,8 @@ fn day_row(kind: Kind, first: Int, count: Int, terms: Terms, rate: (Int, Int)) -
   (kind, first, first + count - 1, terms.plan, terms.users, "", count, cents, rate)
 }
 
-fn expected_rows(request: Request, paid: Int?, first: Int, size: Int, next_size: Int) -> List<Row> {
+fn expected_rows(asked: Request, paid: Int?, first: Int, size: Int, next_size: Int) -> List<Row> {
+  request = priced_on(asked, first)
   days = List.filled_by(size, at => (first + at, terms_on(request, first + at, false)))
   var rows = List<Row>()
   for run in days.chunks_by(day => day.1 == request.terms) {
@@ -225,7 +245,7 @@ fn expected_rows(request: Request, paid: Int?, first: Int, size: Int, next_size:
 
   next = terms_on(request, first + size, true)
   if not next.is_paused {
-    cents = fee(request.plans, next.plan, next.users)
+    cents = fee(priced_on(asked, first + size).plans, next.plan, next.users)
     rows.push(day_row(:renewal, first + size, next_size, next, (cents, next_size)))
   }
 
@@ -282,12 +302,25 @@ test "invoices agree with the model" (
       if new_offer is some(offer) { request.plans[index] = plan_from(Name.all[index], offer) }
     }
 
+    for repricing in episode.repricings {
+      day = start(billing_day, repricing.month) + repricing.days_later
+      change = PriceChange { day, plan: plan_from(repricing.name, repricing.offer) }
+      is_repeated =
+        request.price_changes.any(it => it.day == day and it.plan.name == change.plan.name)
+      request.price_changes.push(change)
+      if is_repeated {
+        expect build(request) fails :repeated_price_change(_)
+        _ = request.price_changes.pop()
+      }
+    }
+
     first = start(billing_day, at)
     size = start(billing_day, at + 1) - first
     asked = request_from(request, episode.deeds, first, size)
 
     // Usage that its day's plan has no price for is refused. The month is then billed without it.
-    filled = Request { ..asked, usage: asked.usage.filter(record => has_price(asked, record)) }
+    priced = priced_on(asked, first)
+    filled = Request { ..asked, usage: asked.usage.filter(record => has_price(priced, record)) }
     if filled != asked { expect build(asked) fails :unknown_meter(_, _) }
 
     expected = expected_rows(filled, paid, first, size, start(billing_day, at + 2) - first - size)
@@ -299,9 +332,10 @@ test "invoices agree with the model" (
 
     paid = expected
       .first_where(row => row.0 == :renewal)
-      .map(row => row.7 * (100 - episode.discount) / 100)
+      .map(row => row.7 * (100 - episode.rebate) / 100)
     request = Request {
       plans: request.plans,
+      price_changes: request.price_changes,
       month: invoice.next_month,
       terms: invoice.next_terms,
       previous: as_charged(invoice, paid),

@@ -1,0 +1,22 @@
+// Says which prices a month has. It's written from NOTES.md, and calls none of the code that it
+// judges.
+
+import /plans { Plan }
+import /prices { PriceChange }
+
+// Of the changes to a plan that are dated `day` or earlier, the one with the latest day.
+pub spec fn latest_change(changes: [PriceChange], name: Str, day: Int) -> PriceChange? {
+  last = changes.last() else return none
+  so_far = latest_change(changes[..changes.size - 1], name, day)
+  if last.plan.name != name or last.day > day { return so_far }
+  if so_far is some(other) and other.day > last.day { so_far } else { last }
+}
+
+// The price list of a billing month that starts on this day.
+pub spec fn plans_on(day: Int, plans: [Plan], changes: [PriceChange]) -> [Plan] {
+  plans.map(plan => if latest_change(changes, plan.name, day) is some(change) {
+    change.plan
+  } else {
+    plan
+  })
+}
