@@ -97,18 +97,19 @@ func allocate[T any](c *call, count int) []T {
 func aborted() error { return &Error{ErrAborted, C.GoString(C.invoicing_stopped())} }
 
 var problemCodes = map[C.uint8_t]Code{
-	C.invoicing_Problem_end_of_calendar:      ErrEndOfCalendar,
-	C.invoicing_Problem_too_large:            ErrTooLarge,
-	C.invoicing_Problem_unknown_plan:         ErrUnknownPlan,
-	C.invoicing_Problem_repeated_plan:        ErrRepeatedPlan,
-	C.invoicing_Problem_repeated_meter:       ErrRepeatedMeter,
-	C.invoicing_Problem_bad_tiers:            ErrBadTiers,
-	C.invoicing_Problem_change_outside_month: ErrChangeOutsideMonth,
-	C.invoicing_Problem_usage_outside_month:  ErrUsageOutsideMonth,
-	C.invoicing_Problem_unknown_meter:        ErrUnknownMeter,
-	C.invoicing_Problem_wrong_month:          ErrWrongMonth,
-	C.invoicing_Problem_wrong_terms:          ErrWrongTerms,
-	C.invoicing_Problem_bad_renewal:          ErrBadRenewal,
+	C.invoicing_Problem_end_of_calendar:       ErrEndOfCalendar,
+	C.invoicing_Problem_too_large:             ErrTooLarge,
+	C.invoicing_Problem_unknown_plan:          ErrUnknownPlan,
+	C.invoicing_Problem_repeated_plan:         ErrRepeatedPlan,
+	C.invoicing_Problem_repeated_meter:        ErrRepeatedMeter,
+	C.invoicing_Problem_bad_tiers:             ErrBadTiers,
+	C.invoicing_Problem_repeated_price_change: ErrRepeatedPriceChange,
+	C.invoicing_Problem_change_outside_month:  ErrChangeOutsideMonth,
+	C.invoicing_Problem_usage_outside_month:   ErrUsageOutsideMonth,
+	C.invoicing_Problem_unknown_meter:         ErrUnknownMeter,
+	C.invoicing_Problem_wrong_month:           ErrWrongMonth,
+	C.invoicing_Problem_wrong_terms:           ErrWrongTerms,
+	C.invoicing_Problem_bad_renewal:           ErrBadRenewal,
 }
 
 func (c *call) refusal(problem *C.invoicing_Problem) error {

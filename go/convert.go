@@ -71,6 +71,7 @@ func list[From, To any](c *call, field string, items []From, convert func(From) 
 
 func (c *call) request(r Request) (out C.invoicing_Request) {
 	out.plans.data, out.plans.size = list(c, "plans", r.Plans, c.plan)
+	out.price_changes.data, out.price_changes.size = list(c, "price_changes", r.PriceChanges, c.priceChange)
 	out.month = c.month(r.Month)
 	out.terms = c.terms(r.Terms)
 	out.changes.data, out.changes.size = list(c, "changes", r.Changes, c.change)
@@ -90,6 +91,17 @@ func (c *call) plan(p Plan) (out C.invoicing_Plan) {
 	out.base_fee = c.atLeast("base_fee", int64(p.BaseFee), 0)
 	out.user_fee = c.atLeast("user_fee", int64(p.UserFee), 0)
 	out.meters.data, out.meters.size = list(c, "meters", p.Meters, c.meter)
+	return out
+}
+
+func (c *call) priceChange(change PriceChange) (out C.invoicing_PriceChange) {
+	out.day = c.date("day", change.Day)
+	if c.invalid == nil {
+		out.plan = c.plan(change.Plan)
+		if c.invalid != nil {
+			c.invalid.Message = "plan." + c.invalid.Message
+		}
+	}
 	return out
 }
 

@@ -11,18 +11,19 @@ const (
 	// ErrAborted means that the library ran out of memory, or has a bug.
 	ErrAborted Code = "aborted"
 
-	ErrEndOfCalendar      Code = "end of calendar"
-	ErrTooLarge           Code = "too large"
-	ErrUnknownPlan        Code = "unknown plan"
-	ErrRepeatedPlan       Code = "repeated plan"
-	ErrRepeatedMeter      Code = "repeated meter"
-	ErrBadTiers           Code = "bad tiers"
-	ErrChangeOutsideMonth Code = "change outside month"
-	ErrUsageOutsideMonth  Code = "usage outside month"
-	ErrUnknownMeter       Code = "unknown meter"
-	ErrWrongMonth         Code = "wrong month"
-	ErrWrongTerms         Code = "wrong terms"
-	ErrBadRenewal         Code = "bad renewal"
+	ErrEndOfCalendar       Code = "end of calendar"
+	ErrTooLarge            Code = "too large"
+	ErrUnknownPlan         Code = "unknown plan"
+	ErrRepeatedPlan        Code = "repeated plan"
+	ErrRepeatedMeter       Code = "repeated meter"
+	ErrBadTiers            Code = "bad tiers"
+	ErrRepeatedPriceChange Code = "repeated price change"
+	ErrChangeOutsideMonth  Code = "change outside month"
+	ErrUsageOutsideMonth   Code = "usage outside month"
+	ErrUnknownMeter        Code = "unknown meter"
+	ErrWrongMonth          Code = "wrong month"
+	ErrWrongTerms          Code = "wrong terms"
+	ErrBadRenewal          Code = "bad renewal"
 )
 
 // Error says why a call was refused.

@@ -43,6 +43,13 @@ type Plan struct {
 	Meters  []Meter `json:"meters"`
 }
 
+// PriceChange replaces the whole of the listed plan with Plan's name, in every billing month that
+// starts on or after Day. Where several apply, the latest Day wins.
+type PriceChange struct {
+	Day  Date `json:"day"`
+	Plan Plan `json:"plan"`
+}
+
 // Terms are what a day is billed under.
 type Terms struct {
 	Plan   string `json:"plan"`
@@ -81,12 +88,13 @@ type Usage struct {
 // Request is one customer's month. After their first, Month and Terms have to be the NextMonth and
 // NextTerms of Previous.
 type Request struct {
-	Plans    []Plan       `json:"plans"`
-	Month    BillingMonth `json:"month"`
-	Terms    Terms        `json:"terms"` // What the month started with, before any of its changes.
-	Changes  []Change     `json:"changes"`
-	Usage    []Usage      `json:"usage"`
-	Previous *Invoice     `json:"previous"` // Nil means that nothing was charged in advance.
+	Plans        []Plan        `json:"plans"`
+	PriceChanges []PriceChange `json:"price_changes"` // In any order, and of any date.
+	Month        BillingMonth  `json:"month"`
+	Terms        Terms         `json:"terms"` // What the month started with, before any of its changes.
+	Changes      []Change      `json:"changes"`
+	Usage        []Usage       `json:"usage"`
+	Previous     *Invoice      `json:"previous"` // Nil means that nothing was charged in advance.
 }
 
 // Kind says what a Line is for.

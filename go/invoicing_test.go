@@ -135,6 +135,25 @@ func TestUncancelRenewsTheCustomer(t *testing.T) {
 	}
 }
 
+func TestAPriceChangeStartsWithTheNextMonth(t *testing.T) {
+	request := january(t)
+	request.PriceChanges = []PriceChange{
+		{lastDate, Plan{Name: "basic"}},
+		{jan(2), Plan{"basic", 4000, 100, []Meter{{"calls", 10, []Tier{{0, Rate{7, 1}}}}}}},
+	}
+	request.Usage = []Usage{{jan(20), "calls", 3100}}
+	previous := mustBuild(t, request)
+	if previous.Total != 4200 {
+		t.Errorf("January: got %v", previous)
+	}
+
+	request.Month, request.Previous = previous.NextMonth, previous
+	request.Usage = []Usage{{date("2027-02-01"), "calls", 3100}}
+	if got := mustBuild(t, request); got.Total != 4200+3090*7 {
+		t.Errorf("February: got %v", got)
+	}
+}
+
 func TestRefusals(t *testing.T) {
 	for _, test := range []struct {
 		code    Code
@@ -153,6 +172,10 @@ func TestRefusals(t *testing.T) {
 			func(r *Request) { r.Plans[0].Meters = append(r.Plans[0].Meters, r.Plans[1].Meters...) }},
 		{ErrBadTiers, "the tiers of 'calls' in plan 'basic' must start at 0 and rise",
 			func(r *Request) { r.Plans[0].Meters[0].Tiers = nil }},
+		{ErrUnknownPlan, "there's no plan 'gold'",
+			func(r *Request) { r.PriceChanges = []PriceChange{{lastDate, Plan{Name: "gold"}}} }},
+		{ErrRepeatedPriceChange, "price_changes[1] has the plan and day of an earlier one",
+			func(r *Request) { r.PriceChanges = []PriceChange{{lastDate, r.Plans[0]}, {lastDate, r.Plans[0]}} }},
 		{ErrChangeOutsideMonth, "changes[0] is dated outside the month",
 			func(r *Request) { r.Changes = []Change{{Day: lastDate, Action: Pause}} }},
 		{ErrUsageOutsideMonth, "usage[0] is dated outside the month",
@@ -169,6 +192,10 @@ func TestRefusals(t *testing.T) {
 		{ErrInvalid, "plans[0].meters[0].tiers[1].rate.per is 0, and must be at least 1",
 			func(r *Request) { r.Plans[0].Meters[0].Tiers[1].Rate.Per = 0 }},
 		{ErrInvalid, "plans[1].base_fee is -1, and must be at least 0", func(r *Request) { r.Plans[1].BaseFee = -1 }},
+		{ErrInvalid, "price_changes[0].plan.user_fee is -1, and must be at least 0",
+			func(r *Request) { r.PriceChanges = []PriceChange{{lastDate, Plan{Name: "basic", UserFee: -1}}} }},
+		{ErrInvalid, "price_changes[0].day is 2932897, and must be from -719528 to 2932896",
+			func(r *Request) { r.PriceChanges = []PriceChange{{lastDate + 1, r.Plans[0]}} }},
 		{ErrInvalid, "terms.plan isn't UTF-8", func(r *Request) { r.Terms.Plan = "\xff" }},
 		{ErrInvalid, "usage[1].quantity is -5, and must be at least 0",
 			func(r *Request) { r.Usage = []Usage{{jan(1), "calls", 9}, {jan(1), "calls", -5}} }},
@@ -228,6 +255,19 @@ func TestAMillionRecords(t *testing.T) {
 		request.Changes = append(request.Changes, Change{Day: jan(1 + i%31), Action: SwitchPlan, Plan: "basic"})
 	}
 	if got, want := mustBuild(t, request).Total, Cents(3720+1000*5+(1_000_000-4100)*2); got != want {
+		t.Errorf("got %v; want %v", got, want)
+	}
+}
+
+func TestManyPriceChangesToManyPlans(t *testing.T) {
+	request := january(t)
+	for i := range 100_000 {
+		plan := Plan{Name: fmt.Sprint(i)}
+		request.Plans = append(request.Plans, plan)
+		request.PriceChanges = append(request.PriceChanges,
+			PriceChange{jan(1), plan}, PriceChange{jan(i - 50_000), Plan{Name: "basic", BaseFee: Cents(i)}})
+	}
+	if got, want := mustBuild(t, request).Total, Cents(50_032); got != want {
 		t.Errorf("got %v; want %v", got, want)
 	}
 }

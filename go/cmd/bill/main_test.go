@@ -84,6 +84,26 @@ func TestInvoicesFromEarlierRulesAreAccepted(t *testing.T) {
 	}
 }
 
+func TestAPriceChangeNeedsItsDay(t *testing.T) {
+	with := func(day string) string {
+		change := `"price_changes": [{` + day + `"plan": {"name": "team", "base_fee": 9000, "meters": [
+			{"name": "calls", "included": 100000, "tiers": [{"rate": {"per": 1}}]}]}}], `
+		return strings.Replace(january, `"month":`, change+`"month":`, 1)
+	}
+	if got, err := run(with(`"day": "2027-01-02", `), false); err != nil || got != januaryInvoice {
+		t.Errorf("a later day: got %v\n%s", err, got)
+	}
+	if got, err := run(with(`"day": "1970-01-01", `), false); err != nil || !strings.Contains(got, "4/31 of 90.00") {
+		t.Errorf("day 0: got %v\n%s", err, got)
+	}
+	for _, day := range []string{"", `"day": null, `} {
+		want := "reading the request: price_changes[0] has no day"
+		if got, err := run(with(day), false); got != "" || err == nil || err.Error() != want {
+			t.Errorf("got %v; want %s\n%s", err, want, got)
+		}
+	}
+}
+
 func TestBadRequestsPrintNothing(t *testing.T) {
 	for want, request := range map[string]string{
 		"EOF":                     "",

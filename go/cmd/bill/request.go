@@ -27,7 +27,29 @@ func readRequest(in io.Reader) (request invoicing.Request, err error) {
 	if _, err := decoder.Token(); err != io.EOF {
 		return request, errors.New("there's more after it")
 	}
-	return request, refuseRepeatedKeys(json.NewDecoder(bytes.NewReader(text)))
+	if err := refuseRepeatedKeys(json.NewDecoder(bytes.NewReader(text))); err != nil {
+		return request, err
+	}
+	return request, refuseUndatedPrices(request, text)
+}
+
+// A day that's left out is decoded as 1970-01-01, so its price change would reprice every month.
+func refuseUndatedPrices(request invoicing.Request, text []byte) error {
+	if !slices.ContainsFunc(request.PriceChanges, func(change invoicing.PriceChange) bool { return change.Day == 0 }) {
+		return nil
+	}
+	var given struct {
+		PriceChanges []struct{ Day *invoicing.Date } `json:"price_changes"`
+	}
+	if err := json.Unmarshal(text, &given); err != nil {
+		return err
+	}
+	for i, change := range given.PriceChanges {
+		if change.Day == nil {
+			return fmt.Errorf("price_changes[%d] has no day", i)
+		}
+	}
+	return nil
 }
 
 // refuseRepeatedKeys reads one value. Like the decoder, it ignores the case of a key.
