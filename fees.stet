@@ -2,7 +2,7 @@
 
 import ./calendar { Period }
 import ./credits { Prepayment, is_paid_for }
-import ./line { Line, covering, free, line_for_days, once_if }
+import ./line { Kind, Line, covering, free, line_for_days, once_if }
 import ./money { Rate }
 import ./plans { Plan, fee_in_cents, find_plan }
 import ./problem { Problem }
@@ -11,20 +11,35 @@ import ./spec/sizes { fees_fit, gross, max_cents }
 import ./stretches { cut, start_of }
 import ./subscription { Terms }
 
-// Whether a line charges its days' share of the month's fee.
+// Whether a line charges its days' share of a monthly rate, whose list fee is its plan's.
 pub spec fn is_prorated(line: Line, month: Period, plans: [Plan]) -> Bool {
   line.adds_up()
     and line.quantity == line.period.days()
     and line.rate.per == month.days()
-    and line.rate.price.units == fee_in_cents(plans, line.plan, line.users)
+    and line.list_cents() == fee_in_cents(plans, line.plan, line.users)
 }
 
-fn daily_rate(terms: Terms, month: Period, plans: [Plan]) -> Rate fails Problem {
-  claim if is_listed(plans, terms.plan) and fees_fit(plans, terms.users) {
-    succeeds and result.price.units <= max_cents
+// Charges for some of a month's days, at its monthly fee less the discount.
+fn charge(kind: Kind, period: Period, terms: Terms, month: Period, plans: [Plan]) -> Line
+    fails Problem {
+  proved require month.contains(period) and is_listed(plans, terms.plan)
+
+  claim succeeds or fails :too_large
+  claim if fees_fit(plans, terms.users) { succeeds and result.amount.units <= max_cents }
+  claim if succeeds {
+    result.kind == kind
+      and result.period == period
+      and result.amount >= 0
+      and result.is_under(terms)
+      and result.has_discount(terms.discount)
+      and is_prorated(result, month, plans)
   }
 
-  Rate { price: find_plan(plans, terms.plan).monthly_fee(terms.users), per: month.days() }
+  list_fee = find_plan(plans, terms.plan).monthly_fee(terms.users)
+  rate = Rate { price: list_fee, per: month.days() }
+  discount = terms.discount else return line_for_days(kind, period, terms, rate)
+  line = line_for_days(kind, period, terms, Rate { ..rate, price: discount.apply_to(list_fee) })
+  Line { ..line, discount: discount.name, list_fee }
 }
 
 spec fn is_owed(terms: Terms, prepaid: Prepayment?) -> Bool {
@@ -55,6 +70,7 @@ pub fn fee_lines(month: Period, days: [Terms], prepaid: Prepayment?, plans: [Pla
         and (line.kind == :fee
             and is_prorated(line, month, plans)
             and not days[line.period.first - month.first].is_paused
+            and line.has_discount(days[line.period.first - month.first].discount)
           or line.kind == :paused and line.amount == 0)
         and every day in line.period.first..=line.period.last {
           line.is_under(days[day - month.first])
@@ -77,7 +93,7 @@ pub fn fee_lines(month: Period, days: [Terms], prepaid: Prepayment?, plans: [Pla
     if terms.is_paused {
       lines.push(line_for_days(:paused, stretch.period, terms, free))
     } else if not is_paid_for(terms, prepaid) {
-      lines.push(line_for_days(:fee, stretch.period, terms, daily_rate(terms, month, plans)))
+      lines.push(charge(:fee, stretch.period, terms, month, plans))
     }
   }
 
@@ -100,10 +116,12 @@ pub fn renewal_lines(next_month: Period, terms: Terms, plans: [Plan]) -> List<Li
         and line.period == next_month
         and line.amount >= 0
         and line.is_under(terms)
-        and line.amount.units == fee_in_cents(plans, terms.plan, terms.users)
+        and line.has_discount(terms.discount)
+        and line.list_cents() == fee_in_cents(plans, terms.plan, terms.users)
+        and line.amount == line.rate.price
     }
   }
 
   if terms.is_paused { return [] }
-  [line_for_days(:renewal, next_month, terms, daily_rate(terms, next_month, plans))]
+  [charge(:renewal, next_month, terms, next_month, plans)]
 }

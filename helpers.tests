@@ -2,6 +2,7 @@
 
 import time
 import ./calendar { Day, Period }
+import ./discounts { Amount, Discount, Months, Percent }
 import ./line { Line }
 import ./money { Quantity, Rate }
 import ./plans { Meter, Plan, Tier }
@@ -29,11 +30,21 @@ pub fn active(plan: Str, users: Quantity) -> Terms { Terms { plan, users } }
 
 pub fn paused(plan: Str, users: Quantity) -> Terms { Terms { plan, users, is_paused: true } }
 
-// A line in a few words, such as "fee 01-11..01-31 team x2 50.40".
+pub fn percent_off(percent: Percent, months: Months, name: Str = "welcome") -> Discount {
+  Discount { name, months, reduction: :percent(percent) }
+}
+
+pub fn amount_off(amount: Amount, months: Months, name: Str = "back") -> Discount {
+  Discount { name, months, reduction: :amount(amount) }
+}
+
+// A line in a few words, such as "fee 01-11..01-31 team x2 50.40". One with a discount ends with
+// its name and the list fee, as in "(welcome, 74.40)".
 pub fn brief(line: Line) -> Text {
   dates = "{month_and_day(line.period.first)}..{month_and_day(line.period.last)}"
   what = if line.meter.is_empty() { "x{line.users}" } else { "{line.quantity} {line.meter}" }
-  "{line.kind.name} {dates} {line.plan} {what} {line.amount}"
+  words = "{line.kind.name} {dates} {line.plan} {what} {line.amount}"
+  if line.list_fee is some(fee) { "{words} ({line.discount}, {fee})" } else { words }
 }
 
 fn month_and_day(day: Day) -> Text { "{time.Date.from_day_number(day)}".last_bytes(5) }

@@ -101,6 +101,14 @@ export fn build(request: Request) -> Invoice fails Problem {
   }
 
   claim if succeeds { rules.fees_never_fall(result.lines) }
+  claim if succeeds {
+    rules.charges_have_their_discount(
+      result.lines,
+      request.month.period(),
+      request.daily_terms(request.month.period()),
+      result.next_terms,
+    )
+  }
 
   claim if succeeds { rules.each_unit_is_counted_once(result.lines, request.usage) }
   claim if succeeds {

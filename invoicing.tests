@@ -1,4 +1,7 @@
-import ./helpers { active, basic, brief, jan_days, on, paused, price_list, used }
+import ./discounts { Discount }
+import ./helpers {
+  active, amount_off, basic, brief, jan_days, on, paused, percent_off, price_list, used,
+}
 
 const january = BillingMonth { year: 2027, month: 1, billing_day: 1 }
 
@@ -85,7 +88,7 @@ test "a total that doesn't fit is refused" {
 fn renewed(terms: Terms, changes: [Change]) -> Request {
   december = BillingMonth { year: 2026, month: 12, billing_day: 1 }
   previous = build(Request { plans: price_list, month: december, terms })
-  Request { plans: price_list, month: january, terms, changes, previous }
+  Request { plans: price_list, month: january, terms: previous.next_terms, changes, previous }
 }
 
 test "a month with no changes has only the renewal" {
@@ -198,7 +201,7 @@ test "a new price doesn't reach days that are already paid for" {
   expect billed(request) == ["renewal 02-01..02-28 basic x2 56.20"]
 }
 
-test "a change of terms brings in today's prices, even if they're lower than what was paid" {
+test "a change of terms brings in the month's prices, even if they're lower than what was paid" {
   before = Plan { ..basic, base_fee: 95.00, user_fee: 1.00 }
   december = BillingMonth { year: 2026, month: 12, billing_day: 1 }
   terms = active("basic", 5)
@@ -217,10 +220,40 @@ test "a change of terms brings in today's prices, even if they're lower than wha
   ]
 }
 
-test "a change of terms ends a discount" {
+test "an amount that the caller took off a renewal doesn't reach the days that changed" {
   request = with_previous([on(1, :set_users(3))], lines => [Line { ..lines[1], amount: 10.00 }])
   expect billed(request)[..2]
     == ["credit 01-01..01-31 basic x2 -10.00", "fee 01-01..01-31 basic x3 40.30"]
+}
+
+test "a first month may open with a discount, and uses up a month of it" {
+  terms = Terms { ..active("basic", 2), discount: amount_off(7.20, 1) }
+  expect billed(Request { ..first_month([]), terms })
+    == ["fee 01-01..01-31 basic x2 30.00 (back, 37.20)", "renewal 02-01..02-28 basic x2 37.20"]
+}
+
+test "a discount follows the customer to another plan, and never comes off usage" {
+  terms = Terms { ..active("basic", 2), discount: amount_off(43.40, 9) }
+  request = Request {
+    ..renewed(terms, []),
+    changes: [on(11, :switch_plan("team"))],
+    usage: [used(11, 1000, "mail")],
+  }
+
+  expect billed(request) == [
+    "credit 01-11..01-31 basic x2 0.00",
+    "fee 01-11..01-31 team x2 21.00 (back, 74.40)",
+    "usage 01-11..01-31 team 1000 mail 0.40",
+    "renewal 02-01..02-28 team x2 31.00 (back, 74.40)",
+  ]
+}
+
+test "a request has to have just the discount that the previous invoice left" {
+  request = renewed(Terms { ..active("basic", 2), discount: percent_off(50, 3) }, [])
+  expect request.terms.discount == percent_off(50, 2)
+  discount: Discount? =
+    each(none, percent_off(50, 3), percent_off(51, 2), percent_off(50, 2, "stay"))
+  expect build(Request { ..request, terms: Terms { ..request.terms, discount } }) fails :wrong_terms
 }
 
 test "the previous invoice has to lead into this month" {

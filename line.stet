@@ -1,8 +1,10 @@
 // One line of an invoice.
 
 import ./calendar { Period }
-import ./money { Money, Quantity, Rate, is_rounded_down }
+import ./discounts { Discount }
+import ./money { Money, Price, Quantity, Rate, is_rounded_down }
 import ./problem { Problem }
+import ./spec/pricing
 import ./spec/sizes { gross }
 import ./subscription { Terms }
 
@@ -25,6 +27,10 @@ pub data Line {
   quantity: Quantity,
   rate: Rate,
   amount: Money,
+
+  // A fee or a renewal with a discount has its name, and the monthly fee before it.
+  discount: Text = "",
+  list_fee: Price? = none,
 }
 
 pub const free = Rate { price: 0, per: 1 }
@@ -46,6 +52,19 @@ pub spec fn Line.is_metered(self) -> Bool { @kind == :included or @kind == :usag
 
 pub spec fn Line.is_under(self, terms: Terms) -> Bool {
   @plan == terms.plan and @users == terms.users
+}
+
+// The monthly fee that a fee or a renewal is for, before any discount.
+pub spec fn Line.list_cents(self) -> Int { (@list_fee else @rate.price).units }
+
+// Whether this discount, and no other, comes off the line's rate and is shown on it.
+pub spec fn Line.has_discount(self, discount: Discount?) -> Bool {
+  @rate.price.units == pricing.discounted(@list_cents(), discount)
+    and if discount is some(given) {
+      @discount == given.name and @list_fee is not none
+    } else {
+      @discount == "" and @list_fee is none
+    }
 }
 
 pub spec fn Line.adds_up(self) -> Bool {

@@ -141,24 +141,43 @@ pub spec fn only_changed_days_are_credited(
   }
 }
 
-// Unless the month starts paused, no day is charged at a lower rate than its price list has for its
-// opening terms. That may be less than was paid for them, if a price cut was entered late.
+// Unless the month starts paused, no day is charged at a lower list fee than its price list has for
+// its opening terms. That may be less than was paid for them, if a price cut was entered late.
 pub spec fn downgrades_wait(lines: [Line], opening: Terms, plans: [Plan]) -> Bool {
   opening.is_paused or every line in lines {
-    if line.kind == :fee { line.rate.price.units >= full_fee(plans, opening) }
+    if line.kind == :fee { line.list_cents() >= full_fee(plans, opening) }
   }
 }
 
-// However the month starts, no fee is at a lower rate than an earlier one. So downgrades wait after
-// a return too, even through another pause.
+// However the month starts, no fee is at a lower rate than an earlier one, before or after the
+// discount. So downgrades wait after a return too, even through another pause.
 pub spec fn fees_never_fall(lines: [Line]) -> Bool {
   opaque
 
   every line in lines {
     every later in lines {
       if line.kind == :fee and later.kind == :fee and line.period.first < later.period.first {
-        line.rate.price <= later.rate.price
+        line.rate.price <= later.rate.price and line.list_cents() <= later.list_cents()
       }
+    }
+  }
+}
+
+// A fee's rate is what its day's discount leaves of the list fee, and the renewal's is what the
+// next terms' discount leaves.
+pub spec fn charges_have_their_discount(
+  lines: [Line],
+  month: Period,
+  days: [Terms],
+  next_terms: Terms,
+) -> Bool {
+  every line in lines {
+    match line.kind {
+      :fee => days.get(line.period.first - month.first) is some(terms)
+        and not terms.is_paused
+        and line.has_discount(terms.discount)
+      :renewal => line.has_discount(next_terms.discount)
+      :credit | :paused | :included | :usage => true
     }
   }
 }
@@ -208,8 +227,8 @@ pub spec fn usage_costs_what_its_tiers_say(
   }
 }
 
-// A fee is its days' share of the list price, and usage is its units at its rate, rounded down.
-// The renewal goes by the next month's price list.
+// A fee is its days' share of its rate, and usage is its units at its rate, rounded down. A fee's
+// list fee is from this month's price list, and the renewal's is from the next month's.
 pub spec fn charges_are_never_rounded_up(
   lines: [Line],
   month: Period,
@@ -220,7 +239,8 @@ pub spec fn charges_are_never_rounded_up(
     match line.kind {
       :fee => month.contains(line.period) and is_prorated(line, month, plans)
       :included | :usage => line.adds_up()
-      :renewal => line.amount.units == fee_in_cents(next_plans, line.plan, line.users)
+      :renewal => line.amount == line.rate.price
+        and line.list_cents() == fee_in_cents(next_plans, line.plan, line.users)
       :credit | :paused => line.amount <= 0
     }
   }

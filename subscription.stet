@@ -1,6 +1,7 @@
 // Decides when each of a customer's changes takes effect.
 
 import ./calendar { Day, Period }
+import ./discounts { Discount, after_a_month }
 import ./money { Quantity }
 import ./plans { Plan, fee_in_cents, find_plan }
 import ./problem { Problem }
@@ -8,8 +9,9 @@ import ./spec/requests { are_good_changes, is_listed }
 import ./spec/sizes { all_fees_fit, fees_fit }
 import ./spec/timing { full_fee }
 
-// What a day is billed under. A paused customer keeps their plan and users, and pays no fee.
-pub data Terms { plan: Text, users: Quantity, is_paused: Bool = false }
+// What a day is billed under. A paused customer keeps their plan, users and discount, and pays no
+// fee.
+pub data Terms { plan: Text, users: Quantity, is_paused: Bool = false, discount: Discount? = none }
 
 // `resume` only ends a pause, and `uncancel` only withdraws this month's cancellation.
 pub type Action = switch_plan(Text) | set_users(Quantity) | pause | resume | cancel | uncancel
@@ -96,9 +98,10 @@ fn Subscription.renew(edit self) {
 }
 
 // The next month has one kind of pause, whether a pause or a cancellation led to it.
-fn Subscription.next_terms(self) -> Terms {
+fn Subscription.next_terms(self, had_service: Bool) -> Terms {
   is_paused = @current.is_paused or @renewal.is_cancelled
-  Terms { plan: @renewal.plan, users: @renewal.users, is_paused }
+  discount = if had_service { after_a_month(@current.discount) } else { @current.discount }
+  Terms { plan: @renewal.plan, users: @renewal.users, is_paused, discount }
 }
 
 // Applies the changes in order of date, and those of one day in the order that they're listed.
@@ -204,10 +207,12 @@ pub fn follow_changes(opening: Terms, changes: [Change], month: Period, plans: [
       is_away = is_paused
     }
 
-    days.push(Terms { ..subscription.current, is_paused })
+    // A paused day has no fee for a discount to come off.
+    discount = if is_paused { none } else { subscription.current.discount }
+    days.push(Terms { ..subscription.current, is_paused, discount })
   }
 
-  Timeline { days, renewal: subscription.next_terms() }
+  Timeline { days, renewal: subscription.next_terms(had_service: not is_away) }
 }
 
 // No day is cheaper than an earlier one, apart from the paused days of a month that starts paused.

@@ -88,7 +88,8 @@ pub proof fn fees_follow_their_days(
     if line.kind == :fee {
       days.get(line.period.first - month.first) is some(terms)
         and not terms.is_paused
-        and line.rate.price.units == full_fee(plans, terms)
+        and line.list_cents() == full_fee(plans, terms)
+        and line.has_discount(terms.discount)
     }
   }
 

@@ -1,6 +1,7 @@
-// Says which prices a month has. It's written from NOTES.md, and calls none of the code that it
-// judges.
+// Says which prices a month has, and what a discount leaves of them. It's written from NOTES.md,
+// and calls none of the code that it judges.
 
+import /discounts { Discount }
 import /plans { Plan }
 import /prices { PriceChange }
 
@@ -19,4 +20,21 @@ pub spec fn plans_on(day: Int, plans: [Plan], changes: [PriceChange]) -> [Plan] 
   } else {
     plan
   })
+}
+
+// What's left to pay of a monthly fee.
+pub spec fn discounted(cents: Int, discount: Discount?) -> Int {
+  given = discount else return cents
+  match given.reduction {
+    :percent(percent) => cents * (100 - percent) / 100
+    :amount(amount) => max(cents - amount.units, 0)
+  }
+}
+
+pub spec fn one_month_less(discount: Discount?) -> Discount? {
+  if discount is some(given) and given.months > 1 {
+    Discount { ..given, months: given.months - 1 }
+  } else {
+    none
+  }
 }

@@ -4,6 +4,7 @@
 import /calendar { Period }
 import /plans { Plan, fee_in_cents }
 import /subscription { Action, Change, Renewal, Terms }
+import ./pricing { one_month_less }
 
 // What a whole month costs on these terms, if it isn't paused.
 pub spec fn full_fee(plans: [Plan], terms: Terms) -> Int {
@@ -76,7 +77,7 @@ pub spec fn terms_on(
 }
 
 // A day is billed on the plan and users that it ends on. It's paused only if it starts paused and
-// has no resumption.
+// has no resumption, and then it has no fee for a discount to come off.
 pub spec fn billed_terms(
   opening: Terms,
   changes: [Change],
@@ -87,7 +88,8 @@ pub spec fn billed_terms(
   starts_paused = terms_on(opening, changes, first, day - 1, plans).is_paused
   has_resumed = any change in changes { change.day == day and change.action == :resume }
   terms = terms_on(opening, changes, first, day, plans)
-  Terms { ..terms, is_paused: starts_paused and not has_resumed }
+  is_paused = starts_paused and not has_resumed
+  Terms { ..terms, is_paused, discount: if is_paused { none } else { terms.discount } }
 }
 
 // What has been asked of the renewal by the end of `day`.
@@ -102,7 +104,13 @@ pub spec fn renewal_on(opening: Terms, changes: [Change], first: Int, day: Int) 
 pub spec fn next_terms(opening: Terms, changes: [Change], month: Period, plans: [Plan]) -> Terms {
   renewal = renewal_on(opening, changes, month.first, month.last)
   ends_paused = terms_on(opening, changes, month.first, month.last, plans).is_paused
-  Terms { plan: renewal.plan, users: renewal.users, is_paused: ends_paused or renewal.is_cancelled }
+  had_service = not is_away(opening, changes, month.last + 1)
+  Terms {
+    plan: renewal.plan,
+    users: renewal.users,
+    is_paused: ends_paused or renewal.is_cancelled,
+    discount: if had_service { one_month_less(opening.discount) } else { opening.discount },
+  }
 }
 
 // The terms of each day of the month.

@@ -1,7 +1,8 @@
 // The owner's worked examples. Each is January 2027, billed on the 1st.
 
 import /calendar { BillingMonth }
-import /helpers { active, brief, day, on, paused, used }
+import /discounts { Discount }
+import /helpers { active, brief, day, on, paused, percent_off, used }
 import /invoicing { Invoice, Request, build }
 import /money { Price, Rate }
 import /plans { Meter, Plan, Tier }
@@ -29,7 +30,15 @@ fn january(
   price_changes: [PriceChange] = [],
 ) -> Invoice {
   december = BillingMonth { year: 2026, month: 12, billing_day: 1 }
-  previous = build(Request { plans: price_list, month: december, terms })
+
+  // Unless December was paused, it used up a month of the discount.
+  discount = terms.discount.map(it => Discount {
+    ..it,
+    months: it.months + if terms.is_paused { 0 } else { 1 },
+  })
+
+  previous =
+    build(Request { plans: price_list, month: december, terms: Terms { ..terms, discount } })
   month_after(previous, changes, usage, price_changes)
 }
 
@@ -219,4 +228,38 @@ test "a rise that was entered too late for the renewal reaches only the days tha
     "fee 01-22..01-31 team x6 44.51",
     "renewal 02-01..02-28 team x6 138.00",
   ]
+}
+
+test "only a month with an unpaused day uses up a month of a discount" {
+  away = Terms { ..paused("team", 5), discount: percent_off(50, 2) }
+  expect january(away, []).total == 0.00
+  expect january(away, []).next_terms == away
+
+  returned = january(away, [on(10, :resume)])
+  expect returned.total == 85.48
+  expect returned.lines.map(brief) == [
+    "paused 01-01..01-09 team x5 0.00",
+    "fee 01-10..01-31 team x5 35.48 (welcome, 100.00)",
+    "renewal 02-01..02-28 team x5 50.00 (welcome, 100.00)",
+  ]
+  expect returned.next_terms.discount == percent_off(50, 1)
+
+  left = january(Terms { ..away, is_paused: false }, [on(10, :pause)])
+  expect left.total == -33.87
+  expect left.lines.map(brief)
+    == ["credit 01-11..01-31 team x5 -33.87", "paused 01-11..01-31 team x5 0.00"]
+  expect left.next_terms == Terms { ..away, discount: percent_off(50, 1) }
+}
+
+const on_trial = Terms { ..active("team", 5), discount: percent_off(100, 3, "trial") }
+
+test "on a free trial, a downgrade still waits and usage is still charged" {
+  invoice = january(on_trial, [on(10, :switch_plan("basic"))], [used(20, 120_000, "calls")])
+  expect invoice.total == 20.00
+  expect invoice.lines.map(brief) == [
+    "included 01-01..01-31 team 100000 calls 0.00",
+    "usage 01-01..01-31 team 20000 calls 20.00",
+    "renewal 02-01..02-28 basic x5 0.00 (trial, 45.00)",
+  ]
+  expect invoice.next_terms.discount == percent_off(100, 2, "trial")
 }

@@ -5,6 +5,7 @@
 
 import time
 import /calendar { BillingMonth }
+import /discounts { Discount, Reduction }
 import /invoicing { Invoice, Request, build }
 import /line { Kind, Line }
 import /money { Money, Price, Rate }
@@ -25,6 +26,12 @@ type TierOffers = List<TierOffer> where 1 <= it.size <= 4
 type MeterOffer { name: MeterName, included: Few, tiers: TierOffers }
 type MeterOffers = List<MeterOffer> where it.size <= 5
 type Offer { base: Cents, user: Few, meters: MeterOffers }
+
+// A discount, which is often short enough to run out.
+type Deal { name: Name, months: Span, cut: Cut }
+type Span = Int where 1 <= it <= 4
+type Share = Int where 1 <= it <= 100
+type Cut = share(Share) | cents(Cents)
 
 type Deed =
   | choose(Name)
@@ -47,14 +54,29 @@ type Repricings = List<Repricing> where it.size <= 4
 // entered before it's billed, and what the caller takes off the renewal that ends it.
 type Episode { deeds: Deeds, new_offers: [Offer?; 3], repricings: Repricings, rebate: Percent }
 
-// What's compared of a line: its kind, days, plan, users, meter, quantity, cents and rate.
-type Row = (Kind, Int, Int, Text, Int, Text, Int, Int, (Int, Int))
+// What's compared of a line: its kind, days, plan, users, meter, quantity, cents and rate, and the
+// discount that it shows.
+type Row = (Kind, Int, Int, Text, Int, Text, Int, Int, (Int, Int), Shows)
+
+// A discount's name and the list fee.
+type Shows = (Text, Int?)
+
+const no_discount: Shows = ("", none)
 
 fn Users.count(self) -> Crowd {
   match self {
     :few(count) => count
     :many(count) => count
   }
+}
+
+fn discount_from(deal: Deal) -> Discount {
+  reduction: Reduction = match deal.cut {
+    :share(percent) => :percent(percent)
+    :cents(cents) => :amount(Price.units(cents + 1))
+  }
+
+  Discount { name: deal.name.name, months: deal.months, reduction }
 }
 
 fn meter_from(offer: MeterOffer) -> Meter {
@@ -147,6 +169,15 @@ fn terms_on(request: Request, day: Int, is_renewal: Bool) -> Terms {
   }
 
   if is_renewal and is_cancelled { terms.is_paused = true }
+  had_service = not request.terms.is_paused or request.changes.any(it => it.action == :resume)
+  if is_renewal and had_service and terms.discount is some(discount) {
+    terms.discount = if discount.months == 1 {
+      none
+    } else {
+      Discount { ..discount, months: discount.months - 1 }
+    }
+  }
+
   terms
 }
 
@@ -200,11 +231,13 @@ fn usage_rows(
       }
     }
 
-    rows.push((:included, first, last, terms.plan, 0, meter.name, included, 0, (0, 1)))
+    rows.push((:included, first, last, terms.plan, 0, meter.name, included, 0, (0, 1), no_discount))
     for at, tier in meter.tiers {
       cents = in_tier[at] * tier.rate.price.units / tier.rate.per
       rate = (tier.rate.price.units, tier.rate.per)
-      rows.push((:usage, first, last, terms.plan, 0, meter.name, in_tier[at], cents, rate))
+      rows.push(
+        (:usage, first, last, terms.plan, 0, meter.name, in_tier[at], cents, rate, no_discount)
+      )
     }
   }
 
@@ -214,7 +247,20 @@ fn usage_rows(
 fn day_row(kind: Kind, first: Int, count: Int, terms: Terms, rate: (Int, Int)) -> Row {
   share = rate.0 * count / rate.1
   cents = if kind == :credit { -share } else { share }
-  (kind, first, first + count - 1, terms.plan, terms.users, "", count, cents, rate)
+  (kind, first, first + count - 1, terms.plan, terms.users, "", count, cents, rate, no_discount)
+}
+
+fn charge_row(kind: Kind, first: Int, count: Int, terms: Terms, plans: [Plan], size: Int) -> Row {
+  list_fee = fee(plans, terms.plan, terms.users)
+  discount = terms.discount else return day_row(kind, first, count, terms, (list_fee, size))
+  off = match discount.reduction {
+    :percent(percent) => (list_fee * percent).ceil_div(100)
+    :amount(amount) => min(amount.units, list_fee)
+  }
+
+  var row = day_row(kind, first, count, terms, (list_fee - off, size))
+  row.9 = (discount.name, list_fee)
+  row
 }
 
 fn expected_rows(asked: Request, paid: Int?, first: Int, size: Int, next_size: Int) -> List<Row> {
@@ -229,11 +275,10 @@ fn expected_rows(asked: Request, paid: Int?, first: Int, size: Int, next_size: I
 
   for run in days.chunks_by(day => day.1) {
     (start, terms) = run[0]
-    cents = fee(request.plans, terms.plan, terms.users)
     if terms.is_paused {
       rows.push(day_row(:paused, start, run.size, terms, (0, 1)))
     } else if paid is none or terms != request.terms {
-      rows.push(day_row(:fee, start, run.size, terms, (cents, size)))
+      rows.push(charge_row(:fee, start, run.size, terms, request.plans, size))
     }
   }
 
@@ -245,8 +290,8 @@ fn expected_rows(asked: Request, paid: Int?, first: Int, size: Int, next_size: I
 
   next = terms_on(request, first + size, true)
   if not next.is_paused {
-    cents = fee(priced_on(asked, first + size).plans, next.plan, next.users)
-    rows.push(day_row(:renewal, first + size, next_size, next, (cents, next_size)))
+    plans = priced_on(asked, first + size).plans
+    rows.push(charge_row(:renewal, first + size, next_size, next, plans, next_size))
   }
 
   rows
@@ -264,6 +309,7 @@ fn rows_of(invoice: Invoice) -> List<Row> {
       Int(line.quantity),
       line.amount.units,
       (line.rate.price.units, line.rate.per),
+      (line.discount, line.list_fee.map(fee => fee.units)),
     )
   )
 }
@@ -288,12 +334,18 @@ test "invoices agree with the model" (
   name: Name,
   users: Users,
   is_paused: Bool,
+  deal: Deal?,
   history: [Episode; 4],
 ) {
   var request = Request {
     plans: Name.all.map(each_name => plan_from(each_name, offers[Int(each_name)])),
     month: BillingMonth { year: 2027, month: 12, billing_day },
-    terms: Terms { plan: name.name, users: users.count(), is_paused },
+    terms: Terms {
+      plan: name.name,
+      users: users.count(),
+      is_paused,
+      discount: deal.map(discount_from),
+    },
   }
 
   var paid: Int? = none
