@@ -217,8 +217,8 @@ pub proof fn a_resumption_is_never_free(request: Request, at: Size, day: Int) {
   }
 }
 
-// If I only ask for cheaper plans, for fewer users or to cancel, every day is billed as the month
-// started, and nothing is credited.
+// If I only ask for cheaper plans, for fewer users, to cancel or to change my discount, every day
+// is billed as the month started, and nothing is credited.
 pub proof fn a_downgrade_earns_no_credit(request: Request, day: Int) {
   spec terms = request.terms
 
@@ -228,7 +228,7 @@ pub proof fn a_downgrade_earns_no_credit(request: Request, day: Int) {
       :switch_plan(plan) => fee_in_cents(request.prices(), plan, terms.users)
         < fee_in_cents(request.prices(), terms.plan, terms.users)
       :set_users(users) => users <= terms.users
-      :cancel | :uncancel | :resume => true
+      :cancel | :uncancel | :resume | :set_discount(_) | :end_discount => true
       :pause => false
     }
   }

@@ -14,7 +14,15 @@ import ./spec/timing { full_fee }
 pub data Terms { plan: Text, users: Quantity, is_paused: Bool = false, discount: Discount? = none }
 
 // `resume` only ends a pause, and `uncancel` only withdraws this month's cancellation.
-pub type Action = switch_plan(Text) | set_users(Quantity) | pause | resume | cancel | uncancel
+pub type Action =
+  | switch_plan(Text)
+  | set_users(Quantity)
+  | pause
+  | resume
+  | cancel
+  | uncancel
+  | set_discount(Discount)
+  | end_discount
 
 // Something that the customer asked for. If it takes effect at once, that's for the whole day,
 // except that the day of a pause is still a day of service.
@@ -23,10 +31,11 @@ pub data Change { day: Day, action: Action }
 // The terms of each day of a month, and those that the next month starts with.
 pub data Timeline { days: List<Terms>, renewal: Terms }
 
-// What the customer has asked for next month.
-pub data Renewal { plan: Text, users: Quantity, is_cancelled: Bool = false }
+// What the customer has asked for next month, and the discount that they were last given.
+pub data Renewal { plan: Text, users: Quantity, discount: Discount?, is_cancelled: Bool = false }
 
-type Subscription { current: Terms, renewal: Renewal }
+// A discount that's waiting keeps all of its months, even if it's just like the current one.
+type Subscription { current: Terms, renewal: Renewal, is_discount_waiting: Bool = false }
 
 fn is_downgrade(plans: [Plan], terms: Terms, plan: Str) -> Bool fails Problem {
   claim if succeeds {
@@ -46,6 +55,8 @@ fn Subscription.apply(edit self, action: Action, plans: [Plan]) fails Problem {
   claim if succeeds {
     @current == timing.at_once(was, action, plans) and @renewal == timing.at_renewal(due, action)
   }
+
+  claim @is_discount_waiting == (old @is_discount_waiting or timing.changes_discount(action))
 
   claim if action is :switch_plan(plan) and not is_listed(plans, plan) {
     fails
@@ -88,19 +99,29 @@ fn Subscription.apply(edit self, action: Action, plans: [Plan]) fails Problem {
     :resume => @current.is_paused = false
     :cancel => @renewal.is_cancelled = true
     :uncancel => @renewal.is_cancelled = false
+    :set_discount(discount) => @replace_discount(discount)
+    :end_discount => @replace_discount(none)
   }
+}
+
+fn Subscription.replace_discount(edit self, discount: Discount?) {
+  @renewal.discount = discount
+  @is_discount_waiting = true
 }
 
 // Starts whatever was waiting for the renewal.
 fn Subscription.renew(edit self) {
   @current.plan = @renewal.plan
   @current.users = @renewal.users
+  @current.discount = @renewal.discount
+  @is_discount_waiting = false
 }
 
 // The next month has one kind of pause, whether a pause or a cancellation led to it.
 fn Subscription.next_terms(self, had_service: Bool) -> Terms {
   is_paused = @current.is_paused or @renewal.is_cancelled
-  discount = if had_service { after_a_month(@current.discount) } else { @current.discount }
+  was_used = had_service and not @is_discount_waiting
+  discount = if was_used { after_a_month(@current.discount) } else { @renewal.discount }
   Terms { plan: @renewal.plan, users: @renewal.users, is_paused, discount }
 }
 
@@ -146,7 +167,7 @@ pub fn follow_changes(opening: Terms, changes: [Change], month: Period, plans: [
     fail :change_outside_month(at)
   }
 
-  renewal = Renewal { plan: opening.plan, users: opening.users }
+  renewal = Renewal { plan: opening.plan, users: opening.users, discount: opening.discount }
   var subscription = Subscription { current: opening, renewal }
   var days = List<Terms>()
   var is_away = opening.is_paused
@@ -201,7 +222,8 @@ pub fn follow_changes(opening: Terms, changes: [Change], month: Period, plans: [
     }
 
     // Nothing was paid for a month that starts paused, so its first resumption counts as the
-    // renewal. Until the end of that day, there's nothing for a downgrade to wait for.
+    // renewal. Until the end of that day, there's nothing for a downgrade or a discount to
+    // wait for.
     if is_away {
       subscription.renew()
       is_away = is_paused

@@ -1,4 +1,4 @@
-import ./helpers { active, jan_days, on, paused, price_list }
+import ./helpers { active, jan_days, on, paused, percent_off, price_list }
 
 fn follow(opening: Terms, changes: [Change]) -> Timeline {
   follow_changes(opening, changes, jan_days(1, 31), price_list)
@@ -121,4 +121,42 @@ test "a change that can't be applied is refused" {
     on(each(0, 32), :resume),
   ]) fails :change_outside_month(1)
   expect follow(active("team", 2), [on(1, :switch_plan("gold"))]) fails :unknown_plan("gold")
+}
+
+const half_price = Terms { ..active("team", 2), discount: percent_off(50, 3) }
+
+test "a change of discount waits for the renewal, even on the first day or in a pause" {
+  changes: List<Change> = [on(5, :pause), on(20, :resume)]
+  date = each(1, 10, 31)
+  given = follow(half_price, changes + [on(date, :set_discount(percent_off(10, 1)))])
+  ended = follow(half_price, changes + [on(date, :end_discount)])
+  expect given.days == follow(half_price, changes).days and ended.days == given.days
+  expect given.renewal.discount == percent_off(10, 1)
+  expect ended.renewal.discount is none
+}
+
+test "giving the same discount again starts its months again" {
+  expect follow(half_price, []).renewal.discount == percent_off(50, 2)
+  expect follow(half_price, [on(9, :set_discount(percent_off(50, 3)))]).renewal == half_price
+}
+
+test "the latest change of discount wins, by date and then as listed" {
+  give = on(9, :set_discount(percent_off(10, 1)))
+  expect follow(half_price, [give, on(9, :end_discount)]).renewal.discount is none
+  expect follow(half_price, [give, on(8, :end_discount)]).renewal.discount == percent_off(10, 1)
+}
+
+test "ending a discount that isn't there changes nothing" {
+  expect follow(active("team", 2), [on(9, :end_discount)]) == follow(active("team", 2), [])
+}
+
+test "a cancellation keeps what's left of a discount" {
+  expect follow(half_price, [on(9, :cancel)]).renewal
+    == Terms { ..paused("team", 2), discount: percent_off(50, 2) }
+}
+
+test "a discount that's given in a month with no service keeps its months, and splits no days" {
+  timeline = follow(paused("team", 2), [on(9, :set_discount(percent_off(50, 3)))])
+  expect timeline.days == days(31, paused("team", 2))
+  expect timeline.renewal == Terms { ..half_price, is_paused: true }
 }

@@ -2,6 +2,7 @@
 // NOTES.md, and calls none of the code that it judges.
 
 import /calendar { Period }
+import /discounts { Discount }
 import /plans { Plan, fee_in_cents }
 import /subscription { Action, Change, Renewal, Terms }
 import ./pricing { one_month_less }
@@ -11,7 +12,8 @@ pub spec fn full_fee(plans: [Plan], terms: Terms) -> Int {
   fee_in_cents(plans, terms.plan, terms.users)
 }
 
-// What an action does at once. A cheaper plan, fewer users and a cancellation all wait.
+// What an action does at once. A cheaper plan, fewer users, a cancellation and a change of
+// discount all wait.
 pub spec fn at_once(terms: Terms, action: Action, plans: [Plan]) -> Terms {
   match action {
     :switch_plan(plan) => {
@@ -21,7 +23,7 @@ pub spec fn at_once(terms: Terms, action: Action, plans: [Plan]) -> Terms {
     :set_users(users) => if users > terms.users { Terms { ..terms, users } } else { terms }
     :pause => Terms { ..terms, is_paused: true }
     :resume => Terms { ..terms, is_paused: false }
-    :cancel | :uncancel => terms
+    :cancel | :uncancel | :set_discount(_) | :end_discount => terms
   }
 }
 
@@ -32,9 +34,13 @@ pub spec fn at_renewal(renewal: Renewal, action: Action) -> Renewal {
     :set_users(users) => Renewal { ..renewal, users }
     :cancel => Renewal { ..renewal, is_cancelled: true }
     :uncancel => Renewal { ..renewal, is_cancelled: false }
+    :set_discount(discount) => Renewal { ..renewal, discount }
+    :end_discount => Renewal { ..renewal, discount: none }
     :pause | :resume => renewal
   }
 }
+
+pub spec fn changes_discount(action: Action) -> Bool { action is :set_discount(_) | :end_discount }
 
 // The terms after the changes that are dated `day`, in the order that they're listed.
 pub spec fn after_day(terms: Terms, changes: [Change], day: Int, plans: [Plan]) -> Terms {
@@ -56,7 +62,8 @@ pub spec fn is_away(opening: Terms, changes: [Change], day: Int) -> Bool {
 }
 
 // The terms that a day ends on, after its own changes. The month started on the day `first`. A
-// customer who's away gets the plan and the users that they last asked for, up or down.
+// customer who's away gets the plan and the users that they last asked for, up or down, and the
+// discount that they were last given.
 pub spec fn terms_on(
   opening: Terms,
   changes: [Change],
@@ -70,7 +77,7 @@ pub spec fn terms_on(
   terms = after_day(terms_on(opening, changes, first, day - 1, plans), changes, day, plans)
   asked = renewal_on(opening, changes, first, day)
   if is_away(opening, changes, day) {
-    Terms { ..terms, plan: asked.plan, users: asked.users }
+    Terms { ..terms, plan: asked.plan, users: asked.users, discount: asked.discount }
   } else {
     terms
   }
@@ -96,20 +103,39 @@ pub spec fn billed_terms(
 pub spec fn renewal_on(opening: Terms, changes: [Change], first: Int, day: Int) -> Renewal {
   decreases day - first + 1
 
-  if day < first { return Renewal { plan: opening.plan, users: opening.users } }
+  if day < first {
+    return Renewal { plan: opening.plan, users: opening.users, discount: opening.discount }
+  }
+
   renewal_after_day(renewal_on(opening, changes, first, day - 1), changes, day)
+}
+
+// Whether the discount was changed before the day `end`, on a day when that has to wait.
+pub spec fn is_discount_waiting(opening: Terms, changes: [Change], end: Int) -> Bool {
+  any change in changes {
+    change.day < end
+      and changes_discount(change.action)
+      and not is_away(opening, changes, change.day)
+  }
+}
+
+// A month of service uses up a month of its discount, and nothing of one that was waiting.
+pub spec fn next_discount(opening: Terms, changes: [Change], month: Period) -> Discount? {
+  end = month.last + 1
+  latest = renewal_on(opening, changes, month.first, month.last).discount
+  if is_away(opening, changes, end) or is_discount_waiting(opening, changes, end) { return latest }
+  one_month_less(latest)
 }
 
 // The next month starts paused if this one ends with a pause or a cancellation standing.
 pub spec fn next_terms(opening: Terms, changes: [Change], month: Period, plans: [Plan]) -> Terms {
   renewal = renewal_on(opening, changes, month.first, month.last)
   ends_paused = terms_on(opening, changes, month.first, month.last, plans).is_paused
-  had_service = not is_away(opening, changes, month.last + 1)
   Terms {
     plan: renewal.plan,
     users: renewal.users,
     is_paused: ends_paused or renewal.is_cancelled,
-    discount: if had_service { one_month_less(opening.discount) } else { opening.discount },
+    discount: next_discount(opening, changes, month),
   }
 }
 

@@ -2,7 +2,7 @@
 
 import /calendar { BillingMonth }
 import /discounts { Discount }
-import /helpers { active, brief, day, on, paused, percent_off, used }
+import /helpers { active, amount_off, brief, day, on, paused, percent_off, used }
 import /invoicing { Invoice, Request, build }
 import /money { Price, Rate }
 import /plans { Meter, Plan, Tier }
@@ -262,4 +262,61 @@ test "on a free trial, a downgrade still waits and usage is still charged" {
     "renewal 02-01..02-28 basic x5 0.00 (trial, 45.00)",
   ]
   expect invoice.next_terms.discount == percent_off(100, 2, "trial")
+}
+
+test "ending a free trial brings back the list fee at the renewal" {
+  changes: List<Change> = [on(10, :switch_plan("basic")), on(20, :end_discount)]
+  invoice = january(on_trial, changes, [used(20, 120_000, "calls")])
+  expect invoice.total == 65.00
+  expect brief(invoice.lines[2]) == "renewal 02-01..02-28 basic x5 45.00"
+  expect invoice.next_terms == active("basic", 5)
+}
+
+test "a discount starts at the renewal, outlasts a new user, and runs out" {
+  invoice = january(active("team", 5), [on(15, :set_discount(percent_off(50, 2)))])
+  expect invoice.lines.map(brief) == ["renewal 02-01..02-28 team x5 50.00 (welcome, 100.00)"]
+  expect invoice.next_terms.discount == percent_off(50, 2)
+
+  february = month_after(invoice, [on(31 + 2, :set_users(6))])
+  expect february.total == 57.86
+  expect february.lines.map(brief) == [
+    "credit 02-02..02-28 team x5 -48.21",
+    "fee 02-02..02-28 team x6 52.07 (welcome, 108.00)",
+    "renewal 03-01..03-31 team x6 54.00 (welcome, 108.00)",
+  ]
+  expect february.next_terms.discount == percent_off(50, 1)
+
+  march = month_after(february, [])
+  expect march.lines.map(brief) == ["renewal 04-01..04-30 team x6 108.00"]
+  expect march.next_terms == active("team", 6)
+}
+
+test "a discount starts at once on the day of a return, and waits from the day after it" {
+  back = amount_off(30.00, 1)
+  same_day = january(paused("team", 5), [on(10, :resume), on(10, :set_discount(back))])
+  expect same_day.total == 149.67
+  expect same_day.lines.map(brief) == [
+    "paused 01-01..01-09 team x5 0.00",
+    "fee 01-10..01-31 team x5 49.67 (back, 100.00)",
+    "renewal 02-01..02-28 team x5 100.00",
+  ]
+
+  next_day = january(paused("team", 5), [on(10, :resume), on(11, :set_discount(back))])
+  expect next_day.total == 140.96
+  expect next_day.lines.map(brief) == [
+    "paused 01-01..01-09 team x5 0.00",
+    "fee 01-10..01-31 team x5 70.96",
+    "renewal 02-01..02-28 team x5 70.00 (back, 100.00)",
+  ]
+}
+
+test "a new discount replaces the old one, and comes off the next month's prices" {
+  terms = Terms { ..active("basic", 1), discount: percent_off(50, 4) }
+  cuts = [new_base_fee("2027-02-01", "basic", 19.99)]
+  invoice = january(terms, [on(20, :set_discount(percent_off(33, 6, "stay")))], [], cuts)
+  expect invoice.lines.map(brief) == ["renewal 02-01..02-28 basic x1 16.74 (stay, 24.99)"]
+  expect invoice.next_terms.discount == percent_off(33, 6, "stay")
+
+  free = january(terms, [on(20, :set_discount(amount_off(30.00, 6, "stay")))], [], cuts)
+  expect free.lines.map(brief) == ["renewal 02-01..02-28 basic x1 0.00 (stay, 24.99)"]
 }

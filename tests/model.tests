@@ -40,9 +40,11 @@ type Deed =
   | resume
   | cancel
   | uncancel
+  | give(Deal)
+  | take_back
   | consume(MeterName, Few)
 
-type Deeds = List<(Few, Deed)> where it.size <= 14
+type Deeds = List<(Few, Deed)> where it.size <= 18
 
 // A price change, dated within a day of the start of one of the months, or of the one after them.
 type Repricing { name: Name, offer: Offer, month: MonthIndex, days_later: Nudge }
@@ -114,6 +116,8 @@ fn request_from(take request: Request, deeds: Deeds, first: Int, size: Int) -> R
       :resume => :resume
       :cancel => :cancel
       :uncancel => :uncancel
+      :give(deal) => :set_discount(discount_from(deal))
+      :take_back => :end_discount
       :consume(meter, quantity) => {
         filled.usage.push(Usage { day, meter: meter.name, quantity })
         continue
@@ -148,12 +152,13 @@ fn priced_on(request: Request, day: Int) -> Request {
 // the day after its date. In a month that starts paused, nothing waits until the day after the
 // first resumption.
 fn terms_on(request: Request, day: Int, is_renewal: Bool) -> Terms {
-  var terms = copy request.terms, is_cancelled = false
+  var terms = copy request.terms, is_cancelled = false, is_this_months = true
   for change in request.changes
       .filter(change => change.day <= day)
       .sorted_by(change => change.day) {
     has_returned = request.changes.any(it => it.action == :resume and it.day < change.day)
-    is_at_once = is_renewal or request.terms.is_paused and not has_returned
+    is_away = request.terms.is_paused and not has_returned
+    is_at_once = is_renewal or is_away
     match change.action {
       :switch_plan(plan) => {
         is_cheaper =
@@ -165,12 +170,16 @@ fn terms_on(request: Request, day: Int, is_renewal: Bool) -> Terms {
       :resume => terms.is_paused = false
       :cancel => is_cancelled = true
       :uncancel => is_cancelled = false
+      :set_discount(discount) => if is_at_once { terms.discount = discount }
+      :end_discount => if is_at_once { terms.discount = none }
     }
+
+    if change.action is :set_discount(_) and not is_away { is_this_months = false }
   }
 
   if is_renewal and is_cancelled { terms.is_paused = true }
   had_service = not request.terms.is_paused or request.changes.any(it => it.action == :resume)
-  if is_renewal and had_service and terms.discount is some(discount) {
+  if is_renewal and had_service and is_this_months and terms.discount is some(discount) {
     terms.discount = if discount.months == 1 {
       none
     } else {
@@ -273,7 +282,7 @@ fn expected_rows(asked: Request, paid: Int?, first: Int, size: Int, next_size: I
     }
   }
 
-  for run in days.chunks_by(day => day.1) {
+  for run in days.chunks_by(day => (day.1.plan, day.1.users, day.1.is_paused)) {
     (start, terms) = run[0]
     if terms.is_paused {
       rows.push(day_row(:paused, start, run.size, terms, (0, 1)))
