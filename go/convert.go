@@ -123,12 +123,35 @@ func (c *call) rate(r Rate) C.invoicing_Rate {
 	}
 }
 
-func (c *call) terms(t Terms) C.invoicing_Terms {
-	return C.invoicing_Terms{
-		plan:      c.text("terms.plan", t.Plan),
-		users:     c.atLeast("terms.users", t.Users, 0),
-		is_paused: C.bool(t.Paused),
+func (c *call) discount(field string, d Discount) (out C.invoicing_Discount) {
+	if d.Name == "" {
+		c.reject("%s.name is empty", field)
 	}
+	out.name = c.text(field+".name", d.Name)
+	out.months = c.atLeast(field+".months", d.Months, 1)
+	payload := (*C.int64_t)(unsafe.Pointer(&out.reduction.anon0))
+	switch {
+	case (d.Percent == 0) == (d.Amount == 0):
+		c.reject("%s must have either a percent or an amount", field)
+	case d.Percent != 0:
+		out.reduction.kind = C.invoicing_Reduction_percent
+		*payload = c.between(field+".percent", d.Percent, 1, 100)
+	default:
+		out.reduction.kind = C.invoicing_Reduction_amount
+		*payload = c.atLeast(field+".amount", int64(d.Amount), 1)
+	}
+	return out
+}
+
+func (c *call) terms(t Terms) (out C.invoicing_Terms) {
+	out.plan = c.text("terms.plan", t.Plan)
+	out.users = c.atLeast("terms.users", t.Users, 0)
+	out.is_paused = C.bool(t.Paused)
+	if t.Discount != nil {
+		out.discount.is_some = true
+		out.discount.value = c.discount("terms.discount", *t.Discount)
+	}
+	return out
 }
 
 func (c *call) change(change Change) (out C.invoicing_Change) {
@@ -138,6 +161,9 @@ func (c *call) change(change Change) (out C.invoicing_Change) {
 	}
 	if change.Users != 0 && change.Action != SetUsers {
 		c.reject("users is only for %s", SetUsers)
+	}
+	if change.Discount != nil && change.Action != SetDiscount {
+		c.reject("discount is only for %s", SetDiscount)
 	}
 
 	out.day = c.date("day", change.Day)
@@ -157,6 +183,15 @@ func (c *call) change(change Change) (out C.invoicing_Change) {
 		out.action.kind = C.invoicing_Action_cancel
 	case Uncancel:
 		out.action.kind = C.invoicing_Action_uncancel
+	case SetDiscount:
+		if change.Discount == nil {
+			c.reject("discount is missing")
+			break
+		}
+		out.action.kind = C.invoicing_Action_set_discount
+		*(*C.invoicing_Discount)(payload) = c.discount("discount", *change.Discount)
+	case EndDiscount:
+		out.action.kind = C.invoicing_Action_end_discount
 	default:
 		c.reject("action %q is unknown", change.Action)
 	}
@@ -196,6 +231,11 @@ func (c *call) line(l Line) C.invoicing_Line {
 	if l.Period.Last < l.Period.First {
 		c.reject("period ends before it starts")
 	}
+	var listFee C.invoicing_Decimal2OrNone
+	if l.ListFee != nil {
+		listFee.is_some = true
+		listFee.value = c.atLeast("list_fee", int64(*l.ListFee), 0)
+	}
 	return C.invoicing_Line{
 		kind: C.invoicing_Kind(kind),
 		period: C.invoicing_Period{
@@ -208,6 +248,8 @@ func (c *call) line(l Line) C.invoicing_Line {
 		quantity: c.atLeast("quantity", l.Quantity, 0),
 		rate:     c.rate(l.Rate),
 		amount:   C.int64_t(l.Amount),
+		discount: c.text("discount", l.Discount),
+		list_fee: listFee,
 	}
 }
 
@@ -225,6 +267,20 @@ func textFromC(text C.invoicing_Text) string {
 
 func periodFromC(p C.invoicing_Period) Period { return Period{Date(p.first), Date(p.last)} }
 
+func discountFromC(d C.invoicing_DiscountOrNone) *Discount {
+	if !d.is_some {
+		return nil
+	}
+	discount := &Discount{Name: textFromC(d.value.name), Months: int64(d.value.months)}
+	payload := *(*C.int64_t)(unsafe.Pointer(&d.value.reduction.anon0))
+	if d.value.reduction.kind == C.invoicing_Reduction_percent {
+		discount.Percent = int64(payload)
+	} else {
+		discount.Amount = Cents(payload)
+	}
+	return discount
+}
+
 func invoiceFromC(invoice *C.invoicing_Invoice) *Invoice {
 	lines := make([]Line, invoice.lines.size)
 	for i, l := range unsafe.Slice(invoice.lines.data, invoice.lines.size) {
@@ -237,6 +293,11 @@ func invoiceFromC(invoice *C.invoicing_Invoice) *Invoice {
 			Quantity: int64(l.quantity),
 			Rate:     Rate{Cents(l.rate.price), int64(l.rate.per)},
 			Amount:   Cents(l.amount),
+			Discount: textFromC(l.discount),
+		}
+		if l.list_fee.is_some {
+			listFee := Cents(l.list_fee.value)
+			lines[i].ListFee = &listFee
 		}
 	}
 	month, terms := invoice.next_month, invoice.next_terms
@@ -244,6 +305,6 @@ func invoiceFromC(invoice *C.invoicing_Invoice) *Invoice {
 		Lines:     lines,
 		Total:     Cents(invoice.total),
 		NextMonth: BillingMonth{int(month.year), time.Month(month.month), int(month.billing_day)},
-		NextTerms: Terms{textFromC(terms.plan), int64(terms.users), bool(terms.is_paused)},
+		NextTerms: Terms{textFromC(terms.plan), int64(terms.users), bool(terms.is_paused), discountFromC(terms.discount)},
 	}
 }

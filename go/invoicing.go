@@ -50,15 +50,25 @@ type PriceChange struct {
 	Plan Plan `json:"plan"`
 }
 
+// Discount comes off the whole monthly fee, on any plan, and never off usage. It has either a Percent
+// or an Amount. A month with any unpaused day uses up one of its Months.
+type Discount struct {
+	Name    string `json:"name"`              // Not empty.
+	Months  int64  `json:"months"`            // How many are left, counting the one that its Terms are for.
+	Percent int64  `json:"percent,omitempty"` // From 1 to 100.
+	Amount  Cents  `json:"amount,omitempty"`  // Above 0.
+}
+
 // Terms are what a day is billed under.
 type Terms struct {
-	Plan   string `json:"plan"`
-	Users  int64  `json:"users"`
-	Paused bool   `json:"paused"`
+	Plan     string    `json:"plan"`
+	Users    int64     `json:"users"`
+	Paused   bool      `json:"paused"`
+	Discount *Discount `json:"discount,omitempty"`
 }
 
 // Action is a kind of Change. In a month that starts paused, the first Resume counts as the renewal,
-// so each SwitchPlan or SetUsers takes effect at once until the end of that day.
+// so each change of plan, users or discount takes effect at once until the end of that day.
 type Action string
 
 const (
@@ -68,14 +78,18 @@ const (
 	Resume     Action = "resume"      // Ends a Pause at once, if any. It never withdraws a Cancel.
 	Cancel     Action = "cancel"      // Stops the renewal. From then on it's a Pause.
 	Uncancel   Action = "uncancel"    // Withdraws this month's Cancel, if any. It never ends a Pause.
+
+	SetDiscount Action = "set_discount" // At the renewal. It replaces whatever is left of the old one.
+	EndDiscount Action = "end_discount" // At the renewal, if there's a discount.
 )
 
 // Change is something that the customer asked for. Those of one day apply in the order given.
 type Change struct {
-	Day    Date   `json:"day"`
-	Action Action `json:"action"`
-	Plan   string `json:"plan,omitempty"`  // Only for SwitchPlan.
-	Users  int64  `json:"users,omitempty"` // Only for SetUsers: the new total.
+	Day      Date      `json:"day"`
+	Action   Action    `json:"action"`
+	Plan     string    `json:"plan,omitempty"`     // Only for SwitchPlan.
+	Users    int64     `json:"users,omitempty"`    // Only for SetUsers: the new total.
+	Discount *Discount `json:"discount,omitempty"` // Only for SetDiscount.
 }
 
 // Usage is units that were used on one day. Several records for a day and a meter add up.
@@ -120,6 +134,11 @@ type Line struct {
 	Quantity int64  `json:"quantity"`
 	Rate     Rate   `json:"rate"`
 	Amount   Cents  `json:"amount"`
+
+	// A KindFee or KindRenewal with a discount has its name, and the monthly fee before it. What's
+	// left of that fee is the Rate's Price.
+	Discount string `json:"discount,omitempty"`
+	ListFee  *Cents `json:"list_fee,omitempty"`
 }
 
 // Invoice settles a month that has ended, and charges the next month's fee in advance. Keep it for

@@ -49,15 +49,15 @@ func TestEveryKindOfLine(t *testing.T) {
 
 	want := &Invoice{
 		Lines: []Line{
-			{KindCredit, Period{jan(11), jan(31)}, "basic", 2, "", 21, Rate{3720, 31}, -2520},
-			{KindFee, Period{jan(11), jan(20)}, "équipe", 3, "", 10, Rate{8060, 31}, 2600},
-			{KindPaused, Period{jan(21), jan(25)}, "équipe", 3, "", 5, Rate{0, 1}, 0},
-			{KindFee, Period{jan(26), jan(31)}, "équipe", 3, "", 6, Rate{8060, 31}, 1560},
-			{KindIncluded, Period{jan(1), jan(10)}, "basic", 0, "calls", 1500, Rate{0, 1}, 0},
-			{KindUsage, Period{jan(1), jan(10)}, "basic", 0, "calls", 1000, Rate{5, 1}, 5000},
-			{KindUsage, Period{jan(1), jan(10)}, "basic", 0, "calls", 100, Rate{20, 10}, 200},
-			{KindIncluded, Period{jan(11), jan(31)}, "équipe", 0, "calls", 15500, Rate{0, 1}, 0},
-			{KindRenewal, Period{date("2027-02-01"), date("2027-02-28")}, "basic", 3, "", 28, Rate{4030, 28}, 4030},
+			{KindCredit, Period{jan(11), jan(31)}, "basic", 2, "", 21, Rate{3720, 31}, -2520, "", nil},
+			{KindFee, Period{jan(11), jan(20)}, "équipe", 3, "", 10, Rate{8060, 31}, 2600, "", nil},
+			{KindPaused, Period{jan(21), jan(25)}, "équipe", 3, "", 5, Rate{0, 1}, 0, "", nil},
+			{KindFee, Period{jan(26), jan(31)}, "équipe", 3, "", 6, Rate{8060, 31}, 1560, "", nil},
+			{KindIncluded, Period{jan(1), jan(10)}, "basic", 0, "calls", 1500, Rate{0, 1}, 0, "", nil},
+			{KindUsage, Period{jan(1), jan(10)}, "basic", 0, "calls", 1000, Rate{5, 1}, 5000, "", nil},
+			{KindUsage, Period{jan(1), jan(10)}, "basic", 0, "calls", 100, Rate{20, 10}, 200, "", nil},
+			{KindIncluded, Period{jan(11), jan(31)}, "équipe", 0, "calls", 15500, Rate{0, 1}, 0, "", nil},
+			{KindRenewal, Period{date("2027-02-01"), date("2027-02-28")}, "basic", 3, "", 28, Rate{4030, 28}, 4030, "", nil},
 		},
 		Total:     10870,
 		NextMonth: BillingMonth{2027, time.February, 1},
@@ -88,12 +88,12 @@ func TestLargeNumbersAreAcceptedAndKept(t *testing.T) {
 	month, lastDay := Period{jan(1), jan(31)}, Period{jan(31), jan(31)}
 	want := &Invoice{
 		Lines: []Line{
-			{KindCredit, lastDay, "seats", n, "", 1, Rate{31 * n, 31}, -n},
-			{KindFee, lastDay, "seats", 2 * n, "", 1, Rate{62 * n, 31}, 2 * n},
-			{KindIncluded, month, "seats", 0, "bytes", n, Rate{0, 1}, 0},
-			{KindUsage, month, "seats", 0, "bytes", n, Rate{3 * n, n}, 3 * n},
-			{KindUsage, month, "seats", 0, "bytes", n, Rate{2, 1}, 2 * n},
-			{KindRenewal, Period{date("2027-02-01"), date("2027-02-28")}, "site", 2 * n, "", 28, Rate{31 * n, 28}, 31 * n},
+			{KindCredit, lastDay, "seats", n, "", 1, Rate{31 * n, 31}, -n, "", nil},
+			{KindFee, lastDay, "seats", 2 * n, "", 1, Rate{62 * n, 31}, 2 * n, "", nil},
+			{KindIncluded, month, "seats", 0, "bytes", n, Rate{0, 1}, 0, "", nil},
+			{KindUsage, month, "seats", 0, "bytes", n, Rate{3 * n, n}, 3 * n, "", nil},
+			{KindUsage, month, "seats", 0, "bytes", n, Rate{2, 1}, 2 * n, "", nil},
+			{KindRenewal, Period{date("2027-02-01"), date("2027-02-28")}, "site", 2 * n, "", 28, Rate{31 * n, 28}, 31 * n, "", nil},
 		},
 		Total:     37 * n,
 		NextMonth: BillingMonth{2027, time.February, 1},
@@ -154,6 +154,62 @@ func TestAPriceChangeStartsWithTheNextMonth(t *testing.T) {
 	}
 }
 
+func TestADiscountIsGivenKeptAndEnded(t *testing.T) {
+	const n = 1 << 33
+	for _, test := range []struct {
+		given Discount
+		rate  Cents
+	}{{Discount{"fidélité", n, 25, 0}, 3 * n}, {Discount{"fidélité", n, 0, 3 * n}, n}} {
+		request := january(t)
+		request.Plans[0] = Plan{Name: "basic", BaseFee: 4 * n}
+		request.Changes = []Change{{Day: jan(15), Action: SetDiscount, Discount: &test.given}}
+		previous := mustBuild(t, request)
+		february, listFee := Period{jan(32), jan(59)}, Cents(4*n)
+		want := []Line{{KindRenewal, february, "basic", 2, "", 28, Rate{test.rate, 28}, test.rate, "fidélité", &listFee}}
+		if !reflect.DeepEqual(previous.Lines, want) || *previous.NextTerms.Discount != test.given {
+			t.Errorf("given: got %v", previous)
+		}
+
+		request = Request{Plans: request.Plans, Month: previous.NextMonth, Terms: previous.NextTerms, Previous: previous}
+		left := test.given
+		left.Months--
+		if got := mustBuild(t, request); got.Total != test.rate || *got.NextTerms.Discount != left {
+			t.Errorf("kept: got %v", got)
+		}
+
+		request.Changes = []Change{{Day: jan(32), Action: EndDiscount}}
+		if got := mustBuild(t, request); got.Total != listFee || got.NextTerms.Discount != nil {
+			t.Errorf("ended: got %v", got)
+		}
+	}
+}
+
+func TestBadDiscountsAreRefusedWhereverTheyAre(t *testing.T) {
+	for discount, message := range map[Discount]string{
+		{"", 6, 33, 0}:        ".name is empty",
+		{"\xff", 6, 33, 0}:    ".name isn't UTF-8",
+		{"stay", 0, 33, 0}:    ".months is 0, and must be at least 1",
+		{"stay", 6, 101, 0}:   ".percent is 101, and must be from 1 to 100",
+		{"stay", 6, -1, 0}:    ".percent is -1, and must be from 1 to 100",
+		{"stay", 6, 0, -1}:    ".amount is -1, and must be at least 1",
+		{"stay", 6, 33, 3000}: " must have either a percent or an amount",
+		{"stay", 6, 0, 0}:     " must have either a percent or an amount",
+	} {
+		for place, spoil := range map[string]func(r *Request){
+			"terms":                   func(r *Request) { r.Terms.Discount, r.Previous = &discount, nil },
+			"changes[0]":              func(r *Request) { r.Changes = []Change{{jan(20), SetDiscount, "", 0, &discount}} },
+			"previous invoice: terms": func(r *Request) { r.Previous.NextTerms.Discount = &discount },
+		} {
+			request := january(t)
+			spoil(&request)
+			want := "invalid request: " + place + ".discount" + message
+			if invoice, err := Build(request); invoice != nil || err == nil || err.Error() != want {
+				t.Errorf("got %v, %v; want %s", invoice, err, want)
+			}
+		}
+	}
+}
+
 func TestRefusals(t *testing.T) {
 	for _, test := range []struct {
 		code    Code
@@ -186,6 +242,8 @@ func TestRefusals(t *testing.T) {
 			func(r *Request) { r.Month.Month++ }},
 		{ErrWrongTerms, "the month doesn't start with the terms that the previous invoice left",
 			func(r *Request) { r.Terms.Users++ }},
+		{ErrWrongTerms, "the month doesn't start with the terms that the previous invoice left",
+			func(r *Request) { r.Terms.Discount = &Discount{"stay", 6, 33, 0} }},
 		{ErrBadRenewal, "the previous invoice's lines for this month don't match its next terms",
 			func(r *Request) { r.Previous.Lines = nil }},
 
@@ -203,9 +261,13 @@ func TestRefusals(t *testing.T) {
 			func(r *Request) { r.Usage = []Usage{{lastDate + 1, "calls", 9}} }},
 		{ErrInvalid, `changes[0].action "" is unknown`, func(r *Request) { r.Changes = []Change{{Day: jan(1)}} }},
 		{ErrInvalid, "changes[0].users is only for set_users",
-			func(r *Request) { r.Changes = []Change{{jan(1), SwitchPlan, "basic", 4}} }},
+			func(r *Request) { r.Changes = []Change{{jan(1), SwitchPlan, "basic", 4, nil}} }},
 		{ErrInvalid, "changes[0].plan is only for switch_plan",
-			func(r *Request) { r.Changes = []Change{{jan(1), Resume, "basic", 0}} }},
+			func(r *Request) { r.Changes = []Change{{jan(1), Resume, "basic", 0, nil}} }},
+		{ErrInvalid, "changes[0].discount is only for set_discount",
+			func(r *Request) { r.Changes = []Change{{jan(1), EndDiscount, "", 0, &Discount{"stay", 6, 33, 0}}} }},
+		{ErrInvalid, "changes[0].discount is missing",
+			func(r *Request) { r.Changes = []Change{{Day: jan(1), Action: SetDiscount}} }},
 		{ErrInvalid, `previous invoice: lines[1].kind "tax" is unknown`,
 			func(r *Request) { r.Previous.Lines[1].Kind = "tax" }},
 		{ErrInvalid, "previous invoice: lines[0].period ends before it starts",

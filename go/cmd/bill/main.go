@@ -42,7 +42,7 @@ func bill(in io.Reader, out io.Writer, asJSON bool) error {
 	table := tabwriter.NewWriter(out, 0, 0, 2, ' ', 0)
 	for _, line := range invoice.Lines {
 		fmt.Fprintf(table, "%s to %s\t%s\t%s\t%s\t%10s\n",
-			line.Period.First, line.Period.Last, line.Kind, line.Plan, describe(line), line.Amount)
+			line.Period.First, line.Period.Last, line.Kind, line.Plan, describe(line)+discount(line), line.Amount)
 	}
 	fmt.Fprintf(table, "total\t\t\t\t%10s\n", invoice.Total)
 	return table.Flush()
@@ -61,6 +61,13 @@ func describe(line invoicing.Line) string {
 	default:
 		return fmt.Sprintf("%s, %d/%d of %s", count(line.Users, "user"), line.Quantity, line.Rate.Per, line.Rate.Price)
 	}
+}
+
+func discount(line invoicing.Line) string {
+	if line.Discount == "" {
+		return ""
+	}
+	return fmt.Sprintf(" (%s less %s)", *line.ListFee, line.Discount)
 }
 
 func count(n int64, noun string) string {

@@ -84,6 +84,41 @@ func TestInvoicesFromEarlierRulesAreAccepted(t *testing.T) {
 	}
 }
 
+const returning = `{
+	"plans": [{"name": "team", "base_fee": 6000, "user_fee": 800}, {"name": "free"}],
+	"month": {"year": 2027, "month": 1, "billing_day": 1},
+	"terms": {"plan": "team", "users": 5, "paused": true, "discount": {"name": "back", "amount": 3000, "months": 1}},
+	"changes": [
+		{"day": "2027-01-10", "action": "resume"},
+		{"day": "2027-01-11", "action": "set_discount", "discount": {"name": "welcome", "percent": 50, "months": 2}}
+	]}`
+
+func TestPrintsEachLinesDiscount(t *testing.T) {
+	want := "" +
+		"2027-01-01 to 2027-01-09  paused   team  9 days                                            0.00\n" +
+		"2027-01-10 to 2027-01-31  fee      team  5 users, 22/31 of 70.00 (100.00 less back)       49.67\n" +
+		"2027-02-01 to 2027-02-28  renewal  team  5 users, in advance (100.00 less welcome)        50.00\n" +
+		"total                                                                                     99.67\n"
+	if got, err := run(returning, false); err != nil || got != want {
+		t.Errorf("got %v\n%s", err, got)
+	}
+}
+
+func TestJSONShowsDiscountsOnlyWhereThereAreAny(t *testing.T) {
+	got, err := run(strings.Replace(returning, `"plan": "team"`, `"plan": "free"`, 1), true)
+	for _, want := range []string{
+		`"amount":0,"discount":"back","list_fee":0}`,
+		`"paused":false,"discount":{"name":"welcome","months":2,"percent":50}}`,
+	} {
+		if err != nil || !strings.Contains(got, want) {
+			t.Errorf("got %v; want %s\n%s", err, want, got)
+		}
+	}
+	if got, err := run(january, true); err != nil || strings.Contains(got, "discount") || strings.Contains(got, "list_fee") {
+		t.Errorf("with no discount: got %v\n%s", err, got)
+	}
+}
+
 func TestAPriceChangeNeedsItsDay(t *testing.T) {
 	with := func(day string) string {
 		change := `"price_changes": [{` + day + `"plan": {"name": "team", "base_fee": 9000, "meters": [
