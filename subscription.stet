@@ -171,6 +171,9 @@ pub fn follow_changes(opening: Terms, changes: [Change], month: Period, plans: [
   var subscription = Subscription { current: opening, renewal }
   var days = List<Terms>()
   var is_away = opening.is_paused
+
+  // Every day searches these, which is quicker than searching the much larger changes.
+  dates = changes.map(change => change.day)
   for day in month.first..month.last + 1 {
     invariant every change in changes {
       if change.day < day and change.action is :switch_plan(plan) { is_listed(plans, plan) }
@@ -204,7 +207,7 @@ pub fn follow_changes(opening: Terms, changes: [Change], month: Period, plans: [
     is_paused = subscription.current.is_paused and not changes.has(Change { day, action: :resume })
 
     spec dawn = subscription
-    for done, change in changes {
+    for done, date in dates {
       invariant every applied in changes[..done] {
         if applied.day == day and applied.action is :switch_plan(plan) { is_listed(plans, plan) }
       }
@@ -218,7 +221,7 @@ pub fn follow_changes(opening: Terms, changes: [Change], month: Period, plans: [
       invariant subscription.current == timing.after_day(dawn.current, changes[..done], day, plans)
       invariant subscription.renewal == timing.renewal_after_day(dawn.renewal, changes[..done], day)
 
-      if change.day == day { subscription.apply(change.action, plans) }
+      if date == day { subscription.apply(changes[done].action, plans) }
     }
 
     // Nothing was paid for a month that starts paused, so its first resumption counts as the
