@@ -17,6 +17,7 @@ import ./spec/pricing
 import ./spec/requests
 import ./spec/sizes
 import ./spec/timing
+import ./spec/timing_lemmas
 import ./subscription { Change, Terms, follow_changes }
 import ./usage { Usage, usage_lines }
 
@@ -157,6 +158,7 @@ export fn build(request: Request) -> Invoice fails Problem {
   credits = credit_lines(month, timeline.days, prepaid)
   fees = fee_lines(month, timeline.days, prepaid, plans)
   metered = usage_lines(month, timeline.days, request.usage, plans)
+  proof timing_lemmas.renewal_fee_fits(request.terms, request.changes, month, next_plans)
   renewal = renewal_lines(next_month.period(), timeline.renewal, next_plans)
 
   spec all = credits + fees + metered + renewal

@@ -127,7 +127,8 @@ pub spec fn no_day_is_credited_twice(lines: [Line]) -> Bool {
   every day: Int { covering(lines, :credit, day) <= 1 }
 }
 
-// A day that was spent on the terms that the month started with isn't credited.
+// A day isn't credited unless its plan, users or pause differ from those that the month started
+// with.
 pub spec fn only_changed_days_are_credited(
   lines: [Line],
   opening: Terms,
@@ -137,7 +138,9 @@ pub spec fn only_changed_days_are_credited(
   opaque
 
   days.size == month.days() and every day: Int {
-    covering(lines, :credit, day) == 0 or month.has(day) and days[day - month.first] != opening
+    covering(lines, :credit, day) == 0
+      or month.has(day)
+        and Terms { ..days[day - month.first], discount: opening.discount } != opening
   }
 }
 

@@ -162,6 +162,7 @@ pub fn follow_changes(opening: Terms, changes: [Change], month: Period, plans: [
   }
 
   claim if succeeds { never_gets_cheaper(plans, opening, result.days) }
+  claim if succeeds { has_one_discount(opening, result.days) }
 
   if changes.find_where(change => not month.has(change.day)) is some(at) {
     fail :change_outside_month(at)
@@ -193,6 +194,15 @@ pub fn follow_changes(opening: Terms, changes: [Change], month: Period, plans: [
         or full_fee(plans, terms) <= full_fee(plans, subscription.current)
     }
 
+    invariant opening.is_paused or subscription.current.discount == opening.discount
+    invariant every terms in days {
+      terms.is_paused or terms.discount == subscription.current.discount
+    }
+
+    invariant subscription.is_discount_waiting
+      or subscription.renewal.discount == subscription.current.discount
+    invariant subscription.is_discount_waiting == timing.is_discount_waiting(opening, changes, day)
+
     // Each new day costs at least as much as the days so far, by the invariant above.
     invariant never_gets_cheaper(plans, opening, days)
     invariant days.size == day - month.first
@@ -217,6 +227,14 @@ pub fn follow_changes(opening: Terms, changes: [Change], month: Period, plans: [
       invariant if all_fit {
         fees_fit(plans, subscription.current.users) and fees_fit(plans, subscription.renewal.users)
       }
+
+      invariant subscription.current.discount == dawn.current.discount
+      invariant subscription.is_discount_waiting
+        or subscription.renewal.discount == dawn.renewal.discount
+      invariant subscription.is_discount_waiting
+        == (dawn.is_discount_waiting or any applied in changes[..done] {
+          applied.day == day and timing.changes_discount(applied.action)
+        })
 
       invariant subscription.current == timing.after_day(dawn.current, changes[..done], day, plans)
       invariant subscription.renewal == timing.renewal_after_day(dawn.renewal, changes[..done], day)
@@ -247,5 +265,14 @@ pub spec fn never_gets_cheaper(plans: [Plan], opening: Terms, days: [Terms]) -> 
       opening.is_paused and days[at].is_paused
         or full_fee(plans, days[at]) <= full_fee(plans, days[later])
     }
+  }
+}
+
+// All the days of service have the same discount, which is the opening one unless that was paused.
+pub spec fn has_one_discount(opening: Terms, days: [Terms]) -> Bool {
+  every terms in days {
+    terms.is_paused
+      or (opening.is_paused or terms.discount == opening.discount)
+        and every other in days { other.is_paused or other.discount == terms.discount }
   }
 }

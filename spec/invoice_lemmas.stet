@@ -6,7 +6,7 @@ import /credits { Prepayment, is_refund }
 import /line { Line, covering, once_if }
 import /plans { Plan }
 import /rules
-import /subscription { Terms, never_gets_cheaper }
+import /subscription { Terms, has_one_discount, never_gets_cheaper }
 import /usage { units_billed, units_included }
 import ./metering { cents_billed }
 import ./sizes { gross }
@@ -42,7 +42,7 @@ pub proof fn days_are_settled(
   month: Period,
   days: [Terms],
 ) {
-  require days.size == month.days()
+  require days.size == month.days() and has_one_discount(opening, days)
   require not (is_prepaid and opening.is_paused)
   require every day in month.first..=month.last {
     covering(earlier, :renewal, day) == once_if(is_prepaid)
@@ -83,7 +83,7 @@ pub proof fn fees_follow_their_days(
   days: [Terms],
   plans: [Plan],
 ) {
-  require never_gets_cheaper(plans, opening, days)
+  require never_gets_cheaper(plans, opening, days) and has_one_discount(opening, days)
   require every line in lines {
     if line.kind == :fee {
       days.get(line.period.first - month.first) is some(terms)

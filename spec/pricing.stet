@@ -7,6 +7,16 @@ import /prices { PriceChange }
 
 // Of the changes to a plan that are dated `day` or earlier, the one with the latest day.
 pub spec fn latest_change(changes: [PriceChange], name: Str, day: Int) -> PriceChange? {
+  claim if result is some(latest) {
+    changes.has(latest) and latest.plan.name == name and latest.day <= day
+  }
+
+  claim every change in changes {
+    if change.plan.name == name and change.day <= day {
+      result is some(latest) and change.day <= latest.day
+    }
+  }
+
   last = changes.last() else return none
   so_far = latest_change(changes[..changes.size - 1], name, day)
   if last.plan.name != name or last.day > day { return so_far }

@@ -1,8 +1,10 @@
-// Facts about spec/timing that need induction, for the laws in proved.stet.
+// Facts about spec/timing that need induction, for `build` and the laws in proved.stet.
 
+import /calendar { Period }
 import /plans { Plan }
 import /rules { are_rivals, comes_before, honors, is_latest_choice }
 import /subscription { Action, Change, Renewal, Terms }
+import ./sizes { all_fees_fit, fees_fit }
 import ./timing { after_day, at_once, is_away, renewal_after_day, renewal_on, terms_on }
 
 proof fn no_change(terms: Terms, changes: [Change], day: Int, plans: [Plan]) {
@@ -75,6 +77,14 @@ proof fn renewal_was_asked_for(opening: Terms, changes: [Change], first: Int, da
     renewal_was_asked_for(opening, changes, first, day - 1)
     renewal_day_was_asked_for(renewal_on(opening, changes, first, day - 1), changes, day)
   }
+}
+
+pub proof fn renewal_fee_fits(opening: Terms, changes: [Change], month: Period, plans: [Plan]) {
+  claim if all_fees_fit(opening, changes, plans) {
+    fees_fit(plans, renewal_on(opening, changes, month.first, month.last).users)
+  }
+
+  renewal_was_asked_for(opening, changes, month.first, month.last)
 }
 
 proof fn renewal_day_was_asked_for(dawn: Renewal, changes: [Change], day: Int) {
