@@ -3,7 +3,7 @@ A library, written in Stet and called from Go, that turns one customer's month o
 added users and metered usage into dated invoice lines. Each invoice settles a month that has ended,
 and charges the next month's fee in advance. The caller keeps the records and collects the money.
 
-NOTES.md has the billing rules, and the questions that they leave open.
+NOTES.md has the billing rules.
 
 ## Try it
 You need Stet, Go 1.24 or later, and a C compiler for cgo.
@@ -50,14 +50,52 @@ because nil says that nothing was charged in advance. Amounts are whole cents, a
 whatever time zone you bill in. go/example_test.go is a whole example, and go/invoicing.go describes
 each field.
 
-**When prices change, pass the new fees with the old meters for one invoice.** A request's fees price
-the next month's renewal, but its allowances and tiers price the month that has ended. New ones would
-be applied to usage that has already happened.
-
 **To take back a cancellation, send `Uncancel`.** `Resume` only ends a pause. Once the month is over,
 a cancellation has become a pause, so a customer who comes back later needs `Resume`.
 
+**Stop a customer's usage while they're paused.** The library bills it under that day's plan, and a
+paused day has no fee. So in a month that starts paused, a customer could use a large plan's rates,
+and come back on a small one without ever paying the large one's fee.
+
+## Raising a price
+Leave `Plans` as it is, and add a price change with the whole of the new plan, meters included:
+
+```go
+dearer := team
+dearer.BaseFee = 9000
+request.PriceChanges = append(request.PriceChanges, invoicing.PriceChange{Day: february1, Plan: dearer})
+```
+
+Each customer gets it in their first billing month that starts on or after that day. Pass it in every
+request from then on. In JSON that's `"price_changes": [{"day": "2027-02-01", "plan": {…}}]`.
+
+**Enter a price change before billing the renewal that it affects.** February's fee is on January's
+invoice. If the change comes later than that, February's unchanged days stay as they were paid, while
+its usage and any changed days get the new prices.
+
+## Giving a discount
+Send `SetDiscount`, with a `Percent` or an `Amount` to take off the monthly fee:
+
+```go
+welcome := &invoicing.Discount{Name: "welcome", Percent: 50, Months: 2}
+request.Changes = append(request.Changes, invoicing.Change{Day: day, Action: invoicing.SetDiscount, Discount: welcome})
+```
+
+In JSON the change has `"action": "set_discount"` and
+`"discount": {"name": "welcome", "percent": 50, "months": 2}`. It starts with the renewal, or at once
+for a customer whose month started paused, up to the day that they return:
+
+    2027-02-01 to 2027-02-28  renewal  team  5 users, in advance (100.00 less welcome)       50.00
+
+Send it once. `NextTerms` then carries it and counts its months down, whatever else the customer
+changes. Another `SetDiscount` replaces it, and `EndDiscount` removes it. For a new customer, put it
+in their first month's `Terms`.
+
 ## Writing a price list
+- **One day on a large plan can cover a month's overage.** Its unused allowance covers the excess on
+  other plans. With the plans of tests/examples.tests, basic with 2 users and 41,000 calls costs 79.00.
+  Switching to flat on the 31st, and straight back, makes it 33.87. To prevent that, keep a day's fee
+  above the overage that a day's allowance would save.
 - **Give free units as an allowance, and not as a free tier.** Tiers aren't prorated, and start again
   whenever the plan changes. So a customer who switches daily between two plans of one price would
   get a free tier every day.
@@ -65,19 +103,32 @@ a cancellation has become a pause, so a customer who comes back later needs `Res
   day. If it has no price for a meter that was used that morning, the whole request is refused.
 
 ## What's proved
-The proofs cover the Stet code, and stop where Go calls it. They take the price list and the previous
-invoice as the caller gives them. The claims are on `build`, in invoicing.stet, and use the
+The proofs cover the Stet code, and stop where Go calls it. They take the price list, its changes
+and the previous invoice as the caller gives them. The claims are on `build`, in invoicing.stet, and use the
 definitions in rules.stet and spec/. proved.stet and calendar.stet have further laws.
 
 **Which requests are accepted**
-- A request is refused if it breaks a rule of NOTES.md about the price list, the previous invoice, or
-  the dates and meters of its changes and usage. So is one that names a plan that isn't listed, or
-  whose month starts after October 9999.
+- A request is refused if it breaks a rule of NOTES.md about the price list, price changes, the
+  previous invoice, or the dates and meters of its changes and usage. So is one that names a plan
+  that isn't listed, or whose month starts after October 9999.
 - Any other request is accepted, unless it's refused as too large. That can't happen while each
-  plan's monthly fee (for any number of users that the request names), the previous renewal, and the
-  cost of the usage in each run of days on a plan are at most 10^16 cents, and the sum of all the
-  units fits in 64 bits.
+  plan's monthly fee (this month and next, before any discount, for any number of users that the
+  request names), the previous renewal, and the cost of the usage in each run of days on a plan are
+  at most 10^16 cents, and the sum of all the units fits in 64 bits.
 - No request makes the Stet code panic, though it can run out of memory.
+
+**Price changes,** on every invoice
+- A month's fees, upgrades and usage go by the price list of its first day, and the renewal by that
+  of the next month's first day. A day's price list has each plan's latest change up to that day, or
+  the listed plan if there's none.
+
+**Discounts,** on every invoice
+- The rate of a fee, or of the renewal, is what its discount leaves of the list fee, rounded down and
+  never below 0. The line shows the discount's name and the list fee, or neither if it has none.
+- A change of discount waits for the renewal, except up to and including the day of the first
+  resumption in a month that starts paused. All of a month's fees have the same discount.
+- The next terms have the discount that was last given, if it wasn't ended. It has a month less if
+  it came off this month's fees, and is gone if that was its last.
 
 **Fees and credits,** on every invoice
 - Counting the previous invoice's renewal, each day of service is left with exactly one fee, which
@@ -87,22 +138,23 @@ definitions in rules.stet and spec/. proved.stet and calendar.stet have further 
   listed. An upgrade, an added user and a resumption count from their own day, and never earlier,
   and a pause counts from the next day. A downgrade, a removed user and a cancellation change only
   the renewal, and a month with nothing but those has no credit. Whether a plan is an upgrade goes by
-  this request's price list.
+  the month's price list, before any discount.
 - The exception is a month that starts paused. Up to and including the day of its first resumption,
   each day is on the plan and users that were last asked for, whether they cost more or less.
-- The next month is charged once, at the list price of the plan and users that were last asked for,
-  unless it starts paused. It begins the day after this one ends, on the billing day, or on the last
-  day of a month that's too short. Asking for a month's period gives exactly its days.
+- The next month is charged once, for the plan and users that were last asked for, unless it starts
+  paused. It begins the day after this one ends, on the billing day, or on the last day of a month
+  that's too short. Asking for a month's period gives exactly its days.
 - The next month starts paused just if this one ends with a pause or a cancellation standing. So a
   customer who cancels isn't renewed, whatever else they do, unless they then `uncancel`.
 - A credit is its days' share of what the previous invoice charged for the renewal, rounded down, so
-  it never exceeds that share. Only days whose terms changed are credited, and none twice.
-- A fee is its days' share of the list price, rounded down to a cent. The total is the sum of the
-  lines.
-- No fee is at a lower monthly rate than an earlier fee of the month. If the month starts unpaused,
-  none is lower than **this request's price list** gives for the terms that it started with. It can
-  be lower than the rate that was paid: someone who renewed at 100.00, and adds a user after the
-  price is cut to 16.00, is credited at 100.00 and charged at 16.00.
+  it never exceeds that share. Only days whose plan, users or pause changed are credited, and none
+  twice.
+- A fee is its days' share of its rate, rounded down to a cent. The total is the sum of the lines.
+- No fee is at a lower monthly rate than an earlier fee of the month, before or after the discount.
+  If the month starts unpaused, no list fee is lower than **the month's price list** gives for the
+  terms that it started with. It can be lower than the rate that was paid: someone who renewed at
+  100.00, and adds a user after a cut to 16.00 that was entered too late for that renewal, is
+  credited at 100.00 and charged at 16.00.
 
 **Usage,** on every invoice
 - Each meter's lines add up to exactly the units that were recorded.
@@ -123,14 +175,15 @@ definitions in rules.stet and spec/. proved.stet and calendar.stet have further 
 - The order of the lines, that neighboring days share one fee line or one credit, and that a run
   has just one `included` line for each meter with free units, and none for any other.
 - That paused days get a line, and the rate and quantity that a credit or a renewal shows.
+- That no line but a fee or a renewal shows a discount.
 - That an invoice is accepted as the next month's `previous`, even if it was issued under earlier
   rules.
 - All of the Go code, including calls from many goroutines, numbers beyond 32 bits and a million
   usage records. test/hosts.sh runs those tests.
 
 Generated customers are also billed for four months in a row, and compared line by line with a slow
-model. Their plans have different meters, prices change between months, and renewals get discounts.
-Others change plan every five days, to test how allowances are shared.
+model. Their plans have different meters, prices change on time and late, and discounts are given,
+replaced and ended. Others change plan every five days, to test how allowances are shared.
 
-Ranges, and amounts too large for 64 bits, are checked on each call. The library keeps no record, so
-only the caller can stop an invoice being collected twice.
+Ranges, the form of a discount, and amounts too large for 64 bits, are checked on each call. The
+library keeps no record, so only the caller can stop an invoice being collected twice.
