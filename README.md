@@ -121,6 +121,9 @@ definitions in rules.stet and spec/. proved.stet and calendar.stet have further 
 - A month's fees, upgrades and usage go by the price list of its first day, and the renewal by that
   of the next month's first day. A day's price list has each plan's latest change up to that day, or
   the listed plan if there's none.
+- If two accepted requests differ only in price changes dated after the month's first day, their
+  invoices differ at most in the renewal. If those are dated after the next month's first day too,
+  the invoices are the same.
 
 **Discounts,** on every invoice
 - The rate of a fee, or of the renewal, is what its discount leaves of the list fee, rounded down and

@@ -145,6 +145,32 @@ export fn build(request: Request) -> Invoice fails Problem {
     )
   }
 
+  claim if succeeds {
+    month = request.month.period()
+    requests.is_listed(request.next_prices(month), result.next_terms.plan)
+      and (every plan in request.prices() { requests.is_good_plan(plan) })
+      and every terms in request.daily_terms(month) {
+        requests.is_listed(request.prices(), terms.plan)
+      }
+  }
+
+  // The price changes reach the month's own lines only through its price list, and the renewal only
+  // through the next month's.
+  claim if succeeds {
+    month = request.month.period()
+    days = request.daily_terms(month)
+    request.prepayment(month) returns prepaid
+      and credit_lines(month, days, prepaid) returns credits
+      and fee_lines(month, days, prepaid, request.prices()) returns fees
+      and usage_lines(month, days, request.usage, request.prices()) returns metered
+      and renewal_lines(
+        result.next_month.period(),
+        result.next_terms,
+        request.next_prices(month),
+      ) returns renewal
+      and result.lines == credits + fees + metered + renewal
+  }
+
   check_plans(request.plans)
   check_price_changes(request.plans, request.price_changes)
   _ = find_plan(request.plans, request.terms.plan)
@@ -192,7 +218,7 @@ export fn build(request: Request) -> Invoice fails Problem {
 }
 
 // An invoice for another month, or terms that were saved after a change, would bill days wrongly.
-fn Request.prepayment(self, month: Period) -> Prepayment? fails Problem {
+pub fn Request.prepayment(self, month: Period) -> Prepayment? fails Problem {
   claim succeeds == requests.has_good_previous(self, month)
 
   previous = try @previous

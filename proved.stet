@@ -3,16 +3,19 @@
 // both the code and its spec still breaks one.
 
 import ./calendar { Period }
+import ./credits { credit_lines }
+import ./fees { fee_lines, renewal_lines }
 import ./invoicing { Invoice, Request, build }
 import ./line { Kind, Line, covering }
 import ./plans { fee_in_cents }
 import ./rules { comes_before, fees_left, honors, is_latest_choice }
 import ./spec/metering
 import ./spec/metering_lemmas
+import ./spec/pricing_lemmas
 import ./spec/timing
 import ./spec/timing_lemmas
 import ./subscription { Terms }
-import ./usage { units_included, units_used }
+import ./usage { units_included, units_used, usage_lines }
 
 spec fn has_line(lines: [Line], kind: Kind, day: Int, terms: Terms) -> Bool {
   any line in lines {
@@ -404,5 +407,77 @@ pub proof fn usage_and_fee_agree(request: Request, line: Line, day: Int, terms: 
     days = request.daily_terms(month)
     prove metering.is_priced(line, month, days, request.usage, request.prices())
     prove month.has(day) and days[day - month.first].plan == line.plan
+  }
+}
+
+// Whether two requests differ only in price changes that are dated after this day.
+spec fn agree_until(request: Request, other: Request, day: Int) -> Bool {
+  other == Request { ..request, price_changes: other.price_changes }
+    and every change in request.price_changes {
+      change.day > day or other.price_changes.has(change)
+    }
+    and every change in other.price_changes {
+      change.day > day or request.price_changes.has(change)
+    }
+}
+
+// Price changes that are dated after my month started alter none of its lines. Only the renewal can
+// differ, which is for the next month, and not even that if they're dated after that one starts.
+pub proof fn a_price_change_spares_earlier_months(request: Request, other: Request, day: Int) {
+  require agree_until(request, other, day)
+
+  claim if build(request) returns invoice
+      and build(other) returns repriced
+      and request.month.period() returns month
+      and month.first <= day {
+    invoice.lines.filter(line => line.kind != :renewal)
+        == repriced.lines.filter(line => line.kind != :renewal)
+      and invoice.next_terms == repriced.next_terms
+      and if month.last < day { invoice == repriced }
+  }
+
+  if build(request) returns invoice
+      and build(other) returns repriced
+      and request.month.period() returns month
+      and month.first <= day {
+    pricing_lemmas.later_changes_are_ignored(
+      month.first, request.plans, request.price_changes, other.price_changes,
+    )
+    prove request.prices() == other.prices()
+    days = request.daily_terms(month)
+    prove days == other.daily_terms(month)
+    prove invoice.next_terms == repriced.next_terms and invoice.next_month == repriced.next_month
+    prove request.prepayment(month) == other.prepayment(month)
+    if request.prepayment(month) returns prepaid
+        and credit_lines(month, days, prepaid) returns credits
+        and fee_lines(month, days, prepaid, request.prices()) returns fees
+        and usage_lines(month, days, request.usage, request.prices()) returns metered
+        and renewal_lines(
+          invoice.next_month.period(),
+          invoice.next_terms,
+          request.next_prices(month),
+        ) returns renewal
+        and renewal_lines(
+          invoice.next_month.period(),
+          invoice.next_terms,
+          other.next_prices(month),
+        ) returns other_renewal {
+      settled = credits + fees + metered
+      prove invoice.lines == settled + renewal
+      prove repriced.lines == settled + other_renewal
+      pricing_lemmas.renewals_drop_out(settled, renewal, other_renewal)
+      if month.last < day {
+        pricing_lemmas.later_changes_are_ignored(
+          month.last + 1,
+          request.plans,
+          request.price_changes,
+          other.price_changes,
+        )
+        prove request.next_prices(month) == other.next_prices(month)
+        prove renewal == other_renewal
+      }
+    } else {
+      prove false
+    }
   }
 }
