@@ -131,7 +131,9 @@ definitions in rules.stet and spec/. proved.stet and calendar.stet have further 
 - A change of discount waits for the renewal, except up to and including the day of the first
   resumption in a month that starts paused. All of a month's fees have the same discount.
 - The next terms have the discount that was last given, if it wasn't ended. It has a month less if
-  it came off this month's fees, and is gone if that was its last.
+  it was this month's and any day was unpaused, and is gone if that was its last.
+- Over any number of invoices in a row, a discount that isn't ended or replaced comes off every fee
+  and renewal of exactly as many months of service as it started with, and off none after them.
 
 **Fees and credits,** on every invoice
 - Counting the previous invoice's renewal, each day of service is left with exactly one fee, which

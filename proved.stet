@@ -4,9 +4,11 @@
 
 import ./calendar { Period }
 import ./credits { credit_lines }
+import ./discounts { Discount }
 import ./fees { fee_lines, renewal_lines }
 import ./invoicing { Invoice, Request, build }
-import ./line { Kind, Line, covering }
+import ./line { Kind, Line, covering, once_if }
+import ./money { is_rounded_down }
 import ./plans { fee_in_cents }
 import ./rules { comes_before, fees_left, honors, is_latest_choice }
 import ./spec/metering
@@ -478,6 +480,116 @@ pub proof fn a_price_change_spares_earlier_months(request: Request, other: Reque
       }
     } else {
       prove false
+    }
+  }
+}
+
+spec fn leaves_discount_alone(request: Request) -> Bool {
+  every change in request.changes { change.action is not :set_discount(_) | :end_discount }
+}
+
+spec fn has_service(request: Request) -> Bool {
+  not request.terms.is_paused or any change in request.changes { change.action == :resume }
+}
+
+// Whether a line is charged as it should be after this many months of service with a discount. It
+// comes off until its months are used, and then nothing does.
+spec fn is_charged_after(months: Int, given: Discount, line: Line) -> Bool {
+  rate = line.rate.price.units
+  if months >= given.months { return line.discount == "" and line.list_fee is none }
+  line.discount == given.name and line.list_fee is some(list_fee) and match given.reduction {
+    :percent(percent) => is_rounded_down(rate, list_fee.units * (100 - percent), 100)
+    :amount(amount) => rate == max(list_fee.units - amount.units, 0)
+  }
+}
+
+// Whether terms have what this many months of service leave of a discount.
+spec fn has_rest_of(given: Discount, months: Int, terms: Terms) -> Bool {
+  left = terms.discount else return months >= given.months
+  left.name == given.name
+    and left.reduction == given.reduction
+    and left.months == given.months - months
+}
+
+proof fn a_month_keeps_its_discount(request: Request, given: Discount, months: Int) {
+  require leaves_discount_alone(request) and has_rest_of(given, months, request.terms)
+
+  spec by_renewal = months + once_if(has_service(request))
+  claim if build(request) returns invoice {
+    has_rest_of(given, by_renewal, invoice.next_terms) and every line in invoice.lines {
+      (if line.kind == :fee { is_charged_after(months, given, line) })
+        and (if line.kind == :renewal { is_charged_after(by_renewal, given, line) })
+    }
+  }
+
+  if build(request) returns invoice and request.month.period() returns month {
+    days = request.daily_terms(month)
+    prove every change in request.changes { month.has(change.day) }
+    timing_lemmas.discount_lasts(
+      request.terms,
+      request.changes,
+      month.first,
+      month.last,
+      request.prices(),
+    )
+    prove has_rest_of(given, by_renewal, invoice.next_terms)
+    prove every at in 0..days.size {
+      days[at].is_paused or days[at].discount == request.terms.discount
+    } by {
+      timing_lemmas.discount_lasts(
+        request.terms,
+        request.changes,
+        month.first,
+        month.first + at,
+        request.prices(),
+      )
+    }
+
+    prove every line in invoice.lines {
+      if line.kind == :fee { line.has_discount(request.terms.discount) }
+    }
+  }
+}
+
+// However long my history, and whatever else I change, a discount that isn't ended or replaced
+// comes off every fee of exactly as many months of service as it started with. A renewal is a fee
+// of the month that it pays for.
+pub proof fn a_discount_lasts_for_its_months(
+  given: Discount,
+  history: [Request],
+  invoices: [Invoice],
+  at: Size,
+) {
+  require at < history.size and history.size == invoices.size
+  require history[0].terms.discount == given
+  require every request in history { leaves_discount_alone(request) }
+  require every month in 1..history.size { history[month].previous == invoices[month - 1] }
+
+  spec before = history[..at].count(request => has_service(request))
+  spec by_renewal = before + once_if(has_service(history[at]))
+
+  claim if every month in 0..history.size {
+    build(history[month]) returns invoice and invoice == invoices[month]
+  } {
+    has_rest_of(given, by_renewal, invoices[at].next_terms) and every line in invoices[at].lines {
+      (if line.kind == :fee { is_charged_after(before, given, line) })
+        and (if line.kind == :renewal { is_charged_after(by_renewal, given, line) })
+    }
+  }
+
+  decreases at
+
+  if at > 0 {
+    a_discount_lasts_for_its_months(given, history, invoices, at - 1)
+  }
+
+  if every month in 0..history.size {
+    build(history[month]) returns invoice and invoice == invoices[month]
+  } {
+    if build(history[at]) returns invoice {
+      prove invoice == invoices[at]
+      prove has_rest_of(given, before, history[at].terms)
+      a_month_keeps_its_discount(history[at], given, before)
     }
   }
 }

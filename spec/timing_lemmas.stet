@@ -5,7 +5,9 @@ import /plans { Plan }
 import /rules { are_rivals, comes_before, honors, is_latest_choice }
 import /subscription { Action, Change, Renewal, Terms }
 import ./sizes { all_fees_fit, fees_fit }
-import ./timing { after_day, at_once, is_away, renewal_after_day, renewal_on, terms_on }
+import ./timing {
+  after_day, at_once, changes_discount, is_away, renewal_after_day, renewal_on, terms_on,
+}
 
 proof fn no_change(terms: Terms, changes: [Change], day: Int, plans: [Plan]) {
   require every change in changes {
@@ -283,4 +285,44 @@ pub proof fn choice_lasts(opening: Terms, changes: [Change], first: Int, day: In
 
   if changes[at].day < day { choice_lasts(opening, changes, first, day - 1, at) }
   day_keeps_choice(renewal_on(opening, changes, first, day - 1), changes, day, changes[at].action)
+}
+
+proof fn day_keeps_discount(
+  terms: Terms,
+  renewal: Renewal,
+  changes: [Change],
+  day: Int,
+  plans: [Plan],
+) {
+  require every change in changes { not changes_discount(change.action) }
+  claim after_day(terms, changes, day, plans).discount == terms.discount
+  claim renewal_after_day(renewal, changes, day).discount == renewal.discount
+
+  if changes.size > 0 {
+    day_keeps_discount(terms, renewal, changes[..changes.size - 1], day, plans)
+  }
+}
+
+pub proof fn discount_lasts(
+  opening: Terms,
+  changes: [Change],
+  first: Int,
+  day: Int,
+  plans: [Plan],
+) {
+  require every change in changes { not changes_discount(change.action) }
+  claim terms_on(opening, changes, first, day, plans).discount == opening.discount
+  claim renewal_on(opening, changes, first, day).discount == opening.discount
+  decreases day - first + 1
+
+  if day >= first {
+    discount_lasts(opening, changes, first, day - 1, plans)
+    day_keeps_discount(
+      terms_on(opening, changes, first, day - 1, plans),
+      renewal_on(opening, changes, first, day - 1),
+      changes,
+      day,
+      plans,
+    )
+  }
 }
