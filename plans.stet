@@ -49,11 +49,7 @@ pub fn check_plans(plans: [Plan]) fails Problem {
   claim succeeds == is_good_price_list(plans)
 
   if repeated(plans.map(plan => plan.name)) is some(name) { fail :repeated_plan(name) }
-  for done, plan in plans {
-    invariant every checked in plans[..done] { is_good_plan(checked) }
-
-    check_plan(plan)
-  }
+  for plan in plans { check_plan(plan) }
 }
 
 pub fn check_plan(plan: Plan) fails Problem {

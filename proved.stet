@@ -359,7 +359,6 @@ pub proof fn changing_plans_causes_no_overage(request: Request, name: Text) {
   if build(request) returns _ and request.month.period() returns month {
     ledger = request.ledger(month)
     never_has_a_paused_day(request, month)
-    prove every terms in ledger.days { request.prices().any(plan => plan.name == terms.plan) }
     metering_lemmas.shares_add_up(ledger, name, used, month.last + 1)
     prove ledger.allowed_before(month.last + 1, name) >= used
   }
@@ -524,7 +523,6 @@ proof fn a_month_keeps_its_discount(request: Request, given: Discount, months: I
 
   if build(request) returns invoice and request.month.period() returns month {
     days = request.daily_terms(month)
-    prove every change in request.changes { month.has(change.day) }
     timing_lemmas.discount_lasts(
       request.terms,
       request.changes,
@@ -543,10 +541,6 @@ proof fn a_month_keeps_its_discount(request: Request, given: Discount, months: I
         month.first + at,
         request.prices(),
       )
-    }
-
-    prove every line in invoice.lines {
-      if line.kind == :fee { line.has_discount(request.terms.discount) }
     }
   }
 }
@@ -588,7 +582,6 @@ pub proof fn a_discount_lasts_for_its_months(
   } {
     if build(history[at]) returns invoice {
       prove invoice == invoices[at]
-      prove has_rest_of(given, before, history[at].terms)
       a_month_keeps_its_discount(history[at], given, before)
     }
   }
