@@ -1,12 +1,18 @@
 # Notes
 
 ## Open questions
-None.
+- **Should an outage ever give back more than its days were charged?** The ticket gives each outage
+  its days at the list fee, and rule 2 forbids that wherever less was charged. Rule 2 is kept. So a
+  customer with a discount gets back the discounted fee, and one whose renewal cost less than the
+  month's prices gets back what they paid. A paused day gets nothing, and a day that's in two
+  outages is given back once. Paying more, as compensation, would need an exception to rule 2.
 
 ## Rules that must always hold
 1. Every day that I spent even partly unpaused is left with exactly one fee, under exactly one plan,
    and I pay no fee for a paused day.
 2. A credit never exceeds what I was charged for the days it covers, and no day is credited twice.
+   That goes for an outage too: it gives back at most the one fee that each of its days is left
+   with, and only once.
 3. My upgrade takes effect at once, and my downgrade waits for the next renewal. In a month that
    starts paused, my first resumption counts as that renewal.
 4. Each unit that I use is counted once. I pay for no unit of a meter while any of this month's
@@ -17,11 +23,13 @@ None.
 8. A price change never alters what I pay for a billing month that started before its day.
 9. Unless it's ended or replaced, my discount comes off every fee of exactly as many months of
    service as I was given, whatever else I change.
+10. An outage never raises my total.
+11. An outage never changes my usage lines, my renewal or my next terms.
 
 ## Other rules
 - Fees are paid in advance. An invoice settles the month that has ended, and charges the next
   month's fee.
-- Every amount is rounded down to a cent, once for each line. That includes credits.
+- Every amount is rounded down to a cent, once for each line. That includes credits and outages.
 - A price list is refused if it repeats a plan or a plan's meter, or if a meter's tiers don't start
   at 0 and rise, even in a plan that this customer doesn't have.
 - A price change replaces the whole of the listed plan of its name, in every billing month that
@@ -78,6 +86,18 @@ None.
 - A request is refused unless its month and terms, with their discount, are the previous invoice's
   next ones, and that invoice has exactly one line for this month, its renewal, or none if the month
   starts paused.
+- Outages come in any order and of any date, and their days outside the month are ignored. One that
+  ends before it starts is refused, whatever its dates.
+- An outage has a line for each stretch of its days on one plan and number of users. Paused days get
+  none. Outages that share a day count as one, and those that only follow each other don't.
+- An outage line gives back its days' share of the plan's monthly fee for those users, at the month's
+  prices, or of the monthly rate that those days were charged at if that's less. That's the previous
+  renewal's amount for days that stay as they were paid, and otherwise the rate of their fee. A line
+  of 0.00 is still listed.
+- If a day's terms changed, its credit returns what was paid for the old ones, and an outage gives
+  back the fee for the new ones.
+- An outage isn't a pause. Its days keep their fee and their allowance, their usage is billed as
+  usual, and they count as service for a discount.
 - A total can be negative. The caller refunds it or keeps it as a balance: it isn't carried forward.
 - An allowance is for the customer and not for each user. Each run of days on a plan has its own,
   which is prorated by the days that weren't paused and rounded up to a whole unit. Changing users or
@@ -99,6 +119,7 @@ None.
 - A new plan has the whole of its first day. So if it doesn't list a meter that the customer used
   that morning, their request is refused until the caller gives that plan a price for it.
 - The `bill` command refuses a JSON key that's unknown or repeated. A number that's left out is 0.
-  It refuses a price change whose day is left out, which would otherwise apply to every month.
-- Lines come in groups: credits, then fees and pauses, then usage, then the renewal. Each group is
-  in order of date.
+  It refuses a price change whose day is left out, which would otherwise apply to every month,
+  and an outage whose first or last day is left out.
+- Lines come in groups: credits, then fees and pauses, then outages, then usage, then the renewal.
+  Each group is in order of date.
