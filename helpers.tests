@@ -5,6 +5,7 @@ import ./calendar { Day, Period }
 import ./discounts { Amount, Discount, Months, Percent }
 import ./line { Line }
 import ./money { Quantity, Rate }
+import ./outages { Outage }
 import ./plans { Meter, Plan, Tier }
 import ./subscription { Action, Change, Terms }
 import ./usage { Usage }
@@ -25,6 +26,8 @@ pub fn on(date: Int, take action: Action) -> Change { Change { day: jan(date), a
 pub fn used(date: Int, quantity: Quantity, meter: Str) -> Usage {
   Usage { day: jan(date), meter, quantity }
 }
+
+pub fn down(first: Int, last: Int) -> Outage { Outage { first: jan(first), last: jan(last) } }
 
 pub fn active(plan: Str, users: Quantity) -> Terms { Terms { plan, users } }
 

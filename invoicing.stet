@@ -7,6 +7,7 @@ import ./credits { Prepayment, credit_lines, find_prepayment }
 import ./fees { fee_lines, renewal_lines }
 import ./line { Line, total_of }
 import ./money { Money }
+import ./outages { Outage, check_outages, outage_lines }
 import ./plans { Plan, check_plans, find_plan }
 import ./prices { PriceChange, check_price_changes, plans_on }
 import ./problem { Problem }
@@ -28,6 +29,7 @@ pub data Request {
   terms: Terms,  // What the month started with, before any of its changes.
   changes: List<Change> = [],
   usage: List<Usage> = [],
+  outages: List<Outage> = [],
   previous: Invoice? = none,  // None for a customer's first month.
 }
 
@@ -173,6 +175,7 @@ export fn build(request: Request) -> Invoice fails Problem {
 
   check_plans(request.plans)
   check_price_changes(request.plans, request.price_changes)
+  check_outages(request.outages)
   _ = find_plan(request.plans, request.terms.plan)
   month = request.month.period()
   next_month = request.month.next()
@@ -183,6 +186,7 @@ export fn build(request: Request) -> Invoice fails Problem {
 
   credits = credit_lines(month, timeline.days, prepaid)
   fees = fee_lines(month, timeline.days, prepaid, plans)
+  refunds = outage_lines(month, timeline.days, request.outages, prepaid, plans)
   metered = usage_lines(month, timeline.days, request.usage, plans)
   proof timing_lemmas.renewal_fee_fits(request.terms, request.changes, month, next_plans)
   renewal = renewal_lines(next_month.period(), timeline.renewal, next_plans)
@@ -213,7 +217,7 @@ export fn build(request: Request) -> Invoice fails Problem {
   prove rules.downgrades_wait(fees, request.terms, plans)
   proof invoice_lemmas.fees_follow_their_days(all, request.terms, month, timeline.days, plans)
 
-  lines = credits + fees + metered + renewal
+  lines = credits + fees + refunds + metered + renewal
   Invoice { lines, total: total_of(lines), next_month, next_terms: timeline.renewal }
 }
 

@@ -12,12 +12,13 @@ pub type Kind =
   | credit    // Days of this month that were paid for in advance, on terms that then changed.
   | fee       // Days of this month that weren't paid for in advance on their terms.
   | paused    // Days of this month that have no fee.
+  | outage    // Days of this month when the service was down, whose fee is given back.
   | included  // Usage that the month's allowances cover.
   | usage     // Usage beyond them, in one tier.
   | renewal   // The whole of the next month, in advance.
 
-// The amount is `quantity` at `rate`, rounded down, and is negated for a credit. The quantity
-// counts a meter's units on a metered line, which has no users, and otherwise days.
+// The amount is `quantity` at `rate`, rounded down, and is negated for a credit or an outage. The
+// quantity counts a meter's units on a metered line, which has no users, and otherwise days.
 pub data Line {
   kind: Kind,
   period: Period,

@@ -11,6 +11,7 @@ pub type Problem =
   | change_outside_month(Int)
   | usage_outside_month(Int)
   | unknown_meter(Text, Text)
+  | backward_outage(Int)
   | wrong_month
   | wrong_terms
   | bad_renewal
@@ -28,6 +29,7 @@ pub Problem is Shown {
       :change_outside_month(at) => "changes[{at}] is dated outside the month"
       :usage_outside_month(at) => "usage[{at}] is dated outside the month"
       :unknown_meter(plan, meter) => "plan '{plan}' has no price for meter '{meter}'"
+      :backward_outage(at) => "outages[{at}] ends before it starts"
       :wrong_month => "the previous invoice isn't for the month before this one"
       :wrong_terms => "the month doesn't start with the terms that the previous invoice left"
       :bad_renewal => "the previous invoice's lines for this month don't match its next terms"

@@ -180,7 +180,7 @@ pub spec fn charges_have_their_discount(
         and not terms.is_paused
         and line.has_discount(terms.discount)
       :renewal => line.has_discount(next_terms.discount)
-      :credit | :paused | :included | :usage => true
+      :credit | :paused | :outage | :included | :usage => true
     }
   }
 }
@@ -244,7 +244,7 @@ pub spec fn charges_are_never_rounded_up(
       :included | :usage => line.adds_up()
       :renewal => line.amount == line.rate.price
         and line.list_cents() == fee_in_cents(next_plans, line.plan, line.users)
-      :credit | :paused => line.amount <= 0
+      :credit | :paused | :outage => line.amount <= 0
     }
   }
 }
