@@ -1,7 +1,7 @@
 // Bills generated customers for several months in a row, and compares each invoice with a slow
 // model that goes a day and a unit at a time. The model is written from SPEC.md and NOTES.md, and
 // takes only its types from the library. From month to month, the caller may edit the price list,
-// enter price changes, or charge less for a renewal.
+// enter price changes and outages, or charge less for a renewal.
 
 import time
 import /calendar { BillingMonth }
@@ -9,6 +9,7 @@ import /discounts { Discount, Reduction }
 import /invoicing { Invoice, Request, build }
 import /line { Kind, Line }
 import /money { Money, Price, Rate }
+import /outages { Outage }
 import /plans { Meter, Plan, Tier }
 import /prices { PriceChange }
 import /subscription { Action, Change, Terms }
@@ -52,9 +53,20 @@ type MonthIndex = Int where 0 <= it <= 4
 type Nudge = Int where -1 <= it <= 1
 type Repricings = List<Repricing> where it.size <= 4
 
-// What the customer does in a month, the plans that get a new offer and the price changes that are
-// entered before it's billed, and what the caller takes off the renewal that ends it.
-type Episode { deeds: Deeds, new_offers: [Offer?; 3], repricings: Repricings, rebate: Percent }
+// An outage, which starts within five days of its month and may run into the next.
+type Failure { offset: Few, extra_days: Few, is_long: Bool }
+type Failures = List<Failure> where it.size <= 5
+
+// What the customer does in a month, the plans that get a new offer and the price changes and
+// outages that are entered before it's billed, and what the caller takes off the renewal that ends
+// it.
+type Episode {
+  deeds: Deeds,
+  new_offers: [Offer?; 3],
+  repricings: Repricings,
+  failures: Failures,
+  rebate: Percent,
+}
 
 // What's compared of a line: its kind, days, plan, users, meter, quantity, cents and rate, and the
 // discount that it shows.
@@ -103,6 +115,12 @@ fn plan_from(name: Name, offer: Offer) -> Plan {
     user_fee: Price.units(offer.user * 50),
     meters,
   }
+}
+
+fn outage_from(failure: Failure, month_start: Int) -> Outage {
+  first = month_start - 5 + failure.offset
+  extra_days = if failure.is_long { failure.extra_days } else { failure.extra_days % 4 }
+  Outage { first, last: first + extra_days }
 }
 
 fn request_from(take request: Request, deeds: Deeds, first: Int, size: Int) -> Request {
@@ -255,7 +273,7 @@ fn usage_rows(
 
 fn day_row(kind: Kind, first: Int, count: Int, terms: Terms, rate: (Int, Int)) -> Row {
   share = rate.0 * count / rate.1
-  cents = if kind == :credit { -share } else { share }
+  cents = if kind is :credit | :outage { -share } else { share }
   (kind, first, first + count - 1, terms.plan, terms.users, "", count, cents, rate, no_discount)
 }
 
@@ -270,6 +288,38 @@ fn charge_row(kind: Kind, first: Int, count: Int, terms: Terms, plans: [Plan], s
   var row = day_row(kind, first, count, terms, (list_fee - off, size))
   row.9 = (discount.name, list_fee)
   row
+}
+
+// The outages in order of date, with those that share a day joined into one.
+fn joined(outages: [Outage]) -> List<Outage> {
+  var spans = List<Outage>()
+  for outage in outages.sorted_by(outage => outage.first) {
+    if spans.last() is some(span) and outage.first <= span.last {
+      spans[spans.size - 1].last = max(span.last, outage.last)
+    } else {
+      spans.push(outage)
+    }
+  }
+
+  spans
+}
+
+// `rows` has the month's fees. A day of service with none there stays as it was paid.
+fn outage_rows(request: Request, days: [(Int, Terms)], rows: [Row], paid: Int?) -> List<Row> {
+  var refunds = List<Row>()
+  for outage in joined(request.outages) {
+    down = days.filter(day => outage.first <= day.0 <= outage.last)
+    for run in down.chunks_by(day => (day.1.plan, day.1.users, day.1.is_paused)) {
+      (start, terms) = run[0]
+      if terms.is_paused { continue }
+      fee_row = rows.first_where(row => row.0 == :fee and row.1 <= start <= row.2)
+      charged = fee_row.map(row => row.8.0) else paid else panic("a day of service has a fee")
+      price = min(fee(request.plans, terms.plan, terms.users), charged)
+      refunds.push(day_row(:outage, start, run.size, terms, (price, days.size)))
+    }
+  }
+
+  refunds
 }
 
 fn expected_rows(asked: Request, paid: Int?, first: Int, size: Int, next_size: Int) -> List<Row> {
@@ -290,6 +340,8 @@ fn expected_rows(asked: Request, paid: Int?, first: Int, size: Int, next_size: I
       rows.push(charge_row(:fee, start, run.size, terms, request.plans, size))
     }
   }
+
+  rows.append(outage_rows(request, days, rows, paid))
 
   var unused = List<Text>()
   for run in days.chunks_by(day => day.1.plan) { unused.append(unused_units(request, run, size)) }
@@ -329,6 +381,28 @@ fn as_charged(invoice: Invoice, paid: Int?) -> Invoice {
   lines =
     invoice.lines.map(line => if line.kind == :renewal { Line { ..line, amount } } else { line })
   Invoice { ..invoice, lines }
+}
+
+fn cents_of(invoice: Invoice, kind: Kind) -> Int {
+  invoice.lines.filter(line => line.kind == kind).sum(line => line.amount.units)
+}
+
+// These go by the invoices alone, so they'd catch a mistake that the model shares.
+fn expect_no_harm_from_outages(request: Request, invoice: Invoice, paid: Int?) {
+  given_back = -cents_of(invoice, :credit) - cents_of(invoice, :outage)
+  expect given_back <= (paid else 0) + cents_of(invoice, :fee)
+
+  for charge in invoice.lines.filter(line => line.kind == :fee) {
+    refunds =
+      invoice.lines.filter(line => line.kind == :outage and charge.period.has(line.period.first))
+    expect -refunds.sum(line => line.amount.units) <= charge.amount.units
+  }
+
+  if request.outages.is_empty() { return }
+  fewer = build(Request { ..request, outages: request.outages[..request.outages.size - 1] })
+  expect invoice.total <= fewer.total
+  expect invoice.lines.filter(line => line.kind != :outage)
+    == fewer.lines.filter(line => line.kind != :outage)
 }
 
 // The months start in December 2027, so they cross a new year and a leap day.
@@ -377,6 +451,7 @@ test "invoices agree with the model" (
 
     first = start(billing_day, at)
     size = start(billing_day, at + 1) - first
+    request.outages.append(episode.failures.map(failure => outage_from(failure, first)))
     asked = request_from(request, episode.deeds, first, size)
 
     // Usage that its day's plan has no price for is refused. The month is then billed without it.
@@ -390,6 +465,7 @@ test "invoices agree with the model" (
     expect rows_of(invoice) == expected
     expect invoice.total.units == expected.sum(row => row.7)
     expect invoice.next_terms == terms_on(filled, first + size, true)
+    expect_no_harm_from_outages(filled, invoice, paid)
 
     paid = expected
       .first_where(row => row.0 == :renewal)
@@ -397,6 +473,7 @@ test "invoices agree with the model" (
     request = Request {
       plans: request.plans,
       price_changes: request.price_changes,
+      outages: request.outages,
       month: invoice.next_month,
       terms: invoice.next_terms,
       previous: as_charged(invoice, paid),
