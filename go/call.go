@@ -107,6 +107,7 @@ var problemCodes = map[C.uint8_t]Code{
 	C.invoicing_Problem_change_outside_month:  ErrChangeOutsideMonth,
 	C.invoicing_Problem_usage_outside_month:   ErrUsageOutsideMonth,
 	C.invoicing_Problem_unknown_meter:         ErrUnknownMeter,
+	C.invoicing_Problem_backward_outage:       ErrBackwardOutage,
 	C.invoicing_Problem_wrong_month:           ErrWrongMonth,
 	C.invoicing_Problem_wrong_terms:           ErrWrongTerms,
 	C.invoicing_Problem_bad_renewal:           ErrBadRenewal,

@@ -76,6 +76,7 @@ func (c *call) request(r Request) (out C.invoicing_Request) {
 	out.terms = c.terms(r.Terms)
 	out.changes.data, out.changes.size = list(c, "changes", r.Changes, c.change)
 	out.usage.data, out.usage.size = list(c, "usage", r.Usage, c.usage)
+	out.outages.data, out.outages.size = list(c, "outages", r.Outages, c.outage)
 	if r.Previous != nil && c.invalid == nil {
 		out.previous.is_some = true
 		out.previous.value = c.invoice(r.Previous)
@@ -206,6 +207,10 @@ func (c *call) usage(u Usage) C.invoicing_Usage {
 	}
 }
 
+func (c *call) outage(o Outage) C.invoicing_Outage {
+	return C.invoicing_Outage{first: c.date("first", o.First), last: c.date("last", o.Last)}
+}
+
 func (c *call) invoice(invoice *Invoice) (out C.invoicing_Invoice) {
 	out.lines.data, out.lines.size = list(c, "lines", invoice.Lines, c.line)
 	out.total = C.int64_t(invoice.Total)
@@ -218,6 +223,7 @@ var kinds = []Kind{
 	C.invoicing_Kind_credit:   KindCredit,
 	C.invoicing_Kind_fee:      KindFee,
 	C.invoicing_Kind_paused:   KindPaused,
+	C.invoicing_Kind_outage:   KindOutage,
 	C.invoicing_Kind_included: KindIncluded,
 	C.invoicing_Kind_usage:    KindUsage,
 	C.invoicing_Kind_renewal:  KindRenewal,

@@ -21,6 +21,7 @@ const (
 	ErrChangeOutsideMonth  Code = "change outside month"
 	ErrUsageOutsideMonth   Code = "usage outside month"
 	ErrUnknownMeter        Code = "unknown meter"
+	ErrBackwardOutage      Code = "backward outage"
 	ErrWrongMonth          Code = "wrong month"
 	ErrWrongTerms          Code = "wrong terms"
 	ErrBadRenewal          Code = "bad renewal"

@@ -99,6 +99,13 @@ type Usage struct {
 	Quantity int64  `json:"quantity"`
 }
 
+// Outage is the days from First to Last, including both, when the service was down. Those that are
+// paused, or outside the month being settled, are ignored. Outages that share a day count as one.
+type Outage struct {
+	First Date `json:"first"`
+	Last  Date `json:"last"` // Not before First.
+}
+
 // Request is one customer's month. After their first, Month and Terms have to be the NextMonth and
 // NextTerms of Previous.
 type Request struct {
@@ -108,6 +115,7 @@ type Request struct {
 	Terms        Terms         `json:"terms"` // What the month started with, before any of its changes.
 	Changes      []Change      `json:"changes"`
 	Usage        []Usage       `json:"usage"`
+	Outages      []Outage      `json:"outages"`  // In any order, and of any date.
 	Previous     *Invoice      `json:"previous"` // Nil means that nothing was charged in advance.
 }
 
@@ -118,13 +126,14 @@ const (
 	KindCredit   Kind = "credit"   // Days that were paid for in advance, on terms that then changed.
 	KindFee      Kind = "fee"      // Days that weren't paid for in advance on their terms.
 	KindPaused   Kind = "paused"   // Days that have no fee.
+	KindOutage   Kind = "outage"   // Days when the service was down, whose fee is given back.
 	KindIncluded Kind = "included" // Usage that the month's allowances cover.
 	KindUsage    Kind = "usage"    // Usage beyond them, in one tier.
 	KindRenewal  Kind = "renewal"  // The whole of the next month, in advance.
 )
 
-// Line has an Amount that's Quantity at Rate, rounded down to a cent, and negated for a credit.
-// KindIncluded and KindUsage count a Meter's units. The others have Users, and count days.
+// Line has an Amount that's Quantity at Rate, rounded down to a cent, and negated for a credit or an
+// outage. KindIncluded and KindUsage count a Meter's units. The others have Users, and count days.
 type Line struct {
 	Kind     Kind   `json:"kind"`
 	Period   Period `json:"period"`

@@ -46,6 +46,7 @@ func TestEveryKindOfLine(t *testing.T) {
 		{Day: jan(28), Action: SwitchPlan, Plan: "basic"},
 	}
 	request.Usage = []Usage{{jan(10), "calls", 2600}, {jan(11), "calls", 15500}}
+	request.Outages = []Outage{{jan(19), jan(22)}}
 
 	want := &Invoice{
 		Lines: []Line{
@@ -53,13 +54,14 @@ func TestEveryKindOfLine(t *testing.T) {
 			{KindFee, Period{jan(11), jan(20)}, "équipe", 3, "", 10, Rate{8060, 31}, 2600, "", nil},
 			{KindPaused, Period{jan(21), jan(25)}, "équipe", 3, "", 5, Rate{0, 1}, 0, "", nil},
 			{KindFee, Period{jan(26), jan(31)}, "équipe", 3, "", 6, Rate{8060, 31}, 1560, "", nil},
+			{KindOutage, Period{jan(19), jan(20)}, "équipe", 3, "", 2, Rate{8060, 31}, -520, "", nil},
 			{KindIncluded, Period{jan(1), jan(10)}, "basic", 0, "calls", 1500, Rate{0, 1}, 0, "", nil},
 			{KindUsage, Period{jan(1), jan(10)}, "basic", 0, "calls", 1000, Rate{5, 1}, 5000, "", nil},
 			{KindUsage, Period{jan(1), jan(10)}, "basic", 0, "calls", 100, Rate{20, 10}, 200, "", nil},
 			{KindIncluded, Period{jan(11), jan(31)}, "équipe", 0, "calls", 15500, Rate{0, 1}, 0, "", nil},
 			{KindRenewal, Period{date("2027-02-01"), date("2027-02-28")}, "basic", 3, "", 28, Rate{4030, 28}, 4030, "", nil},
 		},
-		Total:     10870,
+		Total:     10350,
 		NextMonth: BillingMonth{2027, time.February, 1},
 		NextTerms: Terms{Plan: "basic", Users: 3},
 	}
@@ -238,6 +240,8 @@ func TestRefusals(t *testing.T) {
 			func(r *Request) { r.Usage = []Usage{{firstDate, "calls", 1}} }},
 		{ErrUnknownMeter, "plan 'basic' has no price for meter 'mail'",
 			func(r *Request) { r.Usage = []Usage{{jan(1), "mail", 1}} }},
+		{ErrBackwardOutage, "outages[1] ends before it starts",
+			func(r *Request) { r.Outages = []Outage{{firstDate, lastDate}, {lastDate, lastDate - 1}} }},
 		{ErrWrongMonth, "the previous invoice isn't for the month before this one",
 			func(r *Request) { r.Month.Month++ }},
 		{ErrWrongTerms, "the month doesn't start with the terms that the previous invoice left",
@@ -259,6 +263,8 @@ func TestRefusals(t *testing.T) {
 			func(r *Request) { r.Usage = []Usage{{jan(1), "calls", 9}, {jan(1), "calls", -5}} }},
 		{ErrInvalid, "usage[0].day is 2932897, and must be from -719528 to 2932896",
 			func(r *Request) { r.Usage = []Usage{{lastDate + 1, "calls", 9}} }},
+		{ErrInvalid, "outages[0].last is 2932897, and must be from -719528 to 2932896",
+			func(r *Request) { r.Outages = []Outage{{jan(1), lastDate + 1}} }},
 		{ErrInvalid, `changes[0].action "" is unknown`, func(r *Request) { r.Changes = []Change{{Day: jan(1)}} }},
 		{ErrInvalid, "changes[0].users is only for set_users",
 			func(r *Request) { r.Changes = []Change{{jan(1), SwitchPlan, "basic", 4, nil}} }},
@@ -331,6 +337,17 @@ func TestManyPriceChangesToManyPlans(t *testing.T) {
 	}
 	if got, want := mustBuild(t, request).Total, Cents(50_032); got != want {
 		t.Errorf("got %v; want %v", got, want)
+	}
+}
+
+// Only the last 31 of these are in January, so every day searches them all.
+func TestAMillionOutages(t *testing.T) {
+	request := january(t)
+	for i := range 1_000_000 {
+		request.Outages = append(request.Outages, Outage{jan(1_000_000 - i), jan(1_000_000 - i)})
+	}
+	if got := mustBuild(t, request); len(got.Lines) != 32 || got.Total != 0 {
+		t.Errorf("got %v", got)
 	}
 }
 
