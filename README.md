@@ -91,6 +91,23 @@ Send it once. `NextTerms` then carries it and counts its months down, whatever e
 changes. Another `SetDiscount` replaces it, and `EndDiscount` removes it. For a new customer, put it
 in their first month's `Terms`.
 
+## Reporting an outage
+Add its first and last day, both included:
+
+```go
+request.Outages = append(request.Outages, invoicing.Outage{First: january10, Last: january12})
+```
+
+In JSON that's `"outages": [{"first": "2027-01-10", "last": "2027-01-12"}]`. Send the same list for
+every customer and month, in any order. Each invoice gives back the fee for its own month's days:
+
+    2027-01-10 to 2027-01-12  outage   team  5 users, 3/31 of 100.00       -9.67
+
+**Nobody gets back more than those days were charged.** So a customer with a discount gets back the
+discounted fee, a paused day gets nothing, and outages that share a day count as one.
+
+**Report an outage before billing its month.** A later invoice ignores its days.
+
 ## Writing a price list
 - **One day on a large plan can cover a month's overage.** Its unused allowance covers the excess on
   other plans. With the plans of tests/examples.tests, basic with 2 users and 41,000 calls costs 79.00.

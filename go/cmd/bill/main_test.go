@@ -139,12 +139,70 @@ func TestAPriceChangeNeedsItsDay(t *testing.T) {
 	}
 }
 
+func withOutage(outage string) string {
+	return strings.Replace(january, `"previous":`, `"outages": [`+outage+`], "previous":`, 1)
+}
+
+func TestPrintsAnOutageAsItDoesAFee(t *testing.T) {
+	got, err := run(withOutage(`{"first": "2027-01-09", "last": "2027-01-11"}`), false)
+	want := "" +
+		"2027-01-26 to 2027-01-31  fee       team   5 users, 6/31 of 100.00       19.35\n" +
+		"2027-01-09 to 2027-01-10  outage    basic  2 users, 2/31 of 30.00        -1.93\n" +
+		"2027-01-11 to 2027-01-11  outage    team   2 users, 1/31 of 76.00        -2.45\n" +
+		"2027-01-01 to 2027-01-10  included  basic  10500 calls                    0.00\n"
+	if err != nil || !strings.Contains(got, want) || !strings.HasSuffix(got, " 72.03\n") {
+		t.Errorf("got %v\n%s", err, got)
+	}
+}
+
+func TestAnInvoiceWithAnOutageIsNextMonthsPrevious(t *testing.T) {
+	outage := `{"first": "2027-01-31", "last": "2027-02-02"}`
+	previous, err := run(withOutage(outage), true)
+	if err != nil || !strings.Contains(previous, `"kind":"outage"`) {
+		t.Fatalf("got %v\n%s", err, previous)
+	}
+	got, err := run(fmt.Sprintf(`{
+		"plans": [{"name": "basic", "base_fee": 2000, "user_fee": 500}],
+		"month": {"year": 2027, "month": 2, "billing_day": 1},
+		"terms": {"plan": "basic", "users": 5},
+		"outages": [%s],
+		"previous": %s}`, outage, previous), false)
+	want := "" +
+		"2027-02-01 to 2027-02-02  outage   basic  5 users, 2/28 of 45.00       -3.21\n" +
+		"2027-03-01 to 2027-03-31  renewal  basic  5 users, in advance          45.00\n" +
+		"total                                                                  41.79\n"
+	if err != nil || got != want {
+		t.Errorf("got %v\n%s", err, got)
+	}
+}
+
+func TestAnOutageNeedsBothItsDays(t *testing.T) {
+	const dayZero = `{"first": "1970-01-01", "last": "1970-01-01"}`
+	if got, err := run(withOutage(dayZero), false); err != nil || got != januaryInvoice {
+		t.Errorf("day 0: got %v\n%s", err, got)
+	}
+	for outage, missing := range map[string]string{
+		`{"last": "2027-01-12"}`:                "first",
+		`{"first": null, "last": "2027-01-12"}`: "first",
+		`{"first": "2027-01-10"}`:               "last",
+		`{"first": "1969-12-31", "last": null}`: "last",
+		`{}`:                                    "first",
+		`null`:                                  "first",
+	} {
+		want := "reading the request: outages[1] has no " + missing + " day"
+		if got, err := run(withOutage(dayZero+", "+outage), false); got != "" || err == nil || err.Error() != want {
+			t.Errorf("%s: got %v; want %s\n%s", outage, err, want, got)
+		}
+	}
+}
+
 func TestBadRequestsPrintNothing(t *testing.T) {
 	for want, request := range map[string]string{
 		"EOF":                     "",
 		"there's more after it":   january + january,
 		`unknown field "prevous"`: strings.Replace(january, "previous", "prevous", 1),
 		"day out of range":        strings.Replace(january, "2027-01-18", "2027-01-32", 1),
+		"outages[0] ends before":  withOutage(`{"first": "2027-03-12", "last": "2027-03-10"}`),
 		"usage[2] is dated":       strings.Replace(january, "2027-01-18", "2027-02-01", 1),
 	} {
 		if got, err := run(request, false); got != "" || err == nil || !strings.Contains(err.Error(), want) {
