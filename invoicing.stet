@@ -100,6 +100,24 @@ export fn build(request: Request) -> Invoice fails Problem {
   }
 
   claim if succeeds {
+    rules.each_lost_day_is_given_back_once(
+      result.lines,
+      request.month.period(),
+      request.daily_terms(request.month.period()),
+      request.outages,
+    )
+  }
+
+  claim if succeeds {
+    rules.outages_give_back_their_fees(
+      earlier,
+      result.lines,
+      request.month.period(),
+      request.prices(),
+    )
+  }
+
+  claim if succeeds {
     rules.downgrades_wait(result.lines, request.terms, request.prices())
   }
 
@@ -157,20 +175,21 @@ export fn build(request: Request) -> Invoice fails Problem {
   }
 
   // The price changes reach the month's own lines only through its price list, and the renewal only
-  // through the next month's.
+  // through the next month's. The outages reach no lines but their own.
   claim if succeeds {
     month = request.month.period()
     days = request.daily_terms(month)
     request.prepayment(month) returns prepaid
       and credit_lines(month, days, prepaid) returns credits
       and fee_lines(month, days, prepaid, request.prices()) returns fees
+      and outage_lines(month, days, request.outages, prepaid, request.prices()) returns refunds
       and usage_lines(month, days, request.usage, request.prices()) returns metered
       and renewal_lines(
         result.next_month.period(),
         result.next_terms,
         request.next_prices(month),
       ) returns renewal
-      and result.lines == credits + fees + metered + renewal
+      and result.lines == credits + fees + refunds + metered + renewal
   }
 
   check_plans(request.plans)
@@ -191,9 +210,9 @@ export fn build(request: Request) -> Invoice fails Problem {
   proof timing_lemmas.renewal_fee_fits(request.terms, request.changes, month, next_plans)
   renewal = renewal_lines(next_month.period(), timeline.renewal, next_plans)
 
-  spec all = credits + fees + metered + renewal
+  spec all = credits + fees + refunds + metered + renewal
 
-  proof invoice_lemmas.kinds_keep_apart(credits, fees, metered, renewal)
+  proof invoice_lemmas.kinds_keep_apart(credits, fees, refunds, metered, renewal)
   proof invoice_lemmas.days_are_settled(
     earlier,
     all,
@@ -209,13 +228,17 @@ export fn build(request: Request) -> Invoice fails Problem {
   proof invoice_lemmas.refunds_are_covered(
     earlier,
     credits,
-    fees + metered + renewal,
+    fees + refunds + metered + renewal,
     prepaid,
     month,
   )
-  prove credits + (fees + metered + renewal) == all
+  prove credits + (fees + refunds + metered + renewal) == all
   prove rules.downgrades_wait(fees, request.terms, plans)
   proof invoice_lemmas.fees_follow_their_days(all, request.terms, month, timeline.days, plans)
+  proof invoice_lemmas.lost_days_are_settled(all, refunds, month, timeline.days, request.outages)
+  proof invoice_lemmas.outages_match_fees(
+    earlier, all, request.terms, prepaid, month, timeline.days, plans,
+  )
 
   lines = credits + fees + refunds + metered + renewal
   Invoice { lines, total: total_of(lines), next_month, next_terms: timeline.renewal }

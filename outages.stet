@@ -2,11 +2,13 @@
 
 import ./calendar { Day, Period }
 import ./credits { Prepayment }
-import ./line { Line, line_for_days }
+import ./line { Line, covering, line_for_days, once_if }
 import ./money { Price, Rate }
 import ./plans { Plan, find_plan }
 import ./problem { Problem }
-import ./spec/requests { is_listed }
+import ./spec/downtime { fits_its_days, gives_back_its_share, is_lost, monthly_refund }
+import ./spec/requests { are_good_outages, is_listed }
+import ./spec/sizes { fees_fit, gross, max_cents }
 import ./subscription { Terms }
 
 // The service was down from `first` to `last`, including both.
@@ -16,6 +18,8 @@ fn Outage.has(self, day: Int) -> Bool { @first <= day <= @last }
 
 // Checks those of other months too, so that a mistake shows as soon as it's entered.
 pub fn check_outages(outages: [Outage]) fails Problem {
+  claim succeeds == are_good_outages(outages)
+
   if outages.find_where(outage => outage.last < outage.first) is some(at) {
     fail :backward_outage(at)
   }
@@ -24,6 +28,10 @@ pub fn check_outages(outages: [Outage]) fails Problem {
 // The month's list fee for these terms, or what they were charged at if that's less.
 fn refundable_fee(terms: Terms, prepaid: Prepayment?, plans: [Plan]) -> Price fails Problem {
   proved require is_listed(plans, terms.plan)
+
+  claim succeeds or fails :too_large
+  claim if fees_fit(plans, terms.users) { succeeds and result.units <= max_cents }
+  claim if succeeds { result.units == monthly_refund(terms, prepaid, plans) }
 
   list_fee = find_plan(plans, terms.plan).monthly_fee(terms.users)
   if prepaid is some(payment) and payment.terms == terms { return min(list_fee, payment.amount) }
@@ -43,8 +51,39 @@ pub fn outage_lines(
   proved require days.size == month.days() <= 31
   proved require every terms in days { is_listed(plans, terms.plan) }
 
+  spec all_fit = every terms in days { fees_fit(plans, terms.users) }
+
+  claim succeeds or fails :too_large
+  claim if all_fit { succeeds and gross(result) <= 31 * max_cents }
+  claim if succeeds {
+    every day: Int {
+      covering(result, :outage, day) == once_if(is_lost(day, month, days, outages))
+    }
+  }
+
+  claim if succeeds {
+    every line in result {
+      line.kind == :outage
+        and gives_back_its_share(line, month)
+        and fits_its_days(line, month, days, prepaid, plans)
+    }
+  }
+
   var lines = List<Line>(), first: Int = month.first
   for at, terms in days {
+    invariant month.first <= first <= month.first + at
+    invariant if all_fit { gross(lines) <= at * max_cents }
+    invariant every day: Int {
+      covering(lines, :outage, day) == once_if(day < first and is_lost(day, month, days, outages))
+    }
+
+    // The line that's still open goes on into this day.
+    invariant every day in first..month.first + at {
+      at < days.size and days[day - month.first] == days[at] and is_lost(day, month, days, outages)
+    }
+
+    invariant first == month.first + at or is_lost(month.first + at, month, days, outages)
+
     day = month.first + at
     if not terms.is_paused and outages.any(outage => outage.has(day)) {
       goes_on = outages.any(outage => outage.has(day) and outage.has(day + 1))

@@ -9,6 +9,7 @@ import ./fees { fee_lines, renewal_lines }
 import ./invoicing { Invoice, Request, build }
 import ./line { Kind, Line, covering, once_if }
 import ./money { is_rounded_down }
+import ./outages { outage_lines }
 import ./plans { fee_in_cents }
 import ./rules { comes_before, fees_left, honors, is_latest_choice }
 import ./spec/metering
@@ -452,6 +453,7 @@ pub proof fn a_price_change_spares_earlier_months(request: Request, other: Reque
     if request.prepayment(month) returns prepaid
         and credit_lines(month, days, prepaid) returns credits
         and fee_lines(month, days, prepaid, request.prices()) returns fees
+        and outage_lines(month, days, request.outages, prepaid, request.prices()) returns refunds
         and usage_lines(month, days, request.usage, request.prices()) returns metered
         and renewal_lines(
           invoice.next_month.period(),
@@ -463,7 +465,7 @@ pub proof fn a_price_change_spares_earlier_months(request: Request, other: Reque
           invoice.next_terms,
           other.next_prices(month),
         ) returns other_renewal {
-      settled = credits + fees + metered
+      settled = credits + fees + refunds + metered
       prove invoice.lines == settled + renewal
       prove repriced.lines == settled + other_renewal
       pricing_lemmas.renewals_drop_out(settled, renewal, other_renewal)

@@ -7,7 +7,9 @@ import ./calendar { Period }
 import ./fees { is_prorated }
 import ./line { Kind, Line, covering, once_if }
 import ./money { is_rounded_down }
+import ./outages { Outage }
 import ./plans { Plan, fee_in_cents }
+import ./spec/downtime { gives_back_its_share, is_lost }
 import ./spec/metering { Ledger, cents_billed, cents_due, is_priced, is_run }
 import ./spec/timing { full_fee }
 import ./subscription { Action, Change, Terms }
@@ -91,12 +93,14 @@ pub spec fn renews_once(lines: [Line], next_month: Period, terms: Terms) -> Bool
     }
 }
 
-// Whatever gives money back is a credit, for at most its days' share of an earlier charge.
+// Whatever gives money back is a credit, for at most its days' share of an earlier charge, or is an
+// outage, which `outages_give_back_their_fees` limits.
 pub spec fn credits_never_exceed_charges(earlier: [Line], lines: [Line]) -> Bool {
   opaque
 
   every line in lines {
     line.amount >= 0
+      or line.kind == :outage
       or line.kind == :credit and any charge in earlier {
         charge.period.contains(line.period)
           and -line.amount.units * charge.period.days() <= charge.amount.units * line.period.days()
@@ -142,6 +146,64 @@ pub spec fn only_changed_days_are_credited(
       or month.has(day)
         and Terms { ..days[day - month.first], discount: opening.discount } != opening
   }
+}
+
+// Each unpaused day of the month that's in any outage is given back once, and no other day is.
+pub spec fn each_lost_day_is_given_back_once(
+  lines: [Line],
+  month: Period,
+  days: [Terms],
+  outages: [Outage],
+) -> Bool {
+  opaque
+
+  every day: Int {
+    covering(lines, :outage, day) == once_if(is_lost(day, month, days, outages))
+  }
+}
+
+// An outage gives back its days' share of the fee that each is left with, up to the list fee.
+pub spec fn outages_give_back_their_fees(
+  earlier: [Line],
+  lines: [Line],
+  month: Period,
+  plans: [Plan],
+) -> Bool {
+  opaque
+
+  every line in lines {
+    if line.kind == :outage {
+      gives_back_its_share(line, month) and every day in line.period.first..=line.period.last {
+        returns_fee_of(day, line, earlier, lines, plans)
+      }
+    }
+  }
+}
+
+// A day's fee is on this invoice, or else is the previous one's renewal and wasn't credited.
+pub spec fn returns_fee_of(
+  day: Int,
+  line: Line,
+  earlier: [Line],
+  lines: [Line],
+  plans: [Plan],
+) -> Bool {
+  list_fee = fee_in_cents(plans, line.plan, line.users)
+  (any fee in lines {
+    is_charge_for(day, fee, :fee, line)
+      and line.rate.price.units == min(list_fee, fee.rate.price.units)
+  })
+    or covering(lines, :credit, day) == 0 and any renewal in earlier {
+      is_charge_for(day, renewal, :renewal, line)
+        and line.rate.price.units == min(list_fee, renewal.amount.units)
+    }
+}
+
+spec fn is_charge_for(day: Int, charge: Line, kind: Kind, line: Line) -> Bool {
+  charge.kind == kind
+    and charge.period.has(day)
+    and charge.plan == line.plan
+    and charge.users == line.users
 }
 
 // Unless the month starts paused, no day is charged at a lower list fee than its price list has for

@@ -2,35 +2,49 @@
 // there.
 
 import /calendar { Period }
-import /credits { Prepayment, is_refund }
+import /credits { Prepayment, is_paid_for, is_refund }
 import /line { Line, covering, once_if }
-import /plans { Plan }
+import /outages { Outage }
+import /plans { Plan, fee_in_cents }
 import /rules
 import /subscription { Terms, has_one_discount, never_gets_cheaper }
 import /usage { units_billed, units_included }
+import ./downtime { fits_its_days, gives_back_its_share, is_lost, monthly_refund }
 import ./metering { cents_billed }
 import ./sizes { gross }
 import ./timing { full_fee }
 
-// Each kind of line comes from just one of an invoice's four groups.
-pub proof fn kinds_keep_apart(credits: [Line], fees: [Line], metered: [Line], renewal: [Line]) {
+// Each kind of line comes from just one of an invoice's five groups.
+pub proof fn kinds_keep_apart(
+  credits: [Line],
+  fees: [Line],
+  refunds: [Line],
+  metered: [Line],
+  renewal: [Line],
+) {
   require every line in credits { line.kind == :credit }
   require every line in fees { line.kind == :fee or line.kind == :paused }
+  require every line in refunds { line.kind == :outage }
   require every line in metered { line.is_metered() }
   require every line in renewal { line.kind == :renewal }
 
-  spec all = credits + fees + metered + renewal
+  spec all = credits + fees + refunds + metered + renewal
 
   claim every day: Int {
     covering(all, :credit, day) == covering(credits, :credit, day)
   }
 
   claim every day: Int { covering(all, :fee, day) == covering(fees, :fee, day) }
+  claim every day: Int {
+    covering(all, :outage, day) == covering(refunds, :outage, day)
+  }
+
   claim every meter: Text { units_billed(all, meter) == units_billed(metered, meter) }
   claim every meter: Text { units_included(all, meter) == units_included(metered, meter) }
   claim every period: Period { cents_billed(all, period) == cents_billed(metered, period) }
   claim all.count(line => line.kind == :renewal) == renewal.size
-  claim gross(all) == gross(credits) + gross(fees) + gross(metered) + gross(renewal)
+  claim gross(all)
+    == gross(credits) + gross(fees) + gross(refunds) + gross(metered) + gross(renewal)
 }
 
 // If the month was prepaid, its changed days are credited. Each other day of service gets a fee.
@@ -104,7 +118,10 @@ pub proof fn refunds_are_covered(
   month: Period,
 ) {
   require every line in credits { prepaid is some(payment) and is_refund(line, payment, month) }
-  require every line in charges { line.kind != :credit and line.amount >= 0 }
+  require every line in charges {
+    line.kind == :outage or line.kind != :credit and line.amount >= 0
+  }
+
   require if prepaid is some(payment) {
     any line in earlier {
       line.kind == :renewal
@@ -116,4 +133,97 @@ pub proof fn refunds_are_covered(
 
   claim rules.credits_never_exceed_charges(earlier, credits + charges)
   claim rules.credits_are_paid_in_full(earlier, credits + charges)
+}
+
+pub proof fn lost_days_are_settled(
+  lines: [Line],
+  refunds: [Line],
+  month: Period,
+  days: [Terms],
+  outages: [Outage],
+) {
+  require every day: Int {
+    covering(lines, :outage, day) == covering(refunds, :outage, day)
+  }
+
+  require every day: Int {
+    covering(refunds, :outage, day) == once_if(is_lost(day, month, days, outages))
+  }
+
+  claim rules.each_lost_day_is_given_back_once(lines, month, days, outages)
+}
+
+// An outage's rate is worked out from its days' terms, and so are their fees.
+pub proof fn outages_match_fees(
+  earlier: [Line],
+  lines: [Line],
+  opening: Terms,
+  prepaid: Prepayment?,
+  month: Period,
+  days: [Terms],
+  plans: [Plan],
+) {
+  require days.size == month.days() and has_one_discount(opening, days)
+  require if prepaid is some(payment) {
+    any line in earlier {
+      line.kind == :renewal
+        and line.is_under(payment.terms)
+        and line.period == month
+        and line.amount == payment.amount
+    }
+  }
+
+  require every day in month.first..=month.last {
+    terms = days[day - month.first]
+    if is_paid_for(terms, prepaid) {
+      covering(lines, :credit, day) == 0
+    } else {
+      terms.is_paused or covering(lines, :fee, day) == 1
+    }
+  }
+
+  require every line in lines {
+    if line.kind == :fee {
+      month.contains(line.period)
+        and not days[line.period.first - month.first].is_paused
+        and line.has_discount(days[line.period.first - month.first].discount)
+        and line.list_cents() == fee_in_cents(plans, line.plan, line.users)
+        and every day in line.period.first..=line.period.last {
+          line.is_under(days[day - month.first])
+        }
+    }
+  }
+
+  require every line in lines {
+    if line.kind == :outage {
+      gives_back_its_share(line, month) and fits_its_days(line, month, days, prepaid, plans)
+    }
+  }
+
+  claim rules.outages_give_back_their_fees(earlier, lines, month, plans)
+
+  prove every line in lines {
+    if line.kind == :outage {
+      every day in line.period.first..=line.period.last {
+        rules.returns_fee_of(day, line, earlier, lines, plans)
+      }
+    }
+  } by {
+    if line.kind == :outage {
+      prove every day in line.period.first..=line.period.last {
+        rules.returns_fee_of(day, line, earlier, lines, plans)
+      } by {
+        terms = days[day - month.first]
+        prove not terms.is_paused
+          and line.is_under(terms)
+          and line.rate.price.units == monthly_refund(terms, prepaid, plans)
+        if not is_paid_for(terms, prepaid) {
+          prove covering(lines, :fee, day) == 1
+          if lines.first_where(fee => fee.kind == :fee and fee.period.has(day)) is some(fee) {
+            prove fee.is_under(terms) and fee.has_discount(terms.discount)
+          }
+        }
+      }
+    }
+  }
 }

@@ -4,6 +4,7 @@
 import /calendar { BillingMonth, Period }
 import /invoicing { Request }
 import /line { Line, once_if }
+import /outages { Outage }
 import /plans { Meter, Plan, Tier }
 import /prices { PriceChange }
 import /subscription { Change, Terms }
@@ -74,6 +75,12 @@ pub spec fn is_good_usage(usage: [Usage], month: Period, days: [Terms], plans: [
   }
 }
 
+pub spec fn are_good_outages(outages: [Outage]) -> Bool {
+  opaque
+
+  every outage in outages { outage.first <= outage.last }
+}
+
 // Of an invoice's lines, only the month's renewal reaches into it, and none if it starts paused.
 pub spec fn leads_into(lines: [Line], month: Period, terms: Terms) -> Bool {
   opaque
@@ -101,6 +108,7 @@ pub spec fn is_good(request: Request, month: Period) -> Bool {
     and is_good_price_list(request.plans)
     and are_good_price_changes(request.plans, request.price_changes)
     and is_listed(request.plans, request.terms.plan)
+    and are_good_outages(request.outages)
     and has_good_previous(request, month)
     and are_good_changes(request.changes, month, request.plans)
     and is_good_usage(request.usage, month, request.daily_terms(month), request.prices())

@@ -9,7 +9,7 @@ import /subscription { Change, Terms }
 import /usage { Usage }
 import ./metering { cents_due, is_run }
 
-// A total has fewer than 100 amounts of this size in it, so it fits in 64 bits.
+// A total has fewer than 130 amounts of this size in it, so it fits in 64 bits.
 pub const max_cents = 10_000_000_000_000_000
 
 pub spec fn fees_fit(plans: [Plan], users: Int) -> Bool {
