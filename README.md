@@ -125,8 +125,8 @@ and the previous invoice as the caller gives them. The claims are on `build`, in
 definitions in rules.stet and spec/. proved.stet and calendar.stet have further laws.
 
 **Which requests are accepted**
-- A request is refused if it breaks a rule of NOTES.md about the price list, price changes, the
-  previous invoice, or the dates and meters of its changes and usage. So is one that names a plan
+- A request is refused if it breaks a rule of NOTES.md about the price list, price changes, outages,
+  the previous invoice, or the dates and meters of its changes and usage. So is one that names a plan
   that isn't listed, or whose month starts after October 9999.
 - Any other request is accepted, unless it's refused as too large. That can't happen while each
   plan's monthly fee (this month and next, before any discount, for any number of users that the
@@ -178,6 +178,16 @@ definitions in rules.stet and spec/. proved.stet and calendar.stet have further 
   100.00, and adds a user after a cut to 16.00 that was entered too late for that renewal, is
   credited at 100.00 and charged at 16.00.
 
+**Outages,** on every invoice
+- Each unpaused day of the month that's in any outage is on exactly one outage line, and no other day
+  is on any.
+- An outage line has the plan and users of the fee that its days are left with. Its rate is their
+  list fee in the month's price list, or the monthly rate that they were charged at if that's less.
+  It gives back its days' share of that, rounded down to a cent.
+- If two accepted requests differ only in that one has more outages, its total is no higher, even by
+  a cent of rounding. Their next month and terms are the same, and so is every line but the outage
+  lines.
+
 **Usage,** on every invoice
 - Each meter's lines add up to exactly the units that were recorded.
 - Usage is priced by the plan of its day, over the whole run of days on that plan.
@@ -196,16 +206,19 @@ definitions in rules.stet and spec/. proved.stet and calendar.stet have further 
 - That a request beyond the sizes above is accepted, as long as its amounts fit in 64 bits.
 - The order of the lines, that neighboring days share one fee line or one credit, and that a run
   has just one `included` line for each meter with free units, and none for any other.
+- Where one outage line ends and the next starts, and that the rounded amounts given back never add
+  up to more than the rounded amounts charged.
 - That paused days get a line, and the rate and quantity that a credit or a renewal shows.
 - That no line but a fee or a renewal shows a discount.
 - That an invoice is accepted as the next month's `previous`, even if it was issued under earlier
   rules.
 - All of the Go code, including calls from many goroutines, numbers beyond 32 bits and a million
-  usage records. test/hosts.sh runs those tests.
+  usage records or outages. test/hosts.sh runs those tests.
 
 Generated customers are also billed for four months in a row, and compared line by line with a slow
-model. Their plans have different meters, prices change on time and late, and discounts are given,
-replaced and ended. Others change plan every five days, to test how allowances are shared.
+model. Their plans have different meters, prices change on time and late, discounts are given,
+replaced and ended, and outages overlap and cross months. Others change plan every five days, to test
+how allowances are shared.
 
 Ranges, the form of a discount, and amounts too large for 64 bits, are checked on each call. The
 library keeps no record, so only the caller can stop an invoice being collected twice.

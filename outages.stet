@@ -6,7 +6,7 @@ import ./line { Line, covering, line_for_days, once_if }
 import ./money { Price, Rate }
 import ./plans { Plan, find_plan }
 import ./problem { Problem }
-import ./spec/downtime { fits_its_days, gives_back_its_share, is_lost, monthly_refund }
+import ./spec/downtime { Downtime, fits_its_days, gives_back_its_share, is_lost, monthly_refund }
 import ./spec/requests { are_good_outages, is_listed }
 import ./spec/sizes { fees_fit, gross, max_cents }
 import ./subscription { Terms }
@@ -52,6 +52,7 @@ pub fn outage_lines(
   proved require every terms in days { is_listed(plans, terms.plan) }
 
   spec all_fit = every terms in days { fees_fit(plans, terms.users) }
+  spec downtime = Downtime { month, days, outages, prepaid, plans }
 
   claim succeeds or fails :too_large
   claim if all_fit { succeeds and gross(result) <= 31 * max_cents }
@@ -69,6 +70,10 @@ pub fn outage_lines(
     }
   }
 
+  claim if succeeds {
+    result.sum(line => line.amount.units) == -downtime.cents_before(month.last + 1)
+  }
+
   var lines = List<Line>(), first: Int = month.first
   for at, terms in days {
     invariant month.first <= first <= month.first + at
@@ -83,6 +88,8 @@ pub fn outage_lines(
     }
 
     invariant first == month.first + at or is_lost(month.first + at, month, days, outages)
+    invariant first == downtime.line_start(month.first + at)
+    invariant lines.sum(line => line.amount.units) == -downtime.cents_before(first)
 
     day = month.first + at
     if not terms.is_paused and outages.any(outage => outage.has(day)) {

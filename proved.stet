@@ -12,6 +12,8 @@ import ./money { is_rounded_down }
 import ./outages { outage_lines }
 import ./plans { fee_in_cents }
 import ./rules { comes_before, fees_left, honors, is_latest_choice }
+import ./spec/downtime { Downtime }
+import ./spec/downtime_lemmas
 import ./spec/metering
 import ./spec/metering_lemmas
 import ./spec/pricing_lemmas
@@ -585,6 +587,54 @@ pub proof fn a_discount_lasts_for_its_months(
     if build(history[at]) returns invoice {
       prove invoice == invoices[at]
       a_month_keeps_its_discount(history[at], given, before)
+    }
+  }
+}
+
+// Whatever outages were reported already, more of them never raise my total, even by a cent of
+// rounding. Nor do they change my next terms, or any line but their own.
+pub proof fn an_outage_only_gives_money_back(request: Request, other: Request) {
+  require other == Request { ..request, outages: other.outages }
+  require every outage in request.outages { other.outages.has(outage) }
+
+  claim if build(request) returns invoice and build(other) returns refunded {
+    refunded.total <= invoice.total
+      and refunded.lines.filter(line => line.kind != :outage)
+        == invoice.lines.filter(line => line.kind != :outage)
+      and refunded.next_month == invoice.next_month
+      and refunded.next_terms == invoice.next_terms
+  }
+
+  if build(request) returns invoice
+      and build(other) returns refunded
+      and request.month.period() returns month {
+    plans = request.prices()
+    prove plans == other.prices() and request.next_prices(month) == other.next_prices(month)
+    days = request.daily_terms(month)
+    prove days == other.daily_terms(month)
+    prove invoice.next_terms == refunded.next_terms and invoice.next_month == refunded.next_month
+    prove request.prepayment(month) == other.prepayment(month)
+    if request.prepayment(month) returns prepaid
+        and credit_lines(month, days, prepaid) returns credits
+        and fee_lines(month, days, prepaid, plans) returns fees
+        and outage_lines(month, days, request.outages, prepaid, plans) returns refunds
+        and outage_lines(month, days, other.outages, prepaid, plans) returns more_refunds
+        and usage_lines(month, days, request.usage, plans) returns metered
+        and renewal_lines(
+          invoice.next_month.period(),
+          invoice.next_terms,
+          request.next_prices(month),
+        ) returns renewal {
+      prove invoice.lines == credits + fees + refunds + (metered + renewal)
+      prove refunded.lines == credits + fees + more_refunds + (metered + renewal)
+      downtime_lemmas.outages_drop_out(credits + fees, refunds, more_refunds, metered + renewal)
+      downtime_lemmas.more_outages_give_back_more(
+        Downtime { month, days, outages: request.outages, prepaid, plans },
+        Downtime { month, days, outages: other.outages, prepaid, plans },
+        month.last + 1,
+      )
+    } else {
+      prove false
     }
   }
 }
