@@ -36,6 +36,32 @@ spec fn is_billed_as(request: Request, invoice: Invoice, day: Int, terms: Terms)
       or has_line(earlier, :renewal, day, terms) and covering(invoice.lines, :credit, day) == 0)
 }
 
+// This is much quicker to prove here, away from all that's known of `build`.
+proof fn settled_on_its_terms(
+  earlier: [Line],
+  lines: [Line],
+  month: Period,
+  days: [Terms],
+  day: Int,
+) {
+  require month.has(day) and days.size == month.days()
+  require rules.each_day_is_billed_once(earlier, lines, month, days)
+  require rules.each_day_is_billed_on_its_terms(earlier, lines, month, days)
+
+  spec terms = days[day - month.first]
+
+  claim fees_left(earlier, lines, day) == once_if(not terms.is_paused)
+  claim terms.is_paused
+    or has_line(lines, :fee, day, terms)
+    or has_line(earlier, :renewal, day, terms) and covering(lines, :credit, day) == 0
+  claim every other: Terms {
+    if has_line(lines, :fee, day, other)
+        or has_line(earlier, :renewal, day, other) and covering(lines, :credit, day) == 0 {
+      other.plan == terms.plan and other.users == terms.users
+    }
+  }
+}
+
 proof fn billed_on_its_terms(request: Request, day: Int) {
   claim if build(request) returns invoice
       and request.month.period() returns month
@@ -47,10 +73,13 @@ proof fn billed_on_its_terms(request: Request, day: Int) {
   if build(request) returns invoice and request.month.period() returns month and month.has(day) {
     terms = timing.billed_terms(request.terms, request.changes, month.first, day, request.prices())
     prove request.daily_terms(month)[day - month.first] == terms
-    prove if covering(invoice.lines, :credit, day) == 0
-        and covering(request.earlier_lines(), :renewal, day) > 0 {
-      has_line(request.earlier_lines(), :renewal, day, terms)
-    }
+    settled_on_its_terms(
+      request.earlier_lines(),
+      invoice.lines,
+      month,
+      request.daily_terms(month),
+      day,
+    )
   }
 }
 
@@ -106,6 +135,13 @@ pub proof fn an_upgrade_is_never_late(request: Request, at: Size, plan: Text, wa
       terms =
         timing.billed_terms(request.terms, request.changes, month.first, day - 1, request.prices())
       prove request.daily_terms(month)[day - 1 - month.first] == terms
+      settled_on_its_terms(
+        request.earlier_lines(),
+        invoice.lines,
+        month,
+        request.daily_terms(month),
+        day - 1,
+      )
       prove terms.plan == was.plan and terms.users == was.users
     }
 
