@@ -142,7 +142,6 @@ pub proof fn an_upgrade_is_never_late(request: Request, at: Size, plan: Text, wa
         request.daily_terms(month),
         day - 1,
       )
-      prove terms.plan == was.plan and terms.users == was.users
     }
 
     timing_lemmas.only_change(before, request.changes, at, request.prices())
@@ -504,7 +503,6 @@ pub proof fn a_price_change_spares_earlier_months(request: Request, other: Reque
           other.next_prices(month),
         ) returns other_renewal {
       settled = credits + fees + refunds + metered
-      prove invoice.lines == settled + renewal
       prove repriced.lines == settled + other_renewal
       pricing_lemmas.renewals_drop_out(settled, renewal, other_renewal)
       if month.last < day {
@@ -514,7 +512,6 @@ pub proof fn a_price_change_spares_earlier_months(request: Request, other: Reque
           request.price_changes,
           other.price_changes,
         )
-        prove request.next_prices(month) == other.next_prices(month)
         prove renewal == other_renewal
       }
     } else {

@@ -39,10 +39,7 @@ proof fn lines_only_grow(fewer: Downtime, more: Downtime, day: Int) {
   claim more.line_start(day) <= fewer.line_start(day)
   decreases day - fewer.month.first
 
-  if day > fewer.month.first and fewer.goes_on(day) {
-    prove more.goes_on(day)
-    lines_only_grow(fewer, more, day - 1)
-  }
+  if day > fewer.month.first and fewer.goes_on(day) { lines_only_grow(fewer, more, day - 1) }
 }
 
 // Cutting a line in two before the day `first` wouldn't give back more.
@@ -56,12 +53,8 @@ proof fn cutting_gains_nothing(downtime: Downtime, first: Int, last: Int) {
     <= downtime.cents_before(last + 1)
 
   start = downtime.line_start(last)
-  prove downtime.cents_before(last + 1)
-    == downtime.cents_before(start) + downtime.share(start, last)
   if start < first {
     a_line_has_one_start(downtime, first - 1, last)
-    prove downtime.cents_before(first)
-      == downtime.cents_before(start) + downtime.share(start, first - 1)
     cents = monthly_refund(downtime.days[last - month.first], downtime.prepaid, downtime.plans)
     rounding_once_loses_less(cents, first - start, last - first + 1, month.days())
   }
@@ -83,13 +76,11 @@ pub proof fn more_outages_give_back_more(fewer: Downtime, more: Downtime, end: I
       more_outages_give_back_more(fewer, more, first)
       lines_only_grow(fewer, more, last)
       cutting_gains_nothing(more, first, last)
-      prove fewer.share(first, last) == more.share(first, last)
     } else {
       more_outages_give_back_more(fewer, more, last)
-      if is_lost(last, month, more.days, more.outages) {
-        cutting_gains_nothing(more, last, last)
-        prove more.share(last, last) >= 0
-      }
+
+      // A day that only the extra outages have takes nothing from the days before it.
+      if is_lost(last, month, more.days, more.outages) { cutting_gains_nothing(more, last, last) }
     }
   }
 }

@@ -9,7 +9,7 @@ import /plans { Plan, fee_in_cents }
 import /rules
 import /subscription { Terms, has_one_discount, never_gets_cheaper }
 import /usage { units_billed, units_included }
-import ./downtime { fits_its_days, gives_back_its_share, is_lost, monthly_refund }
+import ./downtime { fits_its_days, gives_back_its_share, is_lost }
 import ./metering { cents_billed }
 import ./sizes { gross }
 import ./timing { full_fee }
@@ -206,23 +206,6 @@ pub proof fn outages_match_fees(
     if line.kind == :outage {
       every day in line.period.first..=line.period.last {
         rules.returns_fee_of(day, line, earlier, lines, plans)
-      }
-    }
-  } by {
-    if line.kind == :outage {
-      prove every day in line.period.first..=line.period.last {
-        rules.returns_fee_of(day, line, earlier, lines, plans)
-      } by {
-        terms = days[day - month.first]
-        prove not terms.is_paused
-          and line.is_under(terms)
-          and line.rate.price.units == monthly_refund(terms, prepaid, plans)
-        if not is_paid_for(terms, prepaid) {
-          prove covering(lines, :fee, day) == 1
-          if lines.first_where(fee => fee.kind == :fee and fee.period.has(day)) is some(fee) {
-            prove fee.is_under(terms) and fee.has_discount(terms.discount)
-          }
-        }
       }
     }
   }
