@@ -120,18 +120,27 @@ discounted fee, a paused day gets nothing, and outages that share a day count as
   day. If it has no price for a meter that was used that morning, the whole request is refused.
 
 ## What's proved
-The proofs cover the Stet code, and stop where Go calls it. They take the price list, its changes
-and the previous invoice as the caller gives them. The claims are on `build`, in invoicing.stet, and use the
-definitions in rules.stet and spec/. proved.stet and calendar.stet have further laws.
+The proofs cover the Stet code. The Go package and `bill`, which pass it the request and hand back
+its invoice, are only tested.
+
+The proofs take the request as it's given, and can't tell that something was left out. `bill` refuses
+an outage or a price change with a day missing, but **from Go, a missing day is 1970-01-01.** So an
+outage with no `First` gives back every day up to its `Last`.
+
+Below, *terms* are a customer's plan, users, pause and discount. A *list fee* is a plan's monthly fee
+for their users, before any discount. A *run* is a month's days in a row on one plan.
+
+The claims are on `build`, in invoicing.stet, and use the definitions in rules.stet and spec/.
+proved.stet and calendar.stet have further laws.
 
 **Which requests are accepted**
-- A request is refused if it breaks a rule of NOTES.md about the price list, price changes, outages,
-  the previous invoice, or the dates and meters of its changes and usage. So is one that names a plan
-  that isn't listed, or whose month starts after October 9999.
-- Any other request is accepted, unless it's refused as too large. That can't happen while each
-  plan's monthly fee (this month and next, before any discount, for any number of users that the
-  request names), the previous renewal, and the cost of the usage in each run of days on a plan are
-  at most 10^16 cents, and the sum of all the units fits in 64 bits.
+- A request is refused if it breaks a rule of NOTES.md about the price list, price changes, the
+  previous invoice, or the dates and meters of its changes and usage. So is one with a plan that isn't
+  listed, an outage that ends before it starts, or a month that starts after October 9999.
+- Any other request that passes Go's checks (below) is accepted, unless it's too large.
+- It's never too large if its units add up to less than 2^63, and each of these is at most 10^16
+  cents: the previous renewal, the cost of each run's usage, and every plan's list fee this month and
+  next, for any number of users that the request names.
 - No request makes the Stet code panic, though it can run out of memory.
 
 **Price changes,** on every invoice
@@ -147,8 +156,8 @@ definitions in rules.stet and spec/. proved.stet and calendar.stet have further 
   never below 0. The line shows the discount's name and the list fee, or neither if it has none.
 - A change of discount waits for the renewal, except up to and including the day of the first
   resumption in a month that starts paused. All of a month's fees have the same discount.
-- The next terms have the discount that was last given, if it wasn't ended. It has a month less if
-  it was this month's and any day was unpaused, and is gone if that was its last.
+- The next terms have the discount that was last given, unless it was ended or is used up. A month
+  uses up one of its months if it applied on any unpaused day.
 - Over any number of invoices in a row, a discount that isn't ended or replaced comes off every fee
   and renewal of exactly as many months of service as it started with, and off none after them.
 
@@ -158,9 +167,10 @@ definitions in rules.stet and spec/. proved.stet and calendar.stet have further 
   starts paused and has no resumption. So every day that was spent even partly unpaused has its fee.
 - A day's terms are what the changes up to and including that day leave, taken by date and then as
   listed. An upgrade, an added user and a resumption count from their own day, and never earlier,
-  and a pause counts from the next day. A downgrade, a removed user and a cancellation change only
-  the renewal, and a month with nothing but those has no credit. Whether a plan is an upgrade goes by
-  the month's price list, before any discount.
+  and a pause counts from the next day. A plan is an upgrade if its list fee is at least the current
+  one.
+- A downgrade, a removed user and a cancellation change only the renewal, and a month with nothing
+  but those has no credit.
 - The exception is a month that starts paused. Up to and including the day of its first resumption,
   each day is on the plan and users that were last asked for, whether they cost more or less.
 - The next month is charged once, for the plan and users that were last asked for, unless it starts
@@ -173,9 +183,9 @@ definitions in rules.stet and spec/. proved.stet and calendar.stet have further 
   twice.
 - A fee is its days' share of its rate, rounded down to a cent. The total is the sum of the lines.
 - No fee is at a lower monthly rate than an earlier fee of the month, before or after the discount.
-  If the month starts unpaused, no list fee is lower than **the month's price list** gives for the
-  terms that it started with. It can be lower than the rate that was paid: someone who renewed at
-  100.00, and adds a user after a cut to 16.00 that was entered too late for that renewal, is
+- If the month starts unpaused, none of its days is charged at a lower list fee than its opening terms
+  have **at this month's prices.** That can be less than was paid in advance, if a price cut was
+  entered late. Someone who renewed at 100.00, and whose list fee is 16.00 once they add a user, is
   credited at 100.00 and charged at 16.00.
 
 **Outages,** on every invoice
@@ -184,9 +194,8 @@ definitions in rules.stet and spec/. proved.stet and calendar.stet have further 
 - An outage line has the plan and users of the fee that its days are left with. Its rate is their
   list fee in the month's price list, or the monthly rate that they were charged at if that's less.
   It gives back its days' share of that, rounded down to a cent.
-- If two accepted requests differ only in that one has more outages, its total is no higher, even by
-  a cent of rounding. Their next month and terms are the same, and so is every line but the outage
-  lines.
+- Adding outages to a request never raises its total, even by a cent of rounding. Nor does it change
+  the next month, the next terms, or any line but the outage lines.
 
 **Usage,** on every invoice
 - Each meter's lines add up to exactly the units that were recorded.
@@ -220,5 +229,8 @@ model. Their plans have different meters, prices change on time and late, discou
 replaced and ended, and outages overlap and cross months. Others change plan every five days, to test
 how allowances are shared.
 
-Ranges, the form of a discount, and amounts too large for 64 bits, are checked on each call. The
-library keeps no record, so only the caller can stop an invoice being collected twice.
+Go checks each request for malformed values, such as a negative price or quantity, a bad discount, or
+a change with a field that its action doesn't use, and refuses it with `ErrInvalid`. Amounts too large
+for 64 bits are checked for on each call too.
+
+The library keeps no record, so only the caller can stop an invoice being collected twice.
