@@ -49,3 +49,56 @@ January 2027 on team with 5 users, paid in advance at 100.00, with the plans of 
    gives back 99.82, and as one outage 100.00.
 10. **Should names be allowed line breaks?** `bill` prints them as they are, so a discount named
     `"a\ntotal\t0.00"` puts a false total line above the real one. Its JSON is right.
+
+## 2027-01-06, at 3e9c2a4 (a second look)
+**No bug found.** Questions 11 and 12 below come closest.
+
+### What I tried
+I looked where the first review didn't, again against a release build.
+- Earlier versions. 1,500 random customers were billed for a month each by cecc31a, 7ca5510, 68a7192
+  and today's code, in turn. Today's code accepted every old invoice as the previous one, and gave
+  the same invoices as 7ca5510 and 68a7192. (The rules changed after cecc31a.)
+- 100,000 random months, each with one thing changed. The invoice stayed the same when I doubled each
+  change or outage, reordered days or plans, split usage records, added a price change that changes
+  nothing, or stored the request as JSON or gob. More usage never cost less, and cancelling or removing
+  all users never cost more than rounding does. Paying in advance mattered only by rounding. Pausing
+  could cost more (13), and so could sending the whole list of changes twice (14).
+- `Period` for all 3,719,969 billing months, against Go's own calendar. All agreed.
+- The calls from Go to C, with `-race`, `-asan`, `cgocheck2`, the profiler running, deep stacks, and
+  static and PIE builds. Three million calls, some of them refused, leaked no C memory.
+- `bill` with nulls, a byte order mark, a key repeated by an escape, `60.00` for cents, a timestamp for
+  a day, its own output, and a full disk. Each exits 1 with a reason. A million usage records take 6 s.
+- Long price lists, with three price changes for each plan. A call takes 8 ms for 1,000 plans, and
+  83 ms for 10,000.
+
+### For the owner to decide
+The rules allow each of these. The numbers go on from those above, with the same month and plans.
+
+11. **Should a move to cheaper terms ever be billed as an upgrade?** On flat with 100 users (150.00),
+    set 5 users on the 2nd, and switch to team on the 3rd, which is 100.00 for them. The removal waits,
+    so the switch is judged for 100 users, and starts at once. They pay 29/31 of 860.00 for team with
+    100 users, which they never asked for. The total is 764.19, and would be 100.00 if both waited.
+    It's the same with both on the 3rd, in either order. That follows "for the users being billed" in
+    NOTES.md, but the customer would say that their downgrade didn't wait.
+12. **Does the billing job vendor its modules?** After `go mod vendor` it doesn't build, with
+    `native/invoicing.h: No such file or directory`. README.md's way works, but doesn't warn of this.
+13. **Should a pause take back an allowance that's already used?** On flat, use the included million
+    calls on the 5th, and pause on the 10th. The credit is 101.61, and the calls now cost 338.70. The
+    total is 237.09, while cancelling on that day keeps the service all month and totals 0.00.
+14. **Should asking twice for a plan start it?** On flat with 5 users, switch to team on the 2nd, which
+    waits, and set 100 users on the 3rd. The total is 860.00. If the same switch is sent again on the
+    4th, it's 1,501.28.
+15. **Should a cheaper plan with a larger allowance wait?** On team, switch to flat on the 2nd, and use
+    900,000 calls on the 20th. With 11 users the total is 151.94. With 12, flat is a downgrade, and
+    it's 950.00.
+16. **Should one day use up a month of a discount?** Someone who starts January paused, and is given a
+    free month as they resume on the 31st, saves 3.22 and pays 100.00 for February.
+17. **Should an `uncancel` that comes too late be refused?** Cancel in January, and `uncancel` on
+    February 1st. It's ignored without a word, so February is paused, totals 0.00 and renews nothing.
+    README.md says to send `Resume`, but a caller that forgets gives the service away from then on.
+18. **Should an outage have a longest length?** January 10th to 12th, with 2028 typed in its last day,
+    gives every customer back the rest of January, all of February, and so on for a year.
+19. **Should `bill` ask for `"previous": null` in a first month?** If the key is left out by mistake,
+    January is charged again, and the total is 200.00 and not 100.00.
+20. **Should `bill` refuse text that isn't UTF-8, as `Build` does?** It replaces each bad byte. So in a
+    Latin-1 file, a switch to `pro¥`, which isn't listed, is billed as `pro£`, which is.
