@@ -8,10 +8,12 @@ import ./discounts { Discount }
 import ./fees { fee_lines, renewal_lines }
 import ./invoicing { Invoice, Request, build }
 import ./line { Kind, Line, covering, once_if }
-import ./money { is_rounded_down }
+import ./money { Quantity, is_rounded_down }
 import ./outages { outage_lines }
 import ./plans { fee_in_cents }
-import ./rules { comes_before, fees_left, honors, is_latest_choice }
+import ./rules {
+  adds_no_users_beyond, comes_before, fees_left, honors, is_last_asked, is_latest_choice,
+}
 import ./spec/downtime { Downtime }
 import ./spec/downtime_lemmas
 import ./spec/metering
@@ -34,6 +36,15 @@ spec fn is_billed_as(request: Request, invoice: Invoice, day: Int, terms: Terms)
   fees_left(earlier, invoice.lines, day) == 1
     and (has_line(invoice.lines, :fee, day, terms)
       or has_line(earlier, :renewal, day, terms) and covering(invoice.lines, :credit, day) == 0)
+}
+
+// The day before was billed on these terms, or this is the first day and they're the opening ones.
+spec fn follows(request: Request, invoice: Invoice, day: Int, was: Terms) -> Bool {
+  if day == request.month.first_day() {
+    was == request.terms and not was.is_paused
+  } else {
+    is_billed_as(request, invoice, day - 1, was)
+  }
 }
 
 // This is much quicker to prove here, away from all that's known of `build`.
@@ -83,17 +94,26 @@ proof fn billed_on_its_terms(request: Request, day: Int) {
   }
 }
 
-// If all that I did on a day was to upgrade, that day is billed on the new plan.
-pub proof fn an_upgrade_is_never_late(request: Request, at: Size, plan: Text, was: Terms) {
+// If all that I did on a day was to upgrade, that day is billed on the new plan, without any users
+// that I'd removed.
+pub proof fn an_upgrade_is_never_late(
+  request: Request,
+  at: Size,
+  plan: Text,
+  was: Terms,
+  kept: Quantity,
+) {
   require at < request.changes.size and request.changes[at].action == :switch_plan(plan)
   require every other, change in request.changes {
     other == at or change.day != request.changes[at].day
   }
 
-  require fee_in_cents(request.prices(), plan, was.users)
-    >= fee_in_cents(request.prices(), was.plan, was.users)
-
   spec day = request.changes[at].day
+  spec users = if plan == was.plan { was.users } else { min(was.users, kept) }
+
+  require is_last_asked(kept, request.terms, request.changes, day)
+  require fee_in_cents(request.prices(), plan, users)
+    >= fee_in_cents(request.prices(), was.plan, was.users)
 
   // I didn't end the day before by pausing.
   require every paused_at, change in request.changes {
@@ -104,14 +124,8 @@ pub proof fn an_upgrade_is_never_late(request: Request, at: Size, plan: Text, wa
     }
   }
 
-  claim if build(request) returns invoice and request.month.period() returns month {
-    was_before = if day == month.first {
-      was == request.terms and not was.is_paused
-    } else {
-      is_billed_as(request, invoice, day - 1, was)
-    }
-
-    if was_before { is_billed_as(request, invoice, day, Terms { ..was, plan }) }
+  claim if build(request) returns invoice and follows(request, invoice, day, was) {
+    is_billed_as(request, invoice, day, Terms { ..was, plan, users })
   }
 
   if build(request) returns invoice and request.month.period() returns month {
@@ -146,6 +160,30 @@ pub proof fn an_upgrade_is_never_late(request: Request, at: Size, plan: Text, wa
 
     timing_lemmas.only_change(before, request.changes, at, request.prices())
     billed_on_its_terms(request, day)
+  }
+}
+
+// My new plan never starts with users that I've removed by the end of its first day, in however
+// many steps. Users that I both add and remove on that day may be billed, as on any other.
+pub proof fn a_new_plan_has_no_removed_users(
+  request: Request,
+  day: Int,
+  was: Terms,
+  now: Terms,
+  had: Quantity,
+  kept: Quantity,
+) {
+  require now.plan != was.plan
+  require is_last_asked(had, request.terms, request.changes, day - 1)
+  require is_last_asked(kept, request.terms, request.changes, day)
+  require adds_no_users_beyond(kept, had, request.changes, day)
+
+  claim if build(request) returns invoice
+      and request.month.period() returns month
+      and month.has(day)
+      and follows(request, invoice, day, was)
+      and is_billed_as(request, invoice, day, now) {
+    now.users <= kept
   }
 }
 
@@ -260,6 +298,17 @@ pub proof fn a_resumption_is_never_free(request: Request, at: Size, day: Int) {
   }
 }
 
+// Whether a plan costs less than the opening terms, for their users or for those that were last
+// asked for by the end of `day`.
+spec fn is_cheaper(request: Request, plan: Str, day: Int) -> Bool {
+  terms = request.terms
+  any users: Quantity {
+    (users == terms.users or is_last_asked(users, terms, request.changes, day))
+      and fee_in_cents(request.prices(), plan, users)
+        < fee_in_cents(request.prices(), terms.plan, terms.users)
+  }
+}
+
 // If I only ask for cheaper plans, for fewer users, to cancel or to change my discount, every day
 // is billed as the month started, and nothing is credited.
 pub proof fn a_downgrade_earns_no_credit(request: Request, day: Int) {
@@ -268,8 +317,7 @@ pub proof fn a_downgrade_earns_no_credit(request: Request, day: Int) {
   require not terms.is_paused
   require every change in request.changes {
     match change.action {
-      :switch_plan(plan) => fee_in_cents(request.prices(), plan, terms.users)
-        < fee_in_cents(request.prices(), terms.plan, terms.users)
+      :switch_plan(plan) => plan == terms.plan or is_cheaper(request, plan, change.day)
       :set_users(users) => users <= terms.users
       :cancel | :uncancel | :resume | :set_discount(_) | :end_discount => true
       :pause => false

@@ -37,6 +37,26 @@ pub spec fn is_latest_choice(changes: [Change], at: Int, day: Int) -> Bool {
   }
 }
 
+// Whether this is the number of users that was last asked for by the end of `day`.
+pub spec fn is_last_asked(users: Int, opening: Terms, changes: [Change], day: Int) -> Bool {
+  (any at, change in changes {
+    change.action is :set_users(chosen) and chosen == users and is_latest_choice(changes, at, day)
+  })
+    or users == opening.users
+      and every change in changes { change.day > day or change.action is not :set_users(_) }
+}
+
+// Whether a day that starts with `had` users only names more than `kept` on its way down.
+pub spec fn adds_no_users_beyond(kept: Int, had: Int, changes: [Change], day: Int) -> Bool {
+  every at, change in changes {
+    if change.day == day and change.action is :set_users(users) and users > kept {
+      users <= had and every earlier in changes[..at] {
+        if earlier.day == day and earlier.action is :set_users(before) { users <= before }
+      }
+    }
+  }
+}
+
 // Whether this plan and these users are what an action chose.
 pub spec fn honors(plan: Str, users: Int, action: Action) -> Bool {
   (if action is :switch_plan(chosen) { plan == chosen })

@@ -8,7 +8,7 @@ import /calendar { BillingMonth }
 import /discounts { Discount, Reduction }
 import /invoicing { Invoice, Request, build }
 import /line { Kind, Line }
-import /money { Money, Price, Rate }
+import /money { Money, Price, Quantity, Rate }
 import /outages { Outage }
 import /plans { Meter, Plan, Tier }
 import /prices { PriceChange }
@@ -166,11 +166,21 @@ fn priced_on(request: Request, day: Int) -> Request {
   Request { ..request, plans }
 }
 
+fn users_last_asked_for(request: Request, day: Int) -> Quantity {
+  var users = request.terms.users
+  for change in request.changes.sorted_by(change => change.day) {
+    if change.day <= day and change.action is :set_users(asked) { users = asked }
+  }
+
+  users
+}
+
 // Replays the month from its start. The renewal gets whatever was last asked for. A pause starts
 // the day after its date. In a month that starts paused, nothing waits until the day after the
 // first resumption.
 fn terms_on(request: Request, day: Int, is_renewal: Bool) -> Terms {
   var terms = copy request.terms, is_cancelled = false, is_this_months = true
+  var headcount = request.terms.users
   for change in request.changes
       .filter(change => change.day <= day)
       .sorted_by(change => change.day) {
@@ -179,11 +189,18 @@ fn terms_on(request: Request, day: Int, is_renewal: Bool) -> Terms {
     is_at_once = is_renewal or is_away
     match change.action {
       :switch_plan(plan) => {
-        is_cheaper =
-          fee(request.plans, plan, terms.users) < fee(request.plans, terms.plan, terms.users)
-        if is_at_once or not is_cheaper { terms.plan = plan }
+        users = min(terms.users, users_last_asked_for(request, change.day))
+        is_cheaper = fee(request.plans, plan, users) < fee(request.plans, terms.plan, terms.users)
+        if is_at_once {
+          terms.plan = plan
+        } else if plan != terms.plan and not is_cheaper {
+          terms = Terms { ..terms, plan, users }
+        }
       }
-      :set_users(users) => if is_at_once or users > terms.users { terms.users = users }
+      :set_users(users) => {
+        if is_at_once or users > headcount and users > terms.users { terms.users = users }
+        headcount = users
+      }
       :pause => if change.day < day { terms.is_paused = true }
       :resume => terms.is_paused = false
       :cancel => is_cancelled = true
@@ -511,5 +528,33 @@ test "allowances that are shared between plans agree with the model" (
   }
 
   request = Request { ..asked, usage: asked.usage.filter(record => has_price(asked, record)) }
+  expect rows_of(build(request)) == expected_rows(request, none, first, 31, 31)
+}
+
+// A change of plan or users, on one of a month's first three days.
+type Move { offset: EarlyDay, choice: Choice }
+type EarlyDay = Int where 0 <= it <= 2
+type Choice = plan(Name) | users(Few)
+
+// Nor do they often change plan and users several times in a day, which these do.
+test "changes of plan and users that come together agree with the model" (
+  offers: [Offer; 3],
+  users: Few,
+  moves: [Move; 8],
+) {
+  first = start(1, 0)
+  request = Request {
+    plans: Name.all.map(name => plan_from(name, offers[Int(name)])),
+    month: BillingMonth { year: 2027, month: 12, billing_day: 1 },
+    terms: Terms { plan: "a", users },
+    changes: moves.map(move => Change {
+      day: first + move.offset,
+      action: match move.choice {
+        :plan(name) => :switch_plan(name.name)
+        :users(count) => :set_users(count)
+      },
+    }),
+  }
+
   expect rows_of(build(request)) == expected_rows(request, none, first, 31, 31)
 }
