@@ -1,11 +1,11 @@
 # Notes
 
 ## Open questions
-- **Should an outage ever give back more than its days were charged?** The ticket gives each outage
-  its days at the list fee, and rule 2 forbids that wherever less was charged. Rule 2 is kept. So a
-  customer with a discount gets back the discounted fee, and one whose renewal cost less than the
-  month's prices gets back what they paid. A paused day gets nothing, and a day that's in two
-  outages is given back once. Paying more, as compensation, would need an exception to rule 2.
+- **Should a new plan be billed for users that are added and removed again on its first day?** They
+  are, if they're added after the switch, as on any other day (question 3 of REVIEWS.md). So on basic
+  with 5 users, switching to team and then setting 500 and 5 bills team with 500. Removing users in
+  steps isn't taken as adding any, which would break rule 12. So on flat with 100 users, switching to
+  team and then setting 50 and 12 bills team with 12.
 
 ## Rules that must always hold
 1. Every day that I spent even partly unpaused is left with exactly one fee, under exactly one plan,
@@ -25,6 +25,8 @@
    service as I was given, whatever else I change.
 10. An outage never raises my total.
 11. An outage never changes my usage lines, my renewal or my next terms.
+12. My new plan never starts with users that I've removed. If it then costs less than the terms I'm
+    billed for, it's a downgrade.
 
 ## Other rules
 - Fees are paid in advance. An invoice settles the month that has ended, and charges the next
@@ -38,14 +40,18 @@
   tiers, even if it starts paused. The renewal has the next month's prices.
 - A price change is refused if its plan isn't listed or breaks a rule for plans, and so are two for
   one plan and day, whether or not they apply yet.
-- An upgrade is a plan whose monthly fee, for the users being billed and before any discount, is at
-  least the current one, so a plan that costs the same starts at once. Removing users is a downgrade.
+- A new plan is priced for the users being billed, or for the number last asked for by the end of the
+  switch's day, if that's fewer. It's an upgrade if that monthly fee is at least the current plan's for
+  the users being billed, both before any discount. It then starts at once, with the users that it was
+  priced for. Otherwise the switch and the removal both wait, and the switch isn't judged again.
+- Removing users is a downgrade, and never raises the number that's billed. A switch to the current
+  plan changes only the renewal.
 - A change that takes effect at once covers its whole day. Changes apply by date, and within a day
   in the order given. The latest choice of plan, or of users, is the one that renews.
 - In a month that starts paused, every change of plan or users takes effect at once, up or down,
   until the end of the first resumption's day, wherever it's listed in its day. With no resumption,
   that goes for the whole month.
-- At other times, a day's changes of plan and users are judged one at a time. So moving from a flat
+- At other times, a day's changes of plan and users are applied one at a time. So moving from a flat
   plan to one that's priced by the user, and adding many users, is an upgrade if the users are listed
   first, and otherwise may wait for the renewal.
 - A pause starts the day after its date, and the paused days are credited. A day is paused only if
@@ -54,7 +60,8 @@
   nothing. A resumption that's listed after a pause of the same day ends it before it starts.
 - In a month that starts unpaused, a downgrade always waits, even if it's dated the first day. So
   does one after the day of a return. Pausing doesn't hurry either of them.
-- A removed user is paid for until the renewal, and another can take their place at no charge.
+- A removed user is paid for until the renewal or a new plan starts, and until then another can take
+  their place at no charge.
 - The next month starts paused if this one ends with a pause or a cancellation standing. From then
   on it's an ordinary pause, which lasts until the customer resumes.
 - `resume` only ends a pause, and does nothing if there's none.

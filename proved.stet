@@ -131,7 +131,16 @@ pub proof fn an_upgrade_is_never_late(
   if build(request) returns invoice and request.month.period() returns month {
     prove month.has(day)
     eve = timing.terms_on(request.terms, request.changes, month.first, day - 2, request.prices())
-    timing_lemmas.day_ends_resumed(eve, request.changes, day - 1, request.prices())
+    due_before = timing.renewal_on(request.terms, request.changes, month.first, day - 2)
+    due = timing.renewal_on(request.terms, request.changes, month.first, day - 1)
+    timing_lemmas.day_ends_resumed(
+      eve,
+      due_before,
+      request.changes,
+      day - 1,
+      due.users,
+      request.prices(),
+    )
     timing_lemmas.away_is_paused(
       request.terms,
       request.changes,
@@ -158,7 +167,7 @@ pub proof fn an_upgrade_is_never_late(
       )
     }
 
-    timing_lemmas.only_change(before, request.changes, at, request.prices())
+    timing_lemmas.only_switch(before, due, request.changes, at, kept, request.prices())
     billed_on_its_terms(request, day)
   }
 }

@@ -37,23 +37,25 @@ pub data Renewal { plan: Text, users: Quantity, discount: Discount?, is_cancelle
 // A discount that's waiting keeps all of its months, even if it's just like the current one.
 type Subscription { current: Terms, renewal: Renewal, is_discount_waiting: Bool = false }
 
-fn is_downgrade(plans: [Plan], terms: Terms, plan: Str) -> Bool fails Problem {
+fn is_downgrade(plans: [Plan], terms: Terms, plan: Str, users: Quantity) -> Bool fails Problem {
   claim if succeeds {
-    result == (fee_in_cents(plans, plan, terms.users) < full_fee(plans, terms))
+    result == (fee_in_cents(plans, plan, users) < full_fee(plans, terms))
   }
 
-  new_fee = find_plan(plans, plan).monthly_fee(terms.users)
+  new_fee = find_plan(plans, plan).monthly_fee(users)
   new_fee < find_plan(plans, terms.plan).monthly_fee(terms.users)
 }
 
-fn Subscription.apply(edit self, action: Action, plans: [Plan]) fails Problem {
+// `kept` is the number of users that was last asked for by the end of the action's day.
+fn Subscription.apply(edit self, action: Action, kept: Quantity, plans: [Plan]) fails Problem {
   proved require is_listed(plans, @current.plan)
 
   spec was = old @current
   spec due = old @renewal
 
   claim if succeeds {
-    @current == timing.at_once(was, action, plans) and @renewal == timing.at_renewal(due, action)
+    @current == timing.at_once(was, action, due.users, kept, plans)
+      and @renewal == timing.at_renewal(due, action)
   }
 
   claim @is_discount_waiting == (old @is_discount_waiting or timing.changes_discount(action))
@@ -68,10 +70,11 @@ fn Subscription.apply(edit self, action: Action, plans: [Plan]) fails Problem {
 
   // An upgrade takes effect at once. A downgrade only changes the renewal.
   claim if succeeds and action is :switch_plan(plan) {
+    users = min(was.users, kept)
     @renewal == Renewal { ..due, plan }
       and @current
-        == if fee_in_cents(plans, plan, was.users) >= full_fee(plans, was) {
-          Terms { ..was, plan }
+        == if plan != was.plan and fee_in_cents(plans, plan, users) >= full_fee(plans, was) {
+          Terms { ..was, plan, users }
         } else {
           was
         }
@@ -80,7 +83,7 @@ fn Subscription.apply(edit self, action: Action, plans: [Plan]) fails Problem {
   claim if action is :set_users(users) {
     succeeds
       and @renewal == Renewal { ..due, users }
-      and @current == if users > was.users { Terms { ..was, users } } else { was }
+      and @current == if users > max(was.users, due.users) { Terms { ..was, users } } else { was }
   }
 
   // Nothing that a customer does, such as pausing first, gets them a lower rate before a renewal.
@@ -88,11 +91,17 @@ fn Subscription.apply(edit self, action: Action, plans: [Plan]) fails Problem {
 
   match action {
     :switch_plan(plan) => {
-      if not is_downgrade(plans, @current, plan) { @current.plan = plan }
+      users = min(@current.users, kept)
+      if plan != @current.plan and not is_downgrade(plans, @current, plan, users) {
+        @current.plan = plan
+        @current.users = users
+      }
+
       @renewal.plan = plan
     }
     :set_users(users) => {
-      @current.users = max(@current.users, users)
+      // A removal mustn't bring back users that a switch, earlier in its day, has left out.
+      if users > @renewal.users { @current.users = max(@current.users, users) }
       @renewal.users = users
     }
     :pause => @current.is_paused = true
@@ -123,6 +132,26 @@ fn Subscription.next_terms(self, had_service: Bool) -> Terms {
   was_used = had_service and not @is_discount_waiting
   discount = if was_used { after_a_month(@current.discount) } else { @renewal.discount }
   Terms { plan: @renewal.plan, users: @renewal.users, is_paused, discount }
+}
+
+// For each day of the month, the last number of users that's asked for on it, if any is.
+fn last_users_by_day(changes: [Change], month: Period) -> List<Quantity?> {
+  proved require every change in changes { month.has(change.day) }
+
+  claim result.size == month.days()
+  claim every at, users in result { users == timing.last_users_on(changes, month.first + at) }
+
+  var latest = List<Quantity?>.filled(month.days(), none)
+  for done, change in changes {
+    invariant latest.size == month.days()
+    invariant every at, users in latest {
+      users == timing.last_users_on(changes[..done], month.first + at)
+    }
+
+    if change.action is :set_users(users) { latest[change.day - month.first] = users }
+  }
+
+  latest
 }
 
 // Applies the changes in order of date, and those of one day in the order that they're listed.
@@ -172,6 +201,7 @@ pub fn follow_changes(opening: Terms, changes: [Change], month: Period, plans: [
   var subscription = Subscription { current: opening, renewal }
   var days = List<Terms>()
   var is_away = opening.is_paused
+  last_users = last_users_by_day(changes, month)
 
   // Every day searches these, which is quicker than searching the much larger changes.
   dates = changes.map(change => change.day)
@@ -215,6 +245,7 @@ pub fn follow_changes(opening: Terms, changes: [Change], month: Period, plans: [
 
     // Whoever starts the day unpaused, or resumes on it, has service. So a pause starts tomorrow.
     is_paused = subscription.current.is_paused and not changes.has(Change { day, action: :resume })
+    kept = last_users[day - month.first] else subscription.renewal.users
 
     spec dawn = subscription
     for done, date in dates {
@@ -236,10 +267,11 @@ pub fn follow_changes(opening: Terms, changes: [Change], month: Period, plans: [
           applied.day == day and timing.changes_discount(applied.action)
         })
 
-      invariant subscription.current == timing.after_day(dawn.current, changes[..done], day, plans)
+      invariant subscription.current
+        == timing.after_day(dawn.current, dawn.renewal, changes[..done], day, kept, plans)
       invariant subscription.renewal == timing.renewal_after_day(dawn.renewal, changes[..done], day)
 
-      if date == day { subscription.apply(changes[done].action, plans) }
+      if date == day { subscription.apply(changes[done].action, kept, plans) }
     }
 
     // Nothing was paid for a month that starts paused, so its first resumption counts as the

@@ -26,6 +26,17 @@ test "plans are compared at the number of users that's billed, and a tie doesn't
   expect follow(active("team", 16), [on(2, :set_users(1)), to_flat]).days[4].plan == "team"
 }
 
+test "a switch that's waiting isn't judged again when users are added" {
+  changes = [on(2, :set_users(5)), on(3, :switch_plan("team")), on(4, :set_users(200))]
+  timeline = follow(active("flat", 100), changes)
+  expect timeline.days == days(3, active("flat", 100)) + days(28, active("flat", 200))
+}
+
+test "users that are added later in its day don't make a switch an upgrade" {
+  timeline = follow(active("flat", 5), [on(3, :switch_plan("team")), on(3, :set_users(100))])
+  expect timeline.days[2] == active("flat", 100)
+}
+
 test "the latest choice of plan replaces a downgrade that's waiting" {
   plan = each("team", "flat")
   timeline = follow(active("team", 2), [on(3, :switch_plan("basic")), on(9, :switch_plan(plan))])

@@ -69,6 +69,8 @@ type Terms struct {
 
 // Action is a kind of Change. In a month that starts paused, the first Resume counts as the renewal,
 // so each change of plan, users or discount takes effect at once until the end of that day.
+//
+// A new plan is priced, and starts, without the users that are removed by the end of its day.
 type Action string
 
 const (

@@ -3,6 +3,7 @@
 
 import /calendar { Period }
 import /discounts { Discount }
+import /money { Quantity }
 import /plans { Plan, fee_in_cents }
 import /subscription { Action, Change, Renewal, Terms }
 import ./pricing { one_month_less }
@@ -13,14 +14,26 @@ pub spec fn full_fee(plans: [Plan], terms: Terms) -> Int {
 }
 
 // What an action does at once. A cheaper plan, fewer users, a cancellation and a change of
-// discount all wait.
-pub spec fn at_once(terms: Terms, action: Action, plans: [Plan]) -> Terms {
+// discount all wait. `had` is the number of users that was last asked for before the action, and
+// `kept` is the same by the end of its day.
+pub spec fn at_once(
+  terms: Terms,
+  action: Action,
+  had: Quantity,
+  kept: Quantity,
+  plans: [Plan],
+) -> Terms {
   match action {
     :switch_plan(plan) => {
-      is_upgrade = fee_in_cents(plans, plan, terms.users) >= full_fee(plans, terms)
-      if is_upgrade { Terms { ..terms, plan } } else { terms }
+      moved = Terms { ..terms, plan, users: min(terms.users, kept) }
+      is_upgrade = plan != terms.plan and full_fee(plans, moved) >= full_fee(plans, terms)
+      if is_upgrade { moved } else { terms }
     }
-    :set_users(users) => if users > terms.users { Terms { ..terms, users } } else { terms }
+    :set_users(users) => if users > max(terms.users, had) {
+      Terms { ..terms, users }
+    } else {
+      terms
+    }
     :pause => Terms { ..terms, is_paused: true }
     :resume => Terms { ..terms, is_paused: false }
     :cancel | :uncancel | :set_discount(_) | :end_discount => terms
@@ -42,15 +55,34 @@ pub spec fn at_renewal(renewal: Renewal, action: Action) -> Renewal {
 
 pub spec fn changes_discount(action: Action) -> Bool { action is :set_discount(_) | :end_discount }
 
-// The terms after the changes that are dated `day`, in the order that they're listed.
-pub spec fn after_day(terms: Terms, changes: [Change], day: Int, plans: [Plan]) -> Terms {
+// The last number of users that's asked for on `day` itself.
+pub spec fn last_users_on(changes: [Change], day: Int) -> Quantity? {
+  last = changes.last() else return none
+  if last.day == day and last.action is :set_users(users) { return users }
+  last_users_on(changes[..changes.size - 1], day)
+}
+
+// The terms after the changes that are dated `day`, in the order that they're listed. The day
+// starts with `due` as its renewal, and ends with `kept` users asked for.
+pub spec fn after_day(
+  terms: Terms,
+  due: Renewal,
+  changes: [Change],
+  day: Int,
+  kept: Quantity,
+  plans: [Plan],
+) -> Terms {
   last = changes.last() else return terms
-  so_far = after_day(terms, changes[..changes.size - 1], day, plans)
-  if last.day == day { at_once(so_far, last.action, plans) } else { so_far }
+  earlier = changes[..changes.size - 1]
+  so_far = after_day(terms, due, earlier, day, kept, plans)
+  had = renewal_after_day(due, earlier, day).users
+  if last.day == day { at_once(so_far, last.action, had, kept, plans) } else { so_far }
 }
 
 // The same, for the renewal.
 pub spec fn renewal_after_day(renewal: Renewal, changes: [Change], day: Int) -> Renewal {
+  claim result.users == (last_users_on(changes, day) else renewal.users)
+
   last = changes.last() else return renewal
   so_far = renewal_after_day(renewal, changes[..changes.size - 1], day)
   if last.day == day { at_renewal(so_far, last.action) } else { so_far }
@@ -74,8 +106,10 @@ pub spec fn terms_on(
   decreases day - first + 1
 
   if day < first { return opening }
-  terms = after_day(terms_on(opening, changes, first, day - 1, plans), changes, day, plans)
+  dawn = terms_on(opening, changes, first, day - 1, plans)
+  due = renewal_on(opening, changes, first, day - 1)
   asked = renewal_on(opening, changes, first, day)
+  terms = after_day(dawn, due, changes, day, asked.users, plans)
   if is_away(opening, changes, day) {
     Terms { ..terms, plan: asked.plan, users: asked.users, discount: asked.discount }
   } else {

@@ -1,6 +1,7 @@
 // Facts about spec/timing that need induction, for `build` and the laws in proved.stet.
 
 import /calendar { Period }
+import /money { Quantity }
 import /plans { Plan }
 import /rules { are_rivals, comes_before, honors, is_latest_choice }
 import /subscription { Action, Change, Renewal, Terms }
@@ -9,25 +10,39 @@ import ./timing {
   after_day, at_once, changes_discount, is_away, renewal_after_day, renewal_on, terms_on,
 }
 
-proof fn no_change(terms: Terms, changes: [Change], day: Int, plans: [Plan]) {
+proof fn no_change(
+  terms: Terms,
+  due: Renewal,
+  changes: [Change],
+  day: Int,
+  kept: Quantity,
+  plans: [Plan],
+) {
   require every change in changes {
-    change.day != day or at_once(terms, change.action, plans) == terms
+    change.day != day or at_once(terms, change.action, 0, kept, plans) == terms
   }
 
-  claim after_day(terms, changes, day, plans) == terms
+  claim after_day(terms, due, changes, day, kept, plans) == terms
 }
 
-pub proof fn only_change(terms: Terms, changes: [Change], at: Int, plans: [Plan]) {
-  require 0 <= at < changes.size
+pub proof fn only_switch(
+  terms: Terms,
+  due: Renewal,
+  changes: [Change],
+  at: Int,
+  kept: Quantity,
+  plans: [Plan],
+) {
+  require 0 <= at < changes.size and changes[at].action is :switch_plan(_)
   require every other, change in changes { other == at or change.day != changes[at].day }
-  claim after_day(terms, changes, changes[at].day, plans)
-    == at_once(terms, changes[at].action, plans)
+  claim after_day(terms, due, changes, changes[at].day, kept, plans)
+    == at_once(terms, changes[at].action, due.users, kept, plans)
 
   earlier = changes[..changes.size - 1]
   if at < earlier.size {
-    only_change(terms, earlier, at, plans)
+    only_switch(terms, due, earlier, at, kept, plans)
   } else {
-    no_change(terms, earlier, changes[at].day, plans)
+    no_change(terms, due, earlier, changes[at].day, kept, plans)
   }
 }
 
@@ -39,13 +54,18 @@ pub proof fn nothing_changes(
   plans: [Plan],
 ) {
   require not opening.is_paused
-  require every change in changes { at_once(opening, change.action, plans) == opening }
+  require every change in changes {
+    kept = renewal_on(opening, changes, first, change.day).users
+    at_once(opening, change.action, 0, kept, plans) == opening
+  }
+
   claim terms_on(opening, changes, first, day, plans) == opening
   decreases day - first + 1
 
   if day >= first {
     nothing_changes(opening, changes, first, day - 1, plans)
-    no_change(opening, changes, day, plans)
+    due = renewal_on(opening, changes, first, day - 1)
+    no_change(opening, due, changes, day, renewal_on(opening, changes, first, day).users, plans)
   }
 }
 
@@ -61,11 +81,18 @@ spec fn was_asked_for(terms: Terms, opening: Terms, changes: [Change], day: Int)
       or any change in changes { change.day <= day and change.action == :pause })
 }
 
-proof fn day_was_asked_for(terms: Terms, changes: [Change], day: Int, plans: [Plan]) {
-  claim was_asked_for(after_day(terms, changes, day, plans), terms, changes, day)
+proof fn day_was_asked_for(
+  terms: Terms,
+  due: Renewal,
+  changes: [Change],
+  day: Int,
+  kept: Quantity,
+  plans: [Plan],
+) {
+  claim was_asked_for(after_day(terms, due, changes, day, kept, plans), terms, changes, day)
 
   if changes.size > 0 {
-    day_was_asked_for(terms, changes[..changes.size - 1], day, plans)
+    day_was_asked_for(terms, due, changes[..changes.size - 1], day, kept, plans)
   }
 }
 
@@ -117,19 +144,28 @@ pub proof fn terms_were_asked_for(
   if day >= first {
     terms_were_asked_for(opening, changes, first, day - 1, plans)
     renewal_was_asked_for(opening, changes, first, day)
-    day_was_asked_for(terms_on(opening, changes, first, day - 1, plans), changes, day, plans)
+    dawn = terms_on(opening, changes, first, day - 1, plans)
+    due = renewal_on(opening, changes, first, day - 1)
+    day_was_asked_for(dawn, due, changes, day, renewal_after_day(due, changes, day).users, plans)
   }
 }
 
-proof fn day_ends_paused(terms: Terms, changes: [Change], day: Int, plans: [Plan]) {
+proof fn day_ends_paused(
+  terms: Terms,
+  due: Renewal,
+  changes: [Change],
+  day: Int,
+  kept: Quantity,
+  plans: [Plan],
+) {
   require every change in changes { change.day != day or change.action != :resume }
   claim if terms.is_paused
       or any change in changes { change.day == day and change.action == :pause } {
-    after_day(terms, changes, day, plans).is_paused
+    after_day(terms, due, changes, day, kept, plans).is_paused
   }
 
   if changes.size > 0 {
-    day_ends_paused(terms, changes[..changes.size - 1], day, plans)
+    day_ends_paused(terms, due, changes[..changes.size - 1], day, kept, plans)
   }
 }
 
@@ -148,11 +184,20 @@ pub proof fn away_is_paused(
 
   if day >= first and is_away(opening, changes, day + 1) {
     away_is_paused(opening, changes, first, day - 1, plans)
-    day_ends_paused(terms_on(opening, changes, first, day - 1, plans), changes, day, plans)
+    dawn = terms_on(opening, changes, first, day - 1, plans)
+    due = renewal_on(opening, changes, first, day - 1)
+    day_ends_paused(dawn, due, changes, day, renewal_after_day(due, changes, day).users, plans)
   }
 }
 
-pub proof fn day_ends_resumed(terms: Terms, changes: [Change], day: Int, plans: [Plan]) {
+pub proof fn day_ends_resumed(
+  terms: Terms,
+  due: Renewal,
+  changes: [Change],
+  day: Int,
+  kept: Quantity,
+  plans: [Plan],
+) {
   require every paused_at, change in changes {
     if change.day == day and change.action == :pause {
       any resumed_at, later in changes {
@@ -163,11 +208,11 @@ pub proof fn day_ends_resumed(terms: Terms, changes: [Change], day: Int, plans: 
 
   claim if not terms.is_paused
       or any change in changes { change.day == day and change.action == :resume } {
-    not after_day(terms, changes, day, plans).is_paused
+    not after_day(terms, due, changes, day, kept, plans).is_paused
   }
 
   if changes.last() is some(last) and (last.day != day or last.action != :resume) {
-    day_ends_resumed(terms, changes[..changes.size - 1], day, plans)
+    day_ends_resumed(terms, due, changes[..changes.size - 1], day, kept, plans)
   }
 }
 
@@ -192,7 +237,9 @@ pub proof fn resumption_lasts(
 
   if first <= changes[at].day <= day {
     resumption_lasts(opening, changes, first, day - 1, plans, at)
-    day_ends_resumed(terms_on(opening, changes, first, day - 1, plans), changes, day, plans)
+    dawn = terms_on(opening, changes, first, day - 1, plans)
+    due = renewal_on(opening, changes, first, day - 1)
+    day_ends_resumed(dawn, due, changes, day, renewal_after_day(due, changes, day).users, plans)
   }
 }
 
@@ -217,7 +264,9 @@ pub proof fn pause_lasts(
 
   if first <= changes[at].day <= day {
     pause_lasts(opening, changes, first, day - 1, plans, at)
-    day_ends_paused(terms_on(opening, changes, first, day - 1, plans), changes, day, plans)
+    dawn = terms_on(opening, changes, first, day - 1, plans)
+    due = renewal_on(opening, changes, first, day - 1)
+    day_ends_paused(dawn, due, changes, day, renewal_after_day(due, changes, day).users, plans)
   }
 }
 
@@ -289,17 +338,18 @@ pub proof fn choice_lasts(opening: Terms, changes: [Change], first: Int, day: In
 
 proof fn day_keeps_discount(
   terms: Terms,
-  renewal: Renewal,
+  due: Renewal,
   changes: [Change],
   day: Int,
+  kept: Quantity,
   plans: [Plan],
 ) {
   require every change in changes { not changes_discount(change.action) }
-  claim after_day(terms, changes, day, plans).discount == terms.discount
-  claim renewal_after_day(renewal, changes, day).discount == renewal.discount
+  claim after_day(terms, due, changes, day, kept, plans).discount == terms.discount
+  claim renewal_after_day(due, changes, day).discount == due.discount
 
   if changes.size > 0 {
-    day_keeps_discount(terms, renewal, changes[..changes.size - 1], day, plans)
+    day_keeps_discount(terms, due, changes[..changes.size - 1], day, kept, plans)
   }
 }
 
@@ -322,6 +372,7 @@ pub proof fn discount_lasts(
       renewal_on(opening, changes, first, day - 1),
       changes,
       day,
+      renewal_on(opening, changes, first, day).users,
       plans,
     )
   }
