@@ -167,10 +167,13 @@ proved.stet and calendar.stet have further laws.
   starts paused and has no resumption. So every day that was spent even partly unpaused has its fee.
 - A day's terms are what the changes up to and including that day leave, taken by date and then as
   listed. An upgrade, an added user and a resumption count from their own day, and never earlier,
-  and a pause counts from the next day. A plan is an upgrade if its list fee is at least the current
-  one.
-- A downgrade, a removed user and a cancellation change only the renewal, and a month with nothing
-  but those has no credit.
+  and a pause counts from the next day.
+- A new plan is priced for the users being billed, or for the number last asked for by the end of its
+  day, if that's fewer. It's an upgrade if that list fee is at least the current one, and it then
+  starts with those users. Its first day is billed for no more users than were last asked for, unless
+  more than that were added and removed again on that day.
+- A downgrade and a cancellation change only the renewal, and so does a removed user until a new plan
+  starts. A month with nothing but those has no credit.
 - The exception is a month that starts paused. Up to and including the day of its first resumption,
   each day is on the plan and users that were last asked for, whether they cost more or less.
 - The next month is charged once, for the plan and users that were last asked for, unless it starts

@@ -21,7 +21,7 @@ import ./spec/metering_lemmas
 import ./spec/pricing_lemmas
 import ./spec/timing
 import ./spec/timing_lemmas
-import ./subscription { Terms }
+import ./subscription { Change, Terms }
 import ./usage { units_included, units_used, usage_lines }
 
 spec fn has_line(lines: [Line], kind: Kind, day: Int, terms: Terms) -> Bool {
@@ -91,6 +91,23 @@ proof fn billed_on_its_terms(request: Request, day: Int) {
       request.daily_terms(month),
       day,
     )
+  }
+}
+
+proof fn billed_on_no_other_terms(request: Request, day: Int, billed: Terms) {
+  claim if build(request) returns invoice
+      and request.month.period() returns month
+      and month.has(day)
+      and is_billed_as(request, invoice, day, billed) {
+    terms = timing.terms_on(request.terms, request.changes, month.first, day, request.prices())
+    billed.plan == terms.plan and billed.users == terms.users
+  }
+
+  if build(request) returns invoice and request.month.period() returns month and month.has(day) {
+    days = request.daily_terms(month)
+    prove days[day - month.first]
+      == timing.billed_terms(request.terms, request.changes, month.first, day, request.prices())
+    settled_on_its_terms(request.earlier_lines(), invoice.lines, month, days, day)
   }
 }
 
@@ -167,6 +184,7 @@ pub proof fn an_upgrade_is_never_late(
       )
     }
 
+    timing_lemmas.last_asked_renews(kept, request.terms, request.changes, month.first, day)
     timing_lemmas.only_switch(before, due, request.changes, at, kept, request.prices())
     billed_on_its_terms(request, day)
   }
@@ -193,6 +211,16 @@ pub proof fn a_new_plan_has_no_removed_users(
       and follows(request, invoice, day, was)
       and is_billed_as(request, invoice, day, now) {
     now.users <= kept
+  }
+
+  if build(request) returns _ and request.month.period() returns month and month.has(day) {
+    timing_lemmas.last_asked_renews(had, request.terms, request.changes, month.first, day - 1)
+    timing_lemmas.last_asked_renews(kept, request.terms, request.changes, month.first, day)
+    dawn = timing.terms_on(request.terms, request.changes, month.first, day - 1, request.prices())
+    due = timing.renewal_on(request.terms, request.changes, month.first, day - 1)
+    timing_lemmas.new_plan_keeps_no_more(dawn, due, request.changes, day, kept, request.prices())
+    billed_on_no_other_terms(request, day - 1, was)
+    billed_on_no_other_terms(request, day, now)
   }
 }
 
@@ -318,6 +346,23 @@ spec fn is_cheaper(request: Request, plan: Str, day: Int) -> Bool {
   }
 }
 
+proof fn a_cheaper_plan_waits(request: Request, change: Change, first: Int) {
+  require every other in request.changes { first <= other.day }
+
+  spec terms = request.terms
+  spec kept = timing.renewal_on(terms, request.changes, first, change.day).users
+
+  claim if change.action is :switch_plan(plan) and is_cheaper(request, plan, change.day) {
+    timing.at_once(terms, change.action, 0, kept, request.prices()) == terms
+  }
+
+  prove every users: Quantity {
+    if is_last_asked(users, terms, request.changes, change.day) { users == kept }
+  } by {
+    timing_lemmas.last_asked_renews(users, terms, request.changes, first, change.day)
+  }
+}
+
 // If I only ask for cheaper plans, for fewer users, to cancel or to change my discount, every day
 // is billed as the month started, and nothing is credited.
 pub proof fn a_downgrade_earns_no_credit(request: Request, day: Int) {
@@ -339,7 +384,14 @@ pub proof fn a_downgrade_earns_no_credit(request: Request, day: Int) {
     is_billed_as(request, invoice, day, terms) and covering(invoice.lines, :credit, day) == 0
   }
 
-  if request.month.period() returns month {
+  if build(request) returns _ and request.month.period() returns month {
+    prove every change in request.changes {
+      kept = timing.renewal_on(terms, request.changes, month.first, change.day).users
+      timing.at_once(terms, change.action, 0, kept, request.prices()) == terms
+    } by {
+      a_cheaper_plan_waits(request, change, month.first)
+    }
+
     timing_lemmas.nothing_changes(terms, request.changes, month.first, day - 1, request.prices())
     timing_lemmas.nothing_changes(terms, request.changes, month.first, day, request.prices())
     billed_on_its_terms(request, day)

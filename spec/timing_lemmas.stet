@@ -3,7 +3,9 @@
 import /calendar { Period }
 import /money { Quantity }
 import /plans { Plan }
-import /rules { are_rivals, comes_before, honors, is_latest_choice }
+import /rules {
+  adds_no_users_beyond, are_rivals, comes_before, honors, is_last_asked, is_latest_choice,
+}
 import /subscription { Action, Change, Renewal, Terms }
 import ./sizes { all_fees_fit, fees_fit }
 import ./timing {
@@ -89,7 +91,9 @@ proof fn day_was_asked_for(
   kept: Quantity,
   plans: [Plan],
 ) {
-  claim was_asked_for(after_day(terms, due, changes, day, kept, plans), terms, changes, day)
+  spec dusk = after_day(terms, due, changes, day, kept, plans)
+  claim was_asked_for(dusk, terms, changes, day)
+    or was_asked_for(dusk, Terms { ..terms, users: kept }, changes, day)
 
   if changes.size > 0 {
     day_was_asked_for(terms, due, changes[..changes.size - 1], day, kept, plans)
@@ -334,6 +338,48 @@ pub proof fn choice_lasts(opening: Terms, changes: [Change], first: Int, day: In
 
   if changes[at].day < day { choice_lasts(opening, changes, first, day - 1, at) }
   day_keeps_choice(renewal_on(opening, changes, first, day - 1), changes, day, changes[at].action)
+}
+
+pub proof fn last_asked_renews(
+  users: Int,
+  opening: Terms,
+  changes: [Change],
+  first: Int,
+  day: Int,
+) {
+  require every change in changes { first <= change.day }
+  claim if is_last_asked(users, opening, changes, day) {
+    renewal_on(opening, changes, first, day).users == users
+  }
+
+  renewal_was_asked_for(opening, changes, first, day)
+  renewal = renewal_on(opening, changes, first, day)
+  prove every at in 0..changes.size {
+    if is_latest_choice(changes, at, day) {
+      honors(renewal.plan, renewal.users, changes[at].action)
+    }
+  } by {
+    if is_latest_choice(changes, at, day) { choice_lasts(opening, changes, first, day, at) }
+  }
+}
+
+pub proof fn new_plan_keeps_no_more(
+  terms: Terms,
+  due: Renewal,
+  changes: [Change],
+  day: Int,
+  kept: Quantity,
+  plans: [Plan],
+) {
+  require adds_no_users_beyond(kept, due.users, changes, day)
+
+  spec dusk = after_day(terms, due, changes, day, kept, plans)
+  claim dusk.plan == terms.plan or dusk.users <= kept
+
+  if changes.size > 0 {
+    new_plan_keeps_no_more(terms, due, changes[..changes.size - 1], day, kept, plans)
+    renewal_day_was_asked_for(due, changes[..changes.size - 1], day)
+  }
 }
 
 proof fn day_keeps_discount(
