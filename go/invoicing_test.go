@@ -288,6 +288,50 @@ func TestRefusals(t *testing.T) {
 	}
 }
 
+// A customer with five users on team, whose January was charged in advance at 100.00.
+func teamOfFive(t *testing.T) Request {
+	request := Request{
+		Plans: []Plan{{"team", 6000, 800, []Meter{{"calls", 100_000, []Tier{{0, Rate{100, 1000}}}}}}},
+		Month: BillingMonth{2026, time.December, 1},
+		Terms: Terms{Plan: "team", Users: 5},
+	}
+	request.Previous = mustBuild(t, request)
+	request.Month = request.Previous.NextMonth
+	return request
+}
+
+func TestAnOutageNeedsBothItsDays(t *testing.T) {
+	request := teamOfFive(t)
+	for _, outage := range []Outage{{Last: jan(12)}, {First: jan(10)}, {First: -1}, {}} {
+		request.Outages = []Outage{outage}
+		if invoice, err := Build(request); !errors.Is(err, ErrInvalid) {
+			t.Errorf("%v: got %v, %v", outage, invoice, err)
+		}
+	}
+	request.Outages = []Outage{{date("1969-12-31"), date("1970-01-02")}}
+	if got := mustBuild(t, request); got.Total != 10000 {
+		t.Errorf("across 1970-01-01: got %v", got)
+	}
+}
+
+func TestAPriceChangeNeedsItsDay(t *testing.T) {
+	request := teamOfFive(t)
+	dearer := request.Plans[0]
+	dearer.BaseFee = 9000
+	for _, change := range []PriceChange{{Plan: dearer}, {date("1970-01-01"), dearer}} {
+		request.PriceChanges = []PriceChange{change}
+		if invoice, err := Build(request); !errors.Is(err, ErrInvalid) {
+			t.Errorf("got %v, %v", invoice, err)
+		}
+	}
+	for _, day := range []string{"1969-12-31", "1970-01-02"} {
+		request.PriceChanges = []PriceChange{{date(day), dearer}}
+		if got := mustBuild(t, request); got.Total != 13000 {
+			t.Errorf("%s: got %v", day, got)
+		}
+	}
+}
+
 func TestGoroutinesGetTheirOwnAnswers(t *testing.T) {
 	shared := january(t)
 	var group sync.WaitGroup
