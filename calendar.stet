@@ -6,6 +6,9 @@ import ./problem { Problem }
 // A date, as a count of days from 1970-01-01.
 pub type Day = time.DayNumber
 
+// A day that the caller didn't leave out. One that's left out arrives as 0, which is 1970-01-01.
+pub type GivenDay = Day where it != 0
+
 // The days from `first` to `last`, including both.
 pub data Period { first: Day, last: Day } where first <= last
 

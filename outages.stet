@@ -1,6 +1,6 @@
 // Gives money back for the days when the service was down.
 
-import ./calendar { Day, Period }
+import ./calendar { GivenDay, Period }
 import ./credits { Prepayment }
 import ./line { Line, covering, line_for_days, once_if }
 import ./money { Price, Rate }
@@ -12,7 +12,7 @@ import ./spec/sizes { fees_fit, gross, max_cents }
 import ./subscription { Terms }
 
 // The service was down from `first` to `last`, including both.
-pub data Outage { first: Day, last: Day }
+pub data Outage { first: GivenDay, last: GivenDay }
 
 fn Outage.has(self, day: Int) -> Bool { @first <= day <= @last }
 

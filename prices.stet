@@ -1,13 +1,13 @@
 // Dated changes to the price list.
 
-import ./calendar { Day }
+import ./calendar { Day, GivenDay }
 import ./plans { Plan, check_plan }
 import ./problem { Problem }
 import ./spec/pricing
 import ./spec/requests { are_good_price_changes, is_good_plan, is_listed }
 
 // Replaces the listed plan of its name, in every billing month that starts on or after its day.
-pub data PriceChange { day: Day, plan: Plan }
+pub data PriceChange { day: GivenDay, plan: Plan }
 
 // Checks those that don't apply yet too, so that a mistake shows as soon as it's entered.
 pub fn check_price_changes(plans: [Plan], changes: [PriceChange]) fails Problem {

@@ -332,6 +332,46 @@ func TestAPriceChangeNeedsItsDay(t *testing.T) {
 	}
 }
 
+// eachDate visits every Date in a value, including those in fields that are added later.
+func eachDate(value reflect.Value, path string, visit func(path string, day *Date)) {
+	if day, ok := value.Addr().Interface().(*Date); ok {
+		visit(path, day)
+	}
+	switch value.Kind() {
+	case reflect.Struct:
+		for i := range value.NumField() {
+			eachDate(value.Field(i), path+"."+value.Type().Field(i).Name, visit)
+		}
+	case reflect.Slice:
+		for i := range value.Len() {
+			eachDate(value.Index(i), fmt.Sprintf("%s[%d]", path, i), visit)
+		}
+	case reflect.Pointer:
+		if !value.IsNil() {
+			eachDate(value.Elem(), path, visit)
+		}
+	}
+}
+
+func TestNoMissingDayIsBilled(t *testing.T) {
+	request := teamOfFive(t)
+	request.PriceChanges = []PriceChange{{jan(15), request.Plans[0]}}
+	request.Changes = []Change{{Day: jan(20), Action: Pause}}
+	request.Usage = []Usage{{jan(5), "calls", 1}}
+	request.Outages = []Outage{{jan(10), jan(12)}}
+	request.Previous.Lines = request.Previous.Lines[1:] // Nothing is billed by December's own fee.
+	mustBuild(t, request)
+
+	eachDate(reflect.ValueOf(&request).Elem(), "request", func(path string, day *Date) {
+		given := *day
+		*day = 0
+		if invoice, err := Build(request); err == nil || errors.Is(err, ErrAborted) {
+			t.Errorf("with no %s: got %v, %v", path, invoice, err)
+		}
+		*day = given
+	})
+}
+
 func TestGoroutinesGetTheirOwnAnswers(t *testing.T) {
 	shared := january(t)
 	var group sync.WaitGroup
