@@ -50,6 +50,9 @@ because nil says that nothing was charged in advance. Amounts are whole cents, a
 whatever time zone you bill in. go/example_test.go is a whole example, and go/invoicing.go describes
 each field.
 
+**A price change can't be dated 1970-01-01, and nor can either day of an outage.** A `Date` that's left
+out can't be told from that day, so `Build` refuses it with `ErrInvalid`, and `bill` refuses it too.
+
 **To take back a cancellation, send `Uncancel`.** `Resume` only ends a pause. Once the month is over,
 a cancellation has become a pause, so a customer who comes back later needs `Resume`.
 
@@ -123,9 +126,8 @@ discounted fee, a paused day gets nothing, and outages that share a day count as
 The proofs cover the Stet code. The Go package and `bill`, which pass it the request and hand back
 its invoice, are only tested.
 
-The proofs take the request as it's given, and can't tell that something was left out. `bill` refuses
-an outage or a price change with a day missing, but **from Go, a missing day is 1970-01-01.** So an
-outage with no `First` gives back every day up to its `Last`.
+The proofs take the request as it's given, and can't tell that something was left out. Refusing
+that is only tested.
 
 Below, *terms* are a customer's plan, users, pause and discount. A *list fee* is a plan's monthly fee
 for their users, before any discount. A *run* is a month's days in a row on one plan.

@@ -42,6 +42,14 @@ func (c *call) date(field string, day Date) C.int64_t {
 	return c.between(field, int64(day), firstDate, lastDate)
 }
 
+// givenDate is for a day that needn't be in the month, so that nothing else would show it's missing.
+func (c *call) givenDate(field string, day Date) C.int64_t {
+	if day == 0 {
+		c.reject("%s is missing, or is 1970-01-01", field)
+	}
+	return c.date(field, day)
+}
+
 func (c *call) text(field, value string) C.invoicing_Text {
 	text, known := c.texts[value]
 	if !known {
@@ -96,7 +104,7 @@ func (c *call) plan(p Plan) (out C.invoicing_Plan) {
 }
 
 func (c *call) priceChange(change PriceChange) (out C.invoicing_PriceChange) {
-	out.day = c.date("day", change.Day)
+	out.day = c.givenDate("day", change.Day)
 	if c.invalid == nil {
 		out.plan = c.plan(change.Plan)
 		if c.invalid != nil {
@@ -208,7 +216,7 @@ func (c *call) usage(u Usage) C.invoicing_Usage {
 }
 
 func (c *call) outage(o Outage) C.invoicing_Outage {
-	return C.invoicing_Outage{first: c.date("first", o.First), last: c.date("last", o.Last)}
+	return C.invoicing_Outage{first: c.givenDate("first", o.First), last: c.givenDate("last", o.Last)}
 }
 
 func (c *call) invoice(invoice *Invoice) (out C.invoicing_Invoice) {

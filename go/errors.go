@@ -6,7 +6,8 @@ type Code string
 func (c Code) Error() string { return string(c) }
 
 const (
-	// ErrInvalid is a value that's out of range, such as a negative price, or text that isn't UTF-8.
+	// ErrInvalid is a value that's out of range, such as a negative price or an outage with no first
+	// day, or text that isn't UTF-8.
 	ErrInvalid Code = "invalid request"
 	// ErrAborted means that the library ran out of memory, or has a bug.
 	ErrAborted Code = "aborted"

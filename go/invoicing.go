@@ -46,7 +46,7 @@ type Plan struct {
 // PriceChange replaces the whole of the listed plan with Plan's name, in every billing month that
 // starts on or after Day. Where several apply, the latest Day wins.
 type PriceChange struct {
-	Day  Date `json:"day"`
+	Day  Date `json:"day"` // Not 1970-01-01, which is the zero Date.
 	Plan Plan `json:"plan"`
 }
 
@@ -104,8 +104,8 @@ type Usage struct {
 // Outage is the days from First to Last, including both, when the service was down. Those that are
 // paused, or outside the month being settled, are ignored. Outages that share a day count as one.
 type Outage struct {
-	First Date `json:"first"`
-	Last  Date `json:"last"` // Not before First.
+	First Date `json:"first"` // Not 1970-01-01, which is the zero Date.
+	Last  Date `json:"last"`  // Nor is this, and it's not before First.
 }
 
 // Request is one customer's month. After their first, Month and Terms have to be the NextMonth and

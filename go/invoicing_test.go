@@ -416,8 +416,10 @@ func TestManyPriceChangesToManyPlans(t *testing.T) {
 	for i := range 100_000 {
 		plan := Plan{Name: fmt.Sprint(i)}
 		request.Plans = append(request.Plans, plan)
-		request.PriceChanges = append(request.PriceChanges,
-			PriceChange{jan(1), plan}, PriceChange{jan(i - 50_000), Plan{Name: "basic", BaseFee: Cents(i)}})
+		request.PriceChanges = append(request.PriceChanges, PriceChange{jan(1), plan})
+		if day := jan(i - 50_000); day != 0 {
+			request.PriceChanges = append(request.PriceChanges, PriceChange{day, Plan{Name: "basic", BaseFee: Cents(i)}})
+		}
 	}
 	if got, want := mustBuild(t, request).Total, Cents(50_032); got != want {
 		t.Errorf("got %v; want %v", got, want)

@@ -128,7 +128,11 @@ func TestAPriceChangeNeedsItsDay(t *testing.T) {
 	if got, err := run(with(`"day": "2027-01-02", `), false); err != nil || got != januaryInvoice {
 		t.Errorf("a later day: got %v\n%s", err, got)
 	}
-	if got, err := run(with(`"day": "1970-01-01", `), false); err != nil || !strings.Contains(got, "4/31 of 90.00") {
+	if got, err := run(with(`"day": "1970-01-02", `), false); err != nil || !strings.Contains(got, "4/31 of 90.00") {
+		t.Errorf("day 1: got %v\n%s", err, got)
+	}
+	const invalid = "invalid request: price_changes[0].day is missing, or is 1970-01-01"
+	if got, err := run(with(`"day": "1970-01-01", `), false); got != "" || err == nil || err.Error() != invalid {
 		t.Errorf("day 0: got %v\n%s", err, got)
 	}
 	for _, day := range []string{"", `"day": null, `} {
@@ -178,8 +182,13 @@ func TestAnInvoiceWithAnOutageIsNextMonthsPrevious(t *testing.T) {
 
 func TestAnOutageNeedsBothItsDays(t *testing.T) {
 	const dayZero = `{"first": "1970-01-01", "last": "1970-01-01"}`
-	if got, err := run(withOutage(dayZero), false); err != nil || got != januaryInvoice {
+	const invalid = "invalid request: outages[0].first is missing, or is 1970-01-01"
+	if got, err := run(withOutage(dayZero), false); got != "" || err == nil || err.Error() != invalid {
 		t.Errorf("day 0: got %v\n%s", err, got)
+	}
+	const dayOne = `{"first": "1970-01-02", "last": "1970-01-02"}`
+	if got, err := run(withOutage(dayOne), false); err != nil || got != januaryInvoice {
+		t.Errorf("day 1: got %v\n%s", err, got)
 	}
 	for outage, missing := range map[string]string{
 		`{"last": "2027-01-12"}`:                "first",
@@ -190,7 +199,7 @@ func TestAnOutageNeedsBothItsDays(t *testing.T) {
 		`null`:                                  "first",
 	} {
 		want := "reading the request: outages[1] has no " + missing + " day"
-		if got, err := run(withOutage(dayZero+", "+outage), false); got != "" || err == nil || err.Error() != want {
+		if got, err := run(withOutage(dayOne+", "+outage), false); got != "" || err == nil || err.Error() != want {
 			t.Errorf("%s: got %v; want %s\n%s", outage, err, want, got)
 		}
 	}
