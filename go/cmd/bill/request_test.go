@@ -1,8 +1,13 @@
 package main
 
 import (
+	"encoding/json"
+	"fmt"
+	"maps"
 	"strings"
 	"testing"
+
+	"invoicing"
 )
 
 // A customer with five users on team, whose January was charged in advance.
@@ -55,4 +60,112 @@ func TestAZeroThatsWrittenOutIsAccepted(t *testing.T) {
 			t.Errorf("%s: got %v\n%s", key, err, got)
 		}
 	}
+}
+
+func toJSON(t *testing.T, value any) string {
+	t.Helper()
+	text, err := json.Marshal(value)
+	if err != nil {
+		t.Fatal(err)
+	}
+	return string(text) + "\n"
+}
+
+func mustBuild(t *testing.T, request invoicing.Request) *invoicing.Invoice {
+	t.Helper()
+	invoice, err := invoicing.Build(request)
+	if err != nil {
+		t.Fatal(err)
+	}
+	return invoice
+}
+
+// fullRequest has every list and every action. Each number that may be 0 is a multiple of n.
+func fullRequest(t *testing.T, n int64) invoicing.Request {
+	price := invoicing.Cents(1000 * n)
+	plan := invoicing.Plan{Name: "team", BaseFee: price, UserFee: price, Meters: []invoicing.Meter{
+		{Name: "calls", Included: n, Tiers: []invoicing.Tier{{Rate: invoicing.Rate{Price: price, Per: 1}}}},
+	}}
+	request := invoicing.Request{
+		Plans: []invoicing.Plan{plan, {Name: "free"}},
+		Month: invoicing.BillingMonth{Year: 2026, Month: 12, BillingDay: 1},
+		Terms: invoicing.Terms{Plan: "team", Users: n, Discount: &invoicing.Discount{Name: "a", Months: 3, Percent: 10}},
+	}
+	request.Previous = mustBuild(t, request)
+	request.Month, request.Terms = request.Previous.NextMonth, request.Previous.NextTerms
+
+	day := request.Previous.Lines[1].Period.First
+	request.PriceChanges = []invoicing.PriceChange{{Day: day, Plan: plan}}
+	request.Usage = []invoicing.Usage{{Day: day, Meter: "calls", Quantity: 2 * n}}
+	request.Outages = []invoicing.Outage{{First: day, Last: day}}
+	request.Changes = []invoicing.Change{
+		{Day: day, Action: invoicing.SetUsers, Users: 2 * n},
+		{Day: day, Action: invoicing.SwitchPlan, Plan: "free"},
+		{Day: day, Action: invoicing.Pause},
+		{Day: day, Action: invoicing.Resume},
+		{Day: day, Action: invoicing.Cancel},
+		{Day: day, Action: invoicing.Uncancel},
+		{Day: day, Action: invoicing.EndDiscount},
+		{Day: day, Action: invoicing.SetDiscount, Discount: &invoicing.Discount{Name: "b", Months: 1, Amount: 5}},
+	}
+	return request
+}
+
+func TestARequestThatGoWritesOutGetsTheSameInvoice(t *testing.T) {
+	for n := range int64(2) {
+		request := fullRequest(t, n)
+		if got, err := run(toJSON(t, request), true); err != nil || got != toJSON(t, mustBuild(t, request)) {
+			t.Errorf("with %d: got %v\n%s", n, err, got)
+		}
+	}
+}
+
+// eachNumber visits every number in decoded JSON, with the object that holds it.
+func eachNumber(value any, path string, visit func(path string, object map[string]any, key string)) {
+	switch value := value.(type) {
+	case []any:
+		for i, item := range value {
+			eachNumber(item, fmt.Sprintf("%s[%d]", path, i), visit)
+		}
+	case map[string]any:
+		for key, member := range maps.Clone(value) {
+			if _, ok := member.(float64); ok {
+				visit(path+"."+key, value, key)
+			}
+			eachNumber(member, path+"."+key, visit)
+		}
+	}
+}
+
+func TestNoMissingNumberIsBilledAsAnother(t *testing.T) {
+	full := fullRequest(t, 5)
+	invoice := toJSON(t, mustBuild(t, full))
+	var request any
+	if err := json.Unmarshal([]byte(toJSON(t, full)), &request); err != nil {
+		t.Fatal(err)
+	}
+	eachNumber(request, "request", func(path string, object map[string]any, key string) {
+		given := object[key]
+		object[key] = nil
+		null := toJSON(t, request)
+		delete(object, key)
+		leftOut := toJSON(t, request)
+		object[key] = given
+
+		for _, text := range []string{null, leftOut} {
+			got, err := run(text, true)
+			var ok bool
+			switch {
+			case key == "users" && object["action"] != nil && object["action"] != "set_users":
+				ok = got == invoice
+			case strings.HasPrefix(path, "request.previous."): // Not all of it is read.
+				ok = got == invoice || got == "" && err != nil
+			default:
+				ok = got == "" && err != nil && strings.Contains(err.Error(), key)
+			}
+			if !ok {
+				t.Errorf("with no %s: got %v\n%s", path, err, got)
+			}
+		}
+	})
 }
