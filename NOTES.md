@@ -27,6 +27,8 @@
 11. An outage never changes my usage lines, my renewal or my next terms.
 12. My new plan never starts with users that I've removed. If it then costs less than the terms I'm
     billed for, it's a downgrade.
+13. A missing day, or a number missing from the command's input, is refused, and never billed as
+    something else.
 
 ## Other rules
 - Fees are paid in advance. An invoice settles the month that has ended, and charges the next
@@ -125,8 +127,6 @@
   plan doesn't list, unless the quantity is 0. Nothing is dropped silently.
 - A new plan has the whole of its first day. So if it doesn't list a meter that the customer used
   that morning, their request is refused until the caller gives that plan a price for it.
-- The `bill` command refuses a JSON key that's unknown or repeated. A number that's left out is 0.
-  It refuses a price change whose day is left out, which would otherwise apply to every month,
-  and an outage whose first or last day is left out.
+- The `bill` command refuses a JSON key that's unknown or repeated.
 - Lines come in groups: credits, then fees and pauses, then outages, then usage, then the renewal.
   Each group is in order of date.

@@ -27,6 +27,11 @@ leave of team's allowance covers their excess on basic:
 
 With `-json`, it prints an invoice that next month's request can carry as its `previous`.
 
+**Write out every number, even a 0.** If one is left out or null in a plan, a price change, the month,
+the terms, a change or a usage record, `bill` exits 1 and names the key. So it does for the `amount` of
+the previous invoice's renewal. Only `set_users` needs `users`, and a discount needs just one of
+`percent` and `amount`. A good `Request` that Go writes out with `json.Marshal` has them all.
+
 ## Call it from Go
 Once the library is built, run this in your own module, with the path of the go/ folder:
 

@@ -90,7 +90,7 @@ type Change struct {
 	Day      Date      `json:"day"`
 	Action   Action    `json:"action"`
 	Plan     string    `json:"plan,omitempty"`     // Only for SwitchPlan.
-	Users    int64     `json:"users,omitempty"`    // Only for SetUsers: the new total.
+	Users    int64     `json:"users"`              // Only for SetUsers: the new total, which may be 0.
 	Discount *Discount `json:"discount,omitempty"` // Only for SetDiscount.
 }
 

@@ -85,7 +85,7 @@ func TestInvoicesFromEarlierRulesAreAccepted(t *testing.T) {
 }
 
 const returning = `{
-	"plans": [{"name": "team", "base_fee": 6000, "user_fee": 800}, {"name": "free"}],
+	"plans": [{"name": "team", "base_fee": 6000, "user_fee": 800}, {"name": "free", "base_fee": 0, "user_fee": 0}],
 	"month": {"year": 2027, "month": 1, "billing_day": 1},
 	"terms": {"plan": "team", "users": 5, "paused": true, "discount": {"name": "back", "amount": 3000, "months": 1}},
 	"changes": [
@@ -121,8 +121,8 @@ func TestJSONShowsDiscountsOnlyWhereThereAreAny(t *testing.T) {
 
 func TestAPriceChangeNeedsItsDay(t *testing.T) {
 	with := func(day string) string {
-		change := `"price_changes": [{` + day + `"plan": {"name": "team", "base_fee": 9000, "meters": [
-			{"name": "calls", "included": 100000, "tiers": [{"rate": {"per": 1}}]}]}}], `
+		change := `"price_changes": [{` + day + `"plan": {"name": "team", "base_fee": 9000, "user_fee": 0, "meters": [
+			{"name": "calls", "included": 100000, "tiers": [{"above": 0, "rate": {"price": 0, "per": 1}}]}]}}], `
 		return strings.Replace(january, `"month":`, change+`"month":`, 1)
 	}
 	if got, err := run(with(`"day": "2027-01-02", `), false); err != nil || got != januaryInvoice {

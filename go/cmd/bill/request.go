@@ -30,51 +30,7 @@ func readRequest(in io.Reader) (request invoicing.Request, err error) {
 	if err := refuseRepeatedKeys(json.NewDecoder(bytes.NewReader(text))); err != nil {
 		return request, err
 	}
-	if err := refuseUndatedPrices(request, text); err != nil {
-		return request, err
-	}
-	return request, refuseUndatedOutages(request, text)
-}
-
-// A day that's left out is decoded as 1970-01-01, so its price change would reprice every month.
-func refuseUndatedPrices(request invoicing.Request, text []byte) error {
-	if !slices.ContainsFunc(request.PriceChanges, func(change invoicing.PriceChange) bool { return change.Day == 0 }) {
-		return nil
-	}
-	var given struct {
-		PriceChanges []struct{ Day *invoicing.Date } `json:"price_changes"`
-	}
-	if err := json.Unmarshal(text, &given); err != nil {
-		return err
-	}
-	for i, change := range given.PriceChanges {
-		if change.Day == nil {
-			return fmt.Errorf("price_changes[%d] has no day", i)
-		}
-	}
-	return nil
-}
-
-// Likewise, an outage with no first day would give back every day up to its last.
-func refuseUndatedOutages(request invoicing.Request, text []byte) error {
-	if !slices.ContainsFunc(request.Outages, func(outage invoicing.Outage) bool { return outage.First == 0 || outage.Last == 0 }) {
-		return nil
-	}
-	var given struct {
-		Outages []struct{ First, Last *invoicing.Date } `json:"outages"`
-	}
-	if err := json.Unmarshal(text, &given); err != nil {
-		return err
-	}
-	for i, outage := range given.Outages {
-		if outage.First == nil {
-			return fmt.Errorf("outages[%d] has no first day", i)
-		}
-		if outage.Last == nil {
-			return fmt.Errorf("outages[%d] has no last day", i)
-		}
-	}
-	return nil
+	return request, refuseMissingValues(request, text)
 }
 
 // refuseRepeatedKeys reads one value. Like the decoder, it ignores the case of a key.
