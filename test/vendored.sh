@@ -46,6 +46,10 @@ END
 go mod init job
 go mod edit -require invoicing@v0.0.0 -replace invoicing="$work/go"
 go mod vendor
+
+# All that Stet built is vendored, and the job needs nothing from where it came.
+diff -r "$work/go/native" vendor/invoicing/native
+rm -r "$work/go"
 go build
 ./job > invoice.txt
 echo "renewal team 5 100.00" | diff - invoice.txt
