@@ -37,7 +37,9 @@ Once the library is built, run this in your own module, with the path of the go/
 
     go mod edit -require invoicing@v0.0.0 -replace invoicing=PATH/go
 
-Then import `"invoicing"`, and call `Build` once for each customer and month:
+If you vendor your dependencies, run `go mod vendor` again whenever the library is rebuilt.
+
+Import `"invoicing"`, and call `Build` once for each customer and month:
 
 ```go
 invoice, err := invoicing.Build(invoicing.Request{

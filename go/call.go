@@ -6,15 +6,15 @@ package invoicing
 import "C"
 
 import (
-	_ "embed"
+	"embed"
 	"runtime"
 	"unsafe"
 )
 
-// Embedding the archive makes Go's build cache notice when it changes.
+// Embedding what Stet built makes go mod vendor copy it, and Go's build cache notice when it changes.
 //
-//go:embed native/libinvoicing.a
-var _ string
+//go:embed native
+var _ embed.FS
 
 // Build returns the invoice for a month that has ended. The same request always gets the same
 // invoice. An error is an *Error.
