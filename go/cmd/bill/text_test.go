@@ -1,8 +1,11 @@
 package main
 
 import (
+	"encoding/json"
 	"strings"
 	"testing"
+
+	"invoicing"
 )
 
 // switching lists another plan, and switches to one on the 2nd. Both names go into the JSON as they are.
@@ -29,5 +32,31 @@ func TestADamagedNameIsNotTakenForAnother(t *testing.T) {
 		"total                                                                  159.03\n"
 	if got, err := run(switching("pro£", "pro£"), false); err != nil || got != want {
 		t.Errorf("got %v\n%s", err, got)
+	}
+}
+
+func TestEveryNameIsKeptExactlyOrRefused(t *testing.T) {
+	// What each piece of JSON stands for. A ! is damage, and so are < and > unless they make a pair.
+	pieces := map[string]string{
+		"": "", "£": "£", `\u00a3`: "£", "😀": "😀", "\ufffd": "\ufffd", `\ufffd`: "\ufffd",
+		`\\`: `\`, `\"`: `"`, "ud800": "ud800", `\ud7ff`: "\ud7ff", `\ue000`: "\ue000",
+		`\ud83d`: "<", `\uDE00`: ">", "\xa3": "!", "\xe0\x80": "!", "\xed\xa0\x80": "!",
+	}
+	for a := range pieces {
+		for b := range pieces {
+			for c := range pieces {
+				written := a + b + c
+				name := strings.ReplaceAll(pieces[a]+pieces[b]+pieces[c], "<>", "😀")
+				got, err := run(switching(written, written), true)
+				var invoice invoicing.Invoice
+				if strings.ContainsAny(name, "!<>") {
+					if got != "" || err == nil {
+						t.Fatalf("%q was billed", written)
+					}
+				} else if json.Unmarshal([]byte(got), &invoice) != nil || invoice.NextTerms.Plan != name {
+					t.Fatalf("%q: got %v\n%s", written, err, got)
+				}
+			}
+		}
 	}
 }
