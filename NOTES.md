@@ -27,8 +27,8 @@
 11. An outage never changes my usage lines, my renewal or my next terms.
 12. My new plan never starts with users that I've removed. If it then costs less than the terms I'm
     billed for, it's a downgrade.
-13. A missing day, or a number missing from the command's input, is refused, and never billed as
-    something else.
+13. A missing day, a number missing from the command's input, or a damaged name is refused as
+    README.md says, and never billed as something else.
 
 ## Other rules
 - Fees are paid in advance. An invoice settles the month that has ended, and charges the next

@@ -32,6 +32,9 @@ the terms, a change or a usage record, `bill` exits 1 and names the key. So it d
 the previous invoice's renewal. Only `set_users` needs `users`, and a discount needs just one of
 `percent` and `amount`. A good `Request` that Go writes out with `json.Marshal` has them all.
 
+**The request has to be UTF-8.** `bill` exits 1 if it isn't, or if it has an escape that stands for no
+character, such as a `\ud800` by itself.
+
 ## Call it from Go
 Once the library is built, run this in your own module, with the path of the go/ folder:
 

@@ -12,11 +12,14 @@ import (
 	"invoicing"
 )
 
-// readRequest refuses JSON that the decoder would ignore some of. Losing "previous", say, would
-// charge the month twice.
+// readRequest refuses JSON that the decoder would ignore, alter or fill in some of. Losing
+// "previous", say, would charge the month twice.
 func readRequest(in io.Reader) (request invoicing.Request, err error) {
 	text, err := io.ReadAll(in)
 	if err != nil {
+		return request, err
+	}
+	if err := refuseDamagedText(text); err != nil {
 		return request, err
 	}
 	decoder := json.NewDecoder(bytes.NewReader(text))

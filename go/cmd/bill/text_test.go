@@ -60,3 +60,12 @@ func TestEveryNameIsKeptExactlyOrRefused(t *testing.T) {
 		}
 	}
 }
+
+func TestARequestThatsCutShortInAnEscapeIsRefused(t *testing.T) {
+	const start = `{"terms": {"plan": "\ud83d\ude00`
+	for end := range len(start) + 1 {
+		if got, err := run(start[:end], false); got != "" || err == nil {
+			t.Errorf("%s: got %v\n%s", start[:end], err, got)
+		}
+	}
+}
