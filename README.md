@@ -237,15 +237,17 @@ proved.stet and calendar.stet have further laws.
 - That an invoice is accepted as the next month's `previous`, even if it was issued under earlier
   rules.
 - All of the Go code, including calls from many goroutines, numbers beyond 32 bits and a million
-  usage records or outages. test/hosts.sh runs those tests.
+  usage records or outages. test/hosts.sh runs those tests. They also leave out each day and each
+  number of a request in turn, and give `bill` damaged names.
+- That a caller's module builds and bills once it's vendored, in test/vendored.sh.
 
 Generated customers are also billed for four months in a row, and compared line by line with a slow
 model. Their plans have different meters, prices change on time and late, discounts are given,
 replaced and ended, and outages overlap and cross months. Others change plan every five days, to test
-how allowances are shared.
+how allowances are shared, or change plan and users several times a day.
 
-Go checks each request for malformed values, such as a negative price or quantity, a bad discount, or
-a change with a field that its action doesn't use, and refuses it with `ErrInvalid`. Amounts too large
-for 64 bits are checked for on each call too.
+Go checks each request for malformed values, such as a negative price or quantity, a bad discount, a
+price change or an outage dated 1970-01-01, or a change with a field that its action doesn't use, and
+refuses it with `ErrInvalid`. Amounts too large for 64 bits are checked for on each call too.
 
 The library keeps no record, so only the caller can stop an invoice being collected twice.

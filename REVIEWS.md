@@ -1,4 +1,6 @@
 # Reviews
+The owner has settled questions 1 to 20. Numbers 1, 2, 11, 12 and 20 were faults, and are fixed. For
+the others, the behavior that's described here stands.
 
 ## 2027-01-06, at 3e17c86 (after outages)
 **No bug found.**
