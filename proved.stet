@@ -214,6 +214,7 @@ pub proof fn a_new_plan_has_no_removed_users(
   }
 
   if build(request) returns _ and request.month.period() returns month and month.has(day) {
+    // The renewal has `had` users as the day starts, and `kept` as it ends.
     timing_lemmas.last_asked_renews(had, request.terms, request.changes, month.first, day - 1)
     timing_lemmas.last_asked_renews(kept, request.terms, request.changes, month.first, day)
     dawn = timing.terms_on(request.terms, request.changes, month.first, day - 1, request.prices())

@@ -351,16 +351,6 @@ pub proof fn last_asked_renews(
   claim if is_last_asked(users, opening, changes, day) {
     renewal_on(opening, changes, first, day).users == users
   }
-
-  renewal_was_asked_for(opening, changes, first, day)
-  renewal = renewal_on(opening, changes, first, day)
-  prove every at in 0..changes.size {
-    if is_latest_choice(changes, at, day) {
-      honors(renewal.plan, renewal.users, changes[at].action)
-    }
-  } by {
-    if is_latest_choice(changes, at, day) { choice_lasts(opening, changes, first, day, at) }
-  }
 }
 
 pub proof fn new_plan_keeps_no_more(
@@ -378,7 +368,6 @@ pub proof fn new_plan_keeps_no_more(
 
   if changes.size > 0 {
     new_plan_keeps_no_more(terms, due, changes[..changes.size - 1], day, kept, plans)
-    renewal_day_was_asked_for(due, changes[..changes.size - 1], day)
   }
 }
 
