@@ -35,6 +35,9 @@ the previous invoice's renewal. Only `set_users` needs `users`, and a discount n
 **The request has to be UTF-8.** `bill` exits 1 if it isn't, or if it has an escape that stands for no
 character, such as a `\ud800` by itself.
 
+**Names are printed as they are.** A name with a line break in it can put a false line in the table, so
+have programs read the `-json` output.
+
 ## Call it from Go
 Once the library is built, run this in your own module, with the path of the go/ folder:
 
@@ -56,19 +59,22 @@ invoice, err := invoicing.Build(invoicing.Request{
 ```
 
 **Keep each invoice, and pass it back.** Leave `Previous` nil only for a customer's first month,
-because nil says that nothing was charged in advance. Amounts are whole cents, and days are in
+because nil says that nothing was charged in advance, and the whole month is then charged afterward.
+So it is if `bill` is given no `previous` key. A total can be negative, and isn't carried forward, so
+refund it or keep it as a balance. Amounts are whole cents, and days are in
 whatever time zone you bill in. go/example_test.go is a whole example, and go/invoicing.go describes
 each field.
 
 **A price change can't be dated 1970-01-01, and nor can either day of an outage.** A `Date` that's left
 out can't be told from that day, so `Build` refuses it with `ErrInvalid`, and `bill` refuses it too.
 
-**To take back a cancellation, send `Uncancel`.** `Resume` only ends a pause. Once the month is over,
-a cancellation has become a pause, so a customer who comes back later needs `Resume`.
+**To take back a cancellation, send `Uncancel`.** `Resume` only ends a pause, and `Uncancel` never
+does. Once the month is over, a cancellation has become a pause, so a customer who comes back later
+needs `Resume`. An `Uncancel` with nothing to withdraw is ignored, with no error.
 
 **Stop a customer's usage while they're paused.** The library bills it under that day's plan, and a
-paused day has no fee. So in a month that starts paused, a customer could use a large plan's rates,
-and come back on a small one without ever paying the large one's fee.
+paused day has no fee. So in any month, a customer could pause, upgrade and use a large plan's rates
+without paying its fee. If the month started paused, they could then come back on a small one.
 
 ## Raising a price
 Leave `Plans` as it is, and add a price change with the whole of the new plan, meters included:
@@ -84,7 +90,8 @@ request from then on. In JSON that's `"price_changes": [{"day": "2027-02-01", "p
 
 **Enter a price change before billing the renewal that it affects.** February's fee is on January's
 invoice. If the change comes later than that, February's unchanged days stay as they were paid, while
-its usage and any changed days get the new prices.
+its usage and any changed days get the new prices. So after a late rise, adding one user raises the
+price of the rest of the month, and after a late cut it can get money back.
 
 ## Giving a discount
 Send `SetDiscount`, with a `Percent` or an `Amount` to take off the monthly fee:
@@ -119,13 +126,15 @@ every customer and month, in any order. Each invoice gives back the fee for its 
 **Nobody gets back more than those days were charged.** So a customer with a discount gets back the
 discounted fee, a paused day gets nothing, and outages that share a day count as one.
 
-**Report an outage before billing its month.** A later invoice ignores its days.
+**Report an outage before billing its month.** A later invoice ignores its days. Check its dates too,
+since an outage has no longest length, and a mistyped year gives back every month up to it.
 
 ## Writing a price list
 - **One day on a large plan can cover a month's overage.** Its unused allowance covers the excess on
   other plans. With the plans of tests/examples.tests, basic with 2 users and 41,000 calls costs 79.00.
   Switching to flat on the 31st, and straight back, makes it 33.87. To prevent that, keep a day's fee
-  above the overage that a day's allowance would save.
+  above the overage that a day's allowance would save. That doesn't help on a day of outage, whose fee
+  is given back.
 - **Give free units as an allowance, and not as a free tier.** Tiers aren't prorated, and start again
   whenever the plan changes. So a customer who switches daily between two plans of one price would
   get a free tier every day.
@@ -249,5 +258,8 @@ how allowances are shared, or change plan and users several times a day.
 Go checks each request for malformed values, such as a negative price or quantity, a bad discount, a
 price change or an outage dated 1970-01-01, or a change with a field that its action doesn't use, and
 refuses it with `ErrInvalid`. Amounts too large for 64 bits are checked for on each call too.
+
+A plan with thousands of meters is slow. A million usage records take about 0.2 s over 10 meters, and
+about 10 s over 10,000.
 
 The library keeps no record, so only the caller can stop an invoice being collected twice.
