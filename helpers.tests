@@ -41,7 +41,7 @@ pub fn amount_off(amount: Amount, months: Months, name: Str = "back") -> Discoun
   Discount { name, months, reduction: :amount(amount) }
 }
 
-// A line in a few words, such as "fee 01-11..01-31 team x2 50.40". One with a discount ends with
+// A line in a few words, such as "fee 01-11..01-31 large x2 50.40". One with a discount ends with
 // its name and the list fee, as in "(welcome, 74.40)".
 pub fn brief(line: Line) -> Text {
   dates = "{month_and_day(line.period.first)}..{month_and_day(line.period.last)}"
@@ -53,8 +53,8 @@ pub fn brief(line: Line) -> Text {
 fn month_and_day(day: Day) -> Text { "{time.Date.from_day_number(day)}".last_bytes(5) }
 
 // In a month of 31 days, this is 1.00 a day and 0.10 for each user, and includes 100 calls a day.
-pub const basic = Plan {
-  name: "basic",
+pub const small = Plan {
+  name: "small",
   base_fee: 31.00,
   user_fee: 3.10,
   meters: [
@@ -70,8 +70,8 @@ pub const basic = Plan {
 }
 
 // This has twice the fees, and includes 1,000 calls a day.
-pub const team = Plan {
-  name: "team",
+pub const large = Plan {
+  name: "large",
   base_fee: 62.00,
   user_fee: 6.20,
   meters: [
@@ -88,7 +88,9 @@ pub const team = Plan {
   ],
 }
 
-// This costs more than team for up to 14 users, the same for 15, and less for more.
-pub const flat = Plan { name: "flat", base_fee: 155.00, user_fee: 0, meters: [] }
+// This costs more than large for up to 14 users, the same for 15, and less for more.
+pub const site = Plan { name: "site", base_fee: 155.00, user_fee: 0, meters: [] }
 
-pub const price_list: List<Plan> = [basic, team, flat]
+// These divide evenly by January's days, so a line is easy to check by eye. The owner's own plans
+// are in tests/.
+pub const round_prices: List<Plan> = [small, large, site]
