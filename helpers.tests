@@ -1,8 +1,9 @@
 // Values that several modules' tests share.
 
 import time
-import ./calendar { Day, Period }
+import ./calendar { BillingMonth, Day, Period }
 import ./discounts { Amount, Discount, Months, Percent }
+import ./invoicing { Invoice, Request, build }
 import ./line { Line }
 import ./money { Quantity, Rate }
 import ./outages { Outage }
@@ -39,6 +40,23 @@ pub fn percent_off(percent: Percent, months: Months, name: Str = "welcome") -> D
 
 pub fn amount_off(amount: Amount, months: Months, name: Str = "back") -> Discount {
   Discount { name, months, reduction: :amount(amount) }
+}
+
+// The month after an invoice, with nothing in it yet.
+pub fn month_after(previous: Invoice, plans: [Plan]) -> Request {
+  Request { plans, month: previous.next_month, terms: previous.next_terms, previous }
+}
+
+// A January that opens on these terms. December's invoice renewed them, unless they're paused.
+pub fn renewed(plans: [Plan], terms: Terms, billing_day: time.Day = 1) -> Request {
+  // Unless December was paused, it used up a month of the discount.
+  discount = terms.discount.map(it => Discount {
+    ..it,
+    months: it.months + if terms.is_paused { 0 } else { 1 },
+  })
+
+  december = BillingMonth { year: 2026, month: 12, billing_day }
+  month_after(build(Request { plans, month: december, terms: Terms { ..terms, discount } }), plans)
 }
 
 // A line in a few words, such as "fee 01-11..01-31 large x2 50.40". One with a discount ends with

@@ -1,6 +1,7 @@
 import ./discounts { Discount }
 import ./helpers {
-  active, amount_off, small, brief, jan_days, on, paused, percent_off, round_prices, used,
+  active, amount_off, small, brief, jan_days, month_after, on, paused, percent_off, renewed,
+  round_prices, used,
 }
 
 const january = BillingMonth { year: 2027, month: 1, billing_day: 1 }
@@ -85,18 +86,16 @@ test "a total that doesn't fit is refused" {
 }
 
 // A customer whose January was charged in advance, by December's invoice.
-fn renewed(terms: Terms, changes: [Change]) -> Request {
-  december = BillingMonth { year: 2026, month: 12, billing_day: 1 }
-  previous = build(Request { plans: round_prices, month: december, terms })
-  Request { plans: round_prices, month: january, terms: previous.next_terms, changes, previous }
+fn later_month(terms: Terms, changes: [Change]) -> Request {
+  Request { ..renewed(round_prices, terms), changes }
 }
 
 test "a month with no changes has only the renewal" {
-  expect billed(renewed(active("small", 2), [])) == ["renewal 02-01..02-28 small x2 37.20"]
+  expect billed(later_month(active("small", 2), [])) == ["renewal 02-01..02-28 small x2 37.20"]
 }
 
 test "an upgrade credits the rest of the old plan, and charges the new one" {
-  invoice = build(renewed(active("small", 2), [on(11, :switch_plan("large"))]))
+  invoice = build(later_month(active("small", 2), [on(11, :switch_plan("large"))]))
   expect invoice.lines.map(brief) == [
     "credit 01-11..01-31 small x2 -25.20",
     "fee 01-11..01-31 large x2 50.40",
@@ -106,12 +105,12 @@ test "an upgrade credits the rest of the old plan, and charges the new one" {
 }
 
 test "a downgrade earns no credit" {
-  request = renewed(active("large", 2), [on(2, :switch_plan("small")), on(3, :set_users(1))])
+  request = later_month(active("large", 2), [on(2, :switch_plan("small")), on(3, :set_users(1))])
   expect billed(request) == ["renewal 02-01..02-28 small x1 34.10"]
 }
 
 test "only the paused days are credited" {
-  request = renewed(active("small", 2), [on(5, :pause), on(8, :resume), on(29, :pause)])
+  request = later_month(active("small", 2), [on(5, :pause), on(8, :resume), on(29, :pause)])
   expect billed(request) == [
     "credit 01-06..01-07 small x2 -2.40",
     "credit 01-30..01-31 small x2 -2.40",
@@ -122,7 +121,7 @@ test "only the paused days are credited" {
 }
 
 test "a month that started paused has nothing to credit" {
-  expect billed(renewed(paused("small", 2), [on(22, :resume)])) == [
+  expect billed(later_month(paused("small", 2), [on(22, :resume)])) == [
     "paused 01-01..01-21 small x2 0.00",
     "fee 01-22..01-31 small x2 12.00",
     "renewal 02-01..02-28 small x2 37.20",
@@ -130,16 +129,8 @@ test "a month that started paused has nothing to credit" {
 }
 
 test "a cancellation becomes an ordinary pause, which resuming ends" {
-  request = renewed(active("small", 2), [on(3, :cancel)])
-  previous = build(request)
-  february = Request {
-    plans: round_prices,
-    month: previous.next_month,
-    terms: previous.next_terms,
-    changes: [on(31 + 15, :resume)],
-    previous,
-  }
-
+  previous = build(later_month(active("small", 2), [on(3, :cancel)]))
+  february = Request { ..month_after(previous, round_prices), changes: [on(31 + 15, :resume)] }
   expect billed(february) == [
     "paused 02-01..02-14 small x2 0.00",
     "fee 02-15..02-28 small x2 18.60",
@@ -149,7 +140,7 @@ test "a cancellation becomes an ordinary pause, which resuming ends" {
 
 test "a day of service between two pauses is billed, and has its allowance" {
   request = Request {
-    ..renewed(paused("small", 2), [on(10, :resume), on(10, :pause)]),
+    ..later_month(paused("small", 2), [on(10, :resume), on(10, :pause)]),
     usage: [used(10, 100, "calls")],
   }
 
@@ -164,12 +155,12 @@ test "a day of service between two pauses is billed, and has its allowance" {
 test "resuming each morning and pausing each night earns no credit" {
   var changes = List<Change>()
   for date in 1..=31 { changes.extend([on(date, :resume), on(date, :pause)]) }
-  expect billed(renewed(active("site", 50), changes)) == []
+  expect billed(later_month(active("site", 50), changes)) == []
 }
 
 // Small for two users, with the lines of December's invoice edited by the caller.
 fn with_previous(changes: [Change], change_lines: fn(List<Line>) -> List<Line>) -> Request {
-  request = renewed(active("small", 2), changes)
+  request = later_month(active("small", 2), changes)
   previous = request.previous else panic("a renewed customer has an invoice")
   Request { ..request, previous: Invoice { ..previous, lines: change_lines(previous.lines) } }
 }
@@ -194,7 +185,7 @@ test "a whole month's credit returns every cent, however it's cut up" {
 
 test "a new price doesn't reach days that are already paid for" {
   request = Request {
-    ..renewed(active("small", 2), []),
+    ..later_month(active("small", 2), []),
     plans: [Plan { ..small, base_fee: 50.00 }],
   }
 
@@ -203,14 +194,10 @@ test "a new price doesn't reach days that are already paid for" {
 
 test "a change of terms brings in the month's prices, even if they're lower than what was paid" {
   before = Plan { ..small, base_fee: 95.00, user_fee: 1.00 }
-  december = BillingMonth { year: 2026, month: 12, billing_day: 1 }
-  terms = active("small", 5)
   request = Request {
+    ..renewed([before], active("small", 5)),
     plans: [Plan { ..before, base_fee: 10.00 }],
-    month: january,
-    terms,
     changes: [on(1, :set_users(6))],
-    previous: build(Request { plans: [before], month: december, terms }),
   }
 
   expect billed(request) == [
@@ -233,9 +220,9 @@ test "a first month may open with a discount, and uses up a month of it" {
 }
 
 test "a discount follows the customer to another plan, and never comes off usage" {
-  terms = Terms { ..active("small", 2), discount: amount_off(43.40, 9) }
+  terms = Terms { ..active("small", 2), discount: amount_off(43.40, 8) }
   request = Request {
-    ..renewed(terms, []),
+    ..later_month(terms, []),
     changes: [on(11, :switch_plan("large"))],
     usage: [used(11, 1000, "mail")],
   }
@@ -249,7 +236,7 @@ test "a discount follows the customer to another plan, and never comes off usage
 }
 
 test "a request has to have just the discount that the previous invoice left" {
-  request = renewed(Terms { ..active("small", 2), discount: percent_off(50, 3) }, [])
+  request = later_month(Terms { ..active("small", 2), discount: percent_off(50, 2) }, [])
   expect request.terms.discount == percent_off(50, 2)
   discount: Discount? =
     each(none, percent_off(50, 3), percent_off(51, 2), percent_off(50, 2, "stay"))
@@ -257,7 +244,7 @@ test "a request has to have just the discount that the previous invoice left" {
 }
 
 test "the previous invoice has to lead into this month" {
-  request = renewed(active("small", 2), [])
+  request = later_month(active("small", 2), [])
   expect build(Request { ..request, previous: build(request) }) fails :wrong_month
   expect build(Request {
     ..request,
@@ -286,7 +273,7 @@ test "a renewal that's missing, repeated, credited or for something else is refu
 }
 
 test "a month that starts paused can't have been renewed" {
-  request = renewed(active("small", 2), [])
+  request = later_month(active("small", 2), [])
   terms = paused("small", 2)
   previous = request.previous.map(invoice => Invoice { ..invoice, next_terms: terms })
   expect build(Request { ..request, terms, previous }) fails :bad_renewal

@@ -1,8 +1,9 @@
 // The owner's worked examples. Each is January 2027, billed on the 1st.
 
 import /calendar { BillingMonth }
-import /discounts { Discount }
-import /helpers { active, amount_off, brief, day, down, on, paused, percent_off, used }
+import /helpers {
+  active, amount_off, brief, day, down, month_after, on, paused, percent_off, renewed, used,
+}
 import /invoicing { Invoice, Request, build }
 import /money { Price, Rate }
 import /outages { Outage }
@@ -23,7 +24,7 @@ const price_list: List<Plan> = [
   plan("flat", 150.00, 0, 1_000_000, [per_1000(0, 0.50)]),
 ]
 
-// December's invoice renewed these terms, or nothing if they're paused.
+// January's invoice. December's renewed these terms, or nothing if they're paused.
 fn january(
   terms: Terms,
   changes: [Change],
@@ -31,36 +32,17 @@ fn january(
   price_changes: [PriceChange] = [],
   outages: [Outage] = [],
 ) -> Invoice {
-  december = BillingMonth { year: 2026, month: 12, billing_day: 1 }
-
-  // Unless December was paused, it used up a month of the discount.
-  discount = terms.discount.map(it => Discount {
-    ..it,
-    months: it.months + if terms.is_paused { 0 } else { 1 },
-  })
-
-  previous =
-    build(Request { plans: price_list, month: december, terms: Terms { ..terms, discount } })
-  month_after(previous, changes, usage, price_changes, outages)
+  build(Request { ..renewed(price_list, terms), changes, usage, price_changes, outages })
 }
 
-fn month_after(
+fn next_invoice(
   previous: Invoice,
   changes: [Change],
   usage: [Usage] = [],
   price_changes: [PriceChange] = [],
   outages: [Outage] = [],
 ) -> Invoice {
-  build(Request {
-    plans: price_list,
-    price_changes,
-    month: previous.next_month,
-    terms: previous.next_terms,
-    changes,
-    usage,
-    outages,
-    previous,
-  })
+  build(Request { ..month_after(previous, price_list), changes, usage, price_changes, outages })
 }
 
 test "pausing every other night earns no credit" {
@@ -175,7 +157,7 @@ test "a rise that's meant for February leaves January alone" {
     "renewal 02-01..02-28 team x6 138.00",
   ]
 
-  february = month_after(invoice, [], [used(31 + 20, 90_000, "calls")], rises)
+  february = next_invoice(invoice, [], [used(31 + 20, 90_000, "calls")], rises)
   expect february.total == 258.00
   expect february.lines.map(brief) == [
     "included 02-01..02-28 team 50000 calls 0.00",
@@ -190,7 +172,7 @@ test "a rise on February 2nd waits for March" {
   expect invoice.total == 115.74
   expect brief(invoice.lines[3]) == "renewal 02-01..02-28 team x6 108.00"
 
-  february = month_after(invoice, [], [used(31 + 20, 90_000, "calls")], rises)
+  february = next_invoice(invoice, [], [used(31 + 20, 90_000, "calls")], rises)
   expect february.total == 138.00
   expect february.lines.map(brief)
     == ["included 02-01..02-28 team 90000 calls 0.00", "renewal 03-01..03-31 team x6 138.00"]
@@ -281,7 +263,7 @@ test "a discount starts at the renewal, outlasts a new user, and runs out" {
   expect invoice.lines.map(brief) == ["renewal 02-01..02-28 team x5 50.00 (welcome, 100.00)"]
   expect invoice.next_terms.discount == percent_off(50, 2)
 
-  february = month_after(invoice, [on(31 + 2, :set_users(6))])
+  february = next_invoice(invoice, [on(31 + 2, :set_users(6))])
   expect february.total == 57.86
   expect february.lines.map(brief) == [
     "credit 02-02..02-28 team x5 -48.21",
@@ -290,7 +272,7 @@ test "a discount starts at the renewal, outlasts a new user, and runs out" {
   ]
   expect february.next_terms.discount == percent_off(50, 1)
 
-  march = month_after(february, [])
+  march = next_invoice(february, [])
   expect march.lines.map(brief) == ["renewal 04-01..04-30 team x6 108.00"]
   expect march.next_terms == active("team", 6)
 }
@@ -354,7 +336,7 @@ test "each month takes its own days from one list of outages" {
     "renewal 02-01..02-28 team x5 100.00",
   ]
 
-  february = month_after(invoice, [], outages: outages)
+  february = next_invoice(invoice, [], outages: outages)
   expect february.total == 92.86
   expect february.lines.map(brief)
     == ["outage 02-01..02-02 team x5 -7.14", "renewal 03-01..03-31 team x5 100.00"]
