@@ -131,7 +131,7 @@ since an outage has no longest length, and a mistyped year gives back every mont
 
 ## Writing a price list
 - **One day on a large plan can cover a month's overage.** Its unused allowance covers the excess on
-  other plans. With the plans of tests/examples.tests, basic with 2 users and 41,000 calls costs 79.00.
+  other plans. With the plans of tests/examples/, basic with 2 users and 41,000 calls costs 79.00.
   Switching to flat on the 31st, and straight back, makes it 33.87. To prevent that, keep a day's fee
   above the overage that a day's allowance would save. That doesn't help on a day of outage, whose fee
   is given back.

@@ -110,5 +110,5 @@ pub const large = Plan {
 pub const site = Plan { name: "site", base_fee: 155.00, user_fee: 0, meters: [] }
 
 // These divide evenly by January's days, so a line is easy to check by eye. The owner's own plans
-// are in tests/.
+// are in tests/examples/setup.tests.
 pub const round_prices: List<Plan> = [small, large, site]
