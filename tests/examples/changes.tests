@@ -72,3 +72,34 @@ test "a move to fewer users starts at once if it costs the same as the terms bei
   expect january(active("basic", 17), changes).lines.map(brief)
     == ["renewal 02-01..02-28 team x5 100.00"]
 }
+
+test "users that are added and removed before a switch are billed, and can make it wait" {
+  changes = [on(3, :set_users(500)), on(3, :set_users(5)), on(3, :switch_plan("team"))]
+  invoice = january(active("basic", 5), changes)
+  expect invoice.total == 2415.32
+  expect invoice.lines.map(brief) == [
+    "credit 01-03..01-31 basic x5 -42.09",
+    "fee 01-03..01-31 basic x500 2357.41",
+    "renewal 02-01..02-28 team x5 100.00",
+  ]
+}
+
+test "a switch that's waiting is judged afresh if it's sent again" {
+  changes: List<Change> = [on(2, :switch_plan("team")), on(3, :set_users(100))]
+  invoice = january(active("flat", 5), changes)
+  expect invoice.total == 860.00
+  expect invoice.lines.map(brief) == [
+    "credit 01-03..01-31 flat x5 -140.32",
+    "fee 01-03..01-31 flat x100 140.32",
+    "renewal 02-01..02-28 team x100 860.00",
+  ]
+
+  again = january(active("flat", 5), changes + [on(4, :switch_plan("team"))])
+  expect again.total == 1501.28
+  expect again.lines.map(brief) == [
+    "credit 01-03..01-31 flat x5 -140.32",
+    "fee 01-03..01-03 flat x100 4.83",
+    "fee 01-04..01-31 team x100 776.77",
+    "renewal 02-01..02-28 team x100 860.00",
+  ]
+}

@@ -94,3 +94,15 @@ test "a new discount replaces the old one, and comes off the next month's prices
   free = january(terms, [on(20, :set_discount(amount_off(30.00, 6, "stay")))], [], cuts)
   expect free.lines.map(brief) == ["renewal 02-01..02-28 basic x1 0.00 (stay, 24.99)"]
 }
+
+test "one day of service uses up a month of a discount" {
+  changes = [on(31, :resume), on(31, :set_discount(percent_off(100, 1)))]
+  invoice = january(paused("team", 5), changes)
+  expect invoice.total == 100.00
+  expect invoice.lines.map(brief) == [
+    "paused 01-01..01-30 team x5 0.00",
+    "fee 01-31..01-31 team x5 0.00 (welcome, 100.00)",
+    "renewal 02-01..02-28 team x5 100.00",
+  ]
+  expect invoice.next_terms == active("team", 5)
+}

@@ -1,10 +1,11 @@
 // The owner's worked examples of outages.
 
 import /calendar { BillingMonth }
-import /helpers { active, brief, day, down, on, used }
+import /helpers { active, brief, day, down, on, percent_off, renewed, used }
 import /invoicing { Request, build }
 import /money { Rate }
 import /outages { Outage }
+import /subscription { Change, Terms }
 import ./setup { january, new_base_fee, next_invoice, price_list }
 
 fn outage(first: Str, last: Str) -> Outage { Outage { first: day(first), last: day(last) } }
@@ -95,4 +96,34 @@ test "a whole month's outage isn't a pause" {
 test "an outage that ends before it starts is refused, whatever its dates" {
   backward = each(outage("2027-01-12", "2027-01-10"), outage("2027-03-12", "2027-03-10"))
   expect january(active("team", 5), [], outages: [backward]) fails :backward_outage(0)
+}
+
+test "a month that's billed on the 31st has only its own days of an outage" {
+  invoice = build(Request {
+    ..renewed(price_list, active("team", 5), billing_day: 31),
+    changes: [on(31 + 14, :set_users(6))],
+    outages: [outage("2027-01-30", "2027-02-01")],
+  })
+
+  expect invoice.total == 104.86
+  expect invoice.lines.map(brief) == [
+    "credit 02-14..02-27 team x5 -50.00",
+    "fee 02-14..02-27 team x6 54.00",
+    "outage 01-31..02-01 team x5 -7.14",
+    "renewal 02-28..03-30 team x6 108.00",
+  ]
+}
+
+test "an outage across an upgrade gives back each plan's discounted fee" {
+  terms = Terms { ..active("flat", 100), discount: percent_off(50, 1) }
+  changes: List<Change> = [on(2, :set_users(12)), on(3, :switch_plan("team"))]
+  invoice = january(terms, changes, outages: [down(2, 4)])
+  expect invoice.total == 151.36
+  expect invoice.lines.map(brief) == [
+    "credit 01-03..01-31 flat x100 -70.16",
+    "fee 01-03..01-31 team x12 72.96 (welcome, 156.00)",
+    "outage 01-02..01-02 flat x100 -2.41",
+    "outage 01-03..01-04 team x12 -5.03",
+    "renewal 02-01..02-28 team x12 156.00",
+  ]
 }

@@ -33,3 +33,31 @@ test "an unused allowance covers the earliest excess first" {
     "renewal 02-01..02-28 flat x2 150.00",
   ]
 }
+
+test "a pause takes back an allowance that's already used, and a cancellation doesn't" {
+  usage = [used(5, 1_000_000, "calls")]
+  invoice = january(active("flat", 5), [on(10, :pause)], usage)
+  expect invoice.total == 237.09
+  expect invoice.lines.map(brief) == [
+    "credit 01-11..01-31 flat x5 -101.61",
+    "paused 01-11..01-31 flat x5 0.00",
+    "included 01-01..01-31 flat 322581 calls 0.00",
+    "usage 01-01..01-31 flat 677419 calls 338.70",
+  ]
+
+  cancelled = january(active("flat", 5), [on(10, :cancel)], usage)
+  expect cancelled.total == 0.00
+  expect cancelled.lines.map(brief) == ["included 01-01..01-31 flat 1000000 calls 0.00"]
+}
+
+test "an upgrade while paused brings its usage rates, and no fee" {
+  changes: List<Change> = [on(1, :pause), on(2, :switch_plan("flat"))]
+  invoice = january(active("basic", 2), changes, [used(5, 1_000_000, "calls")])
+  expect invoice.total == 470.80
+  expect invoice.lines.map(brief) == [
+    "credit 01-02..01-31 basic x2 -29.03",
+    "paused 01-02..01-31 flat x2 0.00",
+    "included 01-02..01-31 flat 323 calls 0.00",
+    "usage 01-02..01-31 flat 999677 calls 499.83",
+  ]
+}
