@@ -68,14 +68,24 @@ type Episode {
   rebate: Percent,
 }
 
-// What's compared of a line: its kind, days, plan, users, meter, quantity, cents and rate, and the
-// discount that it shows.
-type Row = (Kind, Int, Int, Text, Int, Text, Int, Int, (Int, Int), Shows)
+// What's compared of a line. Days are plain numbers, and money is in cents.
+data Row {
+  kind: Kind,
+  first: Int,
+  last: Int,
+  plan: Text,
+  users: Int = 0,
+  meter: Text = "",
+  quantity: Int,
+  price: Int,
+  per: Int,
+  cents: Int,
+  discount: Text = "",
+  list_fee: Int? = none,
+}
 
-// A discount's name and the list fee.
-type Shows = (Text, Int?)
-
-const no_discount: Shows = ("", none)
+// One day of the month, and what it's billed under.
+data BilledDay { date: Int, terms: Terms }
 
 fn Users.count(self) -> Crowd {
   match self {
@@ -150,7 +160,7 @@ fn request_from(take request: Request, deeds: Deeds, first: Int, size: Int) -> R
 
 fn named(plans: [Plan], name: Str) -> Plan { plans.filter(plan => plan.name == name)[0] }
 
-fn fee(plans: [Plan], name: Str, users: Int) -> Int {
+fn list_fee_cents(plans: [Plan], name: Str, users: Int) -> Int {
   named(plans, name).base_fee.units + named(plans, name).user_fee.units * users
 }
 
@@ -166,31 +176,35 @@ fn priced_on(request: Request, day: Int) -> Request {
   Request { ..request, plans }
 }
 
+fn changes_by_date(request: Request) -> List<Change> {
+  request.changes.sorted_by(change => change.day)
+}
+
 fn users_last_asked_for(request: Request, day: Int) -> Quantity {
   var users = request.terms.users
-  for change in request.changes.sorted_by(change => change.day) {
+  for change in changes_by_date(request) {
     if change.day <= day and change.action is :set_users(asked) { users = asked }
   }
 
   users
 }
 
-// Replays the month from its start. The renewal gets whatever was last asked for. A pause starts
-// the day after its date. In a month that starts paused, nothing waits until the day after the
-// first resumption.
-fn terms_on(request: Request, day: Int, is_renewal: Bool) -> Terms {
-  var terms = copy request.terms, is_cancelled = false, is_this_months = true
-  var headcount = request.terms.users
-  for change in request.changes
-      .filter(change => change.day <= day)
-      .sorted_by(change => change.day) {
-    has_returned = request.changes.any(it => it.action == :resume and it.day < change.day)
-    is_away = request.terms.is_paused and not has_returned
-    is_at_once = is_renewal or is_away
+// Whether the month started paused, and had no resumption before this day.
+fn is_away(request: Request, day: Int) -> Bool {
+  request.terms.is_paused and not request.changes.any(it => it.action == :resume and it.day < day)
+}
+
+// Replays the month up to a day. A pause starts the day after its date, and nothing waits while the
+// customer is away.
+fn terms_on(request: Request, day: Int) -> Terms {
+  var terms = copy request.terms, headcount = request.terms.users
+  for change in changes_by_date(request).filter(change => change.day <= day) {
+    is_at_once = is_away(request, change.day)
     match change.action {
       :switch_plan(plan) => {
         users = min(terms.users, users_last_asked_for(request, change.day))
-        is_cheaper = fee(request.plans, plan, users) < fee(request.plans, terms.plan, terms.users)
+        is_cheaper = list_fee_cents(request.plans, plan, users)
+          < list_fee_cents(request.plans, terms.plan, terms.users)
         if is_at_once {
           terms.plan = plan
         } else if plan != terms.plan and not is_cheaper {
@@ -203,18 +217,37 @@ fn terms_on(request: Request, day: Int, is_renewal: Bool) -> Terms {
       }
       :pause => if change.day < day { terms.is_paused = true }
       :resume => terms.is_paused = false
-      :cancel => is_cancelled = true
-      :uncancel => is_cancelled = false
+      :cancel | :uncancel => {}
       :set_discount(discount) => if is_at_once { terms.discount = discount }
       :end_discount => if is_at_once { terms.discount = none }
     }
-
-    if change.action is :set_discount(_) and not is_away { is_this_months = false }
   }
 
-  if is_renewal and is_cancelled { terms.is_paused = true }
+  terms
+}
+
+// The renewal gets whatever was last asked for, less the month of a discount that was in use.
+fn next_terms(request: Request) -> Terms {
+  var terms = copy request.terms, is_cancelled = false, has_discount_started = true
+  for change in changes_by_date(request) {
+    match change.action {
+      :switch_plan(plan) => terms.plan = plan
+      :set_users(users) => terms.users = users
+      :pause => terms.is_paused = true
+      :resume => terms.is_paused = false
+      :cancel => is_cancelled = true
+      :uncancel => is_cancelled = false
+      :set_discount(discount) => {
+        terms.discount = discount
+        has_discount_started = is_away(request, change.day)
+      }
+      :end_discount => terms.discount = none
+    }
+  }
+
+  if is_cancelled { terms.is_paused = true }
   had_service = not request.terms.is_paused or request.changes.any(it => it.action == :resume)
-  if is_renewal and had_service and is_this_months and terms.discount is some(discount) {
+  if had_service and has_discount_started and terms.discount is some(discount) {
     terms.discount = if discount.months == 1 {
       none
     } else {
@@ -226,25 +259,25 @@ fn terms_on(request: Request, day: Int, is_renewal: Bool) -> Terms {
 }
 
 fn has_price(request: Request, record: Usage) -> Bool {
-  plan = named(request.plans, terms_on(request, record.day, false).plan)
+  plan = named(request.plans, terms_on(request, record.day).plan)
   record.quantity == 0 or plan.meters.any(meter => meter.name == record.meter)
 }
 
-fn units_in(request: Request, run: [(Int, Terms)], meter: Meter) -> Int {
+fn units_in(request: Request, run: [BilledDay], meter: Meter) -> Int {
   request.usage
-    .filter(it => it.meter == meter.name and run.any(day => day.0 == it.day))
+    .filter(it => it.meter == meter.name and run.any(day => day.date == it.day))
     .sum(it => it.quantity)
 }
 
 // Whether a run's own allowance has this unit, even in part. The first unit is 0.
-fn is_allowed(unit: Int, run: [(Int, Terms)], meter: Meter, size: Int) -> Bool {
-  unit * size < meter.included * run.count(day => not day.1.is_paused)
+fn is_allowed(unit: Int, run: [BilledDay], meter: Meter, size: Int) -> Bool {
+  unit * size < meter.included * run.count(day => not day.terms.is_paused)
 }
 
 // A meter's name, once for each unit of its allowance that a run leaves unused.
-fn unused_units(request: Request, run: [(Int, Terms)], size: Int) -> List<Text> {
+fn unused_units(request: Request, run: [BilledDay], size: Int) -> List<Text> {
   var names = List<Text>()
-  for meter in named(request.plans, run[0].1.plan).meters {
+  for meter in named(request.plans, run[0].terms.plan).meters {
     for unit in units_in(request, run, meter)..meter.included {
       if is_allowed(unit, run, meter, size) { names.push(meter.name) }
     }
@@ -253,16 +286,10 @@ fn unused_units(request: Request, run: [(Int, Terms)], size: Int) -> List<Text> 
   names
 }
 
-fn usage_rows(
-  request: Request,
-  run: [(Int, Terms)],
-  size: Int,
-  edit unused: List<Text>,
-) -> List<Row> {
-  (first, terms) = run[0]
-  last = first + run.size - 1
+fn usage_rows(request: Request, run: [BilledDay], size: Int, edit unused: List<Text>) -> List<Row> {
+  plan = run[0].terms.plan
   var rows = List<Row>()
-  for meter in named(request.plans, terms.plan).meters {
+  for meter in named(request.plans, plan).meters {
     var included = 0, in_tier = List.filled(meter.tiers.size, 0)
     for unit in 0..units_in(request, run, meter) {
       if is_allowed(unit, run, meter, size) {
@@ -275,36 +302,56 @@ fn usage_rows(
       }
     }
 
-    rows.push((:included, first, last, terms.plan, 0, meter.name, included, 0, (0, 1), no_discount))
+    free = Row {
+      kind: :included,
+      first: run[0].date,
+      last: run[run.size - 1].date,
+      plan,
+      meter: meter.name,
+      quantity: included,
+      price: 0,
+      per: 1,
+      cents: 0,
+    }
+
+    rows.push(free)
     for at, tier in meter.tiers {
-      cents = in_tier[at] * tier.rate.price.units / tier.rate.per
-      rate = (tier.rate.price.units, tier.rate.per)
-      rows.push(
-        (:usage, first, last, terms.plan, 0, meter.name, in_tier[at], cents, rate, no_discount)
-      )
+      quantity = in_tier[at]
+      price = tier.rate.price.units
+      per = tier.rate.per
+      rows.push(Row { ..free, kind: :usage, quantity, price, per, cents: quantity * price / per })
     }
   }
 
-  rows.filter(row => row.6 > 0)
+  rows.filter(row => row.quantity > 0)
 }
 
-fn day_row(kind: Kind, first: Int, count: Int, terms: Terms, rate: (Int, Int)) -> Row {
-  share = rate.0 * count / rate.1
-  cents = if kind is :credit | :outage { -share } else { share }
-  (kind, first, first + count - 1, terms.plan, terms.users, "", count, cents, rate, no_discount)
+// A row for `count` days from `first`, which cost `price` for every `per` of them.
+fn day_row(kind: Kind, first: Int, count: Int, terms: Terms, price: Int, per: Int) -> Row {
+  share = price * count / per
+  Row {
+    kind,
+    first,
+    last: first + count - 1,
+    plan: terms.plan,
+    users: terms.users,
+    quantity: count,
+    price,
+    per,
+    cents: if kind is :credit | :outage { -share } else { share },
+  }
 }
 
 fn charge_row(kind: Kind, first: Int, count: Int, terms: Terms, plans: [Plan], size: Int) -> Row {
-  list_fee = fee(plans, terms.plan, terms.users)
-  discount = terms.discount else return day_row(kind, first, count, terms, (list_fee, size))
+  list_fee = list_fee_cents(plans, terms.plan, terms.users)
+  discount = terms.discount else return day_row(kind, first, count, terms, list_fee, size)
   off = match discount.reduction {
     :percent(percent) => (list_fee * percent).ceil_div(100)
     :amount(amount) => min(amount.units, list_fee)
   }
 
-  var row = day_row(kind, first, count, terms, (list_fee - off, size))
-  row.9 = (discount.name, list_fee)
-  row
+  row = day_row(kind, first, count, terms, list_fee - off, size)
+  Row { ..row, discount: discount.name, list_fee }
 }
 
 // The outages in order of date, with those that share a day joined into one.
@@ -322,51 +369,57 @@ fn joined(outages: [Outage]) -> List<Outage> {
 }
 
 // `rows` has the month's fees. A day of service with none there stays as it was paid.
-fn outage_rows(request: Request, days: [(Int, Terms)], rows: [Row], paid: Int?) -> List<Row> {
+fn outage_rows(request: Request, days: [BilledDay], rows: [Row], paid: Int?) -> List<Row> {
   var refunds = List<Row>()
   for outage in joined(request.outages) {
-    down = days.filter(day => outage.first <= day.0 <= outage.last)
-    for run in down.chunks_by(day => (day.1.plan, day.1.users, day.1.is_paused)) {
-      (start, terms) = run[0]
+    down = days.filter(day => outage.first <= day.date <= outage.last)
+    for run in down.chunks_by(day => (day.terms.plan, day.terms.users, day.terms.is_paused)) {
+      BilledDay { date, terms } = run[0]
       if terms.is_paused { continue }
-      fee_row = rows.first_where(row => row.0 == :fee and row.1 <= start <= row.2)
-      charged = fee_row.map(row => row.8.0) else paid else panic("a day of service has a fee")
-      price = min(fee(request.plans, terms.plan, terms.users), charged)
-      refunds.push(day_row(:outage, start, run.size, terms, (price, days.size)))
+      fee_row = rows.first_where(row => row.kind == :fee and row.first <= date <= row.last)
+      charged = fee_row.map(row => row.price) else paid else panic("a day of service has a fee")
+      price = min(list_fee_cents(request.plans, terms.plan, terms.users), charged)
+      refunds.push(day_row(:outage, date, run.size, terms, price, days.size))
     }
   }
 
   refunds
 }
 
+// The rows of a month of `size` days from `first`, for which `paid` was charged in advance. The
+// next month has `next_size` days.
 fn expected_rows(asked: Request, paid: Int?, first: Int, size: Int, next_size: Int) -> List<Row> {
   request = priced_on(asked, first)
-  days = List.filled_by(size, at => (first + at, terms_on(request, first + at, false)))
+  days =
+    List.filled_by(size, at => BilledDay { date: first + at, terms: terms_on(request, first + at) })
   var rows = List<Row>()
-  for run in days.chunks_by(day => day.1 == request.terms) {
-    if paid is some(cents) and run[0].1 != request.terms {
-      rows.push(day_row(:credit, run[0].0, run.size, request.terms, (cents, size)))
+  for run in days.chunks_by(day => day.terms == request.terms) {
+    if paid is some(cents) and run[0].terms != request.terms {
+      rows.push(day_row(:credit, run[0].date, run.size, request.terms, cents, size))
     }
   }
 
-  for run in days.chunks_by(day => (day.1.plan, day.1.users, day.1.is_paused)) {
-    (start, terms) = run[0]
+  for run in days.chunks_by(day => (day.terms.plan, day.terms.users, day.terms.is_paused)) {
+    BilledDay { date, terms } = run[0]
     if terms.is_paused {
-      rows.push(day_row(:paused, start, run.size, terms, (0, 1)))
+      rows.push(day_row(:paused, date, run.size, terms, price: 0, per: 1))
     } else if paid is none or terms != request.terms {
-      rows.push(charge_row(:fee, start, run.size, terms, request.plans, size))
+      rows.push(charge_row(:fee, date, run.size, terms, request.plans, size))
     }
   }
 
   rows.append(outage_rows(request, days, rows, paid))
 
   var unused = List<Text>()
-  for run in days.chunks_by(day => day.1.plan) { unused.append(unused_units(request, run, size)) }
-  for run in days.chunks_by(day => day.1.plan) {
+  for run in days.chunks_by(day => day.terms.plan) {
+    unused.append(unused_units(request, run, size))
+  }
+
+  for run in days.chunks_by(day => day.terms.plan) {
     rows.append(usage_rows(request, run, size, edit unused))
   }
 
-  next = terms_on(request, first + size, true)
+  next = next_terms(request)
   if not next.is_paused {
     plans = priced_on(asked, first + size).plans
     rows.push(charge_row(:renewal, first + size, next_size, next, plans, next_size))
@@ -376,20 +429,20 @@ fn expected_rows(asked: Request, paid: Int?, first: Int, size: Int, next_size: I
 }
 
 fn rows_of(invoice: Invoice) -> List<Row> {
-  invoice.lines.map(
-    line => (
-      line.kind,
-      Int(line.period.first),
-      Int(line.period.last),
-      line.plan,
-      Int(line.users),
-      line.meter,
-      Int(line.quantity),
-      line.amount.units,
-      (line.rate.price.units, line.rate.per),
-      (line.discount, line.list_fee.map(fee => fee.units)),
-    )
-  )
+  invoice.lines.map(line => Row {
+    kind: line.kind,
+    first: line.period.first,
+    last: line.period.last,
+    plan: line.plan,
+    users: line.users,
+    meter: line.meter,
+    quantity: line.quantity,
+    price: line.rate.price.units,
+    per: line.rate.per,
+    cents: line.amount.units,
+    discount: line.discount,
+    list_fee: line.list_fee.map(fee => fee.units),
+  })
 }
 
 // The invoice as a caller hands it back, with the amount that it really charged for the renewal.
@@ -480,13 +533,13 @@ test "invoices agree with the model" (
 
     invoice = build(filled)
     expect rows_of(invoice) == expected
-    expect invoice.total.units == expected.sum(row => row.7)
-    expect invoice.next_terms == terms_on(filled, first + size, true)
+    expect invoice.total.units == expected.sum(row => row.cents)
+    expect invoice.next_terms == next_terms(filled)
     expect_no_harm_from_outages(filled, invoice, paid)
 
     paid = expected
-      .first_where(row => row.0 == :renewal)
-      .map(row => row.7 * (100 - episode.rebate) / 100)
+      .first_where(row => row.kind == :renewal)
+      .map(row => row.cents * (100 - episode.rebate) / 100)
     request = Request {
       plans: request.plans,
       price_changes: request.price_changes,
