@@ -12,19 +12,24 @@ import (
 
 func jan(day int) Date { return date("2027-01-01") + Date(day-1) }
 
-// A customer with two users on basic, whose January was charged in advance.
-func january(t *testing.T) Request {
-	request := Request{
-		Plans: []Plan{
-			{"basic", 3100, 310, []Meter{{"calls", 3100, []Tier{{0, Rate{5, 1}}, {1000, Rate{20, 10}}}}}},
-			{"équipe", 6200, 620, []Meter{{"calls", 31000, []Tier{{0, Rate{1, 1}}}}}},
-		},
-		Month: BillingMonth{2026, time.December, 1},
-		Terms: Terms{Plan: "basic", Users: 2},
-	}
-	request.Previous = mustBuild(t, request)
-	request.Month = request.Previous.NextMonth
-	return request
+// renewed returns a January that opens on these terms, which December's invoice charged in advance.
+func renewed(t *testing.T, terms Terms, plans ...Plan) Request {
+	t.Helper()
+	december := mustBuild(t, Request{Plans: plans, Month: BillingMonth{2026, time.December, 1}, Terms: terms})
+	return Request{Plans: plans, Month: december.NextMonth, Terms: terms, Previous: december}
+}
+
+// basicPair paid 37.20 for January.
+func basicPair(t *testing.T) Request {
+	return renewed(t, Terms{Plan: "basic", Users: 2},
+		Plan{"basic", 3100, 310, []Meter{{"calls", 3100, []Tier{{0, Rate{5, 1}}, {1000, Rate{20, 10}}}}}},
+		Plan{"équipe", 6200, 620, []Meter{{"calls", 31000, []Tier{{0, Rate{1, 1}}}}}})
+}
+
+// teamOfFive paid 100.00 for January.
+func teamOfFive(t *testing.T) Request {
+	return renewed(t, Terms{Plan: "team", Users: 5},
+		Plan{"team", 6000, 800, []Meter{{"calls", 100_000, []Tier{{0, Rate{100, 1000}}}}}})
 }
 
 func mustBuild(t *testing.T, request Request) *Invoice {
@@ -37,7 +42,7 @@ func mustBuild(t *testing.T, request Request) *Invoice {
 }
 
 func TestEveryKindOfLine(t *testing.T) {
-	request := january(t)
+	request := basicPair(t)
 	request.Changes = []Change{
 		{Day: jan(11), Action: SwitchPlan, Plan: "équipe"},
 		{Day: jan(11), Action: SetUsers, Users: 3},
@@ -74,13 +79,8 @@ func TestEveryKindOfLine(t *testing.T) {
 func TestLargeNumbersAreAcceptedAndKept(t *testing.T) {
 	const n = 1 << 33
 	tiers := []Tier{{0, Rate{3 * n, n}}, {n, Rate{2, 1}}}
-	request := Request{
-		Plans: []Plan{{"seats", 0, 31, []Meter{{"bytes", n, tiers}}}, {"site", 31 * n, 0, nil}, {"dear", 0, n, nil}},
-		Month: BillingMonth{2026, time.December, 1},
-		Terms: Terms{Plan: "seats", Users: n},
-	}
-	request.Previous = mustBuild(t, request)
-	request.Month = request.Previous.NextMonth
+	request := renewed(t, Terms{Plan: "seats", Users: n},
+		Plan{"seats", 0, 31, []Meter{{"bytes", n, tiers}}}, Plan{"site", 31 * n, 0, nil}, Plan{"dear", 0, n, nil})
 	request.Changes = []Change{
 		{Day: jan(31), Action: SetUsers, Users: 2 * n},
 		{Day: jan(31), Action: SwitchPlan, Plan: "site"},
@@ -112,7 +112,7 @@ func TestLargeNumbersAreAcceptedAndKept(t *testing.T) {
 }
 
 func TestCancelledCustomerOwesNothingMore(t *testing.T) {
-	request := january(t)
+	request := basicPair(t)
 	request.Changes = []Change{{Day: jan(5), Action: Cancel}}
 	last := mustBuild(t, request)
 	if len(last.Lines) != 0 || !last.NextTerms.Paused {
@@ -125,7 +125,7 @@ func TestCancelledCustomerOwesNothingMore(t *testing.T) {
 }
 
 func TestUncancelRenewsTheCustomer(t *testing.T) {
-	request := january(t)
+	request := basicPair(t)
 	request.Changes = []Change{{Day: jan(5), Action: Cancel}, {Day: jan(6), Action: "uncancel"}}
 	if got := mustBuild(t, request); got.Total != 3720 || got.NextTerms.Paused {
 		t.Errorf("got %v", got)
@@ -138,7 +138,7 @@ func TestUncancelRenewsTheCustomer(t *testing.T) {
 }
 
 func TestAPriceChangeStartsWithTheNextMonth(t *testing.T) {
-	request := january(t)
+	request := basicPair(t)
 	request.PriceChanges = []PriceChange{
 		{lastDate, Plan{Name: "basic"}},
 		{jan(2), Plan{"basic", 4000, 100, []Meter{{"calls", 10, []Tier{{0, Rate{7, 1}}}}}}},
@@ -162,7 +162,7 @@ func TestADiscountIsGivenKeptAndEnded(t *testing.T) {
 		given Discount
 		rate  Cents
 	}{{Discount{"fidélité", n, 25, 0}, 3 * n}, {Discount{"fidélité", n, 0, 3 * n}, n}} {
-		request := january(t)
+		request := basicPair(t)
 		request.Plans[0] = Plan{Name: "basic", BaseFee: 4 * n}
 		request.Changes = []Change{{Day: jan(15), Action: SetDiscount, Discount: &test.given}}
 		previous := mustBuild(t, request)
@@ -202,7 +202,7 @@ func TestBadDiscountsAreRefusedWhereverTheyAre(t *testing.T) {
 			"changes[0]":              func(r *Request) { r.Changes = []Change{{jan(20), SetDiscount, "", 0, &discount}} },
 			"previous invoice: terms": func(r *Request) { r.Previous.NextTerms.Discount = &discount },
 		} {
-			request := january(t)
+			request := basicPair(t)
 			spoil(&request)
 			want := "invalid request: " + place + ".discount" + message
 			if invoice, err := Build(request); invoice != nil || err == nil || err.Error() != want {
@@ -279,25 +279,13 @@ func TestRefusals(t *testing.T) {
 		{ErrInvalid, "previous invoice: lines[0].period ends before it starts",
 			func(r *Request) { r.Previous.Lines[0].Period.Last = 0 }},
 	} {
-		request := january(t)
+		request := basicPair(t)
 		test.spoil(&request)
 		invoice, err := Build(request)
 		if invoice != nil || !errors.Is(err, test.code) || err.Error() != fmt.Sprintf("%s: %s", test.code, test.message) {
 			t.Errorf("got %v, %v; want %s: %s", invoice, err, test.code, test.message)
 		}
 	}
-}
-
-// A customer with five users on team, whose January was charged in advance at 100.00.
-func teamOfFive(t *testing.T) Request {
-	request := Request{
-		Plans: []Plan{{"team", 6000, 800, []Meter{{"calls", 100_000, []Tier{{0, Rate{100, 1000}}}}}}},
-		Month: BillingMonth{2026, time.December, 1},
-		Terms: Terms{Plan: "team", Users: 5},
-	}
-	request.Previous = mustBuild(t, request)
-	request.Month = request.Previous.NextMonth
-	return request
 }
 
 func TestAnOutageNeedsBothItsDays(t *testing.T) {
@@ -373,7 +361,7 @@ func TestNoMissingDayIsBilled(t *testing.T) {
 }
 
 func TestGoroutinesGetTheirOwnAnswers(t *testing.T) {
-	shared := january(t)
+	shared := basicPair(t)
 	var group sync.WaitGroup
 	for worker := range int64(16) {
 		group.Add(1)
@@ -399,7 +387,7 @@ func TestGoroutinesGetTheirOwnAnswers(t *testing.T) {
 }
 
 func TestAMillionRecords(t *testing.T) {
-	request := january(t)
+	request := basicPair(t)
 	for i := range 1_000_000 {
 		request.Usage = append(request.Usage, Usage{jan(1 + i%31), "calls", 1})
 	}
@@ -412,7 +400,7 @@ func TestAMillionRecords(t *testing.T) {
 }
 
 func TestManyPriceChangesToManyPlans(t *testing.T) {
-	request := january(t)
+	request := basicPair(t)
 	for i := range 100_000 {
 		plan := Plan{Name: fmt.Sprint(i)}
 		request.Plans = append(request.Plans, plan)
@@ -428,7 +416,7 @@ func TestManyPriceChangesToManyPlans(t *testing.T) {
 
 // Only the last 31 of these are in January, so every day searches them all.
 func TestAMillionOutages(t *testing.T) {
-	request := january(t)
+	request := basicPair(t)
 	for i := range 1_000_000 {
 		request.Outages = append(request.Outages, Outage{jan(1_000_000 - i), jan(1_000_000 - i)})
 	}

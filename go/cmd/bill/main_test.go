@@ -3,28 +3,15 @@ package main
 import (
 	_ "embed"
 	"fmt"
-	"regexp"
 	"strings"
 	"testing"
 )
-
-//go:embed testdata/january.json
-var january string
-
-//go:embed testdata/january.txt
-var januaryInvoice string
 
 //go:embed testdata/issued_renewed.json
 var issuedRenewed string
 
 //go:embed testdata/issued_paused.json
 var issuedPaused string
-
-func run(request string, asJSON bool) (string, error) {
-	var out strings.Builder
-	err := bill(strings.NewReader(request), &out, asJSON)
-	return out.String(), err
-}
 
 func TestPrintsTheInvoice(t *testing.T) {
 	if got, err := run(january, false); err != nil || got != januaryInvoice {
@@ -119,34 +106,6 @@ func TestJSONShowsDiscountsOnlyWhereThereAreAny(t *testing.T) {
 	}
 }
 
-func TestAPriceChangeNeedsItsDay(t *testing.T) {
-	with := func(day string) string {
-		change := `"price_changes": [{` + day + `"plan": {"name": "team", "base_fee": 9000, "user_fee": 0, "meters": [
-			{"name": "calls", "included": 100000, "tiers": [{"above": 0, "rate": {"price": 0, "per": 1}}]}]}}], `
-		return strings.Replace(january, `"month":`, change+`"month":`, 1)
-	}
-	if got, err := run(with(`"day": "2027-01-02", `), false); err != nil || got != januaryInvoice {
-		t.Errorf("a later day: got %v\n%s", err, got)
-	}
-	if got, err := run(with(`"day": "1970-01-02", `), false); err != nil || !strings.Contains(got, "4/31 of 90.00") {
-		t.Errorf("day 1: got %v\n%s", err, got)
-	}
-	const invalid = "invalid request: price_changes[0].day is missing, or is 1970-01-01"
-	if got, err := run(with(`"day": "1970-01-01", `), false); got != "" || err == nil || err.Error() != invalid {
-		t.Errorf("day 0: got %v\n%s", err, got)
-	}
-	for _, day := range []string{"", `"day": null, `} {
-		want := "reading the request: price_changes[0] has no day"
-		if got, err := run(with(day), false); got != "" || err == nil || err.Error() != want {
-			t.Errorf("got %v; want %s\n%s", err, want, got)
-		}
-	}
-}
-
-func withOutage(outage string) string {
-	return strings.Replace(january, `"previous":`, `"outages": [`+outage+`], "previous":`, 1)
-}
-
 func TestPrintsAnOutageAsItDoesAFee(t *testing.T) {
 	got, err := run(withOutage(`{"first": "2027-01-09", "last": "2027-01-11"}`), false)
 	want := "" +
@@ -180,31 +139,6 @@ func TestAnInvoiceWithAnOutageIsNextMonthsPrevious(t *testing.T) {
 	}
 }
 
-func TestAnOutageNeedsBothItsDays(t *testing.T) {
-	const dayZero = `{"first": "1970-01-01", "last": "1970-01-01"}`
-	const invalid = "invalid request: outages[0].first is missing, or is 1970-01-01"
-	if got, err := run(withOutage(dayZero), false); got != "" || err == nil || err.Error() != invalid {
-		t.Errorf("day 0: got %v\n%s", err, got)
-	}
-	const dayOne = `{"first": "1970-01-02", "last": "1970-01-02"}`
-	if got, err := run(withOutage(dayOne), false); err != nil || got != januaryInvoice {
-		t.Errorf("day 1: got %v\n%s", err, got)
-	}
-	for outage, missing := range map[string]string{
-		`{"last": "2027-01-12"}`:                "first",
-		`{"first": null, "last": "2027-01-12"}`: "first",
-		`{"first": "2027-01-10"}`:               "last",
-		`{"first": "1969-12-31", "last": null}`: "last",
-		`{}`:                                    "first",
-		`null`:                                  "first",
-	} {
-		want := "reading the request: outages[1] has no " + missing + " day"
-		if got, err := run(withOutage(dayOne+", "+outage), false); got != "" || err == nil || err.Error() != want {
-			t.Errorf("%s: got %v; want %s\n%s", outage, err, want, got)
-		}
-	}
-}
-
 func TestBadRequestsPrintNothing(t *testing.T) {
 	for want, request := range map[string]string{
 		"EOF":                     "",
@@ -216,29 +150,6 @@ func TestBadRequestsPrintNothing(t *testing.T) {
 	} {
 		if got, err := run(request, false); got != "" || err == nil || !strings.Contains(err.Error(), want) {
 			t.Errorf("got %q, %v; want an error with %q", got, err, want)
-		}
-	}
-}
-
-func TestASecondUsageListDoesNotReplaceTheFirst(t *testing.T) {
-	request := strings.Replace(january, `"previous":`, `"usage": [], "previous":`, 1)
-	want := `reading the request: "usage" is given twice`
-	if got, err := run(request, false); got != "" || err == nil || err.Error() != want {
-		t.Errorf("got %v; want %s\n%s", err, want, got)
-	}
-}
-
-// The decoder ignores the case of a key, and takes a long s for an s.
-func TestNoKeyMayBeRepeatedInAnySpelling(t *testing.T) {
-	for _, at := range regexp.MustCompile(`"(\w+)":`).FindAllStringSubmatchIndex(january, -1) {
-		key := january[at[2]:at[3]]
-		escaped := fmt.Sprintf(`\u%04x%s`, key[0], key[1:])
-		for _, spelling := range []string{key, strings.ToUpper(key), strings.ReplaceAll(key, "s", "ſ"), escaped} {
-			request := january[:at[0]] + `"` + spelling + `": null, ` + january[at[0]:]
-			want := fmt.Sprintf("reading the request: %q is given twice", key)
-			if got, err := run(request, false); got != "" || err == nil || err.Error() != want {
-				t.Errorf("%s at byte %d: got %v; want %s", spelling, at[0], err, want)
-			}
 		}
 	}
 }
