@@ -7,6 +7,7 @@ import ./problem { Problem }
 pub type Day = time.DayNumber
 
 // A day that the caller didn't leave out. One that's left out arrives as 0, which is 1970-01-01.
+// Go looks for one first, so that it can name the field. See `givenDate` in go/convert.go.
 pub type GivenDay = Day where it != 0
 
 // The days from `first` to `last`, including both.

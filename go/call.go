@@ -9,6 +9,8 @@ import (
 	"embed"
 	"runtime"
 	"unsafe"
+
+	"invoicing/internal/fault"
 )
 
 // Embedding what Stet built makes go mod vendor copy it, and Go's build cache notice when it changes.
@@ -23,8 +25,8 @@ func Build(request Request) (*Invoice, error) {
 	defer c.end()
 
 	argument := c.request(request)
-	if c.invalid != nil {
-		return nil, c.invalid
+	if c.fault != nil {
+		return nil, invalid(c.fault)
 	}
 	result := &allocate[C.invoicing_InvoiceOrProblem](c, 1)[0]
 	if C.invoicing_try_build(c.heap, &argument, result) != C.invoicing_RETURNED {
@@ -42,8 +44,8 @@ func (m BillingMonth) Period() (Period, error) {
 	defer c.end()
 
 	month := c.month(m)
-	if c.invalid != nil {
-		return Period{}, c.invalid
+	if c.fault != nil {
+		return Period{}, invalid(c.fault)
 	}
 	result := &allocate[C.invoicing_PeriodOrProblem](c, 1)[0]
 	if C.invoicing_try_period_of(c.heap, &month, result) != C.invoicing_RETURNED {
@@ -58,10 +60,10 @@ func (m BillingMonth) Period() (Period, error) {
 // A call owns the C memory of one call into the library: its arguments, and the heap that holds its
 // result. Calls share nothing, so any number can run at once.
 type call struct {
-	heap    *C.invoicing_Heap
-	blocks  []unsafe.Pointer
-	texts   map[string]C.invoicing_Text // Each name is copied once, however many records have it.
-	invalid *Error                      // The first argument that was out of range.
+	heap   *C.invoicing_Heap
+	blocks []unsafe.Pointer
+	texts  map[string]C.invoicing_Text // Each name is copied once, however many records have it.
+	fault  *fault.Fault                // The first argument that was out of range.
 }
 
 func beginCall() *call {
@@ -93,6 +95,8 @@ func allocate[T any](c *call, count int) []T {
 	c.blocks = append(c.blocks, block)
 	return unsafe.Slice((*T)(block), count)
 }
+
+func invalid(f *fault.Fault) error { return &Error{ErrInvalid, f.Error()} }
 
 func aborted() error { return &Error{ErrAborted, C.GoString(C.invoicing_stopped())} }
 

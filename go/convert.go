@@ -10,27 +10,49 @@ import (
 	"time"
 	"unicode/utf8"
 	"unsafe"
+
+	"invoicing/internal/fault"
 )
 
 // This file copies values to and from the library's C types, and has no billing rules. The library
 // checks each value's range too, but it can't say which value was wrong.
 
-func (c *call) reject(format string, args ...any) {
-	if c.invalid == nil {
-		c.invalid = &Error{ErrInvalid, fmt.Sprintf(format, args...)}
+// reject notes what's wrong with a field, unless an earlier one was wrong too.
+func (c *call) reject(field, format string, args ...any) {
+	if c.fault == nil {
+		c.fault = &fault.Fault{Field: field, Problem: fmt.Sprintf(format, args...)}
 	}
+}
+
+// nested converts a field that has fields of its own. If one is rejected, this field's name goes before it.
+func nested[From, To any](c *call, field string, value From, convert func(From) To) (out To) {
+	if c.fault == nil {
+		out = convert(value)
+		c.fault = c.fault.In(field)
+	}
+	return out
+}
+
+// list does the same for each of a field's items, and puts them in C memory.
+func list[From, To any](c *call, field string, items []From, convert func(From) To) (*To, C.size_t) {
+	converted := allocate[To](c, len(items))
+	for i := 0; i < len(items) && c.fault == nil; i++ {
+		converted[i] = convert(items[i])
+		c.fault = c.fault.InItem(field, i)
+	}
+	return unsafe.SliceData(converted), C.size_t(len(items))
 }
 
 func (c *call) between(field string, value, low, high int64) C.int64_t {
 	if value < low || value > high {
-		c.reject("%s is %d, and must be from %d to %d", field, value, low, high)
+		c.reject(field, "is %d, and must be from %d to %d", value, low, high)
 	}
 	return C.int64_t(value)
 }
 
 func (c *call) atLeast(field string, value, low int64) C.int64_t {
 	if value < low {
-		c.reject("%s is %d, and must be at least %d", field, value, low)
+		c.reject(field, "is %d, and must be at least %d", value, low)
 	}
 	return C.int64_t(value)
 }
@@ -43,9 +65,14 @@ func (c *call) date(field string, day Date) C.int64_t {
 }
 
 // givenDate is for a day that needn't be in the month, so that nothing else would show it's missing.
+//
+// Three places look for such a day, since each sees something different:
+//   - The bill command sees that the JSON has no such key, and says so (cmd/bill/missing.go).
+//   - This sees only the zero Date, but it covers every Go caller, and names the field.
+//   - GivenDay, in calendar.stet, covers any other host of the library, but can't name the field.
 func (c *call) givenDate(field string, day Date) C.int64_t {
 	if day == 0 {
-		c.reject("%s is missing, or is 1970-01-01", field)
+		c.reject(field, "is missing, or is 1970-01-01")
 	}
 	return c.date(field, day)
 }
@@ -54,7 +81,7 @@ func (c *call) text(field, value string) C.invoicing_Text {
 	text, known := c.texts[value]
 	if !known {
 		if !utf8.ValidString(value) {
-			c.reject("%s isn't UTF-8", field)
+			c.reject(field, "isn't UTF-8")
 		}
 		bytes := allocate[byte](c, len(value))
 		copy(bytes, value)
@@ -65,32 +92,17 @@ func (c *call) text(field, value string) C.invoicing_Text {
 	return text
 }
 
-// list converts items into C memory. If one is rejected, it adds the item's position to the message.
-func list[From, To any](c *call, field string, items []From, convert func(From) To) (*To, C.size_t) {
-	converted := allocate[To](c, len(items))
-	for i := 0; i < len(items) && c.invalid == nil; i++ {
-		converted[i] = convert(items[i])
-		if c.invalid != nil {
-			c.invalid.Message = fmt.Sprintf("%s[%d].%s", field, i, c.invalid.Message)
-		}
-	}
-	return unsafe.SliceData(converted), C.size_t(len(items))
-}
-
 func (c *call) request(r Request) (out C.invoicing_Request) {
 	out.plans.data, out.plans.size = list(c, "plans", r.Plans, c.plan)
 	out.price_changes.data, out.price_changes.size = list(c, "price_changes", r.PriceChanges, c.priceChange)
 	out.month = c.month(r.Month)
-	out.terms = c.terms(r.Terms)
+	out.terms = nested(c, "terms", r.Terms, c.terms)
 	out.changes.data, out.changes.size = list(c, "changes", r.Changes, c.change)
 	out.usage.data, out.usage.size = list(c, "usage", r.Usage, c.usage)
 	out.outages.data, out.outages.size = list(c, "outages", r.Outages, c.outage)
-	if r.Previous != nil && c.invalid == nil {
+	if r.Previous != nil {
 		out.previous.is_some = true
-		out.previous.value = c.invoice(r.Previous)
-		if c.invalid != nil {
-			c.invalid.Message = "previous invoice: " + c.invalid.Message
-		}
+		out.previous.value = nested(c, "previous invoice:", r.Previous, c.invoice)
 	}
 	return out
 }
@@ -105,12 +117,7 @@ func (c *call) plan(p Plan) (out C.invoicing_Plan) {
 
 func (c *call) priceChange(change PriceChange) (out C.invoicing_PriceChange) {
 	out.day = c.givenDate("day", change.Day)
-	if c.invalid == nil {
-		out.plan = c.plan(change.Plan)
-		if c.invalid != nil {
-			c.invalid.Message = "plan." + c.invalid.Message
-		}
-	}
+	out.plan = nested(c, "plan", change.Plan, c.plan)
 	return out
 }
 
@@ -122,43 +129,43 @@ func (c *call) meter(m Meter) (out C.invoicing_Meter) {
 }
 
 func (c *call) tier(t Tier) C.invoicing_Tier {
-	return C.invoicing_Tier{above: c.atLeast("above", t.Above, 0), rate: c.rate(t.Rate)}
+	return C.invoicing_Tier{above: c.atLeast("above", t.Above, 0), rate: nested(c, "rate", t.Rate, c.rate)}
 }
 
 func (c *call) rate(r Rate) C.invoicing_Rate {
 	return C.invoicing_Rate{
-		price: c.atLeast("rate.price", int64(r.Price), 0),
-		per:   c.atLeast("rate.per", r.Per, 1),
+		price: c.atLeast("price", int64(r.Price), 0),
+		per:   c.atLeast("per", r.Per, 1),
 	}
 }
 
-func (c *call) discount(field string, d Discount) (out C.invoicing_Discount) {
+func (c *call) discount(d Discount) (out C.invoicing_Discount) {
 	if d.Name == "" {
-		c.reject("%s.name is empty", field)
+		c.reject("name", "is empty")
 	}
-	out.name = c.text(field+".name", d.Name)
-	out.months = c.atLeast(field+".months", d.Months, 1)
+	out.name = c.text("name", d.Name)
+	out.months = c.atLeast("months", d.Months, 1)
 	payload := (*C.int64_t)(unsafe.Pointer(&out.reduction.anon0))
 	switch {
 	case (d.Percent == 0) == (d.Amount == 0):
-		c.reject("%s must have either a percent or an amount", field)
+		c.reject("", "must have either a percent or an amount")
 	case d.Percent != 0:
 		out.reduction.kind = C.invoicing_Reduction_percent
-		*payload = c.between(field+".percent", d.Percent, 1, 100)
+		*payload = c.between("percent", d.Percent, 1, 100)
 	default:
 		out.reduction.kind = C.invoicing_Reduction_amount
-		*payload = c.atLeast(field+".amount", int64(d.Amount), 1)
+		*payload = c.atLeast("amount", int64(d.Amount), 1)
 	}
 	return out
 }
 
 func (c *call) terms(t Terms) (out C.invoicing_Terms) {
-	out.plan = c.text("terms.plan", t.Plan)
-	out.users = c.atLeast("terms.users", t.Users, 0)
+	out.plan = c.text("plan", t.Plan)
+	out.users = c.atLeast("users", t.Users, 0)
 	out.is_paused = C.bool(t.Paused)
 	if t.Discount != nil {
 		out.discount.is_some = true
-		out.discount.value = c.discount("terms.discount", *t.Discount)
+		out.discount.value = nested(c, "discount", *t.Discount, c.discount)
 	}
 	return out
 }
@@ -166,13 +173,13 @@ func (c *call) terms(t Terms) (out C.invoicing_Terms) {
 func (c *call) change(change Change) (out C.invoicing_Change) {
 	// Ignoring one of these would lose a change that the caller meant to make.
 	if change.Plan != "" && change.Action != SwitchPlan {
-		c.reject("plan is only for %s", SwitchPlan)
+		c.reject("plan", "is only for %s", SwitchPlan)
 	}
 	if change.Users != 0 && change.Action != SetUsers {
-		c.reject("users is only for %s", SetUsers)
+		c.reject("users", "is only for %s", SetUsers)
 	}
 	if change.Discount != nil && change.Action != SetDiscount {
-		c.reject("discount is only for %s", SetDiscount)
+		c.reject("discount", "is only for %s", SetDiscount)
 	}
 
 	out.day = c.date("day", change.Day)
@@ -194,15 +201,15 @@ func (c *call) change(change Change) (out C.invoicing_Change) {
 		out.action.kind = C.invoicing_Action_uncancel
 	case SetDiscount:
 		if change.Discount == nil {
-			c.reject("discount is missing")
+			c.reject("discount", "is missing")
 			break
 		}
 		out.action.kind = C.invoicing_Action_set_discount
-		*(*C.invoicing_Discount)(payload) = c.discount("discount", *change.Discount)
+		*(*C.invoicing_Discount)(payload) = nested(c, "discount", *change.Discount, c.discount)
 	case EndDiscount:
 		out.action.kind = C.invoicing_Action_end_discount
 	default:
-		c.reject("action %q is unknown", change.Action)
+		c.reject("action", "%q is unknown", change.Action)
 	}
 	return out
 }
@@ -223,7 +230,7 @@ func (c *call) invoice(invoice *Invoice) (out C.invoicing_Invoice) {
 	out.lines.data, out.lines.size = list(c, "lines", invoice.Lines, c.line)
 	out.total = C.int64_t(invoice.Total)
 	out.next_month = c.month(invoice.NextMonth)
-	out.next_terms = c.terms(invoice.NextTerms)
+	out.next_terms = nested(c, "terms", invoice.NextTerms, c.terms)
 	return out
 }
 
@@ -240,10 +247,10 @@ var kinds = []Kind{
 func (c *call) line(l Line) C.invoicing_Line {
 	kind := slices.Index(kinds, l.Kind)
 	if kind < 0 {
-		c.reject("kind %q is unknown", l.Kind)
+		c.reject("kind", "%q is unknown", l.Kind)
 	}
 	if l.Period.Last < l.Period.First {
-		c.reject("period ends before it starts")
+		c.reject("period", "ends before it starts")
 	}
 	var listFee C.invoicing_Decimal2OrNone
 	if l.ListFee != nil {
@@ -251,20 +258,21 @@ func (c *call) line(l Line) C.invoicing_Line {
 		listFee.value = c.atLeast("list_fee", int64(*l.ListFee), 0)
 	}
 	return C.invoicing_Line{
-		kind: C.invoicing_Kind(kind),
-		period: C.invoicing_Period{
-			first: c.date("period.first", l.Period.First),
-			last:  c.date("period.last", l.Period.Last),
-		},
+		kind:     C.invoicing_Kind(kind),
+		period:   nested(c, "period", l.Period, c.period),
 		plan:     c.text("plan", l.Plan),
 		users:    c.atLeast("users", l.Users, 0),
 		meter:    c.text("meter", l.Meter),
 		quantity: c.atLeast("quantity", l.Quantity, 0),
-		rate:     c.rate(l.Rate),
+		rate:     nested(c, "rate", l.Rate, c.rate),
 		amount:   C.int64_t(l.Amount),
 		discount: c.text("discount", l.Discount),
 		list_fee: listFee,
 	}
+}
+
+func (c *call) period(p Period) C.invoicing_Period {
+	return C.invoicing_Period{first: c.date("first", p.First), last: c.date("last", p.Last)}
 }
 
 func (c *call) month(m BillingMonth) C.invoicing_BillingMonth {

@@ -5,7 +5,7 @@ set -eu
 work=$(mktemp -d)
 trap 'rm -rf "$work"' EXIT
 mkdir "$work/go" "$work/job"
-cp go/*.* "$work/go"
+cp -R go/*.* go/internal "$work/go"
 stet build --lib c invoicing.stet -o "$work/go/native"
 
 cd "$work/job"
