@@ -29,6 +29,40 @@ func TestAMissingNumberIsRefusedByName(t *testing.T) {
 	}
 }
 
+func TestTheFirstMissingValueIsNamed(t *testing.T) {
+	// Each null is filled in once it has been named. Two keys are in capitals, to tell them from others.
+	request := `{
+		"previous": {"lines": [{"kind": "fee"}, {"kind": "renewal", "amount": null}]},
+		"outages": [{"last": null, "first": null}],
+		"usage": [{"quantity": null}],
+		"changes": [{"action": "pause"}, {"action": "set_users", "USERS": null}],
+		"terms": {"users": null},
+		"month": {"year": null},
+		"price_changes": [{"plan": {"user_fee": 0, "BASE_FEE": null}, "day": null}],
+		"plans": [{"meters": [{"tiers": [{"rate": {"price": null}, "above": null}], "included": null}],
+			"user_fee": null, "base_fee": null}]}`
+	const day = `"2027-01-01"`
+	for _, step := range []struct{ reason, key, value string }{
+		{"plans[0] has no base_fee", "base_fee", "0"},
+		{"plans[0] has no user_fee", "user_fee", "0"},
+		{"plans[0].meters[0] has no included", "included", "0"},
+		{"plans[0].meters[0].tiers[0] has no above", "above", "0"},
+		{"plans[0].meters[0].tiers[0] has no rate.price", "price", "0"},
+		{"price_changes[0] has no day", "day", day},
+		{"price_changes[0].plan has no base_fee", "BASE_FEE", "0"},
+		{"month has no year", "year", "0"},
+		{"terms has no users", "users", "0"},
+		{"changes[1] has no users", "USERS", "0"},
+		{"usage[0] has no quantity", "quantity", "0"},
+		{"outages[0] has no first day", "first", day},
+		{"outages[0] has no last day", "last", day},
+		{"previous.lines[1] has no amount", "amount", "0"},
+	} {
+		expectUnread(t, request, step.reason)
+		request = strings.Replace(request, `"`+step.key+`": null`, `"`+step.key+`": `+step.value, 1)
+	}
+}
+
 func TestAZeroThatsWrittenOutIsAccepted(t *testing.T) {
 	for _, key := range []string{"users", "USERS"} {
 		got, err := run(teamWith(`"changes": [{"day": "2027-01-02", "action": "set_users", "`+key+`": 0}]`), true)
