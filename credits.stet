@@ -12,8 +12,16 @@ import ./subscription { Terms }
 // What was charged in advance for the whole month. It may differ from the month's price list.
 pub data Prepayment { terms: Terms, amount: Price }
 
+// What was paid in advance for a month on these terms, if they're the ones that were paid for.
+pub fn amount_paid_for(terms: Terms, prepaid: Prepayment?) -> Price? {
+  payment = try prepaid
+  if payment.terms == terms { payment.amount } else { none }
+}
+
 pub fn is_paid_for(terms: Terms, prepaid: Prepayment?) -> Bool {
-  prepaid is some(payment) and payment.terms == terms
+  claim result == (prepaid is some(payment) and payment.terms == terms)
+
+  amount_paid_for(terms, prepaid) is not none
 }
 
 // The only line that may reach into this month is its renewal. If that were missing the customer
@@ -52,7 +60,7 @@ pub fn find_prepayment(previous: [Line], month: Period, terms: Terms) -> Prepaym
 }
 
 // Whether a line gives back its days' share of the payment, rounded down.
-pub spec fn is_refund(line: Line, payment: Prepayment, month: Period) -> Bool {
+pub spec fn is_credit_from(line: Line, payment: Prepayment, month: Period) -> Bool {
   line.kind == :credit
     and month.contains(line.period)
     and line.is_under(payment.terms)
@@ -72,8 +80,9 @@ pub fn credit_lines(month: Period, days: [Terms], prepaid: Prepayment?) -> List<
     )
   }
 
-  claim succeeds
-    and every line in result { prepaid is some(payment) and is_refund(line, payment, month) }
+  claim succeeds and every line in result {
+    prepaid is some(payment) and is_credit_from(line, payment, month)
+  }
 
   spec is_enormous = prepaid is some(payment) and payment.amount.units > max_cents
 

@@ -4,7 +4,7 @@ import ./calendar { Period }
 import ./credits { Prepayment, is_paid_for }
 import ./line { Kind, Line, covering, free, line_for_days, once_if }
 import ./money { Rate }
-import ./plans { Plan, fee_in_cents, find_plan }
+import ./plans { Plan, list_fee_cents, find_plan }
 import ./problem { Problem }
 import ./spec/requests { is_listed }
 import ./spec/sizes { fees_fit, gross, max_cents }
@@ -16,7 +16,7 @@ pub spec fn is_prorated(line: Line, month: Period, plans: [Plan]) -> Bool {
   line.adds_up()
     and line.quantity == line.period.days()
     and line.rate.per == month.days()
-    and line.list_cents() == fee_in_cents(plans, line.plan, line.users)
+    and line.list_fee_cents() == list_fee_cents(plans, line.plan, line.users)
 }
 
 // Charges for some of a month's days, at its monthly fee less the discount.
@@ -35,7 +35,7 @@ fn charge(kind: Kind, period: Period, terms: Terms, month: Period, plans: [Plan]
       and is_prorated(result, month, plans)
   }
 
-  list_fee = find_plan(plans, terms.plan).monthly_fee(terms.users)
+  list_fee = find_plan(plans, terms.plan).list_fee(terms.users)
   rate = Rate { price: list_fee, per: month.days() }
   discount = terms.discount else return line_for_days(kind, period, terms, rate)
   line = line_for_days(kind, period, terms, Rate { ..rate, price: discount.apply_to(list_fee) })
@@ -117,7 +117,7 @@ pub fn renewal_lines(next_month: Period, terms: Terms, plans: [Plan]) -> List<Li
         and line.amount >= 0
         and line.is_under(terms)
         and line.has_discount(terms.discount)
-        and line.list_cents() == fee_in_cents(plans, terms.plan, terms.users)
+        and line.list_fee_cents() == list_fee_cents(plans, terms.plan, terms.users)
         and line.amount == line.rate.price
     }
   }

@@ -225,7 +225,7 @@ export fn build(request: Request) -> Invoice fails Problem {
     line.is_under(timeline.days[line.period.first - month.first])
   }
 
-  proof invoice_lemmas.refunds_are_covered(
+  proof invoice_lemmas.credits_are_covered(
     earlier,
     credits,
     fees + refunds + metered + renewal,

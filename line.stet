@@ -55,12 +55,12 @@ pub spec fn Line.is_under(self, terms: Terms) -> Bool {
   @plan == terms.plan and @users == terms.users
 }
 
-// The monthly fee that a fee or a renewal is for, before any discount.
-pub spec fn Line.list_cents(self) -> Int { (@list_fee else @rate.price).units }
+// The list fee that a fee or a renewal is for. Without a discount, that's its rate.
+pub spec fn Line.list_fee_cents(self) -> Int { (@list_fee else @rate.price).units }
 
 // Whether this discount, and no other, comes off the line's rate and is shown on it.
 pub spec fn Line.has_discount(self, discount: Discount?) -> Bool {
-  @rate.price.units == pricing.discounted(@list_cents(), discount)
+  @rate.price.units == pricing.discounted(@list_fee_cents(), discount)
     and if discount is some(given) {
       @discount == given.name and @list_fee is not none
     } else {

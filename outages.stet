@@ -1,7 +1,8 @@
-// Gives money back for the days when the service was down.
+// Gives money back for the days when the service was down. A "refund", wherever it's named, is
+// one of these outage lines, and never a credit.
 
 import ./calendar { GivenDay, Period }
-import ./credits { Prepayment }
+import ./credits { Prepayment, amount_paid_for }
 import ./line { Line, covering, line_for_days, once_if }
 import ./money { Price, Rate }
 import ./plans { Plan, find_plan }
@@ -33,8 +34,8 @@ fn refundable_fee(terms: Terms, prepaid: Prepayment?, plans: [Plan]) -> Price fa
   claim if fees_fit(plans, terms.users) { succeeds and result.units <= max_cents }
   claim if succeeds { result.units == monthly_refund(terms, prepaid, plans) }
 
-  list_fee = find_plan(plans, terms.plan).monthly_fee(terms.users)
-  if prepaid is some(payment) and payment.terms == terms { return min(list_fee, payment.amount) }
+  list_fee = find_plan(plans, terms.plan).list_fee(terms.users)
+  if amount_paid_for(terms, prepaid) is some(paid) { return min(list_fee, paid) }
   discount = terms.discount else return list_fee
   discount.apply_to(list_fee)
 }

@@ -14,7 +14,8 @@ pub data Meter { name: Text, included: Quantity, tiers: List<Tier> }
 // A whole month costs `base_fee`, plus `user_fee` for each user.
 pub data Plan { name: Text, base_fee: Price, user_fee: Price, meters: List<Meter> }
 
-pub fn Plan.monthly_fee(self, users: Quantity) -> Price fails Problem {
+// What a whole month costs for these users, before any discount.
+pub fn Plan.list_fee(self, users: Quantity) -> Price fails Problem {
   claim if succeeds { result.units == @base_fee.units + @user_fee.units * users }
   claim succeeds or fails :too_large and @base_fee.units + @user_fee.units * users > Int.max_value()
 
@@ -29,8 +30,8 @@ pub fn find_plan(plans: [Plan], name: Str) -> read Plan fails Problem {
   plans.first_where(plan => plan.name == name) else fail :unknown_plan(name)
 }
 
-// A month's fee for the plan with this name, or 0 if there's none.
-pub spec fn fee_in_cents(plans: [Plan], name: Str, users: Int) -> Int {
+// The list fee of the plan with this name, or 0 if there's none.
+pub spec fn list_fee_cents(plans: [Plan], name: Str, users: Int) -> Int {
   plan = plans.first_where(plan => plan.name == name) else return 0
   plan.base_fee.units + plan.user_fee.units * users
 }

@@ -1,10 +1,10 @@
 import ./helpers { small, round_prices, large }
 
 test "a month's fee is the base fee plus a fee for each user" {
-  expect large.monthly_fee(0) == 62.00
-  expect large.monthly_fee(3) == 80.60
-  expect large.monthly_fee(Int.max_value()) fails :too_large
-  expect Plan { ..large, base_fee: Price.units(Int.max_value()) }.monthly_fee(1) fails :too_large
+  expect large.list_fee(0) == 62.00
+  expect large.list_fee(3) == 80.60
+  expect large.list_fee(Int.max_value()) fails :too_large
+  expect Plan { ..large, base_fee: Price.units(Int.max_value()) }.list_fee(1) fails :too_large
 }
 
 test "a plan is found by its exact name" {

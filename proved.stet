@@ -10,7 +10,7 @@ import ./invoicing { Invoice, Request, build }
 import ./line { Kind, Line, covering, once_if }
 import ./money { Quantity, is_rounded_down }
 import ./outages { outage_lines }
-import ./plans { fee_in_cents }
+import ./plans { list_fee_cents }
 import ./rules {
   adds_no_users_beyond, comes_before, fees_left, honors, is_last_asked, is_latest_choice,
 }
@@ -129,8 +129,8 @@ pub proof fn an_upgrade_is_never_late(
   spec users = if plan == was.plan { was.users } else { min(was.users, kept) }
 
   require is_last_asked(kept, request.terms, request.changes, day)
-  require fee_in_cents(request.prices(), plan, users)
-    >= fee_in_cents(request.prices(), was.plan, was.users)
+  require list_fee_cents(request.prices(), plan, users)
+    >= list_fee_cents(request.prices(), was.plan, was.users)
 
   // I didn't end the day before by pausing.
   require every paused_at, change in request.changes {
@@ -342,8 +342,8 @@ spec fn is_cheaper(request: Request, plan: Str, day: Int) -> Bool {
   terms = request.terms
   any users: Quantity {
     (users == terms.users or is_last_asked(users, terms, request.changes, day))
-      and fee_in_cents(request.prices(), plan, users)
-        < fee_in_cents(request.prices(), terms.plan, terms.users)
+      and list_fee_cents(request.prices(), plan, users)
+        < list_fee_cents(request.prices(), terms.plan, terms.users)
   }
 }
 

@@ -8,10 +8,10 @@ import ./fees { is_prorated }
 import ./line { Kind, Line, covering, once_if }
 import ./money { is_rounded_down }
 import ./outages { Outage }
-import ./plans { Plan, fee_in_cents }
+import ./plans { Plan, list_fee_cents }
 import ./spec/downtime { gives_back_its_share, is_lost }
 import ./spec/metering { Ledger, cents_billed, cents_due, is_priced, is_run }
-import ./spec/timing { full_fee }
+import ./spec/timing { list_fee_of }
 import ./subscription { Action, Change, Terms }
 import ./usage { Usage, units_billed, units_included }
 
@@ -208,7 +208,7 @@ pub spec fn returns_fee_of(
   lines: [Line],
   plans: [Plan],
 ) -> Bool {
-  list_fee = fee_in_cents(plans, line.plan, line.users)
+  list_fee = list_fee_cents(plans, line.plan, line.users)
   (any fee in lines {
     is_charge_for(day, fee, :fee, line)
       and line.rate.price.units == min(list_fee, fee.rate.price.units)
@@ -230,7 +230,7 @@ spec fn is_charge_for(day: Int, charge: Line, kind: Kind, line: Line) -> Bool {
 // its opening terms. That may be less than was paid for them, if a price cut was entered late.
 pub spec fn downgrades_wait(lines: [Line], opening: Terms, plans: [Plan]) -> Bool {
   opening.is_paused or every line in lines {
-    if line.kind == :fee { line.list_cents() >= full_fee(plans, opening) }
+    if line.kind == :fee { line.list_fee_cents() >= list_fee_of(plans, opening) }
   }
 }
 
@@ -242,7 +242,7 @@ pub spec fn fees_never_fall(lines: [Line]) -> Bool {
   every line in lines {
     every later in lines {
       if line.kind == :fee and later.kind == :fee and line.period.first < later.period.first {
-        line.rate.price <= later.rate.price and line.list_cents() <= later.list_cents()
+        line.rate.price <= later.rate.price and line.list_fee_cents() <= later.list_fee_cents()
       }
     }
   }
@@ -325,7 +325,7 @@ pub spec fn charges_are_never_rounded_up(
       :fee => month.contains(line.period) and is_prorated(line, month, plans)
       :included | :usage => line.adds_up()
       :renewal => line.amount == line.rate.price
-        and line.list_cents() == fee_in_cents(next_plans, line.plan, line.users)
+        and line.list_fee_cents() == list_fee_cents(next_plans, line.plan, line.users)
       :credit | :paused | :outage => line.amount <= 0
     }
   }

@@ -3,11 +3,11 @@
 import ./calendar { Day, Period }
 import ./discounts { Discount, after_a_month }
 import ./money { Quantity }
-import ./plans { Plan, fee_in_cents, find_plan }
+import ./plans { Plan, list_fee_cents, find_plan }
 import ./problem { Problem }
 import ./spec/requests { are_good_changes, is_listed }
 import ./spec/sizes { all_fees_fit, fees_fit }
-import ./spec/timing { full_fee }
+import ./spec/timing { list_fee_of }
 
 // What a day is billed under. A paused customer keeps their plan, users and discount, and pays no
 // fee.
@@ -39,11 +39,11 @@ type Subscription { current: Terms, renewal: Renewal, is_discount_waiting: Bool 
 
 fn is_downgrade(plans: [Plan], terms: Terms, plan: Str, users: Quantity) -> Bool fails Problem {
   claim if succeeds {
-    result == (fee_in_cents(plans, plan, users) < full_fee(plans, terms))
+    result == (list_fee_cents(plans, plan, users) < list_fee_of(plans, terms))
   }
 
-  new_fee = find_plan(plans, plan).monthly_fee(users)
-  new_fee < find_plan(plans, terms.plan).monthly_fee(terms.users)
+  new_fee = find_plan(plans, plan).list_fee(users)
+  new_fee < find_plan(plans, terms.plan).list_fee(terms.users)
 }
 
 // `kept` is the number of users that was last asked for by the end of the action's day.
@@ -73,7 +73,7 @@ fn Subscription.apply(edit self, action: Action, kept: Quantity, plans: [Plan]) 
     users = min(was.users, kept)
     @renewal == Renewal { ..due, plan }
       and @current
-        == if plan != was.plan and fee_in_cents(plans, plan, users) >= full_fee(plans, was) {
+        == if plan != was.plan and list_fee_cents(plans, plan, users) >= list_fee_of(plans, was) {
           Terms { ..was, plan, users }
         } else {
           was
@@ -87,7 +87,7 @@ fn Subscription.apply(edit self, action: Action, kept: Quantity, plans: [Plan]) 
   }
 
   // Nothing that a customer does, such as pausing first, gets them a lower rate before a renewal.
-  claim full_fee(plans, @current) >= full_fee(plans, was)
+  claim list_fee_of(plans, @current) >= list_fee_of(plans, was)
 
   match action {
     :switch_plan(plan) => {
@@ -187,7 +187,7 @@ pub fn follow_changes(opening: Terms, changes: [Change], month: Period, plans: [
   }
 
   claim if succeeds and not opening.is_paused {
-    every terms in result.days { full_fee(plans, opening) <= full_fee(plans, terms) }
+    every terms in result.days { list_fee_of(plans, opening) <= list_fee_of(plans, terms) }
   }
 
   claim if succeeds { never_gets_cheaper(plans, opening, result.days) }
@@ -221,7 +221,7 @@ pub fn follow_changes(opening: Terms, changes: [Change], month: Period, plans: [
     invariant is_away == (opening.is_paused and every terms in days { terms.is_paused })
     invariant every terms in days {
       opening.is_paused and terms.is_paused
-        or full_fee(plans, terms) <= full_fee(plans, subscription.current)
+        or list_fee_of(plans, terms) <= list_fee_of(plans, subscription.current)
     }
 
     invariant opening.is_paused or subscription.current.discount == opening.discount
@@ -295,7 +295,7 @@ pub spec fn never_gets_cheaper(plans: [Plan], opening: Terms, days: [Terms]) -> 
   every later in 0..days.size {
     every at in 0..later {
       opening.is_paused and days[at].is_paused
-        or full_fee(plans, days[at]) <= full_fee(plans, days[later])
+        or list_fee_of(plans, days[at]) <= list_fee_of(plans, days[later])
     }
   }
 }

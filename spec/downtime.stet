@@ -9,7 +9,7 @@ import /outages { Outage }
 import /plans { Plan }
 import /subscription { Terms }
 import ./pricing { discounted }
-import ./timing { full_fee }
+import ./timing { list_fee_of }
 
 // Whether this is an unpaused day of the month on which the service was down.
 pub spec fn is_lost(day: Int, month: Period, days: [Terms], outages: [Outage]) -> Bool {
@@ -22,7 +22,7 @@ pub spec fn is_lost(day: Int, month: Period, days: [Terms], outages: [Outage]) -
 pub spec fn monthly_refund(terms: Terms, prepaid: Prepayment?, plans: [Plan]) -> Int {
   claim result >= 0
 
-  list_fee = full_fee(plans, terms)
+  list_fee = list_fee_of(plans, terms)
   charged = if prepaid is some(payment) and payment.terms == terms {
     payment.amount.units
   } else {

@@ -2,17 +2,17 @@
 // there.
 
 import /calendar { Period }
-import /credits { Prepayment, is_paid_for, is_refund }
+import /credits { Prepayment, is_paid_for, is_credit_from }
 import /line { Line, covering, once_if }
 import /outages { Outage }
-import /plans { Plan, fee_in_cents }
+import /plans { Plan, list_fee_cents }
 import /rules
 import /subscription { Terms, has_one_discount, never_gets_cheaper }
 import /usage { units_billed, units_included }
 import ./downtime { fits_its_days, gives_back_its_share, is_lost }
 import ./metering { cents_billed }
 import ./sizes { gross }
-import ./timing { full_fee }
+import ./timing { list_fee_of }
 
 // Each kind of line comes from just one of an invoice's five groups.
 pub proof fn kinds_keep_apart(
@@ -102,7 +102,7 @@ pub proof fn fees_follow_their_days(
     if line.kind == :fee {
       days.get(line.period.first - month.first) is some(terms)
         and not terms.is_paused
-        and line.list_cents() == full_fee(plans, terms)
+        and line.list_fee_cents() == list_fee_of(plans, terms)
         and line.has_discount(terms.discount)
     }
   }
@@ -110,14 +110,17 @@ pub proof fn fees_follow_their_days(
   claim rules.fees_never_fall(lines)
 }
 
-pub proof fn refunds_are_covered(
+pub proof fn credits_are_covered(
   earlier: [Line],
   credits: [Line],
   charges: [Line],
   prepaid: Prepayment?,
   month: Period,
 ) {
-  require every line in credits { prepaid is some(payment) and is_refund(line, payment, month) }
+  require every line in credits {
+    prepaid is some(payment) and is_credit_from(line, payment, month)
+  }
+
   require every line in charges {
     line.kind == :outage or line.kind != :credit and line.amount >= 0
   }
@@ -187,7 +190,7 @@ pub proof fn outages_match_fees(
       month.contains(line.period)
         and not days[line.period.first - month.first].is_paused
         and line.has_discount(days[line.period.first - month.first].discount)
-        and line.list_cents() == fee_in_cents(plans, line.plan, line.users)
+        and line.list_fee_cents() == list_fee_cents(plans, line.plan, line.users)
         and every day in line.period.first..=line.period.last {
           line.is_under(days[day - month.first])
         }

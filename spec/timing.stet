@@ -4,13 +4,13 @@
 import /calendar { Period }
 import /discounts { Discount }
 import /money { Quantity }
-import /plans { Plan, fee_in_cents }
+import /plans { Plan, list_fee_cents }
 import /subscription { Action, Change, Renewal, Terms }
 import ./pricing { one_month_less }
 
-// What a whole month costs on these terms, if it isn't paused.
-pub spec fn full_fee(plans: [Plan], terms: Terms) -> Int {
-  fee_in_cents(plans, terms.plan, terms.users)
+// The list fee of these terms' plan and users, in cents.
+pub spec fn list_fee_of(plans: [Plan], terms: Terms) -> Int {
+  list_fee_cents(plans, terms.plan, terms.users)
 }
 
 // What an action does at once. A cheaper plan, fewer users, a cancellation and a change of
@@ -26,7 +26,7 @@ pub spec fn at_once(
   match action {
     :switch_plan(plan) => {
       moved = Terms { ..terms, plan, users: min(terms.users, kept) }
-      is_upgrade = plan != terms.plan and full_fee(plans, moved) >= full_fee(plans, terms)
+      is_upgrade = plan != terms.plan and list_fee_of(plans, moved) >= list_fee_of(plans, terms)
       if is_upgrade { moved } else { terms }
     }
     :set_users(users) => if users > max(terms.users, had) {
