@@ -137,23 +137,11 @@ export fn build(request: Request) -> Invoice fails Problem {
   }
 
   claim if succeeds {
-    rules.usage_is_priced_by_its_plan(
-      result.lines,
-      request.month.period(),
-      request.daily_terms(request.month.period()),
-      request.usage,
-      request.prices(),
-    )
+    rules.usage_is_priced_by_its_plan(result.lines, request.ledger(request.month.period()))
   }
 
   claim if succeeds {
-    rules.usage_costs_what_its_tiers_say(
-      result.lines,
-      request.month.period(),
-      request.daily_terms(request.month.period()),
-      request.usage,
-      request.prices(),
-    )
+    rules.usage_costs_what_its_tiers_say(result.lines, request.ledger(request.month.period()))
   }
 
   claim if succeeds {

@@ -16,13 +16,13 @@ import ./rules {
 }
 import ./spec/downtime { Downtime }
 import ./spec/downtime_lemmas
-import ./spec/metering
 import ./spec/metering_lemmas
 import ./spec/pricing_lemmas
 import ./spec/timing
 import ./spec/timing_lemmas
+import ./spec/totals { units_included, units_recorded, units_used }
 import ./subscription { Change, Terms }
-import ./usage { units_included, units_used, usage_lines }
+import ./usage { usage_lines }
 
 spec fn has_line(lines: [Line], kind: Kind, day: Int, terms: Terms) -> Bool {
   any line in lines {
@@ -475,12 +475,10 @@ pub proof fn the_allowance_is_free(request: Request, line: Line) {
   if build(request) returns invoice
       and request.month.period() returns month
       and invoice.lines.has(line) {
-    days = request.daily_terms(month)
-    never_has_a_paused_day(request, month)
-    prove metering.is_priced(line, month, days, request.usage, request.prices())
-    prove metering.active_days(line.period, month, days) == line.period.days()
     ledger = request.ledger(month)
-
+    never_has_a_paused_day(request, month)
+    prove ledger.is_priced(line)
+    prove ledger.active_days(line.period) == line.period.days()
     prove used - line.quantity >= ledger.allowed(line.period, line.meter)
     if ledger.meters(line.period).first_where(meter => meter.name == line.meter) is some(meter) {
       prove ledger.allowed(line.period, line.meter) * month.days()
@@ -493,7 +491,7 @@ pub proof fn the_allowance_is_free(request: Request, line: Line) {
 // If each plan's allowance would cover what I used, and I never pause, all of it is free, however
 // I move between them.
 pub proof fn changing_plans_causes_no_overage(request: Request, name: Text) {
-  spec used = request.usage.sum(record => if record.meter == name { record.quantity } else { 0 })
+  spec used = units_recorded(request.usage, name)
 
   require never_pauses(request)
   require every plan in request.prices() {
@@ -554,7 +552,7 @@ pub proof fn usage_and_fee_agree(request: Request, line: Line, day: Int, terms: 
       and request.month.period() returns month
       and invoice.lines.has(line) {
     days = request.daily_terms(month)
-    prove metering.is_priced(line, month, days, request.usage, request.prices())
+    prove request.ledger(month).is_priced(line)
     prove month.has(day) and days[day - month.first].plan == line.plan
   }
 }

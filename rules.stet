@@ -10,10 +10,11 @@ import ./money { is_rounded_down }
 import ./outages { Outage }
 import ./plans { Plan, list_fee_cents }
 import ./spec/downtime { gives_back_its_share, is_lost }
-import ./spec/metering { Ledger, cents_billed, cents_due, is_priced, is_run }
+import ./spec/metering { Ledger }
 import ./spec/timing { list_fee_of }
+import ./spec/totals { cents_billed, units_billed, units_included, units_recorded }
 import ./subscription { Action, Change, Terms }
-import ./usage { Usage, units_billed, units_included }
+import ./usage { Usage }
 
 // Whether one change was made before another, going by their dates and then by how they're listed.
 pub spec fn comes_before(changes: [Change], at: Int, other: Int) -> Bool {
@@ -268,47 +269,30 @@ pub spec fn charges_have_their_discount(
 }
 
 pub spec fn each_unit_is_counted_once(lines: [Line], usage: [Usage]) -> Bool {
-  every meter: Text {
-    units_billed(lines, meter)
-      == usage.sum(record => if record.meter == meter { record.quantity } else { 0 })
-  }
+  every meter: Text { units_billed(lines, meter) == units_recorded(usage, meter) }
 }
 
 // A meter's free units are all that was used of it, or the whole month's allowance if that's less.
 // So no unit is paid for while any allowance is unused, and no more are free than it has.
 pub spec fn allowances_are_used_up_first(lines: [Line], ledger: Ledger) -> Bool {
   every meter: Text {
-    used = ledger.usage.sum(record => if record.meter == meter { record.quantity } else { 0 })
+    used = units_recorded(ledger.usage, meter)
     units_included(lines, meter) == min(used, ledger.allowed_before(ledger.month.last + 1, meter))
   }
 }
 
 // Each metered line is priced by the plan of its days, with that plan's allowance and tiers.
-pub spec fn usage_is_priced_by_its_plan(
-  lines: [Line],
-  month: Period,
-  days: [Terms],
-  usage: [Usage],
-  plans: [Plan],
-) -> Bool {
+pub spec fn usage_is_priced_by_its_plan(lines: [Line], ledger: Ledger) -> Bool {
   every line in lines {
-    if line.is_metered() { is_priced(line, month, days, usage, plans) }
+    if line.is_metered() { ledger.is_priced(line) }
   }
 }
 
 // No tier is left out or charged twice: each run of days on a plan costs just what its tiers come
 // to.
-pub spec fn usage_costs_what_its_tiers_say(
-  lines: [Line],
-  month: Period,
-  days: [Terms],
-  usage: [Usage],
-  plans: [Plan],
-) -> Bool {
+pub spec fn usage_costs_what_its_tiers_say(lines: [Line], ledger: Ledger) -> Bool {
   every period: Period {
-    if is_run(period, month, days) {
-      cents_billed(lines, period) == cents_due(period, month, days, usage, plans)
-    }
+    if ledger.is_run(period) { cents_billed(lines, period) == ledger.cents_due(period) }
   }
 }
 

@@ -6,10 +6,13 @@ import ./money { Quantity }
 import ./plans { Meter, Plan, Tier, find_plan }
 import ./problem { Problem }
 import ./rules
-import ./spec/metering { Ledger, cents_billed, cents_due, is_run }
+import ./spec/metering { Ledger }
 import ./spec/metering_lemmas
 import ./spec/requests { has_price, is_good_plan, is_good_usage, is_listed, start_at_0_and_rise }
 import ./spec/sizes { gross, max_cents, units_fit, usage_fits }
+import ./spec/totals {
+  cents_billed, units_billed, units_charged, units_included, units_recorded, units_used,
+}
 import ./stretches { cut, start_of }
 import ./subscription { Terms }
 
@@ -27,29 +30,6 @@ type Spare { units: Map<Text, i128> = Map() }
 
 fn Spare.of(self, meter: Str) -> i128 { @units.get(meter) else 0 }
 
-// The units of a meter that were used from the day `start` until just before `end`.
-pub spec fn units_used(usage: [Usage], meter: Str, start: Int, end: Int) -> Int {
-  usage.sum(record => if record.meter == meter and start <= record.day < end {
-    record.quantity
-  } else {
-    0
-  })
-}
-
-// The units of a meter that some lines account for, whether included or charged.
-pub spec fn units_billed(lines: [Line], meter: Str) -> Int {
-  lines.sum(line => if line.is_metered() and line.meter == meter { line.quantity } else { 0 })
-}
-
-// The units of a meter that some lines give for nothing.
-pub spec fn units_included(lines: [Line], meter: Str) -> Int {
-  lines.sum(line => if line.kind == :included and line.meter == meter { line.quantity } else { 0 })
-}
-
-spec fn units_charged(lines: [Line]) -> Int {
-  lines.sum(line => if line.kind == :usage { line.quantity } else { 0 })
-}
-
 spec fn has_meter(tallies: [Tally], name: Str) -> Bool {
   tallies.any(tally => tally.meter.name == name)
 }
@@ -59,7 +39,7 @@ spec fn Run.agrees_with(self, ledger: Ledger) -> Bool {
   opaque
 
   meters = ledger.meters(@period)
-  @plan == metering.plan_on(@period.first, ledger.month, ledger.days)
+  @plan == ledger.plan_on(@period.first)
     and @tallies.size == meters.size
     and every at, tally in @tallies {
       tally.meter == meters[at]
@@ -101,7 +81,7 @@ fn tally_run(
 ) -> Run fails Problem {
   proved require days.size == month.days() and month.contains(period)
   proved require ledger.month == month and ledger.days == days and ledger.usage == usage
-  proved require plan.name == metering.plan_on(period.first, month, days)
+  proved require plan.name == ledger.plan_on(period.first)
   proved require is_good_plan(plan) and plan.meters == ledger.meters(period)
 
   claim if has_prices(usage, period, plan) {
@@ -307,7 +287,7 @@ fn run_lines(run: Run, edit spare: Spare, ledger: ProofOnly<Ledger>) -> List<Lin
         and line.adds_up()
         and line.amount >= 0
         and line.period == period
-        and line.plan == metering.plan_on(period.first, ledger.month, ledger.days)
+        and line.plan == ledger.plan_on(period.first)
         and ledger.prices(line, period)
     }
   }
@@ -366,7 +346,7 @@ spec fn are_runs_of(runs: [Run], ledger: Ledger) -> Bool {
     and every at, run in runs {
       run.period.first == day_after(runs, at, ledger.month)
         and ledger.month.contains(run.period)
-        and is_run(run.period, ledger.month, ledger.days)
+        and ledger.is_run(run.period)
         and run.agrees_with(ledger)
     }
 }
@@ -381,7 +361,7 @@ fn tally_month(month: Period, days: [Terms], usage: [Usage], plans: [Plan]) -> L
 
   spec ledger = Ledger { month, days, usage, plans }
 
-  claim if is_good_usage(usage, month, days, plans) {
+  claim if is_good_usage(ledger) {
     succeeds or fails :too_large and not units_fit(usage)
   } else {
     fails
@@ -398,18 +378,15 @@ fn tally_month(month: Period, days: [Terms], usage: [Usage], plans: [Plan]) -> L
   for at, stretch in stretches {
     invariant every record in usage {
       if record.day < start_of(stretches, at, month) {
-        has_price(record, metering.meters_of(plans, metering.plan_on(record.day, month, days)))
+        has_price(record, metering.meters_of(plans, ledger.plan_on(record.day)))
       }
     }
 
     invariant runs.size == at and every done, run in runs {
-      run.period == stretches[done].period
-        and is_run(run.period, month, days)
-        and run.agrees_with(ledger)
+      run.period == stretches[done].period and ledger.is_run(run.period) and run.agrees_with(ledger)
     }
 
-    prove is_run(stretch.period, month, days)
-      and metering.plan_on(stretch.period.first, month, days) == stretch.value
+    prove ledger.is_run(stretch.period) and ledger.plan_on(stretch.period.first) == stretch.value
     plan = find_plan(plans, stretch.value)
     runs.push(tally_run(stretch.period, plan, month, days, usage, proof_only(ledger)))
   }
@@ -450,13 +427,9 @@ pub fn usage_lines(month: Period, days: [Terms], usage: [Usage], plans: [Plan]) 
   proved require every terms in days { is_listed(plans, terms.plan) }
 
   spec ledger = Ledger { month, days, usage, plans }
-  spec fits = usage_fits(usage, month, days, plans)
+  spec fits = usage_fits(ledger)
 
-  claim if is_good_usage(usage, month, days, plans) {
-    succeeds or fails :too_large and not fits
-  } else {
-    fails
-  }
+  claim if is_good_usage(ledger) { succeeds or fails :too_large and not fits } else { fails }
 
   claim if succeeds and fits { gross(result) <= 31 * max_cents }
   claim if succeeds {
@@ -465,23 +438,18 @@ pub fn usage_lines(month: Period, days: [Terms], usage: [Usage], plans: [Plan]) 
         and line.adds_up()
         and line.amount >= 0
         and month.contains(line.period)
-        and metering.is_priced(line, month, days, usage, plans)
+        and ledger.is_priced(line)
     }
   }
 
   claim if succeeds {
     every period: Period {
-      if is_run(period, month, days) {
-        cents_billed(result, period) == cents_due(period, month, days, usage, plans)
-      }
+      if ledger.is_run(period) { cents_billed(result, period) == ledger.cents_due(period) }
     }
   }
 
   claim if succeeds {
-    every meter: Text {
-      units_billed(result, meter)
-        == usage.sum(record => if record.meter == meter { record.quantity } else { 0 })
-    }
+    every meter: Text { units_billed(result, meter) == units_recorded(usage, meter) }
   }
 
   claim if succeeds { rules.allowances_are_used_up_first(result, ledger) }
@@ -499,20 +467,16 @@ pub fn usage_lines(month: Period, days: [Terms], usage: [Usage], plans: [Plan]) 
     }
 
     invariant metering_lemmas.are_runs_covered(lines, end, ledger)
-    invariant every line in lines {
-      line.period.last < end and metering.is_priced(line, month, days, usage, plans)
-    }
+    invariant every line in lines { line.period.last < end and ledger.is_priced(line) }
 
-    invariant metering_lemmas.are_runs_billed(lines, end, month, days, usage, plans)
+    invariant metering_lemmas.are_runs_billed(lines, end, ledger)
 
-    prove is_run(run.period, month, days) and run.period.first == end and month.contains(run.period)
-    prove if fits {
-      cents_due(run.period, month, days, usage, plans) <= max_cents
-    }
+    prove ledger.is_run(run.period) and run.period.first == end and month.contains(run.period)
+    prove if fits { ledger.cents_due(run.period) <= max_cents }
 
     more = run_lines(run, edit spare, proof_only(ledger))
     proof metering_lemmas.totals_grow_by_a_run(ledger, run.period)
-    proof metering_lemmas.one_more_run(lines, more, run.period, month, days, usage, plans)
+    proof metering_lemmas.one_more_run(lines, more, run.period, ledger)
     proof metering_lemmas.one_more_run_covered(lines, more, run.period, ledger)
     lines.append(more)
   }

@@ -8,11 +8,10 @@ import /outages { Outage }
 import /plans { Plan, list_fee_cents }
 import /rules
 import /subscription { Terms, has_one_discount, never_gets_cheaper }
-import /usage { units_billed, units_included }
 import ./downtime { fits_its_days, gives_back_its_share, is_lost }
-import ./metering { cents_billed }
 import ./sizes { gross }
 import ./timing { list_fee_of }
+import ./totals { cents_billed, units_billed, units_included }
 
 // Each kind of line comes from just one of an invoice's five groups.
 pub proof fn kinds_keep_apart(

@@ -5,7 +5,11 @@ import /calendar { Period }
 import /line { Line }
 import /plans { Meter, Plan, Tier }
 import /subscription { Terms }
-import /usage { Usage, units_used }
+import /usage { Usage }
+import ./totals { units_used }
+
+// A month's usage, and all that's needed to price it.
+pub spec data Ledger { month: Period, days: List<Terms>, usage: List<Usage>, plans: List<Plan> }
 
 // The meters of the plan with this name, if there is one.
 pub spec fn meters_of(plans: [Plan], name: Str) -> [Meter] {
@@ -13,55 +17,50 @@ pub spec fn meters_of(plans: [Plan], name: Str) -> [Meter] {
   plan.meters
 }
 
-pub spec fn plan_on(day: Int, month: Period, days: [Terms]) -> Str {
-  terms = days.get(day - month.first) else return ""
+pub spec fn Ledger.plan_on(self, day: Int) -> Str {
+  terms = @days.get(day - @month.first) else return ""
   terms.plan
 }
 
 // Whether all of these days are on one plan, and the days on either side aren't. Such a run of days
 // shares one allowance, and its tiers start from 0.
-pub spec fn is_run(period: Period, month: Period, days: [Terms]) -> Bool {
-  first = period.first - month.first
-  last = period.last - month.first
+pub spec fn Ledger.is_run(self, period: Period) -> Bool {
+  first = period.first - @month.first
+  last = period.last - @month.first
   0 <= first
-    and last < days.size
-    and (first == 0 or days[first - 1].plan != days[first].plan)
-    and (last + 1 == days.size or days[last + 1].plan != days[first].plan)
-    and every at in first..=last { days[at].plan == days[first].plan }
+    and last < @days.size
+    and (first == 0 or @days[first - 1].plan != @days[first].plan)
+    and (last + 1 == @days.size or @days[last + 1].plan != @days[first].plan)
+    and every at in first..=last { @days[at].plan == @days[first].plan }
 }
 
 // The days of a period that weren't paused.
-pub spec fn active_days(period: Period, month: Period, days: [Terms]) -> Int {
-  first = period.first - month.first
-  last = period.last - month.first
-  if first < 0 or last >= days.size { return 0 }
-  days[first..last + 1].count(terms => not terms.is_paused)
+pub spec fn Ledger.active_days(self, period: Period) -> Int {
+  first = period.first - @month.first
+  last = period.last - @month.first
+  if first < 0 or last >= @days.size { return 0 }
+  @days[first..last + 1].count(terms => not terms.is_paused)
 }
 
 // The first of the days in a row, up to this one, that are on its plan.
-pub spec fn run_start(day: Int, month: Period, days: [Terms]) -> Int {
-  claim result <= day and (day < month.first or month.first <= result)
-  decreases day - month.first
+pub spec fn Ledger.run_start(self, day: Int) -> Int {
+  claim result <= day and (day < @month.first or @month.first <= result)
+  decreases day - @month.first
 
-  if day <= month.first or plan_on(day - 1, month, days) != plan_on(day, month, days) { return day }
-  run_start(day - 1, month, days)
+  if day <= @month.first or @plan_on(day - 1) != @plan_on(day) { return day }
+  @run_start(day - 1)
 }
 
 // The runs that the days before `end` fall into, in order.
-pub spec fn runs_before(end: Int, month: Period, days: [Terms]) -> [Period] {
-  decreases end - month.first
+pub spec fn Ledger.runs_before(self, end: Int) -> [Period] {
+  decreases end - @month.first
 
-  if end <= month.first or end > month.last + 1 { return [] }
-  first = run_start(end - 1, month, days)
-  runs_before(first, month, days) + [Period { first, last: end - 1 }]
+  if end <= @month.first or end > @month.last + 1 { return [] }
+  first = @run_start(end - 1)
+  @runs_before(first) + [Period { first, last: end - 1 }]
 }
 
-// A month's usage, and all that's needed to price it.
-pub spec data Ledger { month: Period, days: List<Terms>, usage: List<Usage>, plans: List<Plan> }
-
-pub spec fn Ledger.meters(self, run: Period) -> [Meter] {
-  meters_of(@plans, plan_on(run.first, @month, @days))
-}
+pub spec fn Ledger.meters(self, run: Period) -> [Meter] { meters_of(@plans, @plan_on(run.first)) }
 
 // A run's own allowance for the meter with this name.
 pub spec fn Ledger.allowed(self, run: Period, name: Str) -> Int {
@@ -70,11 +69,11 @@ pub spec fn Ledger.allowed(self, run: Period, name: Str) -> Int {
   claim result >= 0
 
   meter = @meters(run).first_where(meter => meter.name == name) else return 0
-  (meter.included * active_days(run, @month, @days)).ceil_div(@month.days())
+  (meter.included * @active_days(run)).ceil_div(@month.days())
 }
 
 pub spec fn Ledger.allowed_before(self, end: Int, name: Str) -> Int {
-  runs_before(end, @month, @days).sum(run => @allowed(run, name))
+  @runs_before(end).sum(run => @allowed(run, name))
 }
 
 pub spec fn Ledger.used(self, run: Period, name: Str) -> Int {
@@ -93,7 +92,7 @@ pub spec fn Ledger.unused_before(self, end: Int, name: Str) -> Int {
 
   claim result >= 0
 
-  runs_before(end, @month, @days).sum(run => @unused(run, name))
+  @runs_before(end).sum(run => @unused(run, name))
 }
 
 // What a run uses beyond its own allowance.
@@ -106,7 +105,7 @@ pub spec fn Ledger.excess_before(self, end: Int, name: Str) -> Int {
 
   claim result >= 0
 
-  runs_before(end, @month, @days).sum(run => @excess(run, name))
+  @runs_before(end).sum(run => @excess(run, name))
 }
 
 // What all of the month's runs leave unused, once it has covered the excess of those before `end`.
@@ -164,35 +163,15 @@ pub spec fn Ledger.prices(self, line: Line, run: Period) -> Bool {
 }
 
 // Whether a line is for a whole run of days on its plan, and is priced by that plan.
-pub spec fn is_priced(
-  line: Line,
-  month: Period,
-  days: [Terms],
-  usage: [Usage],
-  plans: [Plan],
-) -> Bool {
+pub spec fn Ledger.is_priced(self, line: Line) -> Bool {
   opaque
 
-  is_run(line.period, month, days)
-    and line.plan == plan_on(line.period.first, month, days)
-    and Ledger { month, days, usage, plans }.prices(line, line.period)
+  @is_run(line.period) and line.plan == @plan_on(line.period.first) and @prices(line, line.period)
 }
 
 // What a run of days costs on its own plan.
-pub spec fn cents_due(
-  period: Period,
-  month: Period,
-  days: [Terms],
-  usage: [Usage],
-  plans: [Plan],
-) -> Int {
+pub spec fn Ledger.cents_due(self, run: Period) -> Int {
   opaque
 
-  ledger = Ledger { month, days, usage, plans }
-  ledger.cents(period, ledger.meters(period))
-}
-
-// What the metered lines for exactly this period come to.
-pub spec fn cents_billed(lines: [Line], period: Period) -> Int {
-  lines.sum(line => if line.is_metered() and line.period == period { line.amount.units } else { 0 })
+  @cents(run, @meters(run))
 }

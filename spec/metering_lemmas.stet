@@ -2,48 +2,30 @@
 
 import /calendar { Period }
 import /line { Line }
-import /plans { Meter, Plan }
-import /subscription { Terms }
-import /usage { Usage, units_included, units_used }
-import ./metering {
-  Ledger, active_days, meters_of, cents_billed, cents_due, is_run, meter_cents, run_start,
-  runs_before, tier_cents,
-}
+import /plans { Meter }
+import /usage { Usage }
+import ./metering { Ledger, meter_cents, meters_of, tier_cents }
+import ./totals { cents_billed, units_included, units_used }
 
 // Whether each run that starts before the day `end` is billed for what it costs.
-pub spec fn are_runs_billed(
-  lines: [Line],
-  end: Int,
-  month: Period,
-  days: [Terms],
-  usage: [Usage],
-  plans: [Plan],
-) -> Bool {
+pub spec fn are_runs_billed(lines: [Line], end: Int, ledger: Ledger) -> Bool {
   opaque
 
   every period: Period {
-    if is_run(period, month, days) and period.first < end {
-      cents_billed(lines, period) == cents_due(period, month, days, usage, plans)
+    if ledger.is_run(period) and period.first < end {
+      cents_billed(lines, period) == ledger.cents_due(period)
     }
   }
 }
 
-pub proof fn one_more_run(
-  lines: [Line],
-  more: [Line],
-  run: Period,
-  month: Period,
-  days: [Terms],
-  usage: [Usage],
-  plans: [Plan],
-) {
-  require is_run(run, month, days)
-  require are_runs_billed(lines, run.first, month, days, usage, plans)
+pub proof fn one_more_run(lines: [Line], more: [Line], run: Period, ledger: Ledger) {
+  require ledger.is_run(run)
+  require are_runs_billed(lines, run.first, ledger)
   require every line in lines { line.period.last < run.first }
   require every line in more { line.period == run }
-  require cents_billed(more, run) == cents_due(run, month, days, usage, plans)
+  require cents_billed(more, run) == ledger.cents_due(run)
 
-  claim are_runs_billed(lines + more, run.last + 1, month, days, usage, plans)
+  claim are_runs_billed(lines + more, run.last + 1, ledger)
 }
 
 pub proof fn no_tier_costs_more_than_its_meter(meter: Meter, at: Int, excess: Int) {
@@ -57,16 +39,16 @@ pub proof fn a_tally_is_part_of_the_total(usage: [Usage], at: Int, run: Period) 
     <= usage.sum(record => record.quantity)
 }
 
-proof fn a_run_has_one_start(run: Period, day: Int, month: Period, days: [Terms]) {
-  require is_run(run, month, days) and run.has(day)
-  claim run_start(day, month, days) == run.first
+proof fn a_run_has_one_start(run: Period, day: Int, ledger: Ledger) {
+  require ledger.is_run(run) and run.has(day)
+  claim ledger.run_start(day) == run.first
   decreases day - run.first
 
-  if day > run.first { a_run_has_one_start(run, day - 1, month, days) }
+  if day > run.first { a_run_has_one_start(run, day - 1, ledger) }
 }
 
 pub proof fn totals_grow_by_a_run(ledger: Ledger, run: Period) {
-  require is_run(run, ledger.month, ledger.days) and ledger.month.contains(run)
+  require ledger.is_run(run) and ledger.month.contains(run)
 
   claim every name: Text {
     ledger.allowed_before(run.last + 1, name)
@@ -83,9 +65,8 @@ pub proof fn totals_grow_by_a_run(ledger: Ledger, run: Period) {
       == ledger.excess_before(run.first, name) + ledger.excess(run, name)
   }
 
-  a_run_has_one_start(run, run.last, ledger.month, ledger.days)
-  prove runs_before(run.last + 1, ledger.month, ledger.days)
-    == runs_before(run.first, ledger.month, ledger.days) + [run]
+  a_run_has_one_start(run, run.last, ledger)
+  prove ledger.runs_before(run.last + 1) == ledger.runs_before(run.first) + [run]
 }
 
 // Whether the runs before `end` have all their units free, but for the excess that's left
@@ -103,7 +84,7 @@ pub spec fn are_runs_covered(lines: [Line], end: Int, ledger: Ledger) -> Bool {
 }
 
 pub proof fn one_more_run_covered(lines: [Line], more: [Line], run: Period, ledger: Ledger) {
-  require is_run(run, ledger.month, ledger.days) and ledger.month.contains(run)
+  require ledger.is_run(run) and ledger.month.contains(run)
   require are_runs_covered(lines, run.first, ledger)
   require every name: Text { units_included(more, name) == ledger.covered(run, name) }
 
@@ -134,11 +115,11 @@ pub proof fn shares_add_up(ledger: Ledger, name: Text, least: Int, end: Int) {
   decreases end - month.first
 
   if end > month.first {
-    run = Period { first: run_start(end - 1, month, ledger.days), last: end - 1 }
+    run = Period { first: ledger.run_start(end - 1), last: end - 1 }
     shares_add_up(ledger, name, least, run.first)
     prove ledger.allowed_before(end, name)
       == ledger.allowed_before(run.first, name) + ledger.allowed(run, name)
-    prove active_days(run, month, ledger.days) == run.days()
+    prove ledger.active_days(run) == run.days()
     if ledger.meters(run).first_where(meter => meter.name == name) is some(meter) {
       prove ledger.allowed(run, name) * month.days() >= meter.included * run.days()
     }

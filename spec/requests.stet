@@ -9,7 +9,7 @@ import /plans { Meter, Plan, Tier }
 import /prices { PriceChange }
 import /subscription { Change, Terms }
 import /usage { Usage }
-import ./metering { meters_of, plan_on }
+import ./metering { Ledger, meters_of }
 
 pub spec fn are_distinct(names: [Text]) -> Bool {
   opaque
@@ -67,11 +67,12 @@ pub spec fn has_price(record: Usage, meters: [Meter]) -> Bool {
   record.quantity == 0 or meters.any(meter => meter.name == record.meter)
 }
 
-pub spec fn is_good_usage(usage: [Usage], month: Period, days: [Terms], plans: [Plan]) -> Bool {
+pub spec fn is_good_usage(ledger: Ledger) -> Bool {
   opaque
 
-  every record in usage {
-    month.has(record.day) and has_price(record, meters_of(plans, plan_on(record.day, month, days)))
+  every record in ledger.usage {
+    ledger.month.has(record.day)
+      and has_price(record, meters_of(ledger.plans, ledger.plan_on(record.day)))
   }
 }
 
@@ -111,5 +112,5 @@ pub spec fn is_good(request: Request, month: Period) -> Bool {
     and are_good_outages(request.outages)
     and has_good_previous(request, month)
     and are_good_changes(request.changes, month, request.plans)
-    and is_good_usage(request.usage, month, request.daily_terms(month), request.prices())
+    and is_good_usage(request.ledger(month))
 }

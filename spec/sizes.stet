@@ -7,7 +7,7 @@ import /line { Line }
 import /plans { Plan }
 import /subscription { Change, Terms }
 import /usage { Usage }
-import ./metering { cents_due, is_run }
+import ./metering { Ledger }
 
 // A total has fewer than 130 amounts of this size in it, so it fits in 64 bits.
 pub const max_cents = 10_000_000_000_000_000
@@ -30,18 +30,18 @@ pub spec fn units_fit(usage: [Usage]) -> Bool {
   usage.sum(record => record.quantity) <= Int.max_value()
 }
 
-pub spec fn usage_fits(usage: [Usage], month: Period, days: [Terms], plans: [Plan]) -> Bool {
+pub spec fn usage_fits(ledger: Ledger) -> Bool {
   opaque
 
-  units_fit(usage) and every period: Period {
-    if is_run(period, month, days) { cents_due(period, month, days, usage, plans) <= max_cents }
+  units_fit(ledger.usage) and every period: Period {
+    if ledger.is_run(period) { ledger.cents_due(period) <= max_cents }
   }
 }
 
 pub spec fn fits(request: Request, month: Period) -> Bool {
   all_fees_fit(request.terms, request.changes, request.prices())
     and all_fees_fit(request.terms, request.changes, request.next_prices(month))
-    and usage_fits(request.usage, month, request.daily_terms(month), request.prices())
+    and usage_fits(request.ledger(month))
     and every line in request.earlier_lines() {
       line.kind != :renewal or line.amount.units <= max_cents
     }
