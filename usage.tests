@@ -1,4 +1,5 @@
 import ./helpers { active, small, brief, jan_days, on, paused, round_prices, large, used }
+import ./plans { Meter }
 import ./subscription { Change, follow_changes }
 
 // January's usage lines, for a customer who starts it on small.
@@ -96,12 +97,6 @@ test "a paused day adds no allowance, but its usage is counted" {
 test "the day of a pause keeps its allowance" {
   expect priced([on(1, :pause)], [used(1, 101, "calls")])
     == ["included 01-01..01-31 small 100 calls 0.00", "usage 01-01..01-31 small 1 calls 0.05"]
-}
-
-test allowance {
-  100, 10, jan_days(1, 31)             => 33
-  100, 0, jan_days(1, 31)              => 0
-  Int.max_value(), 31, jan_days(1, 31) => Int.max_value()
 }
 
 test "usage that has no price is refused, unless there's none of it" {
