@@ -17,7 +17,7 @@ import ./spec/metering { Ledger }
 import ./spec/pricing
 import ./spec/requests
 import ./spec/sizes
-import ./spec/timing
+import ./spec/timing { History }
 import ./spec/timing_lemmas
 import ./subscription { Change, Terms, follow_changes }
 import ./usage { Usage, usage_lines }
@@ -83,7 +83,7 @@ export fn build(request: Request) -> Invoice fails Problem {
 
   claim if succeeds {
     result.next_month == request.month.next()
-      and result.next_terms == request.renewal_terms(request.month.period())
+      and result.next_terms == request.history(request.month.period()).next_terms()
       and rules.renews_once(result.lines, result.next_month.period(), result.next_terms)
   }
 
@@ -195,7 +195,7 @@ export fn build(request: Request) -> Invoice fails Problem {
   fees = fee_lines(month, timeline.days, prepaid, plans)
   refunds = outage_lines(month, timeline.days, request.outages, prepaid, plans)
   metered = usage_lines(month, timeline.days, request.usage, plans)
-  proof timing_lemmas.renewal_fee_fits(request.terms, request.changes, month, next_plans)
+  proof timing_lemmas.renewal_fee_fits(request.history(month), next_plans)
   renewal = renewal_lines(next_month.period(), timeline.renewal, next_plans)
 
   spec all = credits + fees + refunds + metered + renewal
@@ -255,14 +255,12 @@ pub spec fn Request.next_prices(self, month: Period) -> [Plan] {
   pricing.plans_on(month.last + 1, @plans, @price_changes)
 }
 
-pub spec fn Request.daily_terms(self, month: Period) -> [Terms] {
-  timing.daily_terms(@terms, @changes, month, @prices())
+pub spec fn Request.history(self, month: Period) -> History {
+  History { opening: @terms, changes: @changes, month, plans: @prices() }
 }
+
+pub spec fn Request.daily_terms(self, month: Period) -> [Terms] { @history(month).daily_terms() }
 
 pub spec fn Request.ledger(self, month: Period) -> Ledger {
   Ledger { month, days: @daily_terms(month), usage: @usage, plans: @prices() }
-}
-
-spec fn Request.renewal_terms(self, month: Period) -> Terms {
-  timing.next_terms(@terms, @changes, month, @prices())
 }

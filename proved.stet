@@ -18,7 +18,6 @@ import ./spec/downtime { Downtime }
 import ./spec/downtime_lemmas
 import ./spec/metering_lemmas
 import ./spec/pricing_lemmas
-import ./spec/timing
 import ./spec/timing_lemmas
 import ./spec/totals { units_included, units_recorded, units_used }
 import ./subscription { Change, Terms }
@@ -77,12 +76,12 @@ proof fn billed_on_its_terms(request: Request, day: Int) {
   claim if build(request) returns invoice
       and request.month.period() returns month
       and month.has(day) {
-    terms = timing.billed_terms(request.terms, request.changes, month.first, day, request.prices())
+    terms = request.history(month).billed_terms(day)
     terms.is_paused or is_billed_as(request, invoice, day, terms)
   }
 
   if build(request) returns invoice and request.month.period() returns month and month.has(day) {
-    terms = timing.billed_terms(request.terms, request.changes, month.first, day, request.prices())
+    terms = request.history(month).billed_terms(day)
     prove request.daily_terms(month)[day - month.first] == terms
     settled_on_its_terms(
       request.earlier_lines(),
@@ -99,14 +98,13 @@ proof fn billed_on_no_other_terms(request: Request, day: Int, billed: Terms) {
       and request.month.period() returns month
       and month.has(day)
       and is_billed_as(request, invoice, day, billed) {
-    terms = timing.terms_on(request.terms, request.changes, month.first, day, request.prices())
+    terms = request.history(month).terms_on(day)
     billed.plan == terms.plan and billed.users == terms.users
   }
 
   if build(request) returns invoice and request.month.period() returns month and month.has(day) {
     days = request.daily_terms(month)
-    prove days[day - month.first]
-      == timing.billed_terms(request.terms, request.changes, month.first, day, request.prices())
+    prove days[day - month.first] == request.history(month).billed_terms(day)
     settled_on_its_terms(request.earlier_lines(), invoice.lines, month, days, day)
   }
 }
@@ -118,7 +116,7 @@ pub proof fn an_upgrade_is_never_late(
   at: Size,
   plan: Text,
   was: Terms,
-  kept: Quantity,
+  users_at_dusk: Quantity,
 ) {
   require at < request.changes.size and request.changes[at].action == :switch_plan(plan)
   require every other, change in request.changes {
@@ -126,9 +124,9 @@ pub proof fn an_upgrade_is_never_late(
   }
 
   spec day = request.changes[at].day
-  spec users = if plan == was.plan { was.users } else { min(was.users, kept) }
+  spec users = if plan == was.plan { was.users } else { min(was.users, users_at_dusk) }
 
-  require is_last_asked(kept, request.terms, request.changes, day)
+  require is_last_asked(users_at_dusk, request.terms, request.changes, day)
   require list_fee_cents(request.prices(), plan, users)
     >= list_fee_cents(request.prices(), was.plan, was.users)
 
@@ -147,33 +145,20 @@ pub proof fn an_upgrade_is_never_late(
 
   if build(request) returns invoice and request.month.period() returns month {
     prove month.has(day)
-    eve = timing.terms_on(request.terms, request.changes, month.first, day - 2, request.prices())
-    due_before = timing.renewal_on(request.terms, request.changes, month.first, day - 2)
-    due = timing.renewal_on(request.terms, request.changes, month.first, day - 1)
-    timing_lemmas.day_ends_resumed(
-      eve,
-      due_before,
-      request.changes,
-      day - 1,
-      due.users,
-      request.prices(),
-    )
-    timing_lemmas.away_is_paused(
-      request.terms,
-      request.changes,
-      month.first,
-      day - 2,
-      request.prices(),
-    )
-    before = timing.terms_on(request.terms, request.changes, month.first, day - 1, request.prices())
+    history = request.history(month)
+    if day > month.first {
+      timing_lemmas.day_ends_resumed(history, day - 1, request.changes.size)
+    }
+
+    timing_lemmas.away_is_paused(history, day - 2)
+    before = history.terms_on(day - 1)
     prove if day > month.first and is_billed_as(request, invoice, day - 1, was) {
       not before.is_paused
         and before.plan == was.plan
         and before.users == was.users
-        and not timing.is_away(request.terms, request.changes, day)
+        and not history.is_away(day)
     } by {
-      terms =
-        timing.billed_terms(request.terms, request.changes, month.first, day - 1, request.prices())
+      terms = request.history(month).billed_terms(day - 1)
       prove request.daily_terms(month)[day - 1 - month.first] == terms
       settled_on_its_terms(
         request.earlier_lines(),
@@ -184,8 +169,8 @@ pub proof fn an_upgrade_is_never_late(
       )
     }
 
-    timing_lemmas.last_asked_renews(kept, request.terms, request.changes, month.first, day)
-    timing_lemmas.only_switch(before, due, request.changes, at, kept, request.prices())
+    timing_lemmas.last_asked_renews(history, day, users_at_dusk)
+    timing_lemmas.only_switch(history, at, request.changes.size)
     billed_on_its_terms(request, day)
   }
 }
@@ -197,29 +182,27 @@ pub proof fn a_new_plan_has_no_removed_users(
   day: Int,
   was: Terms,
   now: Terms,
-  had: Quantity,
-  kept: Quantity,
+  users_at_dawn: Quantity,
+  users_at_dusk: Quantity,
 ) {
   require now.plan != was.plan
-  require is_last_asked(had, request.terms, request.changes, day - 1)
-  require is_last_asked(kept, request.terms, request.changes, day)
-  require adds_no_users_beyond(kept, had, request.changes, day)
+  require is_last_asked(users_at_dawn, request.terms, request.changes, day - 1)
+  require is_last_asked(users_at_dusk, request.terms, request.changes, day)
+  require adds_no_users_beyond(users_at_dusk, users_at_dawn, request.changes, day)
 
   claim if build(request) returns invoice
       and request.month.period() returns month
       and month.has(day)
       and follows(request, invoice, day, was)
       and is_billed_as(request, invoice, day, now) {
-    now.users <= kept
+    now.users <= users_at_dusk
   }
 
   if build(request) returns _ and request.month.period() returns month and month.has(day) {
-    // The renewal has `had` users as the day starts, and `kept` as it ends.
-    timing_lemmas.last_asked_renews(had, request.terms, request.changes, month.first, day - 1)
-    timing_lemmas.last_asked_renews(kept, request.terms, request.changes, month.first, day)
-    dawn = timing.terms_on(request.terms, request.changes, month.first, day - 1, request.prices())
-    due = timing.renewal_on(request.terms, request.changes, month.first, day - 1)
-    timing_lemmas.new_plan_keeps_no_more(dawn, due, request.changes, day, kept, request.prices())
+    history = request.history(month)
+    timing_lemmas.last_asked_renews(history, day - 1, users_at_dawn)
+    timing_lemmas.last_asked_renews(history, day, users_at_dusk)
+    timing_lemmas.new_plan_keeps_no_more(history, day, request.changes.size)
     billed_on_no_other_terms(request, day - 1, was)
     billed_on_no_other_terms(request, day, now)
   }
@@ -245,13 +228,7 @@ pub proof fn no_fee_is_early(request: Request, line: Line) {
         and line.is_under(request.daily_terms(month)[line.period.first - month.first])
     }
 
-    timing_lemmas.terms_were_asked_for(
-      request.terms,
-      request.changes,
-      month.first,
-      line.period.first,
-      request.prices(),
-    )
+    timing_lemmas.terms_were_asked_for(request.history(month), line.period.first)
   }
 }
 
@@ -273,14 +250,7 @@ pub proof fn a_pause_is_free(request: Request, at: Size, day: Int) {
   }
 
   if request.month.period() returns month {
-    timing_lemmas.pause_lasts(
-      request.terms,
-      request.changes,
-      month.first,
-      day - 1,
-      request.prices(),
-      at,
-    )
+    timing_lemmas.pause_lasts(request.history(month), day - 1, at)
   }
 }
 
@@ -297,13 +267,7 @@ pub proof fn service_is_billed_until_a_pause(request: Request, day: Int) {
   }
 
   if request.month.period() returns month {
-    timing_lemmas.terms_were_asked_for(
-      request.terms,
-      request.changes,
-      month.first,
-      day - 1,
-      request.prices(),
-    )
+    timing_lemmas.terms_were_asked_for(request.history(month), day - 1)
     billed_on_its_terms(request, day)
   }
 }
@@ -324,14 +288,7 @@ pub proof fn a_resumption_is_never_free(request: Request, at: Size, day: Int) {
   }
 
   if request.month.period() returns month {
-    timing_lemmas.resumption_lasts(
-      request.terms,
-      request.changes,
-      month.first,
-      day - 1,
-      request.prices(),
-      at,
-    )
+    timing_lemmas.resumption_lasts(request.history(month), day - 1, at)
     billed_on_its_terms(request, day)
   }
 }
@@ -347,20 +304,22 @@ spec fn is_cheaper(request: Request, plan: Str, day: Int) -> Bool {
   }
 }
 
-proof fn a_cheaper_plan_waits(request: Request, change: Change, first: Int) {
-  require every other in request.changes { first <= other.day }
+proof fn a_cheaper_plan_waits(request: Request, month: Period, change: Change) {
+  require every other in request.changes { month.first <= other.day }
 
+  spec history = request.history(month)
   spec terms = request.terms
-  spec kept = timing.renewal_on(terms, request.changes, first, change.day).users
 
   claim if change.action is :switch_plan(plan) and is_cheaper(request, plan, change.day) {
-    timing.at_once(terms, change.action, 0, kept, request.prices()) == terms
+    history.at_once(terms, change) == terms
   }
 
   prove every users: Quantity {
-    if is_last_asked(users, terms, request.changes, change.day) { users == kept }
+    if is_last_asked(users, terms, request.changes, change.day) {
+      users == history.renewal_on(change.day).users
+    }
   } by {
-    timing_lemmas.last_asked_renews(users, terms, request.changes, first, change.day)
+    timing_lemmas.last_asked_renews(history, change.day, users)
   }
 }
 
@@ -386,15 +345,13 @@ pub proof fn a_downgrade_earns_no_credit(request: Request, day: Int) {
   }
 
   if build(request) returns _ and request.month.period() returns month {
-    prove every change in request.changes {
-      kept = timing.renewal_on(terms, request.changes, month.first, change.day).users
-      timing.at_once(terms, change.action, 0, kept, request.prices()) == terms
-    } by {
-      a_cheaper_plan_waits(request, change, month.first)
+    history = request.history(month)
+    prove every change in request.changes { history.at_once(terms, change) == terms } by {
+      a_cheaper_plan_waits(request, month, change)
     }
 
-    timing_lemmas.nothing_changes(terms, request.changes, month.first, day - 1, request.prices())
-    timing_lemmas.nothing_changes(terms, request.changes, month.first, day, request.prices())
+    timing_lemmas.nothing_changes(history, day - 1)
+    timing_lemmas.nothing_changes(history, day)
     billed_on_its_terms(request, day)
   }
 }
@@ -417,7 +374,7 @@ pub proof fn a_return_is_billed_as_asked(request: Request, line: Line, day: Int,
       and request.month.period() returns month
       and invoice.lines.has(line) {
     prove month.has(day) and line.is_under(request.daily_terms(month)[day - month.first])
-    timing_lemmas.choice_lasts(request.terms, request.changes, month.first, day, at)
+    timing_lemmas.choice_lasts(request.history(month), day, at)
   }
 }
 
@@ -433,7 +390,7 @@ pub proof fn a_cancellation_stops_the_renewal(request: Request, at: Size) {
   }
 
   if request.month.period() returns month {
-    timing_lemmas.cancellation_lasts(request.terms, request.changes, month.first, month.last, at)
+    timing_lemmas.cancellation_lasts(request.history(month), month.last, at)
   }
 }
 
@@ -446,13 +403,7 @@ proof fn never_has_a_paused_day(request: Request, month: Period) {
 
   spec days = request.daily_terms(month)
   claim every at in 0..days.size { not days[at].is_paused } by {
-    timing_lemmas.terms_were_asked_for(
-      request.terms,
-      request.changes,
-      month.first,
-      month.first + at - 1,
-      request.prices(),
-    )
+    timing_lemmas.terms_were_asked_for(request.history(month), month.first + at - 1)
   }
 }
 
@@ -527,13 +478,7 @@ pub proof fn one_plan_has_one_allowance(request: Request, line: Line) {
       and invoice.lines.has(line) {
     days = request.daily_terms(month)
     prove every at in 0..days.size { days[at].plan == request.terms.plan } by {
-      timing_lemmas.terms_were_asked_for(
-        request.terms,
-        request.changes,
-        month.first,
-        month.first + at,
-        request.prices(),
-      )
+      timing_lemmas.terms_were_asked_for(request.history(month), month.first + at)
     }
   }
 }
@@ -668,24 +613,12 @@ proof fn a_month_keeps_its_discount(request: Request, given: Discount, months: I
 
   if build(request) returns invoice and request.month.period() returns month {
     days = request.daily_terms(month)
-    timing_lemmas.discount_lasts(
-      request.terms,
-      request.changes,
-      month.first,
-      month.last,
-      request.prices(),
-    )
+    timing_lemmas.discount_lasts(request.history(month), month.last)
     prove has_rest_of(given, by_renewal, invoice.next_terms)
     prove every at in 0..days.size {
       days[at].is_paused or days[at].discount == request.terms.discount
     } by {
-      timing_lemmas.discount_lasts(
-        request.terms,
-        request.changes,
-        month.first,
-        month.first + at,
-        request.prices(),
-      )
+      timing_lemmas.discount_lasts(request.history(month), month.first + at)
     }
   }
 }

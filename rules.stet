@@ -47,11 +47,16 @@ pub spec fn is_last_asked(users: Int, opening: Terms, changes: [Change], day: In
       and every change in changes { change.day > day or change.action is not :set_users(_) }
 }
 
-// Whether a day that starts with `had` users only names more than `kept` on its way down.
-pub spec fn adds_no_users_beyond(kept: Int, had: Int, changes: [Change], day: Int) -> Bool {
+// Whether a day only names more users than it ends with on its way down from those it starts with.
+pub spec fn adds_no_users_beyond(
+  users_at_dusk: Int,
+  users_at_dawn: Int,
+  changes: [Change],
+  day: Int,
+) -> Bool {
   every at, change in changes {
-    if change.day == day and change.action is :set_users(users) and users > kept {
-      users <= had and every earlier in changes[..at] {
+    if change.day == day and change.action is :set_users(users) and users > users_at_dusk {
+      users <= users_at_dawn and every earlier in changes[..at] {
         if earlier.day == day and earlier.action is :set_users(before) { users <= before }
       }
     }

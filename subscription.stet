@@ -7,7 +7,8 @@ import ./plans { Plan, list_fee_cents, find_plan }
 import ./problem { Problem }
 import ./spec/requests { are_good_changes, is_listed }
 import ./spec/sizes { all_fees_fit, fees_fit }
-import ./spec/timing { list_fee_of }
+import ./spec/timing { History, list_fee_of }
+import ./spec/timing_lemmas
 
 // What a day is billed under. A paused customer keeps their plan, users and discount, and pays no
 // fee.
@@ -46,16 +47,25 @@ fn is_downgrade(plans: [Plan], terms: Terms, plan: Str, users: Quantity) -> Bool
   new_fee < find_plan(plans, terms.plan).list_fee(terms.users)
 }
 
-// `kept` is the number of users that was last asked for by the end of the action's day.
-fn Subscription.apply(edit self, action: Action, kept: Quantity, plans: [Plan]) fails Problem {
+// `users_at_dusk` is the number of users that was last asked for by the end of the change's day.
+fn Subscription.apply(
+  edit self,
+  change: Change,
+  users_at_dusk: Quantity,
+  plans: [Plan],
+  history: ProofOnly<History>,
+) fails Problem {
   proved require is_listed(plans, @current.plan)
+  proved require history.plans == plans and users_at_dusk == history.renewal_on(change.day).users
 
+  spec action = change.action
   spec was = old @current
   spec due = old @renewal
 
   claim if succeeds {
-    @current == timing.at_once(was, action, due.users, kept, plans)
-      and @renewal == timing.at_renewal(due, action)
+    @renewal == timing.at_renewal(due, action)
+      and @current
+        == if timing.is_removal(action, due) { was } else { history.at_once(was, change) }
   }
 
   claim @is_discount_waiting == (old @is_discount_waiting or timing.changes_discount(action))
@@ -70,7 +80,7 @@ fn Subscription.apply(edit self, action: Action, kept: Quantity, plans: [Plan]) 
 
   // An upgrade takes effect at once. A downgrade only changes the renewal.
   claim if succeeds and action is :switch_plan(plan) {
-    users = min(was.users, kept)
+    users = min(was.users, users_at_dusk)
     @renewal == Renewal { ..due, plan }
       and @current
         == if plan != was.plan and list_fee_cents(plans, plan, users) >= list_fee_of(plans, was) {
@@ -89,9 +99,9 @@ fn Subscription.apply(edit self, action: Action, kept: Quantity, plans: [Plan]) 
   // Nothing that a customer does, such as pausing first, gets them a lower rate before a renewal.
   claim list_fee_of(plans, @current) >= list_fee_of(plans, was)
 
-  match action {
+  match change.action {
     :switch_plan(plan) => {
-      users = min(@current.users, kept)
+      users = min(@current.users, users_at_dusk)
       if plan != @current.plan and not is_downgrade(plans, @current, plan, users) {
         @current.plan = plan
         @current.users = users
@@ -159,6 +169,7 @@ pub fn follow_changes(opening: Terms, changes: [Change], month: Period, plans: [
     fails Problem {
   proved require is_listed(plans, opening.plan)
 
+  spec history = History { opening, changes, month, plans }
   spec all_fit = all_fees_fit(opening, changes, plans)
 
   claim if are_good_changes(changes, month, plans) {
@@ -178,13 +189,9 @@ pub fn follow_changes(opening: Terms, changes: [Change], month: Period, plans: [
   }
 
   claim if succeeds { result.days.size == month.days() }
-  claim if succeeds {
-    result.days == timing.daily_terms(opening, changes, month, plans)
-  }
+  claim if succeeds { result.days == history.daily_terms() }
 
-  claim if succeeds {
-    result.renewal == timing.next_terms(opening, changes, month, plans)
-  }
+  claim if succeeds { result.renewal == history.next_terms() }
 
   claim if succeeds and not opening.is_paused {
     every terms in result.days { list_fee_of(plans, opening) <= list_fee_of(plans, terms) }
@@ -216,7 +223,7 @@ pub fn follow_changes(opening: Terms, changes: [Change], month: Period, plans: [
       fees_fit(plans, subscription.current.users) and fees_fit(plans, subscription.renewal.users)
     }
 
-    invariant is_away == timing.is_away(opening, changes, day)
+    invariant is_away == history.is_away(day)
     invariant if is_away { subscription.current.is_paused }
     invariant is_away == (opening.is_paused and every terms in days { terms.is_paused })
     invariant every terms in days {
@@ -231,22 +238,21 @@ pub fn follow_changes(opening: Terms, changes: [Change], month: Period, plans: [
 
     invariant subscription.is_discount_waiting
       or subscription.renewal.discount == subscription.current.discount
-    invariant subscription.is_discount_waiting == timing.is_discount_waiting(opening, changes, day)
+    invariant subscription.is_discount_waiting == history.is_discount_waiting(day)
 
     // Each new day costs at least as much as the days so far, by the invariant above.
     invariant never_gets_cheaper(plans, opening, days)
     invariant days.size == day - month.first
-    invariant every at, terms in days {
-      terms == timing.billed_terms(opening, changes, month.first, month.first + at, plans)
-    }
+    invariant every at, terms in days { terms == history.billed_terms(month.first + at) }
 
-    invariant subscription.current == timing.terms_on(opening, changes, month.first, day - 1, plans)
-    invariant subscription.renewal == timing.renewal_on(opening, changes, month.first, day - 1)
+    invariant subscription.current == history.terms_on(day - 1)
+    invariant subscription.renewal == history.renewal_on(day - 1)
 
     // Whoever starts the day unpaused, or resumes on it, has service. So a pause starts tomorrow.
     is_paused = subscription.current.is_paused and not changes.has(Change { day, action: :resume })
-    kept = last_users[day - month.first] else subscription.renewal.users
+    users_at_dusk = last_users[day - month.first] else subscription.renewal.users
 
+    proof timing_lemmas.day_ends_with_its_last_users(history, day, changes.size)
     spec dawn = subscription
     for done, date in dates {
       invariant every applied in changes[..done] {
@@ -267,11 +273,12 @@ pub fn follow_changes(opening: Terms, changes: [Change], month: Period, plans: [
           applied.day == day and timing.changes_discount(applied.action)
         })
 
-      invariant subscription.current
-        == timing.after_day(dawn.current, dawn.renewal, changes[..done], day, kept, plans)
-      invariant subscription.renewal == timing.renewal_after_day(dawn.renewal, changes[..done], day)
+      invariant subscription.current == history.terms_so_far(day, done)
+      invariant subscription.renewal == history.renewal_so_far(day, done)
 
-      if date == day { subscription.apply(changes[done].action, kept, plans) }
+      if date == day {
+        subscription.apply(changes[done], users_at_dusk, plans, proof_only(history))
+      }
     }
 
     // Nothing was paid for a month that starts paused, so its first resumption counts as the

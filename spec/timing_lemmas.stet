@@ -1,207 +1,167 @@
-// Facts about spec/timing that need induction, for `build` and the laws in proved.stet.
+// Facts about spec/timing that need induction, for `build` and the laws in proved.stet. Most come
+// in pairs: one goes through a day's changes, and the other through the month's days.
 
-import /calendar { Period }
-import /money { Quantity }
 import /plans { Plan }
 import /rules {
   adds_no_users_beyond, are_rivals, comes_before, honors, is_last_asked, is_latest_choice,
 }
-import /subscription { Action, Change, Renewal, Terms }
+import /subscription { Action, Terms }
 import ./sizes { all_fees_fit, fees_fit }
-import ./timing {
-  after_day, at_once, changes_discount, is_away, renewal_after_day, renewal_on, terms_on,
+import ./timing { History, changes_discount, last_users_on }
+
+pub proof fn day_ends_with_its_last_users(history: History, day: Int, count: Int) {
+  require history.month.first <= day and 0 <= count <= history.changes.size
+  claim history.renewal_so_far(day, count).users
+    == (last_users_on(history.changes[..count], day) else history.renewal_on(day - 1).users)
+
+  if count > 0 { day_ends_with_its_last_users(history, day, count - 1) }
 }
 
-proof fn no_change(
-  terms: Terms,
-  due: Renewal,
-  changes: [Change],
-  day: Int,
-  kept: Quantity,
-  plans: [Plan],
-) {
-  require every change in changes {
-    change.day != day or at_once(terms, change.action, 0, kept, plans) == terms
+proof fn no_change(history: History, day: Int, count: Int) {
+  spec dawn = history.terms_on(day - 1)
+
+  require 0 <= count <= history.changes.size
+  require every change in history.changes[..count] {
+    change.day != day or history.at_once(dawn, change) == dawn
   }
 
-  claim after_day(terms, due, changes, day, kept, plans) == terms
+  claim history.terms_so_far(day, count) == dawn
+
+  if count > 0 { no_change(history, day, count - 1) }
 }
 
-pub proof fn only_switch(
-  terms: Terms,
-  due: Renewal,
-  changes: [Change],
-  at: Int,
-  kept: Quantity,
-  plans: [Plan],
-) {
-  require 0 <= at < changes.size and changes[at].action is :switch_plan(_)
-  require every other, change in changes { other == at or change.day != changes[at].day }
-  claim after_day(terms, due, changes, changes[at].day, kept, plans)
-    == at_once(terms, changes[at].action, due.users, kept, plans)
+pub proof fn nothing_changes(history: History, day: Int) {
+  spec opening = history.opening
 
-  earlier = changes[..changes.size - 1]
-  if at < earlier.size {
-    only_switch(terms, due, earlier, at, kept, plans)
-  } else {
-    no_change(terms, due, earlier, changes[at].day, kept, plans)
-  }
-}
-
-pub proof fn nothing_changes(
-  opening: Terms,
-  changes: [Change],
-  first: Int,
-  day: Int,
-  plans: [Plan],
-) {
   require not opening.is_paused
-  require every change in changes {
-    kept = renewal_on(opening, changes, first, change.day).users
-    at_once(opening, change.action, 0, kept, plans) == opening
-  }
+  require every change in history.changes { history.at_once(opening, change) == opening }
 
-  claim terms_on(opening, changes, first, day, plans) == opening
-  decreases day - first + 1
+  claim history.terms_on(day) == opening
 
-  if day >= first {
-    nothing_changes(opening, changes, first, day - 1, plans)
-    due = renewal_on(opening, changes, first, day - 1)
-    no_change(opening, due, changes, day, renewal_on(opening, changes, first, day).users, plans)
+  decreases day - history.month.first
+
+  if day >= history.month.first {
+    nothing_changes(history, day - 1)
+    no_change(history, day, history.changes.size)
   }
 }
 
-spec fn was_asked_for(terms: Terms, opening: Terms, changes: [Change], day: Int) -> Bool {
-  (terms.plan == opening.plan or any change in changes {
+pub proof fn only_switch(history: History, at: Int, count: Int) {
+  spec changes = history.changes
+
+  require 0 <= at < count <= changes.size and changes[at].action is :switch_plan(_)
+
+  spec day = changes[at].day
+
+  require history.month.first <= day
+  require every other, change in changes { other == at or change.day != day }
+
+  claim history.terms_so_far(day, count) == history.at_once(history.terms_on(day - 1), changes[at])
+
+  if at < count - 1 { only_switch(history, at, count - 1) } else { no_change(history, day, at) }
+}
+
+spec fn was_asked_for(terms: Terms, history: History, day: Int) -> Bool {
+  (terms.plan == history.opening.plan or any change in history.changes {
     change.day <= day and change.action == :switch_plan(terms.plan)
   })
-    and (terms.users == opening.users or any change in changes {
+    and (terms.users == history.opening.users or any change in history.changes {
       change.day <= day and change.action == :set_users(terms.users)
     })
-    and (opening.is_paused
+    and (history.opening.is_paused
       or not terms.is_paused
-      or any change in changes { change.day <= day and change.action == :pause })
+      or any change in history.changes { change.day <= day and change.action == :pause })
 }
 
-proof fn day_was_asked_for(
-  terms: Terms,
-  due: Renewal,
-  changes: [Change],
-  day: Int,
-  kept: Quantity,
-  plans: [Plan],
-) {
-  spec dusk = after_day(terms, due, changes, day, kept, plans)
-  claim was_asked_for(dusk, terms, changes, day)
-    or was_asked_for(dusk, Terms { ..terms, users: kept }, changes, day)
+proof fn renewal_was_asked_for(history: History, day: Int, count: Int) {
+  require 0 <= count <= history.changes.size
 
-  if changes.size > 0 {
-    day_was_asked_for(terms, due, changes[..changes.size - 1], day, kept, plans)
-  }
-}
+  spec renewal = history.renewal_so_far(day, count)
+  claim was_asked_for(Terms { plan: renewal.plan, users: renewal.users }, history, day)
 
-proof fn renewal_was_asked_for(opening: Terms, changes: [Change], first: Int, day: Int) {
-  spec renewal = renewal_on(opening, changes, first, day)
-  claim was_asked_for(Terms { plan: renewal.plan, users: renewal.users }, opening, changes, day)
+  decreases (day - history.month.first, count)
 
-  decreases day - first + 1
-
-  if day >= first {
-    renewal_was_asked_for(opening, changes, first, day - 1)
-    renewal_day_was_asked_for(renewal_on(opening, changes, first, day - 1), changes, day)
+  if count > 0 {
+    renewal_was_asked_for(history, day, count - 1)
+  } else if day >= history.month.first {
+    renewal_was_asked_for(history, day - 1, history.changes.size)
   }
 }
 
-pub proof fn renewal_fee_fits(opening: Terms, changes: [Change], month: Period, plans: [Plan]) {
-  claim if all_fees_fit(opening, changes, plans) {
-    fees_fit(plans, renewal_on(opening, changes, month.first, month.last).users)
+// The renewal is priced by the next month's plans.
+pub proof fn renewal_fee_fits(history: History, next_plans: [Plan]) {
+  claim if all_fees_fit(history.opening, history.changes, next_plans) {
+    fees_fit(next_plans, history.renewal_on(history.month.last).users)
   }
 
-  renewal_was_asked_for(opening, changes, month.first, month.last)
+  renewal_was_asked_for(history, history.month.last, history.changes.size)
 }
 
-proof fn renewal_day_was_asked_for(dawn: Renewal, changes: [Change], day: Int) {
-  spec dusk = renewal_after_day(dawn, changes, day)
-  claim dusk.plan == dawn.plan or any change in changes {
-    change.day == day and change.action == :switch_plan(dusk.plan)
-  }
+proof fn day_was_asked_for(history: History, day: Int, count: Int) {
+  require 0 <= count <= history.changes.size
+  require was_asked_for(history.terms_on(day - 1), history, day)
 
-  claim dusk.users == dawn.users or any change in changes {
-    change.day == day and change.action == :set_users(dusk.users)
-  }
+  claim was_asked_for(history.terms_so_far(day, count), history, day)
 
-  if changes.size > 0 {
-    renewal_day_was_asked_for(dawn, changes[..changes.size - 1], day)
-  }
+  renewal_was_asked_for(history, day, history.changes.size)
+  if count > 0 { day_was_asked_for(history, day, count - 1) }
 }
 
-pub proof fn terms_were_asked_for(
-  opening: Terms,
-  changes: [Change],
-  first: Int,
-  day: Int,
-  plans: [Plan],
-) {
-  claim was_asked_for(terms_on(opening, changes, first, day, plans), opening, changes, day)
-  decreases day - first + 1
+pub proof fn terms_were_asked_for(history: History, day: Int) {
+  claim was_asked_for(history.terms_on(day), history, day)
+  decreases day - history.month.first
 
-  if day >= first {
-    terms_were_asked_for(opening, changes, first, day - 1, plans)
-    renewal_was_asked_for(opening, changes, first, day)
-    dawn = terms_on(opening, changes, first, day - 1, plans)
-    due = renewal_on(opening, changes, first, day - 1)
-    day_was_asked_for(dawn, due, changes, day, renewal_after_day(due, changes, day).users, plans)
+  if day >= history.month.first {
+    terms_were_asked_for(history, day - 1)
+    renewal_was_asked_for(history, day, history.changes.size)
+    day_was_asked_for(history, day, history.changes.size)
   }
 }
 
-proof fn day_ends_paused(
-  terms: Terms,
-  due: Renewal,
-  changes: [Change],
-  day: Int,
-  kept: Quantity,
-  plans: [Plan],
-) {
-  require every change in changes { change.day != day or change.action != :resume }
-  claim if terms.is_paused
-      or any change in changes { change.day == day and change.action == :pause } {
-    after_day(terms, due, changes, day, kept, plans).is_paused
+proof fn day_ends_paused(history: History, day: Int, count: Int) {
+  require history.month.first <= day and 0 <= count <= history.changes.size
+  require every change in history.changes { change.day != day or change.action != :resume }
+  claim if history.terms_on(day - 1).is_paused
+      or any change in history.changes[..count] { change.day == day and change.action == :pause } {
+    history.terms_so_far(day, count).is_paused
   }
 
-  if changes.size > 0 {
-    day_ends_paused(terms, due, changes[..changes.size - 1], day, kept, plans)
+  if count > 0 { day_ends_paused(history, day, count - 1) }
+}
+
+pub proof fn away_is_paused(history: History, day: Int) {
+  claim if history.is_away(day + 1) { history.terms_on(day).is_paused }
+  decreases day - history.month.first
+
+  if day >= history.month.first and history.is_away(day + 1) {
+    away_is_paused(history, day - 1)
+    day_ends_paused(history, day, history.changes.size)
   }
 }
 
-pub proof fn away_is_paused(
-  opening: Terms,
-  changes: [Change],
-  first: Int,
-  day: Int,
-  plans: [Plan],
-) {
-  claim if is_away(opening, changes, day + 1) {
-    terms_on(opening, changes, first, day, plans).is_paused
+pub proof fn pause_lasts(history: History, day: Int, at: Int) {
+  spec changes = history.changes
+
+  require 0 <= at < changes.size and changes[at].action == :pause
+  require every change in changes {
+    change.action != :resume or change.day < changes[at].day or change.day > day
   }
 
-  decreases day - first + 1
+  claim if history.month.first <= changes[at].day <= day { history.terms_on(day).is_paused }
 
-  if day >= first and is_away(opening, changes, day + 1) {
-    away_is_paused(opening, changes, first, day - 1, plans)
-    dawn = terms_on(opening, changes, first, day - 1, plans)
-    due = renewal_on(opening, changes, first, day - 1)
-    day_ends_paused(dawn, due, changes, day, renewal_after_day(due, changes, day).users, plans)
+  decreases day - history.month.first
+
+  if history.month.first <= changes[at].day <= day {
+    pause_lasts(history, day - 1, at)
+    day_ends_paused(history, day, changes.size)
   }
 }
 
-pub proof fn day_ends_resumed(
-  terms: Terms,
-  due: Renewal,
-  changes: [Change],
-  day: Int,
-  kept: Quantity,
-  plans: [Plan],
-) {
+pub proof fn day_ends_resumed(history: History, day: Int, count: Int) {
+  require history.month.first <= day and 0 <= count <= history.changes.size
+
+  spec changes = history.changes[..count]
+
   require every paused_at, change in changes {
     if change.day == day and change.action == :pause {
       any resumed_at, later in changes {
@@ -210,71 +170,39 @@ pub proof fn day_ends_resumed(
     }
   }
 
-  claim if not terms.is_paused
+  claim if not history.terms_on(day - 1).is_paused
       or any change in changes { change.day == day and change.action == :resume } {
-    not after_day(terms, due, changes, day, kept, plans).is_paused
+    not history.terms_so_far(day, count).is_paused
   }
 
   if changes.last() is some(last) and (last.day != day or last.action != :resume) {
-    day_ends_resumed(terms, due, changes[..changes.size - 1], day, kept, plans)
+    day_ends_resumed(history, day, count - 1)
   }
 }
 
-pub proof fn resumption_lasts(
-  opening: Terms,
-  changes: [Change],
-  first: Int,
-  day: Int,
-  plans: [Plan],
-  at: Int,
-) {
+pub proof fn resumption_lasts(history: History, day: Int, at: Int) {
+  spec changes = history.changes
+
   require 0 <= at < changes.size and changes[at].action == :resume
   require every other, change in changes {
     change.action != :pause or change.day > day or comes_before(changes, other, at)
   }
 
-  claim if first <= changes[at].day <= day {
-    not terms_on(opening, changes, first, day, plans).is_paused
-  }
+  claim if history.month.first <= changes[at].day <= day { not history.terms_on(day).is_paused }
 
-  decreases day - first + 1
+  decreases day - history.month.first
 
-  if first <= changes[at].day <= day {
-    resumption_lasts(opening, changes, first, day - 1, plans, at)
-    dawn = terms_on(opening, changes, first, day - 1, plans)
-    due = renewal_on(opening, changes, first, day - 1)
-    day_ends_resumed(dawn, due, changes, day, renewal_after_day(due, changes, day).users, plans)
+  if history.month.first <= changes[at].day <= day {
+    resumption_lasts(history, day - 1, at)
+    day_ends_resumed(history, day, changes.size)
   }
 }
 
-pub proof fn pause_lasts(
-  opening: Terms,
-  changes: [Change],
-  first: Int,
-  day: Int,
-  plans: [Plan],
-  at: Int,
-) {
-  require 0 <= at < changes.size and changes[at].action == :pause
-  require every change in changes {
-    change.action != :resume or change.day < changes[at].day or change.day > day
-  }
+proof fn day_ends_cancelled(history: History, day: Int, count: Int) {
+  require history.month.first <= day and 0 <= count <= history.changes.size
 
-  claim if first <= changes[at].day <= day {
-    terms_on(opening, changes, first, day, plans).is_paused
-  }
+  spec changes = history.changes[..count]
 
-  decreases day - first + 1
-
-  if first <= changes[at].day <= day {
-    pause_lasts(opening, changes, first, day - 1, plans, at)
-    dawn = terms_on(opening, changes, first, day - 1, plans)
-    due = renewal_on(opening, changes, first, day - 1)
-    day_ends_paused(dawn, due, changes, day, renewal_after_day(due, changes, day).users, plans)
-  }
-}
-
-proof fn day_ends_cancelled(renewal: Renewal, changes: [Change], day: Int) {
   require every withdrawn_at, change in changes {
     if change.day == day and change.action == :uncancel {
       any cancelled_at, later in changes {
@@ -283,32 +211,39 @@ proof fn day_ends_cancelled(renewal: Renewal, changes: [Change], day: Int) {
     }
   }
 
-  claim if renewal.is_cancelled
+  claim if history.renewal_on(day - 1).is_cancelled
       or any change in changes { change.day == day and change.action == :cancel } {
-    renewal_after_day(renewal, changes, day).is_cancelled
+    history.renewal_so_far(day, count).is_cancelled
   }
 
   if changes.last() is some(last) and (last.day != day or last.action != :cancel) {
-    day_ends_cancelled(renewal, changes[..changes.size - 1], day)
+    day_ends_cancelled(history, day, count - 1)
   }
 }
 
-pub proof fn cancellation_lasts(opening: Terms, changes: [Change], first: Int, day: Int, at: Int) {
+pub proof fn cancellation_lasts(history: History, day: Int, at: Int) {
+  spec changes = history.changes
+
   require 0 <= at < changes.size and changes[at].action == :cancel
   require every other, change in changes {
     change.action != :uncancel or comes_before(changes, other, at)
   }
 
-  claim if first <= changes[at].day <= day { renewal_on(opening, changes, first, day).is_cancelled }
-  decreases day - first + 1
+  claim if history.month.first <= changes[at].day <= day { history.renewal_on(day).is_cancelled }
 
-  if first <= changes[at].day <= day {
-    cancellation_lasts(opening, changes, first, day - 1, at)
-    day_ends_cancelled(renewal_on(opening, changes, first, day - 1), changes, day)
+  decreases day - history.month.first
+
+  if history.month.first <= changes[at].day <= day {
+    cancellation_lasts(history, day - 1, at)
+    day_ends_cancelled(history, day, changes.size)
   }
 }
 
-proof fn day_keeps_choice(dawn: Renewal, changes: [Change], day: Int, choice: Action) {
+proof fn day_keeps_choice(history: History, day: Int, count: Int, choice: Action) {
+  require history.month.first <= day and 0 <= count <= history.changes.size
+
+  spec changes = history.changes[..count]
+
   require every at, change in changes {
     if change.day == day and are_rivals(change.action, choice) {
       any chosen_at, later in changes {
@@ -317,98 +252,98 @@ proof fn day_keeps_choice(dawn: Renewal, changes: [Change], day: Int, choice: Ac
     }
   }
 
-  spec dusk = renewal_after_day(dawn, changes, day)
+  spec dawn = history.renewal_on(day - 1)
+  spec now = history.renewal_so_far(day, count)
+
   claim if honors(dawn.plan, dawn.users, choice)
       or any change in changes { change.day == day and change.action == choice } {
-    honors(dusk.plan, dusk.users, choice)
+    honors(now.plan, now.users, choice)
   }
 
   if changes.last() is some(last) and (last.day != day or last.action != choice) {
-    day_keeps_choice(dawn, changes[..changes.size - 1], day, choice)
+    day_keeps_choice(history, day, count - 1, choice)
   }
 }
 
-pub proof fn choice_lasts(opening: Terms, changes: [Change], first: Int, day: Int, at: Int) {
-  require is_latest_choice(changes, at, day) and first <= changes[at].day
+pub proof fn choice_lasts(history: History, day: Int, at: Int) {
+  spec changes = history.changes
 
-  spec renewal = renewal_on(opening, changes, first, day)
+  require is_latest_choice(changes, at, day) and history.month.first <= changes[at].day
+
+  spec renewal = history.renewal_on(day)
   claim honors(renewal.plan, renewal.users, changes[at].action)
 
-  decreases day - first + 1
+  decreases day - history.month.first
 
-  if changes[at].day < day { choice_lasts(opening, changes, first, day - 1, at) }
-  day_keeps_choice(renewal_on(opening, changes, first, day - 1), changes, day, changes[at].action)
+  if changes[at].day < day { choice_lasts(history, day - 1, at) }
+  day_keeps_choice(history, day, changes.size, changes[at].action)
 }
 
-pub proof fn last_asked_renews(
-  users: Int,
-  opening: Terms,
-  changes: [Change],
-  first: Int,
-  day: Int,
-) {
-  require every change in changes { first <= change.day }
-  claim if is_last_asked(users, opening, changes, day) {
-    renewal_on(opening, changes, first, day).users == users
+pub proof fn last_asked_renews(history: History, day: Int, users: Int) {
+  require every change in history.changes { history.month.first <= change.day }
+  claim if is_last_asked(users, history.opening, history.changes, day) {
+    history.renewal_on(day).users == users
+  }
+
+  renewal_was_asked_for(history, day, history.changes.size)
+  prove every at in 0..history.changes.size {
+    renewal = history.renewal_on(day)
+    if is_latest_choice(history.changes, at, day) {
+      honors(renewal.plan, renewal.users, history.changes[at].action)
+    }
+  } by {
+    if is_latest_choice(history.changes, at, day) { choice_lasts(history, day, at) }
   }
 }
 
-pub proof fn new_plan_keeps_no_more(
-  terms: Terms,
-  due: Renewal,
-  changes: [Change],
-  day: Int,
-  kept: Quantity,
-  plans: [Plan],
-) {
-  require adds_no_users_beyond(kept, due.users, changes, day)
+pub proof fn new_plan_keeps_no_more(history: History, day: Int, count: Int) {
+  spec users_at_dusk = history.renewal_on(day).users
 
-  spec dusk = after_day(terms, due, changes, day, kept, plans)
-  claim dusk.plan == terms.plan or dusk.users <= kept
+  require history.month.first <= day and 0 <= count <= history.changes.size
+  require adds_no_users_beyond(
+    users_at_dusk,
+    history.renewal_on(day - 1).users,
+    history.changes,
+    day,
+  )
 
-  if changes.size > 0 {
-    new_plan_keeps_no_more(terms, due, changes[..changes.size - 1], day, kept, plans)
+  spec now = history.terms_so_far(day, count)
+  claim now.plan == history.terms_on(day - 1).plan or now.users <= users_at_dusk
+
+  if count > 0 {
+    new_plan_keeps_no_more(history, day, count - 1)
+    users_were_asked_that_day(history, day, count - 1)
   }
 }
 
-proof fn day_keeps_discount(
-  terms: Terms,
-  due: Renewal,
-  changes: [Change],
-  day: Int,
-  kept: Quantity,
-  plans: [Plan],
-) {
-  require every change in changes { not changes_discount(change.action) }
-  claim after_day(terms, due, changes, day, kept, plans).discount == terms.discount
-  claim renewal_after_day(due, changes, day).discount == due.discount
+proof fn users_were_asked_that_day(history: History, day: Int, count: Int) {
+  require history.month.first <= day and 0 <= count <= history.changes.size
 
-  if changes.size > 0 {
-    day_keeps_discount(terms, due, changes[..changes.size - 1], day, kept, plans)
+  spec users = history.renewal_so_far(day, count).users
+  claim users == history.renewal_on(day - 1).users or any change in history.changes[..count] {
+    change.day == day and change.action == :set_users(users)
   }
+
+  if count > 0 { users_were_asked_that_day(history, day, count - 1) }
 }
 
-pub proof fn discount_lasts(
-  opening: Terms,
-  changes: [Change],
-  first: Int,
-  day: Int,
-  plans: [Plan],
-) {
-  require every change in changes { not changes_discount(change.action) }
-  claim terms_on(opening, changes, first, day, plans).discount == opening.discount
-  claim renewal_on(opening, changes, first, day).discount == opening.discount
-  decreases day - first + 1
+proof fn day_keeps_discount(history: History, day: Int, count: Int) {
+  require 0 <= count <= history.changes.size
+  require every change in history.changes { not changes_discount(change.action) }
+  claim history.terms_so_far(day, count).discount == history.terms_on(day - 1).discount
+  claim history.renewal_so_far(day, count).discount == history.renewal_on(day - 1).discount
 
-  if day >= first {
-    discount_lasts(opening, changes, first, day - 1, plans)
-    day_keeps_discount(
-      terms_on(opening, changes, first, day - 1, plans),
-      renewal_on(opening, changes, first, day - 1),
-      changes,
-      day,
-      renewal_on(opening, changes, first, day).users,
-      plans,
-    )
+  if count > 0 { day_keeps_discount(history, day, count - 1) }
+}
+
+pub proof fn discount_lasts(history: History, day: Int) {
+  require every change in history.changes { not changes_discount(change.action) }
+  claim history.terms_on(day).discount == history.opening.discount
+  claim history.renewal_on(day).discount == history.opening.discount
+  decreases day - history.month.first
+
+  if day >= history.month.first {
+    discount_lasts(history, day - 1)
+    day_keeps_discount(history, day, history.changes.size)
   }
 }
