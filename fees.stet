@@ -4,7 +4,7 @@ import ./calendar { Period }
 import ./credits { Prepayment, is_paid_for }
 import ./line { Kind, Line, covering, free, line_for_days, once_if }
 import ./money { Rate }
-import ./plans { Plan, list_fee_cents, find_plan }
+import ./plans { Plan, find_plan, list_fee_cents }
 import ./problem { Problem }
 import ./spec/requests { is_listed }
 import ./spec/sizes { fees_fit, gross, max_cents }

@@ -1,13 +1,16 @@
 // Decides when each of a customer's changes takes effect.
 
+import ./agenda { Agenda }
 import ./calendar { Day, Period }
 import ./discounts { Discount, after_a_month }
 import ./money { Quantity }
-import ./plans { Plan, list_fee_cents, find_plan }
+import ./plans { Plan, find_plan, list_fee_cents }
 import ./problem { Problem }
-import ./spec/requests { are_good_changes, is_listed }
-import ./spec/sizes { all_fees_fit, fees_fit }
-import ./spec/timing { History, list_fee_of }
+import ./spec/requests { are_good_changes, is_listed, switches_are_listed }
+import ./spec/sizes { can_price, fees_fit, history_fits }
+import ./spec/timing {
+  History, changes_discount_on, has_one_discount, list_fee_of, never_gets_cheaper,
+}
 import ./spec/timing_lemmas
 
 // What a day is billed under. A paused customer keeps their plan, users and discount, and pays no
@@ -35,8 +38,35 @@ pub data Timeline { days: List<Terms>, renewal: Terms }
 // What the customer has asked for next month, and the discount that they were last given.
 pub data Renewal { plan: Text, users: Quantity, discount: Discount?, is_cancelled: Bool = false }
 
-// A discount that's waiting keeps all of its months, even if it's just like the current one.
-type Subscription { current: Terms, renewal: Renewal, is_discount_waiting: Bool = false }
+// Where a customer stands, part of the way through their month.
+type Subscription {
+  current: Terms,
+  renewal: Renewal,
+
+  // The month started paused, and no earlier day had a resumption.
+  is_away: Bool,
+
+  // A discount that's waiting keeps all of its months, even if it's just like the current one.
+  is_discount_waiting: Bool = false,
+}
+
+fn Subscription.new(opening: Terms) -> Subscription {
+  renewal = Renewal { plan: opening.plan, users: opening.users, discount: opening.discount }
+  Subscription { current: opening, renewal, is_away: opening.is_paused }
+}
+
+// Whether this is where the rules of spec/timing have the customer, as a day starts.
+spec fn Subscription.is_at_dawn_of(self, day: Int, history: History) -> Bool {
+  @current == history.terms_on(day - 1)
+    and @renewal == history.renewal_on(day - 1)
+    and @is_away == history.is_away(day)
+    and @is_discount_waiting == history.is_discount_waiting(day)
+}
+
+spec fn Subscription.can_be_priced(self, history: History) -> Bool {
+  can_price(history, @current.plan, @current.users)
+    and can_price(history, @renewal.plan, @renewal.users)
+}
 
 fn is_downgrade(plans: [Plan], terms: Terms, plan: Str, users: Quantity) -> Bool fails Problem {
   claim if succeeds {
@@ -68,6 +98,7 @@ fn Subscription.apply(
         == if timing.is_removal(action, due) { was } else { history.at_once(was, change) }
   }
 
+  claim @is_away == old @is_away
   claim @is_discount_waiting == (old @is_discount_waiting or timing.changes_discount(action))
 
   claim if action is :switch_plan(plan) and not is_listed(plans, plan) {
@@ -136,32 +167,90 @@ fn Subscription.renew(edit self) {
   @is_discount_waiting = false
 }
 
-// The next month has one kind of pause, whether a pause or a cancellation led to it.
-fn Subscription.next_terms(self, had_service: Bool) -> Terms {
-  is_paused = @current.is_paused or @renewal.is_cancelled
-  was_used = had_service and not @is_discount_waiting
-  discount = if was_used { after_a_month(@current.discount) } else { @renewal.discount }
-  Terms { plan: @renewal.plan, users: @renewal.users, is_paused, discount }
-}
+// Applies one day's changes, in the order that they're listed.
+fn Subscription.apply_changes(
+  edit self,
+  day: Day,
+  agenda: Agenda,
+  plans: [Plan],
+  history: ProofOnly<History>,
+) fails Problem {
+  proved require agenda.is_for(history) and history.plans == plans and history.month.has(day)
+  proved require @is_at_dawn_of(day, history) and @can_be_priced(history)
 
-// For each day of the month, the last number of users that's asked for on it, if any is.
-fn last_users_by_day(changes: [Change], month: Period) -> List<Quantity?> {
-  proved require every change in changes { month.has(change.day) }
+  spec changes = history.changes
 
-  claim result.size == month.days()
-  claim every at, users in result { users == timing.last_users_on(changes, month.first + at) }
-
-  var latest = List<Quantity?>.filled(month.days(), none)
-  for done, change in changes {
-    invariant latest.size == month.days()
-    invariant every at, users in latest {
-      users == timing.last_users_on(changes[..done], month.first + at)
-    }
-
-    if change.action is :set_users(users) { latest[change.day - month.first] = users }
+  claim if switches_are_listed(changes, day, plans) {
+    succeeds or fails :too_large and not history_fits(history)
+  } else {
+    fails
   }
 
-  latest
+  claim if succeeds {
+    @current == history.terms_so_far(day, changes.size)
+      and @renewal == history.renewal_on(day)
+      and @is_away == old @is_away
+      and @is_discount_waiting == (old @is_discount_waiting or changes_discount_on(changes, day))
+      and @can_be_priced(history)
+  }
+
+  users_at_dusk = agenda.last_users_on(day) else @renewal.users
+  proof timing_lemmas.day_ends_with_its_last_users(history, day, changes.size)
+  for done, date in agenda.dates {
+    invariant switches_are_listed(changes[..done], day, plans) and @can_be_priced(history)
+    invariant @current == history.terms_so_far(day, done)
+    invariant @renewal == history.renewal_so_far(day, done)
+    invariant @is_discount_waiting
+      == (old @is_discount_waiting or changes_discount_on(changes[..done], day))
+
+    if date == day { @apply(agenda.changes[done], users_at_dusk, plans, history) }
+  }
+}
+
+// Moves on by one day, and returns the terms that it's billed under.
+fn Subscription.follow_day(
+  edit self,
+  day: Day,
+  agenda: Agenda,
+  plans: [Plan],
+  history: ProofOnly<History>,
+) -> Terms fails Problem {
+  proved require agenda.is_for(history) and history.plans == plans and history.month.has(day)
+  proved require @is_at_dawn_of(day, history) and @can_be_priced(history)
+
+  claim if switches_are_listed(history.changes, day, plans) {
+    succeeds or fails :too_large and not history_fits(history)
+  } else {
+    fails
+  }
+
+  claim if succeeds { @is_at_dawn_of(day + 1, history) and @can_be_priced(history) }
+  claim if succeeds {
+    result == history.billed_terms(day) and can_price(history, result.plan, result.users)
+  }
+
+  // Whoever starts the day unpaused, or resumes on it, has service. So a pause starts tomorrow.
+  is_paused = @current.is_paused and not agenda.has_resumption_on(day)
+  @apply_changes(day, agenda, plans, history)
+
+  // Nothing was paid for a month that starts paused, so its first resumption counts as the renewal.
+  // Until the end of that day, there's nothing for a downgrade or a discount to wait for.
+  proof timing_lemmas.away_is_paused(history, day - 1)
+  if @is_away {
+    @renew()
+    @is_away = is_paused
+  }
+
+  // A paused day has no fee for a discount to come off.
+  Terms { ..@current, is_paused, discount: if is_paused { none } else { @current.discount } }
+}
+
+// The next month has one kind of pause, whether a pause or a cancellation led to it.
+fn Subscription.next_terms(self) -> Terms {
+  is_paused = @current.is_paused or @renewal.is_cancelled
+  was_used = not @is_away and not @is_discount_waiting
+  discount = if was_used { after_a_month(@renewal.discount) } else { @renewal.discount }
+  Terms { plan: @renewal.plan, users: @renewal.users, is_paused, discount }
 }
 
 // Applies the changes in order of date, and those of one day in the order that they're listed.
@@ -170,7 +259,7 @@ pub fn follow_changes(opening: Terms, changes: [Change], month: Period, plans: [
   proved require is_listed(plans, opening.plan)
 
   spec history = History { opening, changes, month, plans }
-  spec all_fit = all_fees_fit(opening, changes, plans)
+  spec all_fit = history_fits(history)
 
   claim if are_good_changes(changes, month, plans) {
     succeeds or fails :too_large and not all_fit
@@ -200,118 +289,24 @@ pub fn follow_changes(opening: Terms, changes: [Change], month: Period, plans: [
   claim if succeeds { never_gets_cheaper(plans, opening, result.days) }
   claim if succeeds { has_one_discount(opening, result.days) }
 
-  if changes.find_where(change => not month.has(change.day)) is some(at) {
-    fail :change_outside_month(at)
-  }
-
-  renewal = Renewal { plan: opening.plan, users: opening.users, discount: opening.discount }
-  var subscription = Subscription { current: opening, renewal }
+  agenda = Agenda(changes, month)
+  var subscription = Subscription(opening)
   var days = List<Terms>()
-  var is_away = opening.is_paused
-  last_users = last_users_by_day(changes, month)
-
-  // Every day searches these, which is quicker than searching the much larger changes.
-  dates = changes.map(change => change.day)
   for day in month.first..month.last + 1 {
     invariant every change in changes {
       if change.day < day and change.action is :switch_plan(plan) { is_listed(plans, plan) }
     }
 
-    invariant is_listed(plans, subscription.current.plan)
-      and is_listed(plans, subscription.renewal.plan)
-    invariant if all_fit {
-      fees_fit(plans, subscription.current.users) and fees_fit(plans, subscription.renewal.users)
+    invariant subscription.is_at_dawn_of(day, history) and subscription.can_be_priced(history)
+    invariant days.size == day - month.first and every at, terms in days {
+      terms == history.billed_terms(month.first + at)
+        and can_price(history, terms.plan, terms.users)
     }
 
-    invariant is_away == history.is_away(day)
-    invariant if is_away { subscription.current.is_paused }
-    invariant is_away == (opening.is_paused and every terms in days { terms.is_paused })
-    invariant every terms in days {
-      opening.is_paused and terms.is_paused
-        or list_fee_of(plans, terms) <= list_fee_of(plans, subscription.current)
-    }
-
-    invariant opening.is_paused or subscription.current.discount == opening.discount
-    invariant every terms in days {
-      terms.is_paused or terms.discount == subscription.current.discount
-    }
-
-    invariant subscription.is_discount_waiting
-      or subscription.renewal.discount == subscription.current.discount
-    invariant subscription.is_discount_waiting == history.is_discount_waiting(day)
-
-    // Each new day costs at least as much as the days so far, by the invariant above.
-    invariant never_gets_cheaper(plans, opening, days)
-    invariant days.size == day - month.first
-    invariant every at, terms in days { terms == history.billed_terms(month.first + at) }
-
-    invariant subscription.current == history.terms_on(day - 1)
-    invariant subscription.renewal == history.renewal_on(day - 1)
-
-    // Whoever starts the day unpaused, or resumes on it, has service. So a pause starts tomorrow.
-    is_paused = subscription.current.is_paused and not changes.has(Change { day, action: :resume })
-    users_at_dusk = last_users[day - month.first] else subscription.renewal.users
-
-    proof timing_lemmas.day_ends_with_its_last_users(history, day, changes.size)
-    spec dawn = subscription
-    for done, date in dates {
-      invariant every applied in changes[..done] {
-        if applied.day == day and applied.action is :switch_plan(plan) { is_listed(plans, plan) }
-      }
-
-      invariant is_listed(plans, subscription.current.plan)
-        and is_listed(plans, subscription.renewal.plan)
-      invariant if all_fit {
-        fees_fit(plans, subscription.current.users) and fees_fit(plans, subscription.renewal.users)
-      }
-
-      invariant subscription.current.discount == dawn.current.discount
-      invariant subscription.is_discount_waiting
-        or subscription.renewal.discount == dawn.renewal.discount
-      invariant subscription.is_discount_waiting
-        == (dawn.is_discount_waiting or any applied in changes[..done] {
-          applied.day == day and timing.changes_discount(applied.action)
-        })
-
-      invariant subscription.current == history.terms_so_far(day, done)
-      invariant subscription.renewal == history.renewal_so_far(day, done)
-
-      if date == day {
-        subscription.apply(changes[done], users_at_dusk, plans, proof_only(history))
-      }
-    }
-
-    // Nothing was paid for a month that starts paused, so its first resumption counts as the
-    // renewal. Until the end of that day, there's nothing for a downgrade or a discount to
-    // wait for.
-    if is_away {
-      subscription.renew()
-      is_away = is_paused
-    }
-
-    // A paused day has no fee for a discount to come off.
-    discount = if is_paused { none } else { subscription.current.discount }
-    days.push(Terms { ..subscription.current, is_paused, discount })
+    days.push(subscription.follow_day(day, agenda, plans, proof_only(history)))
   }
 
-  Timeline { days, renewal: subscription.next_terms(had_service: not is_away) }
-}
-
-// No day is cheaper than an earlier one, apart from the paused days of a month that starts paused.
-pub spec fn never_gets_cheaper(plans: [Plan], opening: Terms, days: [Terms]) -> Bool {
-  every later in 0..days.size {
-    every at in 0..later {
-      opening.is_paused and days[at].is_paused
-        or list_fee_of(plans, days[at]) <= list_fee_of(plans, days[later])
-    }
-  }
-}
-
-// All the days of service have the same discount, which is the opening one unless that was paused.
-pub spec fn has_one_discount(opening: Terms, days: [Terms]) -> Bool {
-  every terms in days {
-    terms.is_paused
-      or (opening.is_paused or terms.discount == opening.discount)
-        and every other in days { other.is_paused or other.discount == terms.discount }
-  }
+  prove days == history.daily_terms()
+  proof timing_lemmas.downgrades_and_discounts_wait(history)
+  Timeline { days, renewal: subscription.next_terms() }
 }

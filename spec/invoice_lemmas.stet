@@ -7,10 +7,10 @@ import /line { Line, covering, once_if }
 import /outages { Outage }
 import /plans { Plan, list_fee_cents }
 import /rules
-import /subscription { Terms, has_one_discount, never_gets_cheaper }
+import /subscription { Terms }
 import ./downtime { fits_its_days, gives_back_its_share, is_lost }
 import ./sizes { gross }
-import ./timing { list_fee_of }
+import ./timing { has_one_discount, list_fee_of, never_gets_cheaper }
 import ./totals { cents_billed, units_billed, units_included }
 
 // Each kind of line comes from just one of an invoice's five groups.

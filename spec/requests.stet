@@ -63,6 +63,13 @@ pub spec fn are_good_changes(changes: [Change], month: Period, plans: [Plan]) ->
   }
 }
 
+// Whether each switch that's dated `day` is to a listed plan.
+pub spec fn switches_are_listed(changes: [Change], day: Int, plans: [Plan]) -> Bool {
+  every change in changes {
+    if change.day == day and change.action is :switch_plan(plan) { is_listed(plans, plan) }
+  }
+}
+
 pub spec fn has_price(record: Usage, meters: [Meter]) -> Bool {
   record.quantity == 0 or meters.any(meter => meter.name == record.meter)
 }

@@ -8,6 +8,8 @@ import /plans { Plan }
 import /subscription { Change, Terms }
 import /usage { Usage }
 import ./metering { Ledger }
+import ./requests { is_listed }
+import ./timing { History }
 
 // A total has fewer than 130 amounts of this size in it, so it fits in 64 bits.
 pub const max_cents = 10_000_000_000_000_000
@@ -24,6 +26,15 @@ pub spec fn all_fees_fit(opening: Terms, changes: [Change], plans: [Plan]) -> Bo
   fees_fit(plans, opening.users) and every change in changes {
     if change.action is :set_users(users) { fees_fit(plans, users) }
   }
+}
+
+pub spec fn history_fits(history: History) -> Bool {
+  all_fees_fit(history.opening, history.changes, history.plans)
+}
+
+// Whether a plan is listed, and its fee for these users is only too large if the request is.
+pub spec fn can_price(history: History, plan: Str, users: Int) -> Bool {
+  is_listed(history.plans, plan) and if history_fits(history) { fees_fit(history.plans, users) }
 }
 
 pub spec fn units_fit(usage: [Usage]) -> Bool {

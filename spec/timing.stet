@@ -31,6 +31,10 @@ pub spec fn at_renewal(renewal: Renewal, action: Action) -> Renewal {
 
 pub spec fn changes_discount(action: Action) -> Bool { action is :set_discount(_) | :end_discount }
 
+pub spec fn changes_discount_on(changes: [Change], day: Int) -> Bool {
+  any change in changes { change.day == day and changes_discount(change.action) }
+}
+
 // What has been asked of the renewal part of the way through a day. "So far" is after all earlier
 // days, and after those of this day's changes that are among the first `count` of the list.
 pub spec fn History.renewal_so_far(self, day: Int, count: Int) -> Renewal {
@@ -145,4 +149,23 @@ pub spec fn last_users_on(changes: [Change], day: Int) -> Quantity? {
   last = changes.last() else return none
   if last.day == day and last.action is :set_users(users) { return users }
   last_users_on(changes[..changes.size - 1], day)
+}
+
+// No day is cheaper than an earlier one, apart from the paused days of a month that starts paused.
+pub spec fn never_gets_cheaper(plans: [Plan], opening: Terms, days: [Terms]) -> Bool {
+  every later in 0..days.size {
+    every at in 0..later {
+      opening.is_paused and days[at].is_paused
+        or list_fee_of(plans, days[at]) <= list_fee_of(plans, days[later])
+    }
+  }
+}
+
+// All the days of service have the same discount, which is the opening one unless that was paused.
+pub spec fn has_one_discount(opening: Terms, days: [Terms]) -> Bool {
+  every terms in days {
+    terms.is_paused
+      or (opening.is_paused or terms.discount == opening.discount)
+        and every other in days { other.is_paused or other.discount == terms.discount }
+  }
 }

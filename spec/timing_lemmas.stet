@@ -7,7 +7,9 @@ import /rules {
 }
 import /subscription { Action, Terms }
 import ./sizes { all_fees_fit, fees_fit }
-import ./timing { History, changes_discount, last_users_on }
+import ./timing {
+  History, changes_discount, has_one_discount, last_users_on, list_fee_of, never_gets_cheaper,
+}
 
 pub proof fn day_ends_with_its_last_users(history: History, day: Int, count: Int) {
   require history.month.first <= day and 0 <= count <= history.changes.size
@@ -136,6 +138,64 @@ pub proof fn away_is_paused(history: History, day: Int) {
   if day >= history.month.first and history.is_away(day + 1) {
     away_is_paused(history, day - 1)
     day_ends_paused(history, day, history.changes.size)
+  }
+}
+
+// Whether later terms have at least the list fee of earlier ones, and the same discount.
+spec fn is_no_cheaper(later: Terms, earlier: Terms, plans: [Plan]) -> Bool {
+  list_fee_of(plans, later) >= list_fee_of(plans, earlier) and later.discount == earlier.discount
+}
+
+proof fn day_gets_no_cheaper(history: History, day: Int, count: Int) {
+  require 0 <= count <= history.changes.size
+  claim is_no_cheaper(history.terms_so_far(day, count), history.terms_on(day - 1), history.plans)
+
+  if count > 0 { day_gets_no_cheaper(history, day, count - 1) }
+}
+
+proof fn days_get_no_cheaper(history: History, earlier: Int, day: Int) {
+  claim if earlier <= day and not history.is_away(earlier + 1) {
+    is_no_cheaper(history.terms_on(day), history.terms_on(earlier), history.plans)
+  }
+
+  decreases day - earlier
+
+  if earlier < day {
+    days_get_no_cheaper(history, earlier, day - 1)
+    day_gets_no_cheaper(history, day, history.changes.size)
+  }
+}
+
+// From the start of the month, or else from the day of a return, nothing lowers a day's list fee or
+// changes its discount.
+pub proof fn downgrades_and_discounts_wait(history: History) {
+  spec opening = history.opening
+  spec plans = history.plans
+  spec first = history.month.first
+  spec days = history.daily_terms()
+
+  claim opening.is_paused
+    or every terms in days { list_fee_of(plans, opening) <= list_fee_of(plans, terms) }
+  claim never_gets_cheaper(plans, opening, days)
+  claim has_one_discount(opening, days)
+
+  prove every at in 0..days.size { days[at].is_paused or not history.is_away(first + at + 1) } by {
+    away_is_paused(history, first + at - 1)
+  }
+
+  prove every at in 0..days.size {
+    opening.is_paused or is_no_cheaper(history.terms_on(first + at), opening, plans)
+  } by {
+    days_get_no_cheaper(history, first - 1, first + at)
+  }
+
+  prove every later in 0..days.size {
+    every at in 0..later {
+      history.is_away(first + at + 1)
+        or is_no_cheaper(history.terms_on(first + later), history.terms_on(first + at), plans)
+    }
+  } by {
+    days_get_no_cheaper(history, first + at, first + later)
   }
 }
 
