@@ -3,7 +3,7 @@
 // both the code and its spec still breaks one.
 
 import ./calendar { Period }
-import ./credits { credit_lines }
+import ./credits { Prepayment, credit_lines }
 import ./discounts { Discount }
 import ./fees { fee_lines, renewal_lines }
 import ./invoicing { Invoice, Request, build }
@@ -502,6 +502,86 @@ pub proof fn usage_and_fee_agree(request: Request, line: Line, day: Int, terms: 
   }
 }
 
+spec fn downtime_of(request: Request, month: Period, prepaid: Prepayment?) -> Downtime {
+  days = request.daily_terms(month)
+  Downtime { month, days, outages: request.outages, prepaid, plans: request.prices() }
+}
+
+// Takes two invoices apart, group by group. Other outages change only the outage lines, and other
+// prices for the next month change only the renewal.
+proof fn only_outages_and_renewal_differ(request: Request, other: Request) {
+  require other == Request { ..request, price_changes: other.price_changes, outages: other.outages }
+  require request.prices() == other.prices()
+
+  claim if build(request) returns invoice and build(other) returns second {
+    invoice.next_month == second.next_month and invoice.next_terms == second.next_terms
+  }
+
+  claim if build(request) returns invoice
+      and build(other) returns second
+      and request.month.period() returns month
+      and request.outages == other.outages {
+    invoice.lines.filter(line => line.kind != :renewal)
+        == second.lines.filter(line => line.kind != :renewal)
+      and if request.next_prices(month) == other.next_prices(month) { invoice == second }
+  }
+
+  claim if build(request) returns invoice
+      and build(other) returns second
+      and request.month.period() returns month
+      and request.prepayment(month) returns prepaid
+      and request.next_prices(month) == other.next_prices(month) {
+    downtime = downtime_of(request, month, prepaid)
+    other_downtime = Downtime { ..downtime, outages: other.outages }
+    invoice.lines.filter(line => line.kind != :outage)
+        == second.lines.filter(line => line.kind != :outage)
+      and invoice.total.units + downtime.cents_before(month.last + 1)
+        == second.total.units + other_downtime.cents_before(month.last + 1)
+  }
+
+  if build(request) returns invoice
+      and build(other) returns second
+      and request.month.period() returns month {
+    plans = request.prices()
+    days = request.daily_terms(month)
+    next_month = invoice.next_month.period()
+    prove days == other.daily_terms(month)
+    prove invoice.next_terms == second.next_terms and invoice.next_month == second.next_month
+    prove request.prepayment(month) == other.prepayment(month)
+    if request.prepayment(month) returns prepaid
+        and credit_lines(month, days, prepaid) returns credits
+        and fee_lines(month, days, prepaid, plans) returns fees
+        and outage_lines(month, days, request.outages, prepaid, plans) returns refunds
+        and outage_lines(month, days, other.outages, prepaid, plans) returns other_refunds
+        and usage_lines(month, days, request.usage, plans) returns metered
+        and renewal_lines(
+          next_month,
+          invoice.next_terms,
+          request.next_prices(month),
+        ) returns renewal
+        and renewal_lines(
+          next_month,
+          invoice.next_terms,
+          other.next_prices(month),
+        ) returns other_renewal {
+      if request.outages == other.outages {
+        settled = credits + fees + refunds + metered
+        prove invoice.lines == settled + renewal and second.lines == settled + other_renewal
+        pricing_lemmas.renewals_drop_out(settled, renewal, other_renewal)
+      }
+
+      if request.next_prices(month) == other.next_prices(month) {
+        prove renewal == other_renewal
+        prove invoice.lines == credits + fees + refunds + (metered + renewal)
+        prove second.lines == credits + fees + other_refunds + (metered + renewal)
+        downtime_lemmas.outages_drop_out(credits + fees, refunds, other_refunds, metered + renewal)
+      }
+    } else {
+      prove false
+    }
+  }
+}
+
 // Whether two requests differ only in price changes that are dated after this day.
 spec fn agree_until(request: Request, other: Request, day: Int) -> Bool {
   other == Request { ..request, price_changes: other.price_changes }
@@ -528,48 +608,22 @@ pub proof fn a_price_change_spares_earlier_months(request: Request, other: Reque
       and if month.last < day { invoice == repriced }
   }
 
-  if build(request) returns invoice
-      and build(other) returns repriced
-      and request.month.period() returns month
-      and month.first <= day {
+  if build(request) returns _ and request.month.period() returns month and month.first <= day {
+    changes = request.price_changes
     pricing_lemmas.later_changes_are_ignored(
-      month.first, request.plans, request.price_changes, other.price_changes,
+      month.first, request.plans, changes, other.price_changes,
     )
-    prove request.prices() == other.prices()
-    days = request.daily_terms(month)
-    prove days == other.daily_terms(month)
-    prove invoice.next_terms == repriced.next_terms and invoice.next_month == repriced.next_month
-    prove request.prepayment(month) == other.prepayment(month)
-    if request.prepayment(month) returns prepaid
-        and credit_lines(month, days, prepaid) returns credits
-        and fee_lines(month, days, prepaid, request.prices()) returns fees
-        and outage_lines(month, days, request.outages, prepaid, request.prices()) returns refunds
-        and usage_lines(month, days, request.usage, request.prices()) returns metered
-        and renewal_lines(
-          invoice.next_month.period(),
-          invoice.next_terms,
-          request.next_prices(month),
-        ) returns renewal
-        and renewal_lines(
-          invoice.next_month.period(),
-          invoice.next_terms,
-          other.next_prices(month),
-        ) returns other_renewal {
-      settled = credits + fees + refunds + metered
-      prove repriced.lines == settled + other_renewal
-      pricing_lemmas.renewals_drop_out(settled, renewal, other_renewal)
-      if month.last < day {
-        pricing_lemmas.later_changes_are_ignored(
-          month.last + 1,
-          request.plans,
-          request.price_changes,
-          other.price_changes,
-        )
-        prove renewal == other_renewal
-      }
-    } else {
-      prove false
+    if month.last < day {
+      pricing_lemmas.later_changes_are_ignored(
+        month.last + 1,
+        request.plans,
+        changes,
+        other.price_changes,
+      )
     }
+
+    prove request.prices() == other.prices()
+    only_outages_and_renewal_differ(request, other)
   }
 }
 
@@ -679,36 +733,13 @@ pub proof fn an_outage_only_gives_money_back(request: Request, other: Request) {
       and refunded.next_terms == invoice.next_terms
   }
 
-  if build(request) returns invoice
-      and build(other) returns refunded
-      and request.month.period() returns month {
-    plans = request.prices()
-    prove plans == other.prices() and request.next_prices(month) == other.next_prices(month)
-    days = request.daily_terms(month)
-    prove days == other.daily_terms(month)
-    prove invoice.next_terms == refunded.next_terms and invoice.next_month == refunded.next_month
-    prove request.prepayment(month) == other.prepayment(month)
-    if request.prepayment(month) returns prepaid
-        and credit_lines(month, days, prepaid) returns credits
-        and fee_lines(month, days, prepaid, plans) returns fees
-        and outage_lines(month, days, request.outages, prepaid, plans) returns refunds
-        and outage_lines(month, days, other.outages, prepaid, plans) returns more_refunds
-        and usage_lines(month, days, request.usage, plans) returns metered
-        and renewal_lines(
-          invoice.next_month.period(),
-          invoice.next_terms,
-          request.next_prices(month),
-        ) returns renewal {
-      prove invoice.lines == credits + fees + refunds + (metered + renewal)
-      prove refunded.lines == credits + fees + more_refunds + (metered + renewal)
-      downtime_lemmas.outages_drop_out(credits + fees, refunds, more_refunds, metered + renewal)
-      downtime_lemmas.more_outages_give_back_more(
-        Downtime { month, days, outages: request.outages, prepaid, plans },
-        Downtime { month, days, outages: other.outages, prepaid, plans },
-        month.last + 1,
-      )
-    } else {
-      prove false
-    }
+  if request.month.period() returns month and request.prepayment(month) returns prepaid {
+    prove request.prices() == other.prices()
+    prove request.next_prices(month) == other.next_prices(month)
+    only_outages_and_renewal_differ(request, other)
+
+    fewer = downtime_of(request, month, prepaid)
+    more = Downtime { ..fewer, outages: other.outages }
+    downtime_lemmas.more_outages_give_back_more(fewer, more, month.last + 1)
   }
 }
