@@ -13,61 +13,8 @@ import ./spec/downtime { gives_back_its_share, is_lost }
 import ./spec/metering { Ledger }
 import ./spec/timing { list_fee_of }
 import ./spec/totals { cents_billed, units_billed, units_included, units_recorded }
-import ./subscription { Action, Change, Terms }
+import ./subscription { Terms }
 import ./usage { Usage }
-
-// Whether one change was made before another, going by their dates and then by how they're listed.
-pub spec fn comes_before(changes: [Change], at: Int, other: Int) -> Bool {
-  changes.get(at) is some(first)
-    and changes.get(other) is some(second)
-    and (first.day < second.day or first.day == second.day and at < other)
-}
-
-// Whether two actions both choose a plan, or both choose a number of users.
-pub spec fn are_rivals(action: Action, other: Action) -> Bool {
-  action is :switch_plan(_) and other is :switch_plan(_)
-    or action is :set_users(_) and other is :set_users(_)
-}
-
-// Whether a change is the latest choice of a plan, or of users, by the end of `day`.
-pub spec fn is_latest_choice(changes: [Change], at: Int, day: Int) -> Bool {
-  changes.get(at) is some(choice) and choice.day <= day and every other, change in changes {
-    if are_rivals(change.action, choice.action) and change.day <= day {
-      not comes_before(changes, at, other)
-    }
-  }
-}
-
-// Whether this is the number of users that was last asked for by the end of `day`.
-pub spec fn is_last_asked(users: Int, opening: Terms, changes: [Change], day: Int) -> Bool {
-  (any at, change in changes {
-    change.action is :set_users(chosen) and chosen == users and is_latest_choice(changes, at, day)
-  })
-    or users == opening.users
-      and every change in changes { change.day > day or change.action is not :set_users(_) }
-}
-
-// Whether a day only names more users than it ends with on its way down from those it starts with.
-pub spec fn adds_no_users_beyond(
-  users_at_dusk: Int,
-  users_at_dawn: Int,
-  changes: [Change],
-  day: Int,
-) -> Bool {
-  every at, change in changes {
-    if change.day == day and change.action is :set_users(users) and users > users_at_dusk {
-      users <= users_at_dawn and every earlier in changes[..at] {
-        if earlier.day == day and earlier.action is :set_users(before) { users <= before }
-      }
-    }
-  }
-}
-
-// Whether this plan and these users are what an action chose.
-pub spec fn honors(plan: Str, users: Int, action: Action) -> Bool {
-  (if action is :switch_plan(chosen) { plan == chosen })
-    and (if action is :set_users(chosen) { users == chosen })
-}
 
 // How many times a day has been charged for, less the times that it's been credited.
 pub spec fn fees_left(earlier: [Line], lines: [Line], day: Int) -> Int {

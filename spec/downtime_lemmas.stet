@@ -1,4 +1,4 @@
-// Steps in the proofs about outages, in proved.stet.
+// Steps in the proofs about outages, in laws/.
 
 import /line { Line }
 import ./downtime { Downtime, is_lost, monthly_refund }

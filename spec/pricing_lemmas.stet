@@ -1,4 +1,4 @@
-// Steps in the proofs about price changes, in proved.stet.
+// Steps in the proofs about price changes, in laws/.
 
 import /line { Line }
 import /plans { Plan }

@@ -1,10 +1,10 @@
-// Facts about spec/timing that need induction, for `build` and the laws in proved.stet. Most come
+// Facts about spec/timing that need induction, for `build` and the laws in laws/. Most come
 // in pairs: one goes through a day's changes, and the other through the month's days.
 
-import /plans { Plan }
-import /rules {
+import /laws/words {
   adds_no_users_beyond, are_rivals, comes_before, honors, is_last_asked, is_latest_choice,
 }
+import /plans { Plan }
 import /subscription { Action, Terms }
 import ./sizes { all_fees_fit, fees_fit }
 import ./timing {
