@@ -38,7 +38,9 @@ func list[From, To any](c *call, field string, items []From, convert func(From) 
 	converted := allocate[To](c, len(items))
 	for i := 0; i < len(items) && c.fault == nil; i++ {
 		converted[i] = convert(items[i])
-		c.fault = c.fault.InItem(field, i)
+		if c.fault != nil {
+			c.fault = c.fault.InItem(field, i)
+		}
 	}
 	return unsafe.SliceData(converted), C.size_t(len(items))
 }
