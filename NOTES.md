@@ -37,8 +37,9 @@ These are the billing rules, apart from those that SPEC.md or README.md gives.
 - Any other switch waits, even if it's dated the first day, and a switch to the current plan changes
   only the renewal. A waiting switch isn't judged again when users are added. If it's sent again, the
   new one is judged afresh, and may start at once.
-- Removing users is a downgrade. They're paid for until the renewal or a new plan starts, even if they
-  were added that day, and until then others can take their places at no charge.
+- Removing users is a downgrade, and never raises the number that's billed. They're paid for until the
+  renewal or a new plan starts, even if they were added that day. Until then, others can take their
+  places at no charge.
 - The latest choice of plan, and of users, is the one that renews.
 
 ### Pauses and cancellations

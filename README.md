@@ -1,12 +1,22 @@
 # Subscription invoice builder
-A library, written in Stet and called from Go, that turns one customer's month of plan changes,
-added users and metered usage into dated invoice lines. Each invoice settles a month that has ended,
-and charges the next month's fee in advance. The caller keeps the records and collects the money.
+This library works out what one customer of a software service owes for one month. You give it the
+price list, the customer's changes and usage, and their previous invoice. It returns dated invoice
+lines, with partial months and credits shown separately. It's written in Stet, and called from Go.
 
-NOTES.md has the billing rules.
+Fees are paid in advance, so each invoice settles the month that has ended, and charges the next
+month's fee. Your billing job keeps the records and collects the money.
+
+NOTES.md has the detailed billing rules. Both pages use these words:
+- A customer's *terms* are their plan, their number of users, their discount, and whether they're
+  paused.
+- A *list fee* is a plan's monthly fee for those users, before any discount.
+- The *renewal* is the line that charges the next month's fee.
+- A *credit* returns what was paid in advance for days whose terms then changed.
+- An *allowance* is the usage that a plan includes, and a *run* is a month's days in a row on one plan.
 
 ## Try it
-You need Stet, Go 1.24 or later, and a C compiler for cgo.
+You need Stet, Go 1.24 or later, and a C compiler for cgo. These commands build the library, and bill
+a sample customer with `bill`, a small command that calls it:
 
     stet release invoicing.stet --lib c -o go/native
     cd go
@@ -25,45 +35,93 @@ leave of team's allowance covers their excess on basic:
     2027-02-01 to 2027-02-28  renewal   basic  5 users, in advance           45.00
     total                                                                    76.41
 
-With `-json`, it prints an invoice that next month's request can carry as its `previous`.
-
-**Write out every number, even a 0.** If one is left out or null in a plan, a price change, the month,
-the terms, a change or a usage record, `bill` exits 1 and names the key. So it does for the `amount` of
-the previous invoice's renewal. Only `set_users` needs `users`, and a discount needs just one of
-`percent` and `amount`. A good `Request` that Go writes out with `json.Marshal` has them all.
-
-**The request has to be UTF-8.** `bill` exits 1 if it isn't, or if it has an escape that stands for no
-character, such as a `\ud800` by itself.
-
-**Names are printed as they are.** A name with a line break in it can put a false line in the table, so
-have programs read the `-json` output.
-
-## Call it from Go
+## Billing a customer from Go
 Once the library is built, run this in your own module, with the path of the go/ folder:
 
     go mod edit -require invoicing@v0.0.0 -replace invoicing=PATH/go
 
 If you vendor your dependencies, run `go mod vendor` again whenever the library is rebuilt.
 
-Import `"invoicing"`, and call `Build` once for each customer and month:
+Call `Build` once for each customer and month, after the month has ended. This program bills a new
+customer for three months, and each invoice says how the next month starts:
 
 ```go
-invoice, err := invoicing.Build(invoicing.Request{
-	Plans:    plans,
-	Month:    previous.NextMonth,
-	Terms:    previous.NextTerms,
-	Changes:  []invoicing.Change{{Day: day, Action: invoicing.SwitchPlan, Plan: "team"}},
-	Usage:    usage,
-	Previous: previous,
-})
+package main
+
+import (
+	"fmt"
+	"log"
+	"time"
+
+	"invoicing"
+)
+
+func main() {
+	// Amounts are in cents. Calls beyond the allowance cost 2.00 for each 1,000.
+	tiers := []invoicing.Tier{{Above: 0, Rate: invoicing.Rate{Price: 200, Per: 1000}}}
+	plans := []invoicing.Plan{
+		{Name: "basic", BaseFee: 2000, UserFee: 500, Meters: []invoicing.Meter{{Name: "calls", Included: 10_000, Tiers: tiers}}},
+		{Name: "team", BaseFee: 6000, UserFee: 800, Meters: []invoicing.Meter{{Name: "calls", Included: 100_000, Tiers: tiers}}},
+	}
+
+	// A real job would look these up for the days that request.Month.Period() returns.
+	usage := map[time.Month][]invoicing.Usage{
+		time.January: {{Day: day(time.January, 20), Meter: "calls", Quantity: 12_000}},
+	}
+	changes := map[time.Month][]invoicing.Change{
+		time.February: {{Day: day(time.February, 15), Action: invoicing.SwitchPlan, Plan: "team"}},
+	}
+
+	request := invoicing.Request{
+		Plans: plans,
+		Month: invoicing.BillingMonth{Year: 2027, Month: time.January, BillingDay: 1},
+		Terms: invoicing.Terms{Plan: "basic", Users: 2},
+	}
+	for range 3 {
+		month := request.Month.Month
+		request.Changes, request.Usage = changes[month], usage[month]
+		invoice, err := invoicing.Build(request)
+		if err != nil {
+			log.Fatal(err)
+		}
+
+		fmt.Println(month, "comes to", invoice.Total)
+		for _, line := range invoice.Lines {
+			fmt.Println(" ", line.Period.First, "to", line.Period.Last, line.Kind, line.Plan, line.Amount)
+		}
+		request.Month, request.Terms, request.Previous = invoice.NextMonth, invoice.NextTerms, invoice
+	}
+}
+
+func day(month time.Month, date int) invoicing.Date {
+	return invoicing.DateOf(time.Date(2027, month, date, 0, 0, 0, 0, time.UTC))
+}
 ```
 
-**Keep each invoice, and pass it back.** Leave `Previous` nil only for a customer's first month,
-because nil says that nothing was charged in advance, and the whole month is then charged afterward.
-So it is if `bill` is given no `previous` key. A total can be negative, and isn't carried forward, so
-refund it or keep it as a balance. Amounts are whole cents, and days are in
-whatever time zone you bill in. go/example_test.go is a whole example, and go/invoicing.go describes
-each field.
+It prints this. January has a fee as well as a renewal, since nothing was paid for it in advance.
+
+```text
+January comes to 64.00
+  2027-01-01 to 2027-01-31 fee basic 30.00
+  2027-01-01 to 2027-01-31 included basic 0.00
+  2027-01-01 to 2027-01-31 usage basic 4.00
+  2027-02-01 to 2027-02-28 renewal basic 30.00
+February comes to 99.00
+  2027-02-15 to 2027-02-28 credit basic -15.00
+  2027-02-15 to 2027-02-28 fee team 38.00
+  2027-03-01 to 2027-03-31 renewal team 76.00
+March comes to 76.00
+  2027-04-01 to 2027-04-30 renewal team 76.00
+```
+
+Days are in whatever time zone you bill in. go/invoicing.go describes each field, and go/errors.go
+lists the reasons for refusing a request.
+
+**Keep each invoice, and pass it back.** Leave `Previous` nil only for a customer's first month. It
+says that nothing was charged in advance, so the whole month is charged afterward.
+
+**The library keeps no record.** Only you can stop an invoice being collected twice. A total can be
+negative, and isn't carried forward, so pay it back or keep it as a balance.
 
 **A price change can't be dated 1970-01-01, and nor can either day of an outage.** A `Date` that's left
 out can't be told from that day, so `Build` refuses it with `ErrInvalid`, and `bill` refuses it too.
@@ -77,12 +135,13 @@ paused day has no fee. So in any month, a customer could pause, upgrade and use 
 without paying its fee. If the month started paused, they could then come back on a small one.
 
 ## Raising a price
-Leave `Plans` as it is, and add a price change with the whole of the new plan, meters included:
+Leave `Plans` as it is, and add a price change with the whole of the new plan, meters included. This
+sample and the next two use the names of the program above:
 
 ```go
-dearer := team
+dearer := plans[1]
 dearer.BaseFee = 9000
-request.PriceChanges = append(request.PriceChanges, invoicing.PriceChange{Day: february1, Plan: dearer})
+request.PriceChanges = append(request.PriceChanges, invoicing.PriceChange{Day: day(time.February, 1), Plan: dearer})
 ```
 
 Each customer gets it in their first billing month that starts on or after that day. Pass it in every
@@ -98,7 +157,7 @@ Send `SetDiscount`, with a `Percent` or an `Amount` to take off the monthly fee:
 
 ```go
 welcome := &invoicing.Discount{Name: "welcome", Percent: 50, Months: 2}
-request.Changes = append(request.Changes, invoicing.Change{Day: day, Action: invoicing.SetDiscount, Discount: welcome})
+request.Changes = append(request.Changes, invoicing.Change{Day: day(time.January, 15), Action: invoicing.SetDiscount, Discount: welcome})
 ```
 
 In JSON the change has `"action": "set_discount"` and
@@ -108,14 +167,14 @@ for a customer whose month started paused, up to the day that they return:
     2027-02-01 to 2027-02-28  renewal  team  5 users, in advance (100.00 less welcome)       50.00
 
 Send it once. `NextTerms` then carries it and counts its months down, whatever else the customer
-changes. Another `SetDiscount` replaces it, and `EndDiscount` removes it. For a new customer, put it
-in their first month's `Terms`.
+changes. Another `SetDiscount` replaces it, so discounts never add up, and `EndDiscount` removes it.
+Both wait for the renewal in the same way. For a new customer, put it in their first month's `Terms`.
 
 ## Reporting an outage
 Add its first and last day, both included:
 
 ```go
-request.Outages = append(request.Outages, invoicing.Outage{First: january10, Last: january12})
+request.Outages = append(request.Outages, invoicing.Outage{First: day(time.January, 10), Last: day(time.January, 12)})
 ```
 
 In JSON that's `"outages": [{"first": "2027-01-10", "last": "2027-01-12"}]`. Send the same list for
@@ -131,135 +190,133 @@ since an outage has no longest length, and a mistyped year gives back every mont
 
 ## Writing a price list
 - **One day on a large plan can cover a month's overage.** Its unused allowance covers the excess on
-  other plans. With the plans of tests/examples/, basic with 2 users and 41,000 calls costs 79.00.
-  Switching to flat on the 31st, and straight back, makes it 33.87. To prevent that, keep a day's fee
-  above the overage that a day's allowance would save. That doesn't help on a day of outage, whose fee
-  is given back.
+  other plans. With the plans of tests/examples/setup.tests, basic with 2 users and 41,000 calls costs
+  79.00. Switching to flat on the 31st, and straight back, makes it 33.87. To prevent that, keep a
+  day's fee above the overage that a day's allowance would save. That doesn't help on a day of outage,
+  whose fee is given back.
 - **Give free units as an allowance, and not as a free tier.** Tiers aren't prorated, and start again
   whenever the plan changes. So a customer who switches daily between two plans of one price would
   get a free tier every day.
 - **List a meter in every plan that its users can move to.** A new plan has the whole of its first
   day. If it has no price for a meter that was used that morning, the whole request is refused.
 
+## Using the command
+`bill` reads one request as JSON, and prints its invoice. With `-json`, it prints an invoice that next
+month's request can carry as its `previous`. If that key is left out, the month is charged as a first
+month, with no warning.
+
+**Write out every number, even a 0.** If one is left out or null in a plan, a price change, the month,
+the terms, a change or a usage record, `bill` exits 1 and names the key. So it does for the `amount` of
+the previous invoice's renewal. Only `set_users` needs `users`, and a discount needs just one of
+`percent` and `amount`. A good `Request` that Go writes out with `json.Marshal` has them all.
+
+**The request has to be UTF-8.** `bill` exits 1 if it isn't, or if it has an escape that stands for no
+character, such as a `\ud800` by itself.
+
+**Names are printed as they are.** A name with a line break in it can put a false line in the table, so
+have programs read the `-json` output.
+
+## Limits
+- An amount or a count that doesn't fit in 64 bits is refused as too large. That's checked on every
+  call. It never happens if the request's units add up to less than 2^63, and each of these is at most
+  10^16 cents: the previous renewal, the cost of each run's usage, and every plan's list fee this month
+  and next, for any number of users that the request names.
+- Plans with thousands of meters are slow. A million usage records take about 0.2 s over 10 meters, and
+  about 10 s over 10,000.
+
 ## What's proved
-The proofs cover the Stet code. The Go package and `bill`, which pass it the request and hand back
-its invoice, are only tested.
+Stet's prover has checked the statements below for every request. They cover the Stet code, and take
+the request as it's given, so they can't tell that something was left out of it. The Go package and
+`bill` are only tested.
 
-The proofs take the request as it's given, and can't tell that something was left out. Refusing
-that is only tested.
-
-Below, *terms* are a customer's plan, users, pause and discount. A *list fee* is a plan's monthly fee
-for their users, before any discount. A *run* is a month's days in a row on one plan.
-
-The claims are on `build`, in invoicing.stet, and use the definitions in rules.stet and spec/.
-proved.stet and calendar.stet have further laws.
-
-**Which requests are accepted**
-- A request is refused if it breaks a rule of NOTES.md about the price list, price changes, the
-  previous invoice, or the dates and meters of its changes and usage. So is one with a plan that isn't
-  listed, an outage that ends before it starts, or a month that starts after October 9999.
-- Any other request that passes Go's checks (below) is accepted, unless it's too large.
-- It's never too large if its units add up to less than 2^63, and each of these is at most 10^16
-  cents: the previous renewal, the cost of each run's usage, and every plan's list fee this month and
-  next, for any number of users that the request names.
+### Which requests are accepted
+- A request is refused if NOTES.md lists its fault under "What's refused". Bad discounts and JSON keys
+  are left to Go, so refusing those is only tested.
+- Any other request that passes Go's checks is accepted, if it's within the sizes above.
 - No request makes the Stet code panic, though it can run out of memory.
 
-**Price changes,** on every invoice
-- A month's fees, upgrades and usage go by the price list of its first day, and the renewal by that
-  of the next month's first day. A day's price list has each plan's latest change up to that day, or
-  the listed plan if there's none.
-- If two accepted requests differ only in price changes dated after the month's first day, their
-  invoices differ at most in the renewal. If those are dated after the next month's first day too,
-  the invoices are the same.
+### When changes take effect
+- Each day's terms, and the next month's, follow the rules of NOTES.md for plans, users, pauses and
+  cancellations.
+- No plan or user is charged for before it was asked for.
+- No fee is at a lower monthly rate than an earlier fee of the month.
+- If a month starts unpaused, no fee is for a lower list fee than its opening terms have at this
+  month's prices. That can be less than was paid in advance, if a price cut was entered late.
+- A customer who cancels isn't renewed, unless they then withdraw the cancellation.
 
-**Discounts,** on every invoice
-- The rate of a fee, or of the renewal, is what its discount leaves of the list fee, rounded down and
-  never below 0. The line shows the discount's name and the list fee, or neither if it has none.
-- A change of discount waits for the renewal, except up to and including the day of the first
-  resumption in a month that starts paused. All of a month's fees have the same discount.
-- The next terms have the discount that was last given, unless it was ended or is used up. A month
-  uses up one of its months if it applied on any unpaused day.
-- Over any number of invoices in a row, a discount that isn't ended or replaced comes off every fee
-  and renewal of exactly as many months of service as it started with, and off none after them.
+### Fees and credits
+- Counting the previous renewal, each day of service is left with exactly one fee, for that day's plan
+  and users. A paused day is left with none.
+- A fee is its days' share of its rate, rounded down. The total is the sum of the lines.
+- A credit is its days' share of the previous renewal, rounded down. Only days whose terms changed are
+  credited, and none twice.
+- The next month starts the day after this one ends, on the billing day, or on the last day of a month
+  that's too short. It's charged once, unless it starts paused.
+- Asking for a month's period gives exactly its days.
 
-**Fees and credits,** on every invoice
-- Counting the previous invoice's renewal, each day of service is left with exactly one fee, which
-  is for that day's plan and users. A paused day is left with none. A day counts as paused if it
-  starts paused and has no resumption. So every day that was spent even partly unpaused has its fee.
-- A day's terms are what the changes up to and including that day leave, taken by date and then as
-  listed. An upgrade, an added user and a resumption count from their own day, and never earlier,
-  and a pause counts from the next day.
-- A new plan is priced for the users being billed, or for the number last asked for by the end of its
-  day, if that's fewer. It's an upgrade if that list fee is at least the current one, and it then
-  starts with those users. Its first day is billed for no more users than were last asked for, unless
-  more than that were added and removed again on that day.
-- A downgrade and a cancellation change only the renewal, and so does a removed user until a new plan
-  starts. A month with nothing but those has no credit.
-- The exception is a month that starts paused. Up to and including the day of its first resumption,
-  each day is on the plan and users that were last asked for, whether they cost more or less.
-- The next month is charged once, for the plan and users that were last asked for, unless it starts
-  paused. It begins the day after this one ends, on the billing day, or on the last day of a month
-  that's too short. Asking for a month's period gives exactly its days.
-- The next month starts paused just if this one ends with a pause or a cancellation standing. So a
-  customer who cancels isn't renewed, whatever else they do, unless they then `uncancel`.
-- A credit is its days' share of what the previous invoice charged for the renewal, rounded down, so
-  it never exceeds that share. Only days whose plan, users or pause changed are credited, and none
-  twice.
-- A fee is its days' share of its rate, rounded down to a cent. The total is the sum of the lines.
-- No fee is at a lower monthly rate than an earlier fee of the month, before or after the discount.
-- If the month starts unpaused, none of its days is charged at a lower list fee than its opening terms
-  have **at this month's prices.** That can be less than was paid in advance, if a price cut was
-  entered late. Someone who renewed at 100.00, and whose list fee is 16.00 once they add a user, is
-  credited at 100.00 and charged at 16.00.
+### Usage
+- Each meter's lines add up to exactly the units that were recorded.
+- Usage is priced by the plan of its day. Allowances are prorated and shared as NOTES.md says, and no
+  unit is paid for while any of its meter's allowance is unused.
+- If the customer is never paused, and every plan's allowance would cover their usage of a meter, all
+  of it is free, however they move between plans.
+- Each usage line has the units of one tier, at that tier's rate, rounded down. A run costs exactly
+  what its tiers come to.
 
-**Outages,** on every invoice
+### Price changes
+- A month is billed at the prices of its first day, and its renewal at those of the next month's.
+- A price change dated after a month's first day alters at most its renewal. One dated after the next
+  month's first day alters nothing. This compares requests that are both accepted.
+
+### Discounts
+- A fee or a renewal is at the rate that its discount leaves of the list fee. If it has a discount, it
+  shows that discount's name and the list fee.
+- A change of discount waits for the renewal, except up to the day of a return in a month that starts
+  paused.
+- Over any number of invoices in a row, a discount that isn't ended or replaced comes off exactly as
+  many months of service as it started with.
+
+### Outages
 - Each unpaused day of the month that's in any outage is on exactly one outage line, and no other day
   is on any.
-- An outage line has the plan and users of the fee that its days are left with. Its rate is their
-  list fee in the month's price list, or the monthly rate that they were charged at if that's less.
-  It gives back its days' share of that, rounded down to a cent.
-- Adding outages to a request never raises its total, even by a cent of rounding. Nor does it change
-  the next month, the next terms, or any line but the outage lines.
-
-**Usage,** on every invoice
-- Each meter's lines add up to exactly the units that were recorded.
-- Usage is priced by the plan of its day, over the whole run of days on that plan.
-- A run's allowance is the plan's, prorated by the days that weren't paused and rounded up. It uses
-  that first, and then what the other runs leave unused of that meter, with the earliest run served
-  first. Those units are free, and only the units beyond them are charged for.
-- A meter's free units for the month are all that was used, or the sum of the runs' allowances if
-  that's less. So no unit is paid for while any of its meter's allowance is unused.
-- If the customer is never paused, and every plan's allowance would cover their month's usage of a
-  meter, all of it is free, however they move between plans.
-- Each usage line has just the units that fall in one tier, at that tier's rate, rounded down to a
-  cent. A run costs exactly what its tiers come to.
+- An outage line gives back its days' share of their list fee, or of the rate that they were charged
+  at if that's less, rounded down.
+- Adding outages never raises the total, even by a cent. Nor does it change the next month, the next
+  terms, or any line but the outage lines.
 
 ## What's only tested
-- Which reason a bad request is refused for, and its wording.
-- That a request beyond the sizes above is accepted, as long as its amounts fit in 64 bits.
-- The order of the lines, that neighboring days share one fee line or one credit, and that a run
-  has just one `included` line for each meter with free units, and none for any other.
-- Where one outage line ends and the next starts, and that the rounded amounts given back never add
-  up to more than the rounded amounts charged.
-- That paused days get a line, and the rate and quantity that a credit or a renewal shows.
-- That no line but a fee or a renewal shows a discount.
-- That an invoice is accepted as the next month's `previous`, even if it was issued under earlier
-  rules.
-- All of the Go code, including calls from many goroutines, numbers beyond 32 bits and a million
-  usage records or outages. test/hosts.sh runs those tests. They also leave out each day and each
-  number of a request in turn, and give `bill` damaged names.
-- That a caller's module builds and bills once it's vendored, in test/vendored.sh.
+- Which reason a bad request is refused for, and its wording, is only tested. So is accepting a request
+  beyond the sizes above, as long as its amounts fit in 64 bits.
+- Tests check how an invoice is laid out:
+  - The lines are in order, and neighboring days share one fee line or one credit.
+  - Paused days get a line, and outage lines start and end where they should.
+  - A run has just one `included` line for each meter with free units, and none for any other.
+  - A credit or a renewal shows the right rate and quantity, and only a fee or a renewal shows a
+    discount.
+- Tests check that the rounded amounts given back never add up to more than those charged.
+- They check that an invoice is accepted as the next month's `previous`, even if it was issued under
+  earlier rules.
+- All of the Go code is only tested. That includes its `ErrInvalid` for a malformed value, such as a
+  negative price or quantity, a bad discount, a missing day, or a change with a field that its action
+  doesn't use.
+- The Go tests use many goroutines, numbers beyond 32 bits, and a million usage records or outages.
+  They leave out each day and each number of a request in turn, and give `bill` damaged names. Scripts
+  also run the program above, and a caller that vendors the library.
 
 Generated customers are also billed for four months in a row, and compared line by line with a slow
 model. Their plans have different meters, prices change on time and late, discounts are given,
-replaced and ended, and outages overlap and cross months. Others change plan every five days, to test
-how allowances are shared, or change plan and users several times a day.
+replaced and ended, and outages overlap and cross months. Others change plan every five days, or change
+plan and users several times a day.
 
-Go checks each request for malformed values, such as a negative price or quantity, a bad discount, a
-price change or an outage dated 1970-01-01, or a change with a field that its action doesn't use, and
-refuses it with `ErrInvalid`. Amounts too large for 64 bits are checked for on each call too.
+## Finding your way around
+To check everything, run `stet prove --thorough`, and then `stet test --thorough --scripts`.
 
-A plan with thousands of meters is slow. A million usage records take about 0.2 s over 10 meters, and
-about 10 s over 10,000.
-
-The library keeps no record, so only the caller can stop an invoice being collected twice.
+| Where | What's there |
+|-|-|
+| invoicing.stet | Start here. `build` makes an invoice by calling the modules beside it, and usage.stet calls those in usage/. |
+| rules.stet, spec/ | These say what a right invoice is, and `build` claims that it returns one. |
+| laws/ | These say what must never happen to a customer or the company. proved.stet lists them. |
+| tests/examples/ | The owner's worked examples are here, by subject. Each module's own tests are beside it. |
+| tests/model/ | This has the slow model, and the generated customers that it's compared on. |
+| go/ | This is the Go package, with the command in cmd/bill. |
+| test/ | These scripts build the library for Go, and test it from there. |
