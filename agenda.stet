@@ -57,12 +57,7 @@ fn last_users_by_day(changes: [Change], month: Period) -> List<Quantity?> {
   claim every at, users in result { users == timing.last_users_on(changes, month.first + at) }
 
   var latest = List<Quantity?>.filled(month.days(), none)
-  for done, change in changes {
-    invariant latest.size == month.days()
-    invariant every at, users in latest {
-      users == timing.last_users_on(changes[..done], month.first + at)
-    }
-
+  for change in changes {
     if change.action is :set_users(users) { latest[change.day - month.first] = users }
   }
 

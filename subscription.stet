@@ -297,6 +297,7 @@ pub fn follow_changes(opening: Terms, changes: [Change], month: Period, plans: [
       if change.day < day and change.action is :switch_plan(plan) { is_listed(plans, plan) }
     }
 
+    // The customer is where the rules have them, and so was each day so far.
     invariant subscription.is_at_dawn_of(day, history) and subscription.can_be_priced(history)
     invariant days.size == day - month.first and every at, terms in days {
       terms == history.billed_terms(month.first + at)
@@ -306,7 +307,6 @@ pub fn follow_changes(opening: Terms, changes: [Change], month: Period, plans: [
     days.push(subscription.follow_day(day, agenda, plans, proof_only(history)))
   }
 
-  prove days == history.daily_terms()
   proof timing_lemmas.downgrades_and_discounts_wait(history)
   Timeline { days, renewal: subscription.next_terms() }
 }

@@ -177,9 +177,7 @@ pub proof fn only_outages_and_renewal_differ(request: Request, other: Request) {
     plans = request.prices()
     days = request.daily_terms(month)
     next_month = invoice.next_month.period()
-    prove days == other.daily_terms(month)
     prove invoice.next_terms == second.next_terms and invoice.next_month == second.next_month
-    prove request.prepayment(month) == other.prepayment(month)
     if request.prepayment(month) returns prepaid
         and credit_lines(month, days, prepaid) returns credits
         and fee_lines(month, days, prepaid, plans) returns fees
@@ -198,14 +196,11 @@ pub proof fn only_outages_and_renewal_differ(request: Request, other: Request) {
         ) returns other_renewal {
       if request.outages == other.outages {
         settled = credits + fees + refunds + metered
-        prove invoice.lines == settled + renewal and second.lines == settled + other_renewal
         pricing_lemmas.renewals_drop_out(settled, renewal, other_renewal)
       }
 
       if request.next_prices(month) == other.next_prices(month) {
         prove renewal == other_renewal
-        prove invoice.lines == credits + fees + refunds + (metered + renewal)
-        prove second.lines == credits + fees + other_refunds + (metered + renewal)
         downtime_lemmas.outages_drop_out(credits + fees, refunds, other_refunds, metered + renewal)
       }
     } else {

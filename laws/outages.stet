@@ -20,8 +20,6 @@ pub proof fn an_outage_only_gives_money_back(request: Request, other: Request) {
   }
 
   if request.month.period() returns month and request.prepayment(month) returns prepaid {
-    prove request.prices() == other.prices()
-    prove request.next_prices(month) == other.next_prices(month)
     only_outages_and_renewal_differ(request, other)
 
     fewer = downtime_of(request, month, prepaid)

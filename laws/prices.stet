@@ -34,7 +34,7 @@ pub proof fn a_price_change_spares_earlier_months(request: Request, other: Reque
       )
     }
 
-    prove request.prices() == other.prices()
+    // So the month has the same prices in both requests.
     only_outages_and_renewal_differ(request, other)
   }
 }

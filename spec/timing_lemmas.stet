@@ -194,8 +194,6 @@ pub proof fn downgrades_and_discounts_wait(history: History) {
       history.is_away(first + at + 1)
         or is_no_cheaper(history.terms_on(first + later), history.terms_on(first + at), plans)
     }
-  } by {
-    days_get_no_cheaper(history, first + at, first + later)
   }
 }
 
